@@ -1,0 +1,50 @@
+import ./helpers { built_in, country, jane }
+
+fn label(contact: Contact, name: Str) -> Text { lines(contact, country(name), false).join("|") }
+
+test "each country has its own order" {
+  full = Contact { ..jane(), company: "Acme", district: "Eastside" }
+  expect label(full, "US") == "Jane Doe|Acme|12 Main Street Apt 4|Springfield, IL 62704"
+  expect label(full, "Canada") == "Jane Doe|Acme|12 Main Street Apt 4|SPRINGFIELD IL  62704"
+  expect label(full, "UK") == "Jane Doe|Acme|Apt 4|12 Main Street|Eastside|SPRINGFIELD|IL|62704"
+  expect label(full, "Australia") == "Jane Doe|Acme|Apt 4, 12 Main Street|SPRINGFIELD IL 62704"
+  expect label(full, "Germany")
+    == "Acme|Jane Doe|Eastside|12 Main Street // Apt 4|62704 Springfield"
+  expect label(full, "France") == "Acme|Jane Doe|Apt 4|12 Main Street|Eastside|62704 SPRINGFIELD"
+  expect label(full, "Netherlands") == "Acme|Jane Doe|12 Main Street Apt 4|62704  SPRINGFIELD"
+  expect label(full, "Hungary") == "Jane Doe|Acme|Springfield|12 Main Street Apt 4|62704"
+}
+
+test "an empty field leaves no blank line or stray punctuation" {
+  bare = Contact { ..jane(), apartment: " ", region: "" }
+  expect label(bare, "US") == "Jane Doe|12 Main Street|Springfield 62704"
+  expect label(bare, "Australia") == "Jane Doe|12 Main Street|SPRINGFIELD 62704"
+  expect label(bare, "Germany") == "Jane Doe|12 Main Street|62704 Springfield"
+}
+
+test "text at either end of a line goes with the field beside it" {
+  source = [`label = To {name}, {company}!`, `label = {street}{apartment}{town}`].join("\n")
+  custom = template.parse("Test", source)
+  expect lines(Contact { country: "", name: "Al" }, custom, false) == ["To Al"]
+  expect lines(Contact { country: "", company: "Acme" }, custom, false) == ["Acme!"]
+}
+
+test "mail that's going abroad ends with its country" {
+  expect lines(jane(), country("US"), true).last() == "UNITED STATES"
+}
+
+test "a field can't add lines or printer commands" {
+  text = label(Contact { ..jane(), name: "A\nB\x1bC" }, "US")
+  expect not text.has('\n') and not text.has('\x1b')
+}
+
+test "the apartment is on every country's label" (number: u16) {
+  contact = Contact { ..jane(), apartment: "Flat {number}" }
+  for listed in built_in.all { expect label(contact, listed.name).contains("Flat {number}") }
+}
+
+test "a label needs a street and a town" {
+  expect missing_field(jane()) is none
+  expect missing_field(Contact { ..jane(), street: "" }) == :street
+  expect missing_field(Contact { ..jane(), town: " " }) == :town
+}
