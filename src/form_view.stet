@@ -1,0 +1,78 @@
+// The form, with its label beside it.
+part of view
+
+const first_control = "country"
+const caption_width = 15
+
+fn form_screen(edit app: App) {
+  editing = Field.all.first_where(field => ui.has_focus(field.key))
+  rows = app.form.rows(app.country(), editing)
+  controls: List<Text> = ["country"] + rows.map(field => Text(field.key))
+  ui.row(height: :fill, () => {
+    ui.panel("Contact", width: :weighted(3), () => {
+      country_row(edit app)
+      for field in rows {
+        if field_row(edit app, field) { move_focus(controls, 1) }
+      }
+    })
+
+    ui.panel("Label", width: :weighted(2), () => label_preview(app))
+  })
+
+  if ui.is_pressed(:down) { move_focus(controls, 1) }
+  if ui.is_pressed(:up) { move_focus(controls, -1) }
+  if ui.is_pressed(:function(2)) { app.open(:country_picker) }
+  if ui.is_pressed(:char('n'), mods: :ctrl) and not app.form.is_empty() { app.open(:confirm_clear) }
+  if ui.is_pressed(:char('q'), mods: :ctrl) {
+    if app.form.is_empty() { ui.quit() } else { app.open(:confirm_quit) }
+  }
+
+  ui.text(" ^N new  ^Q quit  F2 country", style: muted)
+}
+
+fn move_focus(controls: [Text], step: Int) {
+  position = controls.find_where(name => ui.has_focus(name)) else return
+  if controls.get(position + step) is some(next) { ui.focus(next) }
+}
+
+fn caption(text: Str, is_focused: Bool) {
+  style = if is_focused { ui.theme().focus } else { muted }
+  ui.label(text, style: style, width: :fixed(caption_width))
+}
+
+fn country_row(edit app: App) {
+  ui.control("country", is_focused => ui.row(() => {
+    caption("Country", is_focused)
+    ui.label("‹ {app.form.entry.country} ›", style: Style { reverse: is_focused })
+    if ui.is_pressed(:left) { app.step_country(-1) }
+    if ui.is_pressed(:right) { app.step_country(1) }
+    if ui.is_pressed(:enter) { app.open(:country_picker) }
+  }))
+}
+
+// Returns true when Enter is pressed in the field.
+fn field_row(edit app: App, field: Field) -> Bool {
+  var value: Text = app.form.entry.get(field), is_entered = false
+  ui.row(() => {
+    caption(app.country().caption(field), ui.has_focus(field.key))
+    is_entered = ui.text_input(field.key, edit value)
+    if remark(app, field) is some(text) { ui.label(" {text}", style: warning) }
+  })
+
+  app.form.entry.set(field, value)
+  is_entered
+}
+
+fn remark(app: App, field: Field) -> Text? {
+  country = app.country()
+  if field == :phone or not app.form.entry.has(field) { return none }
+  if not country.prints(field) { return "not on label" }
+  if field != :postal_code or country.is_postal_code(app.form.entry.postal_code) { return none }
+  "like {try country.postal_shapes.first()}?"
+}
+
+fn label_preview(app: App) {
+  if app.form.is_empty() { return }
+  entry = app.form.entry
+  for line in label.lines(entry, app.country(), app.is_abroad(entry.country)) { ui.text(line) }
+}
