@@ -1,0 +1,150 @@
+// A pasted text as a list of words, each of which is given a place.
+import ./contact { Contact, Field }
+import ./lexicon { key_of }
+
+// A marker is text that only says what comes next, such as "Phone:" or a dash between two parts.
+pub type Place = open | field(Field) | country | marker | leftover
+
+pub data Word {
+  text: Text,
+  key: Text,
+  // What came between this word and the one before.
+  gap: Text,
+  // Lines are divided into parts by commas and the like. Both are numbered through the whole text.
+  line: Int,
+  part_number: Int,
+  place: Place = :open,
+}
+
+// The words from `start` up to but not including `end`.
+pub data Span { start: Int, end: Int }
+
+pub data Paste { words: List<Word> }
+
+// `understood` has the words that needn't be kept: the markers and the country's name.
+pub data Sorted { entry: Contact, understood: List<Text> = [] }
+
+fn is_line_break(char: Char) -> Bool { char is '\n' | '\r' | '\u{2028}' | '\u{2029}' }
+
+fn is_divider(char: Char) -> Bool { char is ',' | ';' | '|' | '\t' | '•' | '·' }
+
+// These are control codes, and the invisible marks that mail programs put around phone numbers.
+fn is_invisible(char: Char) -> Bool {
+  char is '\u{0}'..='\u{1f}' | '\u{7f}'..='\u{9f}' | '\u{200b}' | '\u{200e}' | '\u{200f}'
+    | '\u{202a}'..='\u{202e}' | '\u{2066}'..='\u{2069}' | '\u{feff}'
+}
+
+pub fn is_separator(char: Char) -> Bool {
+  char.is_space() or is_divider(char) or is_invisible(char)
+}
+
+pub fn Paste.new(text: Str) -> Paste {
+  var paste = Paste { words: [] }, word = "", gap = "", line = 0, part_number = 0
+  for char in "{text}\n".chars {
+    is_after_caption = word.ends_with(":") and word[0].is_letter() and char != '/'
+    if not word.is_empty() and (is_separator(char) or is_after_caption) {
+      paste.words.push(Word { text: word, key: key_of(word), gap, line, part_number })
+      (word, gap) = ("", "")
+    }
+
+    if is_line_break(char) { line += 1 }
+    if is_line_break(char) or is_divider(char) { part_number += 1 }
+    if not is_separator(char) {
+      word.push_char(char)
+    } else if is_divider(char) and char != '\t' {
+      gap.push_char(char)
+    } else if not gap.ends_with(" ") {
+      gap.push(' ')
+    }
+  }
+
+  paste
+}
+
+pub fn Word.has_digit(self) -> Bool { @text.bytes.any(byte => byte.is_digit()) }
+pub fn Word.starts_with_digit(self) -> Bool { @text[0].is_digit() }
+pub fn Word.is_number(self) -> Bool { @text.bytes.all(byte => byte.is_digit()) }
+
+pub fn Span.new(start: Int, end: Int) -> Span { Span { start, end } }
+pub fn Span.size(self) -> Int { @end - @start }
+
+pub fn Paste.at(self, span: Span) -> [Word] { @words[span.start..span.end] }
+
+// This is empty beyond either end of the text.
+pub fn Paste.key(self, index: Int) -> Str {
+  if @words.get(index) is some(word) { word.key } else { "" }
+}
+
+pub fn Paste.key_of(self, span: Span) -> Text { @at(span).map(word => word.key).join("") }
+
+pub fn Paste.is_open(self, index: Int) -> Bool { @words.get(index)?.place == :open }
+
+pub fn Paste.starts_part(self, index: Int) -> Bool {
+  @words.get(index - 1)?.part_number != @words.get(index)?.part_number
+}
+
+pub fn Paste.starts_line(self, index: Int) -> Bool {
+  @words.get(index - 1)?.line != @words.get(index)?.line
+}
+
+// The longest stretches of words that have no place yet and are in one part.
+pub fn Paste.runs(self) -> List<Span> {
+  var runs = List<Span>()
+  for index, word in @words {
+    if word.place != :open { continue }
+    if @is_open(index - 1) and not @starts_part(index) {
+      runs[runs.size - 1].end = index + 1
+    } else {
+      runs.push(Span(index, index + 1))
+    }
+  }
+
+  runs
+}
+
+pub fn Paste.put(edit self, span: Span, place: Place) {
+  for index in span.start..span.end { @words[index].place = place }
+}
+
+// From the first word in this place to the last.
+pub fn Paste.find(self, place: Place) -> Span? {
+  start = try @words.find_where(word => word.place == place)
+  last = try @words.find_last_where(word => word.place == place)
+  Span(start, last + 1)
+}
+
+pub fn Paste.has(self, field: Field) -> Bool { @words.any(word => word.place == :field(field)) }
+
+// Gathers the words of each place. Those that still have none are leftovers.
+pub fn Paste.gather(self, country: Str) -> Sorted {
+  var sorted = Sorted { entry: Contact { country } }
+  for field in Field.all { sorted.entry.set(field, @text_of(field)) }
+  for index, word in @words {
+    if word.place is :country | :marker { sorted.understood.push(word.text) }
+    if word.place is not :open | :leftover { continue }
+
+    edit leftovers = sorted.entry.leftovers
+    if not @starts_line(index) and @words[index - 1].place is :open | :leftover {
+      leftovers[leftovers.size - 1].add(word.gap + word.text)
+    } else {
+      leftovers.push(word.text)
+    }
+  }
+
+  sorted
+}
+
+fn Paste.text_of(self, field: Field) -> Text {
+  var text = ""
+  for index, word in @words {
+    if word.place != :field(field) { continue }
+    if not text.is_empty() {
+      is_adjacent = not @starts_line(index) and @words[index - 1].place == word.place
+      text.add(if is_adjacent { word.gap } else if field == :person { " " } else { ", " })
+    }
+
+    text.add(word.text)
+  }
+
+  text
+}
