@@ -43,6 +43,12 @@ pub fn Lexicon.has(self, key: Str) -> Bool { @spellings.has(key) }
 // This is empty for a word that isn't listed.
 pub fn Lexicon.spellings_of(self, key: Str) -> List<Text> { @spellings.get(key) else [] }
 
+// Returns the longest listed word that `key` ends with.
+pub fn Lexicon.ending_of(self, key: Str) -> Text? {
+  @spellings.keys().filter(ending => key.ends_with(ending)).max_by(ending => ending.size)
+}
+
+expect Lexicon("Weg, Radweg").ending_of("elberadweg") == "radweg"
 expect key_of("Hauptstraße") == "hauptstrasse" and key_of(" Île-de France.") == "iledefrance"
 expect Lexicon("Street/St., Saint/St").spellings_of("st") == ["street", "st", "saint", "st"]
 expect not Lexicon("a, ,b/").has("")

@@ -124,6 +124,11 @@ pub fn Template.prints(self, field: Field) -> Bool {
 
 pub fn Template.caption(self, field: Field) -> Text { @captions.get(field) else field.caption }
 
+// As are "Street" and, where it's listed as an ending, "Hauptstraße".
+pub fn Template.is_street_word(self, key: Str) -> Bool {
+  @street_words.has(key) or @street_endings.ending_of(key) is not none
+}
+
 // Case and spaces don't count, so "sw1a1aa" has the shape "AA9A 9AA".
 pub fn Template.is_postal_code(self, text: Str) -> Bool {
   code = text.replace(" ", "").upper_ascii()

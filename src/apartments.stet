@@ -1,0 +1,96 @@
+// Recognizes the words that tell one apartment from another: "Apt 4B", "#4", "2nd floor, rear".
+import unicode
+import ./lexicon { Lexicon }
+import ./paste { Paste, Span, Word }
+import ./template { Template }
+
+const ordinal_endings = Lexicon("st, nd, rd, th, e, er, ère, ème, de, ste")
+
+const spelled_numbers = Lexicon(
+  "one, two, three, four, five, six, seven, eight, nine, ten, eleven, twelve, iii, vii, viii"
+)
+
+// Returns each such phrase among the words that have no place yet.
+pub fn find(text: Paste, country: Template) -> List<Span> {
+  var found = List<Span>()
+  for run in text.runs() {
+    var at = run.start, is_after_street = false
+    while at < run.end {
+      end = phrase_end(text, run, at, country)
+
+      // In the middle of a sentence it's something else, as in "order #123" or "leave at flat 2".
+      is_before_street = end < run.end and text.words[end].starts_with_digit()
+      if end > at and (at == run.start or is_after_street or is_before_street) {
+        found.push(Span(at, end))
+        at = end
+      } else {
+        word = text.words[at]
+        if word.has_digit() or country.is_street_word(word.key) { is_after_street = true }
+        at += 1
+      }
+    }
+  }
+
+  found
+}
+
+// Returns `start` if no phrase starts there.
+fn phrase_end(text: Paste, run: Span, start: Int, country: Template) -> Int {
+  var end = start
+  while end < run.end {
+    var next = end
+    while next < run.end and is_designator(text, next, country) { next += 1 }
+
+    if next < run.end and is_self_contained(text.words[next], country) {
+      end = next + 1
+    } else if next > end and next < run.end and is_identifier(text.words[next], country) {
+      has_letter = next + 2 == run.end and text.key(next + 1).size == 1  // As in "Apt 4 B".
+      end = if has_letter { run.end } else { next + 1 }
+    } else if next == end and is_numbered_floor(text, run, end, country) {
+      has_door = end + 3 == run.end and is_identifier(text.words[end + 2], country)
+      end = if has_door { run.end } else { end + 2 }
+    } else {
+      // These need no number: "ground floor", and the end of "Apt 4 rear".
+      is_floor = text.at(Span(end, next)).any(word => country.floor_words.has(word.key))
+      return if is_floor and next == run.end { next } else { end }
+    }
+  }
+
+  end
+}
+
+fn is_designator(text: Paste, at: Int, country: Template) -> Bool {
+  word = text.words[at]
+
+  // FL is a floor in "Fl 2", and otherwise it's Florida.
+  if country.regions.has(word.key) and text.key(at + 1).size is not 1 | 2 { return false }
+  word.text == "#" or country.apartment_words.has(word.key) or country.floor_words.has(word.key)
+}
+
+// As are "#4" and "Apt.4".
+fn is_self_contained(word: Word, country: Template) -> Bool {
+  (letters, rest) = unicode.split_prefix_where(word.key, char => not char.is_digit())
+  (word.text.starts_with("#") and not word.key.is_empty())
+    or (country.apartment_words.has(letters) and not rest.is_empty())
+}
+
+fn is_identifier(word: Word, country: Template) -> Bool {
+  word.has_digit()
+    or spelled_numbers.has(word.key)
+    or (1 <= word.key.size <= 2 and not country.is_street_word(word.key))
+    or word.key.size == 1
+}
+
+// As are "2nd floor" and "3. OG", but not the house number in "utca 12. fszt".
+fn is_numbered_floor(text: Paste, run: Span, at: Int, country: Template) -> Bool {
+  word = text.words[at]
+  (digits, ending) = unicode.split_prefix_where(word.text, char => char.is_digit())
+  is_ordinal =
+    not digits.is_empty() and (ending == "." or ordinal_endings.has(lexicon.key_of(ending)))
+  is_house_number =
+    not country.is_number_first and at > run.start and not text.words[at - 1].has_digit()
+  is_ordinal
+    and not is_house_number
+    and at + 1 < run.end
+    and country.floor_words.has(text.key(at + 1))
+}
