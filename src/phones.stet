@@ -1,0 +1,125 @@
+// Finds the phone number in a paste.
+import ./lexicon { Lexicon }
+import ./paste { Paste, Span, Word }
+import ./template { Template, has_shape }
+
+const cues = Lexicon(
+  "phone, telephone, telefon, telefoon, tel, ph, mobile, mobil, mob, cell, handy, portable, t, p, m"
+)
+
+const extension_words = Lexicon("x, ext, extension")
+const date_shapes = ["9999-99-99", "99-99-9999"]
+const north_american_shapes = ["999-999-9999", "9-999-999-9999"]
+
+// The surest comes first.
+type Evidence = cued | alone | shaped
+
+// `cue` is where a caption such as "Tel." begins, or the number's start if there's none.
+data Number { cue: Int, span: Span, evidence: Evidence }
+
+pub fn is_cue(key: Str) -> Bool { cues.has(key) }
+
+// The surest number becomes the phone. The others become leftovers, along with their captions.
+pub fn place(edit text: Paste, country: Template) {
+  numbers = text.runs().flat_map(run => numbers_in(text, run, country))
+  for number in numbers { text.put(Span(number.cue, number.span.end), :leftover) }
+
+  voice = numbers.filter(number => text.key(number.span.start - 1) != "fax")
+  best = voice.min_by(number => Int(number.evidence)) else return
+  text.put(Span(best.cue, best.span.start), :marker)
+  text.put(best.span, :field(:phone))
+}
+
+fn numbers_in(text: Paste, run: Span, country: Template) -> List<Number> {
+  var numbers = List<Number>(), start = run.start
+  while start < run.end {
+    var end = start
+    while end < run.end and is_dialable(text.words[end]) { end += 1 }
+    if end > start and number_in(text, run, Span(start, end), country) is some(number) {
+      numbers.push(number)
+      start = number.span.end
+    } else {
+      start = end + 1
+    }
+  }
+
+  numbers
+}
+
+fn is_dialable(word: Word) -> Bool {
+  word.text.chars.all(char => char is '0'..='9' | '+' | '(' | ')' | '-' | '.' | '/' | '–' | '‑')
+}
+
+// `figures` are neighboring words of digits, which may include a postal code or a house number.
+fn number_in(text: Paste, run: Span, figures: Span, country: Template) -> Number? {
+  cue = cue_start(text, run, figures.start)
+  is_cued = cue < figures.start
+  span = without_neighbors(text, figures, is_cued, country)
+  written = text.at(span).map(word => word.text).join(" ")
+  digits = digit_count(text, span)
+  if digits is not 7..=15 { return none }
+
+  whole = Span(span.start, extension_end(text, run, span.end))
+  if is_cued { return Number { cue, span: whole, evidence: :cued } }
+  if country.is_postal_code(written) or has_any_shape(written, date_shapes) { return none }
+  if whole == run { return Number { cue, span: whole, evidence: :alone } }
+
+  is_shaped = has_any_shape(written, north_american_shapes)
+    or (digits >= 9 and (written[0] is '+' | '(' | '0' or span != figures))
+  if is_shaped { Number { cue: span.start, span: whole, evidence: :shaped } } else { none }
+}
+
+fn cue_start(text: Paste, run: Span, start: Int) -> Int {
+  is_two_words = text.key(start - 1) is "number" | "no" | "nr"
+  cue = start - if is_two_words { 2 } else { 1 }
+  if cue >= run.start and is_cue(text.key(cue)) { cue } else { start }
+}
+
+// Leaves out the figures on either side of the number, as in "62704 (217) 555-0134 12 Main St".
+fn without_neighbors(text: Paste, figures: Span, is_cued: Bool, country: Template) -> Span {
+  words = text.at(figures)
+  var start = figures.start, end = figures.end
+  if is_cued or (words[0].text == "1" and text.starts_part(start)) {
+    // It starts where the figures do.
+  } else if words.find_where(word => begins_number(word.text)) is some(offset) {
+    start += offset
+  } else if country.is_postal_code(words[0].text) and digit_count(text, Span(start + 1, end)) >= 9 {
+    start += 1
+  }
+
+  if text.at(Span(start, end)).find_where(word => ends_number(word.text)) is some(offset) {
+    end = start + offset + 1
+  }
+
+  while start < end and text.key(start).is_empty() and text.words[start].text != "+" { start += 1 }
+  while start < end and text.key(end - 1).is_empty() { end -= 1 }
+  Span(start, end)
+}
+
+fn begins_number(word: Str) -> Bool {
+  word[0] is '+' | '(' or has_any_shape(word, north_american_shapes)
+}
+
+fn ends_number(word: Str) -> Bool {
+  has_any_shape(word, ["999-9999"]) or has_any_shape(word, north_american_shapes)
+}
+
+// Takes in "x12" or "ext. 12".
+fn extension_end(text: Paste, run: Span, end: Int) -> Int {
+  if end == run.end { return end }
+  key = text.key(end)
+  letters = key.trim_chars(ascii_set("0123456789"))
+  if not extension_words.has(letters) { return end }
+  if letters != key { return end + 1 }
+  if end + 1 < run.end and text.words[end + 1].is_number() { end + 2 } else { end }
+}
+
+fn digit_count(text: Paste, span: Span) -> Int {
+  text.at(span).sum(word => word.text.bytes.count(byte => byte.is_digit()))
+}
+
+// A dash in a shape stands for any of the usual separators.
+fn has_any_shape(written: Str, shapes: [Str]) -> Bool {
+  dashed = written.split_in(ascii_set(" ./-")).join("-")
+  shapes.any(shape => has_shape(dashed, shape))
+}
