@@ -72,7 +72,11 @@ fn number_in(text: Paste, run: Span, figures: Span, country: Template) -> Number
 fn cue_start(text: Paste, run: Span, start: Int) -> Int {
   is_two_words = text.key(start - 1) is "number" | "no" | "nr"
   cue = start - if is_two_words { 2 } else { 1 }
-  if cue >= run.start and is_cue(text.key(cue)) { cue } else { start }
+  if cue < run.start or not is_cue(text.key(cue)) { return start }
+
+  // A caption is dropped, so the M of "Apt M" mustn't be taken for one.
+  is_sure = text.key(cue).size > 2 or cue == run.start or text.words[cue].text.ends_with(":")
+  if is_sure { cue } else { start }
 }
 
 // Leaves out the figures on either side of the number, as in "62704 (217) 555-0134 12 Main St".

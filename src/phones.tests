@@ -35,6 +35,7 @@ test "other countries group the digits in other ways" {
 test "a house number or an apartment beside it isn't part of it" {
   expect found("Jane 217-555-0134 12 Main St") == "217-555-0134|Jane|12 Main St"
   expect found("Apt 4 217-555-0134") == "217-555-0134|Apt 4"
+  expect found("Apt M 217-555-0134") == "217-555-0134|Apt M"
   expect found("Jane - 217 555 0134 - thanks") == "217 555 0134|Jane -|- thanks"
 }
 
