@@ -1,6 +1,6 @@
 // A pasted text as a list of words, each of which is given a place.
 import ./contact { Contact, Field }
-import ./lexicon { key_of }
+import ./lexicon { Lexicon, key_of }
 
 // A marker is text that only says what comes next, such as "Phone:" or a dash between two parts.
 pub type Place = open | field(Field) | country | marker | leftover
@@ -23,6 +23,13 @@ pub data Paste { words: List<Word> }
 
 // `understood` has the words that needn't be kept: the markers and the country's name.
 pub data Sorted { entry: Contact, understood: List<Text> = [] }
+
+// Words of the message around an address, which are seldom in a name or a street.
+const chatter = Lexicon(
+  "hi, hello, dear, please, thanks, thank, regards, cheers, sincerely, send, ship, deliver, leave, "
+    + "call, moved, here, this, is, my, our, your, to, at, for, address, details, customer, order, "
+    + "invoice, ref, account, fax, hallo, bitte, danke, Grüße, bonjour, merci, cordialement"
+)
 
 fn is_line_break(char: Char) -> Bool { char is '\n' | '\r' | '\u{2028}' | '\u{2029}' }
 
@@ -64,6 +71,8 @@ pub fn Paste.new(text: Str) -> Paste {
 pub fn Word.has_digit(self) -> Bool { @text.bytes.any(byte => byte.is_digit()) }
 pub fn Word.starts_with_digit(self) -> Bool { @text[0].is_digit() }
 pub fn Word.is_number(self) -> Bool { @text.bytes.all(byte => byte.is_digit()) }
+pub fn Word.is_capitals(self) -> Bool { @text == @text.upper_ascii() }
+pub fn Word.is_chatter(self) -> Bool { chatter.has(@key) }
 
 pub fn Span.new(start: Int, end: Int) -> Span { Span { start, end } }
 pub fn Span.size(self) -> Int { @end - @start }

@@ -5,6 +5,8 @@ import ./captions
 import ./contact { Contact, Field }
 import ./paste { Paste, Sorted, Span, is_separator }
 import ./phones
+import ./postal
+import ./streets
 import ./template { Template }
 
 pub fn sort(pasted: Str, country: Template) -> Sorted {
@@ -39,7 +41,11 @@ fn place_words(take text: Paste, country: Template) -> Paste {
     if word.place == :open and word.text is "-" | "–" | "—" | "/" | "//" { word.place = :marker }
   }
 
+  postal.place_code(edit text, country)
+  postal.place_country(edit text, country)
   for span in apartments.find(text, country) { text.put(span, :field(:apartment)) }
+  streets.place(edit text, country)
+  postal.place_region(edit text, country)
   text
 }
 

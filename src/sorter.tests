@@ -28,6 +28,49 @@ test "mail and web addresses are left over" {
     == "phone=555-0134|?jane@example.com|?https://example.com/a?b"
 }
 
+// Returns the street, the apartment, the region and the postal code.
+fn located(pasted: Str, name: Str = "US") -> Text {
+  entry = sort(pasted, country(name)).entry
+  [entry.street, entry.apartment, entry.region, entry.postal_code].join("|")
+}
+
+test "the postal code is told from other numbers" {
+  expect located("12345 Main St\nSpringfield 62704") == "12345 Main St|||62704"
+  expect located("12345 Broadway\nSpringfield") == "12345 Broadway|||"
+  expect located("Order 55555\nPO Box 12345\nSpringfield\n62704\n99999") == "PO Box 12345|||62704"
+  expect located("Suite 1200, 1 George St, Sydney 2000", "Australia")
+    == "1 George St|Suite 1200||2000"
+  expect located("Postfach 12345\n10115 Berlin", "Germany") == "Postfach 12345|||10115"
+  expect located("1 High St, London sw1a1aa", "UK") == "1 High St|||sw1a1aa"
+}
+
+test "the region is found with or without a postal code" {
+  expect located("1 Elm St, Santa Fe, New Mexico 87501") == "1 Elm St||New Mexico|87501"
+  expect located("1 Elm St, Miami FL 33101-1234") == "1 Elm St||FL|33101-1234"
+  expect located("1 Elm St, Springfield, IL 6270") == "1 Elm St||IL|"
+  expect located("12 Oak Ct 62704\nwave to me") == "12 Oak Ct|||62704"
+}
+
+test "a street is cut out of a line that runs on" {
+  street = each("12 Main St", "12 W 34th St NW", "12 Old Court Rd", "12 County Road 9", "PO Box 7")
+  town = each("Springfield", "St Louis", "West Bend")
+  expect located("Jane Doe {street} {town} IL 62704") == "{street}||IL|62704"
+  expect located("Send 2 boxes to 12 Main St Springfield IL") == "12 Main St||IL|"
+  expect located("Hans Müller Hauptstraße 5 a 10115 Berlin", "Germany") == "Hauptstraße 5 a|||10115"
+}
+
+test "a street on a line of its own stays whole" {
+  street = each("1 Avenue of the Americas", "1 Park Avenue South", "High Street", "4-12 Main St")
+  expect located("Acme\n{street}\nNew York, NY 10001") == "{street}||NY|10001"
+  expect located("Straße des 17. Juni 5\n10115 Berlin", "Germany")
+    == "Straße des 17. Juni 5|||10115"
+}
+
+test "a number by itself is the house's or the apartment's" {
+  expect located("12, rue Cler\n75007 Paris", "France") == "12, rue Cler|||75007"
+  expect located("12 Main St{each(" ", ", ", "\n")}4B\nSpringfield 62704") == "12 Main St|4B||62704"
+}
+
 test "the check notices a character that's lost, changed or doubled" {
   kept = Sorted {
     entry: Contact { country: "", name: "Jane", leftovers: ["4"] },

@@ -122,6 +122,12 @@ pub fn Template.prints(self, field: Field) -> Bool {
   @lines.any(line => line.slots.any(slot => slot.field == field))
 }
 
+// Returns false if either isn't on the label.
+pub fn Template.is_before(self, first: Field, second: Field) -> Bool {
+  order = @order()
+  order.find(first) is some(earlier) and order.find(second) is some(later) and earlier < later
+}
+
 pub fn Template.caption(self, field: Field) -> Text { @captions.get(field) else field.caption }
 
 // As are "Street" and, where it's listed as an ending, "Hauptstraße".

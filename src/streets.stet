@@ -1,0 +1,130 @@
+// Finds the street and its house number in a paste.
+import ./paste { Paste, Span }
+import ./template { Template }
+
+pub fn place(edit text: Paste, country: Template) {
+  if text.has(:street) { return }
+
+  // Of those that score the same, the last one before the postal code wins, or else the first.
+  code_start = text.find(:field(:postal_code))?.start else 0
+  runs = text.runs().filter(run => score(text, run, country) > 0)
+  run = runs.max_by(run => {
+    (score(text, run, country), if run.start < code_start { run.start } else { -run.start })
+  }) else return
+
+  street = if country.is_number_first {
+    number_first_street(text, run, country)
+  } else {
+    number_last_street(text, run, country)
+  }
+
+  text.put(street, :field(:street))
+  place_lone_numbers(edit text, street, country)
+}
+
+// Returns 0 for words that can't be a street.
+fn score(text: Paste, run: Span, country: Template) -> Int {
+  words = text.at(run)
+  (first, last) = (words[0], words[words.size - 1])
+  has_number = words.any(word => word.starts_with_digit())
+  if has_number and words.any(word => country.is_street_word(word.key)) { return 4 }
+  if words.any(word => word.is_chatter()) { return 0 }
+
+  // "St Louis" isn't a street, but "rue Cler" is.
+  is_named =
+    country.is_street_word(last.key) or (country.is_street_word(first.key) and first.key.size > 2)
+  if is_named and has_lone_number(text, run, country) { return 4 }
+
+  if has_number and words.any(word => not word.has_digit() and not word.key.is_empty()) {
+    numbered = if country.is_number_first { first } else { last }
+    return if numbered.starts_with_digit() { 3 } else { 1 }
+  }
+
+  if is_named { 2 } else { 0 }
+}
+
+// Leaves out what comes before and after it in a line such as "Jane Doe 12 Main St Springfield".
+fn number_first_street(text: Paste, run: Span, country: Template) -> Span {
+  var number =
+    run.start + (text.at(run).find_where(word => word.starts_with_digit()) else return run)
+  if number > run.start and text.key(number - 1) == "box" {
+    has_initials = number - 2 >= run.start and text.key(number - 2) == "po"
+    return Span(if has_initials { number - 2 } else { run.start }, number + 1)
+  }
+
+  if number == run.end - 1 { return run }
+
+  // In "12 Court St" and "12 St James Rd", the first word is the street's name.
+  name_start = number + 2
+  kind = name_start
+    + (text.at(Span(name_start, run.end)).find_where(word => { country.is_street_word(word.key) })
+      else return Span(number, run.end))
+
+  // In "send 2 boxes to 12 Main St", the first number isn't the house's.
+  for at in number + 1..kind {
+    if text.words[at].starts_with_digit() and text.words[at - 1].is_chatter() { number = at }
+  }
+
+  var end = kind + 1
+  while end < run.end and continues_street(text, end, run, country) { end += 1 }
+  has_apartment = end + 1 == run.end and text.words[end].has_digit()
+  Span(number, if has_apartment or runs_into_town(text, run, country) { end } else { run.end })
+}
+
+// As do the ends of "Old Court Rd", "Main St NW" and "County Road 9", but not the start of a town
+// such as "St Louis" or "West Bend".
+fn continues_street(text: Paste, at: Int, run: Span, country: Template) -> Bool {
+  word = text.words[at]
+  is_last = at + 1 == run.end
+  word.is_number()
+    or (country.is_street_word(word.key) and (word.key != "st" or is_last))
+    or (country.directions.has(word.key) and (word.key.size <= 2 or is_last))
+}
+
+fn runs_into_town(text: Paste, run: Span, country: Template) -> Bool {
+  if text.has(:town) or not country.is_before(:town, :postal_code) { return false }
+  text.words.get(run.end)?.place is some(:field(:region | :postal_code))
+    or (not text.has(:postal_code) and text.runs().last() == run)
+}
+
+// Leaves out the name in a line such as "Hans Müller Hauptstraße 5 a 10115 Berlin".
+fn number_last_street(text: Paste, run: Span, country: Template) -> Span {
+  words = text.at(run)
+  number = words.find_last_where(word => word.starts_with_digit()) else return run
+  if number == 0 { return run }
+  has_letter = words.get(number + 1)?.key.size == 1
+  end = run.start + number + if has_letter { 2 } else { 1 }
+
+  kind = words.find_last_where(word => country.is_street_word(word.key)) else 0
+  is_own_word =
+    country.street_endings.has(words[kind].key) or country.street_words.has(words[kind].key)
+  name_start = if is_own_word { kind - 1 } else { kind }
+  is_one_line = run.start == 0 and not text.starts_part(run.end)
+  Span(if is_one_line and name_start >= 2 { name_start } else { run.start }, end)
+}
+
+fn is_lone_number(text: Paste, at: Int) -> Bool {
+  text.is_open(at)
+    and text.words[at].has_digit()
+    and text.key(at).size <= 4
+    and (text.starts_part(at) or not text.is_open(at - 1))
+    and (text.starts_part(at + 1) or not text.is_open(at + 1))
+}
+
+// As in "12, rue Cler".
+fn has_lone_number(text: Paste, street: Span, country: Template) -> Bool {
+  is_lone_number(text, if country.is_number_first { street.start - 1 } else { street.end })
+}
+
+// A short number by itself next to the street is the house's if that has none, and otherwise the
+// apartment's.
+fn place_lone_numbers(edit text: Paste, street: Span, country: Template) {
+  if not text.at(street).any(word => word.has_digit()) and has_lone_number(text, street, country) {
+    at = if country.is_number_first { street.start - 1 } else { street.end }
+    text.words[at].place = :field(:street)
+  }
+
+  for at in [street.end, street.start - 1] {
+    if is_lone_number(text, at) { text.words[at].place = :field(:apartment) }
+  }
+}
