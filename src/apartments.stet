@@ -44,8 +44,10 @@ fn phrase_end(text: Paste, run: Span, start: Int, country: Template) -> Int {
     if next < run.end and is_self_contained(text.words[next], country) {
       end = next + 1
     } else if next > end and next < run.end and is_identifier(text.words[next], country) {
-      has_letter = next + 2 == run.end and text.key(next + 1).size == 1  // As in "Apt 4 B".
-      end = if has_letter { run.end } else { next + 1 }
+      // As in "Apt 4 B".
+      has_letter =
+        next + 1 < run.end and text.key(next + 1).size == 1 and not text.words[next + 1].has_digit()
+      end = next + if has_letter { 2 } else { 1 }
     } else if next == end and is_numbered_floor(text, run, end, country) {
       has_door = end + 3 == run.end and is_identifier(text.words[end + 2], country)
       end = if has_door { run.end } else { end + 2 }

@@ -7,7 +7,7 @@ import ./template { Template }
 
 const max_caption_words = 3
 
-type Meaning = field(Field) | name_part | country | address | unknown
+type Meaning = field(Field) | name_part | country | address | introduction | unknown
 
 const meanings: List<(Lexicon, Meaning)> = [
   (Lexicon("name, full name, customer, customer name, contact, attn, nom, naam"), :field(:person)),
@@ -52,13 +52,18 @@ fn caption_ending_at(text: Paste, last: Int) -> Caption {
     key = text.key_of(span)
     (_, meaning) = meanings.first_where(((names, _)) => names.has(key)) else continue
 
-    // In "Please send it to:" or "Maiden name:", the words before it change what it means.
+    // In "Billing address:" or "Maiden name:", the words before it change what it means.
     is_qualified = start > first and text.starts_line(first) and not text.words[first].has_digit()
     if not is_qualified { return Caption { span, meaning } }
-    return Caption { span: Span(first, last + 1), meaning: :unknown }
+    return Caption {
+      span: Span(first, last + 1),
+      meaning: if meaning == :address { :introduction } else { :unknown },
+    }
   }
 
-  Caption { span: Span(last, last + 1), meaning: :unknown }
+  // A lower-case word is the end of a longer caption, such as "Gate code:".
+  is_longer = text.words[last].text[0] is 'a'..='z' and text.starts_line(first)
+  Caption { span: Span(if is_longer { first } else { last }, last + 1), meaning: :unknown }
 }
 
 fn place_value(edit text: Paste, caption: Caption, line: Span, country: Template) {
@@ -69,6 +74,7 @@ fn place_value(edit text: Paste, caption: Caption, line: Span, country: Template
 
   match caption.meaning {
     :address => text.put(caption.span, :marker)
+    :introduction => text.put(caption.span, :leftover)
     :name_part => {
       text.put(caption.span, :marker)
       text.put(value, :field(:person))

@@ -3,6 +3,7 @@
 import ./apartments
 import ./captions
 import ./contact { Contact, Field }
+import ./names
 import ./paste { Paste, Sorted, Span, is_separator }
 import ./phones
 import ./postal
@@ -46,6 +47,8 @@ fn place_words(take text: Paste, country: Template) -> Paste {
   for span in apartments.find(text, country) { text.put(span, :field(:apartment)) }
   streets.place(edit text, country)
   postal.place_region(edit text, country)
+  names.place_town(edit text, country)
+  names.place_recipient(edit text, country)
   text
 }
 

@@ -23,6 +23,11 @@ test "a caption that's unknown or repeated is left over, with its value" {
   ) == "name=Jane|?Name: John|?Gate code: 4471|?Maiden name: Roe|?Country: Peru|?Fax: 555-0134"
 }
 
+test "an address is sorted whatever introduces it" {
+  expect sorted("Billing address: 1 Elm St") == "street=1 Elm St|?Billing address:"
+  expect sorted("Info: Jane Doe, 1 Elm St") == "name=Jane Doe|street=1 Elm St|?Info:"
+}
+
 test "mail and web addresses are left over" {
   expect sorted("jane@example.com\nTel: 555-0134 https://example.com/a?b")
     == "phone=555-0134|?jane@example.com|?https://example.com/a?b"
@@ -69,6 +74,59 @@ test "a street on a line of its own stays whole" {
 test "a number by itself is the house's or the apartment's" {
   expect located("12, rue Cler\n75007 Paris", "France") == "12, rue Cler|||75007"
   expect located("12 Main St{each(" ", ", ", "\n")}4B\nSpringfield 62704") == "12 Main St|4B||62704"
+}
+
+test "the same address is understood however it's laid out" {
+  pasted = each(
+    "Jane Doe\n12 Main St Apt 4\nSpringfield, IL 62704\n217-555-0134",
+    "  Jane Doe\r\n\r\n12 Main St\r\nApt 4\r\nSpringfield\r\nIL\r\n62704\r\nUSA\r\nTel. 217-555-0134\r\n",
+    "Jane Doe, 12 Main St, Apt 4, Springfield, IL 62704, 217-555-0134",
+    "Jane Doe 12 Main St Apt 4 Springfield IL 62704 USA 217-555-0134",
+    "Jane Doe\t217-555-0134\tApt 4\t12 Main St\tSpringfield\tIL\t62704",
+    "Ship to: Jane Doe - 12 Main St Apt 4 - Springfield IL 62704 - 217-555-0134",
+    "Address: 12 Main St Apt 4, Springfield IL 62704\nPhone: 217-555-0134\nJane Doe",
+  )
+  expect sorted(pasted)
+    == "name=Jane Doe|street=12 Main St|apartment=Apt 4|town=Springfield|region=IL|postal code=62704|phone=217-555-0134"
+}
+
+test "the message around an address is left over" {
+  expect sorted(
+    "Hi Bob,\nplease send it here\njane doe\n12 main st\nnew york 10001\nLeave at back door, thanks!\nOrder #123"
+  )
+    == "name=jane doe|street=12 main st|town=new york|postal code=10001|?Hi Bob|?please send it here|?Leave at back door, thanks!|?Order #123"
+}
+
+test "a person is told from a company" {
+  address = "\n1 Elm St"
+  expect sorted("Jane Doe\nBlue Bakery{address}")
+    == "name=Jane Doe|company=Blue Bakery|street=1 Elm St"
+  expect sorted("Blue Bakery\nDr Doe{address}") == "name=Dr Doe|company=Blue Bakery|street=1 Elm St"
+  expect sorted("3M, Inc.\nDoe, Jane{address}") == "name=Doe, Jane|company=3M, Inc.|street=1 Elm St"
+  expect sorted("Acme LLC{address}") == "company=Acme LLC|street=1 Elm St"
+  expect sorted("John Doe, Jr.\nSales\nAcme LLC{address}")
+    == "name=John Doe, Jr.|company=Acme LLC|street=1 Elm St|?Sales"
+}
+
+test "each country's template says where the town and the names are" {
+  expect sorted("Ann Lee\nFlat 2, Rose Court\n7 High St\nShere\nGuildford\nSurrey\nGU5 9HF", "UK")
+    == "name=Ann Lee|company=Rose Court|street=7 High St|apartment=Flat 2|district=Shere|town=Guildford|region=Surrey|postal code=GU5 9HF"
+  expect sorted(
+    "Bäckerei Roth\nHerrn\nHans Müller\nHauptstr. 5\n60311 Frankfurt am Main Germany",
+    "Germany",
+  )
+    == "name=Herrn Hans Müller|company=Bäckerei Roth|street=Hauptstr. 5|town=Frankfurt am Main|postal code=60311"
+  expect sorted("Marie Dupont 12 rue de la Paix 75002 Paris Cedex 02", "France")
+    == "name=Marie Dupont|street=12 rue de la Paix|town=Paris Cedex 02|postal code=75002"
+  expect sorted(
+    each("Kis Anna\nPécs\nFő utca 3.\n7621", "Kis Anna, 7621 Pécs, Fő utca 3."),
+    "Hungary",
+  ) == "name=Kis Anna|street=Fő utca 3.|town=Pécs|postal code=7621"
+}
+
+test "the letter of an apartment doesn't end up in the town" {
+  expect sorted("1 Elm St Apt 4 B Salem OR 97301")
+    == "street=1 Elm St|apartment=Apt 4 B|town=Salem|region=OR|postal code=97301"
 }
 
 test "the check notices a character that's lost, changed or doubled" {

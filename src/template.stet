@@ -128,6 +128,10 @@ pub fn Template.is_before(self, first: Field, second: Field) -> Bool {
   order.find(first) is some(earlier) and order.find(second) is some(later) and earlier < later
 }
 
+pub fn Template.share_line(self, first: Field, second: Field) -> Bool {
+  @lines.any(line => line.slots.count(slot => slot.field == first or slot.field == second) == 2)
+}
+
 pub fn Template.caption(self, field: Field) -> Text { @captions.get(field) else field.caption }
 
 // As are "Street" and, where it's listed as an ending, "Hauptstraße".
