@@ -3,6 +3,7 @@
 import ./apartments
 import ./captions
 import ./contact { Contact, Field }
+import ./lexicon { key_of }
 import ./names
 import ./paste { Paste, Sorted, Span, is_separator }
 import ./phones
@@ -54,4 +55,38 @@ fn place_words(take text: Paste, country: Template) -> Paste {
 
 fn is_internet_address(word: Str) -> Bool {
   word.has('@') or word.contains("://") or word.starts_with("www.")
+}
+
+// Returns the country whose template makes the most sense of the text. That's `current`, unless
+// another fits better and has its name or its kind of postal code there.
+pub fn guess_country(pasted: Str, candidates: [Template], current: Template) -> Text {
+  words = Paste(pasted)
+  var best: Text = current.name, best_fit = fit(place_words(words, current), current)
+  for country in candidates {
+    placed = place_words(words, country)
+    is_plausible = placed.find(:country) is not none or placed.has(:postal_code)
+    if is_plausible and fit(placed, country) > best_fit {
+      (best, best_fit) = (country.name, fit(placed, country))
+    }
+  }
+
+  best
+}
+
+fn fit(placed: Paste, country: Template) -> Int {
+  entry = placed.gather(country.name).entry
+  street = Paste(entry.street).words
+  numbered = if country.is_number_first { street.first() } else { street.last() }
+  has_code = country.is_postal_code(entry.postal_code)
+  signs = [
+    (8, placed.find(:country) is not none),
+    (2, has_code),
+    (2, has_code and entry.postal_code.bytes.any(byte => byte.is_letter())),
+    (2, country.regions.has(key_of(entry.region))),
+    (2, not country.phone_prefix.is_empty() and entry.phone.starts_with(country.phone_prefix)),
+    (2, street.any(word => country.is_street_word(word.key))),
+    (1, numbered?.starts_with_digit() == true),
+    (1, entry.has(:town)),
+  ]
+  signs.sum(((points, is_there)) => if is_there { points } else { 0 })
 }

@@ -158,3 +158,35 @@ test "no jumble of address pieces loses a character" (choices: List<u8>) {
 }
 
 test "no text at all loses a character" (pasted: Text) { expect_nothing_lost(pasted) }
+
+const samples = [
+  ("United States", "Jane Doe\n12 Main St\nHolland, MI 49423"),
+  ("United States", "Air Canada, 1 Elm St, Springfield 62704"),
+  ("Canada", "Luc Roy\n10 King St W\nToronto ON M5H 1A1"),
+  ("United Kingdom", "Ann Lee, 10 Downing Street, London SW1A 2AA"),
+  ("United Kingdom", "Ann Lee\n1 High Street\nPerth\nScotland"),
+  ("Australia", "Sam Hill\n4/12 George St\nSydney NSW 2000"),
+  ("Germany", "Hans Müller\nHauptstraße 5\n10115 Berlin"),
+  ("Germany", "Hans Müller\nUnter den Linden 5\n10117 Berlin\n+49 30 123456"),
+  ("France", "Marie Dupont\n12 rue de la Paix\n75002 Paris"),
+  ("Netherlands", "Jan de Vries\nKeizersgracht 12\n1015 CS Amsterdam"),
+  ("Hungary", "Kis Anna\n1052 Budapest, Váci utca 12."),
+]
+
+test "the country is recognized, whichever one the form was on" {
+  for (name, pasted) in samples {
+    for current in built_in.all {
+      expect (pasted, guess_country(pasted, built_in.all, current)) == (pasted, name)
+    }
+
+    entry = sort(pasted, country(name)).entry
+    expect entry.has(:person) and entry.has(:street) and entry.has(:town)
+    expect entry.leftovers.is_empty()
+  }
+}
+
+test "with no sign of another country, the form stays on its own" {
+  current = country(each("US", "Germany", "UK"))
+  expect guess_country(each("", "Jane Doe, 12 High St, Oxford"), built_in.all, current)
+    == current.name
+}
