@@ -1,9 +1,12 @@
 // The program's state, and what the clerk can do to it. This module knows nothing about the screen.
 import ./countries { Countries }
 import ./form { Form }
+import ./sorter
 import ./template { Template }
 
-pub type Screen = form | country_picker | confirm_clear | confirm_quit
+pub type Notice = blank | info(Text) | problem(Text)
+
+pub type Screen = form | country_picker | field_picker | confirm_clear | confirm_quit
 
 pub data App {
   countries: Frozen<Countries>,
@@ -11,6 +14,8 @@ pub data App {
   home: Text?,
   form: Form,
   screen: Screen = :form,
+  notice: Notice = :blank,
+  selected_leftover: Size = 0,
   // What's typed to narrow the list that's open, and the row that's selected in it.
   query: Text = "",
   selected: Size = 0,
@@ -42,5 +47,34 @@ pub fn App.step_country(edit self, step: Int) {
 
 pub fn App.clear_form(edit self) {
   @form = Form(@home else @form.entry.country)
+  @notice = :blank
   @open(:form)
+}
+
+pub fn App.paste(edit self, text: Str) {
+  @form.draft = if @form.draft.is_blank() { text } else { "{@form.draft}\n{text}" }
+  if not @form.draft.is_blank() { @sort() }
+}
+
+// Sorts what's in the paste box, or if that's empty, the last paste again.
+pub fn App.sort(edit self) {
+  country_before = @form.entry.country
+  if not @form.draft.is_blank() {
+    // The rest of an address that's already in the form doesn't change its country.
+    if not @form.entry.has(:street) and not @form.entry.has(:postal_code) {
+      @form.switch_country(sorter.guess_country(@form.draft, @countries.all, @country()))
+    }
+
+    @form.sort_draft(@country())
+  } else if @form.last_paste is not none {
+    @form.sort_again(@country())
+  } else {
+    @notice = :problem("There's nothing to sort. Paste an address first.")
+    return
+  }
+
+  country = @form.entry.country
+  leftovers = @form.entry.leftovers.size.with_noun("leftover", "leftovers")
+  advice = if country == country_before { "" } else { " Wrong country? Press F2, then Ctrl-R." }
+  @notice = :info("Sorted for {country}, with {leftovers}.{advice}")
 }

@@ -1,24 +1,33 @@
 // The form, with its label beside it.
 part of view
 
-const first_control = "country"
+const first_control = "paste"
 const caption_width = 15
 
 fn form_screen(edit app: App) {
   editing = Field.all.first_where(field => ui.has_focus(field.key))
+  if app.screen == :form { take_pastes(edit app, is_in_field: editing is not none) }
+
   rows = app.form.rows(app.country(), editing)
-  controls: List<Text> = ["country"] + rows.map(field => Text(field.key))
+  controls: List<Text> = ["paste", "country"] + rows.map(field => Text(field.key)) + ["leftovers"]
   ui.row(height: :fill, () => {
-    ui.panel("Contact", width: :weighted(3), () => {
-      country_row(edit app)
-      for field in rows {
-        if field_row(edit app, field) { move_focus(controls, 1) }
-      }
+    ui.column(width: :weighted(3), () => {
+      paste_box(edit app)
+      ui.panel("Contact", () => {
+        country_row(edit app)
+        for field in rows {
+          if field_row(edit app, field) { move_focus(controls, 1) }
+        }
+      })
     })
 
-    ui.panel("Label", width: :weighted(2), () => label_preview(app))
+    ui.column(width: :weighted(2), () => {
+      ui.panel("Label", () => label_preview(app))
+      leftover_list(edit app)
+    })
   })
 
+  if ui.is_pressed(:char('r'), mods: :ctrl) { app.sort() }
   if ui.is_pressed(:down) { move_focus(controls, 1) }
   if ui.is_pressed(:up) { move_focus(controls, -1) }
   if ui.is_pressed(:function(2)) { app.open(:country_picker) }
@@ -27,7 +36,7 @@ fn form_screen(edit app: App) {
     if app.form.is_empty() { ui.quit() } else { app.open(:confirm_quit) }
   }
 
-  ui.text(" ^N new  ^Q quit  F2 country", style: muted)
+  footer(app, "^R sort  ^N new  ^Q quit  F2 country")
 }
 
 fn move_focus(controls: [Text], step: Int) {
@@ -72,7 +81,7 @@ fn remark(app: App, field: Field) -> Text? {
 }
 
 fn label_preview(app: App) {
-  if app.form.is_empty() { return }
+  if app.form.is_empty() { return ui.label("") }
   entry = app.form.entry
   for line in label.lines(entry, app.country(), app.is_abroad(entry.country)) { ui.text(line) }
 }

@@ -63,7 +63,7 @@ pub fn guess_country(pasted: Str, candidates: [Template], current: Template) -> 
   words = Paste(pasted)
   var best: Text = current.name, best_fit = fit(place_words(words, current), current)
   for country in candidates {
-    placed = place_words(words, country)
+    placed = place_words(copy words, country)
     is_plausible = placed.find(:country) is not none or placed.has(:postal_code)
     if is_plausible and fit(placed, country) > best_fit {
       (best, best_fit) = (country.name, fit(placed, country))

@@ -2,7 +2,7 @@
 //
 // This runs again after every key, so change the state only inside a handler, such as
 // `if ui.is_pressed(…)`.
-part form_view, country_view
+part form_view, paste_view, country_view
 
 import text_search
 import extra/term_ui as ui
@@ -22,12 +22,25 @@ pub fn show(edit app: App) {
   match app.screen {
     :form => {}
     :country_picker => country_picker(edit app)
+    :field_picker => field_picker(edit app)
     :confirm_clear => if is_discard_confirmed(edit app, "Clear the form?") {
       app.clear_form()
       ui.focus(first_control)
     }
     :confirm_quit => if is_discard_confirmed(edit app, "Quit?") { ui.quit() }
   }
+}
+
+fn footer(app: App, keys: Str) {
+  ui.column(padding: (1, 0), () => {
+    match app.notice {
+      :blank => ui.label("")
+      :info(text) => ui.text(text, style: Style { color: :green })
+      :problem(text) => ui.text(text, style: Style { color: :red, bold: true })
+    }
+
+    ui.text(keys, style: muted)
+  })
 }
 
 fn is_discard_confirmed(edit app: App, question: Str) -> Bool {

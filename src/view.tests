@@ -9,7 +9,11 @@ const left = "\x1b[D"
 const escape = "\x1b"
 const f2 = "\x1bOQ"
 const ctrl_n = "\x0e"
+const delete = "\x1b[3~"
+const ctrl_r = "\x12"
 const ctrl_q = "\x11"
+
+const janes_text = "Jane Doe\n12 Main Street Apt 4\nSpringfield, IL 62704\n217-555-0134"
 
 type Clerk { app: App, session: ui.Session, screen: Text = "" }
 
@@ -24,6 +28,8 @@ fn Clerk.press(edit self, keys: Str) {
   frame = @session.render((edit provider) => with ui.View = edit provider { show(edit @app) })
   @screen = frame.text()
 }
+
+fn Clerk.paste(edit self, text: Str) { @press("\x1b[200~{text.replace("\n", "\r")}\x1b[201~") }
 
 // Returns whether the screen has these texts, from top to bottom.
 fn Clerk.sees(self, texts: [Str]) -> Bool {
@@ -41,7 +47,7 @@ fn clerk_with_jane() -> Clerk {
 
 test "Enter, Tab and the arrows move through the fields, and the label follows" {
   var clerk = Clerk()
-  clerk.press("{down}Jane\r\t12 Main St{down}{down}Springfield{up}Apt 4")
+  clerk.press("{down}{down}Jane\r\t12 Main St{down}{down}Springfield{up}Apt 4")
   expect clerk.sees(["Jane", "12 Main St Apt 4", "Springfield"])
   expect clerk.app.form.entry.town == "Springfield"
 }
@@ -70,6 +76,7 @@ test "such a field stays while it's being retyped" {
 
 test "going through every country loses and hides nothing" {
   var clerk = clerk_with_jane()
+  clerk.press(down)
   arrow = each(left, right)
   for _ in built_in.all {
     clerk.press(arrow)
@@ -94,4 +101,54 @@ test "an unsaved form is only discarded after a y" {
   expect clerk.app.form.is_empty()
   clerk.press(ctrl_q)
   expect clerk.session.has_quit()
+}
+
+test "a paste is sorted at once, wherever the cursor is" {
+  var clerk = Clerk()
+  clerk.press(down.repeat(each(0..4)))
+  clerk.paste(janes_text)
+  expect clerk.app.form.entry == jane()
+    and clerk.sees(["Sorted for United States, with 0 leftovers."])
+}
+
+test "text that's typed in the paste box is sorted by Ctrl-R" {
+  var clerk = Clerk()
+  clerk.press(janes_text.replace("\n", "\r") + ctrl_r)
+  expect clerk.app.form.entry == jane() and clerk.app.form.draft == ""
+}
+
+test "one line that's pasted into a field stays there" {
+  var clerk = Clerk()
+  clerk.press(down.repeat(3))
+  clerk.paste("12 Bakers, Inc.\n")
+  expect clerk.app.form.entry.company == "12 Bakers, Inc."
+}
+
+test "a paste doesn't overwrite what was typed" {
+  var clerk = Clerk()
+  clerk.press("{down}{down}Janet")
+  clerk.paste(janes_text)
+  expect clerk.app.form.entry == Contact { ..jane(), name: "Janet", leftovers: ["Jane Doe"] }
+  expect clerk.sees(["Leftovers (1)", "Jane Doe"])
+}
+
+test "a leftover can be moved to a field, or dropped" {
+  var clerk = Clerk()
+  clerk.paste("{janes_text}\nBlue Bakery\njane@example.com\nand Sons")
+  expect clerk.sees(["Leftovers (3)", "Blue Bakery", "jane@example.com", "and Sons"])
+  clerk.press("{down.repeat(10)}\r{down}\r{delete}\r{down}\r{delete}\r")
+  expect clerk.app.form.entry == Contact { ..jane(), company: "Blue Bakery and Sons" }
+}
+
+test "a paste picks its country, and can be sorted again for another without losing edits" {
+  var clerk = Clerk()
+  clerk.paste("Marie Roy\n5 Kerkplein\n59000 Lille\nNord")
+  expect clerk.app.form.entry.country == "France"
+  sorted = clerk.app.form.entry
+
+  clerk.press("{f2}uk\r{down}{down}e{ctrl_r}")
+  expect clerk.app.form.entry.name == "Marie Roye" and clerk.app.form.entry.postal_code == ""
+  clerk.press("{f2}france\r{ctrl_r}")
+  expect clerk.app.form.entry
+    == Contact { ..sorted, name: "Marie Roye", leftovers: ["Marie Roy", "Nord"] }
 }

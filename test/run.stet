@@ -30,7 +30,7 @@ fn main() {
   terminal = Exec.stream(child, :input) else panic("it has no terminal")
   var screen = tui.Pane.new(80, 24, 0)
   wait_for(terminal, edit screen, "United States")
-  terminal.add("\x1b[D".bytes)
+  terminal.add("\t\x1b[D".bytes)
   wait_for(terminal, edit screen, "Postcode")
   terminal.add("\x11".bytes)
 
