@@ -1,7 +1,13 @@
 // The program's state, and what the clerk can do to it. This module knows nothing about the screen.
+part saving
+
+import ./book
+import ./contact { Contact }
 import ./countries { Countries }
 import ./form { Form }
+import ./label
 import ./sorter
+import ./store { Store, StoreError }
 import ./template { Template }
 
 pub type Notice = blank | info(Text) | problem(Text)
@@ -9,6 +15,7 @@ pub type Notice = blank | info(Text) | problem(Text)
 pub type Screen = form | country_picker | field_picker | confirm_clear | confirm_quit
 
 pub data App {
+  store: Store,
   countries: Frozen<Countries>,
   // The country that mail is sent from, which labels needn't name.
   home: Text?,
@@ -21,12 +28,12 @@ pub data App {
   selected: Size = 0,
 }
 
-pub fn App.new(take countries: Countries, home: Text?) -> App {
+pub fn App.new(store: Store, take countries: Countries, home: Text?) -> App {
   first = countries.named(home else "United States")
     else countries.all.first()
     else panic("there are no countries")
   form = Form(first.name)
-  App { countries: Frozen.of(countries), home, form }
+  App { store, countries: Frozen.of(countries), home, form }
 }
 
 // The template of the form's country.

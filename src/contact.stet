@@ -1,4 +1,5 @@
 // A customer's details. Every contact has every field, whichever of them its country uses.
+import json { Json }
 
 // `key` is the field's name in a template.
 pub table Field | key: Str      | caption: Str  | is_address: Bool {
@@ -27,6 +28,8 @@ pub data Contact {
   // Pasted text that belongs in no field.
   leftovers: List<Text> = [],
 }
+
+pub Contact is Json
 
 pub fn Contact.get(self, field: Field) -> Str {
   match field {
@@ -61,3 +64,9 @@ pub fn Contact.set(edit self, field: Field, take value: Text) {
 }
 
 pub fn Contact.has(self, field: Field) -> Bool { not @get(field).is_blank() }
+
+pub fn Contact.trimmed(self) -> Contact {
+  var trimmed = self
+  for field in Field.all { trimmed.set(field, @get(field).trim()) }
+  trimmed
+}

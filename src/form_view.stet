@@ -27,6 +27,11 @@ fn form_screen(edit app: App) {
     })
   })
 
+  if ui.is_pressed(:char('s'), mods: :ctrl) {
+    app.save()
+    if app.form.is_empty() { ui.focus(first_control) }
+  }
+
   if ui.is_pressed(:char('r'), mods: :ctrl) { app.sort() }
   if ui.is_pressed(:down) { move_focus(controls, 1) }
   if ui.is_pressed(:up) { move_focus(controls, -1) }
@@ -36,7 +41,7 @@ fn form_screen(edit app: App) {
     if app.form.is_empty() { ui.quit() } else { app.open(:confirm_quit) }
   }
 
-  footer(app, "^R sort  ^N new  ^Q quit  F2 country")
+  footer(app, "^S save  ^R sort  ^N new  ^Q quit  F2 country")
 }
 
 fn move_focus(controls: [Text], step: Int) {

@@ -1,17 +1,25 @@
-// addressform
+// addressform [FOLDER] [--home COUNTRY]
 //
 // Shows the contact form on the terminal until the clerk quits.
 import cli
 import io
 import screen_io { ScreenIo }
+import system
 import terminal
 import extra/term_ui as ui
 import ./app { App }
 import ./countries
+import ./store { Store, StoreError }
 import ./view
 
-// Sorts pasted addresses into a contact form.
-data Options is cli.Cli {}
+// Sorts pasted addresses into contacts, and keeps them in FOLDER (./address-book unless it's
+// given).
+data Options {
+  folder: cli.File?,
+  home: Text?,  // the country that you send mail from, which is then left off labels
+}
+
+Options is cli.Cli { folder as "FOLDER", home as "--home COUNTRY" }
 
 // How long the program has to finish after a signal such as SIGTERM.
 const time_to_stop = 5s
@@ -29,9 +37,24 @@ fn run_on_screen(edit app: App) -> ui.Ending {
   ending
 }
 
+fn start(options: Options) -> App {
+  folder = Store.open(options.folder?.path() else "address-book")
+  _ = folder.read_book()  // If it's damaged, say so before anything is typed.
+  known = countries.built_in()
+  var home: Text? = none
+  if options.home is some(name) {
+    home = known.named(name)?.name else fail StoreError { message: "{name} has no template" }
+  }
+
+  App(folder, known, home)
+}
+
 fn main() -> u8 {
-  _ = cli.read<Options>("addressform") catch e { return cli.report(e) }
-  var app = App(countries.built_in(), none)
+  options = cli.read<Options>("addressform") catch e { return cli.report(e) }
+  var app = start(options) catch e {
+    return io.report(2, "addressform: {system.unquoted_line(e.message)}")
+  }
+
   ending = run_on_screen(edit app) catch e {
     return io.report(1, "addressform: can't use the terminal: {e}")
   }

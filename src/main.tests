@@ -1,9 +1,10 @@
 // These tests run the real main on a fake terminal. Time is simulated, so waiting takes no time.
 import sockets { FakeSignals }
-import system { FakeEnv, FakeLog, FakeStdin, FakeStdout }
+import system { FakeDisk, FakeEnv, FakeLog, FakeStdin, FakeStdout }
 import unix { FakeTerminal }
 
 with Env = FakeEnv.new(),
+  Fs, Disk, FileInfo, FileControl = FakeDisk.new(),
   Log = FakeLog.new(),
   Signals = FakeSignals.new(),
   Stdin = FakeStdin { input: [], stays_open: true },
@@ -34,4 +35,25 @@ test "the terminal is put back after SIGTERM" {
 test "it says so if there's no terminal" {
   Terminal.attached = false
   expect main() == 1 and Log.lines.any(line => line.contains("can't use the terminal"))
+}
+
+test "labels name the country unless it's the home one" {
+  run_as_written()
+  (arguments, ending) = each(("book", "GERMANY\n"), ("book --home deutschland", ""))
+  Env.arguments = arguments.words().map(word => Text(word))
+  Stdin.after(1s, "\x1b[200~Hans Roth, Hauptstr. 5, 10115 Berlin\x1b[201~\x13\x11")
+  expect main() == 0
+  expect Fs.files["book/labels/0001.txt"] == "Hans Roth\nHauptstr. 5\n10115 Berlin\n{ending}"
+}
+
+test "it doesn't start with an unknown home country" {
+  run_as_written()
+  Env.arguments = ["--home", "Atlantis"]
+  expect main() == 2 and Log.lines.any(line => line.contains("Atlantis has no template"))
+}
+
+test "it doesn't start with a damaged contacts file" {
+  run_as_written()
+  Fs.files["address-book/contacts.json"] = copy `{"contacts": [{"name": 1}]}`.bytes
+  expect main() == 2 and Log.lines.any(line => line.contains("contacts.json is damaged"))
 }

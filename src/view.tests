@@ -1,6 +1,10 @@
 // A Session runs the view with no terminal.
+import system { FakeDisk }
 import ./contact { Contact }
 import ./helpers { built_in, jane }
+import ./store { Store }
+
+with Fs, Disk, FileInfo, FileControl = FakeDisk.new()
 
 const up = "\x1b[A"
 const down = "\x1b[B"
@@ -11,6 +15,7 @@ const f2 = "\x1bOQ"
 const ctrl_n = "\x0e"
 const delete = "\x1b[3~"
 const ctrl_r = "\x12"
+const ctrl_s = "\x13"
 const ctrl_q = "\x11"
 
 const janes_text = "Jane Doe\n12 Main Street Apt 4\nSpringfield, IL 62704\n217-555-0134"
@@ -18,7 +23,11 @@ const janes_text = "Jane Doe\n12 Main Street Apt 4\nSpringfield, IL 62704\n217-5
 type Clerk { app: App, session: ui.Session, screen: Text = "" }
 
 fn Clerk.new() -> Clerk {
-  var clerk = Clerk { app: App(built_in, "United States"), session: ui.Session.new((80, 24)) }
+  var clerk = Clerk {
+    app: App(Store.open("book"), built_in, "United States"),
+    session: ui.Session.new((80, 24)),
+  }
+
   clerk.press("")
   clerk
 }
@@ -151,4 +160,61 @@ test "a paste picks its country, and can be sorted again for another without los
   clerk.press("{f2}france\r{ctrl_r}")
   expect clerk.app.form.entry
     == Contact { ..sorted, name: "Marie Roye", leftovers: ["Marie Roy", "Nord"] }
+}
+
+fn saved() -> List<Contact> { Store.open("book").read_book().contacts }
+
+fn label_file(number: Str) -> Text? { Fs.files.get("book/labels/{number}.txt")?.utf8_lossy() }
+
+test "saving keeps the contact with its leftovers, prints its label and clears the form" {
+  var clerk = Clerk()
+  clerk.paste("{janes_text}\njane@example.com")
+  clerk.press(ctrl_s)
+  expect saved() == [Contact { ..jane(), leftovers: ["jane@example.com"] }]
+  expect label_file("0001") == "Jane Doe\n12 Main Street Apt 4\nSpringfield, IL 62704\n"
+  expect clerk.app.form.is_empty() and clerk.sees(["Saved as contact 1.", "book/labels/0001.txt"])
+
+  clerk.paste("Hans Müller\nHauptstraße 5\n10115 Berlin")
+  clerk.press(ctrl_s)
+  expect label_file("0002") == "Hans Müller\nHauptstraße 5\n10115 Berlin\nGERMANY\n"
+  expect clerk.app.form.entry.country == "United States"
+}
+
+test "a field that isn't on the label is saved all the same" {
+  var clerk = clerk_with_jane()
+  clerk.press("{f2}germany\r{ctrl_s}")
+  expect saved() == [Contact { ..jane(), country: "Germany" }]
+}
+
+test "text in the paste box is sorted and shown before it's saved" {
+  var clerk = clerk_with_jane()
+  clerk.press("ring twice!{ctrl_s}")
+  expect saved().is_empty() and clerk.app.form.entry.leftovers == ["ring twice!"]
+}
+
+test "a contact needs a name, and a label needs an address" {
+  var clerk = Clerk()
+  clerk.paste("217-555-0134")
+  clerk.press(ctrl_s)
+  expect saved().is_empty() and clerk.sees(["needs a name or a company"])
+  clerk.press("{down}{down} Jane {ctrl_s}")
+  expect saved().map(each_one => each_one.name) == ["Jane"] and label_file("0001") is none
+  expect clerk.sees(["Saved as contact 1. No label was printed: the street is missing."])
+}
+
+test "if the disk is full, the form is kept so that it can be saved later" {
+  var clerk = clerk_with_jane()
+  Fs.free_bytes = 0
+  clerk.press(ctrl_s)
+  expect clerk.app.form.entry == jane() and clerk.sees(["Not saved"])
+  Fs.free_bytes = 1 << 20
+  clerk.press(ctrl_s)
+  expect saved() == [jane()]
+}
+
+test "a contacts file that has been damaged isn't overwritten" {
+  var clerk = clerk_with_jane()
+  Fs.files["book/contacts.json"] = copy "oops".bytes
+  clerk.press(ctrl_s)
+  expect Fs.files["book/contacts.json"] == "oops" and clerk.sees(["Not saved", "damaged"])
 }

@@ -1,0 +1,53 @@
+// The folder that holds contacts.json, labels/ and countries/.
+import io
+import json
+import ./book { Book }
+
+// How long to wait for another copy of the program that's saving.
+const patience = 10s
+
+pub data Store { folder: Path }
+
+pub data StoreError { message: Text }
+
+fn problem(error: io.Error) -> StoreError { StoreError { message: "{error.unquoted()}" } }
+
+pub fn Store.open(folder: Path) -> Store {
+  io.make_folders(folder) catch e { fail problem(e) }
+  Store { folder }
+}
+
+fn Store.book_path(self) -> Path { "{@folder}/contacts.json" }
+
+// A damaged file is never taken for an empty one, since the next save would erase it.
+pub fn Store.read_book(self) -> Book {
+  saved = io.read(@book_path()) catch e {
+    if e.reason is :missing { return Book() }
+    fail problem(e)
+  }
+
+  json.decode_saved<Book>(saved) catch e {
+    fail StoreError { message: "contacts.json is damaged: {e}" }
+  }
+}
+
+// Applies `change` to the contacts as they are on disk now, while other copies of the program wait.
+pub fn Store.change_book(self, change: fn(edit Book) fails StoreError) {
+  _lock = io.lock("{@folder}/", patience) catch e { fail problem(e) }
+  var contacts = @read_book()
+  change(edit contacts)
+  io.save(@book_path(), "{json.pretty(json.encode(contacts))}\n") catch e { fail problem(e) }
+}
+
+// Returns the file's name, for the clerk.
+pub fn Store.write_label(self, position: Size, lines: [Text]) -> Text {
+  path: Path = "{@folder}/labels/{book.number(position).zero_pad(4)}.txt"
+  {
+    io.make_folders("{@folder}/labels")
+    io.save(path, "{lines.join("\n")}\n")
+  } catch e {
+    fail problem(e)
+  }
+
+  "{path.display()}"
+}
