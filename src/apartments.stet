@@ -14,17 +14,20 @@ const spelled_numbers = Lexicon(
 pub fn find(text: Paste, country: Template) -> List<Span> {
   var found = List<Span>()
   for run in text.runs() {
-    var at = run.start, is_after_street = false
+    var at = run.start, is_after_street = false, is_remark = false
     while at < run.end {
+      word = text.words[at]
       end = phrase_end(text, run, at, country)
 
-      // In the middle of a sentence it's something else, as in "order #123" or "leave at flat 2".
+      // In a remark it's something else, as in "ticket #123" or "leave at flat 2".
       is_before_street = end < run.end and text.words[end].starts_with_digit()
-      if end > at and (at == run.start or is_after_street or is_before_street) {
+      is_after_name =
+        not is_remark and word.text[0] != '#' and end == run.end and text.words[end - 1].has_digit()
+      if end > at and (at == run.start or is_after_street or is_before_street or is_after_name) {
         found.push(Span(at, end))
         at = end
       } else {
-        word = text.words[at]
+        if word.is_chatter() { is_remark = true }
         if word.has_digit() or country.is_street_word(word.key) { is_after_street = true }
         at += 1
       }

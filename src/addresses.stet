@@ -1,0 +1,187 @@
+// Decides whether two addresses are the same. Words may be abbreviated or misspelled, but numbers
+// and apartments have to match exactly.
+import ./apartments
+import ./contact { Contact, Field }
+import ./lexicon { Lexicon, key_of }
+import ./paste { Paste }
+import ./spelling { are_close, tokens }
+import ./template { Template }
+
+const ordinal_endings = Lexicon("st, nd, rd, th")
+
+// An address in the form in which it's compared.
+pub data Address {
+  // This is empty if no apartment is given.
+  apartment: List<Text>,
+  // The street's numbers, with their letters.
+  numbers: List<Text>,
+  // Whether it starts like "4/12 Main St", which is apartment 4 of house 12.
+  has_double_number: Bool,
+  street: List<Text>,
+  town: List<Text>,
+  region: Text,
+  postal_code: Text,
+}
+
+pub type Relation = same | one_has_apartment | other_apartment | different | one_has_no_street
+
+pub fn Address.new(contact: Contact, country: Template) -> Address {
+  var street = Paste(contact.street)
+  for span in apartments.find(street, country) { street.put(span, :marker) }
+
+  var numbers = List<Text>(), words = List<Text>()
+  for position, word in street.words {
+    if word.place == :marker { continue }
+    for token in tokens(word.text) {
+      if word.starts_with_digit() and ordinal_endings.has(token) { continue }
+      if token[0].is_digit()
+          or (token.size <= 2 and word.has_digit())
+          or is_house_letter(street, position, country) {
+        numbers.push(token)
+      } else if country.street_endings.ending_of(token) is some(ending) and ending != token {
+        words.append([token.trim_suffix(ending), ending])
+      } else {
+        words.push(token)
+      }
+    }
+  }
+
+  region = key_of(contact.region)
+  Address {
+    apartment: apartment_of(contact, country),
+    numbers,
+    has_double_number: street.words.first() is some(first) and is_double_number(first.text),
+    street: words,
+    town: tokens(contact.town),
+    region: country.regions.spellings_of(region).first() else region,
+    postal_code: key_of(contact.postal_code),
+  }
+}
+
+// As is the letter in "12 A Main St" or "12 Main St 4 N", but not the one in "12 N Main St".
+fn is_house_letter(street: Paste, at: Int, country: Template) -> Bool {
+  key = street.key(at)
+  is_word = country.directions.has(key) or country.is_street_word(key)
+  key.size == 1
+    and street.words.get(at - 1)?.is_number() == true
+    and (not is_word or at == street.words.size - 1)
+}
+
+fn is_double_number(word: Str) -> Bool {
+  word.split_in(ascii_set("/-")) is [_, house] and house.to_u64() is not none
+}
+
+// An apartment counts wherever it was written, even if that's in the street or among the leftovers.
+fn apartment_of(contact: Contact, country: Template) -> List<Text> {
+  var phrases: List<List<Text>> = [apartment_tokens(contact.apartment, country)]
+  fields: List<Field> = [:person, :company, :street, :district, :town]
+  for text in fields.map(field => Text(contact.get(field))) + contact.leftovers {
+    split = Paste(text)
+    for span in apartments.find(split, country) {
+      phrases.push_unique(
+        apartment_tokens(split.at(span).map(word => word.text).join(" "), country)
+      )
+    }
+  }
+
+  phrases.flat_map(phrase => phrase)
+}
+
+// "Apt 4B" and "#4-b" are the same, but "Floor 4" and "Apt -4" are not "Apt 4".
+fn apartment_tokens(phrase: Str, country: Template) -> List<Text> {
+  var found = List<Text>()
+  for word in phrase.words() {
+    if word.size > 1 and word[0] == '-' and word[1].is_digit() { found.push("-") }
+    for token in tokens(word) {
+      if country.apartment_words.has(token) { continue }
+      found.push(country.floor_words.spellings_of(token).first() else token)
+    }
+  }
+
+  found
+}
+
+pub fn apartments_differ(first: Address, second: Address) -> Bool {
+  claim result
+    == (first.apartment != [] and second.apartment != [] and first.apartment != second.apartment)
+
+  not first.apartment.is_empty()
+    and not second.apartment.is_empty()
+    and first.apartment != second.apartment
+}
+
+pub fn compare(first: Address, second: Address, country: Template) -> Relation {
+  // Different apartments are never the same address, however well the rest matches.
+  claim if apartments_differ(first, second) { result == :other_apartment }
+
+  if apartments_differ(first, second) { return :other_apartment }
+  if first.street.is_empty() or second.street.is_empty() { return :one_has_no_street }
+  if not is_same_street(first, second, country) { return :different }
+  if first.numbers == second.numbers {
+    return if first.apartment == second.apartment { :same } else { :one_has_apartment }
+  }
+
+  // A second number in the street may be an apartment.
+  (first_marks, second_marks) = (first.apartment + first.numbers, second.apartment + second.numbers)
+  if first_marks == second_marks and (first.has_double_number or second.has_double_number) {
+    return :same
+  }
+
+  if first_marks.size > 1 and second_marks.size > 1 { :other_apartment } else { :different }
+}
+
+pub fn is_same_street(first: Address, second: Address, country: Template) -> Bool {
+  phrases_match(first.street, second.street, country) and is_same_town(first, second, country)
+}
+
+// One postal code settles it. Failing that, nothing that both give may disagree.
+fn is_same_town(first: Address, second: Address, country: Template) -> Bool {
+  (a, b) = (first.postal_code, second.postal_code)
+  has_codes = not a.is_empty() and not b.is_empty()
+  if has_codes and (a.starts_with(b) or b.starts_with(a)) { return true }
+  if first.town.is_empty() or second.town.is_empty() { return not has_codes }
+  phrases_match(first.town, second.town, country)
+    and (first.region.is_empty()
+      or second.region.is_empty()
+      or are_close(first.region, second.region))
+    and (not has_codes or spelling.is_within(a, b, 2))
+}
+
+fn phrases_match(first: [Text], second: [Text], country: Template) -> Bool {
+  (short, long) = if first.size <= second.size { (first, second) } else { (second, first) }
+
+  // The longer one may have a "Street" or a "North" that the other left out.
+  var matched = 0, is_aligned = true
+  for word in long {
+    if matched < short.size and words_match(short[matched], word, country) {
+      matched += 1
+    } else if not country.is_street_word(word) and not country.directions.has(word) {
+      is_aligned = false
+    }
+  }
+
+  if is_aligned and matched == short.size { return true }
+  if short.size == long.size { return false }
+
+  // Or it may be spaced differently, as "Oak Wood" is. A lone letter is never a slip.
+  in_full = (short + long).map(word => spellings(word, country).first() else word)
+  slips = if in_full.all(word => word.size > 2) { 1 } else { 0 }
+  spelling.is_within(in_full[..short.size].join(""), in_full[short.size..].join(""), slips)
+}
+
+fn words_match(first: Str, second: Str, country: Template) -> Bool {
+  (a, b) = (spellings(first, country), spellings(second, country))
+
+  // Northeast isn't a misspelling of Northwest.
+  if not a.is_empty() and not b.is_empty() { return a.has(second) }
+  are_close(first, second)
+    or a.any(word => word.size > 3 and are_close(word, second))
+    or b.any(word => word.size > 3 and are_close(first, word))
+}
+
+fn spellings(word: Str, country: Template) -> List<Text> {
+  country.street_words.spellings_of(word)
+    + country.street_endings.spellings_of(word)
+    + country.directions.spellings_of(word)
+    + country.abbreviations.spellings_of(word)
+}

@@ -1,0 +1,125 @@
+import ./helpers { built_in, country, jane }
+import ./sorter
+
+fn relation(first: Contact, second: Contact, name: Str = "US") -> Relation {
+  (a, b) = (Address(first, country(name)), Address(second, country(name)))
+  result = compare(a, b, country(name))
+  expect compare(b, a, country(name)) == result
+  result
+}
+
+fn at(street: Str, apartment: Str = "") -> Contact { Contact { ..jane(), street, apartment } }
+
+test "abbreviations and small misspellings don't matter" {
+  street = each("12 N. Main St.", "12 north mian stret", "12 Main", "North Main Street 12")
+  expect relation(at("12 North Main Street"), at(street)) == :same
+  expect relation(at("1 Saint John's Ave"), at("1 St Johns Avenue")) == :same
+  expect relation(at("1 Oak Wood Dr"), at("1 Oakwood Drive")) == :same
+  expect relation(at("1 W 34th St"), at("1 West 34 Street")) == :same
+  expect relation(at("P.O. Box 7"), at("PO Box 7")) == :same
+}
+
+test "a street's ending may be joined on, cut short or misspelled" {
+  street = each("Müllerstr. 5", "Mueller Strasse 5", "Müllerstrase 5", "MÜLLER-STR 5")
+  expect relation(at("Müllerstraße 5"), at(street), "Germany") == :same
+  expect relation(at("Müllerstraße 5"), at("Müllerweg 5"), "Germany") == :different
+}
+
+test "another number, street or direction is another address" {
+  street =
+    each("13 NE Main St", "12A NE Main St", "12 NW Main St", "12 NE Main Ave", "12 NE Oak St")
+  expect relation(at("12 Northeast Main St"), at(street)) == :different
+}
+
+test "the town may be misspelled or missing, but not somewhere else" {
+  expect relation(jane(), Contact { ..jane(), town: "", postal_code: "62704-1234" }) == :same
+  expect relation(jane(), Contact {
+    ..jane(),
+    town: "Sprngfield",
+    region: "Illinois",
+    postal_code: "62740",
+  }) == :same
+
+  expect relation(jane(), Contact { ..jane(), region: "MA", postal_code: "" }) == :different
+  expect relation(jane(), Contact { ..jane(), town: "Chicago", postal_code: "60601" }) == :different
+  expect relation(jane(), at("", "Apt 4")) == :one_has_no_street
+}
+
+test "one apartment may be written in many ways" {
+  saved = at("12 Main St", "Apt 4B")
+  expect relation(saved, at("12 Main St", each("#4b", "Apartment 4-B", "Unit 4 B", "4B"))) == :same
+  expect relation(saved, at("12 Main St, Apt. 4B", each("", "4B"))) == :same
+  expect relation(at("4/12 Main St"), at("12 Main St", "Unit 4")) == :same
+  expect relation(saved, at("12 Main St")) == :one_has_apartment
+}
+
+test "apartments that are nearly the same are different" {
+  (first, second) = each(
+    ("4", "5"),
+    ("4", "4B"),
+    ("4B", "4D"),
+    ("12", "21"),
+    ("12", "1-2"),
+    ("1204", "1240"),
+    ("1", "01"),
+    ("1", "-1"),
+    ("4", "4½"),
+    ("Apt 2", "Floor 2"),
+    ("Apt 4 front", "Apt 4 rear"),
+    ("II", "III"),
+    ("Bldg 1 Apt 2", "Bldg 2 Apt 1"),
+    ("Sixteen", "Sixteenth"),
+  )
+  expect relation(at("12 Main St", first), at("12 Main St", second)) == :other_apartment
+}
+
+test "a bare apartment after the street is compared exactly too" {
+  other = each(at("12 Main St 4"), at("12 Main St 4S"), at("12 Main St 4 S"), at("4 Main St", "12"))
+  expect relation(at("12 Main St 4N"), other) == :other_apartment
+  expect relation(at("12 Main St 4"), at("4 Main St", "12")) == :other_apartment
+  expect relation(at("12 Main St 4N"), at("12 Main St 4 n")) == :same
+}
+
+// Each is a place where a clerk might put an apartment's number.
+fn placings(number: Str) -> List<Contact> {
+  bare = at("12 Main St")
+  [
+    at("12 Main St", number),
+    at("12 Main St Apt {number}"),
+    at("12 Main St #{number}"),
+    at("12 Main St {number}"),
+    at("{number}/12 Main St"),
+    Contact { ..bare, name: "Jane Doe Apt {number}" },
+    Contact { ..bare, company: "Acme Suite {number}" },
+    Contact { ..bare, leftovers: ["Unit {number}"] },
+  ]
+}
+
+test "different numbers are different apartments wherever they're typed" (first: u8, second: u8) {
+  if first == second { return }
+  for one in placings("{first}") {
+    for other in placings("{second}") { expect relation(one, other) == :other_apartment }
+  }
+}
+
+test "different apartments that are pasted are never the same address" (first: u8, second: u8) {
+  if first == second { return }
+  for layout in [
+    "Jane Doe\n12 Main St\nApt ?\nSpringfield IL 62704",
+    "Jane Doe Apt ?\n12 Main St\nSpringfield IL 62704",
+    "Jane Doe 12 Main St #? Springfield IL 62704",
+    "Jane Doe, 12 Main St, ?, Springfield IL 62704",
+    "Jane Doe, ?-12 Main St, Springfield IL 62704",
+    "Jane Doe\n12 Main St\nSpringfield IL 62704\nApt: ?",
+  ] {
+    one = sorter.sort(layout.replace("?", "{first}"), country("US")).entry
+    other = sorter.sort(layout.replace("?", "{second}"), country("US")).entry
+    expect (layout, relation(one, other)) == (layout, :other_apartment)
+  }
+}
+
+test "any contact has its own address, or none" (contact: Contact) {
+  for listed in built_in.all {
+    expect relation(contact, contact, listed.name) is :same | :one_has_no_street
+  }
+}
