@@ -1,0 +1,128 @@
+// Finds the saved contacts that a new one is likely to be a duplicate of.
+import ./addresses { Address, Relation, apartments_differ }
+import ./contact { Contact }
+import ./names { titles }
+import ./spelling { are_close, tokens }
+import ./lexicon { Lexicon }
+import ./template { Template }
+
+const company_abbreviations = Lexicon("Limited/Ltd, Company/Co, Brothers/Bros, International/Intl")
+
+// The surest comes first.
+pub table Reason    | text: Str {
+  name_and_address  | "Like name, same address."
+  name_and_building | "Like name, same building. Only one has an apartment."
+  address_and_phone | "Same address and phone, but another name."
+  name_and_phone    | "Like name, same phone, but not the same address."
+  name_only         | "Like name, and little else to go by."
+}
+
+// `saved` is the contact as it was when it was compared.
+pub data Duplicate { position: Size, saved: Contact, reason: Reason }
+
+pub data Findings {
+  duplicates: List<Duplicate> = [],
+  // The position of a contact that would be a duplicate, but for its apartment.
+  neighbor: Size? = none,
+}
+
+pub fn find(contacts: [Contact], entry: Contact, country: Template) -> Findings {
+  // A contact in a different apartment is never offered as a duplicate.
+  claim every found in result.duplicates {
+    not apartments_differ(Address(entry, country), Address(found.saved, country))
+  }
+
+  claim every found in result.duplicates { contacts.get(found.position) == found.saved }
+
+  address = Address(entry, country)
+  (name, company) = (name_words(entry.name), name_words(entry.company))
+  number = dialed(entry.phone)
+  var findings = Findings {}
+  for position, saved in contacts {
+    is_name_alike = is_same_customer(name, company, saved)
+    phones = compare_phones(number, dialed(saved.phone))
+
+    // Every reason needs one of these, and the address is the slow part.
+    if not is_name_alike and phones != :same { continue }
+    saved_address = Address(saved, country)
+    relation = addresses.compare(address, saved_address, country)
+    if reason_for(is_name_alike, relation, phones) is some(reason) {
+      findings.duplicates.push(Duplicate { position, saved, reason })
+    } else if is_name_alike and relation == :other_apartment {
+      is_near = phones == :same or addresses.is_same_street(address, saved_address, country)
+      if is_near { findings.neighbor = position }
+    }
+  }
+
+  findings.duplicates.sort_by(found => Int(found.reason))
+  findings
+}
+
+type Phones = same | different | unknown
+
+table reason_for(is_name_alike: Bool, address: Relation, phones: Phones) -> Reason? {
+  _     | :other_apartment   | _        => none
+  true  | :same              | _        => :name_and_address
+  true  | :one_has_apartment | _        => :name_and_building
+  false | :same              | :same    => :address_and_phone
+  true  | _                  | :same    => :name_and_phone
+  true  | :one_has_no_street | :unknown => :name_only
+  _     | _                  | _        => none
+}
+
+// Two people at one company are two customers.
+fn is_same_customer(name: [Text], company: [Text], saved: Contact) -> Bool {
+  saved_name = name_words(saved.name)
+  if not name.is_empty() and not saved_name.is_empty() { return names_match(name, saved_name) }
+  saved_company = name_words(saved.company)
+  names_match(company, saved_company)
+    or names_match(name, saved_company)
+    or names_match(company, saved_name)
+}
+
+fn name_words(name: Str) -> List<Text> {
+  tokens(name).filter(word => not titles.has(word) and word is not "and" | "the")
+}
+
+// Each word of the shorter name has to be in the longer, in any order, and not all as initials.
+fn names_match(first: [Text], second: [Text]) -> Bool {
+  if first.is_empty() or second.is_empty() { return false }
+  if first.join("") == second.join("") { return true }
+  (short, long) = if first.size <= second.size { (first, second) } else { (second, first) }
+
+  // Whole words are paired first, so that an initial doesn't take one that's needed.
+  var unpaired = copy long, shortened = List<Str>()
+  for word in short {
+    if unpaired.find_where(other => is_same_word(word, other)) is some(index) {
+      _ = unpaired.remove(index)
+    } else {
+      shortened.push(word)
+    }
+  }
+
+  if shortened.size == short.size { return false }
+  for word in shortened {
+    index = unpaired.find_where(other => other.starts_with(word) or word.starts_with(other))
+      else return false
+    _ = unpaired.remove(index)
+  }
+
+  true
+}
+
+fn is_same_word(first: Str, second: Str) -> Bool {
+  are_close(first, second) or company_abbreviations.spellings_of(first).has(second)
+}
+
+// The digits, without an extension or the zeros that are dialed first.
+fn dialed(phone: Str) -> List<u8> {
+  number = phone.bytes[..phone.bytes.find_where(byte => byte.is_letter()) else phone.size]
+  digits = number.filter(byte => byte.is_digit())
+  copy digits[digits.skip(0, "0")..]
+}
+
+// One may have a country or an area code that the other lacks.
+fn compare_phones(first: [u8], second: [u8]) -> Phones {
+  if min(first.size, second.size) < 6 { return :unknown }
+  if first.ends_with(second) or second.ends_with(first) { :same } else { :different }
+}

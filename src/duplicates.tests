@@ -1,0 +1,61 @@
+import ./helpers { country, jane }
+
+fn reason(saved: Contact, entry: Contact) -> Reason? {
+  forward = find([saved], entry, country("US")).duplicates.first()?.reason
+  expect find([entry], saved, country("US")).duplicates.first()?.reason == forward
+  forward
+}
+
+fn named(name: Str, company: Str = "") -> Contact { Contact { ..jane(), name, company, phone: "" } }
+
+test "a name may be misspelled, shortened or turned around" {
+  name = each(
+    "robert obrien",
+    "Robret O'Brian",
+    "O'Brien, Robert",
+    "Mr. R. O’Brien",
+    "Rob O'Brien",
+    "Robert J. O'Brien",
+    "Robert O Brien",
+  )
+  expect reason(named("Robert O'Brien"), named(name)) == :name_and_address
+}
+
+test "another person at the same address is another customer" {
+  expect reason(named("Jane Doe"), named(each("John Doe", "Jane Smith", "K. Doe", "J. D."))) is none
+  expect reason(named("Jane Doe", "Acme"), named("Bob Roe", "Acme")) is none
+}
+
+test "companies are compared when there aren't two names" {
+  other = each(named("", "Acme Bros. Ltd"), named("Acme Brothers"), named("Al", "ACME"))
+  expect reason(named("", "Acme Brothers Limited"), other) == :name_and_address
+}
+
+test "the phone backs up a name or an address, however it's written" {
+  phone = each("+1 (217) 555 0134", "555-0134", "217.555.0134 x12")
+  expect reason(jane(), Contact { ..jane(), phone, name: "Jane Smith" }) == :address_and_phone
+  expect reason(jane(), Contact { ..jane(), phone, street: "9 Oak Rd" }) == :name_and_phone
+  expect reason(jane(), Contact { ..jane(), phone, name: "Al Roe", street: "9 Oak Rd" }) is none
+  expect compare_phones(dialed("030 123456"), dialed("+49 30 123456")) == :same
+}
+
+test "a namesake somewhere else isn't a duplicate" {
+  expect reason(jane(), Contact { ..jane(), street: "9 Oak Rd", phone: each("", "555-0199") })
+    is none
+  expect reason(jane(), Contact { country: "", name: "Jane Doe", phone: "555-0199" }) is none
+  expect reason(jane(), Contact { country: "", name: "Jane Doe" }) == :name_only
+}
+
+test "another apartment isn't a duplicate even if all else is the same, but it's mentioned" {
+  expect find([jane()], Contact { ..jane(), apartment: "Apt 5" }, country("US"))
+    == Findings { neighbor: 0 }
+  far = Contact { ..jane(), street: "9 Oak Rd", apartment: "Apt 5", phone: "" }
+  expect find([jane()], far, country("US")) == Findings {}
+}
+
+test "the surest duplicate comes first" {
+  saved = [Contact { ..jane(), apartment: "" }, named("Al Roe"), jane()]
+  found = find(saved, jane(), country("US")).duplicates
+  expect found.map(each_one => (each_one.position, each_one.reason))
+    == [(2, :name_and_address), (0, :name_and_building)]
+}
