@@ -1,0 +1,85 @@
+// A merge of the form into a saved contact, chosen field by field. It changes nothing by itself.
+import ./addresses { Address }
+import ./contact { Contact, Field }
+import ./duplicates { Duplicate }
+import ./template { Template }
+
+pub type Row = country | field(Field)
+
+pub data Merge {
+  duplicate: Duplicate,
+  entry: Contact,
+  // The rows that come from the form. The others stay as they're saved.
+  taken: List<Row>,
+}
+
+// Starts by keeping what's saved and filling its blanks, but never mixes two addresses.
+pub fn Merge.new(duplicate: Duplicate, entry: Contact, country: Template) -> Merge {
+  saved = duplicate.saved
+  has_moved = duplicate.reason == :name_and_phone and entry.has(:street)
+  had_apartment = not Address(saved, country).apartment.is_empty()
+  adds_apartment = not had_apartment and not Address(entry, country).apartment.is_empty()
+
+  var taken: List<Row> = if has_moved { [:country] } else { [] }
+  for field in Field.all {
+    is_taken = if field.is_address and has_moved {
+      true
+    } else if field == :apartment {
+      adds_apartment
+    } else if field == :street and adds_apartment and not entry.has(:apartment) {
+      entry.has(:street)  // The apartment may be written in the street.
+    } else {
+      not saved.has(field)
+    }
+
+    if is_taken { taken.push(:field(field)) }
+  }
+
+  Merge { duplicate, entry, taken }
+}
+
+// The rows in which either side has something.
+pub fn Merge.rows(self) -> List<Row> {
+  filled = Field.all.filter(field => @entry.has(field) or @duplicate.saved.has(field))
+  [Row.country] + filled.map(field => Row.field(field))
+}
+
+pub fn value_in(contact: Contact, row: Row) -> Str {
+  match row {
+    :country => contact.country
+    :field(field) => contact.get(field)
+  }
+}
+
+pub fn Merge.choose(edit self, row: Row, is_taken: Bool) {
+  claim @taken.has(row) == is_taken
+  claim every other: Row { other == row or @taken.has(other) == (old @taken).has(other) }
+
+  @taken.retain(other => other != row)
+  if is_taken { @taken.push(row) }
+}
+
+pub fn Merge.merged(self) -> Contact {
+  // Each row comes from the side that was chosen for it.
+  claim result.country
+    == if @taken.has(:country) { @entry.country } else { @duplicate.saved.country }
+  claim every field: Field {
+    result.get(field)
+      == if @taken.has(:field(field)) { @entry.get(field) } else { @duplicate.saved.get(field) }
+  }
+
+  // The leftovers of both are kept.
+  claim every leftover in @duplicate.saved.leftovers { result.leftovers.has(leftover) }
+  claim every leftover in @entry.leftovers { result.leftovers.has(leftover) }
+
+  var contact = @duplicate.saved
+  if @taken.has(:country) { contact.country = @entry.country }
+  for field in Field.all {
+    if @taken.has(:field(field)) { contact.set(field, @entry.get(field)) }
+  }
+
+  contact.leftovers.append(
+    @entry.leftovers.filter(leftover => not @duplicate.saved.leftovers.has(leftover))
+  )
+  contact
+}
