@@ -4,15 +4,27 @@ part saving
 import ./book
 import ./contact { Contact }
 import ./countries { Countries }
+import ./duplicates { Duplicate, Findings }
 import ./form { Form }
 import ./label
+import ./merge { Merge, Row }
 import ./sorter
 import ./store { Store, StoreError }
 import ./template { Template }
 
 pub type Notice = blank | info(Text) | problem(Text)
 
-pub type Screen = form | country_picker | field_picker | confirm_clear | confirm_quit
+pub type Screen =
+  | form
+  | country_picker
+  | field_picker
+  | confirm_clear
+  | confirm_quit
+  | merge(Review)
+  | confirm_merge(Review)
+
+// The form's likely duplicates, and the merge with the one that's shown.
+pub data Review { duplicates: List<Duplicate>, shown: Size, merge: Merge }
 
 pub data App {
   store: Store,
@@ -83,5 +95,5 @@ pub fn App.sort(edit self) {
   country = @form.entry.country
   leftovers = @form.entry.leftovers.size.with_noun("leftover", "leftovers")
   advice = if country == country_before { "" } else { " Wrong country? Press F2, then Ctrl-R." }
-  @notice = :info("Sorted for {country}, with {leftovers}.{advice}")
+  @notice = :info("Sorted for {country}, with {leftovers}.{advice}{@duplicate_remark()}")
 }

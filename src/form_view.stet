@@ -8,6 +8,7 @@ fn form_screen(edit app: App) {
   editing = Field.all.first_where(field => ui.has_focus(field.key))
   if app.screen == :form { take_pastes(edit app, is_in_field: editing is not none) }
 
+  ui.autofocus(first_control)
   rows = app.form.rows(app.country(), editing)
   controls: List<Text> = ["paste", "country"] + rows.map(field => Text(field.key)) + ["leftovers"]
   ui.row(height: :fill, () => {

@@ -8,6 +8,7 @@ import system
 import terminal
 import extra/term_ui as ui
 import ./app { App }
+import ./book { Book }
 import ./countries
 import ./store { Store, StoreError }
 import ./view
@@ -20,6 +21,9 @@ data Options {
 }
 
 Options is cli.Cli { folder as "FOLDER", home as "--home COUNTRY" }
+
+// Merges are only made by the view, which claims that each one is confirmed.
+claim never uses Book.merge except [view.show]
 
 // How long the program has to finish after a signal such as SIGTERM.
 const time_to_stop = 5s

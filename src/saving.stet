@@ -1,24 +1,99 @@
-// Saving the form, and printing labels.
+// Saving the form, merging it, and printing labels.
 part of app
 
+// Saves the form, unless it has likely duplicates, which are shown first.
 pub fn App.save(edit self) {
   // Text that's still in the paste box would be lost, and the clerk should see where it goes.
   if not @form.draft.is_blank() { return @sort() }
+  @save_unless_duplicate(dismissed: [])
+}
 
+// The clerk has decided that the contacts under review are other people.
+pub fn App.save_as_new(edit self) {
+  if @screen is :merge(review) { @save_unless_duplicate(review.duplicates) }
+}
+
+fn App.save_unless_duplicate(edit self, dismissed: [Duplicate]) {
   entry = @form.entry.trimmed()
-  if not entry.has(:person) and not entry.has(:company) {
+  if not entry.has_name() {
     @notice = :problem("Not saved: a contact needs a name or a company.")
     return
   }
 
-  var position: Size = 0
-  @store.change_book((edit contacts) => position = contacts.add(entry)) catch e {
+  // The search is inside the change, so that it sees what a colleague has just saved.
+  var findings = Findings {}, added: Size? = none
+  @store.change_book((edit contacts) => {
+    findings = duplicates.find(contacts.contacts, entry, @country())
+    if findings.duplicates.all(found => dismissed.has(found)) { added = contacts.add(entry) }
+  }) catch e {
     @notice = :problem("Not saved: {e.message}")
     return
   }
 
+  position = added else {
+    unseen = findings.duplicates.find_where(found => not dismissed.has(found))
+    return @review(findings.duplicates, unseen else panic("it should have been saved"))
+  }
+
   @clear_form()
-  @print_label(position, entry, "Saved as contact {book.number(position)}.")
+  @print_label(
+    position,
+    entry,
+    "Saved as contact {book.number(position)}.{neighbor_remark(findings)}",
+  )
+}
+
+fn neighbor_remark(findings: Findings) -> Text {
+  position = findings.neighbor else return ""
+  " Contact {book.number(position)} has a like name, but a different apartment."
+}
+
+// What the clerk can be told about duplicates before saving.
+fn App.duplicate_remark(self) -> Text {
+  saved = @store.read_book() catch e { return " Duplicates weren't checked: {e.message}" }
+  findings = duplicates.find(saved.contacts, @form.entry, @country())
+  likeliest = findings.duplicates.first() else return neighbor_remark(findings)
+  " It looks like contact {book.number(likeliest.position)}, so saving will offer a merge."
+}
+
+fn App.review(edit self, found: [Duplicate], shown: Size) {
+  merge = Merge(found[shown], @form.entry.trimmed(), @country())
+  @open(:merge(Review { duplicates: copy found, shown, merge }))
+  @notice = :blank
+}
+
+pub fn App.show_next_duplicate(edit self) {
+  if @screen is :merge(review) and review.duplicates.size > 1 {
+    @review(review.duplicates, (review.shown + 1) % review.duplicates.size)
+  }
+}
+
+pub fn App.choose(edit self, row: Row, is_taken: Bool) {
+  if edit @screen is :merge(review) { review.merge.choose(row, is_taken) }
+}
+
+// Only call this once the clerk has confirmed it, as a claim in view.stet requires.
+pub fn App.merge(edit self, review: Review) {
+  merged = review.merge.merged()
+  if not merged.has_name() {
+    @screen = :merge(review)
+    @notice = :problem("Not merged: a contact needs a name or a company.")
+    return
+  }
+
+  @store.change_book((edit contacts) => {
+    if not contacts.merge(review.merge) {
+      fail StoreError { message: "that contact has just been changed. Save again to compare." }
+    }
+  }) catch e {
+    @open(:form)
+    @notice = :problem("Not merged: {e.message}")
+    return
+  }
+
+  position = review.merge.duplicate.position
+  @clear_form()
+  @print_label(position, merged, "Merged into contact {book.number(position)}.")
 }
 
 // The notice says what was `done`, and then what became of the label.

@@ -34,8 +34,10 @@ pub fn Store.read_book(self) -> Book {
 // Applies `change` to the contacts as they are on disk now, while other copies of the program wait.
 pub fn Store.change_book(self, change: fn(edit Book) fails StoreError) {
   _lock = io.lock("{@folder}/", patience) catch e { fail problem(e) }
-  var contacts = @read_book()
+  before = @read_book()
+  var contacts = copy before
   change(edit contacts)
+  if contacts.contacts == before.contacts { return }
   io.save(@book_path(), "{json.pretty(json.encode(contacts))}\n") catch e { fail problem(e) }
 }
 

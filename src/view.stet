@@ -2,25 +2,39 @@
 //
 // This runs again after every key, so change the state only inside a handler, such as
 // `if ui.is_pressed(…)`.
-part form_view, paste_view, country_view
+part form_view, paste_view, country_view, merge_view
 
 import text_search
 import extra/term_ui as ui
 import extra/tui { Style }
-import ./app { App }
+import ./app { App, Review }
+import ./book { Book }
 import ./contact { Field }
 import ./label
 import ./lexicon { key_of }
+import ./merge { Merge, Row, value_in }
 
 const heading = Style { bold: true }
 const muted = Style { dim: true }
 const warning = Style { color: :yellow }
 
 pub fn show(edit app: App) {
+  // No merge is made unless the dialog that shows that very merge has just been answered with a
+  // yes.
+  claim before Book.merge(_, made) {
+    any is_merge_confirmed(_, shown) returned true { shown.merge == made }
+  }
+
   ui.label(" Customer address form", style: heading)
-  form_screen(edit app)
-  match app.screen {
-    :form => {}
+  match copy app.screen {
+    :merge(review) | :confirm_merge(review) => merge_screen(edit app, review)
+    else => form_screen(edit app)
+  }
+
+  // These are the dialogs, which cover the screen that was just drawn.
+  match copy app.screen {
+    :form | :merge(_) => {}
+    :confirm_merge(review) => if is_merge_confirmed(edit app, review) { app.merge(review) }
     :country_picker => country_picker(edit app)
     :field_picker => field_picker(edit app)
     :confirm_clear => if is_discard_confirmed(edit app, "Clear the form?") {

@@ -218,3 +218,87 @@ test "a contacts file that has been damaged isn't overwritten" {
   clerk.press(ctrl_s)
   expect Fs.files["book/contacts.json"] == "oops" and clerk.sees(["Not saved", "damaged"])
 }
+
+const janes_typo = "Jane Deo\n12 Main St #4\nSpringfeld IL 62704\n217-555-0199"
+
+// Jane is saved, and the form has this text.
+fn clerk_after_jane(pasted: Str) -> Clerk {
+  var clerk = clerk_with_jane()
+  clerk.press(ctrl_s)
+  clerk.paste(pasted)
+  clerk
+}
+
+test "a likely duplicate is merged field by field, once that's confirmed" {
+  var clerk = clerk_after_jane(janes_typo)
+  expect clerk.sees(["It looks like contact 1"])
+  clerk.press(ctrl_s)
+  expect clerk.sees(["Like name, same address.", "(*) Jane Doe", "( ) Jane Deo"])
+
+  clerk.press("{down}{right}{left}{down}{right}{down.repeat(5)}{right}\r")
+  expect clerk.sees([
+    "Merge into contact 1?",
+    "12 Main Street → 12 Main St",
+    "217-555-0134 → 217-555-0199",
+  ])
+  clerk.press("\r nY{ctrl_s}")
+  clerk.paste("y")
+  expect saved() == [jane()]
+
+  clerk.press("y")
+  expect saved() == [Contact { ..jane(), street: "12 Main St", phone: "217-555-0199" }]
+  expect label_file("0001") == "Jane Doe\n12 Main St Apt 4\nSpringfield, IL 62704\n"
+  expect clerk.app.form.is_empty() and clerk.session.focused_name() == "paste"
+}
+
+test "backing out of a merge changes neither the contact nor the form" {
+  var clerk = clerk_after_jane(janes_typo)
+  form = clerk.app.form
+  clerk.press("{ctrl_s}{down}{right}y\r{escape}")
+  expect clerk.sees(["(*) Jane Deo"])
+  clerk.press(escape)
+  expect saved() == [jane()] and clerk.app.form == form and clerk.app.screen == :form
+}
+
+test "a likely duplicate can be saved as new, and then either can be merged into" {
+  var clerk = clerk_after_jane(janes_typo)
+  clerk.press("{ctrl_s}n")
+  expect saved().map(contact => contact.name) == ["Jane Doe", "Jane Deo"]
+
+  clerk.paste("Jane Doe\nAcme Inc\n12 Main St #4\n62704")
+  clerk.press("{ctrl_s}\t")
+  expect clerk.sees(["Likely duplicate 2 of 2", "Saved as contact 2"])
+  clerk.press("\ry")
+  expect saved().map(contact => contact.company) == ["", "Acme Inc"]
+}
+
+test "another apartment is saved as another contact, and the clerk is told" {
+  var clerk = clerk_after_jane(janes_text.replace("Apt 4", "Apt 5"))
+  expect clerk.sees(["Contact 1 has a like name"])
+  clerk.press(ctrl_s)
+  expect saved() == [jane(), Contact { ..jane(), apartment: "Apt 5" }]
+}
+
+test "a merge can't leave a contact with no name" {
+  var clerk = clerk_after_jane("Company: Acme\n12 Main St #4\n62704\n217-555-0134")
+  clerk.press("{ctrl_s}{down}{right}{down}{left}\ry")
+  expect saved() == [jane()] and clerk.sees(["Not merged"])
+}
+
+test "a merge is refused if a colleague has changed the contact meanwhile" {
+  var first = clerk_after_jane(janes_typo), second = Clerk()
+  first.press("{ctrl_s}{down}{right}\r")
+  second.paste("Company: Acme\n{janes_text}")
+  second.press("{ctrl_s}\ry")
+  first.press("y")
+  expect saved() == [Contact { ..jane(), company: "Acme" }]
+  expect first.sees(["Jane Deo", "Not merged: that contact has just been changed."])
+}
+
+test "a duplicate that a colleague saves during a review is shown too" {
+  var first = clerk_after_jane(janes_typo), second = clerk_with_jane()
+  first.press(ctrl_s)
+  second.press("{ctrl_s}n")
+  first.press("n")
+  expect saved().size == 2 and first.sees(["Likely duplicate 2 of 2"])
+}

@@ -1,0 +1,88 @@
+// Reviewing a likely duplicate, and confirming a merge.
+part of view
+
+const chosen_style = Style { color: :green, bold: true }
+
+fn merge_screen(edit app: App, review: Review) {
+  merge = review.merge
+  rows = merge.rows()
+  number = book.number(merge.duplicate.position)
+  title = "Likely duplicate {review.shown + 1} of {review.duplicates.size}"
+  ui.panel(title, height: :fill, gap: 1, () => {
+    ui.text(merge.duplicate.reason.text, style: warning)
+    columns = [
+      ui.TableColumn { title: "", width: :fixed(12) },
+      ui.TableColumn { title: "Saved as contact {number}" },
+      ui.TableColumn { title: "In the form" },
+    ]
+    app.selected = ui.table_list("merge", columns, rows.size, app.selected, (row, column) => {
+      if column == 0 {
+        ui.label(row_caption(rows[row]))
+      } else {
+        merge_cell(merge, rows[row], column == 2)
+      }
+    })
+
+    leftovers = merge.merged().leftovers.join("; ")
+    if not leftovers.is_empty() { ui.label("Leftovers kept: {leftovers}", style: muted) }
+  })
+
+  if ui.is_pressed(:left) { app.choose(rows[app.selected], false) }
+  if ui.is_pressed(:right) { app.choose(rows[app.selected], true) }
+  if ui.is_pressed(:tab) { app.show_next_duplicate() }
+  if ui.is_pressed(:enter) { app.screen = :confirm_merge(review) }
+  if ui.is_pressed(:char('n')) { app.save_as_new() }
+  if ui.is_pressed(:escape) { app.open(:form) }
+  next = if review.duplicates.size > 1 { "  Tab next match" } else { "" }
+  footer(app, "↑↓ field  ←→ choose  Enter merge  n save as new{next}  Esc back")
+}
+
+fn row_caption(row: Row) -> Str {
+  match row {
+    :country => "Country"
+    :field(field) => field.caption
+  }
+}
+
+fn merge_cell(merge: Merge, row: Row, is_form_side: Bool) {
+  (saved, entered) = (value_in(merge.duplicate.saved, row), value_in(merge.entry, row))
+  value = shown_value(if is_form_side { entered } else { saved })
+  if saved == entered {
+    ui.text("    {value}")
+  } else if merge.taken.has(row) == is_form_side {
+    ui.text("(*) {value}", style: chosen_style)
+  } else {
+    ui.text("( ) {value}")
+  }
+}
+
+fn shown_value(value: Str) -> Str {
+  if value.is_blank() { "(blank)" } else { value }
+}
+
+// Enter opens this dialog, so it takes another key to confirm.
+fn is_merge_confirmed(edit app: App, review: Review) -> Bool {
+  claim if result { ui.is_pressed(key: :char('y')) returned true }
+
+  (before, after) = (review.merge.duplicate.saved, review.merge.merged())
+  changed = review.merge.rows().filter(row => value_in(before, row) != value_in(after, row))
+  title = "Merge into contact {book.number(review.merge.duplicate.position)}?"
+  var is_confirmed = false
+  ui.dialog("confirm merge", title, width: :percent(85), gap: 1, () => {
+    ui.column(() => {
+      if changed.is_empty() { ui.text("All of its fields stay as they are.") }
+      for row in changed {
+        ui.text(
+          "{row_caption(row)}: {shown_value(value_in(before, row))} → {shown_value(value_in(after, row))}"
+        )
+      }
+    })
+
+    ui.text("The values that you didn't choose are dropped.")
+    ui.label("y merge   Esc go back", style: muted)
+    is_confirmed = ui.is_pressed(:char('y'))
+    if ui.is_pressed(:escape) { app.screen = :merge(review) }
+  })
+
+  is_confirmed
+}
