@@ -1,6 +1,7 @@
-// The program's state, and what the clerk can do to it. This module knows nothing about the screen.
-part saving
+// The program's state, and what the clerk can do to it. This module draws nothing.
+part saving, editing
 
+import extra/tui
 import ./book
 import ./contact { Contact }
 import ./countries { Countries }
@@ -22,6 +23,7 @@ pub type Screen =
   | confirm_quit
   | merge(Review)
   | confirm_merge(Review)
+  | template(Text)
 
 // The form's likely duplicates, and the merge with the one that's shown.
 pub data Review { duplicates: List<Duplicate>, shown: Size, merge: Merge }
@@ -38,6 +40,7 @@ pub data App {
   // What's typed to narrow the list that's open, and the row that's selected in it.
   query: Text = "",
   selected: Size = 0,
+  editor: tui.Editor = tui.Editor([]),
 }
 
 pub fn App.new(store: Store, take countries: Countries, home: Text?) -> App {

@@ -1,13 +1,20 @@
-// Choosing a country.
+// Choosing a country, and editing its template.
 part of view
 
 fn country_picker(edit app: App) {
   ui.dialog("countries", "Country", height: :fixed(15), () => {
-    is_entered = ui.text_input("country query", edit app.query, placeholder: "Type to search")
+    is_entered = ui.text_input(
+      "country query",
+      edit app.query,
+      placeholder: "Type to search, or to add a country",
+    )
     if ui.has_changed("country query", app.query) { app.selected = 0 }
     names = matching_countries(app)
-    app.selected = ui.list("matches", names.size, app.selected, takes_focus: false, row => {
-      ui.label(names[row])
+    typed: Text = app.query.trim()
+    is_new = not key_of(typed).is_empty() and app.countries.named(typed) is none
+    count = names.size + if is_new { 1 } else { 0 }
+    app.selected = ui.list("matches", count, app.selected, takes_focus: false, row => {
+      ui.label(names.get(row) else "Add \"{typed}\" as a new country…")
     })
 
     ui.label("Enter choose   Esc cancel", style: muted)
@@ -15,6 +22,8 @@ fn country_picker(edit app: App) {
     if is_entered and names.get(app.selected) is some(name) {
       app.form.switch_country(name)
       app.open(:form)
+    } else if is_entered and is_new {
+      app.add_country(typed)
     }
 
     if ui.is_pressed(:escape) { app.open(:form) }
@@ -28,4 +37,30 @@ fn matching_countries(app: App) -> List<Text> {
     .filter(country => country.names.has(key) or text_search.contains(country.name, app.query))
     .sorted_by(country => not country.names.has(key))
     .map(country => country.name)
+}
+
+fn template_screen(edit app: App, name: Str) {
+  // The input would take Ctrl-S for its own search.
+  ui.intercept_keys(event => {
+    if event is not :key(:char('s'), :ctrl) { return false }
+    app.save_template(name)
+    true
+  })
+
+  ui.panel("Template for {name}", height: :fill, () => ui.with_size((_, rows) => {
+    _ = ui.command_input(
+      "template",
+      edit app.editor,
+      max_rows: max(rows, 1),
+      validate: (_, _) => :incomplete(""),  // Enter starts a new line.
+    )
+  }))
+
+  ui.text(" Fields: {Field.all.map(field => field.key).join(", ")}", style: muted)
+  if ui.is_pressed(:escape) {
+    app.open(:form)
+    app.notice = :blank
+  }
+
+  footer(app, "^S save  Esc cancel")
 }

@@ -9,7 +9,6 @@ import terminal
 import extra/term_ui as ui
 import ./app { App }
 import ./book { Book }
-import ./countries
 import ./store { Store, StoreError }
 import ./view
 
@@ -44,7 +43,7 @@ fn run_on_screen(edit app: App) -> ui.Ending {
 fn start(options: Options) -> App {
   folder = Store.open(options.folder?.path() else "address-book")
   _ = folder.read_book()  // If it's damaged, say so before anything is typed.
-  known = countries.built_in()
+  known = folder.read_countries()
   var home: Text? = none
   if options.home is some(name) {
     home = known.named(name)?.name else fail StoreError { message: "{name} has no template" }

@@ -57,3 +57,9 @@ test "it doesn't start with a damaged contacts file" {
   Fs.files["address-book/contacts.json"] = copy `{"contacts": [{"name": 1}]}`.bytes
   expect main() == 2 and Log.lines.any(line => line.contains("contacts.json is damaged"))
 }
+
+test "it doesn't start with a broken template, and says where the mistake is" {
+  run_as_written()
+  Fs.files["address-book/countries/Peru.txt"] = copy "\nlable = x".bytes
+  expect main() == 2 and Log.lines.any(line => line.contains("countries/Peru.txt: line 2"))
+}

@@ -2,6 +2,8 @@
 import io
 import json
 import ./book { Book }
+import ./countries { Countries }
+import ./template { Template }
 
 // How long to wait for another copy of the program that's saving.
 const patience = 10s
@@ -52,4 +54,46 @@ pub fn Store.write_label(self, position: Size, lines: [Text]) -> Text {
   }
 
   "{path.display()}"
+}
+
+fn Store.template_path(self, name: Str) -> Path { "{@folder}/countries/{name}.txt" }
+
+// Reads every template, after writing out any built-in one that has no file.
+pub fn Store.read_countries(self) -> Countries {
+  file_names = {
+    io.make_folders("{@folder}/countries")
+    for built_in in countries.built_in().all {
+      path = @template_path(built_in.name)
+      if io.exists(path) { continue }
+
+      // Another copy of the program may be starting too.
+      io.save_new(path, built_in.source) catch io.Error { reason: :exists, .. } {}
+    }
+
+    io.list_names("{@folder}/countries")
+  } catch e {
+    fail problem(e)
+  }
+
+  var known = Countries()
+  for file_name in file_names {
+    name = file_name.strip_suffix(".txt") else continue
+    if name.is_empty() or name.starts_with(".") { continue }
+    source = @read_template(name)
+    known.put(template.parse(name, source) catch e {
+      fail StoreError { message: "countries/{file_name}: {e.message}" }
+    })
+  }
+
+  known
+}
+
+pub fn Store.read_template(self, name: Str) -> Text {
+  io.read_text(@template_path(name)) catch e { fail problem(e) }
+}
+
+pub fn Store.write_template(self, country: Template) {
+  // Such a file is hidden, and wouldn't be read again.
+  if country.name.starts_with(".") { fail StoreError { message: "a name can't start with a dot" } }
+  io.save(@template_path(country.name), country.source) catch e { fail problem(e) }
 }

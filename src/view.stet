@@ -28,12 +28,13 @@ pub fn show(edit app: App) {
   ui.label(" Customer address form", style: heading)
   match copy app.screen {
     :merge(review) | :confirm_merge(review) => merge_screen(edit app, review)
+    :template(name) => template_screen(edit app, name)
     else => form_screen(edit app)
   }
 
   // These are the dialogs, which cover the screen that was just drawn.
   match copy app.screen {
-    :form | :merge(_) => {}
+    :form | :merge(_) | :template(_) => {}
     :confirm_merge(review) => if is_merge_confirmed(edit app, review) { app.merge(review) }
     :country_picker => country_picker(edit app)
     :field_picker => field_picker(edit app)

@@ -12,6 +12,7 @@ const right = "\x1b[C"
 const left = "\x1b[D"
 const escape = "\x1b"
 const f2 = "\x1bOQ"
+const f4 = "\x1bOS"
 const ctrl_n = "\x0e"
 const delete = "\x1b[3~"
 const ctrl_r = "\x12"
@@ -23,8 +24,9 @@ const janes_text = "Jane Doe\n12 Main Street Apt 4\nSpringfield, IL 62704\n217-5
 type Clerk { app: App, session: ui.Session, screen: Text = "" }
 
 fn Clerk.new() -> Clerk {
+  folder = Store.open("book")
   var clerk = Clerk {
-    app: App(Store.open("book"), built_in, "United States"),
+    app: App(folder, folder.read_countries(), "United States"),
     session: ui.Session.new((80, 24)),
   }
 
@@ -301,4 +303,45 @@ test "a duplicate that a colleague saves during a review is shown too" {
   second.press("{ctrl_s}n")
   first.press("n")
   expect saved().size == 2 and first.sees(["Likely duplicate 2 of 2"])
+}
+
+test "an edited template changes the form and the label, now and after a restart" {
+  var clerk = clerk_with_jane()
+  clerk.press(f4)
+  expect clerk.sees(["Template for United States", "also called", `label = {name}`])
+  clerk.press(`label = Tel. {phone}` + "\r{ctrl_s}")
+  expect clerk.app.form.entry == jane() and clerk.sees(["Phone", "Name", "Saved the template"])
+
+  var later = clerk_with_jane()
+  later.press(ctrl_s)
+  expect label_file("0001")
+    == "Tel. 217-555-0134\nJane Doe\n12 Main Street Apt 4\nSpringfield, IL 62704\n"
+}
+
+test "a template with a mistake isn't saved" {
+  var clerk = clerk_with_jane()
+  before = Fs.files["book/countries/United States.txt"]
+  clerk.press("{f4}oops\r{ctrl_s}")
+  expect clerk.sees(["oops", "Not saved: line 1"])
+  clerk.press(escape)
+  expect Fs.files["book/countries/United States.txt"] == before and clerk.sees(["Jane Doe"])
+}
+
+test "a country that's added is recognized in a paste" {
+  var clerk = Clerk()
+  clerk.press("{f2}germany\r{f2}Italy\ralso called = Italia\rstreet words = Via\r{ctrl_s}")
+  expect clerk.app.form.entry.country == "Italy"
+  expect clerk.app.countries.named("Deutschland")?.name == "Germany"
+
+  var later = Clerk()
+  later.paste("Gina Rossi, Via Roma 5, 20121 Milano, Italia")
+  later.press(ctrl_s)
+  expect label_file("0001") == "Gina Rossi\nVia Roma 5\n20121 Milano\nITALY\n"
+}
+
+test "a country's name can't lead out of the folder, or hide its file" {
+  var clerk = Clerk()
+  count = Fs.files.size
+  clerk.press("{f2}{each("x/../../y", ".x")}\r{ctrl_s}")
+  expect clerk.sees(["Not saved"]) and Fs.files.size == count
 }
