@@ -5,6 +5,7 @@ import extra/tui
 import ./book
 import ./contact { Contact }
 import ./countries { Countries }
+import ./directory { Directory }
 import ./duplicates { Duplicate, Findings }
 import ./form { Form }
 import ./label
@@ -24,6 +25,7 @@ pub type Screen =
   | merge(Review)
   | confirm_merge(Review)
   | template(Text)
+  | directory(Directory)
 
 // The form's likely duplicates, and the merge with the one that's shown.
 pub data Review { duplicates: List<Duplicate>, shown: Size, merge: Merge }
@@ -99,4 +101,19 @@ pub fn App.sort(edit self) {
   leftovers = @form.entry.leftovers.size.with_noun("leftover", "leftovers")
   advice = if country == country_before { "" } else { " Wrong country? Press F2, then Ctrl-R." }
   @notice = :info("Sorted for {country}, with {leftovers}.{advice}{@duplicate_remark()}")
+}
+
+pub fn App.list_contacts(edit self) {
+  saved = @store.read_book() catch e {
+    @notice = :problem("Can't list the contacts: {e.message}")
+    return
+  }
+
+  @open(:directory(Directory(saved.contacts)))
+  @notice = :blank
+}
+
+pub fn App.search_contacts(edit self) {
+  if edit @screen is :directory(listed) { listed.search(@query) }
+  @selected = 0
 }

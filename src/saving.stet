@@ -96,8 +96,22 @@ pub fn App.merge(edit self, review: Review) {
   @print_label(position, merged, "Merged into contact {book.number(position)}.")
 }
 
+// The contact is read again, so that a colleague's merge isn't printed over with the old address.
+pub fn App.reprint(edit self, position: Int) {
+  saved = @store.read_book() catch e {
+    @notice = :problem("No label was printed: {e.message}")
+    return
+  }
+
+  if saved.contacts.get(position) is some(contact) {
+    @print_label(position, contact, "Contact {book.number(position)}.")
+  } else {
+    @notice = :problem("No label was printed: that contact is no longer in the file.")
+  }
+}
+
 // The notice says what was `done`, and then what became of the label.
-pub fn App.print_label(edit self, position: Size, contact: Contact, done: Str) {
+fn App.print_label(edit self, position: Size, contact: Contact, done: Str) {
   @notice = :info("{done} The label is in {@write_label(position, contact)}") catch e {
     :problem("{done} No label was printed: {e.message}")
   }

@@ -2,7 +2,7 @@
 //
 // This runs again after every key, so change the state only inside a handler, such as
 // `if ui.is_pressed(…)`.
-part form_view, paste_view, country_view, merge_view
+part form_view, paste_view, country_view, merge_view, directory_view
 
 import text_search
 import extra/term_ui as ui
@@ -10,6 +10,7 @@ import extra/tui { Style }
 import ./app { App, Review }
 import ./book { Book }
 import ./contact { Field }
+import ./directory { Directory, summary }
 import ./label
 import ./lexicon { key_of }
 import ./merge { Merge, Row, value_in }
@@ -29,12 +30,13 @@ pub fn show(edit app: App) {
   match copy app.screen {
     :merge(review) | :confirm_merge(review) => merge_screen(edit app, review)
     :template(name) => template_screen(edit app, name)
+    :directory(listed) => directory_screen(edit app, listed)
     else => form_screen(edit app)
   }
 
   // These are the dialogs, which cover the screen that was just drawn.
   match copy app.screen {
-    :form | :merge(_) | :template(_) => {}
+    :form | :merge(_) | :template(_) | :directory(_) => {}
     :confirm_merge(review) => if is_merge_confirmed(edit app, review) { app.merge(review) }
     :country_picker => country_picker(edit app)
     :field_picker => field_picker(edit app)

@@ -12,6 +12,7 @@ const right = "\x1b[C"
 const left = "\x1b[D"
 const escape = "\x1b"
 const f2 = "\x1bOQ"
+const f3 = "\x1bOR"
 const f4 = "\x1bOS"
 const ctrl_n = "\x0e"
 const delete = "\x1b[3~"
@@ -344,4 +345,26 @@ test "a country's name can't lead out of the folder, or hide its file" {
   count = Fs.files.size
   clerk.press("{f2}{each("x/../../y", ".x")}\r{ctrl_s}")
   expect clerk.sees(["Not saved"]) and Fs.files.size == count
+}
+
+test "a contact can be looked up, and its label printed again" {
+  var clerk = clerk_after_jane("Hans Müller\nHauptstraße 5\n10115 Berlin\nhans@example.com")
+  clerk.press("{ctrl_s}{f3}")
+  expect clerk.sees(["Contacts (2 of 2)", "2  Hans Müller", "1  Jane Doe", "hans@example.com"])
+  clerk.press("berlin muller")
+  expect clerk.sees(["Contacts (1 of 2)", "Hans"]) and not clerk.screen.contains("Jane")
+  clerk.press("x\r")
+  expect clerk.sees(["Contacts (0 of 2)"])
+
+  printed = label_file("0001")
+  _ = Fs.files.swap_remove("book/labels/0001.txt")
+  clerk.press("\x15{down}\r")
+  expect label_file("0001") == printed and clerk.sees(["book/labels/0001.txt"])
+}
+
+test "if only the label fails, the clerk is told that the contact is saved" {
+  var clerk = clerk_with_jane()
+  Fs.files["book/labels"] = []
+  clerk.press(ctrl_s)
+  expect saved() == [jane()] and clerk.sees(["Saved as contact 1. No label was printed"])
 }
