@@ -26,7 +26,13 @@ fn fill(line: Line, contact: Contact, country: Template) -> Text {
 }
 
 fn printed_value(contact: Contact, field: Field, country: Template) -> Text {
-  value = printf.replace_control_chars(contact.get(field).trim())
+  var value = printf.replace_control_chars(contact.get(field).trim())
+
+  // A bare "4" would be read as part of the house number.
+  if field == :apartment and value[0].is_digit() and not value.has(' ') {
+    value = "{country.apartment_prefix} {value}".trim()
+  }
+
   if country.capitals.has(field) { unicode.upper(value) } else { value }
 }
 

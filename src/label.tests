@@ -43,6 +43,14 @@ test "the apartment is on every country's label" (number: u16) {
   for listed in built_in.all { expect label(contact, listed.name).contains("Flat {number}") }
 }
 
+test "a bare apartment number is given its country's word" {
+  bare = Contact { ..jane(), apartment: "4B" }
+  expect label(bare, "US").contains("|12 Main Street Apt 4B|")
+  expect label(bare, "UK").contains("|Flat 4B|12 Main Street|")
+  expect label(bare, "Hungary").contains("|12 Main Street 4B|")
+  expect label(Contact { ..jane(), apartment: "2nd floor" }, "UK").contains("|2nd floor|")
+}
+
 test "a label needs a street and a town" {
   expect missing_field(jane()) is none
   expect missing_field(Contact { ..jane(), street: "" }) == :street

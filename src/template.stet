@@ -18,6 +18,7 @@ pub data Template {
   // In a shape, 9 is any digit and A is any letter.
   postal_shapes: List<Text> = [],
   phone_prefix: Text = "",
+  apartment_prefix: Text = "",
   is_number_first: Bool = true,
   regions: Lexicon = Lexicon(),
   street_words: Lexicon = Lexicon(),
@@ -68,6 +69,7 @@ fn Template.read_line(edit self, line: Str) {
     "capitals" => for key in items(value) { @capitals.push(field_named(key)) }
     "postal codes" => for shape in items(value) { @postal_shapes.push(shape) }
     "phone prefix" => @phone_prefix = value
+    "apartment prefix" => @apartment_prefix = value
     "house number" => @is_number_first = match value {
       "first" => true
       "last" => false

@@ -13,6 +13,7 @@ house number = first
 street words = Street/St/Str, Avenue/Ave/Av, Road/Rd, Drive/Dr, Lane/Ln, Court/Ct, Place/Pl
 street words = Boulevard/Blvd, Terrace/Ter/Tce, Square/Sq, Crescent/Cres, Circle/Cir, Way
 street words = Highway/Hwy, Parkway/Pkwy, Close/Cl, Parade/Pde, Circuit/Cct, Grove, Box
+apartment prefix = Unit
 apartment words = Unit, Flat, Apartment/Apt, Suite, Shop, Room/Rm
 directions = North/N, South/S, East/E, West/W
 directions = Northeast/NE, Northwest/NW, Southeast/SE, Southwest/SW

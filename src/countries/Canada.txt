@@ -11,6 +11,7 @@ house number = first
 street words = Street/St/Str, Avenue/Ave/Av, Road/Rd, Drive/Dr, Lane/Ln, Court/Ct, Place/Pl
 street words = Boulevard/Blvd, Terrace/Ter/Tce, Square/Sq, Crescent/Cres, Circle/Cir, Way
 street words = Highway/Hwy, Parkway/Pkwy, Trail/Trl, Rue, Chemin/Ch, Box
+apartment prefix = Apt
 apartment words = Apartment/Apt, Appartement/App, Suite/Ste, Unit, Room/Rm, Bureau, Number/No
 directions = North/N, South/S, East/E, West/W
 directions = Northeast/NE, Northwest/NW, Southeast/SE, Southwest/SW

@@ -10,6 +10,7 @@ phone prefix = +31
 house number = last
 street words = Postbus
 street endings = Straat/Str, Gracht/Gr, Laan, Plein, Weg, Kade, Singel, Dijk
+apartment prefix = App.
 apartment words = Appartement/App/Apt, Kamer, Unit
 floor words = Etage, Verdieping, hoog, links, rechts
 abbreviations = Sint/St, Burgemeester/Burg, van/v

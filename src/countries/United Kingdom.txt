@@ -19,6 +19,7 @@ house number = first
 street words = Street/St/Str, Avenue/Ave/Av, Road/Rd, Drive/Dr, Lane/Ln, Court/Ct, Place/Pl
 street words = Boulevard/Blvd, Terrace/Ter/Tce, Square/Sq, Crescent/Cres, Circle/Cir, Way
 street words = Highway/Hwy, Parkway/Pkwy, Close/Cl, Gardens/Gdns, Grove, Mews, Row, Walk, Box
+apartment prefix = Flat
 apartment words = Flat, Apartment/Apt, Suite, Unit, Room/Rm
 directions = North/N, South/S, East/E, West/W
 directions = Northeast/NE, Northwest/NW, Southeast/SE, Southwest/SW

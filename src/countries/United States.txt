@@ -13,6 +13,7 @@ house number = first
 street words = Street/St/Str, Avenue/Ave/Av, Road/Rd, Drive/Dr, Lane/Ln, Court/Ct, Place/Pl
 street words = Boulevard/Blvd, Terrace/Ter/Tce, Square/Sq, Crescent/Cres, Circle/Cir, Way
 street words = Highway/Hwy, Parkway/Pkwy, Trail/Trl, Plaza/Plz, Alley, Loop, Pike, Route/Rte, Box
+apartment prefix = Apt
 apartment words = Apartment/Apt, Suite/Ste, Unit, Flat, Room/Rm, Lot, Number/No
 directions = North/N, South/S, East/E, West/W
 directions = Northeast/NE, Northwest/NW, Southeast/SE, Southwest/SW
