@@ -10,6 +10,9 @@ const spelled_numbers = Lexicon(
   "one, two, three, four, five, six, seven, eight, nine, ten, eleven, twelve, iii, vii, viii"
 )
 
+// These only mean an apartment if a number follows: Flat Rock and Ste Foy are towns.
+const everyday_words = Lexicon("flat, lot, no, number, room, shop, ste, bureau, porte, Zimmer")
+
 // Returns each such phrase among the words that have no place yet.
 pub fn find(text: Paste, country: Template) -> List<Span> {
   var found = List<Span>()
@@ -51,6 +54,8 @@ fn phrase_end(text: Paste, run: Span, start: Int, country: Template) -> Int {
       has_letter =
         next + 1 < run.end and text.key(next + 1).size == 1 and not text.words[next + 1].has_digit()
       end = next + if has_letter { 2 } else { 1 }
+    } else if next > end and next + 1 == run.end and is_named_apartment(text, next, country) {
+      end = run.end
     } else if next == end and is_numbered_floor(text, run, end, country) {
       has_door = end + 3 == run.end and is_identifier(text.words[end + 2], country)
       end = if has_door { run.end } else { end + 2 }
@@ -84,6 +89,14 @@ fn is_identifier(word: Word, country: Template) -> Bool {
     or spelled_numbers.has(word.key)
     or (1 <= word.key.size <= 2 and not country.is_street_word(word.key))
     or word.key.size == 1
+}
+
+// As is the last word of "Apt ABC" or "Wohnung Nord".
+fn is_named_apartment(text: Paste, at: Int, country: Template) -> Bool {
+  designator = text.key(at - 1)
+  country.apartment_words.has(designator)
+    and not everyday_words.has(designator)
+    and not country.is_street_word(text.key(at))
 }
 
 // As are "2nd floor" and "3. OG", but not the house number in "utca 12. fszt".

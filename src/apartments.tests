@@ -29,7 +29,7 @@ test "an apartment is found alone, after a street or before one" {
 test "it's found after a name" { expect found("Acme Inc Suite 200") == "Suite 200" }
 
 test "what follows the number is part of it" {
-  phrase = each("Apt 4 B", "Apt 4 rear", "Ground Floor Flat", "Basement")
+  phrase = each("Apt 4 B", "Apt ABC", "Apt 4 rear", "Ground Floor Flat", "Basement")
   expect found("12 Main St {phrase}") == phrase and found(phrase) == phrase
 }
 

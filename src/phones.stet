@@ -65,6 +65,7 @@ fn number_in(text: Paste, run: Span, figures: Span, country: Template) -> Number
   if whole == run { return Number { cue, span: whole, evidence: :alone } }
 
   is_shaped = has_any_shape(written, north_american_shapes)
+    or has_shape(written, "999-9999")
     or (digits >= 9 and (written[0] is '+' | '(' | '0' or span != figures))
   if is_shaped { Number { cue: span.start, span: whole, evidence: :shaped } } else { none }
 }

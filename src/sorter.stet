@@ -15,7 +15,7 @@ pub fn sort(pasted: Str, country: Template) -> Sorted {
   // Either every character is accounted for, or the whole text is a leftover.
   claim accounts_for(result, pasted) or result.entry.leftovers.has(pasted)
 
-  sorted = place_words(Paste(pasted), country).gather(country.name)
+  sorted = guess(pasted, country)
   if accounts_for(sorted, pasted) { return sorted }
   Sorted { entry: Contact { country: country.name, leftovers: [pasted] } }
 }
@@ -29,6 +29,10 @@ fn accounts_for(sorted: Sorted, pasted: Str) -> Bool {
 
 fn characters_of(text: Str) -> List<Char> {
   text.char_list().filter(char => not is_separator(char)).sorted()
+}
+
+fn guess(pasted: Str, country: Template) -> Sorted {
+  trim_punctuation(place_words(Paste(pasted), country).gather(country.name))
 }
 
 // The surest things are placed first, and each step only looks at the words that are still open.
@@ -45,12 +49,41 @@ fn place_words(take text: Paste, country: Template) -> Paste {
 
   postal.place_code(edit text, country)
   postal.place_country(edit text, country)
-  for span in apartments.find(text, country) { text.put(span, :field(:apartment)) }
+  place_apartments(edit text, country)
   streets.place(edit text, country)
   postal.place_region(edit text, country)
   names.place_town(edit text, country)
   names.place_recipient(edit text, country)
   text
+}
+
+// A second apartment below the postal code belongs to another address.
+fn place_apartments(edit text: Paste, country: Template) {
+  address_end = text.find(:field(:postal_code))?.end else text.words.size
+  var has_one = text.has(:apartment)
+  for span in apartments.find(text, country) {
+    is_another = has_one
+      and span.start >= address_end
+      and text.words[span.start - 1].place != :field(:apartment)
+    text.put(span, if is_another { :leftover } else { :field(:apartment) })
+    has_one = true
+  }
+}
+
+// Takes off the period that ended a sentence, and the brackets around a region.
+fn trim_punctuation(take sorted: Sorted) -> Sorted {
+  edit entry = sorted.entry
+  if entry.postal_code.ends_with(".") {
+    entry.postal_code = entry.postal_code.trim_suffix(".")
+    sorted.understood.push(".")
+  }
+
+  if entry.region.strip_prefix("(")?.strip_suffix(")") is some(inside) {
+    entry.region = inside
+    sorted.understood.push("()")
+  }
+
+  sorted
 }
 
 fn is_internet_address(word: Str) -> Bool {
@@ -74,7 +107,7 @@ pub fn guess_country(pasted: Str, candidates: [Template], current: Template) -> 
 }
 
 fn fit(placed: Paste, country: Template) -> Int {
-  entry = placed.gather(country.name).entry
+  entry = trim_punctuation(placed.gather(country.name)).entry
   street = Paste(entry.street).words
   numbered = if country.is_number_first { street.first() } else { street.last() }
   has_code = country.is_postal_code(entry.postal_code)

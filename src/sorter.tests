@@ -129,6 +129,19 @@ test "the letter of an apartment doesn't end up in the town" {
     == "street=1 Elm St|apartment=Apt 4 B|town=Salem|region=OR|postal code=97301"
 }
 
+test "a second address is left over whole" {
+  expect sorted("1 Elm St\nApt 4\nSalem 97301\n9 Oak Rd\nApt 7")
+    == "street=1 Elm St|apartment=Apt 4|town=Salem|postal code=97301|?9 Oak Rd|?Apt 7"
+}
+
+test "older and looser ways of writing are understood" {
+  expect sorted("Jane Doe 555-1234") == "name=Jane Doe|phone=555-1234"
+  expect sorted("RR 2 Box 152, Loami, Ill. 62661.")
+    == "street=RR 2 Box 152|town=Loami|region=Ill.|postal code=62661"
+  expect sorted("Montréal (Québec) H2X 1X5", "Canada")
+    == "town=Montréal|region=Québec|postal code=H2X 1X5"
+}
+
 test "the check notices a character that's lost, changed or doubled" {
   kept = Sorted {
     entry: Contact { country: "", name: "Jane", leftovers: ["4"] },
@@ -148,9 +161,7 @@ const fragments = [
 ]
 
 fn expect_nothing_lost(pasted: Str) {
-  for listed in built_in.all {
-    expect accounts_for(place_words(Paste(pasted), listed).gather(listed.name), pasted)
-  }
+  for listed in built_in.all { expect accounts_for(guess(pasted, listed), pasted) }
 }
 
 test "no jumble of address pieces loses a character" (choices: List<u8>) {

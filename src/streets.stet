@@ -52,7 +52,11 @@ fn number_first_street(text: Paste, run: Span, country: Template) -> Span {
     return Span(if has_initials { number - 2 } else { run.start }, number + 1)
   }
 
-  if number == run.end - 1 { return run }
+  // These are "Main St 12" and "RR 2 Box 152".
+  if number == run.end - 1
+      or (number == run.start + 1 and country.is_street_word(text.key(run.start))) {
+    return run
+  }
 
   // In "12 Court St" and "12 St James Rd", the first word is the street's name.
   name_start = number + 2
