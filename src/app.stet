@@ -62,11 +62,23 @@ pub fn App.is_abroad(self, country: Str) -> Bool { @home != country }
 
 pub fn App.open(edit self, take screen: Screen) { (@screen, @query, @selected) = (screen, "", 0) }
 
+pub fn App.switch_country(edit self, name: Str) {
+  // Nothing else in the form changes.
+  claim @form == Form { ..old @form, entry: Contact { ..old @form.entry, country: name } }
+
+  @form.switch_country(name)
+  @notice = if @form.last_paste is none {
+    :blank
+  } else {
+    :info("Ctrl-R sorts the paste again for {name}.")
+  }
+}
+
 // Switches to the next country in the list, or with a step of -1 the one before.
 pub fn App.step_country(edit self, step: Int) {
   names = @countries.all.map(country => country.name)
   position = names.find(@form.entry.country) else panic("the form's country has no template")
-  @form.switch_country(names[(position + step).floor_mod(names.size)])
+  @switch_country(names[(position + step).floor_mod(names.size)])
 }
 
 pub fn App.clear_form(edit self) {

@@ -20,7 +20,7 @@ fn country_picker(edit app: App) {
     ui.label("Enter choose   Esc cancel", style: muted)
 
     if is_entered and names.get(app.selected) is some(name) {
-      app.form.switch_country(name)
+      app.switch_country(name)
       app.open(:form)
     } else if is_entered and is_new {
       app.add_country(typed)
@@ -56,7 +56,7 @@ fn template_screen(edit app: App, name: Str) {
     )
   }))
 
-  ui.text(" Fields: {Field.all.map(field => field.key).join(", ")}", style: muted)
+  ui.text(" {Field.all.map(field => field.key).join(", ")}", style: muted)
   if ui.is_pressed(:escape) {
     app.open(:form)
     app.notice = :blank

@@ -160,7 +160,9 @@ test "a paste picks its country, and can be sorted again for another without los
 
   clerk.press("{f2}uk\r{down}{down}e{ctrl_r}")
   expect clerk.app.form.entry.name == "Marie Roye" and clerk.app.form.entry.postal_code == ""
-  clerk.press("{f2}france\r{ctrl_r}")
+  clerk.press("{f2}france\r")
+  expect clerk.sees(["Ctrl-R sorts the paste again for France."])
+  clerk.press(ctrl_r)
   expect clerk.app.form.entry
     == Contact { ..sorted, name: "Marie Roye", leftovers: ["Marie Roy", "Nord"] }
 }
