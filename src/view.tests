@@ -370,3 +370,45 @@ test "if only the label fails, the clerk is told that the contact is saved" {
   clerk.press(ctrl_s)
   expect saved() == [jane()] and clerk.sees(["Saved as contact 1. No label was printed"])
 }
+
+// What a clerk might do next. Texts are few, so that they often turn out to be duplicates.
+table Step  | keys: Str {
+  jane      | "\x1b[200~Jane Doe\r12 Main St Apt 4\rSalem OR 97301\r555-0134\x1b[201~"
+  typo      | "\x1b[200~Jane Do\r12 Main Street #4\r97301\rthanks!\x1b[201~"
+  neighbor  | "\x1b[200~Jane Doe\r12 Main St Apt 5\rSalem OR 97301\r555-0134\x1b[201~"
+  save      | "\x13"
+  offer     | "\x13\x1b[B\x1b[C\r"
+  sort      | "\x12"
+  clear     | "\x0e"
+  enter     | "\r"
+  tab       | "\t"
+  go_down   | "\x1b[B"
+  go_right  | "\x1b[C"
+  erase     | "\x1b[3~"
+  back      | "\x1b"
+  countries | "\x1bOQ"
+  contacts  | "\x1bOR"
+  template  | "\x1bOS"
+  no        | "n"
+  yes       | "y"
+}
+
+test "whatever is pressed, only a yes to a merge changes a saved contact" (
+  steps: List<Step>,
+  columns: u8,
+  rows: u8,
+) {
+  run_as_written()
+  var clerk = clerk_after_jane(janes_typo)
+  clerk.session.resize((columns % 100 + 1, rows % 30 + 1))
+  for step in steps.first_items(40) {
+    before = saved()
+    is_asking = clerk.app.screen is :confirm_merge(_)
+    clerk.press(step.keys)
+    after = saved()
+    expect after.size >= before.size
+    changed =
+      List.filled_by(before.size, index => index).count(index => before[index] != after[index])
+    expect changed <= if is_asking and step == :yes { 1 } else { 0 }
+  }
+}
