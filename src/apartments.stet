@@ -4,6 +4,8 @@ import ./lexicon { Lexicon }
 import ./paste { Paste, Span, Word }
 import ./template { Template }
 
+const max_designators = 4  // As in "top floor front flat".
+
 const ordinal_endings = Lexicon("st, nd, rd, th, e, er, ère, ème, de, ste")
 
 const spelled_numbers = Lexicon(
@@ -32,7 +34,7 @@ pub fn find(text: Paste, country: Template) -> List<Span> {
       } else {
         if word.is_chatter() { is_remark = true }
         if word.has_digit() or country.is_street_word(word.key) { is_after_street = true }
-        at += 1
+        at = max(end, at + 1)
       }
     }
   }
@@ -45,7 +47,9 @@ fn phrase_end(text: Paste, run: Span, start: Int, country: Template) -> Int {
   var end = start
   while end < run.end {
     var next = end
-    while next < run.end and is_designator(text, next, country) { next += 1 }
+    while next < min(run.end, end + max_designators) and is_designator(text, next, country) {
+      next += 1
+    }
 
     if next < run.end and is_self_contained(text.words[next], country) {
       end = next + 1

@@ -32,11 +32,17 @@ pub fn place(edit text: Paste, country: Template) {
   }
 
   // A value ends with its line, or at the next caption.
+  var filled = List<Field>()
   for position, caption in captions {
     limit = captions.get(position + 1)?.span.start else text.words.size
     var end = caption.span.end
     while end < limit and not text.starts_line(end) { end += 1 }
-    place_value(edit text, caption, Span(caption.span.end, end), country)
+    line = Span(caption.span.end, end)
+    is_repeated = caption.meaning is :field(field) and filled.has(field)
+    place_value(edit text, caption, line, is_repeated, country)
+    if line.size() > 0 and text.words[line.start].place is :field(field) {
+      filled.push_unique(field)
+    }
   }
 }
 
@@ -66,7 +72,13 @@ fn caption_ending_at(text: Paste, last: Int) -> Caption {
   Caption { span: Span(if is_longer { first } else { last }, last + 1), meaning: :unknown }
 }
 
-fn place_value(edit text: Paste, caption: Caption, line: Span, country: Template) {
+fn place_value(
+  edit text: Paste,
+  caption: Caption,
+  line: Span,
+  is_repeated: Bool,
+  country: Template,
+) {
   var end = min(line.start + 1, line.end)
   while end < line.end and not text.starts_part(end) { end += 1 }
   value = Span(line.start, end)
@@ -84,7 +96,7 @@ fn place_value(edit text: Paste, caption: Caption, line: Span, country: Template
     } else {
       text.put(whole, :leftover)
     }
-    :field(field) if text.has(field) => text.put(whole, :leftover)
+    :field(_) if is_repeated => text.put(whole, :leftover)
     :field(field) => {
       text.put(caption.span, :marker)
 

@@ -3,6 +3,9 @@ import ./lexicon { Lexicon }
 import ./paste { Paste, Span, Word }
 import ./template { Template, has_shape }
 
+// More words than any phone number has, even with a postal code and a house number beside it.
+const max_figures = 24
+
 const cues = Lexicon(
   "phone, telephone, telefon, telefoon, tel, ph, mobile, mobil, mob, cell, handy, portable, t, p, m"
 )
@@ -34,12 +37,12 @@ fn numbers_in(text: Paste, run: Span, country: Template) -> List<Number> {
   var numbers = List<Number>(), start = run.start
   while start < run.end {
     var end = start
-    while end < run.end and is_dialable(text.words[end]) { end += 1 }
+    while end < min(run.end, start + max_figures) and is_dialable(text.words[end]) { end += 1 }
     if end > start and number_in(text, run, Span(start, end), country) is some(number) {
       numbers.push(number)
       start = number.span.end
     } else {
-      start = end + 1
+      start = max(end, start + 1)
     }
   }
 

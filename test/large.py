@@ -1,0 +1,81 @@
+#!/usr/bin/env python3
+"""Runs the built program, PROGRAM, on a large address book and on huge pastes."""
+import fcntl, json, os, pty, select, struct, subprocess, termios, time
+
+CONTACTS = 100_000
+PASTE_BYTES = 200_000
+PATIENCE = 60
+
+
+class Clerk:
+    def __init__(self, folder):
+        self.terminal, theirs = pty.openpty()
+        fcntl.ioctl(theirs, termios.TIOCSWINSZ, struct.pack("HHHH", 24, 200, 0, 0))
+        os.set_blocking(self.terminal, False)
+        self.process = subprocess.Popen(
+            [os.environ["PROGRAM"], folder], stdin=theirs, stdout=theirs, start_new_session=True
+        )
+        os.close(theirs)
+
+    def __enter__(self):
+        return self
+
+    def __exit__(self, *_):
+        self.process.kill()
+        self.process.wait()
+
+    def press(self, what, keys, expected):
+        """Types the keys, and waits for the text. Ctrl-L has the whole screen drawn again."""
+        unsent, seen, start = (keys + "\x0c").encode() if keys else b"", b"", time.time()
+        while unsent or expected.encode() not in seen:
+            assert time.time() - start < PATIENCE, f"{what}: no {expected!r} in {seen[-3000:]!r}"
+            readable, writable, _ = select.select(
+                [self.terminal], [self.terminal] if unsent else [], [], 1
+            )
+            if readable:
+                seen += os.read(self.terminal, 1 << 16)
+            if writable:
+                unsent = unsent[os.write(self.terminal, unsent[:4096]):]
+        print(f"{time.time() - start:6.2f} s  {what}")
+
+    def paste(self, what, text, expected):
+        self.press(what, f"\x1b[200~{text}\x1b[201~", expected)
+
+
+def large_book():
+    contacts = [
+        dict(country="United States", name=f"Customer{n} Smith", street=f"{n + 1} Main Street",
+             town="Salem", region="OR", postal_code="97301", phone=f"503{n:07}")
+        for n in range(CONTACTS)
+    ]
+    contacts[54_321]["name"] = "Jane Doe"
+    os.mkdir("large")
+    with open("large/contacts.json", "w") as file:
+        json.dump({"contacts": contacts}, file)
+
+    with Clerk("large") as clerk:
+        clerk.press("start", "", "Country")
+        clerk.paste("paste", "Jane Deo, 54322 Main St, Salem OR 97301", "looks like contact 54322")
+        clerk.press("compare", "\x13", "Likely duplicate 1 of 1")
+        clerk.press("merge", "\x1b[B\x1b[C\ry", "Merged into contact 54322")
+        clerk.press("list", "\x1bOR", f"of {CONTACTS}")
+        clerk.press("search", "jane", f"(1 of {CONTACTS})")
+
+    contacts = json.load(open("large/contacts.json"))["contacts"]
+    assert len(contacts) == CONTACTS and contacts[54_321]["name"] == "Jane Deo"
+    label = open("large/labels/54322.txt").read()
+    assert label == "Jane Deo\n54322 Main Street\nSalem, OR 97301\nUNITED STATES\n", label
+
+
+def huge_pastes():
+    address = "Jane Doe\r12 Main St Apt 4\rSalem, OR 97301\rTel: 555-0134\r"
+    for index, piece in enumerate([address, "word ", "x", "apt ", "to apt 1 ", "555-0134 ", "Name:\r", "12345 "]):
+        with Clerk(f"paste{index}") as clerk:
+            clerk.press("start", "", "Country")
+            text = "Name: Al\r" * (piece != "Name:\r") + piece * (PASTE_BYTES // len(piece)) + "\rCompany: Acme"
+            clerk.paste(f"paste of {piece[:12]!r}", text, "Sorted for")
+            clerk.press("save", "\x13", "Saved as contact 1")
+
+
+large_book()
+huge_pastes()
