@@ -111,6 +111,7 @@ test "different apartments that are pasted are never the same address" (first: u
     "Jane Doe, 12 Main St, ?, Springfield IL 62704",
     "Jane Doe, ?-12 Main St, Springfield IL 62704",
     "Jane Doe\n12 Main St\nSpringfield IL 62704\nApt: ?",
+    "Jane Doe\n12 Main St\nSpringfield IL 62704\nApt:\n?",
   ] {
     one = sorter.sort(layout.replace("?", "{first}"), country("US")).entry
     other = sorter.sort(layout.replace("?", "{second}"), country("US")).entry

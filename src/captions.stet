@@ -37,6 +37,11 @@ pub fn place(edit text: Paste, country: Template) {
     limit = captions.get(position + 1)?.span.start else text.words.size
     var end = caption.span.end
     while end < limit and not text.starts_line(end) { end += 1 }
+
+    // A single word below a field's caption is its value too.
+    is_below = end == caption.span.end and end < limit and text.starts_line(end + 1)
+    if is_below and caption.meaning is :field(_) { end += 1 }
+
     line = Span(caption.span.end, end)
     is_repeated = caption.meaning is :field(field) and filled.has(field)
     place_value(edit text, caption, line, is_repeated, country)
