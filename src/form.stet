@@ -44,6 +44,8 @@ pub fn Form.rows(self, country: Template, editing: Field?) -> List<Field> {
 
 // Moves the text of the paste box into the fields.
 pub fn Form.sort_draft(edit self, country: Template) {
+  claim holds(@entry, sorter.sort(old @draft, country).entry)
+
   // Pasting never overwrites a field.
   claim every field: Field {
     if (old @entry).has(field) { @entry.get(field) == (old @entry).get(field) }
@@ -69,16 +71,18 @@ pub fn Form.sort_again(edit self, country: Template) {
   @sort_draft(country)
 }
 
-// Fills the blank fields. A value whose field is taken becomes a leftover.
-fn absorb(edit entry: Contact, found: Contact) {
-  // Everything that was found ends up in its field or among the leftovers.
-  claim every field: Field {
+// Everything that was found is in its field or among the leftovers.
+spec fn holds(entry: Contact, found: Contact) -> Bool {
+  (every field: Field {
     if found.has(field) {
       entry.get(field) == found.get(field) or entry.leftovers.has(found.get(field))
     }
-  }
+  }) and (every leftover in found.leftovers { entry.leftovers.has(leftover) })
+}
 
-  claim every leftover in found.leftovers { entry.leftovers.has(leftover) }
+// Fills the blank fields. A value whose field is taken becomes a leftover.
+fn absorb(edit entry: Contact, found: Contact) {
+  claim holds(entry, found)
 
   // Nothing that was there is lost.
   claim every field: Field {

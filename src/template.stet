@@ -35,6 +35,8 @@ pub data InvalidTemplate { message: Text }
 const required_fields: List<Field> = [:person, :company, :street, :apartment, :town]
 
 pub fn parse(name: Str, source: Str) -> Template {
+  claim if succeeds { result.prints(:apartment) }
+
   var template = Template { name, source, names: Lexicon(name) }
   for index, written in source.trim_prefix("\u{feff}").lines() {
     line = written.trim()
