@@ -14,3 +14,25 @@
 4. No saved contact changes unless I confirm a merge, and then only that one, in the way I chose.
 5. A contact that I was told is saved stays saved, even if the power fails or a colleague saves too.
 6. A label has the fields in the order of its country's template, and never leaves off the apartment.
+
+## Other rules
+- Leftovers don't stop a save. They're saved with the contact, and aren't printed.
+- A field that the country's template lacks is kept, shown as "not on label", and saved.
+- A pasted value whose field is already filled becomes a leftover. So does a second phone number.
+- A paste switches the country only while the form has no street or postal code. A country that has
+  no template is taken for the one that it's most like, and its name is left over.
+- Sorting again keeps the fields that were edited, and brings back leftovers that were dropped.
+- Saving while the paste box has text sorts that text instead.
+- A contact needs a name or a company. Without a street and a town it's saved, but gets no label.
+- A postal code of the wrong shape is pointed out, but not refused.
+- A likely duplicate agrees in two of name, address and phone, or in name where one has no street
+  and the phones can't be compared. Countries aren't compared.
+- A word of three letters may have one slip, and one of eight may have two. Names may also be
+  reordered or cut short. House numbers and apartments have to match exactly.
+- An apartment counts wherever it's written, even in the street or a leftover. So does a second
+  number or a letter in the street: 4/12 isn't 5/12, and 12A isn't 12B.
+- A merge starts with the saved values, and fills their blanks. If the customer seems to have moved,
+  it starts with the whole new address.
+- Contacts are numbered by their place in contacts.json. The program never deletes one, and changes
+  one only by a merge, which also replaces its label.
+- It doesn't start if contacts.json or a template is damaged, and exits with 2 saying where.
