@@ -142,6 +142,11 @@ test "older and looser ways of writing are understood" {
     == "town=Montréal|region=Québec|postal code=H2X 1X5"
 }
 
+test "a phone number may come just before a house number with a dash" {
+  expect sorted("Ann Lee 555-0134 104-20 Queens Blvd Forest Hills NY 11375")
+    == "name=Ann Lee|street=104-20 Queens Blvd|town=Forest Hills|region=NY|postal code=11375|phone=555-0134"
+}
+
 test "the check notices a character that's lost, changed or doubled" {
   kept = Sorted {
     entry: Contact { country: "", name: "Jane", leftovers: ["4"] },

@@ -412,3 +412,43 @@ test "whatever is pressed, only a yes to a merge changes a saved contact" (
     expect changed <= if is_asking and step == :yes { 1 } else { 0 }
   }
 }
+
+fn Clerk.save(edit self, text: Str) {
+  @paste(text)
+  @press(ctrl_s)
+}
+
+// The numbers of the contacts that are being offered as duplicates.
+fn Clerk.offered(self) -> List<Int> {
+  :merge(review) = @app.screen else return []
+  review.duplicates.map(found => book.number(found.position))
+}
+
+fn sophie_at(street: Str) -> Text { "Sophie Tremblay\n{street}\nVancouver BC V6Z 1L2" }
+
+test "an apartment and a house number with a dash between them aren't a phone" {
+  var clerk = Clerk()
+  clerk.save(sophie_at("302-1450 Granville St"))
+  expect saved()[0].phone == ""
+  expect label_file("0001")
+    == "Sophie Tremblay\n302-1450 Granville St\nVANCOUVER BC  V6Z 1L2\nCANADA\n"
+
+  clerk.save(sophie_at("507-1450 Granville St"))
+  expect clerk.sees(["Saved as contact 2."])
+  clerk.save(sophie_at("1450 Granville Street Apt 302"))
+  expect clerk.offered() == [1]
+}
+
+test "there may be spaces around that dash" {
+  text = "Anna Weber, 3 - 961 Granville Street, Vancouver BC V6Z 1L2, 604-555-0177"
+  var clerk = Clerk()
+  clerk.save(text)
+  expect saved()[0].phone == "604-555-0177" and saved()[0].leftovers == []
+  expect label_file("0001")
+    == "Anna Weber\n3 - 961 Granville Street\nVANCOUVER BC  V6Z 1L2\nCANADA\n"
+
+  clerk.save(text.replace("3 - 961", "4 - 961"))
+  expect clerk.sees(["Saved as contact 2."])
+  clerk.save(text.replace("3 - 961", "3-961"))
+  expect clerk.offered() == [1]
+}
