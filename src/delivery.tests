@@ -1,0 +1,95 @@
+// Follows pastes all the way to the label and to the search for duplicates.
+import ./contact { Contact }
+import ./duplicates { Reason }
+import ./helpers { built_in, country }
+import ./label
+import ./merge { Merge }
+import ./sorter
+
+fn pasted(text: Str) -> Contact {
+  sorter.sort(text, country(sorter.guess_country(text, built_in.all, country("US")))).entry
+}
+
+fn label_of(contact: Contact) -> Text {
+  label.lines(contact, country(contact.country), false).join("\n")
+}
+
+fn offer(saved: Contact, entry: Contact) -> Merge? {
+  template = country(entry.country)
+  Merge(try duplicates.find([saved], entry, template).duplicates.first(), entry, template)
+}
+
+fn reason(saved: Contact, entry: Contact) -> Reason? { offer(saved, entry)?.duplicate.reason }
+
+fn pick(choices: [Str], drawn: u8) -> Str { choices[drawn % choices.size] }
+
+// Every length is as likely as another, since it's the length that makes one look like a phone.
+data Number { digits: u32, length: u8 }
+
+fn Number.text(self) -> Text { "{Int(@digits) + 1}".repeat(7).first_bytes(@length % 7 + 1) }
+
+const dashes = ["-", " - ", " -", "- ", "–", " – "]
+
+const streets = [
+  "Granville St", "St Clair Ave W", "W 12th Ave", "5th Ave", "104 Ave", "102 St NW", "Highway 7",
+  "Kingsway", "rue Sherbrooke",
+]
+
+// The street goes in place of the question mark.
+const layouts = [
+  "Ann Roy\n?\nVancouver BC V6Z 1L2\n604-555-0177",
+  "Ann Roy, ?, Vancouver BC V6Z 1L2, 604-555-0177",
+  "Ann Roy 604-555-0177 ? Vancouver BC V6Z 1L2",
+  "Ann Roy - 604-555-0177 - ? - Vancouver BC V6Z 1L2",
+  "Name: Ann Roy\nAddress: ?\nCity: Vancouver\nPostal code: V6Z 1L2\nTel: 604-555-0177",
+  "Please send it to ?, Vancouver BC V6Z 1L2\nAnn Roy\n604-555-0177",
+  "Ann Roy\n?\nForest Hills NY 11375\n604-555-0177",
+  "Ann Roy\n?\nSydney NSW 2000\n604-555-0177",
+]
+
+test "an apartment before a dash is on the label, and tells two customers apart" (
+  apartment: Number,
+  house: Number,
+  dash: u8,
+  name: u8,
+  layout: u8,
+) {
+  building = "{house.text()} {pick(streets, name)}"
+  street = "{apartment.text()}{pick(dashes, dash)}{building}"
+  ann = pasted(pick(layouts, layout).replace("?", street))
+  expect label_of(ann).contains("\n{street}") and ann.phone == "604-555-0177"
+
+  neighbor = pasted(pick(layouts, layout).replace("?", "9{street}"))
+  expect reason(ann, neighbor) is none
+  again = pasted(pick(layouts, layout).replace("?", "{apartment.text()}-{building}"))
+  expect reason(ann, again) == :name_and_address
+}
+
+fn ann_at(street: Str) -> Contact { pasted(layouts[0].replace("?", street)) }
+
+fn ways_to_write(apartment: Str, house: Str) -> List<Contact> {
+  [
+    ann_at("{apartment}-{house} Granville St"),
+    ann_at("{apartment} - {house} Granville St"),
+    ann_at("#{apartment}-{house} Granville St"),
+    ann_at("Unit {apartment}-{house} Granville St"),
+    ann_at("{house} Granville Street Apt {apartment}"),
+  ]
+}
+
+test "such an apartment is compared and merged like any other" (apartment: Number, house: Number) {
+  ways = ways_to_write(apartment.text(), house.text())
+  others =
+    ways_to_write("9{apartment.text()}", house.text()) + [ann_at("9{apartment.text()}-7 Oak Rd")]
+  bare = ann_at("{house.text()} Granville St")
+  for ann in ways {
+    for other in others { expect reason(ann, other) is none }
+    for same in ways {
+      expect reason(ann, same) == :name_and_address and offer(ann, same)?.merged() == ann
+    }
+
+    expect reason(ann, bare) == :name_and_building and offer(ann, bare)?.merged() == ann
+    filled = offer(bare, ann)?.merged() else panic("it wasn't offered")
+    expect reason(filled, ann) == :name_and_address
+  }
+}
