@@ -21,6 +21,9 @@
 - A pasted value whose field is already filled becomes a leftover. So does a second phone number.
 - A paste switches the country only while the form has no street or postal code. A country that has
   no template is taken for the one that it's most like, and its name is left over.
+- Two numbers with a dash, just before a street's name, are an apartment and a house number, and
+  stay in the street as written. After "Unit" or "#", the first goes in the apartment field. They're
+  a phone if they follow a phone's caption, or if the street has a number of its own.
 - Sorting again keeps the fields that were edited, and brings back leftovers that were dropped.
 - Saving while the paste box has text sorts that text instead.
 - A contact needs a name or a company. Without a street and a town it's saved, but gets no label.
@@ -30,7 +33,8 @@
 - A word of three letters may have one slip, and one of eight may have two. Names may also be
   reordered or cut short. House numbers and apartments have to match exactly.
 - An apartment counts wherever it's written, even in the street or a leftover. So does a second
-  number or a letter in the street: 4/12 isn't 5/12, and 12A isn't 12B.
+  number or a letter in the street: 4/12 isn't 5/12, and 12A isn't 12B. 302-1450 is apartment
+  302 of house 1450, unless the address gives another apartment.
 - A merge starts with the saved values, and fills their blanks. If the customer seems to have moved,
   it starts with the whole new address.
 - Contacts are numbered by their place in contacts.json. The program never deletes one, and changes

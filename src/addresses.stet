@@ -2,6 +2,7 @@
 // and apartments have to match exactly.
 import ./apartments
 import ./contact { Contact, Field }
+import ./double_numbers
 import ./lexicon { Lexicon, key_of }
 import ./paste { Paste }
 import ./spelling { are_close, tokens }
@@ -15,8 +16,8 @@ pub data Address {
   apartment: List<Text>,
   // The street's numbers, with their letters.
   numbers: List<Text>,
-  // Whether it starts like "4/12 Main St", which is apartment 4 of house 12.
-  has_double_number: Bool,
+  // The 4 of "4/12 Main St" or "4-12 Main St", which `numbers` starts with too.
+  before_house: List<Text>,
   street: List<Text>,
   town: List<Text>,
   region: Text,
@@ -29,7 +30,13 @@ pub fn Address.new(contact: Contact, country: Template) -> Address {
   var street = Paste(contact.street)
   for span in apartments.find(street, country) { street.put(span, :marker) }
 
-  var numbers = List<Text>(), words = List<Text>()
+  var before_house = List<Text>(), numbers = List<Text>(), words = List<Text>()
+  if double_numbers.read_at(street, 0) is some(double) {
+    before_house = tokens(double.apartment)
+    numbers = before_house + tokens(double.house)
+    street.put(double.span, :marker)
+  }
+
   for position, word in street.words {
     if word.place == :marker { continue }
     for token in tokens(word.text) {
@@ -50,7 +57,7 @@ pub fn Address.new(contact: Contact, country: Template) -> Address {
   Address {
     apartment: apartment_of(contact, country),
     numbers,
-    has_double_number: street.words.first() is some(first) and is_double_number(first.text),
+    before_house,
     street: words,
     town: tokens(contact.town),
     region: country.regions.spellings_of(region).first() else region,
@@ -67,8 +74,10 @@ fn is_house_letter(street: Paste, at: Int, country: Template) -> Bool {
     and (not is_word or at == street.words.size - 1)
 }
 
-fn is_double_number(word: Str) -> Bool {
-  word.split_in(ascii_set("/-")) is [_, house] and house.to_u64() is not none
+// What comes before the house number is the apartment, unless there's another, as there is in
+// "104-20 Queens Blvd Apt 4".
+pub fn Address.door(self) -> List<Text> {
+  if @apartment.is_empty() { @before_house } else { @apartment }
 }
 
 // An apartment counts wherever it was written, even if that's in the street or among the leftovers.
@@ -115,19 +124,33 @@ pub fn compare(first: Address, second: Address, country: Template) -> Relation {
   claim if apartments_differ(first, second) { result == :other_apartment }
 
   if apartments_differ(first, second) { return :other_apartment }
+
+  // A second number in the street may be an apartment.
+  (first_marks, second_marks) = (first.apartment + first.numbers, second.apartment + second.numbers)
+  doors_differ = first.door() != [] and second.door() != [] and first.door() != second.door()
+  if doors_differ and first.numbers != second.numbers and first_marks != second_marks {
+    return :other_apartment
+  }
+
   if first.street.is_empty() or second.street.is_empty() { return :one_has_no_street }
   if not is_same_street(first, second, country) { return :different }
   if first.numbers == second.numbers {
     return if first.apartment == second.apartment { :same } else { :one_has_apartment }
   }
 
-  // A second number in the street may be an apartment.
-  (first_marks, second_marks) = (first.apartment + first.numbers, second.apartment + second.numbers)
-  if first_marks == second_marks and (first.has_double_number or second.has_double_number) {
+  if first_marks == second_marks and (first.before_house != [] or second.before_house != []) {
     return :same
   }
 
+  if is_house_of(first, second) or is_house_of(second, first) { return :one_has_apartment }
   if first_marks.size > 1 and second_marks.size > 1 { :other_apartment } else { :different }
+}
+
+// As "12 Main St" is of "4-12 Main St".
+fn is_house_of(house: Address, inside: Address) -> Bool {
+  house.door() == []
+    and inside.apartment == []
+    and inside.numbers == inside.before_house + house.numbers
 }
 
 pub fn is_same_street(first: Address, second: Address, country: Template) -> Bool {

@@ -22,10 +22,12 @@ pub fn find(text: Paste, country: Template) -> List<Span> {
     var at = run.start, is_after_street = false, is_remark = false
     while at < run.end {
       word = text.words[at]
-      end = phrase_end(text, run, at, country)
+      is_street_name = at > run.start and text.words[at - 1].is_house_number
+      end = if is_street_name { at } else { phrase_end(text, run, at, country) }
 
       // In a remark it's something else, as in "ticket #123" or "leave at flat 2".
-      is_before_street = end < run.end and text.words[end].starts_with_digit()
+      is_before_street = (end < run.end and text.words[end].starts_with_digit())
+        or (text.key(end).is_empty() and text.words.get(end + 1)?.is_house_number == true)
       is_after_name =
         not is_remark and word.text[0] != '#' and end == run.end and text.words[end - 1].has_digit()
       if end > at and (at == run.start or is_after_street or is_before_street or is_after_name) {

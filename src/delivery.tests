@@ -44,6 +44,7 @@ const layouts = [
   "Name: Ann Roy\nAddress: ?\nCity: Vancouver\nPostal code: V6Z 1L2\nTel: 604-555-0177",
   "Please send it to ?, Vancouver BC V6Z 1L2\nAnn Roy\n604-555-0177",
   "Ann Roy\n?\nForest Hills NY 11375\n604-555-0177",
+  "Ann Roy ?, Forest Hills NY 11375-1234 USA, 604-555-0177",
   "Ann Roy\n?\nSydney NSW 2000\n604-555-0177",
 ]
 

@@ -17,8 +17,8 @@ pub data Merge {
 pub fn Merge.new(duplicate: Duplicate, entry: Contact, country: Template) -> Merge {
   saved = duplicate.saved
   has_moved = duplicate.reason == :name_and_phone and entry.has(:street)
-  had_apartment = not Address(saved, country).apartment.is_empty()
-  adds_apartment = not had_apartment and not Address(entry, country).apartment.is_empty()
+  (before, door) = (Address(saved, country), Address(entry, country).door())
+  adds_apartment = before.apartment.is_empty() and not door.is_empty() and door != before.door()
 
   var taken: List<Row> = if has_moved { [:country] } else { [] }
   for field in Field.all {

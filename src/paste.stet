@@ -14,6 +14,8 @@ pub data Word {
   line: Int,
   part_number: Int,
   place: Place = :open,
+  // Whether it's known to start a street, though it may look like a phone number or a postal code.
+  is_house_number: Bool = false,
 }
 
 // The words from `start` up to but not including `end`.
@@ -70,6 +72,7 @@ pub fn Paste.new(text: Str) -> Paste {
 
 pub fn Word.has_digit(self) -> Bool { @text.bytes.any(byte => byte.is_digit()) }
 pub fn Word.starts_with_digit(self) -> Bool { @text[0].is_digit() }
+pub fn Word.may_number_house(self) -> Bool { @is_house_number or @starts_with_digit() }
 pub fn Word.is_number(self) -> Bool { @text.bytes.all(byte => byte.is_digit()) }
 pub fn Word.is_capitals(self) -> Bool { @text == @text.upper_ascii() }
 pub fn Word.is_chatter(self) -> Bool { chatter.has(@key) }

@@ -22,6 +22,19 @@ data Number { cue: Int, span: Span, evidence: Evidence }
 
 pub fn is_cue(key: Str) -> Bool { cues.has(key) }
 
+// Returns whether the words before `at` are a phone's caption, or too few of its digits.
+pub fn is_unfinished_at(text: Paste, run: Span, at: Int) -> Bool {
+  var start = at
+  while start > max(run.start, at - max_figures)
+      and is_dialable(text.words[start - 1])
+      and text.words[start - 1].has_digit() {
+    start -= 1
+  }
+
+  if start == at { return cue_start(text, run, at) < at }
+  digit_count(text, Span(start, at)) < 10 and not ends_number(text.words[at - 1].text)
+}
+
 // The surest number becomes the phone. The others become leftovers, along with their captions.
 pub fn place(edit text: Paste, country: Template) {
   numbers = text.runs().flat_map(run => numbers_in(text, run, country))
@@ -50,7 +63,10 @@ fn numbers_in(text: Paste, run: Span, country: Template) -> List<Number> {
 }
 
 fn is_dialable(word: Word) -> Bool {
-  word.text.chars.all(char => char is '0'..='9' | '+' | '(' | ')' | '-' | '.' | '/' | '–' | '‑')
+  not word.is_house_number
+    and word.text.chars.all(
+      char => char is '0'..='9' | '+' | '(' | ')' | '-' | '.' | '/' | '–' | '‑'
+    )
 }
 
 // `figures` are neighboring words of digits, which may include a postal code or a house number.

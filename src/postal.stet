@@ -38,6 +38,7 @@ pub fn place_code(edit text: Paste, country: Template) {
 }
 
 fn code_at(text: Paste, run: Span, start: Int, country: Template) -> Span? {
+  if text.words[start].is_house_number { return none }
   first = text.words[start].text
   if start + 1 < run.end
       and country.postal_shapes.any(shape => shape.has(' '))

@@ -3,6 +3,7 @@
 import ./apartments
 import ./captions
 import ./contact { Contact, Field }
+import ./double_numbers
 import ./lexicon { key_of }
 import ./names
 import ./paste { Paste, Sorted, Span, is_separator }
@@ -42,6 +43,16 @@ fn place_words(take text: Paste, country: Template) -> Paste {
     if is_internet_address(word.text) { word.place = :leftover }
   }
 
+  // Whether "302-1450" starts the street depends on the rest of the text, so both ways are tried.
+  plain = place_open_words(text, country)
+  candidates = double_numbers.find(text, country)
+  if candidates.is_empty() { return plain }
+  marked = place_open_words(double_numbers.mark(text, candidates, country), country)
+  confirmed = double_numbers.confirm(candidates, marked, plain)
+  place_open_words(double_numbers.mark(text, confirmed, country), country)
+}
+
+fn place_open_words(take text: Paste, country: Template) -> Paste {
   phones.place(edit text, country)
   for edit word in text.words {
     if word.place == :open and word.text is "-" | "–" | "—" | "/" | "//" { word.place = :marker }

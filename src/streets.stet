@@ -26,9 +26,11 @@ pub fn place(edit text: Paste, country: Template) {
 fn score(text: Paste, run: Span, country: Template) -> Int {
   words = text.at(run)
   (first, last) = (words[0], words[words.size - 1])
-  has_number = words.any(word => word.starts_with_digit())
+  has_number = words.any(word => word.may_number_house())
   if has_number and words.any(word => country.is_street_word(word.key)) { return 4 }
-  if words.any(word => word.is_chatter()) { return 0 }
+  if words.any(word => word.is_chatter()) {
+    return if words.any(word => word.is_house_number) { 1 } else { 0 }
+  }
 
   // "St Louis" isn't a street, but "rue Cler" is.
   is_named =
@@ -37,7 +39,7 @@ fn score(text: Paste, run: Span, country: Template) -> Int {
 
   if has_number and words.any(word => not word.has_digit() and not word.key.is_empty()) {
     numbered = if country.is_number_first { first } else { last }
-    return if numbered.starts_with_digit() { 3 } else { 1 }
+    return if numbered.may_number_house() { 3 } else { 1 }
   }
 
   if is_named { 2 } else { 0 }
@@ -46,7 +48,7 @@ fn score(text: Paste, run: Span, country: Template) -> Int {
 // Leaves out what comes before and after it in a line such as "Jane Doe 12 Main St Springfield".
 fn number_first_street(text: Paste, run: Span, country: Template) -> Span {
   var number =
-    run.start + (text.at(run).find_where(word => word.starts_with_digit()) else return run)
+    run.start + (text.at(run).find_where(word => word.may_number_house()) else return run)
   if number > run.start and text.key(number - 1) == "box" {
     has_initials = number - 2 >= run.start and text.key(number - 2) == "po"
     return Span(if has_initials { number - 2 } else { run.start }, number + 1)
@@ -110,7 +112,7 @@ fn number_last_street(text: Paste, run: Span, country: Template) -> Span {
 fn is_lone_number(text: Paste, at: Int) -> Bool {
   text.is_open(at)
     and text.words[at].has_digit()
-    and text.key(at).size <= 4
+    and (text.key(at).size <= 4 or text.words[at].is_house_number)
     and (text.starts_part(at) or not text.is_open(at - 1))
     and (text.starts_part(at + 1) or not text.is_open(at + 1))
 }
@@ -123,7 +125,9 @@ fn has_lone_number(text: Paste, street: Span, country: Template) -> Bool {
 // A short number by itself next to the street is the house's if that has none, and otherwise the
 // apartment's.
 fn place_lone_numbers(edit text: Paste, street: Span, country: Template) {
-  if not text.at(street).any(word => word.has_digit()) and has_lone_number(text, street, country) {
+  lacks_number = not text.at(street).any(word => word.has_digit())
+    or text.words.get(street.start - 1)?.is_house_number == true
+  if lacks_number and has_lone_number(text, street, country) {
     at = if country.is_number_first { street.start - 1 } else { street.end }
     text.words[at].place = :field(:street)
   }
