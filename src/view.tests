@@ -452,3 +452,16 @@ test "there may be spaces around that dash" {
   clerk.save(text.replace("3 - 961", "3-961"))
   expect clerk.offered() == [1]
 }
+
+fn order_form(third_line: Str) -> Text {
+  "Name: Jane Doe\nAddress: 12 Main St\n{third_line}\nCity: Springfield\nState: IL\nZip: 62704"
+}
+
+test "an order form's apartment is on the label" {
+  var clerk = Clerk()
+  clerk.save(order_form("Apt/Suite: 4"))
+  expect label_file("0001") == "Jane Doe\n12 Main St Apt 4\nSpringfield, IL 62704\n"
+  clerk.save(order_form("Apartment number: 5"))
+  expect clerk.sees(["Saved as contact 2."])
+  expect label_file("0002") == "Jane Doe\n12 Main St Apt 5\nSpringfield, IL 62704\n"
+}
