@@ -94,3 +94,34 @@ test "such an apartment is compared and merged like any other" (apartment: Numbe
     expect reason(filled, ann) == :name_and_address
   }
 }
+
+// As they're spelled in the template's file.
+fn apartment_words(source: Str) -> List<Str> {
+  lists = source.lines().filter_map(line => line.strip_prefix("apartment words ="))
+  lists.flat_map(list => list.split_in(ascii_set(",/")).map(word => word.trim()))
+}
+
+test "any caption that's made of a template's apartment words gives the apartment" (
+  first: u8,
+  others: List<u8>,
+  between: u8,
+  ending: u8,
+  number: u16,
+) {
+  line_break = each("\n", ", ")
+  for listed in built_in.all {
+    words = apartment_words(listed.source)
+    caption = ([first] + others.first_items(2))
+        .map(drawn => pick(words, drawn))
+        .join(pick(["/", " / ", " ", "./", ", ", " or ", "-"], between))
+      + pick([": ", ":", " : ", " #: ", " number: ", ", etc.: ", " (optional): "], ending)
+    order = ["Name: Jane Doe", "Street: Elm", "{caption}?", "City: Salem"].join(line_break)
+    jane = sorter.sort(order.replace("?", "{number}"), listed).entry
+    bare = Contact { country: listed.name, name: "Jane Doe", street: "Elm", town: "Salem" }
+    expect (caption, jane) == (caption, Contact { ..bare, apartment: "{number}" })
+    expect label_of(jane).contains("{number}")
+
+    neighbor = sorter.sort(order.replace("?", "9{number}"), listed).entry
+    expect reason(jane, neighbor) is none
+  }
+}
