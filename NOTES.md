@@ -24,6 +24,9 @@
 - Two numbers with a dash, just before a street's name, are an apartment and a house number, and
   stay in the street as written. After "Unit" or "#", the first goes in the apartment field. They're
   a phone if they follow a phone's caption, or if the street has a number of its own.
+- A caption made of the template's apartment words, such as "Apt/Suite:", gives the apartment. It
+  may have "number", "or" and "etc." in it too. "Number:" or "No:" alone gives it only if no other
+  caption does, and the value is too short for a phone. A second apartment caption is left over.
 - Sorting again keeps the fields that were edited, and brings back leftovers that were dropped.
 - Saving while the paste box has text sorts that text instead.
 - A contact needs a name or a company. Without a street and a town it's saved, but gets no label.

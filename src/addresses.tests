@@ -92,6 +92,7 @@ fn placings(number: Str) -> List<Contact> {
     Contact { ..bare, name: "Jane Doe Apt {number}" },
     Contact { ..bare, company: "Acme Suite {number}" },
     Contact { ..bare, leftovers: ["Unit {number}"] },
+    Contact { ..bare, leftovers: ["Apt/Suite: {number}"] },
   ]
 }
 

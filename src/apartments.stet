@@ -80,7 +80,11 @@ fn is_designator(text: Paste, at: Int, country: Template) -> Bool {
 
   // FL is a floor in "Fl 2", and otherwise it's Florida.
   if country.regions.has(word.key) and text.key(at + 1).size is not 1 | 2 { return false }
-  word.text == "#" or country.apartment_words.has(word.key) or country.floor_words.has(word.key)
+  word.text == "#"
+    or country.apartment_words.has(word.key)
+    or (word.text.has('/')
+      and word.text.split('/').all(piece => country.apartment_words.has(lexicon.key_of(piece))))
+    or country.floor_words.has(word.key)
 }
 
 // As are "#4" and "Apt.4".

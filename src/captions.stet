@@ -3,18 +3,26 @@ import ./contact { Field }
 import ./lexicon { Lexicon }
 import ./paste { Paste, Span }
 import ./phones
+import ./spelling { tokens }
 import ./template { Template }
 
 const max_caption_words = 3
+const max_apartment_caption_words = 10  // As in "Apt / Suite / Unit / Room # (optional):".
+const max_value_words = 8
 
-type Meaning = field(Field) | name_part | country | address | introduction | unknown
+// Order forms use these in any country, besides the template's own words.
+const usual_apartment_words = Lexicon("apartment, apt, unit, flat, suite, Wohnung")
+const number_words = Lexicon("number, no, nr, num")
+const fillers = Lexicon("or, and, etc, optional")
+
+type Meaning = field(Field) | name_part | number | country | address | introduction | unknown
 
 const meanings: List<(Lexicon, Meaning)> = [
   (Lexicon("name, full name, customer, customer name, contact, attn, nom, naam"), :field(:person)),
   (Lexicon("first name, last name, surname, Vorname, Nachname, prénom"), :name_part),
   (Lexicon("company, company name, business, organization, Firma, société"), :field(:company)),
   (Lexicon("street, street address, Straße"), :field(:street)),
-  (Lexicon("apartment, apt, unit, flat, suite, Wohnung"), :field(:apartment)),
+  (usual_apartment_words, :field(:apartment)),
   (Lexicon("town, city, suburb, Ort, Stadt, ville"), :field(:town)),
   (Lexicon("state, province, county, region"), :field(:region)),
   (Lexicon("ZIP, ZIP code, postal code, postcode, PLZ, code postal"), :field(:postal_code)),
@@ -28,7 +36,16 @@ data Caption { span: Span, meaning: Meaning }
 pub fn place(edit text: Paste, country: Template) {
   var captions = List<Caption>()
   for index, word in text.words {
-    if word.text.ends_with(":") { captions.push(caption_ending_at(text, index)) }
+    if not word.text.ends_with(":") { continue }
+    captions.push(apartment_caption(text, index, country) else caption_ending_at(text, index))
+  }
+
+  // "Number:" by itself only gives the apartment if no other caption does.
+  has_apartment = captions.any(caption => caption.meaning == :field(:apartment))
+  for edit caption in captions {
+    if caption.meaning == :number and not has_apartment and has_short_value(text, caption) {
+      caption.meaning = :field(:apartment)
+    }
   }
 
   // A value ends with its line, or at the next caption.
@@ -49,6 +66,45 @@ pub fn place(edit text: Paste, country: Template) {
       filled.push_unique(field)
     }
   }
+}
+
+// Finds a caption such as "Apt/Suite:" or "Apartment number:", but not "Order number:".
+fn apartment_caption(text: Paste, last: Int, country: Template) -> Caption? {
+  var found: Int? = none, meaning: Meaning = :number
+  for start in reverse last + 1 - max_apartment_caption_words..last + 1 {
+    word = text.words[start].text
+    if start < last and word.ends_with(":") { break }
+    keys = tokens(word).filter(key => not fillers.has(key))
+    if not keys.all(key => is_apartment_word(key, country) or number_words.has(key)) { break }
+    if not keys.all(key => number_words.has(key)) { meaning = :field(:apartment) }
+
+    // In "Company: Tea Room Suite: 4", the caption starts after Room.
+    is_joined = text.key(start + 1) is "" | "or" | "and" or word.ends_with("/")
+    may_start = text.starts_part(start) or (meaning != :number and (found is none or is_joined))
+    if may_start and keys.any(key => is_apartment_word(key, country)) { found = start }
+    if text.starts_line(start) { break }
+  }
+
+  first = try found
+  if is_in_remark(text, first) { none } else { Caption { span: Span(first, last + 1), meaning } }
+}
+
+fn is_apartment_word(key: Str, country: Template) -> Bool {
+  country.apartment_words.has(key) or usual_apartment_words.has(key)
+}
+
+// As is the end of "Leave it in the mail room:". A caption follows a street or another's value.
+fn is_in_remark(text: Paste, at: Int) -> Bool {
+  before = text.words[..at].last_items(max_value_words)
+    .filter(word => word.part_number == text.words[at].part_number)
+  not before.is_empty() and not before.any(word => word.has_digit() or word.text.ends_with(":"))
+}
+
+// Returns whether what follows the caption is too short to be a phone number.
+fn has_short_value(text: Paste, caption: Caption) -> Bool {
+  at = caption.span.end
+  text.key(at).size < 7
+    and (text.starts_part(at + 1) or text.words.get(at + 1)?.has_digit() != true)
 }
 
 fn caption_ending_at(text: Paste, last: Int) -> Caption {
@@ -114,7 +170,7 @@ fn place_value(
         text.put(value, :field(field))
       }
     }
-    :unknown => {
+    :number | :unknown => {
       last = caption.span.end - 1
       if phones.is_cue(text.key(last)) or phones.is_cue(text.key(last - 1)) { return }
 

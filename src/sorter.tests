@@ -23,6 +23,27 @@ test "a caption that's unknown or repeated is left over, with its value" {
   ) == "name=Jane|?Name: John|?Gate code: 4471|?Maiden name: Roe|?Country: Peru|?Fax: 555-0134"
 }
 
+test "an apartment's caption may follow another value on its line" {
+  caption = each("Apt/Suite:", "Apt / Suite #:", "Apartment number:", "Room:")
+  expect sorted("Company: Tea Room {caption} 4 City: Salem", each("US", "UK"))
+    == "company=Tea Room|apartment=4|town=Salem"
+  expect sorted("12 Main St {caption} 4") == "street=12 Main St|apartment=4"
+  expect sorted("12 Main St\n{caption}\nCity: Salem") == "street=12 Main St|town=Salem"
+}
+
+test "a caption that only ends with an apartment word gives no apartment" {
+  line = each(
+    "Order number: 77",
+    "Invoice No: 77",
+    "Phone number: 555-0134",
+    "Number: 217 555 0134",
+    "Parking lot: 7",
+    "Leave it in the mail room: yes",
+  )
+  expect located("12 Main St\n{line}") == "12 Main St|||"
+  expect sorted("No: 77\nApt: 4") == "apartment=4|?No: 77"
+}
+
 test "an address is sorted whatever introduces it" {
   expect sorted("Billing address: 1 Elm St") == "street=1 Elm St|?Billing address:"
   expect sorted("Info: Jane Doe, 1 Elm St") == "name=Jane Doe|street=1 Elm St|?Info:"
