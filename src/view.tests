@@ -465,3 +465,21 @@ test "an order form's apartment is on the label" {
   expect clerk.sees(["Saved as contact 2."])
   expect label_file("0002") == "Jane Doe\n12 Main St Apt 5\nSpringfield, IL 62704\n"
 }
+
+fn jane_in(place: Str) -> Text { "Jane Doe\n12 Main St\n{place}\nSpringfield IL 62704" }
+
+test "leftovers with different numbers are pointed out, and it isn't called the same address" {
+  word = each("Space", "Appt")
+  var clerk = Clerk()
+  clerk.save(jane_in("{word} 14"))
+  clerk.save(jane_in("{word} 15"))
+  expect clerk.offered() == [1] and not clerk.screen.contains("same address")
+  expect clerk.sees(["leftovers differ", "Saved as contact 1: {word} 14", "In the form: {word} 15"])
+}
+
+test "with the same leftovers it's the same address" {
+  var clerk = Clerk()
+  clerk.save(jane_in("Space 14"))
+  clerk.save(jane_in("Space 14"))
+  expect clerk.sees(["Like name, same address."]) and not clerk.screen.contains("differ")
+}
