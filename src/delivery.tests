@@ -125,3 +125,27 @@ test "any caption that's made of a template's apartment words gives the apartmen
     expect reason(jane, neighbor) is none
   }
 }
+
+test "different numbers are never the same address, whatever word they follow" (
+  word: u8,
+  layout: u8,
+  first: u8,
+  second: u8,
+) {
+  if first == second { return }
+  text = pick(
+    [
+      "12 Main St\n?\nSpringfield IL 62704",
+      "?\n12 Main St\nSpringfield IL 62704",
+      "12 Main St ?\nSpringfield IL 62704",
+      "12 Main St, ?, Springfield IL 62704",
+      "12 Main St ? Springfield IL 62704",
+      "12 Main St\nSpringfield IL 62704\nOrder 77\n?",
+    ],
+    layout,
+  ) + "\n217-555-0134"
+  name = pick(["Space ", "Appt ", "Trailer ", "Slip no ", "Berth: ", "PMB ", "Spc"], word)
+  saved = pasted("Name: Jane Doe\n" + text.replace("?", "{name}{first}"))
+  entry = pasted("Name: {each("Jane Doe", "Al Roe")}\n" + text.replace("?", "{name}{second}"))
+  expect reason(saved, entry) is not some(:name_and_address | :address_and_phone)
+}

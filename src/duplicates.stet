@@ -1,4 +1,5 @@
 // Finds the saved contacts that a new one is likely to be a duplicate of.
+import unicode
 import ./addresses { Address, Relation, apartments_differ }
 import ./contact { Contact }
 import ./names { titles }
@@ -32,6 +33,13 @@ pub fn find(contacts: [Contact], entry: Contact, country: Template) -> Findings 
     not apartments_differ(Address(entry, country), Address(found.saved, country))
   }
 
+  // An address isn't called the same if an apartment that wasn't recognized could set it apart.
+  claim every found in result.duplicates {
+    if found.reason is :name_and_address | :address_and_phone {
+      not have_different_numbers(entry.leftovers, found.saved.leftovers)
+    }
+  }
+
   claim every found in result.duplicates { contacts.get(found.position) == found.saved }
 
   address = Address(entry, country)
@@ -57,6 +65,16 @@ pub fn find(contacts: [Contact], entry: Contact, country: Template) -> Findings 
   findings.duplicates.sort_by(found => Int(found.reason))
   findings
 }
+
+// Both have leftovers with a digit, and one has such a leftover that the other lacks.
+spec fn have_different_numbers(first: [Text], second: [Text]) -> Bool {
+  first.any(text => has_digit(text))
+    and second.any(text => has_digit(text))
+    and (first.any(text => has_digit(text) and not second.has(text))
+      or second.any(text => has_digit(text) and not first.has(text)))
+}
+
+fn has_digit(text: Str) -> Bool { text.chars.any(char => unicode.is_digit(char)) }
 
 type Phones = same | different | unknown
 
