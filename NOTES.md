@@ -38,6 +38,8 @@
 - An apartment counts wherever it's written, even in the street or a leftover. So does a second
   number or a letter in the street: 4/12 isn't 5/12, and 12A isn't 12B. 302-1450 is apartment
   302 of house 1450, unless the address gives another apartment.
+- Leftovers with a digit are compared letter for letter, in any order. Towns that have different
+  numbers in them are different towns.
 - A merge starts with the saved values, and fills their blanks. If the customer seems to have moved,
   it starts with the whole new address.
 - Contacts are numbered by their place in contacts.json. The program never deletes one, and changes

@@ -157,8 +157,12 @@ pub fn is_same_street(first: Address, second: Address, country: Template) -> Boo
   phrases_match(first.street, second.street, country) and is_same_town(first, second, country)
 }
 
-// One postal code settles it. Failing that, nothing that both give may disagree.
 fn is_same_town(first: Address, second: Address, country: Template) -> Bool {
+  // In "12 Main St Space 14 Salem OR", an apartment that isn't recognized ends up in the town.
+  (ours, theirs) = (numbers_in(first.town), numbers_in(second.town))
+  if ours != [] and theirs != [] and ours != theirs { return false }
+
+  // One postal code settles it. Failing that, nothing that both give may disagree.
   (a, b) = (first.postal_code, second.postal_code)
   has_codes = not a.is_empty() and not b.is_empty()
   if has_codes and (a.starts_with(b) or b.starts_with(a)) { return true }
@@ -169,6 +173,8 @@ fn is_same_town(first: Address, second: Address, country: Template) -> Bool {
       or are_close(first.region, second.region))
     and (not has_codes or spelling.is_within(a, b, 2))
 }
+
+fn numbers_in(words: [Text]) -> List<Int> { words.filter_map(word => word.to_int()) }
 
 fn phrases_match(first: [Text], second: [Text], country: Template) -> Bool {
   (short, long) = if first.size <= second.size { (first, second) } else { (second, first) }

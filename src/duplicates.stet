@@ -12,14 +12,16 @@ const company_abbreviations = Lexicon("Limited/Ltd, Company/Co, Brothers/Bros, I
 // The surest comes first.
 pub table Reason    | text: Str {
   name_and_address  | "Like name, same address."
+  name_and_fields   | "Like name, and the address fields match."
   name_and_building | "Like name, same building. Only one has an apartment."
   address_and_phone | "Same address and phone, but another name."
+  fields_and_phone  | "The address fields and the phone match, but not the name."
   name_and_phone    | "Like name, same phone, but not the same address."
   name_only         | "Like name, and little else to go by."
 }
 
 // `saved` is the contact as it was when it was compared.
-pub data Duplicate { position: Size, saved: Contact, reason: Reason }
+pub data Duplicate { position: Size, saved: Contact, reason: Reason, leftovers_differ: Bool }
 
 pub data Findings {
   duplicates: List<Duplicate> = [],
@@ -40,6 +42,10 @@ pub fn find(contacts: [Contact], entry: Contact, country: Template) -> Findings 
     }
   }
 
+  claim every found in result.duplicates {
+    found.leftovers_differ == have_different_numbers(entry.leftovers, found.saved.leftovers)
+  }
+
   claim every found in result.duplicates { contacts.get(found.position) == found.saved }
 
   address = Address(entry, country)
@@ -54,8 +60,9 @@ pub fn find(contacts: [Contact], entry: Contact, country: Template) -> Findings 
     if not is_name_alike and phones != :same { continue }
     saved_address = Address(saved, country)
     relation = addresses.compare(address, saved_address, country)
-    if reason_for(is_name_alike, relation, phones) is some(reason) {
-      findings.duplicates.push(Duplicate { position, saved, reason })
+    leftovers_differ = numbers_differ(entry.leftovers, saved.leftovers)
+    if reason_for(is_name_alike, relation, phones, leftovers_differ) is some(reason) {
+      findings.duplicates.push(Duplicate { position, saved, reason, leftovers_differ })
     } else if is_name_alike and relation == :other_apartment {
       is_near = phones == :same or addresses.is_same_street(address, saved_address, country)
       if is_near { findings.neighbor = position }
@@ -74,18 +81,38 @@ spec fn have_different_numbers(first: [Text], second: [Text]) -> Bool {
       or second.any(text => has_digit(text) and not first.has(text)))
 }
 
-fn has_digit(text: Str) -> Bool { text.chars.any(char => unicode.is_digit(char)) }
+// A paste may have thousands of leftovers, so they're looked up in sets.
+fn numbers_differ(first: [Text], second: [Text]) -> Bool {
+  claim result == have_different_numbers(first, second)
+
+  if not second.any(text => has_digit(text)) or not first.any(text => has_digit(text)) {
+    return false
+  }
+
+  (in_first, in_second) = (Set.of(first), Set.of(second))
+  first.any(text => has_digit(text) and not in_second.has(text))
+    or second.any(text => has_digit(text) and not in_first.has(text))
+}
+
+pub fn has_digit(text: Str) -> Bool { text.chars.any(char => unicode.is_digit(char)) }
 
 type Phones = same | different | unknown
 
-table reason_for(is_name_alike: Bool, address: Relation, phones: Phones) -> Reason? {
-  _     | :other_apartment   | _        => none
-  true  | :same              | _        => :name_and_address
-  true  | :one_has_apartment | _        => :name_and_building
-  false | :same              | :same    => :address_and_phone
-  true  | _                  | :same    => :name_and_phone
-  true  | :one_has_no_street | :unknown => :name_only
-  _     | _                  | _        => none
+table reason_for(
+  is_name_alike: Bool,
+  address: Relation,
+  phones: Phones,
+  leftovers_differ: Bool,
+) -> Reason? {
+  _     | :other_apartment   | _        | _     => none
+  true  | :same              | _        | false => :name_and_address
+  true  | :same              | _        | true  => :name_and_fields
+  true  | :one_has_apartment | _        | _     => :name_and_building
+  false | :same              | :same    | false => :address_and_phone
+  false | :same              | :same    | true  => :fields_and_phone
+  true  | _                  | :same    | _     => :name_and_phone
+  true  | :one_has_no_street | :unknown | _     => :name_only
+  _     | _                  | _        | _     => none
 }
 
 // Two people at one company are two customers.

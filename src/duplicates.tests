@@ -59,3 +59,14 @@ test "the surest duplicate comes first" {
   expect found.map(each_one => (each_one.position, each_one.reason))
     == [(2, :name_and_address), (0, :name_and_building)]
 }
+
+fn leaving(leftovers: [Text]) -> Contact { Contact { ..jane(), leftovers: copy leftovers } }
+
+test "leftovers only count if both contacts have some with a digit" {
+  saved = leaving(["Space 14", "Order 7", "Thanks!"])
+  same = each(leaving([]), leaving(["Hi"]), leaving(["Order 7", "Space 14", "Order 7"]))
+  expect reason(saved, same) == :name_and_address
+  other = each(leaving(["Space 14"]), leaving(["Space 15", "Order 7"]), leaving(["Space １５"]))
+  expect reason(saved, other) == :name_and_fields
+  expect reason(saved, Contact { ..other, name: "Al Roe" }) == :fields_and_phone
+}

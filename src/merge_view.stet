@@ -9,7 +9,16 @@ fn merge_screen(edit app: App, review: Review) {
   number = book.number(merge.duplicate.position)
   title = "Likely duplicate {review.shown + 1} of {review.duplicates.size}"
   ui.panel(title, height: :fill, gap: 1, () => {
-    ui.text(merge.duplicate.reason.text, style: warning)
+    ui.column(style: warning, () => {
+      ui.text(merge.duplicate.reason.text)
+      if merge.duplicate.leftovers_differ {
+        (saved, entered) = (merge.duplicate.saved.leftovers, merge.entry.leftovers)
+        ui.text("The leftovers differ, and may be different apartments. A merge keeps both.")
+        leftover_side("Saved as contact {number}", saved, entered)
+        leftover_side("In the form", entered, saved)
+      }
+    })
+
     columns = [
       ui.TableColumn { title: "", width: :fixed(12) },
       ui.TableColumn { title: "Saved as contact {number}" },
@@ -24,7 +33,9 @@ fn merge_screen(edit app: App, review: Review) {
     })
 
     leftovers = merge.merged().leftovers.join("; ")
-    if not leftovers.is_empty() { ui.label("Leftovers kept: {leftovers}", style: muted) }
+    if not leftovers.is_empty() and not merge.duplicate.leftovers_differ {
+      ui.label("Leftovers kept: {leftovers}", style: muted)
+    }
   })
 
   if ui.is_pressed(:left) { app.choose(rows[app.selected], false) }
@@ -35,6 +46,13 @@ fn merge_screen(edit app: App, review: Review) {
   if ui.is_pressed(:escape) { app.open(:form) }
   next = if review.duplicates.size > 1 { "  Tab next match" } else { "" }
   footer(app, "↑↓ field  ←→ choose  Enter merge  n save as new{next}  Esc back")
+}
+
+// The numbers that only this side has come first, in case there's no room for the rest.
+fn leftover_side(side: Str, leftovers: [Text], others: [Text]) {
+  in_both = Set.of(others)
+  ordered = leftovers.sorted_by(text => (not has_digit(text), in_both.has(text), text.size))
+  ui.column(height: :at_most(2), () => ui.text("  {side}: {ordered.join("; ")}"))
 }
 
 fn row_caption(row: Row) -> Str {

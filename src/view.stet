@@ -11,6 +11,7 @@ import ./app { App, Review }
 import ./book { Book }
 import ./contact { Field }
 import ./directory { Directory, summary }
+import ./duplicates { has_digit }
 import ./label
 import ./lexicon { key_of }
 import ./merge { Merge, Row, value_in }

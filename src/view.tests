@@ -483,3 +483,20 @@ test "with the same leftovers it's the same address" {
   clerk.save(jane_in("Space 14"))
   expect clerk.sees(["Like name, same address."]) and not clerk.screen.contains("differ")
 }
+
+test "the leftovers that differ are in sight among many others, and so is every field" {
+  var clerk = Clerk()
+  notes = List.filled_by(20, index => "Order {index} was late")
+  for space in ["Space 14", "Space 15"] {
+    clerk.app.form.entry = Contact {
+      ..jane(),
+      company: "Acme",
+      district: "East",
+      leftovers: notes + [Text(space)],
+    }
+
+    clerk.press(ctrl_s)
+  }
+
+  expect clerk.sees(["contact 1: Space 14", "form: Space 15", "Country", "Phone"])
+}
