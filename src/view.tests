@@ -500,3 +500,28 @@ test "the leftovers that differ are in sight among many others, and so is every 
 
   expect clerk.sees(["contact 1: Space 14", "form: Space 15", "Country", "Phone"])
 }
+
+const marcos_text = "Marco Rossi\nVia Roma 10\n20121 Milano\nItaly"
+
+test "a country with no template has to be added before its customer is saved" {
+  var clerk = Clerk()
+  clerk.paste(marcos_text)
+  form = clerk.app.form
+  clerk.press(ctrl_s)
+  expect saved() == [] and label_file("0001") is none and clerk.app.form == form
+  expect clerk.sees(["Not saved", "Italy", "F2", "drop the leftover"])
+
+  clerk.press("{f2}Italy\r{ctrl_s}{ctrl_s}")
+  expect saved().map(contact => contact.country) == ["Italy"]
+  expect label_file("0001") == "Marco Rossi\nVia Roma 10\n20121 Milano\nITALY\n"
+}
+
+test "a country's name stops nothing in a field, or once it's dropped" {
+  var clerk = Clerk()
+  clerk.save("Al Roe\n9 Peach St\nAtlanta, Georgia 30303")
+  clerk.save("Bo Kim\n5 Oak St\nLebanon, PA 17042")
+  clerk.save("Jordan Fox\n7 Elm St\nSalem, OR 97301\nThanks!\nJordan")
+  expect saved().size == 2 and clerk.sees(["Not saved", "Jordan"])
+  clerk.press("{down.repeat(11)}{delete}{ctrl_s}")
+  expect saved().size == 3 and saved()[2].leftovers == ["Thanks!"]
+}
