@@ -24,6 +24,9 @@ Options is cli.Cli { folder as "FOLDER", home as "--home COUNTRY" }
 // Merges are only made by the view, which claims that each one is confirmed.
 claim never uses Book.merge except [view.show]
 
+// Contacts are only added by the view, which claims that each one's country is checked.
+claim never uses Book.add except [view.show]
+
 // How long the program has to finish after a signal such as SIGTERM.
 const time_to_stop = 5s
 

@@ -15,6 +15,7 @@ import ./duplicates { has_digit }
 import ./label
 import ./lexicon { key_of }
 import ./merge { Merge, Row, value_in }
+import ./world
 
 const heading = Style { bold: true }
 const muted = Style { dim: true }
@@ -25,6 +26,11 @@ pub fn show(edit app: App) {
   // yes.
   claim before Book.merge(_, made) {
     any is_merge_confirmed(_, shown) returned true { shown.merge == made }
+  }
+
+  // No contact is added unless its leftovers have been found to name no other country.
+  claim before Book.add(_, added) {
+    any world.other_country(checked, _) returned none { checked == added }
   }
 
   ui.label(" Customer address form", style: heading)

@@ -525,3 +525,14 @@ test "a country's name stops nothing in a field, or once it's dropped" {
   clerk.press("{down.repeat(11)}{delete}{ctrl_s}")
   expect saved().size == 3 and saved()[2].leftovers == ["Thanks!"]
 }
+
+test "nothing is saved or offered while a leftover names another country" {
+  name = each("Spain", "New Zealand", "Canada", "Scotland", "Côte d'Ivoire", "Trinidad and Tobago")
+  leftover = each(Text(name), name.upper_ascii(), "country: {name.lower_ascii()}")
+  var clerk = clerk_after_jane(each(janes_typo, "Al Roe\n9 Oak Rd\nSalem OR 97301"))
+  clerk.app.form.entry.leftovers = ["Thanks!", leftover]
+  form = clerk.app.form
+  clerk.press(ctrl_s)
+  expect saved() == [jane()] and clerk.app.screen == :form and clerk.app.form == form
+  expect clerk.sees(["Not saved", name])
+}
