@@ -14,9 +14,10 @@
 4. No saved contact changes unless I confirm a merge, and then only that one, in the way I chose.
 5. A contact that I was told is saved stays saved, even if the power fails or a colleague saves too.
 6. A label has the fields in the order of its country's template, and never leaves off the apartment.
+7. Nothing is saved or merged while a leftover in the form names another country than the form's.
 
 ## Other rules
-- Leftovers don't stop a save. They're saved with the contact, and aren't printed.
+- Other leftovers don't stop a save. They're saved with the contact, and aren't printed.
 - A field that the country's template lacks is kept, shown as "not on label", and saved.
 - A pasted value whose field is already filled becomes a leftover. So does a second phone number.
 - A paste switches the country only while the form has no street or postal code. A country that has
@@ -41,7 +42,7 @@
 - Leftovers with a digit are compared letter for letter, in any order. Towns that have different
   numbers in them are different towns.
 - A merge starts with the saved values, and fills their blanks. If the customer seems to have moved,
-  it starts with the whole new address.
+  it starts with the whole new address. If a leftover names the form's country, it starts with that.
 - Contacts are numbered by their place in contacts.json. The program never deletes one, and changes
   one only by a merge, which also replaces its label.
 - It doesn't start if contacts.json or a template is damaged, and exits with 2 saying where.

@@ -13,6 +13,7 @@ import ./merge { Merge, Row }
 import ./sorter
 import ./store { Store, StoreError }
 import ./template { Template }
+import ./world
 
 pub type Notice = blank | info(Text) | problem(Text)
 

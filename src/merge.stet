@@ -3,6 +3,7 @@ import ./addresses { Address }
 import ./contact { Contact, Field }
 import ./duplicates { Duplicate }
 import ./template { Template }
+import ./world
 
 pub type Row = country | field(Field)
 
@@ -19,8 +20,9 @@ pub fn Merge.new(duplicate: Duplicate, entry: Contact, country: Template) -> Mer
   has_moved = duplicate.reason == :name_and_phone and entry.has(:street)
   (before, door) = (Address(saved, country), Address(entry, country).door())
   adds_apartment = before.apartment.is_empty() and not door.is_empty() and door != before.door()
+  is_country_named = world.is_named_in(saved.leftovers + entry.leftovers, country)
 
-  var taken: List<Row> = if has_moved { [:country] } else { [] }
+  var taken: List<Row> = if has_moved or is_country_named { [:country] } else { [] }
   for field in Field.all {
     is_taken = if field.is_address and has_moved {
       true

@@ -15,6 +15,13 @@ pub fn App.save_as_new(edit self) {
 
 fn App.save_unless_duplicate(edit self, dismissed: [Duplicate]) {
   entry = @form.entry.trimmed()
+  if world.other_country(entry, @country()) is some(name) {
+    @notice = :problem(
+      "Not saved: a leftover names {name}.\nChoose or add that country with F2, or drop the leftover."
+    )
+    return
+  }
+
   if not entry.has_name() {
     @notice = :problem("Not saved: a contact needs a name or a company.")
     return

@@ -536,3 +536,11 @@ test "nothing is saved or offered while a leftover names another country" {
   expect saved() == [jane()] and clerk.app.screen == :form and clerk.app.form == form
   expect clerk.sees(["Not saved", name])
 }
+
+test "a merge moves a contact that was saved under the wrong country" {
+  var clerk = Clerk()
+  clerk.paste(marcos_text)
+  Store.open("book").change_book((edit contacts) => { _ = contacts.add(clerk.app.form.entry) })
+  clerk.press("{f2}Italy\r{ctrl_s}{ctrl_s}\ry")
+  expect saved().size == 1 and label_file("0001")?.ends_with("\nITALY\n") == true
+}

@@ -50,3 +50,7 @@ pub fn other_country(contact: Contact, country: Template) -> Text? {
 
   none
 }
+
+pub fn is_named_in(leftovers: [Text], country: Template) -> Bool {
+  leftovers.any(leftover => name_in(leftover)?.is_of(country) == true)
+}
