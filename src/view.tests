@@ -544,3 +544,17 @@ test "a merge moves a contact that was saved under the wrong country" {
   clerk.press("{f2}Italy\r{ctrl_s}{ctrl_s}\ry")
   expect saved().size == 1 and label_file("0001")?.ends_with("\nITALY\n") == true
 }
+
+test "an email's quote marks aren't printed" {
+  mark = each(">", "> >")
+  var clerk = Clerk()
+  clerk.save("{mark} Jane Doe\n{mark} 12 Main St Apt 4\n{mark} Springfield, IL 62704")
+  expect label_file("0001") == "Jane Doe\n12 Main St Apt 4\nSpringfield, IL 62704\n"
+}
+
+test "nor are they kept when one line is pasted into a field" {
+  var clerk = Clerk()
+  clerk.press("{down}{down}Dr ")
+  clerk.paste("> > Jane Doe\n")
+  expect clerk.app.form.entry.name == "Dr Jane Doe"
+}
