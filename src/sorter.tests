@@ -278,3 +278,19 @@ test "with no sign of another country, the form stays on its own" {
   expect guess_country(each("", "Jane Doe, 12 High St, Oxford"), built_in.all, current)
     == current.name
 }
+
+test "quoting a text's lines changes nothing in how it's sorted" (choices: List<u8>, depth: u8) {
+  marks = [">", "> ", ">> ", "> > ", " >\t", "\u{feff}>\u{a0}>", ""]
+  plain = samples[depth % samples.size].1
+    + choices.map(choice => " {fragments[choice % fragments.size]}").join("")
+  var quoted = ""
+  for index, line in plain.lines() { quoted.add("{marks[(index + depth) % marks.size]}{line}\n") }
+
+  name = guess_country(plain, built_in.all, country("US"))
+  expect guess_country(quoted, built_in.all, country("US")) == name
+  expect sorted(quoted, name) == sorted(plain, name)
+}
+
+test "a > inside a line is kept" {
+  expect sorted("> weight > 5") == sorted("weight > 5") and sorted("weight > 5").has('>')
+}
