@@ -28,6 +28,8 @@
 - A caption made of the template's apartment words, such as "Apt/Suite:", gives the apartment. It
   may have "number", "or" and "etc." in it too. "Number:" or "No:" alone gives it only if no other
   caption does, and the value is too short for a phone. A second apartment caption is left over.
+- The `>` marks that start a pasted line are dropped. One quoted line that's pasted into a field
+  goes at that field's end.
 - Sorting again keeps the fields that were edited, and brings back leftovers that were dropped.
 - Saving while the paste box has text sorts that text instead.
 - A contact needs a name or a company. Without a street and a town it's saved, but gets no label.

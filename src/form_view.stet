@@ -6,7 +6,7 @@ const caption_width = 15
 
 fn form_screen(edit app: App) {
   editing = Field.all.first_where(field => ui.has_focus(field.key))
-  if app.screen == :form { take_pastes(edit app, is_in_field: editing is not none) }
+  if app.screen == :form { take_pastes(edit app, editing) }
 
   ui.autofocus(first_control)
   rows = app.form.rows(app.country(), editing)

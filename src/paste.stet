@@ -23,7 +23,7 @@ pub data Span { start: Int, end: Int }
 
 pub data Paste { words: List<Word> }
 
-// `understood` has the words that needn't be kept: the markers and the country's name.
+// `understood` has the words that needn't be kept: markers, quote marks and the country's name.
 pub data Sorted { entry: Contact, understood: List<Text> = [] }
 
 // Words of the message around an address, which are seldom in a name or a street.
@@ -45,6 +45,18 @@ fn is_invisible(char: Char) -> Bool {
 
 pub fn is_separator(char: Char) -> Bool {
   char.is_space() or is_divider(char) or is_invisible(char)
+}
+
+// Leaves out the > marks that start an email's quoted lines.
+pub fn unquoted(text: Str) -> Text {
+  var kept = "", is_in_margin = true
+  for char in text.chars {
+    is_unseen = char.is_space() or is_invisible(char)
+    is_in_margin = is_line_break(char) or (is_in_margin and (char == '>' or is_unseen))
+    if char != '>' or not is_in_margin { kept.push_char(char) }
+  }
+
+  kept
 }
 
 pub fn Paste.new(text: Str) -> Paste {

@@ -5,12 +5,18 @@ part of view
 const shown_paste_bytes = 2000
 
 // A paste is sorted at once, unless it's a single line for the field that the cursor is in.
-fn take_pastes(edit app: App, is_in_field: Bool) {
+fn take_pastes(edit app: App, editing: Field?) {
   ui.intercept_keys(event => {
     :paste(raw) = event else return false
     text = raw.replace("\r\n", "\n").replace("\r", "\n")
-    if is_in_field and not text.trim().has('\n') { return false }
-    app.paste(text)
+    if editing is some(field) and not text.trim().has('\n') {
+      // The input would take the quote marks too.
+      if unquoted(text) == text { return false }
+      app.form.entry.set(field, app.form.entry.get(field) + unquoted(text).trim())
+    } else {
+      app.paste(text)
+    }
+
     true
   })
 }

@@ -6,7 +6,7 @@ import ./contact { Contact, Field }
 import ./double_numbers
 import ./lexicon { key_of }
 import ./names
-import ./paste { Paste, Sorted, Span, is_separator }
+import ./paste { Paste, Sorted, Span, is_separator, unquoted }
 import ./phones
 import ./postal
 import ./streets
@@ -33,7 +33,10 @@ fn characters_of(text: Str) -> List<Char> {
 }
 
 fn guess(pasted: Str, country: Template) -> Sorted {
-  trim_punctuation(place_words(Paste(pasted), country).gather(country.name))
+  text = unquoted(pasted)
+  var sorted = place_words(Paste(text), country).gather(country.name)
+  sorted.understood.push(">".repeat(pasted.size - text.size))
+  trim_punctuation(sorted)
 }
 
 // The surest things are placed first, and each step only looks at the words that are still open.
@@ -104,7 +107,7 @@ fn is_internet_address(word: Str) -> Bool {
 // Returns the country whose template makes the most sense of the text. That's `current`, unless
 // another fits better and has its name or its kind of postal code there.
 pub fn guess_country(pasted: Str, candidates: [Template], current: Template) -> Text {
-  words = Paste(pasted)
+  words = Paste(unquoted(pasted))
   var best: Text = current.name, best_fit = fit(place_words(words, current), current)
   for country in candidates {
     placed = place_words(copy words, country)

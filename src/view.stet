@@ -15,6 +15,7 @@ import ./duplicates { has_digit }
 import ./label
 import ./lexicon { key_of }
 import ./merge { Merge, Row, value_in }
+import ./paste { unquoted }
 import ./world
 
 const heading = Style { bold: true }
