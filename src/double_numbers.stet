@@ -24,6 +24,9 @@ pub data DoubleNumber { span: Span, apartment: Text, separator: Text, house: Tex
 
 // Reads "302-1450", "3 - 961" or "4B/12".
 pub fn read_at(text: Paste, start: Int) -> DoubleNumber? {
+  first = try text.words.get(start)
+  if first.key.size > 1 and not first.has_digit() { return none }
+
   var written = ""
   for at in start..start + 3 {
     if not text.is_open(at) or (at > start and text.starts_part(at)) { break }
@@ -65,7 +68,7 @@ pub fn find(text: Paste, country: Template) -> List<Candidate> {
     for start in run.start..run.end {
       number = read_at(text, start) else continue
       if belongs_to_words_before(text, run, number, country) { continue }
-      evidence = evidence_after(text, number.span.end, country) else continue
+      evidence = evidence_after(text, number, country) else continue
       found.push(Candidate { number, evidence })
     }
   }
@@ -95,8 +98,9 @@ fn has_apartment_word(text: Paste, number: DoubleNumber, country: Template) -> B
     or country.floor_words.has(before)
 }
 
-// Returns none unless the words from `start` on could be a street that lacks its house number.
-fn evidence_after(text: Paste, start: Int, country: Template) -> Evidence? {
+// Returns none unless the words that follow could be a street that lacks its house number.
+fn evidence_after(text: Paste, number: DoubleNumber, country: Template) -> Evidence? {
+  start = number.span.end
   if not text.is_open(start) or text.starts_line(start) { return none }
   first = text.words[start]
   if first.key.is_empty() or whole_streets.has(first.key) { return none }
@@ -116,14 +120,13 @@ fn evidence_after(text: Paste, start: Int, country: Template) -> Evidence? {
       break
     }
 
-    if evidence == :street and country.apartment_words.has(word.key) { break }
-    if word.starts_with_digit() {
-      // It may be the 7 of "Highway 7", or end the line. Otherwise it's the house's.
-      is_route = at == start + 1 and evidence == :street
-      if text.key(at - 1) == "box" or not (is_route or (at > start and is_last)) { return none }
+    if word.starts_with_digit() and at == start {
+      // No phone has spaces around its dash, so "3 - 961 8 Mile Rd" isn't like "555-0134 8 Elm St".
+      if number.span.size() == 1 { return none }
+    } else if word.has_digit() {
+      if is_own_number(text, at, evidence, country) { return none }
+      break
     }
-
-    if word.has_digit() { break }
 
     // "St Louis" and "Dr Doe" aren't streets.
     if country.is_street_word(word.key) and (at > start or word.key.size > 2) { evidence = :street }
@@ -135,6 +138,16 @@ fn evidence_after(text: Paste, start: Int, country: Template) -> Evidence? {
     or phone_remarks.has(first.key)
     or country.apartment_words.has(first.key)
   if evidence == :name and is_remark { none } else { evidence }
+}
+
+// As are the numbers in "Box 7", "Lois Lane 12 Main St" and "Jane Doe 1 Broadway", but not those in
+// "Highway 7 East" or "Oak St 3rd floor".
+fn is_own_number(text: Paste, at: Int, before: Evidence, country: Template) -> Bool {
+  word = text.words[at]
+  after = text.words[at + 1..].first_items(3).filter(next => next.part_number == word.part_number)
+  text.key(at - 1) == "box"
+    or (word.starts_with_digit() and after.any(next => country.is_street_word(next.key)))
+    or (before == :name and word.is_number() and after.first()?.text[0] is some('A'..='Z'))
 }
 
 // As are "5th Ave" and "102 St NW", but not "12 St James Rd" or "1 Avenue of the Americas".

@@ -47,9 +47,9 @@ fn place_words(take text: Paste, country: Template) -> Paste {
   }
 
   // Whether "302-1450" starts the street depends on the rest of the text, so both ways are tried.
-  plain = place_open_words(text, country)
   candidates = double_numbers.find(text, country)
-  if candidates.is_empty() { return plain }
+  if candidates.is_empty() { return place_open_words(text, country) }
+  plain = place_open_words(text, country)
   marked = place_open_words(double_numbers.mark(text, candidates, country), country)
   confirmed = double_numbers.confirm(candidates, marked, plain)
   place_open_words(double_numbers.mark(text, confirmed, country), country)

@@ -185,6 +185,15 @@ test "a double number starts a street of any kind" {
   expect sorted("Ann Roy #302-1450 Oak St") == "name=Ann Roy|street=1450 Oak St|apartment=#302"
 }
 
+test "a double number is found whatever other numbers follow it" {
+  street = each("302-1450 Oak St", "302-1450 Kingsway", "3 - 961 8 Mile Rd")
+  rest = each("604 555 0177", "3rd floor", "Suite 2")
+  expect located("{street} {rest}\nLaval QC H7N 1A1", "Canada").starts_with("{street}|")
+  expect located("Marie 3 - 12 rue Cler 75007 Paris", "France") == "3 - 12 rue Cler|||75007"
+  expect sorted("555-0134 Lois Lane 12 Main St")
+    == "name=Lois Lane|street=12 Main St|phone=555-0134"
+}
+
 test "a short phone number isn't taken for the number of a street that has one" {
   street = each(
     "12 Main St",
