@@ -26,8 +26,8 @@
   stay in the street as written. After "Unit" or "#", the first goes in the apartment field. They're
   a phone if they follow a phone's caption, or if the street has a number of its own.
 - A caption made of the template's apartment words, such as "Apt/Suite:", gives the apartment. It
-  may have "number", "or" and "etc." in it too. "Number:" or "No:" alone gives it only if no other
-  caption does, and the value is too short for a phone. A second apartment caption is left over.
+  may have "number", "or" and "etc." in it too. "Number:" or "No:" alone gives it only if nothing
+  else does, and the value is too short for a phone. A second apartment caption is left over.
 - The `>` marks that start a pasted line are dropped. One quoted line that's pasted into a field
   goes at that field's end.
 - Sorting again keeps the fields that were edited, and brings back leftovers that were dropped.

@@ -1,4 +1,5 @@
 // Reads captions, such as "Name:", "Ship to:" and "Fax:".
+import ./apartments
 import ./contact { Field }
 import ./lexicon { Lexicon }
 import ./paste { Paste, Span }
@@ -40,8 +41,11 @@ pub fn place(edit text: Paste, country: Template) {
     captions.push(apartment_caption(text, index, country) else caption_ending_at(text, index))
   }
 
-  // "Number:" by itself only gives the apartment if no other caption does.
+  if captions.is_empty() { return }
+
+  // "Number:" by itself only gives the apartment if nothing else does.
   has_apartment = captions.any(caption => caption.meaning == :field(:apartment))
+    or apartments.find(text, country).any(span => not number_words.has(text.key(span.start)))
   for edit caption in captions {
     if caption.meaning == :number and not has_apartment and has_short_value(text, caption) {
       caption.meaning = :field(:apartment)
