@@ -45,7 +45,7 @@ pub fn place(edit text: Paste, country: Template) {
 
   // "Number:" by itself only gives the apartment if nothing else does.
   has_apartment = captions.any(caption => caption.meaning == :field(:apartment))
-    or apartments.find(text, country).any(span => not number_words.has(text.key(span.start)))
+    or apartments.find(text, country).any(span => not is_number_word(text.words[span.start].text))
   for edit caption in captions {
     if caption.meaning == :number and not has_apartment and has_short_value(text, caption) {
       caption.meaning = :field(:apartment)
@@ -95,6 +95,12 @@ fn apartment_caption(text: Paste, last: Int, country: Template) -> Caption? {
 
 fn is_apartment_word(key: Str, country: Template) -> Bool {
   country.apartment_words.has(key) or usual_apartment_words.has(key)
+}
+
+// As are "No." and "Number/No:".
+fn is_number_word(word: Str) -> Bool {
+  keys = tokens(word)
+  not keys.is_empty() and keys.all(key => number_words.has(key))
 }
 
 // As is the end of "Leave it in the mail room:". A caption follows a street or another's value.
