@@ -305,3 +305,7 @@ test "quoting a text's lines changes nothing in how it's sorted" (choices: List<
 test "a > inside a line is kept" {
   expect sorted("> weight > 5") == sorted("weight > 5") and sorted("weight > 5").has('>')
 }
+
+test "a street word may come well after the last number" {
+  expect_nothing_lost("Jane 2nd Jane Hauptstraße Name:")
+}
