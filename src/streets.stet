@@ -101,7 +101,7 @@ fn number_last_street(text: Paste, run: Span, country: Template) -> Span {
   has_letter = words.get(number + 1)?.key.size == 1
   end = run.start + number + if has_letter { 2 } else { 1 }
 
-  kind = words.find_last_where(word => country.is_street_word(word.key)) else 0
+  kind = words[..number].find_last_where(word => country.is_street_word(word.key)) else 0
   is_own_word =
     country.street_endings.has(words[kind].key) or country.street_words.has(words[kind].key)
   name_start = if is_own_word { kind - 1 } else { kind }
