@@ -69,7 +69,9 @@ def large_book():
 
 def huge_pastes():
     address = "Jane Doe\r12 Main St Apt 4\rSalem, OR 97301\rTel: 555-0134\r"
-    for index, piece in enumerate([address, "word ", "x", "apt ", "to apt 1 ", "555-0134 ", "Name:\r", "12345 "]):
+    pieces = [address, "word ", "x", "apt ", "to apt 1 ", "555-0134 ", "Name:\r", "12345 ",
+              "302-1450 Oak St\r", "3 - ", "Apt/Suite: 4 ", "> "]
+    for index, piece in enumerate(pieces):
         with Clerk(f"paste{index}") as clerk:
             clerk.press("start", "", "Country")
             text = "Name: Al\r" * (piece != "Name:\r") + piece * (PASTE_BYTES // len(piece)) + "\rCompany: Acme"
@@ -77,5 +79,15 @@ def huge_pastes():
             clerk.press("save", "\x13", "Saved as contact 1")
 
 
+def many_leftovers():
+    notes = "".join(f"\rOrder {n}" for n in range(PASTE_BYTES // 12))
+    with Clerk("leftovers") as clerk:
+        clerk.press("start", "", "Country")
+        for space, outcome in [(14, "Saved as contact 1"), (15, "In the form: Space 15")]:
+            clerk.paste("paste", f"Jane Doe\r12 Main St\rSalem OR 97301{notes}\rSpace {space}", "Sorted for")
+            clerk.press("save with many leftovers", "\x13", outcome)
+
+
 large_book()
 huge_pastes()
+many_leftovers()
