@@ -1,19 +1,20 @@
 # Notes
 
 ## Open questions
-- Should a customer who has moved to another apartment be offered as a merge? The spec says that
-  different apartment numbers are never the same address, so they aren't, even if the name and the
-  phone agree. The clerk is told about the other contact, and both are kept.
-- Is an address with no apartment the same as one with an apartment? Here it isn't called the same,
-  but it's offered as a likely duplicate, and the screen says that only one has an apartment.
+- Should a country's name among a *saved* contact's leftovers stop a merge or a reprint? Here only
+  the form's leftovers do, since a saved one can't be dropped. To mend a contact that's under the
+  wrong country, paste it again under the right one, and merge.
+- What counts as one of the world's countries? src/world.txt has the sovereign states, the parts of
+  the United Kingdom, and some territories that are addressed like countries, such as Hong Kong.
 
 ## Rules that must always hold
 1. Nothing that I paste goes missing: what isn't put in a field stays on the screen as a leftover.
 2. Switching countries never loses or changes what I typed, and pasting never overwrites it.
-3. Two different apartments are never treated as the same address.
+3. Two different apartments are never called the same address, from the paste to the duplicate screen.
 4. No saved contact changes unless I confirm a merge, and then only that one, in the way I chose.
 5. A contact that I was told is saved stays saved, even if the power fails or a colleague saves too.
 6. A label has the fields in the order of its country's template, and never leaves off the apartment.
+   That includes both numbers of "302-1450 Granville St", and an apartment under its caption.
 7. Nothing is saved or merged while a leftover in the form names another country than the form's.
 
 ## Other rules
@@ -36,6 +37,8 @@
 - A postal code of the wrong shape is pointed out, but not refused.
 - A likely duplicate agrees in two of name, address and phone, or in name where one has no street
   and the phones can't be compared. Countries aren't compared.
+- A contact in another apartment is never offered as a merge, even with the same name and phone, and
+  the clerk is told. One with no apartment is offered against one that has one, and the screen says so.
 - A word of three letters may have one slip, and one of eight may have two. Names may also be
   reordered or cut short. House numbers and apartments have to match exactly.
 - An apartment counts wherever it's written, even in the street or a leftover. So does a second
