@@ -31,7 +31,8 @@
   else does, and the value is too short for a phone. A second apartment caption is left over.
 - The `>` marks that start a pasted line are dropped. One quoted line that's pasted into a field
   goes at that field's end.
-- Sorting again keeps the fields that were edited, and brings back leftovers that were dropped.
+- Sorting again takes back only what the last paste added. It keeps the fields that were edited, and
+  brings back leftovers that were dropped.
 - Saving while the paste box has text sorts that text instead.
 - A contact needs a name or a company. Without a street and a town it's saved, but gets no label.
 - A postal code of the wrong shape is pointed out, but not refused.

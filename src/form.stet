@@ -10,8 +10,8 @@ pub data Form {
   last_paste: LastPaste? = none,
 }
 
-// A text that was sorted, and what was found in it.
-pub data LastPaste { text: Text, found: Contact }
+// A text that was sorted, and the fields and leftovers that it added to the form.
+pub data LastPaste { text: Text, added: Contact }
 
 pub fn Form.new(country: Str) -> Form { Form { entry: Contact { country } } }
 
@@ -51,24 +51,115 @@ pub fn Form.sort_draft(edit self, country: Template) {
     if (old @entry).has(field) { @entry.get(field) == (old @entry).get(field) }
   }
 
+  // What it added is noted, and that's nothing that was there before.
+  claim @last_paste is some(last)
+    and last.text == old @draft
+    and @entry.leftovers == old @entry.leftovers + last.added.leftovers
+    and every field: Field {
+      last.added.get(field) == if (old @entry).has(field) { "" } else { @entry.get(field) }
+    }
+
   text = replace(edit @draft, "")
-  found = sorter.sort(text, country).entry
-  absorb(edit @entry, found)
-  @last_paste = LastPaste { text, found }
+  before = copy @entry
+  absorb(edit @entry, sorter.sort(text, country).entry)
+  @last_paste = LastPaste { text, added: added_since(before, @entry) }
+}
+
+fn added_since(before: Contact, after: Contact) -> Contact {
+  require before.leftovers.size <= after.leftovers.size
+  claim result.leftovers == after.leftovers[before.leftovers.size..]
+  claim every field: Field {
+    result.get(field) == if before.has(field) { "" } else { after.get(field) }
+  }
+
+  var added = Contact { ..after, leftovers: copy after.leftovers[before.leftovers.size..] }
+  for field in Field.all {
+    if before.has(field) { added.set(field, "") }
+  }
+
+  added
 }
 
 // Sorts the last paste again, as after a switch of countries. What the clerk has edited stays.
 pub fn Form.sort_again(edit self, country: Template) {
-  last = @last_paste.take() else return
-  for field in Field.all {
-    if @entry.get(field) == last.found.get(field) { @entry.set(field, "") }
+  claim if old @last_paste is none { self == old self }
+
+  // All of the paste is sorted, and all that's found in it is in the form.
+  claim if old @last_paste is some(last) {
+    holds(@entry, sorter.sort(last.text_before(old @draft), country).entry)
   }
 
-  displaced = Field.all.map(field => Text(last.found.get(field)))
-  earlier = Set.of(last.found.leftovers + displaced)
-  @entry.leftovers.retain(leftover => not earlier.has(leftover))
-  @draft = "{last.text}\n{@draft}"
+  // Nothing is taken out but what that paste had added.
+  claim if old @last_paste is some(last) {
+    every field: Field {
+      if (old @entry).has(field) and (old @entry).get(field) != last.added.get(field) {
+        @entry.get(field) == (old @entry).get(field)
+      }
+    }
+  }
+
+  claim if old @last_paste is some(last) {
+    every leftover: Text {
+      @entry.leftovers.count_of(leftover)
+        >= (old @entry.leftovers).count_of(leftover) - last.added.leftovers.count_of(leftover)
+    }
+  }
+
+  last = @last_paste.take() else return
+  take_back(edit @entry, last.added)
+  @draft = last.text_before(@draft)
   @sort_draft(country)
+}
+
+fn LastPaste.text_before(self, draft: Str) -> Text {
+  claim result.starts_with(@text) and result.ends_with(draft)
+
+  "{@text}\n{draft}"
+}
+
+// Takes out what a paste added, unless it has been edited.
+fn take_back(edit entry: Contact, added: Contact) {
+  claim every field: Field {
+    entry.get(field)
+      == if (old entry).get(field) == added.get(field) { "" } else { (old entry).get(field) }
+  }
+
+  claim every leftover: Text {
+    entry.leftovers.count_of(leftover)
+      >= (old entry.leftovers).count_of(leftover) - added.leftovers.count_of(leftover)
+  }
+
+  for field in Field.all {
+    if entry.get(field) == added.get(field) { entry.set(field, "") }
+  }
+
+  entry.leftovers = without(entry.leftovers, added.leftovers)
+}
+
+// Leaves out one copy of a text for each time that it's `removed`. There may be thousands.
+fn without(texts: [Text], removed: [Text]) -> List<Text> {
+  claim every text: Text {
+    result.count_of(text) == max(texts.count_of(text) - removed.count_of(text), 0)
+  }
+
+  var owed = Map<Text, Int>(), kept = List<Text>()
+  for at, text in removed {
+    invariant every other: Text { (owed.get(other) else 0) == removed[..at].count_of(other) }
+
+    owed[text] = (owed.get(text) else 0) + 1
+  }
+
+  for at, text in texts {
+    invariant every other: Text {
+      (owed.get(other) else 0) == max(removed.count_of(other) - texts[..at].count_of(other), 0)
+        and kept.count_of(other) == max(texts[..at].count_of(other) - removed.count_of(other), 0)
+    }
+
+    count = owed.get(text) else 0
+    if count > 0 { owed[text] = count - 1 } else { kept.push(text) }
+  }
+
+  kept
 }
 
 // Everything that was found is in its field or among the leftovers.
@@ -89,7 +180,7 @@ fn absorb(edit entry: Contact, found: Contact) {
     if (old entry).has(field) { entry.get(field) == (old entry).get(field) }
   }
 
-  claim every leftover in old entry.leftovers { entry.leftovers.has(leftover) }
+  claim (old entry.leftovers).is_prefix_of(entry.leftovers)
 
   for field in Field.all {
     value = found.get(field)
@@ -106,6 +197,20 @@ fn absorb(edit entry: Contact, found: Contact) {
 // Adds a leftover to the end of a field.
 pub fn Form.move_leftover(edit self, index: Size, field: Field) {
   require index < @entry.leftovers.size
+
+  // The field has all that it had, and then the leftover.
+  claim @entry.get(field).ends_with((old @entry.leftovers)[index])
+  claim if (old @entry).has(field) {
+    @entry.get(field) == (old @entry).get(field) + " " + (old @entry.leftovers)[index]
+  }
+
+  // Nothing else changes.
+  claim @entry.leftovers == (old @entry.leftovers).without(index)
+  claim every other: Field {
+    other == field or @entry.get(other) == (old @entry).get(other)
+  }
+
+  claim @entry.country == old @entry.country and @draft == old @draft
 
   leftover = @entry.leftovers.remove(index)
   @entry.set(field, if @entry.has(field) { "{@entry.get(field)} {leftover}" } else { leftover })
