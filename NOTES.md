@@ -29,6 +29,9 @@
 - A caption made of the template's apartment words, such as "Apt/Suite:", gives the apartment. It
   may have "number", "or" and "etc." in it too. "Number:" or "No:" alone gives it only if nothing
   else does, and the value is too short for a phone. A second apartment caption is left over.
+- A phone's caption that could be the end of a name is left over, as in "Tom Handy 555-0134" and
+  "Doe, M. 555-0134". It's dropped if it's "Tel" or "Phone", has a colon or starts a line, or if it
+  follows a comma or a dash and isn't one letter.
 - The `>` marks that start a pasted line are dropped. One quoted line that's pasted into a field
   goes at that field's end.
 - Sorting again takes back only what the last paste added. It keeps the fields that were edited, and

@@ -82,8 +82,9 @@ fn apartment_caption(text: Paste, last: Int, country: Template) -> Caption? {
     if not keys.all(key => is_apartment_word(key, country) or number_words.has(key)) { break }
     if not keys.all(key => number_words.has(key)) { meaning = :field(:apartment) }
 
-    // In "Company: Tea Room Suite: 4", the caption starts after Room.
-    is_joined = text.key(start + 1) is "" | "or" | "and" or word.ends_with("/")
+    // In "Company: Tea Room Suite: 4" and "Tea Room - Suite: 4", the caption starts after Room.
+    is_joined = (text.key(start + 1) is "" | "or" | "and" or word.ends_with("/"))
+      and text.words.get(start + 1)?.is_dash() != true
     may_start = text.starts_part(start) or (meaning != :number and (found is none or is_joined))
     if may_start and keys.any(key => is_apartment_word(key, country)) { found = start }
     if text.starts_line(start) { break }

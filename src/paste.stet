@@ -87,6 +87,7 @@ pub fn Word.starts_with_digit(self) -> Bool { @text[0].is_digit() }
 pub fn Word.may_number_house(self) -> Bool { @is_house_number or @starts_with_digit() }
 pub fn Word.is_number(self) -> Bool { @text.bytes.all(byte => byte.is_digit()) }
 pub fn Word.is_capitals(self) -> Bool { @text == @text.upper_ascii() }
+pub fn Word.is_dash(self) -> Bool { @text is "-" | "–" | "—" }
 pub fn Word.is_chatter(self) -> Bool { chatter.has(@key) }
 
 pub fn Span.new(start: Int, end: Int) -> Span { Span { start, end } }

@@ -10,6 +10,9 @@ const cues = Lexicon(
   "phone, telephone, telefon, telefoon, tel, ph, mobile, mobil, mob, cell, handy, portable, t, p, m"
 )
 
+// The other cues may end a name, as in "Tom Handy" and "Acme Mobile".
+const plain_cues = Lexicon("phone, tel")
+
 const extension_words = Lexicon("x, ext, extension")
 const date_shapes = ["9999-99-99", "99-99-9999"]
 const north_american_shapes = ["999-999-9999", "9-999-999-9999"]
@@ -42,8 +45,19 @@ pub fn place(edit text: Paste, country: Template) {
 
   voice = numbers.filter(number => text.key(number.span.start - 1) != "fax")
   best = voice.min_by(number => Int(number.evidence)) else return
-  text.put(Span(best.cue, best.span.start), :marker)
+  cue = Span(best.cue, best.span.start)
+  if cue.size() > 0 and is_only_caption(text, cue) { text.put(cue, :marker) }
   text.put(best.span, :field(:phone))
+}
+
+// A cue that might be a name, or the initial in "Doe, M.", stays as a leftover.
+fn is_only_caption(text: Paste, cue: Span) -> Bool {
+  key = text.key(cue.start)
+  follows_dash = cue.start > 0 and text.words[cue.start - 1].is_dash()
+  text.starts_line(cue.start)
+    or text.words[cue.end - 1].text.ends_with(":")
+    or plain_cues.has(key)
+    or (key.size > 1 and (text.starts_part(cue.start) or follows_dash))
 }
 
 fn numbers_in(text: Paste, run: Span, country: Template) -> List<Number> {

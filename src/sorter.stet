@@ -58,7 +58,7 @@ fn place_words(take text: Paste, country: Template) -> Paste {
 fn place_open_words(take text: Paste, country: Template) -> Paste {
   phones.place(edit text, country)
   for edit word in text.words {
-    if word.place == :open and word.text is "-" | "–" | "—" | "/" | "//" { word.place = :marker }
+    if word.place == :open and (word.is_dash() or word.text is "/" | "//") { word.place = :marker }
   }
 
   postal.place_code(edit text, country)

@@ -240,6 +240,53 @@ test "the check notices a character that's lost, changed or doubled" {
   expect not accounts_for(kept, each("To: Jane 44", "To: Jane 5", "To: Jane", "To: Jane 4!"))
 }
 
+test "a name that could be a phone's caption is kept" {
+  expect sorted("Tom Handy 217-555-0134") == "name=Tom|phone=217-555-0134|?Handy"
+  expect sorted("Company: Acme Mobile 217-555-0134").contains("Mobile")
+  expect sorted("Doe, M. 217-555-0134") == "name=Doe|phone=217-555-0134|?M."
+}
+
+test "a phone's caption is dropped where it can't be a name" {
+  caption = each(" Tel ", " phone no ", " Mobile: ", " M: ", ", Mobile ", " - Cell ", "\nM ")
+  expect sorted("Tom Roe{caption}217-555-0134") == "name=Tom Roe|phone=217-555-0134"
+}
+
+test "an apartment's caption doesn't reach back over a dash" {
+  dash = each("-", "–", "—")
+  expect sorted("Company: Tea Room {dash} Suite: 4") == "company=Tea Room {dash}|apartment=4"
+}
+
+// Each of these ends with a word that's part of some caption.
+const caption_like_names = [
+  "Tom Handy", "Acme Mobile", "Bell Telephone", "Soft Cell", "Jane M.", "Mr T", "Tea Room",
+  "Vacant Lot", "Dr No", "Ann Land", "Salt Lake City", "First Contact", "Al Street", "Kim To",
+]
+
+// The name goes in place of the question mark.
+const name_layouts = [
+  "?\n12 Main St\nSalem OR 97301\nTel: 555-0134",
+  "? 217-555-0134\n12 Main St",
+  "12 Main St, Salem OR 97301, ? (217) 555-0134",
+  "?, 217-555-0134, 12 Main St",
+  "Name: ? 217-555-0134",
+  "Company: ? Apt/Suite: 4 Town: Salem",
+  "Company: ? - Suite: 4 - Tel: 555-0134",
+  "Company: ?, Apt: 4",
+  "> ?\n> Address: 12 Main St\n> Country: USA",
+]
+
+test "no word of a name is taken for a caption" {
+  for listed in built_in.all {
+    for name in caption_like_names {
+      for layout in name_layouts {
+        pasted = layout.replace("?", name)
+        kept = sorted(pasted, listed.name).split_in(ascii_set(" ,|=?")).map(word => Text(word))
+        expect (pasted, name.words().filter(word => not kept.has(word))) == (pasted, [])
+      }
+    }
+  }
+}
+
 // Pieces of addresses, to be joined at random.
 const fragments = [
   "Jane", "Doe", "Acme", "Inc.", "12", "4B", "Main", "St", "Apt", "#", "2nd", "Floor", "rear", "N",
