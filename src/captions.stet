@@ -1,7 +1,7 @@
 // Reads captions, such as "Name:", "Ship to:" and "Fax:".
 import ./apartments
 import ./contact { Field }
-import ./lexicon { Lexicon }
+import ./lexicon { Lexicon, key_of }
 import ./paste { Paste, Span }
 import ./phones
 import ./spelling { tokens }
@@ -33,6 +33,15 @@ const meanings: List<(Lexicon, Meaning)> = [
 ]
 
 data Caption { span: Span, meaning: Meaning }
+
+// Returns whether the whole phrase is a caption that says what its value is.
+pub fn is_known(phrase: Str, country: Template) -> Bool {
+  key = key_of(phrase)
+  words = tokens(phrase).filter(word => not fillers.has(word))
+  is_apartments = not words.is_empty()
+    and words.all(word => is_apartment_word(word, country) or number_words.has(word))
+  phrase.ends_with(":") and (is_apartments or meanings.any(((names, _)) => names.has(key)))
+}
 
 pub fn place(edit text: Paste, country: Template) {
   var captions = List<Caption>()
@@ -164,7 +173,8 @@ fn place_value(
       text.put(value, :field(:person))
     }
     :country => if country.names.has(text.key_of(value)) {
-      text.put(whole, :country)
+      text.put(caption.span, :marker)
+      text.put(value, :country)
     } else {
       text.put(whole, :leftover)
     }

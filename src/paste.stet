@@ -23,7 +23,7 @@ pub data Span { start: Int, end: Int }
 
 pub data Paste { words: List<Word> }
 
-// `understood` has the words that needn't be kept: markers, quote marks and the country's name.
+// `understood` has the phrases that needn't be kept: markers, quote marks and the country's name.
 pub data Sorted { entry: Contact, understood: List<Text> = [] }
 
 // Words of the message around an address, which are seldom in a name or a street.
@@ -145,7 +145,14 @@ pub fn Paste.gather(self, country: Str) -> Sorted {
   var sorted = Sorted { entry: Contact { country } }
   for field in Field.all { sorted.entry.set(field, @text_of(field)) }
   for index, word in @words {
-    if word.place is :country | :marker { sorted.understood.push(word.text) }
+    if word.place is :country | :marker {
+      if @starts_phrase(index) {
+        sorted.understood.push(word.text)
+      } else {
+        sorted.understood[sorted.understood.size - 1].add(word.gap + word.text)
+      }
+    }
+
     if word.place is not :open | :leftover { continue }
 
     edit leftovers = sorted.entry.leftovers
@@ -157,6 +164,14 @@ pub fn Paste.gather(self, country: Str) -> Sorted {
   }
 
   sorted
+}
+
+// A phrase is the words of one place on one line, up to a colon. No country's name has a comma.
+fn Paste.starts_phrase(self, index: Int) -> Bool {
+  @starts_line(index)
+    or @words[index - 1].place != @words[index].place
+    or @words[index - 1].text.ends_with(":")
+    or (@words[index].place == :country and @starts_part(index))
 }
 
 fn Paste.text_of(self, field: Field) -> Text {

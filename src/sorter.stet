@@ -16,8 +16,11 @@ pub fn sort(pasted: Str, country: Template) -> Sorted {
   // Either every character is accounted for, or the whole text is a leftover.
   claim accounts_for(result, pasted) or result.entry.leftovers.has(pasted)
 
+  // Nothing is left out of the form but captions, punctuation and the name of its own country.
+  claim every phrase in result.understood { may_be_dropped(phrase, country) }
+
   sorted = guess(pasted, country)
-  if accounts_for(sorted, pasted) { return sorted }
+  if accounts_for(sorted, pasted) and drops_only_captions(sorted, country) { return sorted }
   Sorted { entry: Contact { country: country.name, leftovers: [pasted] } }
 }
 
@@ -26,6 +29,19 @@ fn accounts_for(sorted: Sorted, pasted: Str) -> Bool {
   var kept = sorted.understood.join("") + sorted.entry.leftovers.join("")
   for field in Field.all { kept.add(sorted.entry.get(field)) }
   characters_of(kept) == characters_of(pasted)
+}
+
+fn drops_only_captions(sorted: Sorted, country: Template) -> Bool {
+  sorted.understood.all(phrase => may_be_dropped(phrase, country))
+}
+
+// This goes by the phrase alone, whatever the guess took it for.
+fn may_be_dropped(phrase: Str, country: Template) -> Bool {
+  key = key_of(phrase)
+  key.is_empty()
+    or country.names.has(key)
+    or phones.is_caption(phrase)
+    or captions.is_known(phrase, country)
 }
 
 fn characters_of(text: Str) -> List<Char> {
@@ -43,7 +59,7 @@ fn guess(pasted: Str, country: Template) -> Sorted {
 fn place_words(take text: Paste, country: Template) -> Paste {
   captions.place(edit text, country)
   for edit word in text.words {
-    if is_internet_address(word.text) { word.place = :leftover }
+    if word.place != :marker and is_internet_address(word.text) { word.place = :leftover }
   }
 
   // Whether "302-1450" starts the street depends on the rest of the text, so both ways are tried.

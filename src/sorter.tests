@@ -240,6 +240,37 @@ test "the check notices a character that's lost, changed or doubled" {
   expect not accounts_for(kept, each("To: Jane 44", "To: Jane 5", "To: Jane", "To: Jane 4!"))
 }
 
+test "the check only lets captions, punctuation and the country's name be dropped" {
+  dropped =
+    each("Ship to:", "Apt / Suite #:", "- Tel.", "Phone number", "U.S.A.", "-", ">>", "()", "")
+  expect may_be_dropped(dropped, country("US"))
+  kept = each(
+    "Jane",
+    "4",
+    "Room",
+    "Name",
+    "Doe Name:",
+    "Apt 4:",
+    "Gate code:",
+    "Doe Tel",
+    "Or:",
+    "Canada",
+  )
+  expect not may_be_dropped(kept, country("US"))
+}
+
+// Pieces of captions, to be joined at random.
+const caption_fragments = [
+  "Tel", "Tel:", "M", "Mobile", "No", "No:", "number:", "Apt", "Apt:", "Suite:", "Room", "/", "or",
+  "-", "#", ":", "Ship", "to:", "First", "Name:", "Address", "2:", "Country:", "USA", "Germany",
+  "(optional):", "Doe", "4", "555-0134", "217-555-0134", "62704", ",", "\n",
+]
+
+test "no jumble of captions drops anything else" (choices: List<u8>) {
+  pieces = choices.map(choice => caption_fragments[choice % caption_fragments.size])
+  expect_nothing_lost(pieces.join(" "))
+}
+
 test "a name that could be a phone's caption is kept" {
   expect sorted("Tom Handy 217-555-0134") == "name=Tom|phone=217-555-0134|?Handy"
   expect sorted("Company: Acme Mobile 217-555-0134").contains("Mobile")
@@ -296,7 +327,11 @@ const fragments = [
 ]
 
 fn expect_nothing_lost(pasted: Str) {
-  for listed in built_in.all { expect accounts_for(guess(pasted, listed), pasted) }
+  for listed in built_in.all {
+    guessed = guess(pasted, listed)
+    expect accounts_for(guessed, pasted)
+    expect guessed.understood.filter(phrase => not may_be_dropped(phrase, listed)) == []
+  }
 }
 
 test "no jumble of address pieces loses a character" (choices: List<u8>) {
@@ -355,4 +390,10 @@ test "a > inside a line is kept" {
 
 test "a street word may come well after the last number" {
   expect_nothing_lost("Jane 2nd Jane Hauptstraße Name:")
+}
+
+test "a caption with an @ in it isn't dropped in part" { expect_nothing_lost("no nr @:") }
+
+test "a country may be named twice on a line" {
+  expect_nothing_lost(each("Country: USA Country: USA", "Country: USA, USA"))
 }
