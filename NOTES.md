@@ -45,9 +45,12 @@
   the clerk is told. One with no apartment is offered against one that has one, and the screen says so.
 - A word of three letters may have one slip, and one of eight may have two. Names may also be
   reordered or cut short. House numbers and apartments have to match exactly.
-- An apartment counts wherever it's written, even in the street or a leftover. So does a second
-  number or a letter in the street: 4/12 isn't 5/12, and 12A isn't 12B. 302-1450 is apartment
-  302 of house 1450, unless the address gives another apartment.
+- An apartment counts wherever it's written, even in the street or a leftover, but not in the phone.
+  So does a second number or a letter in the street: 4/12 isn't 5/12, and 12A isn't 12B. 302-1450 is
+  apartment 302 of house 1450, unless the address gives another apartment. Up to four letters may
+  take the place of the 302, as in UPH-1450.
+- "Apt 4 - B", "Apt 4 / 5" and "Apt - 4" each go in the apartment field whole. The letter in
+  "Jane Doe, B - 12 Main St" is an apartment, and the one in "Doe, B - 12 Main St" isn't.
 - Leftovers with a digit are compared letter for letter, in any order. Towns that have different
   numbers in them are different towns.
 - A merge starts with the saved values, and fills their blanks. If the customer seems to have moved,

@@ -27,11 +27,23 @@ pub data Address {
 pub type Relation = same | one_has_apartment | other_apartment | different | one_has_no_street
 
 pub fn Address.new(contact: Contact, country: Template) -> Address {
-  var street = Paste(contact.street)
-  for span in apartments.find(street, country) { street.put(span, :marker) }
+  // The apartment field is never overlooked, whatever the other fields say.
+  claim apartment_tokens(contact.apartment, country).is_prefix_of(result.apartment)
 
+  // What's read before the house number is kept, and is among the street's numbers too.
+  claim result.before_house
+    == if double_numbers.read_first(without_apartments(contact.street, country), country)
+        is some(double) {
+          tokens(double.apartment)
+        } else {
+          []
+        }
+
+  claim result.before_house.is_prefix_of(result.numbers)
+
+  var street = without_apartments(contact.street, country)
   var before_house = List<Text>(), numbers = List<Text>(), words = List<Text>()
-  if double_numbers.read_at(street, 0) is some(double) {
+  if double_numbers.read_first(street, country) is some(double) {
     before_house = tokens(double.apartment)
     numbers = before_house + tokens(double.house)
     street.put(double.span, :marker)
@@ -65,6 +77,12 @@ pub fn Address.new(contact: Contact, country: Template) -> Address {
   }
 }
 
+fn without_apartments(written: Str, country: Template) -> Paste {
+  var street = Paste(written)
+  for span in apartments.find(street, country) { street.put(span, :marker) }
+  street
+}
+
 // As is the letter in "12 A Main St" or "12 Main St 4 N", but not the one in "12 N Main St".
 fn is_house_letter(street: Paste, at: Int, country: Template) -> Bool {
   key = street.key(at)
@@ -82,18 +100,34 @@ pub fn Address.door(self) -> List<Text> {
 
 // An apartment counts wherever it was written, even if that's in the street or among the leftovers.
 fn apartment_of(contact: Contact, country: Template) -> List<Text> {
+  claim apartment_tokens(contact.apartment, country).is_prefix_of(result)
+
   var phrases: List<List<Text>> = [apartment_tokens(contact.apartment, country)]
-  fields: List<Field> = [:person, :company, :street, :district, :town]
-  for text in fields.map(field => Text(contact.get(field))) + contact.leftovers {
+  fields: List<Field> = [:person, :company, :street, :district, :town, :region]
+
+  texts = fields.map(field => Text(contact.get(field))) + [after_code(contact.postal_code)]
+  spec own = phrases[0]
+  for text in texts + contact.leftovers {
+    invariant phrases.first() == own
+
     split = Paste(text)
     for span in apartments.find(split, country) {
+      invariant phrases.first() == own
+
       phrases.push_unique(
         apartment_tokens(split.at(span).map(word => word.text).join(" "), country)
       )
     }
   }
 
+  proof flat_map_join(phrases[..1], phrases[1..], phrase => phrase)
   phrases.flat_map(phrase => phrase)
+}
+
+// Leaves out the start of a postal code, which may look like an apartment, as "RM1 2AB" does.
+fn after_code(written: Str) -> Text {
+  (first, rest) = written.trim().cut(' ')
+  if first.bytes.any(byte => byte.is_digit()) { rest else "" } else { written }
 }
 
 // "Apt 4B" and "#4-b" are the same, but "Floor 4" and "Apt -4" are not "Apt 4".
@@ -119,18 +153,44 @@ pub fn apartments_differ(first: Address, second: Address) -> Bool {
     and first.apartment != second.apartment
 }
 
+// Each gives an apartment, under its own word or before the house number, and they aren't the same.
+// That leaves out "104-20 Queens Blvd" with and without "Apt 4", and "Unit 4-12" beside "4-12".
+pub spec fn are_other_apartments(first: Address, second: Address) -> Bool {
+  match (first.apartment != [], second.apartment != []) {
+    (true, true) => first.apartment != second.apartment
+    (true, false) => differs_from_double(first, second)
+    (false, true) => differs_from_double(second, first)
+    (false, false) => first.before_house != []
+      and second.before_house != []
+      and first.before_house != second.before_house
+  }
+}
+
+spec fn differs_from_double(named: Address, double: Address) -> Bool {
+  double.before_house != []
+    and double.before_house != named.apartment
+    and double.numbers != named.numbers
+    and double.numbers != named.apartment + named.numbers
+}
+
 pub fn compare(first: Address, second: Address, country: Template) -> Relation {
   // Different apartments are never the same address, however well the rest matches.
   claim if apartments_differ(first, second) { result == :other_apartment }
+  claim if are_other_apartments(first, second) { result == :other_apartment }
+
+  // Nor is an address with any other number, even one that wasn't taken for an apartment.
+  claim if result == :same {
+    first.apartment + first.numbers == second.apartment + second.numbers
+  }
 
   if apartments_differ(first, second) { return :other_apartment }
 
   // A second number in the street may be an apartment.
   (first_marks, second_marks) = (first.apartment + first.numbers, second.apartment + second.numbers)
   doors_differ = first.door() != [] and second.door() != [] and first.door() != second.door()
-  if doors_differ and first.numbers != second.numbers and first_marks != second_marks {
-    return :other_apartment
-  }
+  may_be_one = first.apartment != second.apartment
+    and (first.numbers == second.numbers or first_marks == second_marks)
+  if doors_differ and not may_be_one { return :other_apartment }
 
   if first.street.is_empty() or second.street.is_empty() { return :one_has_no_street }
   if not is_same_street(first, second, country) { return :different }

@@ -50,6 +50,7 @@ test "one apartment may be written in many ways" {
   expect relation(saved, at("12 Main St", each("#4b", "Apartment 4-B", "Unit 4 B", "4B"))) == :same
   expect relation(saved, at("12 Main St, Apt. 4B", each("", "4B"))) == :same
   expect relation(at("4/12 Main St"), at("12 Main St", "Unit 4")) == :same
+  expect relation(saved, at("Apt-4B 12 Main St")) == :same
   expect relation(saved, at("12 Main St")) == :one_has_apartment
 }
 
@@ -91,6 +92,10 @@ fn placings(number: Str) -> List<Contact> {
     at("{number}/12 Main St"),
     Contact { ..bare, name: "Jane Doe Apt {number}" },
     Contact { ..bare, company: "Acme Suite {number}" },
+    Contact { ..bare, district: "Apt {number}" },
+    Contact { ..bare, town: "Springfield Apt {number}" },
+    Contact { ..bare, region: "IL Apt {number}" },
+    Contact { ..bare, postal_code: "62704 Apt {number}" },
     Contact { ..bare, leftovers: ["Unit {number}"] },
     Contact { ..bare, leftovers: ["Apt/Suite: {number}"] },
   ]
@@ -123,5 +128,37 @@ test "different apartments that are pasted are never the same address" (first: u
 test "any contact has its own address, or none" (contact: Contact) {
   for listed in built_in.all {
     expect relation(contact, contact, listed.name) is :same | :one_has_no_street
+  }
+}
+
+test "a postal code or a road's number isn't an apartment" {
+  romford = Contact { ..at("12 Main St"), postal_code: each("RM1 2AB", "RM1") }
+  expect Address(romford, country("UK")).door() == []
+  expect relation(at("Hwy-7 East"), at("Hwy 7 East")) == :same
+  expect relation(at("Ring-5"), at("Ring 5"), "Germany") == :same
+}
+
+test "an apartment counts in place of the postal code too" {
+  misplaced = Contact { ..at("12 Main St"), postal_code: "Apt 5" }
+  expect relation(at("12 Main St", "4"), misplaced) == :other_apartment
+}
+
+test "the same numbers are different apartments if they're divided differently" {
+  expect relation(at("4B12-5 Main St"), at("4B-12 Main St 5")) == :other_apartment
+}
+
+test "an apartment before the house number tells two addresses apart" (
+  first: u16,
+  second: u16,
+  house: u16,
+) {
+  if first == second { return }
+  between = each("-", "/", " - ", " / ", "–")
+  letter = each("", "B")
+  for listed in built_in.all {
+    ours = at("{first}{letter}{between}{house} Oak St")
+    expect Address(ours, listed).door().join("") == "{first}{letter.lower_ascii()}"
+    expect relation(ours, at("{second}{letter}/{house} Oak St"), listed.name) == :other_apartment
+    expect relation(ours, at("{house} Oak St", "{second}"), listed.name) == :other_apartment
   }
 }

@@ -149,3 +149,33 @@ test "different numbers are never the same address, whatever word they follow" (
   entry = pasted("Name: {each("Jane Doe", "Al Roe")}\n" + text.replace("?", "{name}{second}"))
   expect reason(saved, entry) is not some(:name_and_address | :address_and_phone)
 }
+
+test "an apartment that has a dash in it is whole on the label, and tells two customers apart" {
+  layout = each(
+    "Ann Roy\n1 Elm St Apt 4 - ?\nSalem OR 97301",
+    "Ann Roy\n1 Elm St\nApt 4 / ?\nSalem OR 97301",
+    "Ann Roy\n1 Elm St Apt - ?\nSalem OR 97301",
+    "Ann Roy\nApt - ?\n1 Elm St\nSalem OR 97301",
+    "Ann Roy - 1 Elm St - Apt – ? - Salem OR 97301",
+    "Ann Roy, ? - 1450 Oak St, Salem OR 97301",
+    "Ann Roy, ? / 27 Oak St, Salem OR 97301",
+  )
+  (first, second) = each(("B", "C"), ("8", "6"), ("8B", "8C"))
+  ann = pasted(layout.replace("?", first))
+  expect label_of(ann).lines()[1].contains(first) and ann.leftovers == []
+  expect reason(ann, pasted(layout.replace("?", second))) is none
+}
+
+test "letters that are joined to the house number are compared exactly" {
+  (first, second) = each(("UPH", "LPH"), ("PH", "TH"), ("BSMT", "BSMA"))
+  dash = each("-", "/")
+  ann = ann_at("{first}{dash}1450 Granville St")
+  expect reason(ann, ann_at("{second}{dash}1450 Granville St")) is none
+  expect reason(ann, ann_at("{first}-1450 Granville Street")) == :name_and_address
+}
+
+test "an apartment that's pasted after the postal code's caption tells two customers apart" {
+  order = "Name: Jane Doe\nAddress: 12 Main St\nCity: Salem\nZip: 97301 Apt "
+  expect label_of(pasted("{order}4")).contains("Apt 4")
+  expect reason(pasted("{order}4"), pasted("{order}5")) is none
+}

@@ -7,6 +7,7 @@ import ./phones
 import ./template { Template }
 
 const max_name_words = 6
+const max_code_letters = 4  // As in "BSMT-1450".
 
 // What follows one of these is no apartment.
 const other_numbers = Lexicon("order, invoice, ref, account, customer, fax, box, BP")
@@ -40,6 +41,19 @@ pub fn read_at(text: Paste, start: Int) -> DoubleNumber? {
   }
 
   none
+}
+
+// Reads the double number that a street starts with. There it may also be like "UPH-1450".
+pub fn read_first(street: Paste, country: Template) -> DoubleNumber? {
+  if read_at(street, 0) is some(number) { return number }
+  if not street.is_open(0) { return none }
+  first = street.words[0]
+  (letters, rest) = unicode.split_prefix_where(first.text, char => not is_separator(char))
+  (separator, house) = unicode.split_prefix_where(rest, char => is_separator(char))
+  is_code =
+    1 <= key_of(letters).size <= max_code_letters and not country.is_street_word(key_of(letters))
+  if not country.is_number_first or not is_code or not is_house(house) { return none }
+  DoubleNumber { span: Span(0, 1), apartment: letters, separator, house }
 }
 
 fn is_separator(char: Char) -> Bool { char is '-' | '‐'..='—' | '−' | '/' }
@@ -86,8 +100,13 @@ fn belongs_to_words_before(
   start = number.span.start
   phones.is_unfinished_at(text, run, start)
     or (start > run.start and other_numbers.has(text.key(start - 1)))
-    or (not text.words[start].has_digit() and not text.starts_line(start))
+    or (not text.words[start].has_digit() and may_be_initial(text, start))
     or (number.separator == "/" and has_apartment_word(text, number, country))
+}
+
+// As is the letter in "Doe J" and "Doe, J", but not the one in "Jane Doe, B".
+fn may_be_initial(text: Paste, at: Int) -> Bool {
+  not text.starts_line(at) and (not text.starts_part(at) or text.starts_part(at - 1))
 }
 
 fn has_apartment_word(text: Paste, number: DoubleNumber, country: Template) -> Bool {

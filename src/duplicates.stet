@@ -35,6 +35,18 @@ pub fn find(contacts: [Contact], entry: Contact, country: Template) -> Findings 
     not apartments_differ(Address(entry, country), Address(found.saved, country))
   }
 
+  claim every found in result.duplicates {
+    not addresses.are_other_apartments(Address(entry, country), Address(found.saved, country))
+  }
+
+  // An address is only called the same if it has just the same numbers, in the same order.
+  claim every found in result.duplicates {
+    (ours, theirs) = (Address(entry, country), Address(found.saved, country))
+    if found.reason is not :name_and_building | :name_and_phone | :name_only {
+      ours.apartment + ours.numbers == theirs.apartment + theirs.numbers
+    }
+  }
+
   // An address isn't called the same if an apartment that wasn't recognized could set it apart.
   claim every found in result.duplicates {
     if found.reason is :name_and_address | :address_and_phone {

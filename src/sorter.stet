@@ -81,6 +81,7 @@ fn place_open_words(take text: Paste, country: Template) -> Paste {
   postal.place_country(edit text, country)
   place_apartments(edit text, country)
   streets.place(edit text, country)
+  join_dashed_apartments(edit text, country)
   postal.place_region(edit text, country)
   names.place_town(edit text, country)
   names.place_recipient(edit text, country)
@@ -97,6 +98,21 @@ fn place_apartments(edit text: Paste, country: Template) {
       and text.words[span.start - 1].place != :field(:apartment)
     text.put(span, if is_another { :leftover } else { :field(:apartment) })
     has_one = true
+  }
+}
+
+// The dash in "Apt 4 - B" and "Apt - 4" has been taken for one between two parts.
+fn join_dashed_apartments(edit text: Paste, country: Template) {
+  for at in 1..text.words.size - 1 {
+    if text.words[at].place != :marker or not text.key(at).is_empty() { continue }
+    if text.starts_part(at) or text.starts_part(at + 1) { continue }
+    (before, after) = (text.words[at - 1], text.words[at + 1])
+    starts_apartment = before.place == :field(:apartment)
+      or (before.place is :open | :field(:street) and country.apartment_words.has(before.key))
+    ends_apartment = after.place is :open | :field(:apartment)
+      and (after.key.size == 1 or (after.has_digit() and after.key.size <= 4))
+      and (text.starts_part(at + 2) or not text.is_open(at + 2))
+    if starts_apartment and ends_apartment { text.put(Span(at - 1, at + 2), :field(:apartment)) }
   }
 }
 
