@@ -30,6 +30,10 @@ pub fn Address.new(contact: Contact, country: Template) -> Address {
   // The apartment field is never overlooked, whatever the other fields say.
   claim apartment_tokens(contact.apartment, country).is_prefix_of(result.apartment)
 
+  claim if is_plain_number(contact.apartment, country) {
+    result.apartment.first() == contact.apartment
+  }
+
   // What's read before the house number is kept, and is among the street's numbers too.
   claim result.before_house
     == if double_numbers.read_first(without_apartments(contact.street, country), country)
@@ -130,12 +134,29 @@ fn after_code(written: Str) -> Text {
   if first.bytes.any(byte => byte.is_digit()) { rest else "" } else { written }
 }
 
+// A template could list a number as a word, as in "floor words = Ground/0".
+pub spec fn is_plain_number(text: Str, country: Template) -> Bool {
+  spelling.is_number(text)
+    and not country.apartment_words.has(text)
+    and not country.floor_words.has(text)
+}
+
 // "Apt 4B" and "#4-b" are the same, but "Floor 4" and "Apt -4" are not "Apt 4".
 fn apartment_tokens(phrase: Str, country: Template) -> List<Text> {
+  claim if is_plain_number(phrase, country) { result.size == 1 and result[0] == phrase }
+
+  spec is_plain = is_plain_number(phrase, country)
+  prove if is_plain { phrase.bytes.word_list() == [phrase.bytes] }
+
   var found = List<Text>()
   for word in phrase.words() {
+    invariant if is_plain { found + _rest.remaining() == [phrase] }
+
     if word.size > 1 and word[0] == '-' and word[1].is_digit() { found.push("-") }
-    for token in tokens(word) {
+    pieces = tokens(word)
+    for at, token in pieces {
+      invariant if is_plain { found == pieces[..at] }
+
       if country.apartment_words.has(token) { continue }
       found.push(country.floor_words.spellings_of(token).first() else token)
     }

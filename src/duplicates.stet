@@ -39,6 +39,14 @@ pub fn find(contacts: [Contact], entry: Contact, country: Template) -> Findings 
     not addresses.are_other_apartments(Address(entry, country), Address(found.saved, country))
   }
 
+  // Nor is one with another number in its apartment field, whatever is read from the other fields.
+  claim every found in result.duplicates {
+    if addresses.is_plain_number(entry.apartment, country)
+        and addresses.is_plain_number(found.saved.apartment, country) {
+      found.saved.apartment == entry.apartment
+    }
+  }
+
   // An address is only called the same if it has just the same numbers, in the same order.
   claim every found in result.duplicates {
     (ours, theirs) = (Address(entry, country), Address(found.saved, country))

@@ -3,7 +3,7 @@ import text_search
 import unicode
 
 pub fn is_word_char(char: Char) -> Bool {
-  not char.is_space() and not unicode.is_punctuation_or_symbol(char)
+  char.is_digit() or (not char.is_space() and not unicode.is_punctuation_or_symbol(char))
 }
 
 // Lowers the case and drops the accents. The full fold comes first, to turn ß into ss.

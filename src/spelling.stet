@@ -1,10 +1,21 @@
 // Comparing words, allowing for small misspellings.
 import ./lexicon { fold, is_word_char }
 
+pub spec fn is_number(text: [u8]) -> Bool {
+  text.size > 0 and every byte in text { byte.is_digit() }
+}
+
 // Splits a text into folded runs of letters and runs of digits, so "#4-B" is "4" and "b".
 pub fn tokens(text: Str) -> List<Text> {
+  claim if is_number(text) { result.size == 1 and result[0] == text }
+
   var found = List<Text>(), previous = ' '
   for char in fold(text).chars {
+    invariant if is_number(text) {
+      (found == [] and previous == ' ' and _rest == text)
+        or (found.size == 1 and previous.is_digit() and found[0] + _rest == text)
+    }
+
     if char is '\'' | '’' { continue }
     if is_word_char(char) {
       if not is_word_char(previous) or previous.is_digit() != char.is_digit() { found.push("") }
