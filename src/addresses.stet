@@ -204,6 +204,11 @@ pub fn compare(first: Address, second: Address, country: Template) -> Relation {
     first.apartment + first.numbers == second.apartment + second.numbers
   }
 
+  // An address is the same as itself.
+  claim if first == second {
+    result == if first.street == [] { :one_has_no_street } else { :same }
+  }
+
   if apartments_differ(first, second) { return :other_apartment }
 
   // A second number in the street may be an apartment.
@@ -258,6 +263,9 @@ fn is_same_town(first: Address, second: Address, country: Template) -> Bool {
 fn numbers_in(words: [Text]) -> List<Int> { words.filter_map(word => word.to_int()) }
 
 fn phrases_match(first: [Text], second: [Text], country: Template) -> Bool {
+  claim if first == second { result }
+
+  if first == second { return true }
   (short, long) = if first.size <= second.size { (first, second) } else { (second, first) }
 
   // The longer one may have a "Street" or a "North" that the other left out.

@@ -30,6 +30,22 @@ pub data Findings {
 }
 
 pub fn find(contacts: [Contact], entry: Contact, country: Template) -> Findings {
+  // Each contact that agrees with the entry in enough ways is offered, and no other is.
+  claim every position, saved in contacts {
+    result.duplicates.any(found => found.position == position) == is_likely(
+      is_same_customer(entry, name_words(entry.name), name_words(entry.company), saved),
+      addresses.compare(Address(entry, country), Address(saved, country), country),
+      compare_phones(dialed(entry.phone), dialed(saved.phone)),
+    )
+  }
+
+  // A contact that's entered a second time is always offered.
+  claim every position, saved in contacts {
+    if saved == entry and entry.has_name() {
+      result.duplicates.any(found => found.position == position)
+    }
+  }
+
   // A contact in a different apartment is never offered as a duplicate.
   claim every found in result.duplicates {
     not apartments_differ(Address(entry, country), Address(found.saved, country))
@@ -73,7 +89,23 @@ pub fn find(contacts: [Contact], entry: Contact, country: Template) -> Findings 
   number = dialed(entry.phone)
   var findings = Findings {}
   for position, saved in contacts {
-    is_name_alike = is_same_customer(name, company, saved)
+    invariant every found in findings.duplicates { found.position < position }
+    invariant every found in findings.duplicates {
+      theirs = Address(found.saved, country)
+      not addresses.are_other_apartments(address, theirs)
+        and (found.reason is :name_and_building | :name_and_phone | :name_only
+          or address.apartment + address.numbers == theirs.apartment + theirs.numbers)
+    }
+
+    invariant every earlier in 0..position {
+      findings.duplicates.any(found => found.position == earlier) == is_likely(
+        is_same_customer(entry, name, company, contacts[earlier]),
+        addresses.compare(address, Address(contacts[earlier], country), country),
+        compare_phones(number, dialed(contacts[earlier].phone)),
+      )
+    }
+
+    is_name_alike = is_same_customer(entry, name, company, saved)
     phones = compare_phones(number, dialed(saved.phone))
 
     // Every reason needs one of these, and the address is the slow part.
@@ -89,8 +121,24 @@ pub fn find(contacts: [Contact], entry: Contact, country: Template) -> Findings 
     }
   }
 
-  findings.duplicates.sort_by(found => Int(found.reason))
-  findings
+  Findings { ..findings, duplicates: surest_first(findings.duplicates) }
+}
+
+fn surest_first(take duplicates: List<Duplicate>) -> List<Duplicate> {
+  claim every found in result { (old duplicates).has(found) }
+  claim every found in old duplicates { result.has(found) }
+
+  duplicates.sort_by(found => Int(found.reason))
+  duplicates
+}
+
+// This is the rule as NOTES.md has it.
+spec fn is_likely(is_name_alike: Bool, address: Relation, phones: Phones) -> Bool {
+  agreements = Int(is_name_alike) + Int(address == :same) + Int(phones == :same)
+  address != :other_apartment
+    and (agreements >= 2
+      or (is_name_alike and address == :one_has_apartment)
+      or (is_name_alike and address == :one_has_no_street and phones == :unknown))
 }
 
 // Both have leftovers with a digit, and one has such a leftover that the other lacks.
@@ -135,8 +183,13 @@ table reason_for(
   _     | _                  | _        | _     => none
 }
 
-// Two people at one company are two customers.
-fn is_same_customer(name: [Text], company: [Text], saved: Contact) -> Bool {
+// Two people at one company are two customers. `name` and `company` are the entry's words.
+fn is_same_customer(entry: Contact, name: [Text], company: [Text], saved: Contact) -> Bool {
+  claim if entry == saved and entry.has_name() { result }
+
+  // A name such as Herr is all title, and so has no words.
+  if entry.name == saved.name and entry.company == saved.company { return entry.has_name() }
+
   saved_name = name_words(saved.name)
   if not name.is_empty() and not saved_name.is_empty() { return names_match(name, saved_name) }
   saved_company = name_words(saved.company)
@@ -188,6 +241,8 @@ fn dialed(phone: Str) -> List<u8> {
 
 // One may have a country or an area code that the other lacks.
 fn compare_phones(first: [u8], second: [u8]) -> Phones {
+  claim if first == second { result != :different }
+
   if min(first.size, second.size) < 6 { return :unknown }
   if first.ends_with(second) or second.ends_with(first) { :same } else { :different }
 }

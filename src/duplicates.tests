@@ -70,3 +70,17 @@ test "leftovers only count if both contacts have some with a digit" {
   expect reason(saved, other) == :name_and_fields
   expect reason(saved, Contact { ..other, name: "Al Roe" }) == :fields_and_phone
 }
+
+test "a contact that's entered twice is offered, even if its name is only a title" {
+  entry = named(each("Herr", "The Dr", "?"))
+  expect reason(entry, entry) == :name_and_address
+}
+
+test "a contact is found among any others" (others: List<Contact>, place: u8) {
+  var saved = copy others.first_items(5)
+  position = place % (saved.size + 1)
+  saved.insert(position, jane())
+  entry = Contact { ..jane(), name: "Jane Deo", street: "12 Main St #4", apartment: "", phone: "" }
+  found = find(saved, entry, country("US")).duplicates
+  expect found.any(one => one.position == position and one.reason == :name_and_address)
+}
