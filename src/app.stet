@@ -2,7 +2,7 @@
 part saving, editing
 
 import extra/tui
-import ./book
+import ./book { Book }
 import ./contact { Contact }
 import ./countries { Countries }
 import ./directory { Directory }
@@ -56,7 +56,10 @@ pub fn App.new(store: Store, take countries: Countries, home: Text?) -> App {
 
 // The template of the form's country.
 pub fn App.country(self) -> read Template {
-  @countries.named(@form.entry.country) else panic("the form's country has no template")
+  claim result.name == @form.entry.country
+
+  @countries.all.first_where(country => country.name == @form.entry.country)
+    else panic("the form's country has no template")
 }
 
 pub fn App.is_abroad(self, country: Str) -> Bool { @home != country }

@@ -68,6 +68,8 @@ pub fn Contact.has(self, field: Field) -> Bool { not @get(field).is_blank() }
 pub fn Contact.has_name(self) -> Bool { @has(:person) or @has(:company) }
 
 pub fn Contact.trimmed(self) -> Contact {
+  claim result.country == @country and result.leftovers == @leftovers
+
   var trimmed = self
   for field in Field.all { trimmed.set(field, @get(field).trim()) }
   trimmed

@@ -17,8 +17,9 @@ pub fn App.edit_template(edit self) {
 
 // The new template starts as a copy of the form's.
 pub fn App.add_country(edit self, name: Str) {
-  lines =
-    @country().source.lines().filter(line => not own_settings.any(own => line.starts_with(own)))
+  lines = @country().source
+    .lines()
+    .filter(line => not own_settings.any(own => line.trim().starts_with(own)))
   source = lines.join("\n")
   @open_template(name, source)
 }

@@ -3,6 +3,8 @@ part of app
 
 // Saves the form, unless it has likely duplicates, which are shown first.
 pub fn App.save(edit self) {
+  claim never uses Book.add except [App.save_unless_duplicate]
+
   // Text that's still in the paste box would be lost, and the clerk should see where it goes.
   if not @form.draft.is_blank() { return @sort() }
   @save_unless_duplicate(dismissed: [])
@@ -10,15 +12,29 @@ pub fn App.save(edit self) {
 
 // The clerk has decided that the contacts under review are other people.
 pub fn App.save_as_new(edit self) {
+  claim never uses Book.add except [App.save_unless_duplicate]
+
   if @screen is :merge(review) { @save_unless_duplicate(review.duplicates) }
 }
 
 fn App.save_unless_duplicate(edit self, dismissed: [Duplicate]) {
+  // The contact that's added has the form's country and leftovers, so those are what's checked.
+  claim before Book.add(_, added) {
+    added.country == old @form.entry.country and added.leftovers == old @form.entry.leftovers
+  }
+
+  // It has been compared with the contacts that it's added to, and the clerk has seen each match.
+  claim before Book.add(book, added) {
+    any duplicates.find(searched, sought, _) returned findings {
+      searched == book.contacts
+        and sought == added
+        and findings.duplicates.all(found => dismissed.has(found))
+    }
+  }
+
   entry = @form.entry.trimmed()
   if world.other_country(entry, @country()) is some(name) {
-    @notice = :problem(
-      "Not saved: a leftover names {name}.\nChoose or add that country with F2, or drop the leftover."
-    )
+    @notice = :problem("Not saved: {country_advice(name)}")
     return
   }
 
@@ -48,6 +64,10 @@ fn App.save_unless_duplicate(edit self, dismissed: [Duplicate]) {
     entry,
     "Saved as contact {book.number(position)}.{neighbor_remark(findings)}",
   )
+}
+
+fn country_advice(name: Str) -> Text {
+  "a leftover names {name}.\nChoose or add that country with F2, or drop the leftover."
 }
 
 fn neighbor_remark(findings: Findings) -> Text {
@@ -81,6 +101,19 @@ pub fn App.choose(edit self, row: Row, is_taken: Bool) {
 
 // Only call this once the clerk has confirmed it, as a claim in view.stet requires.
 pub fn App.merge(edit self, review: Review) {
+  // Nothing is merged while a leftover in the form names another country than the form's.
+  claim before Book.merge(_, _) {
+    any world.other_country(checked, country) returned none {
+      checked == old @form.entry and country.name == checked.country
+    }
+  }
+
+  if world.other_country(@form.entry, @country()) is some(name) {
+    @open(:form)
+    @notice = :problem("Not merged: {country_advice(name)}")
+    return
+  }
+
   merged = review.merge.merged()
   if not merged.has_name() {
     @screen = :merge(review)

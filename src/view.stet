@@ -29,10 +29,16 @@ pub fn show(edit app: App) {
     any is_merge_confirmed(_, shown) returned true { shown.merge == made }
   }
 
-  // No contact is added unless its leftovers have been found to name no other country.
+  // No contact is added unless its leftovers have been found to name no country but its own.
   claim before Book.add(_, added) {
-    any world.other_country(checked, _) returned none { checked == added }
+    any world.other_country(checked, country) returned none {
+      checked == added and country.name == added.country
+    }
   }
+
+  // Every change goes through one of these, whose own claims tie it to the form.
+  claim never uses Book.add except [App.save, App.save_as_new]
+  claim never uses Book.merge except [App.merge]
 
   ui.label(" Customer address form", style: heading)
   match copy app.screen {

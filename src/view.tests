@@ -558,3 +558,34 @@ test "nor are they kept when one line is pasted into a field" {
   clerk.paste("> > Jane Doe\n")
   expect clerk.app.form.entry.name == "Dr Jane Doe"
 }
+
+test "the leftovers are checked again as a merge is made" {
+  var clerk = clerk_after_jane(janes_typo)
+  clerk.press("{ctrl_s}{down}{right}\r")
+  clerk.app.form.entry.leftovers = ["Canada"]
+  clerk.press("y")
+  expect saved() == [jane()] and clerk.app.screen == :form
+  expect clerk.sees(["Not merged: a leftover names Canada."])
+}
+
+test "a leftover that names a country only lets that country's form be saved" {
+  name = built_in.all[each(0..8)].name
+  var clerk = Clerk()
+  for listed in built_in.all {
+    before = saved()
+    clerk.app.form.entry = Contact { ..jane(), country: listed.name, leftovers: [name] }
+    clerk.press("{ctrl_s}{escape}")
+    expect (saved() != before) == (listed.name == name)
+  }
+}
+
+test "an added country doesn't get the other names of the one that it's copied from" {
+  source = helpers.country("UK").source
+  _ = Clerk()
+  Fs.files["book/countries/United Kingdom.txt"] = copy "{each("\u{feff}", "  ")}{source}".bytes
+  var clerk = Clerk()
+  clerk.press("{f2}uk\r{f2}Ireland\r{ctrl_s}")
+  clerk.app.form.entry = Contact { ..jane(), country: "Ireland", leftovers: ["Scotland"] }
+  clerk.press(ctrl_s)
+  expect saved() == [] and clerk.sees(["Not saved: a leftover names Scotland."])
+}
