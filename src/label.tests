@@ -56,3 +56,56 @@ test "a label needs a street and a town" {
   expect missing_field(Contact { ..jane(), street: "" }) == :street
   expect missing_field(Contact { ..jane(), town: " " }) == :town
 }
+
+// The fields go on the label in the order of their ranks, each after one of `joints`.
+data Placing { rank: u8, joint: u8, is_capitals: Bool, is_blank: Bool, is_left_out: Bool }
+
+const joints = ["\nlabel = ", "\nlabel = To ", ".\nlabel = ", " ", ", ", " // ", " (", ""]
+
+// The value of each field is its own, and isn't part of another.
+fn marked(field: Field) -> Text {
+  match field {
+    :street => "302-1450 Oak St"
+    :apartment => "7b"
+    else => "é{field.name}!"
+  }
+}
+
+test "any edited template prints each of its fields once, in its order" (
+  placings: [Placing; 9],
+  has_prefix: Bool,
+) {
+  required: List<Field> = [:person, :company, :street, :apartment, :town]
+  order = Field.all
+    .filter(field => required.has(field) or not placings[Int(field)].is_left_out)
+    .sorted_by(field => placings[Int(field)].rank)
+
+  var source = if has_prefix { "apartment prefix = Flat\n" } else { "" }
+  var contact = Contact { country: "Test" }, expected = List<Text>()
+  for field in Field.all {
+    if placings[Int(field)].is_capitals { source.add("capitals = {field.key}\n") }
+    if not placings[Int(field)].is_blank { contact.set(field, " {marked(field)} ") }
+  }
+
+  for index, field in order {
+    placing = placings[Int(field)]
+    source.add(joints[if index == 0 { 0 } else { placing.joint % joints.size }] + "\{{field.key}}")
+    value = if field == :apartment and has_prefix { "Flat 7b" } else { marked(field) }
+    if placing.is_blank { continue }
+    expected.push(if placing.is_capitals { value.upper_ascii().replace("é", "É") } else { value })
+  }
+
+  printed = lines(contact, template.parse("Test", source), false)
+  expect not printed.any(line => line.is_blank())
+
+  // Only the template's own text comes between them.
+  var rest = printed.join("\n")
+  for value in expected {
+    (between, after) = rest.cut_text(value)
+    expect (value, between.trim_chars(ascii_set("To.,/( \n")), after is not none)
+      == (value, "", true)
+    rest = after else ""
+  }
+
+  expect rest is "" | "."
+}
