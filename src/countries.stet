@@ -5,6 +5,8 @@ import ./template { Template }
 const built_in_files = embed "countries/"
 
 pub type Countries { pub readonly all: List<Template> = [] }
+  // No template that's in use can leave the apartment or the street off a label.
+  claim every country in @all { country.prints(:apartment) and country.prints(:street) }
 
 pub fn Countries.new() -> Countries { Countries {} }
 
@@ -22,6 +24,8 @@ pub fn built_in() -> Countries {
 
 // Adds a template, in place of any that has its name.
 pub fn Countries.put(edit self, take added: Template) {
+  require added.prints(:apartment) and added.prints(:street)
+
   @all.retain(country => country.name != added.name)
   @all.push(added)
   @all.sort_by(country => key_of(country.name))
@@ -29,6 +33,9 @@ pub fn Countries.put(edit self, take added: Template) {
 
 // Finds a country by its own name, or else by one that it's also called.
 pub fn Countries.named(self, name: Str) -> read Template? {
+  claim if result is some(found) { found.prints(:apartment) and found.prints(:street) }
+  claim if @all.any(country => country.name == name) { result?.name == name }
+
   @all.first_where(country => country.name == name)
     else @all.first_where(country => country.names.has(key_of(name)))
 }

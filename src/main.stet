@@ -27,6 +27,9 @@ claim never uses Book.merge except [view.show]
 // Contacts are only added by the view, which claims that each one's country is checked.
 claim never uses Book.add except [view.show]
 
+// Labels are only written by the function that claims what's on them.
+claim never uses Store.write_label except [App.write_label]
+
 // How long the program has to finish after a signal such as SIGTERM.
 const time_to_stop = 5s
 

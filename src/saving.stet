@@ -158,6 +158,23 @@ fn App.print_label(edit self, position: Size, contact: Contact, done: Str) {
 }
 
 fn App.write_label(self, position: Size, contact: Contact) -> Text {
+  // What's written is the contact's label, laid out by the template of the contact's own country.
+  claim before Store.write_label(_, at, written) {
+    at == position and any label.lines(printed, country, _) returned lines {
+      lines == written
+        and printed == contact
+        and identical(@countries.named(contact.country), some(country))
+    }
+  }
+
+  // It has the apartment, and the whole street, which may hold one too.
+  claim before Store.write_label(_, _, written) {
+    @countries.named(contact.country) is some(country)
+      and written.any(line => line.contains(label.as_printed(contact, :street, country)))
+      and (not contact.has(:apartment)
+        or written.any(line => line.contains(label.as_printed(contact, :apartment, country))))
+  }
+
   if label.missing_field(contact) is some(field) {
     fail StoreError { message: "the {field.key} is missing." }
   }

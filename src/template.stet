@@ -35,7 +35,7 @@ pub data InvalidTemplate { message: Text }
 const required_fields: List<Field> = [:person, :company, :street, :apartment, :town]
 
 pub fn parse(name: Str, source: Str) -> Template {
-  claim if succeeds { result.prints(:apartment) }
+  claim if succeeds { result.prints(:apartment) and result.prints(:street) }
 
   var template = Template { name, source, names: Lexicon(name) }
   for index, written in source.trim_prefix("\u{feff}").lines() {

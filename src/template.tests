@@ -41,6 +41,7 @@ test "a mistake is reported with its line" {
 
 test "a template can't leave the apartment off the label" {
   expect complaint(smallest.replace(`{apartment}`, "")) == `no label line has {apartment}`
+  expect complaint(smallest.replace(`{street}`, "")) == `no label line has {street}`
 }
 
 test "any text is either read or refused" (source: Text) { _ = complaint("{smallest}\n{source}") }

@@ -589,3 +589,19 @@ test "an added country doesn't get the other names of the one that it's copied f
   clerk.press(ctrl_s)
   expect saved() == [] and clerk.sees(["Not saved: a leftover names Scotland."])
 }
+
+test "the apartment is in the label's file after its template has been rearranged" {
+  layout = each(
+    `{apartment}/{street}`,
+    `{street} ({apartment})`,
+    `{street}` + "\nlabel = " + `{apartment}`,
+  )
+  _ = Clerk()
+  source = helpers.country("US").source.replace(`{street} {apartment}`, layout)
+  Fs.files["book/countries/United States.txt"] = copy source.bytes
+  var clerk = Clerk()
+  clerk.save(order_form("Apt/Suite: 4"))
+  middle =
+    layout.replace("label = ", "").replace(`{street}`, "12 Main St").replace(`{apartment}`, "Apt 4")
+  expect label_file("0001") == "Jane Doe\n{middle}\nSpringfield, IL 62704\n"
+}
