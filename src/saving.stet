@@ -32,6 +32,9 @@ fn App.save_unless_duplicate(edit self, dismissed: [Duplicate]) {
     }
   }
 
+  // The form isn't cleared unless the change has been saved.
+  claim before App.clear_form(_) { Store.change_book returned _ and Book.add called }
+
   entry = @form.entry.trimmed()
   if world.other_country(entry, @country()) is some(name) {
     @notice = :problem("Not saved: {country_advice(name)}")
@@ -107,6 +110,9 @@ pub fn App.merge(edit self, review: Review) {
       checked == old @form.entry and country.name == checked.country
     }
   }
+
+  // The form isn't cleared unless the merge has been made and saved.
+  claim before App.clear_form(_) { Store.change_book returned _ and Book.merge returned true }
 
   if world.other_country(@form.entry, @country()) is some(name) {
     @open(:form)

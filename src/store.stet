@@ -35,6 +35,10 @@ pub fn Store.read_book(self) -> Book {
 
 // Applies `change` to the contacts as they are on disk now, while other copies of the program wait.
 pub fn Store.change_book(self, change: fn(edit Book) fails StoreError) {
+  // The contacts are only read once the lock is taken, and no failure is passed over.
+  claim before Store.read_book(_) { io.lock returned _ }
+  claim if succeeds { io.save never failed }
+
   _lock = io.lock("{@folder}/", patience) catch e { fail problem(e) }
   before = @read_book()
   var contacts = copy before

@@ -1,4 +1,5 @@
 // A Session runs the view with no terminal.
+import io
 import system { FakeDisk }
 import ./contact { Contact }
 import ./helpers { built_in, jane }
@@ -604,4 +605,22 @@ test "the apartment is in the label's file after its template has been rearrange
   middle =
     layout.replace("label = ", "").replace(`{street}`, "12 Main St").replace(`{apartment}`, "Apt 4")
   expect label_file("0001") == "Jane Doe\n{middle}\nSpringfield, IL 62704\n"
+}
+
+test "a contacts file that can't be read isn't taken for an empty one" {
+  var clerk = clerk_after_jane("Al Roe\n9 Oak Rd\nSalem OR 97301")
+  form = clerk.app.form
+  Fs.denied = ["book/contacts.json"]
+  clerk.press(f3)
+  expect clerk.sees(["Can't list the contacts"])
+  clerk.press(ctrl_s)
+  Fs.denied = []
+  expect saved() == [jane()] and clerk.app.form == form and clerk.sees(["Not saved"])
+}
+
+test "nothing is saved while a colleague keeps the folder locked" {
+  var clerk = clerk_with_jane()
+  _lock = io.lock("book/")
+  clerk.press(ctrl_s)
+  expect saved() == [] and clerk.app.form.entry == jane() and clerk.sees(["Not saved"])
 }
