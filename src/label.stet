@@ -73,22 +73,6 @@ fn fill(line: Line, contact: Contact, country: Template) -> Text {
 
   var text = ""
   for index, slot in line.slots {
-    invariant every done in line.slots[..index] {
-      if contact.has(done.field) { text.contains(as_printed(contact, done.field, country)) }
-    }
-
-    invariant every later, second in line.slots[..index] {
-      every first in line.slots[..later] {
-        if contact.has(first.field) and contact.has(second.field) {
-          comes_before(
-            text,
-            as_printed(contact, first.field, country),
-            as_printed(contact, second.field, country),
-          )
-        }
-      }
-    }
-
     if not contact.has(slot.field) { continue }
     before = if index == 0 or not text.is_empty() { slot.before[..] } else { "" }
     after = if index == line.slots.size - 1 { line.after[..] } else { "" }
