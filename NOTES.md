@@ -6,6 +6,8 @@
   wrong country, paste it again under the right one, and merge.
 - What counts as one of the world's countries? src/world.txt has the sovereign states, the parts of
   the United Kingdom, and some territories that are addressed like countries, such as Hong Kong.
+- Are "Lot 4 Unit 2" and "Unit 4 Lot 2" different apartments? Here they're called the same, since a
+  template's apartment words stand for each other. Listing Lot under `floor words` tells them apart.
 
 ## Rules that must always hold
 1. Nothing that I paste goes missing: what isn't put in a field stays on the screen as a leftover.
@@ -40,7 +42,8 @@
 - A contact needs a name or a company. Without a street and a town it's saved, but gets no label.
 - A postal code of the wrong shape is pointed out, but not refused.
 - A likely duplicate agrees in two of name, address and phone, or in name where one has no street
-  and the phones can't be compared. Countries aren't compared.
+  and the phones can't be compared. Countries aren't compared. Names that are written just the same
+  always agree, even one that's only a title.
 - A contact in another apartment is never offered as a merge, even with the same name and phone, and
   the clerk is told. One with no apartment is offered against one that has one, and the screen says so.
 - A word of three letters may have one slip, and one of eight may have two. Names may also be
