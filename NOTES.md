@@ -7,7 +7,7 @@
 - What counts as one of the world's countries? src/world.txt has the sovereign states, the parts of
   the United Kingdom, and some territories that are addressed like countries, such as Hong Kong.
 - Are "Lot 4 Unit 2" and "Unit 4 Lot 2" different apartments? Here they're called the same, since a
-  template's apartment words stand for each other. Listing Lot under `floor words` tells them apart.
+  template's apartment words stand for each other. Moving Lot to `floor words` tells them apart.
 
 ## Rules that must always hold
 1. Nothing that I paste goes missing: what isn't put in a field stays on the screen as a leftover.
