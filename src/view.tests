@@ -624,3 +624,21 @@ test "nothing is saved while a colleague keeps the folder locked" {
   clerk.press(ctrl_s)
   expect saved() == [] and clerk.app.form.entry == jane() and clerk.sees(["Not saved"])
 }
+
+test "a floor that's spelled out is on the label, and the next floor is another address" {
+  var clerk = Clerk()
+  clerk.save(jane_in("Second Floor"))
+  expect label_file("0001") == "Jane Doe\n12 Main St Second Floor\nSpringfield, IL 62704\n"
+  clerk.save(jane_in("Third Floor"))
+  expect clerk.sees(["Saved as contact 2."])
+  clerk.save(jane_in("2nd floor"))
+  expect clerk.offered() == [1]
+}
+
+test "the end of an apartment is on the label, though it has no digit" {
+  var clerk = Clerk()
+  clerk.save(jane_in("Apt 4 East"))
+  expect label_file("0001") == "Jane Doe\n12 Main St Apt 4 East\nSpringfield, IL 62704\n"
+  clerk.save(jane_in("Apt 4 West"))
+  expect clerk.sees(["Saved as contact 2."])
+}
