@@ -179,3 +179,70 @@ test "an apartment that's pasted after the postal code's caption tells two custo
   expect label_of(pasted("{order}4")).contains("Apt 4")
   expect reason(pasted("{order}4"), pasted("{order}5")) is none
 }
+
+const letters = ["A", "B", "E", "M", "N", "R", "S", "U"]
+const numerals = ["I", "II", "III", "IV", "VI", "VII", "VIII", "XII"]
+const sides = ["East", "West", "North", "South"]
+const floors = ["First", "Second", "Third", "Fourth", "Fifth", "Eighth", "Twelfth"]
+
+// Any two of `names`, in place of the question mark, are two doors at one address.
+fn expect_told_apart(layout: Str, names: [Str]) {
+  for name in names {
+    ours = pasted(layout.replace("?", name))
+    expect (layout, name, ours.leftovers) == (layout, name, [])
+    expect label_of(ours).contains(name) and reason(ours, ours) == :name_and_address
+    for other in names.filter(other => other != name) {
+      offered = reason(ours, pasted(layout.replace("?", other)))
+      expect (layout, name, other, offered) == (layout, name, other, none)
+    }
+  }
+}
+
+test "an apartment that's told by a word is on the label, and tells two customers apart" {
+  layout = each(
+    "Jane Doe\n12 Main St\n%\nSalem OR 97301",
+    "Jane Doe\n12 Main St %\nSalem OR 97301",
+    "Jane Doe, 12 Main St, %, Salem OR 97301",
+    "Jane Doe\n12 Main St\nAddress 2: %\nSalem OR 97301",
+    "Jane Doe\n7 High St, %\nLondon SW1A 2AA",
+    "Jane Doe\n%\n7 High St\nLondon SW1A 2AA",
+  )
+  for apartment in ["? Floor", "? Floor Flat", "? Floor Apt 4", "Apt 4, ? Floor"] {
+    expect_told_apart(layout.replace("%", apartment), floors)
+  }
+
+  for apartment in ["Apt 4 ?", "Bldg ? Apt 4", "Apt 4, ? Building"] {
+    expect_told_apart(layout.replace("%", apartment), sides)
+  }
+
+  expect_told_apart(layout.replace("%", "Apt 4, ?"), letters)
+  expect_told_apart(layout.replace("%", "Apt 4 ?"), ["AA", "BB", "II", "III"])
+  expect_told_apart(layout.replace("%", "Apt A ?"), ["101", "102"])
+}
+
+test "so does a letter or a numeral by itself after the street" {
+  layout = each(
+    "Jane Doe\n12 Main St\n?\nSalem OR 97301",
+    "Jane Doe, 12 Main St, ?, Salem OR 97301",
+    "Name: Jane Doe\nAddress 1: 12 Main St\nAddress 2: ?\nCity: Salem\nZip: 97301",
+    "Jane Doe\n7 High St, ?\nLondon SW1A 2AA",
+    "Jan de Vries\nKeizersgracht 12 ?\n1015 CS Amsterdam",
+    "Jan de Vries\nKeizersgracht 12-?\n1015 CS Amsterdam",
+    "Kis Anna\n1052 Budapest, Váci utca 12. ?. em. 5.",
+  )
+  expect_told_apart(layout, if layout.contains("em.") { numerals[..] } else { letters[..] })
+  expect_told_apart(layout, numerals)
+}
+
+// Here N, S, E and W would be the street's direction.
+test "so does one that runs into the town" {
+  expect_told_apart("Jane Doe 12 Main St ? Salem OR 97301", ["A", "B", "M", "II", "III"])
+}
+
+test "so do the words for floors in other languages" {
+  expect_told_apart("Marie Roy\n? étage\n12 rue Cler\n75007 Paris", ["deuxième", "troisième"])
+  expect_told_apart("Hans Roth\nHauptstr. 5 ? Stock\n10115 Berlin", ["erster", "dritter"])
+  expect_told_apart("Jan Bos\nKerkweg 2, ? etage\n1015 CS Amsterdam", ["eerste", "tweede"])
+  expect_told_apart("Jan Bos\nKerkweg 2 ?\n1015 CS Amsterdam", ["hs", "bg", "bis"])
+  expect_told_apart("Kis Anna\nPécs\nFő utca 3. ? emelet\n7621", ["első", "második"])
+}
