@@ -54,8 +54,10 @@
   take the place of the 302, as in UPH-1450.
 - "Apt 4 - B", "Apt 4 / 5" and "Apt - 4" each go in the apartment field whole. The letter in
   "Jane Doe, B - 12 Main St" is an apartment, and the one in "Doe, B - 12 Main St" isn't.
+- A floor may be spelled out, so "Second Floor" is "2nd floor". A letter or a Roman numeral by itself
+  after the street or the apartment belongs to it, and so does the end of "Apt 4 East" or "Apt 4 AA".
 - Leftovers with a digit are compared letter for letter, in any order. Towns that have different
-  numbers in them are different towns.
+  numbers in them, or start with different lone letters, are different towns.
 - A merge starts with the saved values, and fills their blanks. If the customer seems to have moved,
   it starts with the whole new address. If a leftover names the form's country, it starts with that.
 - Contacts are numbered by their place in contacts.json. The program never deletes one, and changes

@@ -58,7 +58,7 @@ pub fn Address.new(contact: Contact, country: Template) -> Address {
     for token in tokens(word.text) {
       if word.starts_with_digit() and ordinal_endings.has(token) { continue }
       if token[0].is_digit()
-          or (token.size <= 2 and word.has_digit())
+          or (word.has_digit() and (token.size <= 2 or apartments.is_door_mark(token)))
           or is_house_letter(street, position, country) {
         numbers.push(token)
       } else if country.street_endings.ending_of(token) is some(ending) and ending != token {
@@ -87,11 +87,12 @@ fn without_apartments(written: Str, country: Template) -> Paste {
   street
 }
 
-// As is the letter in "12 A Main St" or "12 Main St 4 N", but not the one in "12 N Main St".
+// As are the letters in "12 A Main St", "12 Main St 4 N" and "Kerkweg 2 II", but not the one in
+// "12 N Main St".
 fn is_house_letter(street: Paste, at: Int, country: Template) -> Bool {
   key = street.key(at)
   is_word = country.directions.has(key) or country.is_street_word(key)
-  key.size == 1
+  apartments.is_door_mark(key)
     and street.words.get(at - 1)?.is_number() == true
     and (not is_word or at == street.words.size - 1)
 }
@@ -153,7 +154,7 @@ fn apartment_tokens(phrase: Str, country: Template) -> List<Text> {
     invariant if is_plain { found + _rest.remaining() == [phrase] }
 
     if word.size > 1 and word[0] == '-' and word[1].is_digit() { found.push("-") }
-    pieces = tokens(word)
+    pieces = tokens(with_digits(word))
     for at, token in pieces {
       invariant if is_plain { found == pieces[..at] }
 
@@ -163,6 +164,14 @@ fn apartment_tokens(phrase: Str, country: Template) -> List<Text> {
   }
 
   found
+}
+
+// "Second" becomes "2nd".
+fn with_digits(word: Str) -> Text {
+  claim if spelling.is_number(word) { result == word }
+
+  if word.bytes.any(byte => byte.is_digit()) { return word }
+  apartments.ordinals.spellings_of(key_of(word)).first() else word
 }
 
 pub fn apartments_differ(first: Address, second: Address) -> Bool {
@@ -245,7 +254,7 @@ pub fn is_same_street(first: Address, second: Address, country: Template) -> Boo
 
 fn is_same_town(first: Address, second: Address, country: Template) -> Bool {
   // In "12 Main St Space 14 Salem OR", an apartment that isn't recognized ends up in the town.
-  (ours, theirs) = (numbers_in(first.town), numbers_in(second.town))
+  (ours, theirs) = (marks_in(first.town), marks_in(second.town))
   if ours != [] and theirs != [] and ours != theirs { return false }
 
   // One postal code settles it. Failing that, nothing that both give may disagree.
@@ -260,7 +269,11 @@ fn is_same_town(first: Address, second: Address, country: Template) -> Bool {
     and (not has_codes or spelling.is_within(a, b, 2))
 }
 
-fn numbers_in(words: [Text]) -> List<Int> { words.filter_map(word => word.to_int()) }
+// Returns a town's numbers, and a letter that it starts with, as in "12 Main St B Salem OR".
+fn marks_in(town: [Text]) -> List<Text> {
+  town.first_items(1).filter(word => apartments.is_door_mark(word))
+    + town.filter(word => word.to_int() is not none)
+}
 
 fn phrases_match(first: [Text], second: [Text], country: Template) -> Bool {
   claim if first == second { result }

@@ -12,6 +12,17 @@ const spelled_numbers = Lexicon(
   "one, two, three, four, five, six, seven, eight, nine, ten, eleven, twelve, iii, vii, viii"
 )
 
+// The first spelling of each is how it's written with digits.
+pub const ordinals = Lexicon(
+  "1st/first, 2nd/second, 3rd/third, 4th/fourth, 5th/fifth, 6th/sixth, 7th/seventh, 8th/eighth, "
+    + "9th/ninth, 10th/tenth, 11th/eleventh, 12th/twelfth, 1er/premier, 1e/eerste, "
+    + "2e/deuxième/tweede, 3e/troisième/derde, 4e/quatrième/vierde, 5e/cinquième/vijfde, "
+    + "1./erste/erster/első, 2./zweite/zweiter/második, 3./dritte/dritter/harmadik, "
+    + "4./vierte/vierter/negyedik, 5./fünfte/fünfter/ötödik"
+)
+
+pub const roman_numerals = Lexicon("i, ii, iii, iv, v, vi, vii, viii, ix, x, xi, xii")
+
 // These only mean an apartment if a number follows: Flat Rock and Ste Foy are towns.
 const everyday_words = Lexicon("flat, lot, no, number, room, shop, ste, bureau, porte, Zimmer")
 
@@ -62,13 +73,17 @@ fn phrase_end(text: Paste, run: Span, start: Int, country: Template) -> Int {
       end = next + if has_letter { 2 } else { 1 }
     } else if next > end and next + 1 == run.end and is_named_apartment(text, next, country) {
       end = run.end
-    } else if next == end and is_numbered_floor(text, run, end, country) {
+    } else if next > end and is_side(text, run, next, country) {
+      end = next + 1
+    } else if next == end
+        and (is_numbered_floor(text, run, end, country)
+          or is_named_floor(text, run, end, country)) {
       has_door = end + 3 == run.end and is_identifier(text.words[end + 2], country)
       end = if has_door { run.end } else { end + 2 }
     } else {
-      // These need no number: "ground floor", and the end of "Apt 4 rear".
+      // These need no number: "ground floor", and the ends of "Apt 4 rear" and "2nd floor flat".
       is_floor = text.at(Span(end, next)).any(word => country.floor_words.has(word.key))
-      return if is_floor and next == run.end { next } else { end }
+      return if (is_floor or end > start) and next == run.end { next } else { end }
     }
   }
 
@@ -109,6 +124,32 @@ fn is_named_apartment(text: Paste, at: Int, country: Template) -> Bool {
     and not country.is_street_word(text.key(at))
 }
 
+// As is North in "Bldg North Apt 4", but not in "12 Upper North St".
+fn is_side(text: Paste, run: Span, at: Int, country: Template) -> Bool {
+  at < run.end
+    and country.directions.has(text.key(at))
+    and may_end_before(text, run, at + 1, country)
+}
+
+fn may_end_before(text: Paste, run: Span, at: Int, country: Template) -> Bool {
+  at == run.end or is_designator(text, at, country)
+}
+
+// As are "Second Floor", "II. em. 5." and "East Unit", but not "First Building Society".
+fn is_named_floor(text: Paste, run: Span, at: Int, country: Template) -> Bool {
+  word = text.words[at]
+  if word.has_digit() or at + 1 == run.end or not is_designator(text, at + 1, country) {
+    return false
+  }
+
+  if country.directions.has(word.key) { return run == Span(at, at + 2) }
+  (ordinals.has(word.key) or roman_numerals.has(word.key))
+    and country.floor_words.has(text.key(at + 1))
+    and (at > run.start
+      or may_end_before(text, run, at + 2, country)
+      or text.words[at + 2].has_digit())
+}
+
 // As are "2nd floor" and "3. OG", but not the house number in "utca 12. fszt".
 fn is_numbered_floor(text: Paste, run: Span, at: Int, country: Template) -> Bool {
   word = text.words[at]
@@ -122,3 +163,25 @@ fn is_numbered_floor(text: Paste, run: Span, at: Int, country: Template) -> Bool
     and at + 1 < run.end
     and country.floor_words.has(text.key(at + 1))
 }
+
+// Places a word that's stranded after the apartment or the street, as in "Apt 4 East", "Apt 4, B"
+// and "Keizersgracht 12 II". The town has to be placed first, since it may be as short.
+pub fn place_tails(edit text: Paste, country: Template) {
+  for run in text.runs() {
+    if run.size() > 1 or not text.starts_part(run.end) { continue }
+    before = text.words[..run.start].last_where(word => word.place != :marker) else continue
+    if before.place is not :field(:street | :apartment) { continue }
+
+    word = text.words[run.start]
+    is_joined = before.part_number == word.part_number
+    is_suffix = 1 <= word.key.size <= (if word.has_digit() { 4 } else { 2 })
+      or word.key is "bis" | "ter"
+      or country.directions.has(word.key)
+    if is_door_mark(word.key) or (is_joined and is_suffix and not word.is_chatter()) {
+      text.put(run, if is_joined { before.place } else { :field(:apartment) })
+    }
+  }
+}
+
+// A letter or a Roman numeral may be all that tells two doors apart.
+pub fn is_door_mark(key: Str) -> Bool { key.size == 1 or roman_numerals.has(key) }

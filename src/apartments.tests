@@ -46,3 +46,7 @@ test "streets, towns and remarks aren't apartments" {
     each("12 Front St", "12B Front St", "Flat Rock", "Miami, FL", "Order #123", "leave at flat 2")
   expect found(text) == ""
 }
+
+test "nor is a name that has a floor word in it" {
+  expect found(each("First Building Society", "12 Upper North St", "12 West Front St")) == ""
+}

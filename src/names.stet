@@ -22,17 +22,19 @@ type Side = before | after
 
 pub fn place_town(edit text: Paste, country: Template) {
   if text.has(:town) { return }
-  town = town_beside_code(text, country) else town_by_layout(text, country)
-  if town is none {
+  if (town_beside_code(text, country) else town_by_layout(text, country)) is some(town) {
+    text.put(town, :field(:town))
+  } else {
     // In "New York 10001", what looked like the region is the town.
     region = text.find(:field(:region)) else return
     if text.key_of(region).size > 3 and text.has(:street) { text.put(region, :field(:town)) }
   }
+}
 
-  found = town else return
-  text.put(found, :field(:town))
+pub fn place_district(edit text: Paste, country: Template) {
+  town = text.find(:field(:town)) else return
   street = text.find(:field(:street)) else return
-  district = run_beside(text, found, :before) else return
+  district = run_beside(text, town, :before) else return
   if country.prints(:district) and district.start >= street.end and is_name(text, district) {
     text.put(district, :field(:district))
   }

@@ -84,6 +84,8 @@ fn place_open_words(take text: Paste, country: Template) -> Paste {
   join_dashed_apartments(edit text, country)
   postal.place_region(edit text, country)
   names.place_town(edit text, country)
+  apartments.place_tails(edit text, country)
+  names.place_district(edit text, country)
   names.place_recipient(edit text, country)
   text
 }

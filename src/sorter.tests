@@ -397,3 +397,9 @@ test "a caption with an @ in it isn't dropped in part" { expect_nothing_lost("no
 test "a country may be named twice on a line" {
   expect_nothing_lost(each("Country: USA Country: USA", "Country: USA, USA"))
 }
+
+test "a short word after the apartment or the street may be something else" {
+  expect sorted("1 Elm St Apt 4 Ty, NY 10580").contains("apartment=Apt 4|town=Ty")
+  expect sorted("1 Elm St Apt 4 please\nSalem 97301").ends_with("|?please")
+  expect sorted("Al Roth\nHauptstr. 5 in 10115 Berlin", "Germany").contains("=Hauptstr. 5|")
+}
