@@ -642,3 +642,13 @@ test "the end of an apartment is on the label, though it has no digit" {
   clerk.save(jane_in("Apt 4 West"))
   expect clerk.sees(["Saved as contact 2."])
 }
+
+test "two suites aren't the same address when they're written after the company" {
+  (first, second) = each(("Suite A", "Suite B"), ("#4", "#5"))
+  var clerk = Clerk()
+  for suite in [first, second] {
+    clerk.save("Jane Doe\nAcme Inc {suite}\n12 Main St\nSalem OR 97301")
+  }
+
+  expect clerk.sees(["Saved as contact 2."])
+}
