@@ -162,3 +162,21 @@ test "an apartment before the house number tells two addresses apart" (
     expect relation(ours, at("{house} Oak St", "{second}"), listed.name) == :other_apartment
   }
 }
+
+test "an apartment counts in any field, whatever words are around it" {
+  (first, second) = each(("4", "5"), ("A", "B"), ("4B", "4C"))
+  phrase = each("Suite ?", "Apt. ?", "#?", "# ?", "No ?", "Floor ?")
+  for around in ["Acme %", "At Home Inc %", "Acme % (side door)", "% Acme"] {
+    for field in Field.all.filter(field => field is not :street | :apartment | :phone) {
+      var ours = at("12 Main St"), theirs = at("12 Main St")
+      ours.set(field, around.replace("%", phrase).replace("?", first))
+      theirs.set(field, around.replace("%", phrase).replace("?", second))
+      expect (field, around, relation(ours, theirs)) == (field, around, :other_apartment)
+    }
+  }
+}
+
+test "a name that only has an apartment word in it gives no apartment" {
+  company = each("Tea Room", "Tea Room Co", "The Lot of Us", "Dance Floor", "Say No to It")
+  expect relation(jane(), Contact { ..jane(), company }) == :same
+}
