@@ -83,7 +83,7 @@ pub fn Address.new(contact: Contact, country: Template) -> Address {
 
 fn without_apartments(written: Str, country: Template) -> Paste {
   var street = Paste(written)
-  for span in apartments.find(street, country) { street.put(span, :marker) }
+  for span in apartments.find(street, country, :field) { street.put(span, :marker) }
   street
 }
 
@@ -111,28 +111,31 @@ fn apartment_of(contact: Contact, country: Template) -> List<Text> {
   fields: List<Field> = [:person, :company, :street, :district, :town, :region]
 
   texts = fields.map(field => Text(contact.get(field))) + [after_code(contact.postal_code)]
+  elsewhere = texts.flat_map(text => apartments_in(text, :field, country))
+    + contact.leftovers.flat_map(text => apartments_in(text, :loose_text, country))
   spec own = phrases[0]
-  for text in texts + contact.leftovers {
+  for phrase in elsewhere {
     invariant phrases.first() == own
 
-    split = Paste(text)
-    for span in apartments.find(split, country) {
-      invariant phrases.first() == own
-
-      phrases.push_unique(
-        apartment_tokens(split.at(span).map(word => word.text).join(" "), country)
-      )
-    }
+    phrases.push_unique(phrase)
   }
 
   proof flat_map_join(phrases[..1], phrases[1..], phrase => phrase)
   phrases.flat_map(phrase => phrase)
 }
 
+fn apartments_in(text: Str, source: apartments.Source, country: Template) -> List<List<Text>> {
+  split = Paste(text)
+  apartments.find(split, country, source).map(span => {
+    apartment_tokens(split.at(span).map(word => word.text).join(" "), country)
+  })
+}
+
 // Leaves out the start of a postal code, which may look like an apartment, as "RM1 2AB" does.
 fn after_code(written: Str) -> Text {
   (first, rest) = written.trim().cut(' ')
-  if first.bytes.any(byte => byte.is_digit()) { rest else "" } else { written }
+  is_code = not first.starts_with("#") and first.bytes.any(byte => byte.is_digit())
+  if is_code { rest else "" } else { written }
 }
 
 // A template could list a number as a word, as in "floor words = Ground/0".

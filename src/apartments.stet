@@ -26,8 +26,11 @@ pub const roman_numerals = Lexicon("i, ii, iii, iv, v, vi, vii, viii, ix, x, xi,
 // These only mean an apartment if a number follows: Flat Rock and Ste Foy are towns.
 const everyday_words = Lexicon("flat, lot, no, number, room, shop, ste, bureau, porte, Zimmer")
 
+// A field was checked by the clerk, but other text may be a remark, such as "ticket #123".
+pub type Source = field | loose_text
+
 // Returns each such phrase among the words that have no place yet.
-pub fn find(text: Paste, country: Template) -> List<Span> {
+pub fn find(text: Paste, country: Template, source: Source = :loose_text) -> List<Span> {
   var found = List<Span>()
   for run in text.runs() {
     var at = run.start, is_after_street = false, is_remark = false
@@ -41,7 +44,12 @@ pub fn find(text: Paste, country: Template) -> List<Span> {
         or (text.key(end).is_empty() and text.words.get(end + 1)?.is_house_number == true)
       is_after_name =
         not is_remark and word.text[0] != '#' and end == run.end and text.words[end - 1].has_digit()
-      if end > at and (at == run.start or is_after_street or is_before_street or is_after_name) {
+
+      // "Acme Suite B" has one, but "Tea Room Co" doesn't.
+      is_in_field = source == :field
+        and text.at(Span(at, end)).any(part => part.has_digit() or is_door_mark(part.key))
+      is_placed = at == run.start or is_after_street or is_before_street or is_after_name
+      if end > at and (is_placed or is_in_field) {
         found.push(Span(at, end))
         at = end
       } else {
