@@ -652,3 +652,11 @@ test "two suites aren't the same address when they're written after the company"
 
   expect clerk.sees(["Saved as contact 2."])
 }
+
+test "Apt 101-1020 isn't a phone" {
+  var clerk = Clerk()
+  clerk.save(jane_in("Apt 101-1020"))
+  expect label_file("0001") == "Jane Doe\n12 Main St Apt 101-1020\nSpringfield, IL 62704\n"
+  clerk.save(jane_in("Apt 102-1020"))
+  expect clerk.sees(["Saved as contact 2."])
+}
