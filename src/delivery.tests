@@ -246,3 +246,22 @@ test "so do the words for floors in other languages" {
   expect_told_apart("Jan Bos\nKerkweg 2 ?\n1015 CS Amsterdam", ["hs", "bg", "bis"])
   expect_told_apart("Kis Anna\nPécs\nFő utca 3. ? emelet\n7621", ["első", "második"])
 }
+
+test "two numbers of any length after an apartment word are the apartment" {
+  word = each("Apt", "Unit", "Suite", "Room")
+  street = each("12 Main St\n?", "12 Main St ?", "12 Main St, ?", "?\n12 Main St")
+  phone = each("", "555-0134")
+  for first in 1..=5 {
+    for second in 1..=5 {
+      apartment = "{word} {"1".repeat(first)}-{"2".repeat(second)}"
+      jane = pasted("Jane Doe\n{street.replace("?", apartment)}\nSalem OR 97301\n{phone}")
+      expect (jane.apartment, jane.phone, jane.leftovers) == (apartment, phone, [])
+    }
+  }
+}
+
+test "a phone may still follow a name that ends with an apartment word" {
+  (name, phone) = each(("Tea Room", "555-0134"), ("Garden Suite", "217-555-0134"))
+  expect pasted("{name} {phone}\n12 Main St\nSalem OR 97301").phone == phone
+  expect pasted("Jane Doe\n12 Main St\nSalem OR 97301\nPhone No {phone}").phone == phone
+}
