@@ -23,6 +23,8 @@ pub const ordinals = Lexicon(
 
 pub const roman_numerals = Lexicon("i, ii, iii, iv, v, vi, vii, viii, ix, x, xi, xii")
 
+pub const number_words = Lexicon("number, no, nr, num")
+
 // These only mean an apartment if a number follows: Flat Rock and Ste Foy are towns.
 const everyday_words = Lexicon("flat, lot, no, number, room, shop, ste, bureau, porte, Zimmer")
 
@@ -108,6 +110,14 @@ fn is_designator(text: Paste, at: Int, country: Template) -> Bool {
     or (word.text.has('/')
       and word.text.split('/').all(piece => country.apartment_words.has(lexicon.key_of(piece))))
     or country.floor_words.has(word.key)
+}
+
+// Returns whether the word at `at` is sure to be followed by an apartment, as Room is in
+// "12 Main St Room", but not in "Tea Room".
+pub fn awaits_number(text: Paste, at: Int, country: Template) -> Bool {
+  key = text.key(at)
+  if not country.apartment_words.has(key) or number_words.has(key) { return false }
+  not everyday_words.has(key) or text.starts_part(at) or country.is_street_word(text.key(at - 1))
 }
 
 // As are "#4" and "Apt.4".

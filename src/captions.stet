@@ -1,5 +1,5 @@
 // Reads captions, such as "Name:", "Ship to:" and "Fax:".
-import ./apartments
+import ./apartments { number_words }
 import ./contact { Field }
 import ./lexicon { Lexicon, key_of }
 import ./paste { Paste, Span }
@@ -13,7 +13,6 @@ const max_value_words = 8
 
 // Order forms use these in any country, besides the template's own words.
 const usual_apartment_words = Lexicon("apartment, apt, unit, flat, suite, Wohnung")
-const number_words = Lexicon("number, no, nr, num")
 const fillers = Lexicon("or, and, etc, optional")
 
 type Meaning = field(Field) | name_part | number | country | address | introduction | unknown

@@ -1,4 +1,5 @@
 // Finds the phone number in a paste.
+import ./apartments
 import ./lexicon { Lexicon, key_of }
 import ./paste { Paste, Span, Word }
 import ./template { Template, has_shape }
@@ -74,6 +75,11 @@ fn is_only_caption(text: Paste, cue: Span) -> Bool {
 fn numbers_in(text: Paste, run: Span, country: Template) -> List<Number> {
   var numbers = List<Number>(), start = run.start
   while start < run.end {
+    if start > run.start and is_apartment(text, start, country) {
+      start += 1
+      continue
+    }
+
     var end = start
     while end < min(run.end, start + max_figures) and is_dialable(text.words[end]) { end += 1 }
     if end > start and number_in(text, run, Span(start, end), country) is some(number) {
@@ -85,6 +91,11 @@ fn numbers_in(text: Paste, run: Span, country: Template) -> List<Number> {
   }
 
   numbers
+}
+
+// As is the number in "Apt 101-1020".
+fn is_apartment(text: Paste, at: Int, country: Template) -> Bool {
+  text.words[at].text.count("-") == 1 and apartments.awaits_number(text, at - 1, country)
 }
 
 fn is_dialable(word: Word) -> Bool {
