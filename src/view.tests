@@ -660,3 +660,9 @@ test "Apt 101-1020 isn't a phone" {
   clerk.save(jane_in("Apt 102-1020"))
   expect clerk.sees(["Saved as contact 2."])
 }
+
+test "a customer's second order is offered as a duplicate, whatever its tracking number" {
+  var clerk = Clerk()
+  for number in ["1Z111", "1Z222"] { clerk.save("{janes_text}\nTracking number: {number}") }
+  expect clerk.offered() == [1] and clerk.sees(["The leftovers differ"])
+}
