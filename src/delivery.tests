@@ -265,3 +265,25 @@ test "a phone may still follow a name that ends with an apartment word" {
   expect pasted("{name} {phone}\n12 Main St\nSalem OR 97301").phone == phone
   expect pasted("Jane Doe\n12 Main St\nSalem OR 97301\nPhone No {phone}").phone == phone
 }
+
+test "a number that's said to be something else is no apartment, and hides no duplicate" {
+  line = each("Tracking %", "UPS tracking %", "VAT %", "PO %", "Member ID %")
+    .replace("%", each("number: ?", "No: ?", "No. ?", "number ?"))
+  address = each("12 Main St", "12 Main St Apt 4")
+  for layout in [
+    "Jane Doe\n{address}\nSalem OR 97301\n%",
+    "%\nJane Doe\n{address}\nSalem OR 97301",
+  ] {
+    plain = pasted(layout.replace("%", ""))
+    first = pasted(layout.replace("%", line).replace("?", "77"))
+    second = pasted(layout.replace("%", line).replace("?", "1Z999"))
+    expect first == Contact { ..plain, leftovers: [line.replace("?", "77")] }
+    expect reason(first, plain) == :name_and_address and reason(first, second) == :name_and_fields
+  }
+}
+
+test "nor does a caption that was left over because it gives no apartment" {
+  order = "Jane Doe\n12 Main St Apt 4\nSalem OR 97301\n"
+  line = each("Parking lot: 7", "Meeting room: 7", "No: 77", "Number: 12345")
+  expect reason(pasted(order + line), pasted(order)) == :name_and_address
+}
