@@ -52,6 +52,8 @@
   So does a second number or a letter in the street: 4/12 isn't 5/12, and 12A isn't 12B. 302-1450 is
   apartment 302 of house 1450, unless the address gives another apartment. Up to four letters may
   take the place of the 302, as in UPH-1450.
+- A number that's said to be something else, as in "Tracking number 77" or "Parking lot: 7", is no
+  apartment, unless it's in a field.
 - "Apt 4 - B", "Apt 4 / 5", "Apt - 4" and "Apt 101-1020" go in the apartment field whole. The letter
   in "Jane Doe, B - 12 Main St" is an apartment, and the one in "Doe, B - 12 Main St" isn't.
 - A floor may be spelled out, so "Second Floor" is "2nd floor". A letter or a Roman numeral by itself

@@ -111,8 +111,14 @@ fn apartment_of(contact: Contact, country: Template) -> List<Text> {
   fields: List<Field> = [:person, :company, :street, :district, :town, :region]
 
   texts = fields.map(field => Text(contact.get(field))) + [after_code(contact.postal_code)]
+
+  // "Number: 77" is only the apartment if the field has none.
+  leftovers = contact.leftovers.filter(text => {
+    not contact.has(:apartment) or not apartments.number_words.has(key_of(text.cut(':').0))
+  })
+
   elsewhere = texts.flat_map(text => apartments_in(text, :field, country))
-    + contact.leftovers.flat_map(text => apartments_in(text, :loose_text, country))
+    + leftovers.flat_map(text => apartments_in(text, :loose_text, country))
   spec own = phrases[0]
   for phrase in elsewhere {
     invariant phrases.first() == own

@@ -44,8 +44,10 @@ pub fn find(text: Paste, country: Template, source: Source = :loose_text) -> Lis
       // In a remark it's something else, as in "ticket #123" or "leave at flat 2".
       is_before_street = (end < run.end and text.words[end].starts_with_digit())
         or (text.key(end).is_empty() and text.words.get(end + 1)?.is_house_number == true)
-      is_after_name =
-        not is_remark and word.text[0] != '#' and end == run.end and text.words[end - 1].has_digit()
+      is_after_name = not is_remark
+        and not ends_other_name(word)
+        and end == run.end
+        and text.words[end - 1].has_digit()
 
       // "Acme Suite B" has one, but "Tea Room Co" doesn't.
       is_in_field = source == :field
@@ -63,6 +65,13 @@ pub fn find(text: Paste, country: Template, source: Source = :loose_text) -> Lis
   }
 
   found
+}
+
+// As the second word does in "Ticket #123", "Tracking number 77" and "Parking lot: 7".
+fn ends_other_name(word: Word) -> Bool {
+  word.text[0] == '#'
+    or number_words.has(word.key)
+    or (everyday_words.has(word.key) and word.text.ends_with(":"))
 }
 
 // Returns `start` if no phrase starts there.

@@ -147,8 +147,10 @@ fn caption_ending_at(text: Paste, last: Int) -> Caption {
     }
   }
 
-  // A lower-case word is the end of a longer caption, such as "Gate code:".
-  is_longer = text.words[last].text[0] is 'a'..='z' and text.starts_line(first)
+  // These are the ends of longer captions, such as "Gate code:" and "Tracking No:".
+  is_end = text.words[last].text[0] is 'a'..='z'
+    or (number_words.has(text.key(last)) and not text.words[first].has_digit())
+  is_longer = is_end and text.starts_line(first)
   Caption { span: Span(if is_longer { first } else { last }, last + 1), meaning: :unknown }
 }
 
