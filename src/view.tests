@@ -666,3 +666,19 @@ test "a customer's second order is offered as a duplicate, whatever its tracking
   for number in ["1Z111", "1Z222"] { clerk.save("{janes_text}\nTracking number: {number}") }
   expect clerk.offered() == [1] and clerk.sees(["The leftovers differ"])
 }
+
+test "an address that's merged into a contact who had none brings its country" {
+  var clerk = Clerk()
+  clerk.save("Hans Müller")
+  clerk.save("Hans Müller\nHauptstraße 5\n10115 Berlin\nGermany")
+  clerk.press("\ry")
+  expect label_file("0001") == "Hans Müller\nHauptstraße 5\n10115 Berlin\nGERMANY\n"
+}
+
+test "a street that's merged into a contact who had none brings its town" {
+  var clerk = Clerk()
+  clerk.save("Jane Doe\nBoston MA 02101")
+  clerk.save("Jane Doe\n12 Main St\nSalem OR 97301")
+  clerk.press("\ry")
+  expect label_file("0001") == "Jane Doe\n12 Main St\nSalem, OR 97301\n"
+}
