@@ -1,3 +1,4 @@
+import arrays
 import ./helpers { country, jane }
 
 fn proposed(saved: Contact, entry: Contact) -> Merge {
@@ -29,4 +30,56 @@ test "each row can be chosen by itself" {
   merge.choose(:field(:person), true)
   merge.choose(:field(:phone), false)
   expect merge.merged() == Contact { ..jane(), name: "J Doe", phone: "" }
+}
+
+// An address without the fields that aren't `kept`. With no town or postal code to go by, a form
+// stays on the country that it was on.
+fn partly(whole: Contact, kept: [Bool; 9], default_country: Str) -> Contact {
+  var part = whole
+  for field in Field.all {
+    if field != :person and not kept[Int(field)] { part.set(field, "") }
+  }
+
+  if not part.has(:town) and not part.has(:postal_code) { part.country = default_country }
+  part
+}
+
+fn abroad() -> Contact {
+  Contact {
+    ..jane(),
+    country: "Canada",
+    street: "9 Oak Rd",
+    town: "Laval",
+    region: "QC",
+    postal_code: "H7N 1A1",
+  }
+}
+
+fn offer(saved: Contact, entry: Contact) -> Contact? {
+  template = country(entry.country)
+  found = try duplicates.find([saved], entry, template).duplicates.first()
+  Merge(found, entry, template).merged()
+}
+
+test "two parts of one address are put together, under its country" (
+  first: [Bool; 9],
+  second: [Bool; 9],
+) {
+  saved = partly(abroad(), first, "United States")
+  entry = partly(abroad(), second, "United States")
+  merged = offer(saved, entry) else panic("it wasn't offered")
+  either = arrays.map([0, 1, 2, 3, 4, 5, 6, 7, 8], at => first[at] or second[at])
+  expect merged == partly(abroad(), either, "United States")
+}
+
+test "parts of two addresses are never put together" (first: [Bool; 9], second: [Bool; 9]) {
+  (saved, entry) = (partly(jane(), first, "United States"), partly(abroad(), second, "Canada"))
+  places: List<Field> = [:town, :region, :postal_code]
+  if not places.any(field => saved.has(field) and entry.has(field)) { return }
+  merged = offer(saved, entry) else return
+  side = if entry.has(:street) { entry } else { saved }
+  expect merged.country == side.country
+  for field in Field.all.filter(field => field.is_address) {
+    expect (field, merged.get(field)) == (field, side.get(field))
+  }
 }
