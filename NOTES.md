@@ -61,7 +61,9 @@
 - Leftovers with a digit are compared letter for letter, in any order. Towns that have different
   numbers in them, or start with different lone letters, are different towns.
 - A merge starts with the saved values, and fills their blanks. If the customer seems to have moved,
-  it starts with the whole new address. If a leftover names the form's country, it starts with that.
+  or the towns disagree, it starts with one whole address: the form's if that has a street. It starts
+  with the form's country if a leftover names that, or if the saved contact has no postal code and the
+  form adds one or a town.
 - Contacts are numbered by their place in contacts.json. The program never deletes one, and changes
   one only by a merge, which also replaces its label.
 - It doesn't start if contacts.json or a template is damaged, and exits with 2 saying where.

@@ -261,7 +261,8 @@ pub fn is_same_street(first: Address, second: Address, country: Template) -> Boo
   phrases_match(first.street, second.street, country) and is_same_town(first, second, country)
 }
 
-fn is_same_town(first: Address, second: Address, country: Template) -> Bool {
+// Returns true if there's too little to tell.
+pub fn is_same_town(first: Address, second: Address, country: Template) -> Bool {
   // In "12 Main St Space 14 Salem OR", an apartment that isn't recognized ends up in the town.
   (ours, theirs) = (marks_in(first.town), marks_in(second.town))
   if ours != [] and theirs != [] and ours != theirs { return false }
@@ -270,12 +271,10 @@ fn is_same_town(first: Address, second: Address, country: Template) -> Bool {
   (a, b) = (first.postal_code, second.postal_code)
   has_codes = not a.is_empty() and not b.is_empty()
   if has_codes and (a.starts_with(b) or b.starts_with(a)) { return true }
+  has_regions = not first.region.is_empty() and not second.region.is_empty()
+  if has_regions and not are_close(first.region, second.region) { return false }
   if first.town.is_empty() or second.town.is_empty() { return not has_codes }
-  phrases_match(first.town, second.town, country)
-    and (first.region.is_empty()
-      or second.region.is_empty()
-      or are_close(first.region, second.region))
-    and (not has_codes or spelling.is_within(a, b, 2))
+  phrases_match(first.town, second.town, country) and (not has_codes or spelling.is_within(a, b, 2))
 }
 
 // Returns a town's numbers, and a letter that it starts with, as in "12 Main St B Salem OR".

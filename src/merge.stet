@@ -17,15 +17,18 @@ pub data Merge {
 // Starts by keeping what's saved and filling its blanks, but never mixes two addresses.
 pub fn Merge.new(duplicate: Duplicate, entry: Contact, country: Template) -> Merge {
   saved = duplicate.saved
-  has_moved = duplicate.reason == :name_and_phone and entry.has(:street)
-  (before, door) = (Address(saved, country), Address(entry, country).door())
+  (before, after) = (Address(saved, country), Address(entry, country))
+  are_two_addresses = not addresses.is_same_town(before, after, country)
+    or (duplicate.reason == :name_and_phone and saved.has(:street) and entry.has(:street))
+  door = after.door()
   adds_apartment = before.apartment.is_empty() and not door.is_empty() and door != before.door()
-  is_country_named = world.is_named_in(saved.leftovers + entry.leftovers, country)
+  takes_country = world.is_named_in(saved.leftovers + entry.leftovers, country)
+    or if are_two_addresses { entry.has(:street) } else { adds_place(saved, entry, country) }
 
-  var taken: List<Row> = if has_moved or is_country_named { [:country] } else { [] }
+  var taken: List<Row> = if takes_country { [:country] } else { [] }
   for field in Field.all {
-    is_taken = if field.is_address and has_moved {
-      true
+    is_taken = if field.is_address and are_two_addresses {
+      entry.has(:street)
     } else if field == :apartment {
       adds_apartment
     } else if field == :street and adds_apartment and not entry.has(:apartment) {
@@ -38,6 +41,12 @@ pub fn Merge.new(duplicate: Duplicate, entry: Contact, country: Template) -> Mer
   }
 
   Merge { duplicate, entry, taken }
+}
+
+// Without a postal code, a contact may just have the country that the form happened to be on.
+fn adds_place(saved: Contact, entry: Contact, country: Template) -> Bool {
+  not saved.has(:postal_code)
+    and (country.is_postal_code(entry.postal_code) or (entry.has(:town) and not saved.has(:town)))
 }
 
 // The rows in which either side has something.
