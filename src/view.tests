@@ -682,3 +682,11 @@ test "a street that's merged into a contact who had none brings its town" {
   clerk.press("\ry")
   expect label_file("0001") == "Jane Doe\n12 Main St\nSalem, OR 97301\n"
 }
+
+test "a merge adds the apartment to a contact who only had it as a leftover" {
+  var clerk = Clerk()
+  clerk.save(jane_in("Address line 2: Apt 4"))
+  clerk.save(jane_in("Apt 4"))
+  clerk.press("\ry")
+  expect label_file("0001") == "Jane Doe\n12 Main St Apt 4\nSpringfield, IL 62704\n"
+}
