@@ -1,5 +1,6 @@
 import arrays
 import ./helpers { country, jane }
+import ./label
 
 fn proposed(saved: Contact, entry: Contact) -> Merge {
   found = duplicates.find([saved], entry, country("US")).duplicates
@@ -81,5 +82,34 @@ test "parts of two addresses are never put together" (first: [Bool; 9], second: 
   expect merged.country == side.country
   for field in Field.all.filter(field => field.is_address) {
     expect (field, merged.get(field)) == (field, side.get(field))
+  }
+}
+
+// Jane, with her apartment in each place where it might be, and then without it.
+fn placings(street: Str) -> List<Contact> {
+  bare = Contact { ..jane(), company: "Acme", street, apartment: "" }
+  [
+    Contact { ..bare, apartment: "Apt 104" },
+    Contact { ..bare, street: "{street} Apt 104" },
+    Contact { ..bare, name: "Jane Doe Apt 104" },
+    Contact { ..bare, company: "Acme Apt 104" },
+    Contact { ..bare, town: "Springfield Apt 104" },
+    Contact { ..bare, district: "Apt 104" },
+    Contact { ..bare, leftovers: ["Address line 2: Apt 104"] },
+    bare,
+  ]
+}
+
+fn times_printed(contact: Contact) -> Int {
+  label.lines(contact, country("US"), false).join("\n").count("Apt 104")
+}
+
+test "an apartment that's on either side's label is on the merged one, once" {
+  street = each("12 Main St", "104-20 Queens Blvd")
+  for saved in placings(street) {
+    for entry in placings(street) {
+      expect (saved, entry, times_printed(proposed(saved, entry).merged()))
+        == (saved, entry, max(times_printed(saved), times_printed(entry)))
+    }
   }
 }
