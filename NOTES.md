@@ -63,7 +63,8 @@
 - A merge starts with the saved values, and fills their blanks. If the customer seems to have moved,
   or the towns disagree, it starts with one whole address: the form's if that has a street. It starts
   with the form's country if a leftover names that, or if the saved contact has no postal code and the
-  form adds one or a town.
+  form adds one or a town. If the saved label has no apartment, it starts with the form's, in
+  whichever field that's written.
 - Contacts are numbered by their place in contacts.json. The program never deletes one, and changes
   one only by a merge, which also replaces its label.
 - It doesn't start if contacts.json or a template is damaged, and exits with 2 saying where.

@@ -20,8 +20,12 @@ pub fn Merge.new(duplicate: Duplicate, entry: Contact, country: Template) -> Mer
   (before, after) = (Address(saved, country), Address(entry, country))
   are_two_addresses = not addresses.is_same_town(before, after, country)
     or (duplicate.reason == :name_and_phone and saved.has(:street) and entry.has(:street))
-  door = after.door()
-  adds_apartment = before.apartment.is_empty() and not door.is_empty() and door != before.door()
+
+  // With an apartment beside it, "104-20" is a house number.
+  printed = Address(only_fields(saved, country.order()), country)
+  lacks_apartment = printed.apartment.is_empty()
+    and (printed.before_house.is_empty()
+      or (printed.numbers == after.numbers and not after.apartment.is_empty()))
   takes_country = world.is_named_in(saved.leftovers + entry.leftovers, country)
     or if are_two_addresses { entry.has(:street) } else { adds_place(saved, entry, country) }
 
@@ -30,9 +34,9 @@ pub fn Merge.new(duplicate: Duplicate, entry: Contact, country: Template) -> Mer
     is_taken = if field.is_address and are_two_addresses {
       entry.has(:street)
     } else if field == :apartment {
-      adds_apartment
-    } else if field == :street and adds_apartment and not entry.has(:apartment) {
-      entry.has(:street)  // The apartment may be written in the street.
+      lacks_apartment and entry.has(field)
+    } else if lacks_apartment and not entry.has(:apartment) and has_door(entry, field, country) {
+      true
     } else {
       not saved.has(field)
     }
@@ -41,6 +45,17 @@ pub fn Merge.new(duplicate: Duplicate, entry: Contact, country: Template) -> Mer
   }
 
   Merge { duplicate, entry, taken }
+}
+
+// An apartment may be written in another field, such as the street or the company.
+fn has_door(contact: Contact, field: Field, country: Template) -> Bool {
+  not Address(only_fields(contact, [field]), country).door().is_empty()
+}
+
+fn only_fields(contact: Contact, fields: [Field]) -> Contact {
+  var part = Contact { country: contact.country }
+  for field in fields { part.set(field, contact.get(field)) }
+  part
 }
 
 // Without a postal code, a contact may just have the country that the form happened to be on.
