@@ -690,3 +690,11 @@ test "a merge adds the apartment to a contact who only had it as a leftover" {
   clerk.press("\ry")
   expect label_file("0001") == "Jane Doe\n12 Main St Apt 4\nSpringfield, IL 62704\n"
 }
+
+test "adding a country doesn't replace the template that a colleague has just added" {
+  var first = Clerk(), second = Clerk()
+  first.press("{f2}Italy\ralso called = Italia\r{ctrl_s}")
+  second.press("{f2}Italy\r{ctrl_s}")
+  expect Fs.files["book/countries/Italy.txt"].starts_with("also called = Italia")
+  expect second.app.countries.named("Italia")?.name == "Italy"
+}
