@@ -698,3 +698,34 @@ test "adding a country doesn't replace the template that a colleague has just ad
   expect Fs.files["book/countries/Italy.txt"].starts_with("also called = Italia")
   expect second.app.countries.named("Italia")?.name == "Italy"
 }
+
+test "no line that was saved in a template is lost, in whatever order two clerks edit it" {
+  keys = each(f4, "{f2}Italy\r")
+  var clerks = [Clerk(), Clerk()], reported = List<Text>()
+  for turn in 0..5 {
+    edit clerk = clerks[each(0..2)]
+    if clerk.app.screen is :template(_) {
+      clerk.press("# Note {turn}.\r{ctrl_s}")
+      if clerk.sees(["Saved the template"]) { reported.push("# Note {turn}.") }
+      clerk.press(escape)
+    } else {
+      clerk.press(keys)
+    }
+  }
+
+  sources = Store.open("book").read_countries().all.map(country => country.source)
+  expect not reported.is_empty()
+  expect reported.filter(note => not sources.any(source => source.contains(note))) == []
+}
+
+test "an edit is refused if the template has changed, and can be made again" {
+  keys = each(f4, "{f2}Italy\r")
+  var first = Clerk(), second = Clerk()
+  first.press(keys)
+  second.press("{keys}# Second\r{ctrl_s}")
+  first.press("# First\r{ctrl_s}")
+  expect first.sees(["# First", "Not saved: that template has just been changed."])
+  first.press(escape)
+  first.press("{keys}# First\r{ctrl_s}")
+  expect first.app.country().source.starts_with("# First\n# Second\n")
+}
