@@ -67,4 +67,6 @@
   whichever field that's written.
 - Contacts are numbered by their place in contacts.json. The program never deletes one, and changes
   one only by a merge, which also replaces its label.
+- A template isn't saved if its file has changed since it was opened. Adding a country that a
+  colleague has just added opens their template.
 - It doesn't start if contacts.json or a template is damaged, and exits with 2 saying where.

@@ -25,11 +25,14 @@ pub type Screen =
   | confirm_quit
   | merge(Review)
   | confirm_merge(Review)
-  | template(Text)
+  | template(TemplateEdit)
   | directory(Directory)
 
 // The form's likely duplicates, and the merge with the one that's shown.
 pub data Review { duplicates: List<Duplicate>, shown: Size, merge: Merge }
+
+// `saved` is what the country's file had when it was opened, and is none for a new country.
+pub data TemplateEdit { name: Text, saved: Text? }
 
 pub data App {
   store: Store,

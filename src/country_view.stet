@@ -23,7 +23,7 @@ fn country_picker(edit app: App) {
       app.switch_country(name)
       app.open(:form)
     } else if is_entered and is_new {
-      app.add_country(typed)
+      app.edit_template(typed)
     }
 
     if ui.is_pressed(:escape) { app.open(:form) }
@@ -39,15 +39,15 @@ fn matching_countries(app: App) -> List<Text> {
     .map(country => country.name)
 }
 
-fn template_screen(edit app: App, name: Str) {
+fn template_screen(edit app: App, opened: TemplateEdit) {
   // The input would take Ctrl-S for its own search.
   ui.intercept_keys(event => {
     if event is not :key(:char('s'), :ctrl) { return false }
-    app.save_template(name)
+    app.save_template(opened)
     true
   })
 
-  ui.panel("Template for {name}", height: :fill, () => ui.with_size((_, rows) => {
+  ui.panel("Template for {opened.name}", height: :fill, () => ui.with_size((_, rows) => {
     _ = ui.command_input(
       "template",
       edit app.editor,

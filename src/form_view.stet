@@ -38,7 +38,7 @@ fn form_screen(edit app: App) {
   if ui.is_pressed(:up) { move_focus(controls, -1) }
   if ui.is_pressed(:function(2)) { app.open(:country_picker) }
   if ui.is_pressed(:function(3)) { app.list_contacts() }
-  if ui.is_pressed(:function(4)) { app.edit_template() }
+  if ui.is_pressed(:function(4)) { app.edit_template(app.form.entry.country) }
   if ui.is_pressed(:char('n'), mods: :ctrl) and not app.form.is_empty() { app.open(:confirm_clear) }
   if ui.is_pressed(:char('q'), mods: :ctrl) {
     if app.form.is_empty() { ui.quit() } else { app.open(:confirm_quit) }

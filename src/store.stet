@@ -84,6 +84,7 @@ pub fn Store.read_countries(self) -> Countries {
     name = file_name.strip_suffix(".txt") else continue
     if name.is_empty() or name.starts_with(".") { continue }
     source = @read_template(name)
+      else fail StoreError { message: "countries/{file_name} is missing" }
     known.put(template.parse(name, source) catch e {
       fail StoreError { message: "countries/{file_name}: {e.message}" }
     })
@@ -92,12 +93,25 @@ pub fn Store.read_countries(self) -> Countries {
   known
 }
 
-pub fn Store.read_template(self, name: Str) -> Text {
-  io.read_text(@template_path(name)) catch e { fail problem(e) }
+// Returns none if there's no such file, or no file could have that name.
+pub fn Store.read_template(self, name: Str) -> Text? {
+  io.read_text(@template_path(name)) catch e {
+    if e.reason is :missing | :invalid { return none }
+    fail problem(e)
+  }
 }
 
-pub fn Store.write_template(self, country: Template) {
+// `replaced` is what the file had when the clerk began. A colleague's later change isn't
+// overwritten.
+pub fn Store.write_template(self, country: Template, replaced: Text?) {
   // Such a file is hidden, and wouldn't be read again.
   if country.name.starts_with(".") { fail StoreError { message: "a name can't start with a dot" } }
+  _lock = io.lock("{@folder}/", patience) catch e { fail problem(e) }
+  if @read_template(country.name) != replaced {
+    fail StoreError {
+      message: "that template has just been changed. Press Esc, and open it again.",
+    }
+  }
+
   io.save(@template_path(country.name), country.source) catch e { fail problem(e) }
 }

@@ -7,7 +7,7 @@ part form_view, paste_view, country_view, merge_view, directory_view
 import text_search
 import extra/term_ui as ui
 import extra/tui { Style }
-import ./app { App, Review }
+import ./app { App, Review, TemplateEdit }
 import ./book { Book }
 import ./contact { Field }
 import ./directory { Directory, summary }
@@ -43,7 +43,7 @@ pub fn show(edit app: App) {
   ui.label(" Customer address form", style: heading)
   match copy app.screen {
     :merge(review) | :confirm_merge(review) => merge_screen(edit app, review)
-    :template(name) => template_screen(edit app, name)
+    :template(opened) => template_screen(edit app, opened)
     :directory(listed) => directory_screen(edit app, listed)
     else => form_screen(edit app)
   }
