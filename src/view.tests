@@ -729,3 +729,11 @@ test "an edit is refused if the template has changed, and can be made again" {
   first.press("{keys}# First\r{ctrl_s}")
   expect first.app.country().source.starts_with("# First\n# Second\n")
 }
+
+test "a town or a surname that's a country's name isn't dropped" {
+  var clerk = Clerk()
+  clerk.save("Jane Doe\n12 Main St\nHolland\nMI 49423")
+  expect label_file("0001") == "Jane Doe\n12 Main St\nHolland, MI 49423\n"
+  clerk.save("Al\tHolland\t503-555-0134\t9 Oak Rd\tSalem\tOR\t97301")
+  expect label_file("0002") == "Al\nHolland\n9 Oak Rd\nSalem, OR 97301\n"
+}
