@@ -403,3 +403,24 @@ test "a short word after the apartment or the street may be something else" {
   expect sorted("1 Elm St Apt 4 please\nSalem 97301").ends_with("|?please")
   expect sorted("Al Roth\nHauptstr. 5 in 10115 Berlin", "Germany").contains("=Hauptstr. 5|")
 }
+
+test "no country's name outweighs a region and a postal code that come after it" {
+  (name, ending) =
+    each(("United States", "SD?57059"), ("Canada", "ON?M5H 1A1"), ("Australia", "NSW?2000"))
+  between = each("\n", "\t")
+  for town in ["Holland", "Wales", "England", "Scotland", "France", "Germany", "Hungary"] {
+    for layout in ["Al Roe?12 Main St?{town}?", "Al?{town}?555-0134?12 Main St?Salem?"] {
+      pasted = (layout + ending).replace("?", between)
+      for current in built_in.all {
+        expect (pasted, guess_country(pasted, built_in.all, current)) == (pasted, name)
+      }
+
+      expect sorted(pasted, name).contains(town)
+    }
+  }
+}
+
+test "a country's name still decides if it comes last, or has a caption" {
+  pasted = each("1 Elm St\nSalem OR 97301\nFrance", "Country: France\n1 Elm St\nSalem OR 97301")
+  expect guess_country(pasted, built_in.all, country("US")) == "France"
+}
