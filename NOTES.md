@@ -24,7 +24,8 @@
 - A field that the country's template lacks is kept, shown as "not on label", and saved.
 - A pasted value whose field is already filled becomes a leftover. So does a second phone number.
 - A paste switches the country only while the form has no street or postal code. A country that has
-  no template is taken for the one that it's most like, and its name is left over.
+  no template is taken for the one that it's most like, and its name is left over. A name that comes
+  before a region and a postal code, as Holland does before "MI 49423", doesn't choose the country.
 - Two numbers with a dash, just before a street's name, are an apartment and a house number, and
   stay in the street as written. After "Unit" or "#", the first goes in the apartment field. They're
   a phone if they follow a phone's caption, or if the street has a number of its own.

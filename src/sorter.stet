@@ -142,25 +142,41 @@ fn is_internet_address(word: Str) -> Bool {
 // another fits better and has its name or its kind of postal code there.
 pub fn guess_country(pasted: Str, candidates: [Template], current: Template) -> Text {
   words = Paste(unquoted(pasted))
-  var best: Text = current.name, best_fit = fit(place_words(words, current), current)
-  for country in candidates {
-    placed = place_words(copy words, country)
-    is_plausible = placed.find(:country) is not none or placed.has(:postal_code)
-    if is_plausible and fit(placed, country) > best_fit {
-      (best, best_fit) = (country.name, fit(placed, country))
+  placings = candidates.map(country => place_words(copy words, country))
+  address_end = placings.filter_map(placed => region_and_code_end(placed)).max() else 0
+  var best: Text = current.name, best_fit = fit(place_words(words, current), current, address_end)
+  for index, country in candidates {
+    placed = placings[index]
+    is_plausible = is_named(placed, address_end) or placed.has(:postal_code)
+    if is_plausible and fit(placed, country, address_end) > best_fit {
+      (best, best_fit) = (country.name, fit(placed, country, address_end))
     }
   }
 
   best
 }
 
-fn fit(placed: Paste, country: Template) -> Int {
+// Returns the part in which something like "MI 49423" ends.
+fn region_and_code_end(placed: Paste) -> Int? {
+  code = try placed.find(:field(:postal_code))
+  if placed.find(:field(:region))?.end != code.start { return none }
+  placed.words[code.end - 1].part_number
+}
+
+// Before the address's last part, as in "Holland / MI 49423", it's a town or a surname.
+fn is_named(placed: Paste, address_end: Int) -> Bool {
+  name = placed.find(:country) else return false
+  has_caption = placed.words.get(name.start - 1)?.text.ends_with(":") == true
+  has_caption or placed.words[name.end - 1].part_number >= address_end
+}
+
+fn fit(placed: Paste, country: Template, address_end: Int) -> Int {
   entry = trim_punctuation(placed.gather(country.name)).entry
   street = Paste(entry.street).words
   numbered = if country.is_number_first { street.first() } else { street.last() }
   has_code = country.is_postal_code(entry.postal_code)
   signs = [
-    (8, placed.find(:country) is not none),
+    (8, is_named(placed, address_end)),
     (2, has_code),
     (2, has_code and entry.postal_code.bytes.any(byte => byte.is_letter())),
     (2, country.regions.has(key_of(entry.region))),
