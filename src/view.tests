@@ -737,3 +737,9 @@ test "a town or a surname that's a country's name isn't dropped" {
   clerk.save("Al\tHolland\t503-555-0134\t9 Oak Rd\tSalem\tOR\t97301")
   expect label_file("0002") == "Al\nHolland\n9 Oak Rd\nSalem, OR 97301\n"
 }
+
+test "a country's name stops the save though an email address follows it" {
+  var clerk = Clerk()
+  clerk.save("Marco Rossi, Via Roma 10, 20121 Milano, Italy, marco@example.it")
+  expect saved() == [] and clerk.sees(["Not saved: a leftover names Italy."])
+}
