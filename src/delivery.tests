@@ -5,6 +5,7 @@ import ./helpers { built_in, country }
 import ./label
 import ./merge { Merge }
 import ./sorter
+import ./world
 
 fn pasted(text: Str) -> Contact {
   sorter.sort(text, country(sorter.guess_country(text, built_in.all, country("US")))).entry
@@ -286,4 +287,22 @@ test "nor does a caption that was left over because it gives no apartment" {
   order = "Jane Doe\n12 Main St Apt 4\nSalem OR 97301\n"
   line = each("Parking lot: 7", "Meeting room: 7", "No: 77", "Number: 12345")
   expect reason(pasted(order + line), pasted(order)) == :name_and_address
+}
+
+test "another country's name is noticed whatever else is left over on its line" {
+  name = each("Italy", "NEW ZEALAND", "Country: Spain")
+  other = each("m@example.it", "Email: m@example.it", "Fax: 555-0134")
+  for between in [", ", "\t", " | ", "\n"] {
+    for ending in [[name, other], [other, name], [name, "thanks!"]] {
+      text = ["Marco Rossi", "Via Roma 10", "20121 Milano", ending[0], ending[1]].join(between)
+      marco = pasted(text)
+      expect (text, world.other_country(marco, country(marco.country)) is none) == (text, false)
+    }
+  }
+}
+
+test "a remark that has such a name in it stays whole" {
+  remark = each("Thanks, Jordan", "Made in Italy", "From: Chad, sales")
+  expect pasted("Jane Doe\n12 Main St\nSalem OR 97301\n{remark}").leftovers == [remark]
+  expect pasted("Jordan, please send it\nJane Doe\n1 Elm St\nSalem 97301").leftovers.size == 1
 }
