@@ -26,6 +26,8 @@
 - A paste switches the country only while the form has no street or postal code. A country that has
   no template is taken for the one that it's most like, and its name is left over. A name that comes
   before a region and a postal code, as Holland does before "MI 49423", doesn't choose the country.
+- A country's name is a leftover by itself if it follows "Country:", or comes after the town and
+  isn't the end of a remark such as "Thanks, Jordan".
 - Two numbers with a dash, just before a street's name, are an apartment and a house number, and
   stay in the street as written. After "Unit" or "#", the first goes in the apartment field. They're
   a phone if they follow a phone's caption, or if the street has a number of its own.

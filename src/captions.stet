@@ -177,7 +177,7 @@ fn place_value(
       text.put(caption.span, :marker)
       text.put(value, :country)
     } else {
-      text.put(whole, :leftover)
+      text.put(whole, :other_country)
     }
     :field(_) if is_repeated => text.put(whole, :leftover)
     :field(field) => {

@@ -3,7 +3,8 @@ import ./contact { Contact, Field }
 import ./lexicon { Lexicon, key_of }
 
 // A marker is text that only says what comes next, such as "Phone:" or a dash between two parts.
-pub type Place = open | field(Field) | country | marker | leftover
+// Another country's name is a leftover that's never joined to its neighbors.
+pub type Place = open | field(Field) | country | other_country | marker | leftover
 
 pub data Word {
   text: Text,
@@ -153,10 +154,10 @@ pub fn Paste.gather(self, country: Str) -> Sorted {
       }
     }
 
-    if word.place is not :open | :leftover { continue }
+    if word.place is not :open | :leftover | :other_country { continue }
 
     edit leftovers = sorted.entry.leftovers
-    if not @starts_line(index) and @words[index - 1].place is :open | :leftover {
+    if @continues_leftover(index) {
       leftovers[leftovers.size - 1].add(word.gap + word.text)
     } else {
       leftovers.push(word.text)
@@ -164,6 +165,16 @@ pub fn Paste.gather(self, country: Str) -> Sorted {
   }
 
   sorted
+}
+
+fn Paste.continues_leftover(self, index: Int) -> Bool {
+  if @starts_line(index) { return false }
+  before = @words[index - 1].place
+  if @words[index].place == :other_country {
+    before == :other_country and not @starts_part(index)
+  } else {
+    before is :open | :leftover
+  }
 }
 
 // A phrase is the words of one place on one line, up to a colon. No country's name has a comma.

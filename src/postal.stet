@@ -2,6 +2,7 @@
 import ./lexicon { Lexicon }
 import ./paste { Paste, Span }
 import ./template { Template }
+import ./world
 
 const max_name_words = 4  // As in "United States of America".
 
@@ -104,6 +105,18 @@ pub fn place_country(edit text: Paste, country: Template) {
       and not text.starts_part(run.start)
     ends_line = text.starts_line(run.end) or not text.is_open(run.end)
     if (name == run or follows_code) and ends_line { return text.put(name, :country) }
+  }
+}
+
+// Sets apart the name in "20121 Milano, Italy, m@example.it", but not the one in "Thanks, Jordan".
+pub fn place_other_countries(edit text: Paste) {
+  address = text.find(:field(:town)) else text.find(:field(:postal_code)) else return
+  for run in text.runs() {
+    is_apart = text.starts_line(run.start)
+      or (text.starts_part(run.start) and not text.is_open(run.start - 1))
+    if run.start >= address.end and is_apart and world.is_name(text.key_of(run)) {
+      text.put(run, :other_country)
+    }
   }
 }
 

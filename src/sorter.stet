@@ -87,6 +87,7 @@ fn place_open_words(take text: Paste, country: Template) -> Paste {
   apartments.place_tails(edit text, country)
   names.place_district(edit text, country)
   names.place_recipient(edit text, country)
+  postal.place_other_countries(edit text)
   text
 }
 

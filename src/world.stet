@@ -36,6 +36,8 @@ fn name_in(leftover: Str) -> read Name? {
   names.get(key_of(if key_of(caption) == "country" { value else "" } else { leftover }))
 }
 
+pub fn is_name(key: Str) -> Bool { names.has(key) }
+
 fn Name.is_of(self, country: Template) -> Bool { @keys.any(key => country.names.has(key)) }
 
 // Returns the first country, other than this one, that a leftover is nothing but the name of.
