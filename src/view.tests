@@ -743,3 +743,13 @@ test "a country's name stops the save though an email address follows it" {
   clerk.save("Marco Rossi, Via Roma 10, 20121 Milano, Italy, marco@example.it")
   expect saved() == [] and clerk.sees(["Not saved: a leftover names Italy."])
 }
+
+test "a slip in the house number isn't called a different apartment" {
+  street = each("? Main St Apt 4", "? W 34th St")
+  var clerk = Clerk()
+  for house in ["12", "21"] {
+    clerk.save("Jane Doe\n{street.replace("?", house)}\nSalem OR 97301\n503-555-0134")
+  }
+
+  expect clerk.sees(["Like name, same phone, but not the same address."])
+}
