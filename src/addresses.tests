@@ -180,3 +180,12 @@ test "a name that only has an apartment word in it gives no apartment" {
   company = each("Tea Room", "Tea Room Co", "The Lot of Us", "Dance Floor", "Say No to It")
   expect relation(jane(), Contact { ..jane(), company }) == :same
 }
+
+test "two houses in one street aren't two apartments" (first: u16, second: u16) {
+  if first == second { return }
+  street = each("Main St", "W 34th St", "5th Ave", "104 Ave NW")
+  apartment = each("", "Apt 4", "4B", "2nd floor")
+  expect relation(at("{first} {street}", apartment), at("{second} {street}", apartment))
+    == :different
+  expect relation(at("12 {street} {first}"), at("12 {street} {second}")) == :other_apartment
+}
