@@ -18,6 +18,8 @@ pub data Address {
   numbers: List<Text>,
   // The 4 of "4/12 Main St" or "4-12 Main St", which `numbers` starts with too.
   before_house: List<Text>,
+  // Whether a number or letter that isn't the house's, or the 34 of "34th St", may be an apartment.
+  has_spare_number: Bool,
   street: List<Text>,
   town: List<Text>,
   region: Text,
@@ -53,8 +55,13 @@ pub fn Address.new(contact: Contact, country: Template) -> Address {
     street.put(double.span, :marker)
   }
 
+  var is_street_numbered = false
   for position, word in street.words {
     if word.place == :marker { continue }
+    if not numbers.is_empty() and double_numbers.is_numbered_street(street, position, country) {
+      is_street_numbered = true
+    }
+
     for token in tokens(word.text) {
       if word.starts_with_digit() and ordinal_endings.has(token) { continue }
       if token[0].is_digit()
@@ -70,10 +77,12 @@ pub fn Address.new(contact: Contact, country: Template) -> Address {
   }
 
   region = key_of(contact.region)
+  has_spare_number = numbers.size > 1 + Int(is_street_numbered)
   Address {
     apartment: apartment_of(contact, country),
     numbers,
     before_house,
+    has_spare_number,
     street: words,
     town: tokens(contact.town),
     region: country.regions.spellings_of(region).first() else region,
@@ -222,6 +231,11 @@ pub fn compare(first: Address, second: Address, country: Template) -> Relation {
     first.apartment + first.numbers == second.apartment + second.numbers
   }
 
+  // With the same apartment or none, it takes a number besides the house's to be another.
+  claim if first.apartment == second.apartment and first.door() == second.door() {
+    result != :other_apartment or (first.has_spare_number and second.has_spare_number)
+  }
+
   // An address is the same as itself.
   claim if first == second {
     result == if first.street == [] { :one_has_no_street } else { :same }
@@ -247,7 +261,12 @@ pub fn compare(first: Address, second: Address, country: Template) -> Relation {
   }
 
   if is_house_of(first, second) or is_house_of(second, first) { return :one_has_apartment }
-  if first_marks.size > 1 and second_marks.size > 1 { :other_apartment } else { :different }
+  may_be_doors = may_have_other_door(first, second) and may_have_other_door(second, first)
+  if may_be_doors { :other_apartment } else { :different }
+}
+
+fn may_have_other_door(ours: Address, theirs: Address) -> Bool {
+  ours.has_spare_number or (ours.apartment != [] and ours.apartment != theirs.apartment)
 }
 
 // As "12 Main St" is of "4-12 Main St".

@@ -170,7 +170,7 @@ fn is_own_number(text: Paste, at: Int, before: Evidence, country: Template) -> B
 }
 
 // As are "5th Ave" and "102 St NW", but not "12 St James Rd" or "1 Avenue of the Americas".
-fn is_numbered_street(text: Paste, at: Int, country: Template) -> Bool {
+pub fn is_numbered_street(text: Paste, at: Int, country: Template) -> Bool {
   word = text.words[at]
   if not word.starts_with_digit() or text.starts_part(at + 1) { return false }
   if not country.is_street_word(text.key(at + 1)) { return false }
