@@ -109,3 +109,10 @@ test "any edited template prints each of its fields once, in its order" (
 
   expect rest is "" | "."
 }
+
+test "brackets go with the field that's in them" {
+  quebec = template.parse("Canada", country("Canada").source.replace(`{region} `, `({region})`))
+  luc = Contact { country: "Canada", town: "Laval", region: "QC", postal_code: "H7N 1A1" }
+  expect lines(Contact { ..luc, region: "" }, quebec, false) == ["LAVAL H7N 1A1"]
+  expect lines(Contact { ..luc, postal_code: "" }, quebec, false) == ["LAVAL (QC)"]
+}
