@@ -116,3 +116,23 @@ test "brackets go with the field that's in them" {
   expect lines(Contact { ..luc, region: "" }, quebec, false) == ["LAVAL H7N 1A1"]
   expect lines(Contact { ..luc, postal_code: "" }, quebec, false) == ["LAVAL (QC)"]
 }
+
+test "on any line, just the filled fields have their brackets" (
+  is_bracketed: [Bool; 5],
+  is_filled: [Bool; 5],
+) {
+  (opening, closing) = each(("(", ")"), ("[", "]"), ("(c/o ", ")"))
+  between = each(" ", ", ")
+  fields: List<Field> = [:person, :company, :street, :apartment, :town]
+  var contact = Contact { country: "Test" }, slots = List<Text>(), expected = List<Text>()
+  for at, field in fields {
+    (left, right) = if is_bracketed[at] { (opening, closing) } else { ("", "") }
+    slots.push("{left}\{{field.key}}{right}")
+    if not is_filled[at] { continue }
+    contact.set(field, field.caption)
+    expected.push("{left}{field.caption}{right}")
+  }
+
+  custom = template.parse("Test", "label = {slots.join(between)}")
+  expect lines(contact, custom, false).join("\n") == expected.join(between)
+}
