@@ -74,8 +74,7 @@ fn fill(line: Line, contact: Contact, country: Template) -> Text {
   var text = ""
   for index, slot in line.slots {
     if not contact.has(slot.field) { continue }
-    before = if index == 0 or not text.is_empty() { slot.before[..] } else { "" }
-    after = if index == line.slots.size - 1 { line.after[..] } else { "" }
+    (before, after) = text_around(line, index, is_first: text.is_empty())
     add_value(
       edit text,
       before + prefix(contact, slot.field, country),
@@ -86,6 +85,32 @@ fn fill(line: Line, contact: Contact, country: Template) -> Text {
 
   text
 }
+
+// `is_first` says that nothing has been printed on the line yet.
+fn text_around(line: Line, index: Size, is_first: Bool) -> (Text, Text) {
+  (opening, closing) = brackets(line, index)
+  before: Text = if index == 0 {
+    line.slots[0].before
+  } else if is_first {
+    opening
+  } else {
+    line.slots[index].before.trim_prefix(brackets(line, index - 1).1)
+  }
+
+  (before, if index == line.slots.size - 1 { line.after } else { closing })
+}
+
+// Returns the brackets that have just this slot's field in them, such as "(c/o " and ")".
+fn brackets(line: Line, index: Size) -> (Text, Text) {
+  before = line.slots[index].before
+  after = line.slots.get(index + 1)?.before else line.after
+  start = before.bytes.find_last_where(byte => is_bracket(byte)) else return ("", "")
+  end = after.bytes.find_where(byte => is_bracket(byte)) else return ("", "")
+  if before[start] is not '(' | '[' or after[end] is not ')' | ']' { return ("", "") }
+  (before[start..], after[..end + 1])
+}
+
+fn is_bracket(byte: u8) -> Bool { byte is '(' | ')' | '[' | ']' }
 
 fn add_value(edit text: Text, before: Str, value: Str, after: Str) {
   claim text.contains(value)
