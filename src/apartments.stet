@@ -76,6 +76,8 @@ fn ends_other_name(word: Word) -> Bool {
 
 // Returns `start` if no phrase starts there.
 fn phrase_end(text: Paste, run: Span, start: Int, country: Template) -> Int {
+  // "12 Front North" and "100 First Front St" are streets.
+  follows_house = start == run.start + 1 and text.words[run.start].starts_with_digit()
   var end = start
   while end < run.end {
     var next = end
@@ -92,11 +94,11 @@ fn phrase_end(text: Paste, run: Span, start: Int, country: Template) -> Int {
       end = next + if has_letter { 2 } else { 1 }
     } else if next > end and next + 1 == run.end and is_named_apartment(text, next, country) {
       end = run.end
-    } else if next > end and is_side(text, run, next, country) {
+    } else if next > end and not follows_house and is_side(text, run, next, country) {
       end = next + 1
     } else if next == end
         and (is_numbered_floor(text, run, end, country)
-          or is_named_floor(text, run, end, country)) {
+          or (not follows_house and is_named_floor(text, run, end, country))) {
       has_door = end + 3 == run.end and is_identifier(text.words[end + 2], country)
       end = if has_door { run.end } else { end + 2 }
     } else {

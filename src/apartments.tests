@@ -50,3 +50,7 @@ test "streets, towns and remarks aren't apartments" {
 test "nor is a name that has a floor word in it" {
   expect found(each("First Building Society", "12 Upper North St", "12 West Front St")) == ""
 }
+
+test "nor is the name of a street that follows its house number" {
+  expect found(each("12 Front North", "12 Lower East", "100 First Front St")) == ""
+}
