@@ -262,7 +262,11 @@ test "two numbers of any length after an apartment word are the apartment" {
 }
 
 test "a phone may still follow a name that ends with an apartment word" {
-  (name, phone) = each(("Tea Room", "555-0134"), ("Garden Suite", "217-555-0134"))
+  (name, phone) = each(
+    ("Tea Room", "555-0134"),
+    ("Garden Suite", "217-555-0134"),
+    ("Garden Suite", "020-79460958"),
+  )
   expect pasted("{name} {phone}\n12 Main St\nSalem OR 97301").phone == phone
   expect pasted("Jane Doe\n12 Main St\nSalem OR 97301\nPhone No {phone}").phone == phone
 }

@@ -7,6 +7,8 @@ import ./template { Template, has_shape }
 // More words than any phone number has, even with a postal code and a house number beside it.
 const max_figures = 24
 
+const max_door_digits = 5
+
 const cues = Lexicon(
   "phone, telephone, telefon, telefoon, tel, ph, mobile, mobil, mob, cell, handy, portable, t, p, m"
 )
@@ -93,9 +95,10 @@ fn numbers_in(text: Paste, run: Span, country: Template) -> List<Number> {
   numbers
 }
 
-// As is the number in "Apt 101-1020".
+// As is the number in "Apt 101-1020", but not the one in "Garden Suite 020-79460958".
 fn is_apartment(text: Paste, at: Int, country: Template) -> Bool {
-  text.words[at].text.count("-") == 1 and apartments.awaits_number(text, at - 1, country)
+  (_, some(door)) = text.words[at].text.cut('-') else return false
+  door.size <= max_door_digits and apartments.awaits_number(text, at - 1, country)
 }
 
 fn is_dialable(word: Word) -> Bool {
