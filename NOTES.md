@@ -25,7 +25,8 @@
 - A pasted value whose field is already filled becomes a leftover. So does a second phone number.
 - A paste switches the country only while the form has no street or postal code. A country that has
   no template is taken for the one that it's most like, and its name is left over. A name that comes
-  before a region and a postal code, as Holland does before "MI 49423", doesn't choose the country.
+  before a region and a postal code, as Holland does before "MI 49423", doesn't choose the country,
+  unless it has a caption or follows a postal code of its own.
 - A country's name is a leftover by itself if it follows "Country:", or comes after the town and
   isn't the end of a remark such as "Thanks, Jordan".
 - Two numbers with a dash, just before a street's name, are an apartment and a house number, and

@@ -168,7 +168,8 @@ fn region_and_code_end(placed: Paste) -> Int? {
 fn is_named(placed: Paste, address_end: Int) -> Bool {
   name = placed.find(:country) else return false
   has_caption = placed.words.get(name.start - 1)?.text.ends_with(":") == true
-  has_caption or placed.words[name.end - 1].part_number >= address_end
+  follows_code = placed.find(:field(:postal_code)) is some(code) and code.end <= name.start
+  has_caption or follows_code or placed.words[name.end - 1].part_number >= address_end
 }
 
 fn fit(placed: Paste, country: Template, address_end: Int) -> Int {

@@ -420,7 +420,11 @@ test "no country's name outweighs a region and a postal code that come after it"
   }
 }
 
-test "a country's name still decides if it comes last, or has a caption" {
-  pasted = each("1 Elm St\nSalem OR 97301\nFrance", "Country: France\n1 Elm St\nSalem OR 97301")
+test "a country's name still decides if it ends an address, or has a caption" {
+  pasted = each(
+    "1 Elm St\nSalem OR 97301\nFrance",
+    "Country: France\n1 Elm St\nSalem OR 97301",
+    "12 rue Cler\n75007 Paris\nFrance\nSent by Acme\nSalem OR 97301",
+  )
   expect guess_country(pasted, built_in.all, country("US")) == "France"
 }
