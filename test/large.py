@@ -70,7 +70,8 @@ def large_book():
 def huge_pastes():
     address = "Jane Doe\r12 Main St Apt 4\rSalem, OR 97301\rTel: 555-0134\r"
     pieces = [address, "word ", "x", "apt ", "to apt 1 ", "555-0134 ", "Name:\r", "12345 ",
-              "302-1450 Oak St\r", "3 - ", "Apt/Suite: 4 ", "> "]
+              "302-1450 Oak St\r", "3 - ", "Apt/Suite: 4 ", "> ", "first floor ",
+              "Apt 4 - , B\r"]
     for index, piece in enumerate(pieces):
         with Clerk(f"paste{index}") as clerk:
             clerk.press("start", "", "Country")
