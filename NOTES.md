@@ -1,6 +1,20 @@
 # Notes
 
 ## Open questions
+- Should the screen stop saying "same address" whenever both sides have leftovers that differ, or
+  companies that differ? Here only leftovers with a digit count, as the owner asked. So rule 3 fails
+  for `Space A` and `Space B`, `Upstairs` and `Downstairs`, and "deliver to Apt A" and "Apt B", and for
+  what's taken for a company: `Garden Flat` and `Attic Flat`, `UPH - 1450` and `LPH - 1450`. The
+  wider rule would also warn about "Thanks!" and "Regards".
+- Should a save stop while a leftover reads as an apartment? Here it doesn't, so `Floor: 3`,
+  `Address line 2: Apt 4` or a second caption such as `Room: 2` is off the label unless it's moved.
+- Should more ways of naming a country stop a save? Here `20121 Milano Italy`, `Madrid (Spain)`,
+  `Country/Region: Italy` and `Italia` don't, and each is labeled GERMANY unless the clerk notices.
+- Should a country that's added wait for its name before a paste is taken for it? Here it keeps the
+  postal codes of the one it was copied from, and wins a tie if it comes first in the alphabet. Once
+  Austria is copied from Germany, a Berlin address that doesn't say Germany is sorted for Austria.
+- Should a caption in the middle of a line be left over, in case it's a name? Here it's dropped, so
+  rule 1 fails for the words in README.md's last limit. Keeping them would mean more leftovers.
 - Should a country's name among a *saved* contact's leftovers stop a merge or a reprint? Here only
   the form's leftovers do, since a saved one can't be dropped. To mend a contact that's under the
   wrong country, paste it again under the right one, and merge.
@@ -52,10 +66,10 @@
   the clerk is told. One with no apartment is offered against one that has one, and the screen says so.
 - A word of three letters may have one slip, and one of eight may have two. Names may also be
   reordered or cut short. House numbers and apartments have to match exactly.
-- An apartment counts wherever it's written, even in the street or a leftover, but not in the phone.
-  So does a second number or a letter in the street: 4/12 isn't 5/12, and 12A isn't 12B. 302-1450 is
-  apartment 302 of house 1450, unless the address gives another apartment. Up to four letters may
-  take the place of the 302, as in UPH-1450.
+- An apartment counts wherever it's written, as in "Acme #4", the street or a leftover, but not in the
+  phone or a remark. So does a second number or a letter in the street: 4/12 isn't 5/12, and 12A isn't
+  12B. 302-1450 is apartment 302 of house 1450, unless the address gives another apartment. Up to four
+  letters may take the place of the 302, as in UPH-1450.
 - A number that's said to be something else, as in "Tracking number 77" or "Parking lot: 7", is no
   apartment, unless it's in a field.
 - "Apt 4 - B", "Apt 4 / 5", "Apt - 4" and "Apt 101-1020" go in the apartment field whole. The letter
