@@ -1,4 +1,3 @@
-import arrays
 import ./helpers { country, jane }
 import ./label
 
@@ -35,7 +34,7 @@ test "each row can be chosen by itself" {
 
 // An address without the fields that aren't `kept`. With no town or postal code to go by, a form
 // stays on the country that it was on.
-fn partly(whole: Contact, kept: [Bool; 9], default_country: Str) -> Contact {
+fn partly(whole: Contact, kept: [Bool], default_country: Str) -> Contact {
   var part = whole
   for field in Field.all {
     if field != :person and not kept[Int(field)] { part.set(field, "") }
@@ -69,7 +68,7 @@ test "two parts of one address are put together, under its country" (
   saved = partly(abroad(), first, "United States")
   entry = partly(abroad(), second, "United States")
   merged = offer(saved, entry) else panic("it wasn't offered")
-  either = arrays.map([0, 1, 2, 3, 4, 5, 6, 7, 8], at => first[at] or second[at])
+  either = List.filled_by(first.size, at => first[at] or second[at])
   expect merged == partly(abroad(), either, "United States")
 }
 
