@@ -753,3 +753,20 @@ test "a slip in the house number isn't called a different apartment" {
 
   expect clerk.sees(["Like name, same phone, but not the same address."])
 }
+
+fn janes_lines(third_line: Str) -> Text {
+  order_form(third_line).replace("Address:", "Address line 1:")
+}
+
+test "an order form's two address lines are on the label" {
+  (third_line, printed, leftovers) = each(
+    ("Address line 2: Apt 4", "12 Main St Apt 4", ""),
+    ("Address 2: 4B", "12 Main St Apt 4B", ""),
+    ("Address line 2: Leave at door", "12 Main St", "Leave at door"),
+    ("Address line 2:", "12 Main St", ""),
+  )
+  var clerk = Clerk()
+  clerk.save(janes_lines(third_line))
+  expect label_file("0001") == "Jane Doe\n{printed}\nSpringfield, IL 62704\n"
+  expect saved()[0].street == "12 Main St" and saved()[0].leftovers.join("|") == leftovers
+}
