@@ -46,6 +46,8 @@
 - Two numbers with a dash, just before a street's name, are an apartment and a house number, and
   stay in the street as written. After "Unit" or "#", the first goes in the apartment field. They're
   a phone if they follow a phone's caption, or if the street has a number of its own.
+- "Address line 1:" gives the street. What follows "Address line 2:" or "Address 2:" is sorted as it
+  would be on a line of its own just after the street, unless it belongs to a second address.
 - A caption made of the template's apartment words, such as "Apt/Suite:", gives the apartment. It
   may have "number", "or" and "etc." in it too. "Number:" or "No:" alone gives it only if nothing
   else does, and the value is too short for a phone. A second apartment caption is left over.

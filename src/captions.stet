@@ -2,7 +2,7 @@
 import ./apartments { number_words }
 import ./contact { Field }
 import ./lexicon { Lexicon, key_of }
-import ./paste { Paste, Span }
+import ./paste { AddressLine, Paste, Span }
 import ./phones
 import ./spelling { tokens }
 import ./template { Template }
@@ -15,7 +15,15 @@ const max_value_words = 8
 const usual_apartment_words = Lexicon("apartment, apt, unit, flat, suite, Wohnung")
 const fillers = Lexicon("or, and, etc, optional")
 
-type Meaning = field(Field) | name_part | number | country | address | introduction | unknown
+type Meaning =
+  | field(Field)
+  | name_part
+  | number
+  | country
+  | address
+  | address_line(AddressLine)
+  | introduction
+  | unknown
 
 const meanings: List<(Lexicon, Meaning)> = [
   (Lexicon("name, full name, customer, customer name, contact, attn, nom, naam"), :field(:person)),
@@ -27,8 +35,10 @@ const meanings: List<(Lexicon, Meaning)> = [
   (Lexicon("state, province, county, region"), :field(:region)),
   (Lexicon("ZIP, ZIP code, postal code, postcode, PLZ, code postal"), :field(:postal_code)),
   (Lexicon("country, Land, pays"), :country),
-  (Lexicon("address, shipping address, address 1, address 2, ship to, send to, to"), :address),
+  (Lexicon("address, shipping address, address 1, ship to, send to, to"), :address),
   (Lexicon("Adresse, Anschrift, adres, recipient"), :address),
+  (Lexicon("address line 1, street address line 1"), :address_line(:first)),
+  (Lexicon("address line 2, street address line 2, address 2"), :address_line(:second)),
 ]
 
 data Caption { span: Span, meaning: Meaning }
@@ -43,13 +53,16 @@ pub fn is_known(phrase: Str, country: Template) -> Bool {
 }
 
 pub fn place(edit text: Paste, country: Template) {
-  var captions = List<Caption>()
-  for index, word in text.words {
-    if not word.text.ends_with(":") { continue }
-    captions.push(apartment_caption(text, index, country) else caption_ending_at(text, index))
-  }
-
+  var captions = find(text, country)
   if captions.is_empty() { return }
+
+  // The second address line may start with a caption of its own.
+  var added_break: Int? = none
+  second_line = captions.first_where(caption => caption.meaning == :address_line(:second))?.span.end
+  if second_line is some(at) and not text.starts_line(at) {
+    text.break_line_before(at)
+    (captions, added_break) = (find(text, country), at)
+  }
 
   // "Number:" by itself only gives the apartment if nothing else does.
   has_apartment = captions.any(caption => caption.meaning == :field(:apartment))
@@ -63,13 +76,17 @@ pub fn place(edit text: Paste, country: Template) {
   // A value ends with its line, or at the next caption.
   var filled = List<Field>()
   for position, caption in captions {
-    limit = captions.get(position + 1)?.span.start else text.words.size
+    next = captions[position + 1..].first_where(later => {
+      later.meaning != :unknown or caption.meaning != :address_line(:second)
+    })
+
+    limit = next?.span.start else text.words.size
     var end = caption.span.end
-    while end < limit and not text.starts_line(end) { end += 1 }
+    while end < limit and (not text.starts_line(end) or end == added_break) { end += 1 }
 
     // A single word below a field's caption is its value too.
     is_below = end == caption.span.end and end < limit and text.starts_line(end + 1)
-    if is_below and caption.meaning is :field(_) { end += 1 }
+    if is_below and caption.meaning is :field(_) | :address_line(_) { end += 1 }
 
     line = Span(caption.span.end, end)
     is_repeated = caption.meaning is :field(field) and filled.has(field)
@@ -78,6 +95,23 @@ pub fn place(edit text: Paste, country: Template) {
       filled.push_unique(field)
     }
   }
+}
+
+fn find(text: Paste, country: Template) -> List<Caption> {
+  var captions = List<Caption>(), seen = List<AddressLine>()
+  for index, word in text.words {
+    if not word.text.ends_with(":") { continue }
+    var caption = apartment_caption(text, index, country) else caption_ending_at(text, index)
+
+    // An address line that's repeated belongs to another address.
+    if copy caption.meaning is :address_line(which) {
+      if seen.has(which) { caption.meaning = :address } else { seen.push(which) }
+    }
+
+    captions.push(caption)
+  }
+
+  captions
 }
 
 // Finds a caption such as "Apt/Suite:" or "Apartment number:", but not "Order number:".
@@ -127,8 +161,10 @@ fn has_short_value(text: Paste, caption: Caption) -> Bool {
 }
 
 fn caption_ending_at(text: Paste, last: Int) -> Caption {
+  // "Billing address line 2:" has one word more than other captions.
+  most = max_caption_words + Int(text.key(last - 1) == "line")
   var first = last
-  while last - first + 1 < max_caption_words and not text.starts_part(first) {
+  while last - first + 1 < most and not text.starts_part(first) {
     if text.words[first - 1].text.ends_with(":") { break }
     first -= 1
   }
@@ -143,7 +179,7 @@ fn caption_ending_at(text: Paste, last: Int) -> Caption {
     if not is_qualified { return Caption { span, meaning } }
     return Caption {
       span: Span(first, last + 1),
-      meaning: if meaning == :address { :introduction } else { :unknown },
+      meaning: if meaning is :address | :address_line(_) { :introduction } else { :unknown },
     }
   }
 
@@ -168,6 +204,10 @@ fn place_value(
 
   match caption.meaning {
     :address => text.put(caption.span, :marker)
+    :address_line(which) => {
+      text.put(caption.span, :marker)
+      for at in line.start..line.end { text.words[at].address_line = which }
+    }
     :introduction => text.put(caption.span, :leftover)
     :name_part => {
       text.put(caption.span, :marker)

@@ -6,6 +6,9 @@ import ./lexicon { Lexicon, key_of }
 // Another country's name is a leftover that's never joined to its neighbors.
 pub type Place = open | field(Field) | country | other_country | marker | leftover
 
+// The two lines that an order form has for the street and the apartment.
+pub type AddressLine = first | second
+
 pub data Word {
   text: Text,
   key: Text,
@@ -14,9 +17,12 @@ pub data Word {
   // Lines are divided into parts by commas and the like. Both are numbered through the whole text.
   line: Int,
   part_number: Int,
+  // How many words were pasted before it.
+  position: Int,
   place: Place = :open,
   // Whether it's known to start a street, though it may look like a phone number or a postal code.
   is_house_number: Bool = false,
+  address_line: AddressLine? = none,
 }
 
 // The words from `start` up to but not including `end`.
@@ -65,7 +71,8 @@ pub fn Paste.new(text: Str) -> Paste {
   for char in "{text}\n".chars {
     is_after_caption = word.ends_with(":") and word[0].is_letter() and char != '/'
     if not word.is_empty() and (is_separator(char) or is_after_caption) {
-      paste.words.push(Word { text: word, key: key_of(word), gap, line, part_number })
+      position = paste.words.size
+      paste.words.push(Word { text: word, key: key_of(word), gap, line, part_number, position })
       (word, gap) = ("", "")
     }
 
@@ -111,6 +118,13 @@ pub fn Paste.starts_part(self, index: Int) -> Bool {
 
 pub fn Paste.starts_line(self, index: Int) -> Bool {
   @words.get(index - 1)?.line != @words.get(index)?.line
+}
+
+pub fn Paste.break_line_before(edit self, index: Int) {
+  for edit word in @words[index..] {
+    word.line += 1
+    word.part_number += 1
+  }
 }
 
 // The longest stretches of words that have no place yet and are in one part.

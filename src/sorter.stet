@@ -6,7 +6,7 @@ import ./contact { Contact, Field }
 import ./double_numbers
 import ./lexicon { key_of }
 import ./names
-import ./paste { Paste, Sorted, Span, is_separator, unquoted }
+import ./paste { Paste, Sorted, Span, Word, is_separator, unquoted }
 import ./phones
 import ./postal
 import ./streets
@@ -62,6 +62,48 @@ fn place_words(take text: Paste, country: Template) -> Paste {
     if word.place != :marker and is_internet_address(word.text) { word.place = :leftover }
   }
 
+  second_line = text.words.find_where(word => word.address_line == :second)
+    else return place_uncaptioned(text, country)
+
+  // The second address line is sorted as if it followed the street, so that has to be found first.
+  in_order = place_uncaptioned(text, country)
+  if streets.second_address(in_order, country) is some(other) and other < second_line {
+    return in_order
+  }
+
+  street_end = street_line_end(in_order) else return in_order
+  var placed = place_uncaptioned(with_second_line_at(text, street_end), country)
+  placed.words.sort_by_int(word => word.position)
+  for edit word in placed.words {
+    original = text.words[word.position]
+    (word.line, word.part_number) = (original.line, original.part_number)
+  }
+
+  placed
+}
+
+// Returns the position after the street, and after an apartment that follows it on its line.
+fn street_line_end(placed: Paste) -> Int? {
+  var end = (try placed.find(:field(:street))).end
+  while not placed.starts_line(end) and placed.words[end].place == :field(:apartment) { end += 1 }
+  placed.words[end - 1].position + 1
+}
+
+// Moves the second address line to a line of its own. The doubling leaves room for its numbers.
+fn with_second_line_at(text: Paste, position: Int) -> Paste {
+  var words = text.words.map(word => {
+    step = Int(word.address_line == :second)
+    Word { ..word, line: word.line * 2 + step, part_number: word.part_number * 2 + step }
+  })
+
+  words.sort_by_int(word => {
+    if word.address_line == :second { 1 } else if word.position < position { 0 } else { 2 }
+  })
+
+  Paste { words }
+}
+
+fn place_uncaptioned(take text: Paste, country: Template) -> Paste {
   // Whether "302-1450" starts the street depends on the rest of the text, so both ways are tried.
   candidates = double_numbers.find(text, country)
   if candidates.is_empty() { return place_open_words(text, country) }

@@ -4,14 +4,7 @@ import ./template { Template }
 
 pub fn place(edit text: Paste, country: Template) {
   if text.has(:street) { return }
-
-  // Of those that score the same, the last one before the postal code wins, or else the first.
-  code_start = text.find(:field(:postal_code))?.start else 0
-  runs = text.runs().filter(run => score(text, run, country) > 0)
-  run = runs.max_by(run => {
-    (score(text, run, country), if run.start < code_start { run.start } else { -run.start })
-  }) else return
-
+  run = captioned_run(text, country) else likeliest_run(text, country) else return
   street = if country.is_number_first {
     number_first_street(text, run, country)
   } else {
@@ -20,6 +13,38 @@ pub fn place(edit text: Paste, country: Template) {
 
   text.put(street, :field(:street))
   place_lone_numbers(edit text, street, country)
+}
+
+// The first address line has the street, whatever it looks like.
+fn captioned_run(text: Paste, country: Template) -> Span? {
+  runs = text.runs().filter(run => text.words[run.start].address_line == :first)
+  runs.max_by(run => (score(text, run, country), -run.start))
+}
+
+// Of those that score the same, the last one before the postal code wins, or else the first.
+fn likeliest_run(text: Paste, country: Template) -> Span? {
+  code_start = text.find(:field(:postal_code))?.start else 0
+  runs = text.runs().filter(run => score(text, run, country) > 0)
+  runs.max_by(run => {
+    (score(text, run, country), if run.start < code_start { run.start } else { -run.start })
+  })
+}
+
+// Returns the position of a street that was left over below the postal code.
+pub fn second_address(placed: Paste, country: Template) -> Int? {
+  code = try placed.find(:field(:postal_code))
+  left_over = placed.words[code.end..].filter(word => {
+    word.place is :open | :leftover and not word.text.ends_with(":")
+  })
+
+  for words in left_over.chunks_by(word => word.part_number) {
+    is_street = words.any(word => word.may_number_house())
+      and words.any(word => country.is_street_word(word.key))
+      and not words.any(word => word.is_chatter())
+    if is_street { return words[0].position }
+  }
+
+  none
 }
 
 // Returns 0 for words that can't be a street.

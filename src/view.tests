@@ -685,7 +685,9 @@ test "a street that's merged into a contact who had none brings its town" {
 
 test "a merge adds the apartment to a contact who only had it as a leftover" {
   var clerk = Clerk()
-  clerk.save(jane_in("Address line 2: Apt 4"))
+  clerk.paste(jane_in(""))
+  clerk.app.form.entry.leftovers = ["Address line 2: Apt 4"]
+  clerk.press(ctrl_s)
   clerk.save(jane_in("Apt 4"))
   clerk.press("\ry")
   expect label_file("0001") == "Jane Doe\n12 Main St Apt 4\nSpringfield, IL 62704\n"
