@@ -772,3 +772,17 @@ test "an order form's two address lines are on the label" {
   expect label_file("0001") == "Jane Doe\n{printed}\nSpringfield, IL 62704\n"
   expect saved()[0].street == "12 Main St" and saved()[0].leftovers.join("|") == leftovers
 }
+
+test "captions that give two names for a field are read" {
+  var clerk = Clerk()
+  order = janes_lines("Address line 2: Apt 4")
+    .replace("State:", "State/Province:")
+    .replace("Zip:", "ZIP/Postal code:")
+  clerk.save("{order}\nCountry/Region: United States")
+  expect label_file("0001") == "Jane Doe\n12 Main St Apt 4\nSpringfield, IL 62704\n"
+  expect saved()[0].leftovers == []
+
+  clerk.save(marcos_text.replace("Italy", "Country/Region: Italy"))
+  expect saved().size == 1 and label_file("0002") is none
+  expect clerk.sees(["Not saved: a leftover names Italy."])
+}
