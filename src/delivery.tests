@@ -372,3 +372,24 @@ test "the second line of another address stays with that address" {
   )
   expect pasted("{first}\n{other}") == Contact { ..pasted(first), leftovers: ["9 Oak Rd", "Apt 7"] }
 }
+
+test "a caption with two names means what its first does, whatever its value" {
+  (first, second) = each(("State", "Province"), ("ZIP", "Postal code"), ("country", "REGION"))
+  slash = each("/", " / ")
+  for value in ["IL", "Ontario", "62704", "N1 9GU", "Canada", "Italy", "Italia", ""] {
+    for layout in ["Jane Doe\n12 Main St\nCity: Salem\n?", "?\nJane Doe\n12 Main St\nSalem"] {
+      short = pasted(layout.replace("?", "{first}: {value}"))
+      long = pasted(layout.replace("?", "{first}{slash}{second}: {value}"))
+      leftovers = short.leftovers.map(text => text.replace(":", "{slash}{second}:"))
+      expect long.leftovers == leftovers and long == Contact { ..short, leftovers }
+      template = country(long.country)
+      expect world.other_country(long, template) == world.other_country(short, template)
+    }
+  }
+}
+
+test "without the slash, the first of those names is no caption" {
+  (company, caption) = each(("Penn State", "Province:"), ("Wine Country", "Region:"))
+  entry = pasted("Company: {company} {caption} ON")
+  expect (entry.company, entry.region) == (company, "ON")
+}
