@@ -41,15 +41,24 @@ const meanings: List<(Lexicon, Meaning)> = [
   (Lexicon("address line 2, street address line 2, address 2"), :address_line(:second)),
 ]
 
+// With a slash in it, each of these means what its first word does.
+const two_name_captions = Lexicon("state province, ZIP postal code, country region")
+
 data Caption { span: Span, meaning: Meaning }
 
 // Returns whether the whole phrase is a caption that says what its value is.
 pub fn is_known(phrase: Str, country: Template) -> Bool {
-  key = key_of(phrase)
   words = tokens(phrase).filter(word => not fillers.has(word))
   is_apartments = not words.is_empty()
     and words.all(word => is_apartment_word(word, country) or number_words.has(word))
-  phrase.ends_with(":") and (is_apartments or meanings.any(((names, _)) => names.has(key)))
+  phrase.ends_with(":") and (is_apartments or meaning_of(phrase) is not none)
+}
+
+fn meaning_of(phrase: Str) -> Meaning? {
+  whole = key_of(phrase)
+  key = if two_name_captions.has(whole) { key_of(phrase.cut('/').0) } else { whole }
+  (_, meaning) = try meanings.first_where(((names, _)) => names.has(key))
+  meaning
 }
 
 pub fn place(edit text: Paste, country: Template) {
@@ -161,8 +170,10 @@ fn has_short_value(text: Paste, caption: Caption) -> Bool {
 }
 
 fn caption_ending_at(text: Paste, last: Int) -> Caption {
-  // "Billing address line 2:" has one word more than other captions.
-  most = max_caption_words + Int(text.key(last - 1) == "line")
+  // "Billing address line 2:" and "ZIP / Postal code:" have one word more than other captions.
+  is_long = text.key(last - 1) == "line"
+    or (text.key(last - 3) == "zip" and text.words[last - 2].text == "/")
+  most = max_caption_words + Int(is_long)
   var first = last
   while last - first + 1 < most and not text.starts_part(first) {
     if text.words[first - 1].text.ends_with(":") { break }
@@ -171,8 +182,7 @@ fn caption_ending_at(text: Paste, last: Int) -> Caption {
 
   for start in first..=last {
     span = Span(start, last + 1)
-    key = text.key_of(span)
-    (_, meaning) = meanings.first_where(((names, _)) => names.has(key)) else continue
+    meaning = meaning_of(text.at(span).map(word => word.text).join(" ")) else continue
 
     // In "Billing address:" or "Maiden name:", the words before it change what it means.
     is_qualified = start > first and text.starts_line(first) and not text.words[first].has_digit()

@@ -33,7 +33,8 @@ fn keys_of(name: Str) -> List<Text> {
 
 fn name_in(leftover: Str) -> read Name? {
   (caption, value) = leftover.cut(':')
-  names.get(key_of(if key_of(caption) == "country" { value else "" } else { leftover }))
+  is_captioned = key_of(caption) is "country" | "countryregion"
+  names.get(key_of(if is_captioned { value else "" } else { leftover }))
 }
 
 pub fn is_name(key: Str) -> Bool { names.has(key) }
