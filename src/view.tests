@@ -786,3 +786,10 @@ test "captions that give two names for a field are read" {
   expect saved().size == 1 and label_file("0002") is none
   expect clerk.sees(["Not saved: a leftover names Italy."])
 }
+
+test "N/A isn't printed as the apartment" {
+  var clerk = Clerk()
+  clerk.save(jane_in("Apt/Suite: N/A"))
+  expect label_file("0001") == "Jane Doe\n12 Main St\nSpringfield, IL 62704\n"
+  expect saved()[0].apartment == "" and saved()[0].leftovers == ["N/A"]
+}
