@@ -393,3 +393,23 @@ test "without the slash, the first of those names is no caption" {
   entry = pasted("Company: {company} {caption} ON")
   expect (entry.company, entry.region) == (company, "ON")
 }
+
+test "an answer that there's nothing is left over, and changes nothing else" {
+  caption = each("Apt:", "Unit (optional):", "Address line 1:", "Address line 2:", "Address 2:")
+  layout = each(
+    "Jane Doe\n12 Main St\n?\nSalem OR 97301",
+    "Jane Doe\n12 Main St\n?\nSalem",
+    "Jane Doe\n7 High St\n?\nLondon\nN1 9GU",
+    "Jane Doe\n?\n12 Main St\nSuite: 4\nSalem OR 97301",
+    "Jane Doe\n12 Main St\n?\nNumber: 4\nSalem OR 97301",
+  )
+  plain = pasted(layout.replace("?", ""))
+  for answer in ["N/A", "n/a", "none", "None", "NONE."] {
+    for between in [" ", "\n"] {
+      entry = pasted(layout.replace("?", "{caption}{between}{answer}"))
+      expect entry.apartment == plain.apartment
+      expect entry == Contact { ..plain, leftovers: [answer] }
+      expect reason(plain, entry) == :name_and_address
+    }
+  }
+}
