@@ -48,6 +48,7 @@
   a phone if they follow a phone's caption, or if the street has a number of its own.
 - "Address line 1:" gives the street. What follows "Address line 2:" or "Address 2:" is sorted as it
   would be on a line of its own just after the street, unless it belongs to a second address.
+- "N/A" or "none" under an address line's caption or an apartment's is left over, without the caption.
 - "State/Province:", "ZIP/Postal code:" and "Country/Region:" mean what their first words do.
 - A caption made of the template's apartment words, such as "Apt/Suite:", gives the apartment. It
   may have "number", "or" and "etc." in it too. "Number:" or "No:" alone gives it only if nothing

@@ -198,7 +198,8 @@ fn is_numbered_floor(text: Paste, run: Span, at: Int, country: Template) -> Bool
 pub fn place_tails(edit text: Paste, country: Template) {
   for run in text.runs() {
     if run.size() > 1 or not text.starts_part(run.end) { continue }
-    before = text.words[..run.start].last_where(word => word.place != :marker) else continue
+    before =
+      text.words[..run.start].last_where(word => word.place is not :marker | :aside) else continue
     if before.place is not :field(:street | :apartment) { continue }
 
     word = text.words[run.start]

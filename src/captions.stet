@@ -74,8 +74,7 @@ pub fn place(edit text: Paste, country: Template) {
   }
 
   // "Number:" by itself only gives the apartment if nothing else does.
-  has_apartment = captions.any(caption => caption.meaning == :field(:apartment))
-    or apartments.find(text, country).any(span => not is_number_word(text.words[span.start].text))
+  has_apartment = gives_apartment(text, captions, country)
   for edit caption in captions {
     if caption.meaning == :number and not has_apartment and has_short_value(text, caption) {
       caption.meaning = :field(:apartment)
@@ -123,6 +122,15 @@ fn find(text: Paste, country: Template) -> List<Caption> {
   captions
 }
 
+fn gives_apartment(take text: Paste, captions: [Caption], country: Template) -> Bool {
+  for caption in captions.filter(caption => caption.meaning == :field(:apartment)) {
+    if not says_none(text, caption.span.end) { return true }
+    text.put(caption.span, :marker)
+  }
+
+  apartments.find(text, country).any(span => not is_number_word(text.words[span.start].text))
+}
+
 // Finds a caption such as "Apt/Suite:" or "Apartment number:", but not "Order number:".
 fn apartment_caption(text: Paste, last: Int, country: Template) -> Caption? {
   var found: Int? = none, meaning: Meaning = :number
@@ -160,6 +168,11 @@ fn is_in_remark(text: Paste, at: Int) -> Bool {
   before = text.words[..at].last_items(max_value_words)
     .filter(word => word.part_number == text.words[at].part_number)
   not before.is_empty() and not before.any(word => word.has_digit() or word.text.ends_with(":"))
+}
+
+// As "N/A" and "None." do.
+fn says_none(text: Paste, at: Int) -> Bool {
+  text.key(at) == "none" or (text.key(at) == "na" and text.words[at].text.has('/'))
 }
 
 // Returns whether what follows the caption is too short to be a phone number.
@@ -211,6 +224,13 @@ fn place_value(
   while end < line.end and not text.starts_part(end) { end += 1 }
   value = Span(line.start, end)
   whole = Span(caption.span.start, value.end)
+
+  is_optional = caption.meaning is :field(:apartment) | :address_line(_)
+  if is_optional and line.size() > 0 and says_none(text, line.start) {
+    text.put(caption.span, :marker)
+    text.words[line.start].place = :aside
+    return
+  }
 
   match caption.meaning {
     :address => text.put(caption.span, :marker)

@@ -80,7 +80,7 @@ fn opposite(side: Side) -> Side {
 // Returns the open words next to `span`, looking past an apartment or a marker.
 fn run_beside(text: Paste, span: Span, side: Side) -> Span? {
   var at = if side == :before { span.start - 1 } else { span.end }
-  while text.words.get(at)?.place is some(:marker | :field(:apartment)) {
+  while text.words.get(at)?.place is some(:marker | :aside | :field(:apartment)) {
     at += if side == :before { -1 } else { 1 }
   }
 

@@ -3,8 +3,9 @@ import ./contact { Contact, Field }
 import ./lexicon { Lexicon, key_of }
 
 // A marker is text that only says what comes next, such as "Phone:" or a dash between two parts.
-// Another country's name is a leftover that's never joined to its neighbors.
-pub type Place = open | field(Field) | country | other_country | marker | leftover
+// Another country's name is a leftover that's never joined to its neighbors. So is an aside, which
+// is looked past as a marker is.
+pub type Place = open | field(Field) | country | other_country | marker | aside | leftover
 
 // The two lines that an order form has for the street and the apartment.
 pub type AddressLine = first | second
@@ -168,7 +169,7 @@ pub fn Paste.gather(self, country: Str) -> Sorted {
       }
     }
 
-    if word.place is not :open | :leftover | :other_country { continue }
+    if word.place is not :open | :leftover | :other_country | :aside { continue }
 
     edit leftovers = sorted.entry.leftovers
     if @continues_leftover(index) {
@@ -184,10 +185,10 @@ pub fn Paste.gather(self, country: Str) -> Sorted {
 fn Paste.continues_leftover(self, index: Int) -> Bool {
   if @starts_line(index) { return false }
   before = @words[index - 1].place
-  if @words[index].place == :other_country {
-    before == :other_country and not @starts_part(index)
-  } else {
-    before is :open | :leftover
+  match @words[index].place {
+    :other_country => before == :other_country and not @starts_part(index)
+    :aside => before == :aside
+    else => before is :open | :leftover
   }
 }
 
