@@ -428,3 +428,11 @@ test "a country's name still decides if it ends an address, or has a caption" {
   )
   expect guess_country(pasted, built_in.all, country("US")) == "France"
 }
+
+test "a town or the end of a company isn't dropped as a caption" {
+  expect sorted("Jane Doe\n1 Elm St, Mobile 251-555-0134")
+    == "name=Jane Doe|street=1 Elm St|phone=251-555-0134|?Mobile"
+  expect sorted("Company: Tea Room / Suite: 4\n12 Main St\nSpringfield, IL 62704")
+    == "company=Tea|street=12 Main St|apartment=4|town=Springfield|region=IL|postal code=62704|?Room"
+  expect sorted("Company: Safety First Name: Jane") == "name=Jane|company=Safety|?First"
+}
