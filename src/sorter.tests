@@ -1,4 +1,5 @@
 import ./helpers { built_in, country }
+import ./spelling
 
 // Returns the fields that were filled, and then each leftover after a question mark.
 fn summary(entry: Contact) -> Text {
@@ -435,4 +436,53 @@ test "a town or the end of a company isn't dropped as a caption" {
   expect sorted("Company: Tea Room / Suite: 4\n12 Main St\nSpringfield, IL 62704")
     == "company=Tea|street=12 Main St|apartment=4|town=Springfield|region=IL|postal code=62704|?Room"
   expect sorted("Company: Safety First Name: Jane") == "name=Jane|company=Safety|?First"
+}
+
+const captioned_values = [
+  "Mobile 251-555-0134",
+  "Handy 555-0134",
+  "Cell No 555-0134",
+  "Phone number 555-0134",
+  "Mobile number: 555-0134",
+  "Room / Suite: 4",
+  "Room/Suite: 4",
+  "Flat or Unit: 4",
+  "Apt, suite, etc.: 4",
+  "Suite (optional): 4",
+  "Apartment number: 4",
+  "First Name: Jane",
+  "Customer name: Jane",
+  "Street address: 9 Oak Rd",
+  "Ship to: Jane",
+  "Postal code: 62704",
+  "State/Province: IL",
+  "ZIP / Postal code: 62704",
+  "Country/Region: USA",
+  "Address 1: Elm",
+  "Address line 1: Elm",
+  "Address line 2: Apt 4",
+]
+
+test "in the middle of a line, only Tel, Phone and the word before a colon are dropped" {
+  start = each("Company: Acme ", "1 Elm St, ", "Al Roe - ", "Al Roe\t", "1 Elm St\nAddress 2: ")
+  for ending in captioned_values {
+    expect_nothing_lost(start + ending)
+    for listed in built_in.all {
+      (caption, value) = ending.cut(':')
+      var words = spelling.tokens(caption)
+      if value is not none { _ = words.pop() }
+      entry = sort(start + ending, listed).entry
+      shown = spelling.tokens((entry.leftovers + [entry.company]).join(" "))
+      lost = words.filter(word => {
+        not shown.has(word) and word is not "tel" | "phone" and not entry.phone.contains(word)
+      })
+
+      expect (listed.name, ending, lost) == (listed.name, ending, [])
+    }
+  }
+}
+
+test "nor is a surname dropped for being a name of the form's country" {
+  expect sorted("Ann\tEngland\t01632 960123\t7 High St\tLondon\tN1 9GU", "UK").contains("England")
+  expect sorted("Jan, Holland\nKerkweg 2\n1015 CS Amsterdam", "Netherlands").contains("Holland")
 }
