@@ -13,8 +13,6 @@
 - Should a country that's added wait for its name before a paste is taken for it? Here it keeps the
   postal codes of the one it was copied from, and wins a tie if it comes first in the alphabet. Once
   Austria is copied from Germany, a Berlin address that doesn't say Germany is sorted for Austria.
-- Should a caption in the middle of a line be left over, in case it's a name? Here it's dropped, so
-  rule 1 fails for the words in README.md's last limit. Keeping them would mean more leftovers.
 - Should a country's name among a *saved* contact's leftovers stop a merge or a reprint? Here only
   the form's leftovers do, since a saved one can't be dropped. To mend a contact that's under the
   wrong country, paste it again under the right one, and merge.
@@ -25,6 +23,7 @@
 
 ## Rules that must always hold
 1. Nothing that I paste goes missing: what isn't put in a field stays on the screen as a leftover.
+   A word that may be part of a name or a town never vanishes from the middle of a line.
 2. Switching countries never loses or changes what I typed, and pasting never overwrites it.
 3. Two different apartments are never called the same address, from the paste to the duplicate screen.
 4. No saved contact changes unless I confirm a merge, and then only that one, in the way I chose.
@@ -53,9 +52,10 @@
 - A caption made of the template's apartment words, such as "Apt/Suite:", gives the apartment. It
   may have "number", "or" and "etc." in it too. "Number:" or "No:" alone gives it only if nothing
   else does, and the value is too short for a phone. A second apartment caption is left over.
-- A phone's caption that could be the end of a name is left over, as in "Tom Handy 555-0134" and
-  "Doe, M. 555-0134". It's dropped if it's "Tel" or "Phone", has a colon or starts a line, or if it
-  follows a comma or a dash and isn't one letter.
+- Of a caption that doesn't start its line, only "Tel", "Phone" and the word just before the colon may
+  be dropped. Its other words are left over, even the Apt of "Apt/Suite:". All of it is, if its last
+  word is no caption by itself, as in "Zip code:". So is the name of the form's country, if it's in
+  the middle of a line before the street.
 - The `>` marks that start a pasted line are dropped. One quoted line that's pasted into a field
   goes at that field's end.
 - Sorting again takes back only what the last paste added. It keeps the fields that were edited, and

@@ -1,6 +1,7 @@
 // Decides whether two addresses are the same. Words may be abbreviated or misspelled, but numbers
 // and apartments have to match exactly.
 import ./apartments
+import ./captions
 import ./contact { Contact, Field }
 import ./double_numbers
 import ./lexicon { Lexicon, key_of }
@@ -123,7 +124,8 @@ fn apartment_of(contact: Contact, country: Template) -> List<Text> {
 
   // "Number: 77" is only the apartment if the field has none.
   leftovers = contact.leftovers.filter(text => {
-    not contact.has(:apartment) or not apartments.number_words.has(key_of(text.cut(':').0))
+    is_number = apartments.number_words.has(key_of(text.cut(':').0))
+    not (is_number and contact.has(:apartment)) and not captions.asks_for_apartment(text, country)
   })
 
   elsewhere = texts.flat_map(text => apartments_in(text, :field, country))

@@ -48,10 +48,14 @@ data Caption { span: Span, meaning: Meaning }
 
 // Returns whether the whole phrase is a caption that says what its value is.
 pub fn is_known(phrase: Str, country: Template) -> Bool {
+  phrase.ends_with(":") and (asks_for_apartment(phrase, country) or meaning_of(phrase) is not none)
+}
+
+// As "Apt or Suite" does. It has a caption's words, and none that tells one door from another.
+pub fn asks_for_apartment(phrase: Str, country: Template) -> Bool {
   words = tokens(phrase).filter(word => not fillers.has(word))
-  is_apartments = not words.is_empty()
+  not words.is_empty()
     and words.all(word => is_apartment_word(word, country) or number_words.has(word))
-  phrase.ends_with(":") and (is_apartments or meaning_of(phrase) is not none)
 }
 
 fn meaning_of(phrase: Str) -> Meaning? {
@@ -195,7 +199,7 @@ fn caption_ending_at(text: Paste, last: Int) -> Caption {
 
   for start in first..=last {
     span = Span(start, last + 1)
-    meaning = meaning_of(text.at(span).map(word => word.text).join(" ")) else continue
+    meaning = meaning_of(text.written(span)) else continue
 
     // In "Billing address:" or "Maiden name:", the words before it change what it means.
     is_qualified = start > first and text.starts_line(first) and not text.words[first].has_digit()

@@ -119,7 +119,10 @@ test "any caption that's made of a template's apartment words gives the apartmen
     order = ["Name: Jane Doe", "Street: Elm", "{caption}?", "City: Salem"].join(line_break)
     jane = sorter.sort(order.replace("?", "{number}"), listed).entry
     bare = Contact { country: listed.name, name: "Jane Doe", street: "Elm", town: "Salem" }
-    expect (caption, jane) == (caption, Contact { ..bare, apartment: "{number}" })
+
+    // In the middle of a line, the start of the caption is kept.
+    leftovers = jane.leftovers.filter(text => line_break == ", " and caption.starts_with(text))
+    expect (caption, jane) == (caption, Contact { ..bare, apartment: "{number}", leftovers })
     expect label_of(jane).contains("{number}")
 
     neighbor = sorter.sort(order.replace("?", "9{number}"), listed).entry
@@ -349,7 +352,14 @@ test "a second address line is sorted as a line after the street, wherever it's 
     for at in 0..=others.size {
       for between in ["\n", ", "] {
         text = (others[..at] + ["{caption} {value}"] + others[at..]).join(between)
-        expect (text, pasted(text)) == (text, plain)
+        var entry = pasted(text)
+
+        // In the middle of a line, these captions are kept.
+        if between == ", " {
+          entry.leftovers.retain(kept => kept != caption and kept != "Address line 1:")
+        }
+
+        expect (text, entry) == (text, plain)
       }
     }
   }
@@ -412,4 +422,12 @@ test "an answer that there's nothing is left over, and changes nothing else" {
       expect reason(plain, entry) == :name_and_address
     }
   }
+}
+
+test "what's kept of a caption changes no field, and hides no duplicate" {
+  caption = each("Apt/Suite:", "Apt or Suite:", "Unit (optional):", "Apt, suite, etc.:")
+  lines = ["Jane Doe", "12 Main St", "{caption} 4", "Salem", "Zip code: 97301", "Cell 555-0134"]
+  (plain, one_line) = (pasted(lines.join("\n")), pasted(lines.join(", ")))
+  expect one_line.leftovers.size == 3 and Contact { ..one_line, leftovers: [] } == plain
+  expect reason(plain, one_line) == :name_and_address
 }

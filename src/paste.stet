@@ -111,6 +111,17 @@ pub fn Paste.key(self, index: Int) -> Str {
 
 pub fn Paste.key_of(self, span: Span) -> Text { @at(span).map(word => word.key).join("") }
 
+pub fn Paste.written(self, span: Span) -> Text {
+  @words[span.start].text + @at(span)[1..].map(word => word.gap + word.text).join("")
+}
+
+// Leaves out the words at either end that have no letter or digit.
+pub fn Paste.without_punctuation(self, take span: Span) -> Span {
+  while span.size() > 0 and @key(span.start).is_empty() { span.start += 1 }
+  while span.size() > 0 and @key(span.end - 1).is_empty() { span.end -= 1 }
+  span
+}
+
 pub fn Paste.is_open(self, index: Int) -> Bool { @words.get(index)?.place == :open }
 
 pub fn Paste.starts_part(self, index: Int) -> Bool {
@@ -160,15 +171,8 @@ pub fn Paste.has(self, field: Field) -> Bool { @words.any(word => word.place == 
 pub fn Paste.gather(self, country: Str) -> Sorted {
   var sorted = Sorted { entry: Contact { country } }
   for field in Field.all { sorted.entry.set(field, @text_of(field)) }
+  sorted.understood = (@phrases(:marker) + @phrases(:country)).map(span => @written(span))
   for index, word in @words {
-    if word.place is :country | :marker {
-      if @starts_phrase(index) {
-        sorted.understood.push(word.text)
-      } else {
-        sorted.understood[sorted.understood.size - 1].add(word.gap + word.text)
-      }
-    }
-
     if word.place is not :open | :leftover | :other_country | :aside { continue }
 
     edit leftovers = sorted.entry.leftovers
@@ -190,6 +194,17 @@ fn Paste.continues_leftover(self, index: Int) -> Bool {
     :aside => before == :aside
     else => before is :open | :leftover
   }
+}
+
+pub fn Paste.phrases(self, place: Place) -> List<Span> {
+  var phrases = List<Span>()
+  for index, word in @words {
+    if word.place != place { continue }
+    if @starts_phrase(index) { phrases.push(Span(index, index)) }
+    phrases[phrases.size - 1].end = index + 1
+  }
+
+  phrases
 }
 
 // A phrase is the words of one place on one line, up to a colon. No country's name has a comma.

@@ -14,7 +14,7 @@ const cues = Lexicon(
 )
 
 // The other cues may end a name, as in "Tom Handy" and "Acme Mobile".
-const plain_cues = Lexicon("phone, tel")
+pub const plain_cues = Lexicon("phone, tel")
 
 const extension_words = Lexicon("x, ext, extension")
 const date_shapes = ["9999-99-99", "99-99-9999"]

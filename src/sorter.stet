@@ -1,6 +1,7 @@
 // Sorts a pasted text into fields. The guessing is in the modules that this calls, and whatever
 // they guess is checked here, so that a wrong guess can misplace text but never lose it.
 import ./apartments
+import ./caption_words
 import ./captions
 import ./contact { Contact, Field }
 import ./double_numbers
@@ -50,7 +51,10 @@ fn characters_of(text: Str) -> List<Char> {
 
 fn guess(pasted: Str, country: Template) -> Sorted {
   text = unquoted(pasted)
-  var sorted = place_words(Paste(text), country).gather(country.name)
+  words = Paste(text)
+  var placed = place_words(words, country)
+  caption_words.settle(edit placed, words, country)
+  var sorted = placed.gather(country.name)
   sorted.understood.push(">".repeat(pasted.size - text.size))
   trim_punctuation(sorted)
 }

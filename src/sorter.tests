@@ -25,10 +25,15 @@ test "a caption that's unknown or repeated is left over, with its value" {
 }
 
 test "an apartment's caption may follow another value on its line" {
-  caption = each("Apt/Suite:", "Apt / Suite #:", "Apartment number:", "Room:")
+  (caption, kept) = each(
+    ("Apt/Suite:", "|?Apt"),
+    ("Apt / Suite #:", "|?Apt"),
+    ("Apartment number:", "|?Apartment"),
+    ("Room:", ""),
+  )
   expect sorted("Company: Tea Room {caption} 4 City: Salem", each("US", "UK"))
-    == "company=Tea Room|apartment=4|town=Salem"
-  expect sorted("12 Main St {caption} 4") == "street=12 Main St|apartment=4"
+    == "company=Tea Room|apartment=4|town=Salem{kept}"
+  expect sorted("12 Main St {caption} 4") == "street=12 Main St|apartment=4{kept}"
   expect sorted("12 Main St\n{caption}\nCity: Salem") == "street=12 Main St|town=Salem"
 }
 
@@ -279,8 +284,13 @@ test "a name that could be a phone's caption is kept" {
 }
 
 test "a phone's caption is dropped where it can't be a name" {
-  caption = each(" Tel ", " phone no ", " Mobile: ", " M: ", ", Mobile ", " - Cell ", "\nM ")
+  caption = each(" Tel ", " phone ", " phone no: ", " Mobile: ", " M: ", "\nM ", "\n- Cell ")
   expect sorted("Tom Roe{caption}217-555-0134") == "name=Tom Roe|phone=217-555-0134"
+}
+
+test "its other words are left over in the middle of a line" {
+  (caption, kept) = each((" phone no ", "no"), (", Mobile ", "Mobile"), (" - Cell ", "Cell"))
+  expect sorted("Tom Roe{caption}217-555-0134") == "name=Tom Roe|phone=217-555-0134|?{kept}"
 }
 
 test "an apartment's caption doesn't reach back over a dash" {
@@ -472,11 +482,9 @@ test "in the middle of a line, only Tel, Phone and the word before a colon are d
       var words = spelling.tokens(caption)
       if value is not none { _ = words.pop() }
       entry = sort(start + ending, listed).entry
-      shown = spelling.tokens((entry.leftovers + [entry.company]).join(" "))
-      lost = words.filter(word => {
-        not shown.has(word) and word is not "tel" | "phone" and not entry.phone.contains(word)
-      })
-
+      fields = Field.all.map(field => Text(entry.get(field)))
+      shown = spelling.tokens((fields + entry.leftovers).join(" "))
+      lost = words.filter(word => not shown.has(word) and word is not "tel" | "phone")
       expect (listed.name, ending, lost) == (listed.name, ending, [])
     }
   }
