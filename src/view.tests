@@ -793,3 +793,12 @@ test "N/A isn't printed as the apartment" {
   expect label_file("0001") == "Jane Doe\n12 Main St\nSpringfield, IL 62704\n"
   expect saved()[0].apartment == "" and saved()[0].leftovers == ["N/A"]
 }
+
+test "a floor's caption and further apartment captions are on the label" {
+  (captioned, apartment) =
+    each(("Floor: 3", "Floor 3"), ("Suite: 4\nFloor: 3\nRoom: 2", "Suite 4, Floor 3, Room 2"))
+  var clerk = Clerk()
+  clerk.save(jane_in(captioned))
+  expect label_file("0001") == "Jane Doe\n12 Main St {apartment}\nSpringfield, IL 62704\n"
+  expect saved()[0].apartment == apartment and saved()[0].leftovers == []
+}
