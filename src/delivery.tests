@@ -97,8 +97,8 @@ test "such an apartment is compared and merged like any other" (apartment: Numbe
 }
 
 // As they're spelled in the template's file.
-fn apartment_words(source: Str) -> List<Str> {
-  lists = source.lines().filter_map(line => line.strip_prefix("apartment words ="))
+fn listed_words(source: Str, kind: Str) -> List<Str> {
+  lists = source.lines().filter_map(line => line.strip_prefix("{kind} words ="))
   lists.flat_map(list => list.split_in(ascii_set(",/")).map(word => word.trim()))
 }
 
@@ -111,7 +111,7 @@ test "any caption that's made of a template's apartment words gives the apartmen
 ) {
   line_break = each("\n", ", ")
   for listed in built_in.all {
-    words = apartment_words(listed.source)
+    words = listed_words(listed.source, "apartment")
     caption = ([first] + others.first_items(2))
         .map(drawn => pick(words, drawn))
         .join(pick(["/", " / ", " ", "./", ", ", " or ", "-"], between))
@@ -430,4 +430,62 @@ test "what's kept of a caption changes no field, and hides no duplicate" {
   (plain, one_line) = (pasted(lines.join("\n")), pasted(lines.join(", ")))
   expect one_line.leftovers.size == 3 and Contact { ..one_line, leftovers: [] } == plain
   expect reason(plain, one_line) == :name_and_address
+}
+
+data Part { word: u8, ending: u8, number: u8 }
+
+test "every part that's pasted under its caption is on the label, named and in order" (
+  parts: [Part; 3],
+  place: u8,
+) {
+  between = each("\n", ", ")
+  for listed in built_in.all {
+    words = (
+      listed_words(listed.source, "apartment") + listed_words(listed.source, "floor")
+    ).filter(word => word is not "Number" | "No" | "re") + ["Floor", "Suite"]
+    var lines: List<Text> = ["Name: Jane Doe", "Street: Elm", "City: Salem", "Zip: 97301"]
+    var named = List<Text>()
+    for index, part in parts {
+      word = pick(words, part.word)
+      ending = pick([":", ".:", " :", " #:", " number:", "/Unit:", " (optional):"], part.ending)
+      lines.insert(Int(place % 3) + 2 * index, "{word}{ending} {part.number}")
+      named.push("{word} {part.number}")
+    }
+
+    jane = sorter.sort(lines.join(between), listed).entry
+    expect (lines, jane.apartment) == (lines, named.join(", "))
+    expect label_of(jane).contains(jane.apartment)
+    if between == "\n" { expect jane.leftovers == [] }
+  }
+}
+
+fn jane_with(lines: Str) -> Contact { pasted("Jane Doe\n12 Main St\n{lines}\nSalem OR 97301") }
+
+test "a part gets its caption's word only if it needs one" {
+  (lines, apartment) = each(
+    ("Floor: 3rd floor", "3rd floor"),
+    ("Apt/Suite: Unit 4\nFloor:\n3", "Unit 4, Floor 3"),
+    ("Apt 4\nRoom: 2", "Apt 4, Room 2"),
+    ("Floor: 3\nAddress line 2: Apt 4", "Floor 3, Apt 4"),
+    ("Address line 2: Floor: 3", "Floor 3"),
+    ("Suite: 4 - Floor: 3 Room: 2", "Suite 4, Floor 3, Room 2"),
+    ("Floor: N/A\nRoom:\nSuite: 4", "4"),
+    ("Apt: none\nFloor: 3", "Floor 3"),
+    ("Company: Tea Room / Suite: 4\nFloor: 3", "Suite 4, Floor 3"),
+    ("2nd Floor / Suite: 4", "2nd Floor, Suite 4"),
+  )
+  expect jane_with(lines).apartment == apartment
+}
+
+test "a caption that only looks like a floor's gives none" {
+  line = each("Ph: 555-0134", "Ph: 217 - 555 - 0134", "Service level: 2", "2nd floor: ring twice")
+  expect jane_with(line).apartment == ""
+  expect pasted("Re: 77\nMax Weber\nHauptstraße 5\n10115 Berlin").leftovers == ["Re: 77"]
+  expect pasted("Al Roe, 1 Elm St, Miami, FL Apt: 4").region == "FL"
+}
+
+test "the captions of a second address add nothing to the apartment" {
+  other = each("Billing address: 9 Oak Rd", "9 Oak Rd")
+  jane = pasted("Jane Doe\n12 Main St\nApt: 4\nSalem OR 97301\n{other}\nApt: 7\nFloor: 2")
+  expect jane.apartment == "4" and jane.leftovers == [other, "Apt: 7", "Floor: 2"]
 }
