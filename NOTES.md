@@ -6,8 +6,9 @@
   for `Space A` and `Space B`, `Upstairs` and `Downstairs`, and "deliver to Apt A" and "Apt B", and for
   what's taken for a company: `Garden Flat` and `Attic Flat`, `UPH - 1450` and `LPH - 1450`. The
   wider rule would also warn about "Thanks!" and "Regards".
-- Should a save stop while a leftover reads as an apartment? Here it doesn't, so `Floor: 3`,
-  `Address line 2: Apt 4` or a second caption such as `Room: 2` is off the label unless it's moved.
+- Should the captions of a second address add to the apartment? Here they don't. Once another street
+  follows the postal code, as in a billing address, a further `Apt: 7` or `Floor: 2` is left over.
+  Otherwise the label would read "Apt 4, Apt 7".
 - Should more ways of naming a country stop a save? Here `20121 Milano Italy`, `Madrid (Spain)`,
   `Country/Region: Italy` and `Italia` don't, and each is labeled GERMANY unless the clerk notices.
 - Should a country that's added wait for its name before a paste is taken for it? Here it keeps the
@@ -29,7 +30,7 @@
 4. No saved contact changes unless I confirm a merge, and then only that one, in the way I chose.
 5. A contact that I was told is saved stays saved, even if the power fails or a colleague saves too.
 6. A label has the fields in the order of its country's template, and never leaves off the apartment.
-   That includes both numbers of "302-1450 Granville St", and an apartment under its caption.
+   That includes both numbers of "302-1450 Granville St", and an apartment or a floor under its caption.
 7. Nothing is saved or merged while a leftover in the form names another country than the form's.
 
 ## Other rules
@@ -47,11 +48,15 @@
   a phone if they follow a phone's caption, or if the street has a number of its own.
 - "Address line 1:" gives the street. What follows "Address line 2:" or "Address 2:" is sorted as it
   would be on a line of its own just after the street, unless it belongs to a second address.
-- "N/A" or "none" under an address line's caption or an apartment's is left over, without the caption.
+- "N/A" or "none" under the caption of an address line, an apartment or a floor is left over.
 - "State/Province:", "ZIP/Postal code:" and "Country/Region:" mean what their first words do.
 - A caption made of the template's apartment words, such as "Apt/Suite:", gives the apartment. It
   may have "number", "or" and "etc." in it too. "Number:" or "No:" alone gives it only if nothing
-  else does, and the value is too short for a phone. A second apartment caption is left over.
+  else does, and the value is too short for a phone.
+- A floor word's caption, or a further apartment caption, adds to the apartment in the paste's order.
+  Each part is then written with its caption's first word, unless it has an apartment or floor word
+  already. In "Tea Room / Suite: 4" that's Suite. Floor, Level and Building are captions in any
+  country. "Re:" is never one, and "Ph:" is only before one word of up to four characters.
 - Of a caption that doesn't start its line, only "Tel", "Phone" and the word just before the colon may
   be dropped. Its other words are left over, even the Apt of "Apt/Suite:". All of it is, if its last
   word is no caption by itself, as in "Zip code:". So is the name of the form's country, if it's in

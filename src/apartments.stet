@@ -26,7 +26,7 @@ pub const roman_numerals = Lexicon("i, ii, iii, iv, v, vi, vii, viii, ix, x, xi,
 pub const number_words = Lexicon("number, no, nr, num")
 
 // These only mean an apartment if a number follows: Flat Rock and Ste Foy are towns.
-const everyday_words = Lexicon("flat, lot, no, number, room, shop, ste, bureau, porte, Zimmer")
+pub const everyday_words = Lexicon("flat, lot, no, number, room, shop, ste, bureau, porte, Zimmer")
 
 // A field was checked by the clerk, but other text may be a remark, such as "ticket #123".
 pub type Source = field | loose_text

@@ -1,14 +1,39 @@
-// Decides what becomes of a caption's own words. This comes last, so it moves no other word.
+// Decides what becomes of a caption's own words. This comes last, so it doesn't sway the sorting.
+import unicode
+import ./apartments
 import ./captions
-import ./lexicon { key_of }
+import ./lexicon { is_word_char, key_of }
 import ./paste { Paste, Span, Word }
 import ./phones
+import ./spelling { tokens }
+import ./streets
 import ./template { Template }
+
+// A part of the apartment that has a caption. It's added if it's a floor, or isn't the first part.
+data Part { caption: Span, value: Span, is_added: Bool }
 
 // `pasted` is the text as it was before any word was placed.
 pub fn settle(edit placed: Paste, pasted: Paste, country: Template) {
   placed.words = placed.words.flat_map(word => pieces_of(word))
+  parts = apartment_parts(placed, country)
+  keep_possible_names(edit placed, pasted, country)
 
+  second_address = streets.second_address(placed, country) else pasted.words.size
+  var own = List<Part>()
+  for part in parts {
+    if part.is_added and placed.words[part.caption.start].position > second_address {
+      placed.put(Span(part.caption.start, part.value.end), :leftover)
+    } else {
+      own.push(part)
+    }
+  }
+
+  if own.any(part => part.is_added) {
+    for part in own { name_part(edit placed, part, country) }
+  }
+}
+
+fn keep_possible_names(edit placed: Paste, pasted: Paste, country: Template) {
   // In the middle of a line, what reads as a caption may be the end of a name or a town.
   for caption in placed.phrases(:marker) {
     if pasted.starts_line(placed.words[caption.start].position) { continue }
@@ -54,4 +79,64 @@ fn doubtful_words(placed: Paste, caption: Span, country: Template) -> Span {
 
   if words.size() > 0 and phones.plain_cues.has(placed.key(words.start)) { words.start += 1 }
   placed.without_punctuation(words)
+}
+
+fn apartment_parts(placed: Paste, country: Template) -> List<Part> {
+  apartment = placed.find(:field(:apartment)) else return []
+  var parts = List<Part>()
+  for caption in placed.phrases(:marker) {
+    var end = caption.end
+    while placed.words.get(end)?.place == :field(:apartment) {
+      end += 1
+      if placed.starts_part(end) { break }
+    }
+
+    if end == caption.end or not has_part_word(placed, caption, country) { continue }
+    is_floor = tokens(placed.written(caption)).any(word => captions.is_floor_word(word, country))
+    is_added = is_floor or caption.start > apartment.start
+    parts.push(Part { caption, value: Span(caption.end, end), is_added })
+  }
+
+  parts
+}
+
+fn has_part_word(placed: Paste, span: Span, country: Template) -> Bool {
+  tokens(placed.written(span)).any(word => captions.names_part(word, country))
+}
+
+// Moves a word from the caption to the value, so that "Floor: 3" gives "Floor 3".
+fn name_part(edit placed: Paste, part: Part, country: Template) {
+  // The dash in "Suite: 4 - Floor: 3" belongs to neither part.
+  var end = part.value.end
+  while end > part.value.start and placed.key(end - 1).is_empty() { end -= 1 }
+  placed.put(Span(end, part.value.end), :marker)
+  if end == part.value.start or has_part_word(placed, part.value, country) { return }
+
+  at = naming_word(placed, part.caption, country)
+  (before, rest) = unicode.split_prefix_where(placed.words[at].text, char => not is_word_char(char))
+  (name, after) = unicode.split_prefix_where(rest, char => is_word_char(char))
+  (named, remainder) = ("{name} {placed.words[part.value.start].text}", before + after)
+  placed.words[part.value.start].rewrite(named)
+  placed.words[at].rewrite(remainder)
+  if placed.key(at).is_empty() { placed.words[at].place = :marker }
+
+  // What's left of an odd caption, such as "Apt or:", may be none at all.
+  if not captions.is_known(placed.written(part.caption), country) {
+    placed.put(placed.without_punctuation(part.caption), :aside)
+  }
+}
+
+// That's the first word, unless it may end a name, as in "Tea Room / Suite:".
+fn naming_word(placed: Paste, caption: Span, country: Template) -> Int {
+  first = placed.without_punctuation(caption).start
+  may_end_name = apartments.everyday_words.has(placed.key(first))
+    and not placed.starts_part(first)
+    and placed.words[first - 1].place is not :field(:street | :apartment) | :marker
+  if not may_end_name { return first }
+  for at in first + 1..caption.end {
+    key = placed.key(at)
+    if captions.names_part(key, country) and not apartments.number_words.has(key) { return at }
+  }
+
+  first
 }

@@ -10,9 +10,11 @@ import ./template { Template }
 const max_caption_words = 3
 const max_apartment_caption_words = 10  // As in "Apt / Suite / Unit / Room # (optional):".
 const max_value_words = 8
+const max_door_size = 4
 
 // Order forms use these in any country, besides the template's own words.
 const usual_apartment_words = Lexicon("apartment, apt, unit, flat, suite, Wohnung")
+const usual_floor_words = Lexicon("floor, level, building, bldg")
 const fillers = Lexicon("or, and, etc, optional")
 
 type Meaning =
@@ -46,16 +48,19 @@ const two_name_captions = Lexicon("state province, ZIP postal code, country regi
 
 data Caption { span: Span, meaning: Meaning }
 
-// Returns whether the whole phrase is a caption that says what its value is.
+// Returns whether the whole phrase is a caption that says what its value is. An apartment's may
+// have given its first word to that field, and left only "(optional):".
 pub fn is_known(phrase: Str, country: Template) -> Bool {
-  phrase.ends_with(":") and (asks_for_apartment(phrase, country) or meaning_of(phrase) is not none)
+  words = tokens(phrase).filter(word => word is not "or" | "and")
+  is_apartments = not words.is_empty()
+    and words.all(word => names_part(word, country) or number_words.has(word) or fillers.has(word))
+  phrase.ends_with(":") and (is_apartments or meaning_of(phrase) is not none)
 }
 
-// As "Apt or Suite" does. It has a caption's words, and none that tells one door from another.
+// As "Apt or Suite" does. It has no word that tells one door from another.
 pub fn asks_for_apartment(phrase: Str, country: Template) -> Bool {
-  words = tokens(phrase).filter(word => not fillers.has(word))
-  not words.is_empty()
-    and words.all(word => is_apartment_word(word, country) or number_words.has(word))
+  words = tokens(phrase).filter(word => not fillers.has(word) and not number_words.has(word))
+  words.all(word => is_apartment_word(word, country) or usual_floor_words.has(word))
 }
 
 fn meaning_of(phrase: Str) -> Meaning? {
@@ -82,6 +87,7 @@ pub fn place(edit text: Paste, country: Template) {
   for edit caption in captions {
     if caption.meaning == :number and not has_apartment and has_short_value(text, caption) {
       caption.meaning = :field(:apartment)
+      break
     }
   }
 
@@ -101,7 +107,7 @@ pub fn place(edit text: Paste, country: Template) {
     if is_below and caption.meaning is :field(_) | :address_line(_) { end += 1 }
 
     line = Span(caption.span.end, end)
-    is_repeated = caption.meaning is :field(field) and filled.has(field)
+    is_repeated = caption.meaning is :field(field) and field != :apartment and filled.has(field)
     place_value(edit text, caption, line, is_repeated, country)
     if line.size() > 0 and text.words[line.start].place is :field(field) {
       filled.push_unique(field)
@@ -135,26 +141,61 @@ fn gives_apartment(take text: Paste, captions: [Caption], country: Template) -> 
   apartments.find(text, country).any(span => not is_number_word(text.words[span.start].text))
 }
 
-// Finds a caption such as "Apt/Suite:" or "Apartment number:", but not "Order number:".
+// Finds a caption such as "Apt/Suite:" or "Floor number:", but not "Order number:".
 fn apartment_caption(text: Paste, last: Int, country: Template) -> Caption? {
-  var found: Int? = none, meaning: Meaning = :number
+  var found: Caption? = none, meaning: Meaning = :number
   for start in reverse last + 1 - max_apartment_caption_words..last + 1 {
     word = text.words[start].text
     if start < last and word.ends_with(":") { break }
     keys = tokens(word).filter(key => not fillers.has(key))
-    if not keys.all(key => is_apartment_word(key, country) or number_words.has(key)) { break }
+    if not keys.all(key => names_part(key, country) or number_words.has(key)) { break }
     if not keys.all(key => number_words.has(key)) { meaning = :field(:apartment) }
 
     // In "Company: Tea Room Suite: 4" and "Tea Room - Suite: 4", the caption starts after Room.
     is_joined = (text.key(start + 1) is "" | "or" | "and" or word.ends_with("/"))
       and text.words.get(start + 1)?.is_dash() != true
-    may_start = text.starts_part(start) or (meaning != :number and (found is none or is_joined))
-    if may_start and keys.any(key => is_apartment_word(key, country)) { found = start }
+    may_start = if keys.any(key => is_apartment_word(key, country)) {
+      text.starts_part(start) or (meaning != :number and (found is none or is_joined))
+    } else {
+      // In "2nd Floor / Suite: 4" and "Basement, Apt: 4", the floor word is no part of it.
+      is_first =
+        text.starts_line(start) and text.words[start].part_number == text.words[last].part_number
+      keys.any(key => is_floor_word(key, country)) and (found is none or is_first)
+    }
+
+    if may_start { found = Caption { span: Span(start, last + 1), meaning } }
     if text.starts_line(start) { break }
   }
 
-  first = try found
-  if is_in_remark(text, first) { none } else { Caption { span: Span(first, last + 1), meaning } }
+  span = (try found).span
+  if is_false_floor(text, span, country) { return none }
+  is_sure_floor =
+    text.words[span.start].text == "Floor:" and text.words.get(span.end)?.has_digit() == true
+  if is_sure_floor or not is_in_remark(text, span.start) { found } else { none }
+}
+
+// As are "Ph: 555-0134", unlike the penthouse in "PH: 2", and the end of "2nd floor: ring twice".
+fn is_false_floor(text: Paste, caption: Span, country: Template) -> Bool {
+  (start, value) = (caption.start, caption.end)
+  if phones.is_cue(text.key(start)) {
+    is_one_word = not text.starts_part(value) and text.starts_part(value + 1)
+    return not is_one_word or text.key(value).size > max_door_size
+  }
+
+  is_floor_word(text.key(start), country)
+    and not text.starts_part(start)
+    and apartments.ordinals.has(text.key(start - 1))
+    and not text.words[start - 1].is_number()
+}
+
+// Such a word names one part of an apartment, as in "Suite 4, Floor 3".
+pub fn names_part(key: Str, country: Template) -> Bool {
+  is_apartment_word(key, country) or is_floor_word(key, country)
+}
+
+// "Re:" starts a letter's subject, though it's also short for the German floor word rechts.
+pub fn is_floor_word(key: Str, country: Template) -> Bool {
+  (country.floor_words.has(key) and key != "re") or usual_floor_words.has(key)
 }
 
 fn is_apartment_word(key: Str, country: Template) -> Bool {

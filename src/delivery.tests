@@ -465,6 +465,7 @@ test "a part gets its caption's word only if it needs one" {
   (lines, apartment) = each(
     ("Floor: 3rd floor", "3rd floor"),
     ("Apt/Suite: Unit 4\nFloor:\n3", "Unit 4, Floor 3"),
+    ("Rose Court Floor: 3", "Floor 3"),
     ("Apt 4\nRoom: 2", "Apt 4, Room 2"),
     ("Floor: 3\nAddress line 2: Apt 4", "Floor 3, Apt 4"),
     ("Address line 2: Floor: 3", "Floor 3"),

@@ -91,6 +91,8 @@ pub fn Paste.new(text: Str) -> Paste {
   paste
 }
 
+pub fn Word.rewrite(edit self, text: Str) { (@text, @key) = (text, key_of(text)) }
+
 pub fn Word.has_digit(self) -> Bool { @text.bytes.any(byte => byte.is_digit()) }
 pub fn Word.starts_with_digit(self) -> Bool { @text[0].is_digit() }
 pub fn Word.may_number_house(self) -> Bool { @is_house_number or @starts_with_digit() }

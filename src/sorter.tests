@@ -270,6 +270,8 @@ const caption_fragments = [
   "Tel", "Tel:", "M", "Mobile", "No", "No:", "number:", "Apt", "Apt:", "Suite:", "Room", "/", "or",
   "-", "#", ":", "Ship", "to:", "First", "Name:", "Address", "2:", "Country:", "USA", "Germany",
   "(optional):", "Doe", "4", "555-0134", "217-555-0134", "62704", ",", "\n",
+  "Floor", "Floor:", "Ph:", "Apt/Suite:", "or:", "N/A", "Address line 1:", "Address line 2:",
+  "State/Province:", "ZIP", "code:",
 ]
 
 test "no jumble of captions drops anything else" (choices: List<u8>) {
