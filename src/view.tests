@@ -802,3 +802,25 @@ test "a floor's caption and further apartment captions are on the label" {
   expect label_file("0001") == "Jane Doe\n12 Main St {apartment}\nSpringfield, IL 62704\n"
   expect saved()[0].apartment == apartment and saved()[0].leftovers == []
 }
+
+fn jane_of(company: Str) -> Text { "Jane Doe\n{company}\n12 High Street\nLondon\nN1 9GU" }
+
+test "words that may be different apartments are pointed out, though they have no digit" {
+  (layout, first, second) = each(
+    (jane_in("?"), "Upstairs", "Downstairs"),
+    (jane_in("?"), "Space A", "Space B"),
+    (jane_of("?"), "Garden Flat", "Attic Flat"),
+    (sophie_at("? - 1450 Oak St"), "UPH", "LPH"),
+  )
+  var clerk = Clerk()
+  for place in [first, second] { clerk.save(layout.replace("?", place)) }
+  expect clerk.offered() == [1] and not clerk.screen.contains("same address")
+  expect clerk.sees(["may be different apartments", "contact 1: {first}", "In the form: {second}"])
+}
+
+test "with the same such words, or none on one side, it's the same address" {
+  var clerk = Clerk()
+  clerk.save(jane_in("Upstairs"))
+  clerk.save(jane_in(each("UPSTAIRS.", "")))
+  expect clerk.sees(["Like name, same address."]) and not clerk.screen.contains("differ")
+}
