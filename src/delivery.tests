@@ -490,3 +490,35 @@ test "the captions of a second address add nothing to the apartment" {
   jane = pasted("Jane Doe\n12 Main St\nApt: 4\nSalem OR 97301\n{other}\nApt: 7\nFloor: 2")
   expect jane.apartment == "4" and jane.leftovers == [other, "Apt: 7", "Floor: 2"]
 }
+
+test "two unknown names for a door are never the same address, whatever they're taken for" {
+  doors = ["Upstairs", "Downstairs", "Garden Flat", "Space A", "Space B", "Space 7", "at the back"]
+  layouts_of_one_place = each(
+    [
+      "?\n12 Main St\nSalem OR 97301",
+      "12 Main St\n?\nSalem OR 97301",
+      "12 Main St, Salem OR 97301, ?",
+    ],
+    [
+      "?\n7 High St\nLondon\nN1 9GU",
+      "7 High St\n?\nLondon\nN1 9GU",
+      "7 High St\nLondon\nN1 9GU\n?",
+    ],
+  )
+  homes = doors.map(door => {
+    layouts_of_one_place.map(
+      layout => pasted("Name: Jane Doe\n{layout.replace("?", door)}\n555-0134")
+    )
+  })
+
+  for index, ours in homes {
+    for other, theirs in homes {
+      for saved in ours {
+        for entry in theirs {
+          expected: Reason = if index == other { :name_and_address } else { :name_and_fields }
+          expect (saved, entry, reason(saved, entry)) == (saved, entry, some(expected))
+        }
+      }
+    }
+  }
+}
