@@ -1,11 +1,8 @@
 # Notes
 
 ## Open questions
-- Should the screen stop saying "same address" whenever both sides have leftovers that differ, or
-  companies that differ? Here only leftovers with a digit count, as the owner asked. So rule 3 fails
-  for `Space A` and `Space B`, `Upstairs` and `Downstairs`, and "deliver to Apt A" and "Apt B", and for
-  what's taken for a company: `Garden Flat` and `Attic Flat`, `UPH - 1450` and `LPH - 1450`. The
-  wider rule would also warn about "Thanks!" and "Regards".
+- Should a district count toward the warning, as a company does? Here it does, for rule 3's sake:
+  `Garden Flat` on the line after a British street is taken for the locality.
 - Should the captions of a second address add to the apartment? Here they don't. Once another street
   follows the postal code, as in a billing address, a further `Apt: 7` or `Floor: 2` is left over.
   Otherwise the label would read "Apt 4, Apt 7".
@@ -26,7 +23,8 @@
 1. Nothing that I paste goes missing: what isn't put in a field stays on the screen as a leftover.
    A word that may be part of a name or a town never vanishes from the middle of a line.
 2. Switching countries never loses or changes what I typed, and pasting never overwrites it.
-3. Two different apartments are never called the same address, from the paste to the duplicate screen.
+3. Two different apartments are never called the same address, from the paste to the duplicate screen,
+   even when the form took them for leftovers or companies.
 4. No saved contact changes unless I confirm a merge, and then only that one, in the way I chose.
 5. A contact that I was told is saved stays saved, even if the power fails or a colleague saves too.
 6. A label has the fields in the order of its country's template, and never leaves off the apartment.
@@ -85,8 +83,9 @@
   in "Jane Doe, B - 12 Main St" is an apartment, and the one in "Doe, B - 12 Main St" isn't.
 - A floor may be spelled out, so "Second Floor" is "2nd floor". A letter or a Roman numeral by itself
   after the street or the apartment belongs to it, and so does the end of "Apt 4 East" or "Apt 4 AA".
-- Leftovers with a digit are compared letter for letter, in any order. Towns that have different
-  numbers in them, or start with different lone letters, are different towns.
+- Leftovers with a digit are compared letter for letter, in any order. A text that's one side's company
+  and the other's leftover gives no warning.
+- Towns that have different numbers in them, or start with different lone letters, are different towns.
 - A merge starts with the saved values, and fills their blanks. If the customer seems to have moved,
   or the towns disagree, it starts with one whole address: the form's if that has a street. It starts
   with the form's country if a leftover names that, or if the saved contact has no postal code and the

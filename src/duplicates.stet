@@ -4,7 +4,7 @@ import ./addresses { Address, Relation, apartments_differ }
 import ./contact { Contact }
 import ./names { titles }
 import ./spelling { are_close, tokens }
-import ./lexicon { Lexicon }
+import ./lexicon { Lexicon, key_of }
 import ./template { Template }
 
 const company_abbreviations = Lexicon("Limited/Ltd, Company/Co, Brothers/Bros, International/Intl")
@@ -21,7 +21,7 @@ pub table Reason    | text: Str {
 }
 
 // `saved` is the contact as it was when it was compared.
-pub data Duplicate { position: Size, saved: Contact, reason: Reason, leftovers_differ: Bool }
+pub data Duplicate { position: Size, saved: Contact, reason: Reason, extras_differ: Bool }
 
 pub data Findings {
   duplicates: List<Duplicate> = [],
@@ -75,11 +75,14 @@ pub fn find(contacts: [Contact], entry: Contact, country: Template) -> Findings 
   claim every found in result.duplicates {
     if found.reason is :name_and_address | :address_and_phone {
       not have_different_numbers(entry.leftovers, found.saved.leftovers)
+        and not have_own_words(extra_keys(entry), extra_keys(found.saved))
     }
   }
 
   claim every found in result.duplicates {
-    found.leftovers_differ == have_different_numbers(entry.leftovers, found.saved.leftovers)
+    found.extras_differ
+      == (have_different_numbers(entry.leftovers, found.saved.leftovers)
+        or have_own_words(extra_keys(entry), extra_keys(found.saved)))
   }
 
   claim every found in result.duplicates { contacts.get(found.position) == found.saved }
@@ -87,6 +90,7 @@ pub fn find(contacts: [Contact], entry: Contact, country: Template) -> Findings 
   address = Address(entry, country)
   (name, company) = (name_words(entry.name), name_words(entry.company))
   number = dialed(entry.phone)
+  keys = extra_keys(entry)
   var findings = Findings {}
   for position, saved in contacts {
     invariant every found in findings.duplicates { found.position < position }
@@ -112,9 +116,10 @@ pub fn find(contacts: [Contact], entry: Contact, country: Template) -> Findings 
     if not is_name_alike and phones != :same { continue }
     saved_address = Address(saved, country)
     relation = addresses.compare(address, saved_address, country)
-    leftovers_differ = numbers_differ(entry.leftovers, saved.leftovers)
-    if reason_for(is_name_alike, relation, phones, leftovers_differ) is some(reason) {
-      findings.duplicates.push(Duplicate { position, saved, reason, leftovers_differ })
+    extras_differ =
+      numbers_differ(entry.leftovers, saved.leftovers) or words_differ(keys, extra_keys(saved))
+    if reason_for(is_name_alike, relation, phones, extras_differ) is some(reason) {
+      findings.duplicates.push(Duplicate { position, saved, reason, extras_differ })
     } else if is_name_alike and relation == :other_apartment {
       is_near = phones == :same or addresses.is_same_street(address, saved_address, country)
       if is_near { findings.neighbor = position }
@@ -162,6 +167,31 @@ fn numbers_differ(first: [Text], second: [Text]) -> Bool {
     or second.any(text => has_digit(text) and not in_first.has(text))
 }
 
+// An apartment that isn't recognized is taken for one of these.
+pub fn extras(contact: Contact) -> List<Text> {
+  ([contact.company, contact.district] + contact.leftovers).filter(text => not text.is_blank())
+}
+
+pub fn extra_keys(contact: Contact) -> Set<Text> {
+  // No leftover, company or district is overlooked, unless it has no letter or digit.
+  claim every text in [contact.company, contact.district] + contact.leftovers {
+    text.is_blank() or key_of(text).is_empty() or result.has(key_of(text))
+  }
+
+  Set.of(extras(contact).map(text => key_of(text)).filter(key => not key.is_empty()))
+}
+
+// Each side has one that the other lacks.
+spec fn have_own_words(first: Set<Text>, second: Set<Text>) -> Bool {
+  (any key in first { not second.has(key) }) and (any key in second { not first.has(key) })
+}
+
+fn words_differ(first: Set<Text>, second: Set<Text>) -> Bool {
+  claim result == have_own_words(first, second)
+
+  not first.has_all(second) and not second.has_all(first)
+}
+
 pub fn has_digit(text: Str) -> Bool { text.chars.any(char => unicode.is_digit(char)) }
 
 type Phones = same | different | unknown
@@ -170,7 +200,7 @@ table reason_for(
   is_name_alike: Bool,
   address: Relation,
   phones: Phones,
-  leftovers_differ: Bool,
+  extras_differ: Bool,
 ) -> Reason? {
   _     | :other_apartment   | _        | _     => none
   true  | :same              | _        | false => :name_and_address

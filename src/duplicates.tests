@@ -27,8 +27,10 @@ test "another person at the same address is another customer" {
 }
 
 test "companies are compared when there aren't two names" {
-  other = each(named("", "Acme Bros. Ltd"), named("Acme Brothers"), named("Al", "ACME"))
-  expect reason(named("", "Acme Brothers Limited"), other) == :name_and_address
+  acme = named("", "Acme Brothers Limited")
+  expect reason(acme, each(named("", "Acme Bros. Ltd"), named("Al", "ACME"))) == :name_and_fields
+  expect reason(acme, each(named("Acme Brothers"), named("Al", "ACME Brothers, Limited")))
+    == :name_and_address
 }
 
 test "the phone backs up a name or an address, however it's written" {
@@ -62,11 +64,16 @@ test "the surest duplicate comes first" {
 
 fn leaving(leftovers: [Text]) -> Contact { Contact { ..jane(), leftovers: copy leftovers } }
 
-test "leftovers only count if both contacts have some with a digit" {
+test "leftovers count if both sides have some with a digit, or each has one that the other lacks" {
   saved = leaving(["Space 14", "Order 7", "Thanks!"])
-  same = each(leaving([]), leaving(["Hi"]), leaving(["Order 7", "Space 14", "Order 7"]))
+  same = each(leaving([]), leaving(["THANKS", "--"]), leaving(["Order 7", "Space 14", "Order 7"]))
   expect reason(saved, same) == :name_and_address
-  other = each(leaving(["Space 14"]), leaving(["Space 15", "Order 7"]), leaving(["Space １５"]))
+  other = each(
+    leaving(["Space 14"]),
+    leaving(["Space 15", "Order 7"]),
+    leaving(["Space １５"]),
+    leaving(["Hi"]),
+  )
   expect reason(saved, other) == :name_and_fields
   expect reason(saved, Contact { ..other, name: "Al Roe" }) == :fields_and_phone
 }

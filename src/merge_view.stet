@@ -11,11 +11,15 @@ fn merge_screen(edit app: App, review: Review) {
   ui.panel(title, height: :fill, gap: 1, () => {
     ui.column(style: warning, () => {
       ui.text(merge.duplicate.reason.text)
-      if merge.duplicate.leftovers_differ {
-        (saved, entered) = (merge.duplicate.saved.leftovers, merge.entry.leftovers)
+      if merge.duplicate.extras_differ {
+        (saved, entered) = (merge.duplicate.saved, merge.entry)
         ui.text("The leftovers differ, and may be different apartments. A merge keeps both.")
-        leftover_side("Saved as contact {number}", saved, entered)
-        leftover_side("In the form", entered, saved)
+        if saved.company != entered.company or saved.district != entered.district {
+          ui.text("That includes the company and the district, but of those it keeps one.")
+        }
+
+        extras_side("Saved as contact {number}", saved, entered)
+        extras_side("In the form", entered, saved)
       }
     })
 
@@ -33,7 +37,7 @@ fn merge_screen(edit app: App, review: Review) {
     })
 
     leftovers = merge.merged().leftovers.join("; ")
-    if not leftovers.is_empty() and not merge.duplicate.leftovers_differ {
+    if not leftovers.is_empty() and not merge.duplicate.extras_differ {
       ui.label("Leftovers kept: {leftovers}", style: muted)
     }
   })
@@ -48,11 +52,28 @@ fn merge_screen(edit app: App, review: Review) {
   footer(app, "↑↓ field  ←→ choose  Enter merge  n save as new{next}  Esc back")
 }
 
-// The numbers that only this side has come first, in case there's no room for the rest.
-fn leftover_side(side: Str, leftovers: [Text], others: [Text]) {
-  in_both = Set.of(others)
-  ordered = leftovers.sorted_by(text => (not has_digit(text), in_both.has(text), text.size))
-  ui.column(height: :at_most(2), () => ui.text("  {side}: {ordered.join("; ")}"))
+// What only this side has comes first, in case there's no room for the rest.
+fn extras_side(side: Str, ours: Contact, theirs: Contact) {
+  (texts, keys) = (Set.of(extras(theirs)), extra_keys(theirs))
+  var numbers = List<Text>(), words = List<Text>(), shared = List<Text>()
+  for text in extras(ours).sorted_by(text => text.size) {
+    if has_digit(text) and not texts.has(text) {
+      numbers.push(text)
+    } else if not keys.has(key_of(text)) and not key_of(text).is_empty() {
+      words.push(text)
+    } else {
+      shared.push(text)
+    }
+  }
+
+  // Numbers and words take turns, so that neither crowds out the other.
+  var ordered = List<Text>()
+  for at in 0..max(numbers.size, words.size) {
+    if at < numbers.size { ordered.push(numbers[at]) }
+    if at < words.size { ordered.push(words[at]) }
+  }
+
+  ui.column(height: :at_most(2), () => ui.text("  {side}: {(ordered + shared).join("; ")}"))
 }
 
 fn row_caption(row: Row) -> Str {

@@ -9,9 +9,9 @@ import extra/term_ui as ui
 import extra/tui { Style }
 import ./app { App, Review, TemplateEdit }
 import ./book { Book }
-import ./contact { Field }
+import ./contact { Contact, Field }
 import ./directory { Directory, summary }
-import ./duplicates { has_digit }
+import ./duplicates { extra_keys, extras, has_digit }
 import ./label
 import ./lexicon { key_of }
 import ./merge { Merge, Row, value_in }

@@ -824,3 +824,14 @@ test "with the same such words, or none on one side, it's the same address" {
   clerk.save(jane_in(each("UPSTAIRS.", "")))
   expect clerk.sees(["Like name, same address."]) and not clerk.screen.contains("differ")
 }
+
+test "the words that differ are in sight among many numbers, and so is every field" {
+  var clerk = Clerk()
+  for order, company in ["Garden Flat", "Attic Flat"] {
+    leftovers = List.filled_by(20, index => "Order {order}{index}")
+    clerk.app.form.entry = Contact { ..jane(), company, district: "East", leftovers }
+    clerk.press(ctrl_s)
+  }
+
+  expect clerk.sees(["keeps one", "Garden Flat", "In the form:", "Attic Flat", "Country", "Phone"])
+}
