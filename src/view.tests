@@ -835,3 +835,12 @@ test "the words that differ are in sight among many numbers, and so is every fie
 
   expect clerk.sees(["keeps one", "Garden Flat", "In the form:", "Attic Flat", "Country", "Phone"])
 }
+
+test "Lot 4 Unit 2 isn't Unit 4 Lot 2, but it's Lot 4 Apt 2" {
+  var clerk = Clerk()
+  clerk.save(jane_in("Lot 4 Unit 2"))
+  clerk.save(jane_in("Unit 4 Lot 2"))
+  expect clerk.offered() == [] and clerk.sees(["Saved as contact 2.", "a different apartment"])
+  clerk.save(jane_in("Lot 4 Apt 2"))
+  expect clerk.offered() == [1] and clerk.sees(["Like name, same address."])
+}
