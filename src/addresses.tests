@@ -189,3 +189,42 @@ test "two houses in one street aren't two apartments" (first: u16, second: u16) 
     == :different
   expect relation(at("12 {street} {first}"), at("12 {street} {second}")) == :other_apartment
 }
+
+test "one apartment word with two different numbers or letters tells two addresses apart" {
+  (first, second) = each(("4", "2"), ("A", "B"), ("4A", "4B"), ("4", "4B"), ("1-2", "1-3"))
+  words = ["Lot", "Unit", "Apt", "Suite", "Room"]
+  for one in words {
+    for other in words.filter(word => word != one) {
+      saved = at("12 Main St", "{one} {first} {other} {second}")
+      spelled = one.replace("Apt", "APARTMENT").replace("Suite", "Ste.")
+      for entry in [
+        at("12 Main St", "{other} {first} {spelled} {second}"),
+        at("12 Main St", "#{first}, {one} No. {second}"),
+        at("12 Main St {other} {first} {one} {second}"),
+        Contact { ..at("12 Main St", "Flat {first}"), leftovers: ["{one}: {second}"] },
+      ] {
+        expect (saved, entry, relation(saved, entry)) == (saved, entry, :other_apartment)
+      }
+
+      for same in [
+        "{spelled} {first}, Flat {second}",
+        "{one} {first} #{second}",
+        "{one} {first}, {second}",
+      ] {
+        expect (saved, same, relation(saved, at("12 Main St", same))) == (saved, same, :same)
+      }
+    }
+  }
+}
+
+test "a word's number may still be written in many ways" {
+  (first, second) = each(
+    ("Apt 4B", "Apt 4, B"),
+    ("Apt 4-5", "Apt. 4 - 5"),
+    ("Apt 4, 2nd floor", "Apt 4 Second Floor"),
+    ("Suite No. 200", "Suite #200"),
+    ("Apt/Suite 4", "Suite 4"),
+    ("Lot 4 Unit 4", "Unit 4 Lot 4"),
+  )
+  expect relation(at("12 Main St", first), at("12 Main St", second)) == :same
+}
