@@ -16,8 +16,6 @@
   wrong country, paste it again under the right one, and merge.
 - What counts as one of the world's countries? src/world.txt has the sovereign states, the parts of
   the United Kingdom, and some territories that are addressed like countries, such as Hong Kong.
-- Are "Lot 4 Unit 2" and "Unit 4 Lot 2" different apartments? Here they're called the same, since a
-  template's apartment words stand for each other. Moving Lot to `floor words` tells them apart.
 
 ## Rules that must always hold
 1. Nothing that I paste goes missing: what isn't put in a field stays on the screen as a leftover.
@@ -77,6 +75,8 @@
   phone or a remark. So does a second number or a letter in the street: 4/12 isn't 5/12, and 12A isn't
   12B. 302-1450 is apartment 302 of house 1450, unless the address gives another apartment. Up to four
   letters may take the place of the 302, as in UPH-1450.
+- If one apartment word stands in both with different numbers or letters, they're different
+  apartments: "Lot 4 Unit 2" is "Lot 4 Apt 2", but not "Unit 4 Lot 2". Apt and Apartment are one word.
 - A number that's said to be something else, as in "Tracking number 77" or "Parking lot: 7", is no
   apartment, unless it's in a field.
 - "Apt 4 - B", "Apt 4 / 5", "Apt - 4" and "Apt 101-1020" go in the apartment field whole. The letter

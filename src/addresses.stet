@@ -15,6 +15,10 @@ const ordinal_endings = Lexicon("st, nd, rd, th")
 pub data Address {
   // This is empty if no apartment is given.
   apartment: List<Text>,
+  // The numbers or letters that follow each apartment word, as 4 follows Lot in "Lot 4 Unit 2".
+  by_word: Map<Text, List<Text>>,
+  // The apartment with those words left in, so that "Suite B #4" is known to be "Ste B-4".
+  wording: List<Text>,
   // The street's numbers, with their letters.
   numbers: List<Text>,
   // The 4 of "4/12 Main St" or "4-12 Main St", which `numbers` starts with too.
@@ -79,8 +83,12 @@ pub fn Address.new(contact: Contact, country: Template) -> Address {
 
   region = key_of(contact.region)
   has_spare_number = numbers.size > 1 + Int(is_street_numbered)
+  elsewhere = apartments_elsewhere(contact, country)
+  parts = ([contact.apartment] + elsewhere).flat_map(phrase => parts_of(phrase, country))
   Address {
-    apartment: apartment_of(contact, country),
+    apartment: apartment_of(contact.apartment, elsewhere, country),
+    by_word: marks_by_word(parts, country),
+    wording: parts.flat_map(part => part),
     numbers,
     before_house,
     has_spare_number,
@@ -114,10 +122,7 @@ pub fn Address.door(self) -> List<Text> {
 }
 
 // An apartment counts wherever it was written, even if that's in the street or among the leftovers.
-fn apartment_of(contact: Contact, country: Template) -> List<Text> {
-  claim apartment_tokens(contact.apartment, country).is_prefix_of(result)
-
-  var phrases: List<List<Text>> = [apartment_tokens(contact.apartment, country)]
+fn apartments_elsewhere(contact: Contact, country: Template) -> List<Text> {
   fields: List<Field> = [:person, :company, :street, :district, :town, :region]
 
   texts = fields.map(field => Text(contact.get(field))) + [after_code(contact.postal_code)]
@@ -128,24 +133,72 @@ fn apartment_of(contact: Contact, country: Template) -> List<Text> {
     not (is_number and contact.has(:apartment)) and not captions.asks_for_apartment(text, country)
   })
 
-  elsewhere = texts.flat_map(text => apartments_in(text, :field, country))
+  texts.flat_map(text => apartments_in(text, :field, country))
     + leftovers.flat_map(text => apartments_in(text, :loose_text, country))
+}
+
+fn apartments_in(text: Str, source: apartments.Source, country: Template) -> List<Text> {
+  split = Paste(text)
+  apartments.find(split, country, source).map(span => split.written(span))
+}
+
+fn apartment_of(field: Str, elsewhere: [Text], country: Template) -> List<Text> {
+  claim apartment_tokens(field, country).is_prefix_of(result)
+
+  var phrases: List<List<Text>> = [apartment_tokens(field, country)]
   spec own = phrases[0]
   for phrase in elsewhere {
     invariant phrases.first() == own
 
-    phrases.push_unique(phrase)
+    phrases.push_unique(apartment_tokens(phrase, country))
   }
 
   proof flat_map_join(phrases[..1], phrases[1..], phrase => phrase)
   phrases.flat_map(phrase => phrase)
 }
 
-fn apartments_in(text: Str, source: apartments.Source, country: Template) -> List<List<Text>> {
-  split = Paste(text)
-  apartments.find(split, country, source).map(span => {
-    apartment_tokens(split.at(span).map(word => word.text).join(" "), country)
-  })
+// In "Suite No. 4", the number goes with Suite.
+fn marks_by_word(parts: [List<Text>], country: Template) -> Map<Text, List<Text>> {
+  var found = Map<Text, List<Text>>()
+  for part in parts {
+    word = part[0]
+    if not country.apartment_words.has(word) { continue }
+    marks = part.filter(token => not country.apartment_words.has(token))
+    if not marks.is_empty() { found.get_or_insert(word, []).push(marks.join(" ")) }
+  }
+
+  for _, edit marks in found {
+    marks.sort()
+    marks.dedup()
+  }
+
+  found
+}
+
+// A part ends at the next apartment or floor word, or at a number that's set off from it, as the 2
+// is in "Lot 4 #2", "Lot 4, 2" and "Apt 4 2nd floor". Apartment words get their first spelling.
+fn parts_of(phrase: Str, country: Template) -> List<List<Text>> {
+  text = Paste(phrase)
+  var parts = List<List<Text>>(), has_mark = false
+  for at, word in text.words {
+    written = with_digits(word.text)
+    is_floor = country.floor_words.has(text.key(at + 1)) and not word.is_number()
+    is_set_off = written[0] == '#'
+      or (written[0].is_digit() and (text.starts_part(at) or is_floor))
+      or (word.key.size == 1
+        and text.starts_part(at)
+        and at > 0
+        and not text.words[at - 1].has_digit())
+    for index, token in tokens(written) {
+      is_word = country.apartment_words.has(token)
+      starts_part = is_word or country.floor_words.has(token) or (is_set_off and index == 0)
+      if parts.is_empty() or (has_mark and starts_part) { parts.push([]) }
+      parts[parts.size - 1].push(country.apartment_words.spellings_of(token).first() else token)
+      has_mark = not is_word
+    }
+  }
+
+  parts
 }
 
 // Leaves out the start of a postal code, which may look like an apartment, as "RM1 2AB" does.
@@ -203,6 +256,15 @@ pub fn apartments_differ(first: Address, second: Address) -> Bool {
     and first.apartment != second.apartment
 }
 
+// One apartment word stands in both, with different numbers or letters.
+pub fn words_disagree(first: Address, second: Address) -> Bool {
+  claim if first == second { not result }
+
+  first.wording != second.wording and first.by_word.keys().any(word => {
+    second.by_word.has(word) and first.by_word.get(word) != second.by_word.get(word)
+  })
+}
+
 // Each gives an apartment, under its own word or before the house number, and they aren't the same.
 // That leaves out "104-20 Queens Blvd" with and without "Apt 4", and "Unit 4-12" beside "4-12".
 pub spec fn are_other_apartments(first: Address, second: Address) -> Bool {
@@ -227,6 +289,7 @@ pub fn compare(first: Address, second: Address, country: Template) -> Relation {
   // Different apartments are never the same address, however well the rest matches.
   claim if apartments_differ(first, second) { result == :other_apartment }
   claim if are_other_apartments(first, second) { result == :other_apartment }
+  claim if words_disagree(first, second) { result == :other_apartment }
 
   // Nor is an address with any other number, even one that wasn't taken for an apartment.
   claim if result == :same {
@@ -234,7 +297,9 @@ pub fn compare(first: Address, second: Address, country: Template) -> Relation {
   }
 
   // With the same apartment or none, it takes a number besides the house's to be another.
-  claim if first.apartment == second.apartment and first.door() == second.door() {
+  claim if first.apartment == second.apartment
+      and first.door() == second.door()
+      and not words_disagree(first, second) {
     result != :other_apartment or (first.has_spare_number and second.has_spare_number)
   }
 
@@ -243,7 +308,7 @@ pub fn compare(first: Address, second: Address, country: Template) -> Relation {
     result == if first.street == [] { :one_has_no_street } else { :same }
   }
 
-  if apartments_differ(first, second) { return :other_apartment }
+  if apartments_differ(first, second) or words_disagree(first, second) { return :other_apartment }
 
   // A second number in the street may be an apartment.
   (first_marks, second_marks) = (first.apartment + first.numbers, second.apartment + second.numbers)

@@ -223,6 +223,7 @@ test "a word's number may still be written in many ways" {
     ("Apt 4-5", "Apt. 4 - 5"),
     ("Apt 4, 2nd floor", "Apt 4 Second Floor"),
     ("Suite No. 200", "Suite #200"),
+    ("Suite B #4", "Ste B-4"),
     ("Apt/Suite 4", "Suite 4"),
     ("Lot 4 Unit 4", "Unit 4 Lot 4"),
   )

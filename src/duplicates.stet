@@ -55,6 +55,10 @@ pub fn find(contacts: [Contact], entry: Contact, country: Template) -> Findings 
     not addresses.are_other_apartments(Address(entry, country), Address(found.saved, country))
   }
 
+  claim every found in result.duplicates {
+    not addresses.words_disagree(Address(entry, country), Address(found.saved, country))
+  }
+
   // Nor is one with another number in its apartment field, whatever is read from the other fields.
   claim every found in result.duplicates {
     if addresses.is_plain_number(entry.apartment, country)
