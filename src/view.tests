@@ -844,3 +844,20 @@ test "Lot 4 Unit 2 isn't Unit 4 Lot 2, but it's Lot 4 Apt 2" {
   clerk.save(jane_in("Lot 4 Apt 2"))
   expect clerk.offered() == [1] and clerk.sees(["Like name, same address."])
 }
+
+test "a country's name after the town stops the save" {
+  (text, town, name) = each(
+    ("Marco Rossi\nVia Roma 10\n20121 Milano Italy", "Milano", "Italy"),
+    ("Ana Ruiz\nCalle Mayor 5\n28013 Madrid (Spain)", "Madrid", "Spain"),
+  )
+  var clerk = Clerk()
+  clerk.save(text)
+  expect label_file("0001") is none and saved() == []
+  expect clerk.app.form.entry.town == town and clerk.sees(["Not saved: a leftover names {name}."])
+}
+
+test "West Jordan is still a town in the United States" {
+  var clerk = Clerk()
+  clerk.save("Jane Doe\n12 Main St\nWest Jordan, UT 84084")
+  expect (saved()[0].country, saved()[0].town) == ("United States", "West Jordan")
+}
