@@ -6,8 +6,6 @@
 - Should the captions of a second address add to the apartment? Here they don't. Once another street
   follows the postal code, as in a billing address, a further `Apt: 7` or `Floor: 2` is left over.
   Otherwise the label would read "Apt 4, Apt 7".
-- Should more ways of naming a country stop a save? Here `20121 Milano Italy`, `Madrid (Spain)`,
-  `Country/Region: Italy` and `Italia` don't, and each is labeled GERMANY unless the clerk notices.
 - Should a country that's added wait for its name before a paste is taken for it? Here it keeps the
   postal codes of the one it was copied from, and wins a tie if it comes first in the alphabet. Once
   Austria is copied from Germany, a Berlin address that doesn't say Germany is sorted for Austria.
@@ -39,6 +37,10 @@
   unless it has a caption or follows a postal code of its own.
 - A country's name is a leftover by itself if it follows "Country:", or comes after the town and
   isn't the end of a remark such as "Thanks, Jordan".
+- So is another country's name that follows both the postal code and the town and ends their line,
+  with or without brackets, even after a remark. A phone or an email address may follow it. It stays
+  in a person's name of several words, in a town such as "West Jordan", and in a town whose region the
+  template lists.
 - Two numbers with a dash, just before a street's name, are an apartment and a house number, and
   stay in the street as written. After "Unit" or "#", the first goes in the apartment field. They're
   a phone if they follow a phone's caption, or if the street has a number of its own.

@@ -7,6 +7,7 @@ import ./contact { Contact, Field }
 import ./double_numbers
 import ./lexicon { key_of }
 import ./names
+import ./other_countries
 import ./paste { Paste, Sorted, Span, Word, is_separator, unquoted }
 import ./phones
 import ./postal
@@ -53,6 +54,7 @@ fn guess(pasted: Str, country: Template) -> Sorted {
   text = unquoted(pasted)
   words = Paste(text)
   var placed = place_words(words, country)
+  other_countries.place(edit placed, country)
   caption_words.settle(edit placed, words, country)
   var sorted = placed.gather(country.name)
   sorted.understood.push(">".repeat(pasted.size - text.size))
