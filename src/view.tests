@@ -861,3 +861,12 @@ test "West Jordan is still a town in the United States" {
   clerk.save("Jane Doe\n12 Main St\nWest Jordan, UT 84084")
   expect (saved()[0].country, saved()[0].town) == ("United States", "West Jordan")
 }
+
+test "Austria doesn't take Berlin once it's been copied from Germany" {
+  var clerk = Clerk()
+  clerk.press("{f2}germany\r{f2}Austria\r{ctrl_s}")
+  (ending, name) = each(("", "Germany"), ("\nAustria", "Austria"))
+  var later = Clerk()
+  later.paste("Max Weber\nHauptstraße 5\n10115 Berlin{ending}")
+  expect later.app.form.entry.country == name and later.sees(["Sorted for {name}"])
+}
