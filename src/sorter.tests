@@ -496,3 +496,21 @@ test "nor is a surname dropped for being a name of the form's country" {
   expect sorted("Ann\tEngland\t01632 960123\t7 High St\tLondon\tN1 9GU", "UK").contains("England")
   expect sorted("Jan, Holland\nKerkweg 2\n1015 CS Amsterdam", "Netherlands").contains("Holland")
 }
+
+test "a copy of a country only gets a paste that names it, or whose form is on it" {
+  added_name = each("Atlantis", "Zembla")
+  for (name, pasted) in samples {
+    added = template.parse(added_name, country(name).source)
+    var known = built_in
+    known.put(added)
+    for current in known.all {
+      expected = if current.name == added_name { added_name } else { name }
+      expect (pasted, guess_country(pasted, known.all, current)) == (pasted, expected)
+    }
+
+    // A copy that's made in the program doesn't have the original's other names.
+    known.put(template.parse(added_name, added.source.replace("also called", "# also called")))
+    named = "{pasted.trim_suffix("\nScotland")}\n{added_name}"
+    expect (pasted, guess_country(named, known.all, country(name))) == (pasted, added_name)
+  }
+}
