@@ -6,9 +6,6 @@
 - Should the captions of a second address add to the apartment? Here they don't. Once another street
   follows the postal code, as in a billing address, a further `Apt: 7` or `Floor: 2` is left over.
   Otherwise the label would read "Apt 4, Apt 7".
-- Should a country that's added wait for its name before a paste is taken for it? Here it keeps the
-  postal codes of the one it was copied from, and wins a tie if it comes first in the alphabet. Once
-  Austria is copied from Germany, a Berlin address that doesn't say Germany is sorted for Austria.
 - Should a country's name among a *saved* contact's leftovers stop a merge or a reprint? Here only
   the form's leftovers do, since a saved one can't be dropped. To mend a contact that's under the
   wrong country, paste it again under the right one, and merge.
@@ -35,6 +32,8 @@
   no template is taken for the one that it's most like, and its name is left over. A name that comes
   before a region and a postal code, as Holland does before "MI 49423", doesn't choose the country,
   unless it has a caption or follows a postal code of its own.
+- When countries fit a paste equally well, the form's wins, then one that comes with the program, and
+  then an added one. A paste that names an added country gets it.
 - A country's name is a leftover by itself if it follows "Country:", or comes after the town and
   isn't the end of a remark such as "Thanks, Jordan".
 - So is another country's name that follows both the postal code and the town and ends their line,

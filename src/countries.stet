@@ -22,6 +22,11 @@ pub fn built_in() -> Countries {
   countries
 }
 
+// It still is once its template has been edited.
+pub fn is_built_in(name: Str) -> Bool {
+  built_in_files.any(((file_name, _)) => file_name == "{name}.txt")
+}
+
 // Adds a template, in place of any that has its name.
 pub fn Countries.put(edit self, take added: Template) {
   require added.prints(:apartment) and added.prints(:street)

@@ -4,6 +4,7 @@ import ./apartments
 import ./caption_words
 import ./captions
 import ./contact { Contact, Field }
+import ./countries { is_built_in }
 import ./double_numbers
 import ./lexicon { key_of }
 import ./names
@@ -188,13 +189,15 @@ fn is_internet_address(word: Str) -> Bool {
 }
 
 // Returns the country whose template makes the most sense of the text. That's `current`, unless
-// another fits better and has its name or its kind of postal code there.
+// another fits better and has its name or its kind of postal code there. Of others that fit equally
+// well, one that comes with the program wins.
 pub fn guess_country(pasted: Str, candidates: [Template], current: Template) -> Text {
   words = Paste(unquoted(pasted))
-  placings = candidates.map(country => place_words(copy words, country))
+  ranked = candidates.sorted_by(country => not is_built_in(country.name))
+  placings = ranked.map(country => place_words(copy words, country))
   address_end = placings.filter_map(placed => region_and_code_end(placed)).max() else 0
   var best: Text = current.name, best_fit = fit(place_words(words, current), current, address_end)
-  for index, country in candidates {
+  for index, country in ranked {
     placed = placings[index]
     is_plausible = is_named(placed, address_end) or placed.has(:postal_code)
     if is_plausible and fit(placed, country, address_end) > best_fit {
