@@ -3,9 +3,9 @@
 ## Open questions
 - Should a district count toward the warning, as a company does? Here it does, for rule 3's sake:
   `Garden Flat` on the line after a British street is taken for the locality.
-- Should the captions of a second address add to the apartment? Here they don't. Once another street
-  follows the postal code, as in a billing address, a further `Apt: 7` or `Floor: 2` is left over.
-  Otherwise the label would read "Apt 4, Apt 7".
+- Should the captions of a second address add to the apartment? Here they don't. Once the postal code
+  is followed by another street that has its own caption or postal code, as a billing address does, a
+  further `Apt: 7` or `Floor: 2` is left over. Otherwise the label would read "Apt 4, Apt 7".
 - Should a country's name among a *saved* contact's leftovers stop a merge or a reprint? Here only
   the form's leftovers do, since a saved one can't be dropped. To mend a contact that's under the
   wrong country, paste it again under the right one, and merge.
@@ -53,7 +53,7 @@
 - A floor word's caption, or a further apartment caption, adds to the apartment in the paste's order.
   Each part is then written with its caption's first word, unless it has an apartment or floor word
   already. In "Tea Room / Suite: 4" that's Suite. Floor, Level and Building are captions in any
-  country. "Re:" is never one, and "Ph:" is only before one word of up to four characters.
+  country. "Re:" is never one, and "Ph:" and "FL:" only are before something like 2 or B.
 - Of a caption that doesn't start its line, only "Tel", "Phone" and the word just before the colon may
   be dropped. Its other words are left over, even the Apt of "Apt/Suite:". All of it is, if its last
   word is no caption by itself, as in "Zip code:". So is the name of the form's country, if it's in

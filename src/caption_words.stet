@@ -36,7 +36,11 @@ pub fn settle(edit placed: Paste, pasted: Paste, country: Template) {
 fn keep_possible_names(edit placed: Paste, pasted: Paste, country: Template) {
   // In the middle of a line, what reads as a caption may be the end of a name or a town.
   for caption in placed.phrases(:marker) {
-    if pasted.starts_line(placed.words[caption.start].position) { continue }
+    // "Tel: No." is one caption.
+    follows_cue = not placed.starts_line(caption.start)
+      and placed.words[caption.start - 1].place == :marker
+      and phones.is_caption(placed.written(Span(caption.start - 1, caption.end)))
+    if pasted.starts_line(placed.words[caption.start - Int(follows_cue)].position) { continue }
     placed.put(doubtful_words(placed, caption, country), :aside)
   }
 

@@ -39,8 +39,12 @@ const meanings: List<(Lexicon, Meaning)> = [
   (Lexicon("country, Land, pays"), :country),
   (Lexicon("address, shipping address, address 1, ship to, send to, to"), :address),
   (Lexicon("Adresse, Anschrift, adres, recipient"), :address),
-  (Lexicon("address line 1, street address line 1"), :address_line(:first)),
+  (
+    Lexicon("address line 1, street address line 1, shipping address line 1"),
+    :address_line(:first),
+  ),
   (Lexicon("address line 2, street address line 2, address 2"), :address_line(:second)),
+  (Lexicon("shipping address line 2"), :address_line(:second)),
 ]
 
 // With a slash in it, each of these means what its first word does.
@@ -102,11 +106,16 @@ pub fn place(edit text: Paste, country: Template) {
     var end = caption.span.end
     while end < limit and (not text.starts_line(end) or end == added_break) { end += 1 }
 
-    // A single word below a field's caption is its value too.
-    is_below = end == caption.span.end and end < limit and text.starts_line(end + 1)
+    // A single word below a field's caption is its value too, but a town below "Floor:" isn't.
+    is_floor = is_floor_word(text.key(caption.span.start), country)
+    is_below = end == caption.span.end
+      and end < limit
+      and text.starts_line(end + 1)
+      and (not is_floor or may_be_floor(text, end, country) or says_none(text, end))
     if is_below and caption.meaning is :field(_) | :address_line(_) { end += 1 }
 
     line = Span(caption.span.end, end)
+    for at in line.start..line.end { text.words[at].is_captioned_floor = is_floor }
     is_repeated = caption.meaning is :field(field) and field != :apartment and filled.has(field)
     place_value(edit text, caption, line, is_repeated, country)
     if line.size() > 0 and text.words[line.start].place is :field(field) {
@@ -174,18 +183,28 @@ fn apartment_caption(text: Paste, last: Int, country: Template) -> Caption? {
   if is_sure_floor or not is_in_remark(text, span.start) { found } else { none }
 }
 
-// As are "Ph: 555-0134", unlike the penthouse in "PH: 2", and the end of "2nd floor: ring twice".
+// As are those in "Ph: 555-0134", "Miami, FL: 33101" and "2nd floor: ring twice", but not "PH: 2".
 fn is_false_floor(text: Paste, caption: Span, country: Template) -> Bool {
   (start, value) = (caption.start, caption.end)
   if phones.is_cue(text.key(start)) {
     is_one_word = not text.starts_part(value) and text.starts_part(value + 1)
-    return not is_one_word or text.key(value).size > max_door_size
+    return not is_one_word or not may_be_floor(text, value, country)
   }
+
+  if country.regions.has(text.key(start)) { return not may_be_floor(text, value, country) }
 
   is_floor_word(text.key(start), country)
     and not text.starts_part(start)
     and apartments.ordinals.has(text.key(start - 1))
     and not text.words[start - 1].is_number()
+}
+
+fn may_be_floor(text: Paste, at: Int, country: Template) -> Bool {
+  word = text.words.get(at) else return false
+  (word.has_digit() and word.key.size <= max_door_size)
+    or apartments.is_door_mark(word.key)
+    or apartments.ordinals.has(word.key)
+    or is_floor_word(word.key, country)
 }
 
 // Such a word names one part of an apartment, as in "Suite 4, Floor 3".

@@ -486,7 +486,7 @@ test "a caption that only looks like a floor's gives none" {
 }
 
 test "the captions of a second address add nothing to the apartment" {
-  other = each("Billing address: 9 Oak Rd", "9 Oak Rd")
+  other = each("Billing address: 9 Oak Rd", "9 Oak Rd, Boston 02101")
   jane = pasted("Jane Doe\n12 Main St\nApt: 4\nSalem OR 97301\n{other}\nApt: 7\nFloor: 2")
   expect jane.apartment == "4" and jane.leftovers == [other, "Apt: 7", "Floor: 2"]
 }
@@ -580,4 +580,29 @@ test "a town, a region, a street or a person that ends with such a name stays wh
   )
   expect pasted(text).leftovers == []
   expect pasted("Al Roe\n12 Main St\nSanta Fe, NM 87501 New Mexico").leftovers == ["New Mexico"]
+}
+
+test "a floor's caption takes nothing else off the label" {
+  expect pasted("Jane Doe\n12 Main St\nFloor: 3\nSalem OR 97301\nApt 4").apartment
+    == "Floor 3, Apt 4"
+  expect pasted("Jane Doe\n7 High St\nFloor:\nLondon\nN1 9GU").town == "London"
+  expect pasted("Jane Doe\n12 Main St\n{each("Salem, FL: 32701", "Ph: TBD")}").apartment == ""
+}
+
+test "only a street with a caption or a postal code of its own starts a second address" {
+  (line, apartment) = each(
+    ("2 Way Radio", "Floor 3"),
+    ("Item: 2 Way Radio", "Floor 3"),
+    ("Address line 2: PO Box 7", "Floor 3"),
+    ("Street: 9 Oak Rd", ""),
+    ("9 Oak Rd, Boston MA 02101", ""),
+  )
+  order = "Jane Doe\nAddress line 1: 12 Main St\nSalem OR 97301\n{line}\nFloor: 3"
+  expect pasted(order).apartment == apartment
+}
+
+test "the address lines may be called shipping lines, or split the street between them" {
+  lines = "Shipping address line 1: 12 Main St\nShipping address line 2: 4B"
+  expect label_of(pasted("Jane Doe\n{lines}\nSalem OR 97301")).contains("12 Main St Apt 4B")
+  expect pasted("Address line 1: 7\nAddress line 2: High St\nLondon\nN1 9GU").street == "7, High St"
 }

@@ -23,7 +23,9 @@ pub data Word {
   place: Place = :open,
   // Whether it's known to start a street, though it may look like a phone number or a postal code.
   is_house_number: Bool = false,
+  // These say what caption it's under.
   address_line: AddressLine? = none,
+  is_captioned_floor: Bool = false,
 }
 
 // The words from `start` up to but not including `end`.

@@ -97,7 +97,13 @@ fn street_line_end(placed: Paste) -> Int? {
 }
 
 // Moves the second address line to a line of its own. The doubling leaves room for its numbers.
-fn with_second_line_at(text: Paste, position: Int) -> Paste {
+fn with_second_line_at(text: Paste, street_end: Int) -> Paste {
+  // If it has the street itself, it only moves ahead of its caption.
+  before = text.words[..street_end].find_last_where(word => {
+    word.address_line != :second and word.place != :marker
+  })
+
+  position = (before else -1) + 1
   var words = text.words.map(word => {
     step = Int(word.address_line == :second)
     Word { ..word, line: word.line * 2 + step, part_number: word.part_number * 2 + step }
@@ -143,7 +149,8 @@ fn place_open_words(take text: Paste, country: Template) -> Paste {
 // A second apartment below the postal code belongs to another address.
 fn place_apartments(edit text: Paste, country: Template) {
   address_end = text.find(:field(:postal_code))?.end else text.words.size
-  var has_one = text.has(:apartment)
+  var has_one =
+    text.words.any(word => word.place == :field(:apartment) and not word.is_captioned_floor)
   for span in apartments.find(text, country) {
     is_another = has_one
       and span.start >= address_end

@@ -286,7 +286,8 @@ test "a name that could be a phone's caption is kept" {
 }
 
 test "a phone's caption is dropped where it can't be a name" {
-  caption = each(" Tel ", " phone ", " phone no: ", " Mobile: ", " M: ", "\nM ", "\n- Cell ")
+  caption =
+    each(" Tel ", " phone ", " phone no: ", " Mobile: ", " M: ", "\nM ", "\n- Cell ", "\nTel: No. ")
   expect sorted("Tom Roe{caption}217-555-0134") == "name=Tom Roe|phone=217-555-0134"
 }
 

@@ -15,9 +15,12 @@ pub fn place(edit text: Paste, country: Template) {
   place_lone_numbers(edit text, street, country)
 }
 
-// The first address line has the street, whatever it looks like.
+// The first address line has the street, whatever it looks like, unless it's only a number.
 fn captioned_run(text: Paste, country: Template) -> Span? {
-  runs = text.runs().filter(run => text.words[run.start].address_line == :first)
+  runs = text.runs().filter(run => {
+    text.at(run).any(word => word.address_line == :first and not word.may_number_house())
+  })
+
   runs.max_by(run => (score(text, run, country), -run.start))
 }
 
@@ -30,18 +33,28 @@ fn likeliest_run(text: Paste, country: Template) -> Span? {
   })
 }
 
-// Returns the position of a street that was left over below the postal code.
+// Returns the position of a street that was left over below the postal code, and has a caption or a
+// postal code of its own.
 pub fn second_address(placed: Paste, country: Template) -> Int? {
-  code = try placed.find(:field(:postal_code))
-  left_over = placed.words[code.end..].filter(word => {
-    word.place is :open | :leftover and not word.text.ends_with(":")
-  })
+  below = placed.words[(try placed.find(:field(:postal_code))).end..]
+  var last_code = 0
+  for at, word in below {
+    pair = word.text + (below.get(at + 1)?.text else "")
+    is_code =
+      word.has_digit() and (country.is_postal_code(word.text) or country.is_postal_code(pair))
+    if is_code and word.place is :open | :leftover { last_code = word.position }
+  }
 
-  for words in left_over.chunks_by(word => word.part_number) {
+  for part in below.chunks_by(word => word.part_number) {
+    value_start = (part.find_last_where(word => word.text.ends_with(":")) else -1) + 1
+    has_caption = part[..value_start].any(word => word.key is "address" | "street")
+    words = part[value_start..].filter(
+      word => word.place is :open | :leftover and word.address_line is none
+    )
     is_street = words.any(word => word.may_number_house())
       and words.any(word => country.is_street_word(word.key))
       and not words.any(word => word.is_chatter())
-    if is_street { return words[0].position }
+    if is_street and (has_caption or words[0].position < last_code) { return words[0].position }
   }
 
   none
