@@ -61,7 +61,8 @@ fn pieces_of(word: Word) -> List<Word> {
   var pieces = List<Word>(), start = 0
   blank = Word { ..word, text: "", key: "", gap: "" }
   for end in 1..=word.text.size {
-    if end < word.text.size and word.text[end] is not '/' | '-' { continue }
+    is_joint = word.text.get(end) is some('/' | '-') and word.text[end - 1] != ':'
+    if end < word.text.size and not is_joint { continue }
     text = word.text[start..end]
     pieces.push(Word { ..blank, text, key: key_of(text) })
     start = end

@@ -69,7 +69,12 @@ pub fn asks_for_apartment(phrase: Str, country: Template) -> Bool {
 
 fn meaning_of(phrase: Str) -> Meaning? {
   whole = key_of(phrase)
-  key = if two_name_captions.has(whole) { key_of(phrase.cut('/').0) } else { whole }
+  key = if two_name_captions.has(whole) {
+    try phrase.split('/').map(name => key_of(name)).first_where(name => not name.is_empty())
+  } else {
+    whole
+  }
+
   (_, meaning) = try meanings.first_where(((names, _)) => names.has(key))
   meaning
 }

@@ -515,3 +515,7 @@ test "a copy of a country only gets a paste that names it, or whose form is on i
     expect (pasted, guess_country(named, known.all, country(name))) == (pasted, added_name)
   }
 }
+
+test "a stray slash doesn't spoil a caption" {
+  expect_nothing_lost(each("/ ZIP / Postal code: 62704", "or:/floor: 3"))
+}
