@@ -79,14 +79,14 @@ pub fn find(contacts: [Contact], entry: Contact, country: Template) -> Findings 
   claim every found in result.duplicates {
     if found.reason is :name_and_address | :address_and_phone {
       not have_different_numbers(entry.leftovers, found.saved.leftovers)
-        and not have_own_words(extra_keys(entry), extra_keys(found.saved))
+        and not have_own_words(entry, found.saved)
     }
   }
 
   claim every found in result.duplicates {
     found.extras_differ
       == (have_different_numbers(entry.leftovers, found.saved.leftovers)
-        or have_own_words(extra_keys(entry), extra_keys(found.saved)))
+        or have_own_words(entry, found.saved))
   }
 
   claim every found in result.duplicates { contacts.get(found.position) == found.saved }
@@ -105,6 +105,16 @@ pub fn find(contacts: [Contact], entry: Contact, country: Template) -> Findings 
           or address.apartment + address.numbers == theirs.apartment + theirs.numbers)
     }
 
+    invariant every found in findings.duplicates {
+      found.extras_differ
+        == (have_different_numbers(entry.leftovers, found.saved.leftovers)
+          or have_own_words(entry, found.saved))
+    }
+
+    invariant every found in findings.duplicates {
+      if found.reason is :name_and_address | :address_and_phone { not found.extras_differ }
+    }
+
     invariant every earlier in 0..position {
       findings.duplicates.any(found => found.position == earlier) == is_likely(
         is_same_customer(entry, name, company, contacts[earlier]),
@@ -121,7 +131,7 @@ pub fn find(contacts: [Contact], entry: Contact, country: Template) -> Findings 
     saved_address = Address(saved, country)
     relation = addresses.compare(address, saved_address, country)
     extras_differ =
-      numbers_differ(entry.leftovers, saved.leftovers) or words_differ(keys, extra_keys(saved))
+      numbers_differ(entry.leftovers, saved.leftovers) or words_differ(entry, keys, saved)
     if reason_for(is_name_alike, relation, phones, extras_differ) is some(reason) {
       findings.duplicates.push(Duplicate { position, saved, reason, extras_differ })
     } else if is_name_alike and relation == :other_apartment {
@@ -152,6 +162,7 @@ spec fn is_likely(is_name_alike: Bool, address: Relation, phones: Phones) -> Boo
 
 // Both have leftovers with a digit, and one has such a leftover that the other lacks.
 spec fn have_different_numbers(first: [Text], second: [Text]) -> Bool {
+  opaque
   first.any(text => has_digit(text))
     and second.any(text => has_digit(text))
     and (first.any(text => has_digit(text) and not second.has(text))
@@ -173,27 +184,36 @@ fn numbers_differ(first: [Text], second: [Text]) -> Bool {
 
 // An apartment that isn't recognized is taken for one of these.
 pub fn extras(contact: Contact) -> List<Text> {
-  ([contact.company, contact.district] + contact.leftovers).filter(text => not text.is_blank())
+  [contact.company, contact.district] + contact.leftovers
+}
+
+spec fn have_own_words(first: Contact, second: Contact) -> Bool {
+  opaque
+  lacks_extra(first, second) and lacks_extra(second, first)
+}
+
+spec fn lacks_extra(ours: Contact, theirs: Contact) -> Bool {
+  any key: Text { has_extra(theirs, key) and not has_extra(ours, key) }
+}
+
+spec fn has_extra(contact: Contact, key: Text) -> Bool {
+  not key.is_empty()
+    and ([contact.company, contact.district] + contact.leftovers).any(text => key_of(text) == key)
 }
 
 pub fn extra_keys(contact: Contact) -> Set<Text> {
-  // No leftover, company or district is overlooked, unless it has no letter or digit.
-  claim every text in [contact.company, contact.district] + contact.leftovers {
-    text.is_blank() or key_of(text).is_empty() or result.has(key_of(text))
-  }
+  claim every key: Text { result.has(key) == has_extra(contact, key) }
 
   Set.of(extras(contact).map(text => key_of(text)).filter(key => not key.is_empty()))
 }
 
-// Each side has one that the other lacks.
-spec fn have_own_words(first: Set<Text>, second: Set<Text>) -> Bool {
-  (any key in first { not second.has(key) }) and (any key in second { not first.has(key) })
-}
+// The entry's `keys` are only worked out once, for all of the saved contacts.
+fn words_differ(entry: Contact, keys: Set<Text>, saved: Contact) -> Bool {
+  proved require every key: Text { keys.has(key) == has_extra(entry, key) }
+  claim result == have_own_words(entry, saved)
 
-fn words_differ(first: Set<Text>, second: Set<Text>) -> Bool {
-  claim result == have_own_words(first, second)
-
-  not first.has_all(second) and not second.has_all(first)
+  saved_keys = extra_keys(saved)
+  not keys.has_all(saved_keys) and not saved_keys.has_all(keys)
 }
 
 pub fn has_digit(text: Str) -> Bool { text.chars.any(char => unicode.is_digit(char)) }

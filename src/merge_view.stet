@@ -56,7 +56,7 @@ fn merge_screen(edit app: App, review: Review) {
 fn extras_side(side: Str, ours: Contact, theirs: Contact) {
   (texts, keys) = (Set.of(extras(theirs)), extra_keys(theirs))
   var numbers = List<Text>(), words = List<Text>(), shared = List<Text>()
-  for text in extras(ours).sorted_by(text => text.size) {
+  for text in extras(ours).filter(text => not text.is_blank()).sorted_by(text => text.size) {
     if has_digit(text) and not texts.has(text) {
       numbers.push(text)
     } else if not keys.has(key_of(text)) and not key_of(text).is_empty() {
