@@ -96,7 +96,6 @@ pub fn place(edit text: Paste, country: Template) {
   for edit caption in captions {
     if caption.meaning == :number and not has_apartment and has_short_value(text, caption) {
       caption.meaning = :field(:apartment)
-      break
     }
   }
 
@@ -121,7 +120,11 @@ pub fn place(edit text: Paste, country: Template) {
 
     line = Span(caption.span.end, end)
     for at in line.start..line.end { text.words[at].is_captioned_floor = is_floor }
-    is_repeated = caption.meaning is :field(field) and field != :apartment and filled.has(field)
+
+    // A further caption adds to the apartment, unless it's only "Number:".
+    may_add =
+      caption.meaning == :field(:apartment) and not is_number_word(text.written(caption.span))
+    is_repeated = caption.meaning is :field(field) and filled.has(field) and not may_add
     place_value(edit text, caption, line, is_repeated, country)
     if line.size() > 0 and text.words[line.start].place is :field(field) {
       filled.push_unique(field)
@@ -191,7 +194,7 @@ fn apartment_caption(text: Paste, last: Int, country: Template) -> Caption? {
 // As are those in "Ph: 555-0134", "Miami, FL: 33101" and "2nd floor: ring twice", but not "PH: 2".
 fn is_false_floor(text: Paste, caption: Span, country: Template) -> Bool {
   (start, value) = (caption.start, caption.end)
-  if phones.is_cue(text.key(start)) {
+  if text.at(caption).any(word => phones.is_cue(word.key)) {
     is_one_word = not text.starts_part(value) and text.starts_part(value + 1)
     return not is_one_word or not may_be_floor(text, value, country)
   }

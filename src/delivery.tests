@@ -606,3 +606,8 @@ test "the address lines may be called shipping lines, or split the street betwee
   expect label_of(pasted("Jane Doe\n{lines}\nSalem OR 97301")).contains("12 Main St Apt 4B")
   expect pasted("Address line 1: 7\nAddress line 2: High St\nLondon\nN1 9GU").street == "7, High St"
 }
+
+test "Ph: gives the phone after a floor word too" {
+  jane = jane_with("Basement Ph: 555-0134")
+  expect (jane.apartment, jane.phone) == ("Basement", "555-0134")
+}

@@ -48,6 +48,7 @@ test "a caption that only ends with an apartment word gives no apartment" {
   )
   expect located("12 Main St\n{line}") == "12 Main St|||"
   expect sorted("No: 77\nApt: 4") == "apartment=4|?No: 77"
+  expect sorted("No:\nNumber: B\nNo: 77") == "apartment=B|?No: 77"
   expect sorted("Number/No: 0") == "apartment=0"
   expect located("12 Main St Apt 4\nNumber: 12345") == "12 Main St|Apt 4||"
 }
