@@ -71,13 +71,14 @@ def huge_pastes():
     address = "Jane Doe\r12 Main St Apt 4\rSalem, OR 97301\rTel: 555-0134\r"
     pieces = [address, "word ", "x", "apt ", "to apt 1 ", "555-0134 ", "Name:\r", "12345 ",
               "302-1450 Oak St\r", "3 - ", "Apt/Suite: 4 ", "> ", "first floor ",
-              "Apt 4 - , B\r"]
+              "Apt 4 - , B\r", "Floor: 3\r", "Address line 2: 4B\r", "Apt: N/A ", "Lot 4 Unit 2 ",
+              "20121 Milano(Italy) ", "x, First name: "]
     for index, piece in enumerate(pieces):
         with Clerk(f"paste{index}") as clerk:
             clerk.press("start", "", "Country")
             text = "Name: Al\r" * (piece != "Name:\r") + piece * (PASTE_BYTES // len(piece)) + "\rCompany: Acme"
             clerk.paste(f"paste of {piece[:12]!r}", text, "Sorted for")
-            clerk.press("save", "\x13", "Saved as contact 1")
+            clerk.press("save", "\x13", "a leftover names Italy" if "Italy" in piece else "Saved as contact 1")
 
 
 def many_leftovers():
@@ -89,6 +90,17 @@ def many_leftovers():
             clerk.press("save with many leftovers", "\x13", outcome)
 
 
+def many_remarks():
+    letters = str.maketrans("0123456789", "abcdefghij")
+    notes = "".join(f"\rOrder {n}" for n in range(PASTE_BYTES // 12)).translate(letters)
+    with Clerk("remarks") as clerk:
+        clerk.press("start", "", "Country")
+        for door, outcome in [("Upstairs", "Saved as contact 1"), ("Downstairs", "In the form: Downstairs")]:
+            clerk.paste("paste", f"Jane Doe\r12 Main St\rSalem OR 97301{notes}\rAddress 2: {door}", "Sorted for")
+            clerk.press("save with many remarks", "\x13", outcome)
+
+
 large_book()
 huge_pastes()
 many_leftovers()
+many_remarks()
