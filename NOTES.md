@@ -6,11 +6,6 @@
 - Should the captions of a second address add to the apartment? Here they don't. Once the postal code
   is followed by another street that has its own caption or postal code, as a billing address does, a
   further `Apt: 7` or `Floor: 2` is left over. Otherwise the label would read "Apt 4, Apt 7".
-- Should a country's name among a *saved* contact's leftovers stop a merge or a reprint? Here only
-  the form's leftovers do, since a saved one can't be dropped. To mend a contact that's under the
-  wrong country, paste it again under the right one, and merge.
-- What counts as one of the world's countries? src/world.txt has the sovereign states, the parts of
-  the United Kingdom, and some territories that are addressed like countries, such as Hong Kong.
 
 ## Rules that must always hold
 1. Nothing that I paste goes missing: what isn't put in a field stays on the screen as a leftover.
@@ -25,7 +20,10 @@
 7. Nothing is saved or merged while a leftover in the form names another country than the form's.
 
 ## Other rules
-- Other leftovers don't stop a save. They're saved with the contact, and aren't printed.
+- Other leftovers don't stop a save, even one that reads as an apartment. They're saved with the
+  contact, and aren't printed. A saved contact's leftovers stop nothing.
+- The world's countries are the sovereign states, the parts of the United Kingdom, and territories
+  such as Hong Kong. They're listed in src/world.txt.
 - A field that the country's template lacks is kept, shown as "not on label", and saved.
 - A pasted value whose field is already filled becomes a leftover. So does a second phone number.
 - A paste switches the country only while the form has no street or postal code. A country that has
