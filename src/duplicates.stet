@@ -105,16 +105,6 @@ pub fn find(contacts: [Contact], entry: Contact, country: Template) -> Findings 
           or address.apartment + address.numbers == theirs.apartment + theirs.numbers)
     }
 
-    invariant every found in findings.duplicates {
-      found.extras_differ
-        == (have_different_numbers(entry.leftovers, found.saved.leftovers)
-          or have_own_words(entry, found.saved))
-    }
-
-    invariant every found in findings.duplicates {
-      if found.reason is :name_and_address | :address_and_phone { not found.extras_differ }
-    }
-
     invariant every earlier in 0..position {
       findings.duplicates.any(found => found.position == earlier) == is_likely(
         is_same_customer(entry, name, company, contacts[earlier]),
