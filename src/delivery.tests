@@ -531,7 +531,14 @@ test "any other country's name after the postal code and the town is left over b
   names =
     world_listing.utf8_lossy().trim().split_in(ascii_set(",/\n")).map(name => Text(name.trim()))
   name = names[drawn % names.size]
-  if built_in.all.any(listed => world.is_named_in([name], listed)) { return }
+  if not built_in.all.any(listed => world.is_named_in([name], listed)) { expect_left_over(name) }
+}
+
+test "so is a long name, or one that has a street word or is a region too" {
+  expect_left_over(each("People's Republic of China", "DR Congo", "Georgia"))
+}
+
+fn expect_left_over(name: Text) {
   for layout in [
     "20121 Milano ?",
     "Milano 20121 ?",
@@ -547,7 +554,11 @@ test "any other country's name after the postal code and the town is left over b
   ] {
     for written in [name, "({name})", "[ {name} ]", "{name.upper_ascii()}."] {
       marco = pasted("Marco Rossi\nVia Roma 10\n{layout.replace("?", written)}")
-      expect (layout, marco.town, marco.leftovers.has(written)) == (layout, "Milano", true)
+
+      // Georgia may be the state, and "20121 Milano DR" reads as a street.
+      if name == "Georgia" and marco.country == "United States" and marco.has(:region) { continue }
+      if name != "DR Congo" { expect (layout, marco.town) == (layout, "Milano") }
+      expect (layout, marco.leftovers.has(written)) == (layout, true)
       expect world.other_country(marco, country(marco.country)) is not none
     }
   }

@@ -43,7 +43,10 @@ fn split_at_bracket(word: Word) -> List<Word> {
 // Returns the end of the postal code or of the town, whichever is later.
 fn address_end(text: Paste, country: Template) -> Int? {
   code_end = try (text.find(:field(:postal_code))?.end else unknown_code_end(text, country))
-  max(code_end, text.find(:field(:town))?.end else 0)
+  if text.find(:field(:town)) is some(town) { return max(code_end, town.end) }
+
+  // With a long name after it, the town may not have been recognized.
+  code_end + Int(text.has(:postal_code) and text.is_open(code_end))
 }
 
 // A code that no template has, as in "1100-053 Lisboa", is a long number after the house's.
@@ -55,7 +58,11 @@ fn unknown_code_end(text: Paste, country: Template) -> Int? {
   })
 
   code = house + 1 + offset
-  is_other_number = text.words.any(word => {
+  var end = code + 1
+  while not text.starts_part(end) and text.words[end].place != :field(:phone) { end += 1 }
+
+  // The DR of "DR Congo" is no street word.
+  is_other_number = text.words[..name_before(text, end, country)?.start else end].any(word => {
     word.part_number == text.words[code].part_number
       and (word.is_chatter() or country.is_street_word(word.key))
   })
@@ -107,7 +114,7 @@ fn may_leave_field(text: Paste, name: Span, country: Template) -> Bool {
 fn set_apart(edit text: Paste, name: Span, country: Template) {
   var changed = text
   changed.put(name, :other_country)
-  if text.has(:town) and not changed.has(:town) {
+  if text.has(:postal_code) and not changed.has(:town) {
     if changed.find(:field(:district)) is some(district) { changed.put(district, :open) }
     names.place_town(edit changed, country)
     town = changed.find(:field(:town)) else return
