@@ -1,11 +1,10 @@
 # Notes
 
 ## Open questions
-- Should a district count toward the warning, as a company does? Here it does, for rule 3's sake:
-  `Garden Flat` on the line after a British street is taken for the locality.
-- Should the captions of a second address add to the apartment? Here they don't. Once the postal code
-  is followed by another street that has its own caption or postal code, as a billing address does, a
-  further `Apt: 7` or `Floor: 2` is left over. Otherwise the label would read "Apt 4, Apt 7".
+- Is Ctrl-S refused if a colleague has changed the opened contact, and I've changed nothing? Here it
+  is, so that I hear of it. The next Ctrl-S lists what would undo their change, and Ctrl-N leaves it.
+- Should any merge that leaves a contact without a street or a town delete its old label? The ticket
+  says so of a correction. Here a merge does too, even from a new contact's form.
 
 ## Rules that must always hold
 1. Nothing that I paste goes missing: what isn't put in a field stays on the screen as a leftover.
@@ -13,19 +12,26 @@
 2. Switching countries never loses or changes what I typed, and pasting never overwrites it.
 3. Two different apartments are never called the same address, from the paste to the duplicate screen,
    even when the form took them for leftovers or companies.
-4. No saved contact changes unless I confirm a merge, and then only that one, in the way I chose.
-5. A contact that I was told is saved stays saved, even if the power fails or a colleague saves too.
+4. No saved contact changes or goes unless I confirm a correction, a merge or a removal, and then only
+   those that it names, in the way I chose, and never over a colleague's change that I haven't been shown.
+5. A contact that I was told is saved stays saved until it's removed, even if the power fails or a
+   colleague saves too.
 6. A label has the fields in the order of its country's template, and never leaves off the apartment.
    That includes both numbers of "302-1450 Granville St", and an apartment or a floor under its caption.
 7. Nothing is saved or merged while a leftover in the form names another country than the form's.
+8. A contact's number never changes, and never passes to another contact, even once it's removed.
+9. A merge of an opened contact changes the other contact and removes the opened one, or does neither.
+10. A removed contact is never listed, counted, offered or mentioned, and its label is never printed
+    again. None of its details stay in the folder, or else I'm told which file is out of date.
 
 ## Other rules
 - Other leftovers don't stop a save, even one that reads as an apartment. They're saved with the
-  contact, and aren't printed. A saved contact's leftovers stop nothing.
+  contact, and aren't printed. A saved contact's leftovers stop nothing until it's opened.
 - The world's countries are the sovereign states, the parts of the United Kingdom, and territories
   such as Hong Kong. They're listed in src/world.txt.
 - A field that the country's template lacks is kept, shown as "not on label", and saved.
-- A pasted value whose field is already filled becomes a leftover. So does a second phone number.
+- A pasted value whose field is already filled becomes a leftover, unless the field holds just that,
+  letter for letter. So does a second phone number.
 - A paste switches the country only while the form has no street or postal code. A country that has
   no template is taken for the one that it's most like, and its name is left over. A name that comes
   before a region and a postal code, as Holland does before "MI 49423", doesn't choose the country,
@@ -90,8 +96,25 @@
   with the form's country if a leftover names that, or if the saved contact has no postal code and the
   form adds one or a town. If the saved label has no apartment, it starts with the form's, in
   whichever field that's written.
-- Contacts are numbered by their place in contacts.json. The program never deletes one, and changes
-  one only by a merge, which also replaces its label.
+- Contacts are numbered by their place in contacts.json. A removed one leaves `null` in its place.
+- F5 and F8 take the contact as it's saved now, however old the list is. A list is read again after a
+  removal, or when its chosen contact turns out to have been removed.
+- F5 asks first if the form has anything unsaved, and declining returns to the form. A contact isn't
+  opened if its country has no template. One that a colleague has added since the start has to be
+  added with F2 too. If the country is now only a template's other name, the form opens on that template.
+- While editing, Ctrl-N, Ctrl-Q and F5 ask only if the paste box has text, or the form differs from the
+  contact as it was opened. Spaces around a field, and the order of the leftovers, are no change.
+- F6 only works while editing. It blanks the six fields of the address, and nothing else.
+- Ctrl-S on an opened contact checks what it checks of a new one, then that no colleague has changed
+  it, and then looks for duplicates among the other contacts. Last it lists the changes, or ends the
+  edit if there are none. `y` checks for a colleague's change and for new duplicates again.
+- After a refusal for a colleague's change, the form is set against the contact as it's now saved. A
+  merge that would remove that contact lists the colleague's changes in its dialog.
+- The form of a removed contact becomes that of a new one when a save or a merge is refused for it, or
+  when the list is read without it. I'm told either way.
+- A correction or a merge replaces the label, or deletes it if the street or the town is now missing.
+  If that fails, the change stands, and I'm told which file is out of date. A removed contact's label
+  that's still there, as after a power cut, is deleted at the next start.
 - A template isn't saved if its file has changed since it was opened. Adding a country that a
   colleague has just added opens their template.
 - It doesn't start if contacts.json or a template is damaged, and exits with 2 saying where.
