@@ -11,7 +11,7 @@ import ./form { Form }
 import ./label
 import ./merge { Merge, Row }
 import ./sorter
-import ./store { Store, StoreError }
+import ./store { Lock, Store, StoreError }
 import ./template { Template }
 import ./world
 

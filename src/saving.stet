@@ -48,7 +48,7 @@ fn App.save_unless_duplicate(edit self, dismissed: [Duplicate]) {
 
   // The search is inside the change, so that it sees what a colleague has just saved.
   var findings = Findings {}, added: Size? = none
-  @store.change_book((edit contacts) => {
+  lock = @store.change_book((edit contacts) => {
     findings = duplicates.find(contacts.contacts, entry, @country())
     if findings.duplicates.all(found => dismissed.has(found)) { added = contacts.add(entry) }
   }) catch e {
@@ -66,6 +66,7 @@ fn App.save_unless_duplicate(edit self, dismissed: [Duplicate]) {
     position,
     entry,
     "Saved as contact {book.number(position)}.{neighbor_remark(findings)}",
+    lock,
   )
 }
 
@@ -127,7 +128,7 @@ pub fn App.merge(edit self, review: Review) {
     return
   }
 
-  @store.change_book((edit contacts) => {
+  lock = @store.change_book((edit contacts) => {
     if not contacts.merge(review.merge) {
       fail StoreError { message: "that contact has just been changed. Save again to compare." }
     }
@@ -139,31 +140,31 @@ pub fn App.merge(edit self, review: Review) {
 
   position = review.merge.duplicate.position
   @clear_form()
-  @print_label(position, merged, "Merged into contact {book.number(position)}.")
+  @print_label(position, merged, "Merged into contact {book.number(position)}.", lock)
 }
 
 // The contact is read again, so that a colleague's merge isn't printed over with the old address.
 pub fn App.reprint(edit self, position: Int) {
-  saved = @store.read_book() catch e {
+  (lock, saved) = (@store.lock(), @store.read_book()) catch e {
     @notice = :problem("No label was printed: {e.message}")
     return
   }
 
   if saved.contacts.get(position) is some(contact) {
-    @print_label(position, contact, "Contact {book.number(position)}.")
+    @print_label(position, contact, "Contact {book.number(position)}.", lock)
   } else {
     @notice = :problem("No label was printed: that contact is no longer in the file.")
   }
 }
 
 // The notice says what was `done`, and then what became of the label.
-fn App.print_label(edit self, position: Size, contact: Contact, done: Str) {
-  @notice = :info("{done} The label is in {@write_label(position, contact)}") catch e {
+fn App.print_label(edit self, position: Size, contact: Contact, done: Str, lock: Lock) {
+  @notice = :info("{done} The label is in {@write_label(position, contact, lock)}") catch e {
     :problem("{done} No label was printed: {e.message}")
   }
 }
 
-fn App.write_label(self, position: Size, contact: Contact) -> Text {
+fn App.write_label(self, position: Size, contact: Contact, lock: Lock) -> Text {
   // What's written is the contact's label, laid out by the template of the contact's own country.
   claim before Store.write_label(_, at, written) {
     at == position and any label.lines(printed, country, _) returned lines {
@@ -187,5 +188,5 @@ fn App.write_label(self, position: Size, contact: Contact) -> Text {
 
   country = @countries.named(contact.country)
     else fail StoreError { message: "{contact.country} has no template." }
-  @store.write_label(position, label.lines(contact, country, @is_abroad(contact.country)))
+  @store.write_label(position, label.lines(contact, country, @is_abroad(contact.country)), lock)
 }

@@ -10,6 +10,9 @@ const patience = 10s
 
 pub data Store { folder: Path }
 
+// While this is held, no other copy of the program changes the contacts or writes a label.
+pub type Lock { held: io.Lock }
+
 pub data StoreError { message: Text }
 
 fn problem(error: io.Error) -> StoreError { StoreError { message: "{error.unquoted()}" } }
@@ -33,22 +36,30 @@ pub fn Store.read_book(self) -> Book {
   }
 }
 
+pub fn Store.lock(self) -> Lock {
+  held = io.lock("{@folder}/", patience) catch e { fail problem(e) }
+  Lock { held }
+}
+
 // Applies `change` to the contacts as they are on disk now, while other copies of the program wait.
-pub fn Store.change_book(self, change: fn(edit Book) fails StoreError) {
+// They go on waiting until the result is dropped, so that the labels can be made to match.
+pub fn Store.change_book(self, change: fn(edit Book) fails StoreError) -> Lock {
   // The contacts are only read once the lock is taken, and no failure is passed over.
   claim before Store.read_book(_) { io.lock returned _ }
   claim if succeeds { io.save never failed }
 
-  _lock = io.lock("{@folder}/", patience) catch e { fail problem(e) }
+  lock = @lock()
   before = @read_book()
   var contacts = copy before
   change(edit contacts)
-  if contacts.contacts == before.contacts { return }
+  if contacts.contacts == before.contacts { return lock }
   io.save(@book_path(), "{json.pretty(json.encode(contacts))}\n") catch e { fail problem(e) }
+  lock
 }
 
-// Returns the file's name, for the clerk.
-pub fn Store.write_label(self, position: Size, lines: [Text]) -> Text {
+// Returns the file's name, for the clerk. Pass the lock under which the contact was read or saved,
+// or the label might undo a colleague's later change.
+pub fn Store.write_label(self, position: Size, lines: [Text], _lock: Lock) -> Text {
   path: Path = "{@folder}/labels/{book.number(position).zero_pad(4)}.txt"
   {
     io.make_folders("{@folder}/labels")
@@ -106,7 +117,7 @@ pub fn Store.read_template(self, name: Str) -> Text? {
 pub fn Store.write_template(self, country: Template, replaced: Text?) {
   // Such a file is hidden, and wouldn't be read again.
   if country.name.starts_with(".") { fail StoreError { message: "a name can't start with a dot" } }
-  _lock = io.lock("{@folder}/", patience) catch e { fail problem(e) }
+  _lock = @lock()
   if @read_template(country.name) != replaced {
     fail StoreError {
       message: "that template has just been changed. Press Esc, and open it again.",

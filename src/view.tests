@@ -541,7 +541,7 @@ test "nothing is saved or offered while a leftover names another country" {
 test "a merge moves a contact that was saved under the wrong country" {
   var clerk = Clerk()
   clerk.paste(marcos_text)
-  Store.open("book").change_book((edit contacts) => { _ = contacts.add(clerk.app.form.entry) })
+  _ = Store.open("book").change_book((edit contacts) => { _ = contacts.add(clerk.app.form.entry) })
   clerk.press("{f2}Italy\r{ctrl_s}{ctrl_s}\ry")
   expect saved().size == 1 and label_file("0001")?.ends_with("\nITALY\n") == true
 }
@@ -623,6 +623,15 @@ test "nothing is saved while a colleague keeps the folder locked" {
   _lock = io.lock("book/")
   clerk.press(ctrl_s)
   expect saved() == [] and clerk.app.form.entry == jane() and clerk.sees(["Not saved"])
+}
+
+test "no label is printed while a colleague keeps the folder locked" {
+  var clerk = clerk_with_jane()
+  clerk.press("{ctrl_s}{f3}")
+  io.remove("book/labels/0001.txt")
+  _lock = io.lock("book/")
+  clerk.press("\r")
+  expect label_file("0001") is none and clerk.sees(["No label was printed"])
 }
 
 test "a floor that's spelled out is on the label, and the next floor is another address" {
