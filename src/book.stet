@@ -1,12 +1,28 @@
-// The saved contacts. None is ever removed, so a contact is known by its position.
+// The saved contacts. Each is known by its position, so one that's removed leaves a gap.
 import json { Json }
 import ./contact { Contact }
 import ./merge { Merge }
 
-pub type Book { pub readonly contacts: List<Contact> = [] }
+pub type Book { pub readonly contacts: List<Contact?> = [] }
+  // A number that has been given out is never free again.
+  claim every method {
+    @contacts.size >= (old @contacts).size and every position, contact in old @contacts {
+      if contact is none { @contacts[position] is none }
+    }
+  }
+
 pub Book is Json { is_saved = true }
 
+// A contact as it was saved when the clerk was shown it.
+pub data Seen { position: Size, saved: Contact }
+
 pub fn Book.new() -> Book { Book {} }
+
+// Returns none if the contact has been removed, or never was there.
+pub fn Book.get(self, position: Int) -> read Contact? {
+  if 0 <= position < @contacts.size and @contacts[position] is some(contact) { return contact }
+  none
+}
 
 // Returns the new contact's position.
 pub fn Book.add(edit self, contact: Contact) -> Size {
@@ -18,7 +34,7 @@ pub fn Book.add(edit self, contact: Contact) -> Size {
 
 // Returns false if the saved contact is no longer the one that the clerk was shown.
 pub fn Book.merge(edit self, chosen: Merge) -> Bool {
-  claim result == ((old @contacts).get(chosen.duplicate.position) == chosen.duplicate.saved)
+  claim result == ((old self).get(chosen.duplicate.position) == chosen.duplicate.saved)
   claim @contacts.size == (old @contacts).size
   claim every position, contact in @contacts {
     contact
@@ -29,8 +45,21 @@ pub fn Book.merge(edit self, chosen: Merge) -> Bool {
       }
   }
 
-  if @contacts.get(chosen.duplicate.position) != chosen.duplicate.saved { return false }
+  if @get(chosen.duplicate.position) != chosen.duplicate.saved { return false }
   @contacts[chosen.duplicate.position] = chosen.merged()
+  true
+}
+
+// Returns false if the saved contact is no longer the one that the clerk was shown.
+pub fn Book.remove(edit self, seen: Seen) -> Bool {
+  claim result == ((old self).get(seen.position) == seen.saved)
+  claim every position: Int {
+    @get(position)
+      == if result and position == seen.position { none } else { (old self).get(position) }
+  }
+
+  if @get(seen.position) != seen.saved { return false }
+  @contacts[seen.position] = none
   true
 }
 

@@ -29,14 +29,16 @@ pub data Findings {
   neighbor: Size? = none,
 }
 
-pub fn find(contacts: [Contact], entry: Contact, country: Template) -> Findings {
+pub fn find(contacts: [Contact?], entry: Contact, country: Template) -> Findings {
   // Each contact that agrees with the entry in enough ways is offered, and no other is.
-  claim every position, saved in contacts {
-    result.duplicates.any(found => found.position == position) == is_likely(
-      is_same_customer(entry, name_words(entry.name), name_words(entry.company), saved),
-      addresses.compare(Address(entry, country), Address(saved, country), country),
-      compare_phones(dialed(entry.phone), dialed(saved.phone)),
-    )
+  claim every position, place in contacts {
+    result.duplicates.any(found => found.position == position)
+      == (place is some(saved)
+        and is_likely(
+          is_same_customer(entry, name_words(entry.name), name_words(entry.company), saved),
+          addresses.compare(Address(entry, country), Address(saved, country), country),
+          compare_phones(dialed(entry.phone), dialed(saved.phone)),
+        ))
   }
 
   // A contact that's entered a second time is always offered.
@@ -89,14 +91,16 @@ pub fn find(contacts: [Contact], entry: Contact, country: Template) -> Findings 
         or have_own_words(entry, found.saved))
   }
 
-  claim every found in result.duplicates { contacts.get(found.position) == found.saved }
+  claim every found in result.duplicates {
+    found.position < contacts.size and contacts[found.position] == found.saved
+  }
 
   address = Address(entry, country)
   (name, company) = (name_words(entry.name), name_words(entry.company))
   number = dialed(entry.phone)
   keys = extra_keys(entry)
   var findings = Findings {}
-  for position, saved in contacts {
+  for position, place in contacts {
     invariant every found in findings.duplicates { found.position < position }
     invariant every found in findings.duplicates {
       theirs = Address(found.saved, country)
@@ -106,13 +110,16 @@ pub fn find(contacts: [Contact], entry: Contact, country: Template) -> Findings 
     }
 
     invariant every earlier in 0..position {
-      findings.duplicates.any(found => found.position == earlier) == is_likely(
-        is_same_customer(entry, name, company, contacts[earlier]),
-        addresses.compare(address, Address(contacts[earlier], country), country),
-        compare_phones(number, dialed(contacts[earlier].phone)),
-      )
+      findings.duplicates.any(found => found.position == earlier)
+        == (contacts[earlier] is some(other)
+          and is_likely(
+            is_same_customer(entry, name, company, other),
+            addresses.compare(address, Address(other, country), country),
+            compare_phones(number, dialed(other.phone)),
+          ))
     }
 
+    saved = place else continue
     is_name_alike = is_same_customer(entry, name, company, saved)
     phones = compare_phones(number, dialed(saved.phone))
 

@@ -55,8 +55,13 @@ test "another apartment isn't a duplicate even if all else is the same, but it's
   expect find([jane()], far, country("US")) == Findings {}
 }
 
+test "a contact keeps its position after a gap" {
+  found = find([none, jane(), none], jane(), country("US")).duplicates
+  expect found.map(each_one => each_one.position) == [1]
+}
+
 test "the surest duplicate comes first" {
-  saved = [Contact { ..jane(), apartment: "" }, named("Al Roe"), jane()]
+  saved: List<Contact?> = [Contact { ..jane(), apartment: "" }, named("Al Roe"), jane()]
   found = find(saved, jane(), country("US")).duplicates
   expect found.map(each_one => (each_one.position, each_one.reason))
     == [(2, :name_and_address), (0, :name_and_building)]
@@ -83,7 +88,7 @@ test "a contact that's entered twice is offered, even if its name is only a titl
   expect reason(entry, entry) == :name_and_address
 }
 
-test "a contact is found among any others" (others: List<Contact>, place: u8) {
+test "a contact is found among any others" (others: List<Contact?>, place: u8) {
   var saved = copy others.first_items(5)
   position = place % (saved.size + 1)
   saved.insert(position, jane())

@@ -150,7 +150,7 @@ pub fn App.reprint(edit self, position: Int) {
     return
   }
 
-  if saved.contacts.get(position) is some(contact) {
+  if saved.get(position) is some(contact) {
     @print_label(position, contact, "Contact {book.number(position)}.", lock)
   } else {
     @notice = :problem("No label was printed: that contact is no longer in the file.")

@@ -23,7 +23,7 @@ fn paste_and_save(clerk: HostProcess, name: Str) {
 
 fn saved_names() -> List<Text> {
   saved = read_file("book/contacts.json") else return []
-  json.decode<Book>(saved).contacts.map(contact => contact.name).sorted()
+  json.decode<Book>(saved).contacts.filter_map(contact => contact?.name).sorted()
 }
 
 test "clerks who save at once keep each other's contacts, and catch each other's duplicates"

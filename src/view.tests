@@ -168,7 +168,9 @@ test "a paste picks its country, and can be sorted again for another without los
     == Contact { ..sorted, name: "Marie Roye", leftovers: ["Marie Roy", "Nord"] }
 }
 
-fn saved() -> List<Contact> { Store.open("book").read_book().contacts }
+fn saved() -> List<Contact> {
+  Store.open("book").read_book().contacts.filter_map(place => place)
+}
 
 fn label_file(number: Str) -> Text? { Fs.files.get("book/labels/{number}.txt")?.utf8_lossy() }
 

@@ -1,0 +1,28 @@
+import ./helpers { jane }
+
+fn named(name: Str) -> Contact { Contact { ..jane(), name } }
+
+fn book_of(names: [Str]) -> Book {
+  var contacts = Book()
+  for name in names { _ = contacts.add(named(name)) }
+  contacts
+}
+
+test "a removed contact's number isn't given out again, even if it was the highest" {
+  var contacts = book_of(["Al", "Bo"])
+  expect contacts.remove(Seen { position: 1, saved: named("Bo") })
+  var reread = json.decode_saved<Book>(json.encode(contacts))
+  expect reread.add(named("Cy")) == 2
+  expect reread.contacts == [named("Al"), none, named("Cy")]
+}
+
+test "a contact is only removed as it was seen" {
+  var contacts = book_of(["Al", "Bo"])
+  expect not contacts.remove(Seen { position: each(0, 2), saved: named("Bo") })
+  expect contacts == book_of(["Al", "Bo"])
+}
+
+test "a file from before contacts could be removed is read" {
+  contacts = json.decode_saved<Book>(`{"contacts": [{"country": "Canada", "name": "Al"}]}`)
+  expect contacts.get(0) == Contact { country: "Canada", name: "Al" }
+}
