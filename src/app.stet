@@ -1,8 +1,8 @@
 // The program's state, and what the clerk can do to it. This module draws nothing.
-part saving, editing
+part saving, removing, editing
 
 import extra/tui
-import ./book { Book }
+import ./book { Book, Seen }
 import ./contact { Contact }
 import ./countries { Countries }
 import ./directory { Directory }
@@ -27,6 +27,7 @@ pub type Screen =
   | confirm_merge(Review)
   | template(TemplateEdit)
   | directory(Directory)
+  | confirm_removal(Directory, Seen)
 
 // The form's likely duplicates, and the merge with the one that's shown.
 pub data Review { duplicates: List<Duplicate>, shown: Size, merge: Merge }
@@ -68,6 +69,14 @@ pub fn App.country(self) -> read Template {
 pub fn App.is_abroad(self, country: Str) -> Bool { @home != country }
 
 pub fn App.open(edit self, take screen: Screen) { (@screen, @query, @selected) = (screen, "", 0) }
+
+// Adds a line to the notice, which is then a problem.
+fn App.warn(edit self, line: Str) {
+  @notice = match @notice {
+    :blank => :problem(line)
+    :info(text) | :problem(text) => :problem("{text}\n{line}")
+  }
+}
 
 pub fn App.switch_country(edit self, name: Str) {
   // Nothing else in the form changes.
@@ -130,6 +139,34 @@ pub fn App.list_contacts(edit self) {
 
   @open(:directory(Directory(saved.contacts)))
   @notice = :blank
+}
+
+// Brings the list up to date, and keeps the clerk's search and place in it.
+fn App.list_again(edit self, contacts: Book) {
+  var listed = Directory(contacts.contacts)
+  listed.search(@query)
+  @screen = :directory(listed)
+}
+
+// A listed contact as it's saved now. If there's none, the notice says why, after `refusal`.
+fn App.look_up(edit self, position: Size, refusal: Str) -> Seen? {
+  claim if result is some(seen) { seen.position == position }
+
+  contacts = @store.read_book() catch e {
+    @notice = :problem("{refusal}: {e.message}")
+    return none
+  }
+
+  if contacts.get(position) is some(saved) { return Seen { position, saved } }
+  @notice = :problem("{refusal}: {fate_of(position, contacts)}")
+  @list_again(contacts)
+  none
+}
+
+// Why a contact is no longer as the clerk saw it.
+fn fate_of(position: Size, contacts: Book) -> Text {
+  fate = if contacts.get(position) is none { "removed" } else { "changed" }
+  "that contact has just been {fate}."
 }
 
 pub fn App.search_contacts(edit self) {

@@ -1,4 +1,4 @@
-// The saved contacts, to look one up or print its label again.
+// The saved contacts, to look one up, print its label again or remove it.
 part of view
 
 fn directory_screen(edit app: App, listed: Directory) {
@@ -22,8 +22,31 @@ fn directory_screen(edit app: App, listed: Directory) {
     })
 
     if is_entered { app.reprint(position) }
+    if ui.is_pressed(:function(8)) { app.ask_to_remove(listed, position) }
   })
 
   if ui.is_pressed(:escape) { app.open(:form) }
-  footer(app, "↑↓ choose  Enter print label  Esc back")
+  footer(app, "↑↓ choose  Enter print label  F8 remove  Esc back")
+}
+
+fn is_removal_confirmed(edit app: App, listed: Directory, seen: Seen) -> Bool {
+  claim if result { ui.is_pressed(key: :char('y')) returned true }
+
+  contact = seen.saved
+  lines = Field.all
+      .filter(field => contact.has(field))
+      .map(field => "{field.caption}: {contact.get(field)}")
+    + ["Country: {contact.country}"]
+    + contact.leftovers.map(leftover => "Leftover: {leftover}")
+  title = "Remove contact {book.number(seen.position)}?"
+  var is_confirmed = false
+  ui.dialog("confirm removal", title, width: :percent(85), gap: 1, () => {
+    scrolling_lines(lines)
+    ui.text("It's deleted for good, and so is its label.")
+    ui.label("y remove   Esc go back   ↑↓ scroll", style: muted)
+    is_confirmed = ui.is_pressed(:char('y'))
+    if ui.is_pressed(:char('n')) or ui.is_pressed(:escape) { app.screen = :directory(listed) }
+  })
+
+  is_confirmed
 }

@@ -143,18 +143,15 @@ pub fn App.merge(edit self, review: Review) {
   @print_label(position, merged, "Merged into contact {book.number(position)}.", lock)
 }
 
-// The contact is read again, so that a colleague's merge isn't printed over with the old address.
-pub fn App.reprint(edit self, position: Int) {
-  (lock, saved) = (@store.lock(), @store.read_book()) catch e {
+// The contact is read again, so that an old list can't undo a colleague's change or removal.
+pub fn App.reprint(edit self, position: Size) {
+  lock = @store.lock() catch e {
     @notice = :problem("No label was printed: {e.message}")
     return
   }
 
-  if saved.get(position) is some(contact) {
-    @print_label(position, contact, "Contact {book.number(position)}.", lock)
-  } else {
-    @notice = :problem("No label was printed: that contact is no longer in the file.")
-  }
+  seen = @look_up(position, "No label was printed") else return
+  @print_label(position, seen.saved, "Contact {book.number(position)}.", lock)
 }
 
 // The notice says what was `done`, and then what became of the label.

@@ -1,4 +1,5 @@
 // The folder that holds contacts.json, labels/ and countries/.
+import file_changes
 import io
 import json
 import ./book { Book }
@@ -57,18 +58,34 @@ pub fn Store.change_book(self, change: fn(edit Book) fails StoreError) -> Lock {
   lock
 }
 
+fn Store.label_path(self, position: Size) -> Path {
+  "{@folder}/labels/{book.number(position).zero_pad(4)}.txt"
+}
+
+pub fn Store.label_name(self, position: Size) -> Text { "{@label_path(position).display()}" }
+
 // Returns the file's name, for the clerk. Pass the lock under which the contact was read or saved,
 // or the label might undo a colleague's later change.
 pub fn Store.write_label(self, position: Size, lines: [Text], _lock: Lock) -> Text {
-  path: Path = "{@folder}/labels/{book.number(position).zero_pad(4)}.txt"
   {
     io.make_folders("{@folder}/labels")
-    io.save(path, "{lines.join("\n")}\n")
+    io.save(@label_path(position), "{lines.join("\n")}\n")
   } catch e {
     fail problem(e)
   }
 
-  "{path.display()}"
+  @label_name(position)
+}
+
+// A save that was cut short leaves a hidden copy of its label, so those go too.
+pub fn Store.delete_label(self, position: Size) {
+  {
+    if not io.exists("{@folder}/labels") { return }
+    io.remove(@label_path(position))
+    _ = file_changes.remove_temps("{@folder}/labels")
+  } catch e {
+    fail problem(e)
+  }
 }
 
 fn Store.template_path(self, name: Str) -> Path { "{@folder}/countries/{name}.txt" }

@@ -8,7 +8,7 @@ import text_search
 import extra/term_ui as ui
 import extra/tui { Style }
 import ./app { App, Review, TemplateEdit }
-import ./book { Book }
+import ./book { Book, Seen }
 import ./contact { Contact, Field }
 import ./directory { Directory, summary }
 import ./duplicates { extra_keys, extras, has_digit }
@@ -22,11 +22,19 @@ const heading = Style { bold: true }
 const muted = Style { dim: true }
 const warning = Style { color: :yellow }
 
+// With this many rows for its list, a dialog fits below the heading of a screen of 24 rows.
+const dialog_list_rows = 13
+
 pub fn show(edit app: App) {
   // No merge is made unless the dialog that shows that very merge has just been answered with a
   // yes.
   claim before Book.merge(_, made) {
     any is_merge_confirmed(_, shown) returned true { shown.merge == made }
+  }
+
+  // Nor is a contact removed without a yes to the dialog that shows it.
+  claim before Book.remove(_, removed) {
+    any is_removal_confirmed(_, _, shown) returned true { shown == removed }
   }
 
   // No contact is added unless its leftovers have been found to name no country but its own.
@@ -39,12 +47,13 @@ pub fn show(edit app: App) {
   // Every change goes through one of these, whose own claims tie it to the form.
   claim never uses Book.add except [App.save, App.save_as_new]
   claim never uses Book.merge except [App.merge]
+  claim never uses Book.remove except [App.remove]
 
   ui.label(" Customer address form", style: heading)
   match copy app.screen {
     :merge(review) | :confirm_merge(review) => merge_screen(edit app, review)
     :template(opened) => template_screen(edit app, opened)
-    :directory(listed) => directory_screen(edit app, listed)
+    :directory(listed) | :confirm_removal(listed, _) => directory_screen(edit app, listed)
     else => form_screen(edit app)
   }
 
@@ -52,6 +61,9 @@ pub fn show(edit app: App) {
   match copy app.screen {
     :form | :merge(_) | :template(_) | :directory(_) => {}
     :confirm_merge(review) => if is_merge_confirmed(edit app, review) { app.merge(review) }
+    :confirm_removal(listed, seen) => if is_removal_confirmed(edit app, listed, seen) {
+      app.remove(listed, seen)
+    }
     :country_picker => country_picker(edit app)
     :field_picker => field_picker(edit app)
     :confirm_clear => if is_discard_confirmed(edit app, "Clear the form?") {
@@ -72,6 +84,11 @@ fn footer(app: App, keys: Str) {
 
     ui.text(keys, style: muted)
   })
+}
+
+// However many lines there are, and however long, they can all be read.
+fn scrolling_lines(lines: [Text]) {
+  ui.scroll_list("lines", lines.size, height: :at_most(dialog_list_rows), at => ui.text(lines[at]))
 }
 
 fn is_discard_confirmed(edit app: App, question: Str) -> Bool {

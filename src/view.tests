@@ -15,6 +15,8 @@ const escape = "\x1b"
 const f2 = "\x1bOQ"
 const f3 = "\x1bOR"
 const f4 = "\x1bOS"
+const f8 = "\x1b[19~"
+const page_down = "\x1b[6~"
 const ctrl_n = "\x0e"
 const delete = "\x1b[3~"
 const ctrl_r = "\x12"
@@ -880,4 +882,148 @@ test "Austria doesn't take Berlin once it's been copied from Germany" {
   var later = Clerk()
   later.paste("Max Weber\nHauptstraße 5\n10115 Berlin{ending}")
   expect later.app.form.entry.country == name and later.sees(["Sorted for {name}"])
+}
+
+const bobs_text = "Bob Lane\n9 Oak Ave\nSalem, OR 97301"
+
+// Contacts 1 and 3 are Jane Doe, in Apt 4 and Apt 5, and contact 2 is Bob Lane.
+fn clerk_with_three() -> Clerk {
+  var clerk = Clerk()
+  clerk.save("Jane Doe\n12 Main St Apt 4\nSpringfield, IL 62704\n217-555-0134\nRing twice")
+  clerk.save(bobs_text)
+  clerk.save("Jane Doe\n12 Main St Apt 5\nSpringfield, IL 62704")
+  clerk
+}
+
+fn saved_as(number: Int) -> Contact? { Store.open("book").read_book().get(number - 1) }
+
+fn saved_numbers() -> List<Int> {
+  contacts = Store.open("book").read_book().contacts
+  List.filled_by(contacts.size, at => at + 1).filter(number => contacts[number - 1] is not none)
+}
+
+fn is_in_a_file(text: Str) -> Bool { Fs.files.any((_, contents) => contents.contains(text)) }
+
+// Opens the list from the form, and goes down to this contact.
+fn Clerk.choose(edit self, number: Int) {
+  @press(f3 + down.repeat(saved_numbers().count(other => other > number)))
+}
+
+fn Clerk.remove(edit self, number: Int) {
+  @choose(number)
+  @press("{f8}y{escape}")
+}
+
+// Returns the texts that never come into sight as the dialog is paged through.
+fn Clerk.misses(edit self, texts: [Text]) -> List<Text> {
+  var missed = copy texts
+  for _ in 0..20 {
+    missed.retain(text => not @screen.contains(text))
+    @press(page_down)
+  }
+
+  missed
+}
+
+test "F8 shows the contact, and only y removes it" {
+  var clerk = clerk_with_three()
+  files = Fs.files
+  clerk.choose(1)
+  expect clerk.sees(["F8 remove"])
+  clerk.press(f8)
+  expect clerk.sees([
+    "Remove contact 1?", "Jane Doe", "Apt 4", "217-555-0134", "Ring twice", "y remove",
+  ])
+  clerk.press("\r Y{f8}{delete}")
+  clerk.paste("y")
+  clerk.press(each(escape, "n"))
+  expect Fs.files == files and clerk.sees(["Contacts (3 of 3)"])
+  clerk.press("{f8}y")
+  expect saved_numbers() == [2, 3] and clerk.sees(["Contacts (2 of 2)", "Removed contact 1."])
+}
+
+test "a removed contact leaves nothing behind, and its number isn't given out again" {
+  var clerk = clerk_with_three()
+  clerk.press("{f3}{f8}{escape}")
+  expect saved_numbers() == [1, 2, 3]
+  clerk.press("{down}{f8}y{up}{f8}y")
+
+  var later = Clerk()
+  later.press(f3)
+  expect later.sees(["Contacts (1 of 1)", "1  Jane Doe"]) and not is_in_a_file("Bob Lane")
+  expect label_file("0002") is none and label_file("0003") is none
+  later.press(escape)
+  later.save(bobs_text)
+  expect later.sees(["Saved as contact 4."]) and label_file("0004") == "{bobs_text}\n"
+}
+
+test "a removed contact isn't mentioned as a neighbor" {
+  var clerk = clerk_with_three()
+  for number in [1, 3] { clerk.remove(number) }
+  clerk.paste(jane_in("Apt 6"))
+  expect not clerk.screen.contains("like name")
+}
+
+test "the search is kept after a removal, and F8 does nothing without a match" {
+  var clerk = clerk_with_three()
+  clerk.press("{f3}bob{f8}y")
+  expect clerk.sees(["Contacts (0 of 2)", "bob"])
+  clerk.press("{f8}y")
+  expect saved_numbers() == [1, 3]
+}
+
+test "a contact can be removed before any label has been printed" {
+  var clerk = Clerk()
+  clerk.save("Jane Doe")
+  clerk.remove(1)
+  expect saved() == [] and clerk.app.notice == :info("Removed contact 1.")
+}
+
+test "all of a long contact can be read before it's removed" {
+  var clerk = clerk_with_jane()
+  notes = List.filled_by(300, index => "Order{index}.")
+  clerk.app.form.entry.leftovers = notes[..30] + [notes[30..].join(" ")]
+  clerk.press("{ctrl_s}{f3}{f8}")
+  expect clerk.misses(notes) == [] and clerk.sees(["Remove contact 1?", "y remove"])
+}
+
+test "a removal is refused if a colleague has changed the contact since it was shown" {
+  var first = clerk_with_three(), second = Clerk()
+  first.choose(2)
+  first.press(f8)
+  second.save("{bobs_text}\n503-555-0101")
+  second.press("\ry")
+  first.press("y")
+  expect saved_numbers() == [1, 2, 3] and label_file("0002") is not none
+  expect first.sees(["503-555-0101", "Nothing was removed: that contact has just been changed."])
+  first.press("{f8}y")
+  expect saved_numbers() == [1, 3]
+}
+
+test "an old list neither removes another contact nor brings a label back" {
+  (before, after) = each(("", "\r"), ("", f8), (f8, "y"))
+  var first = clerk_with_three(), second = Clerk()
+  first.choose(3)
+  first.press(before)
+  second.remove(3)
+  second.save(sophie_at("1450 Granville St"))
+  first.press(after)
+  expect saved_numbers() == [1, 2, 4] and label_file("0003") is none
+  expect first.sees(["that contact has just been removed."]) and not first.screen.contains("Apt 5")
+}
+
+test "a removal that can't be saved leaves the contact and its label" {
+  var clerk = clerk_with_three()
+  files = Fs.files
+  Fs.free_bytes = 0
+  clerk.remove(2)
+  expect Fs.files == files and clerk.sees(["Nothing was removed"])
+}
+
+test "the clerk is told of a removed contact's label that can't be deleted" {
+  var clerk = clerk_with_three()
+  Fs.denied = ["book/labels/0002.txt"]
+  clerk.remove(2)
+  expect saved_numbers() == [1, 3]
+  expect clerk.sees(["Removed contact 2.", "book/labels/0002.txt is out of date"])
 }

@@ -1,0 +1,44 @@
+// Removing a saved contact.
+part of app
+
+pub fn App.ask_to_remove(edit self, listed: Directory, position: Size) {
+  seen = @look_up(position, "Nothing was removed") else return
+  (@screen, @notice) = (:confirm_removal(listed, seen), :blank)
+}
+
+// Only call this once the clerk has confirmed it, as a claim in view.stet requires.
+pub fn App.remove(edit self, listed: Directory, seen: Seen) {
+  // The label only goes once the removal has been made and saved.
+  claim before Store.delete_label(_, at) {
+    at == seen.position and Store.change_book returned _ and Book.remove returned true
+  }
+
+  var is_removed = false, remaining = Book()
+  lock = @store.change_book((edit contacts) => {
+    is_removed = contacts.remove(seen)
+    remaining = contacts
+  }) catch e {
+    (@screen, @notice) = (:directory(listed), :problem("Nothing was removed: {e.message}"))
+    return
+  }
+
+  if is_removed {
+    @notice = :info("Removed contact {book.number(seen.position)}.")
+    _ = @delete_label(seen.position)
+  } else {
+    @notice = :problem("Nothing was removed: {fate_of(seen.position, remaining)}")
+  }
+
+  _ = take lock
+  @list_again(remaining)
+}
+
+// Returns false, and adds to the notice, if the file may still be there.
+fn App.delete_label(edit self, position: Size) -> Bool {
+  @store.delete_label(position) catch e {
+    @warn("{@store.label_name(position)} is out of date, and wasn't deleted: {e.message}")
+    return false
+  }
+
+  true
+}
