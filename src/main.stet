@@ -49,14 +49,16 @@ fn run_on_screen(edit app: App) -> ui.Ending {
 
 fn start(options: Options) -> App {
   folder = Store.open(options.folder?.path() else "address-book")
-  _ = folder.read_book()  // If it's damaged, say so before anything is typed.
+  contacts = folder.read_book()  // If it's damaged, say so before anything is typed.
   known = folder.read_countries()
   var home: Text? = none
   if options.home is some(name) {
     home = known.named(name)?.name else fail StoreError { message: "{name} has no template" }
   }
 
-  App(folder, known, home)
+  var started = App(folder, known, home)
+  started.delete_stray_labels(contacts)
+  started
 }
 
 fn main() -> u8 {

@@ -63,3 +63,14 @@ test "it doesn't start with a broken template, and says where the mistake is" {
   Fs.files["address-book/countries/Peru.txt"] = copy "\nlable = x".bytes
   expect main() == 2 and Log.lines.any(line => line.contains("countries/Peru.txt: line 2"))
 }
+
+test "the start names a removed contact's label that still can't be deleted" {
+  run_as_written()
+  Fs.files["address-book/contacts.json"] = copy `{"contacts": [null, null]}`.bytes
+  for name in ["0001", "0002", "0003"] { Fs.files["address-book/labels/{name}.txt"] = [] }
+  Fs.denied = ["address-book/labels/0001.txt"]
+  Stdin.after(1s, "\x11")
+  expect main() == 0 and Stdout.out.contains("labels/0001.txt is out of date")
+  expect not Fs.files.has("address-book/labels/0002.txt")
+    and Fs.files.has("address-book/labels/0003.txt")
+}

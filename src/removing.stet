@@ -33,6 +33,17 @@ pub fn App.remove(edit self, listed: Directory, seen: Seen) {
   @list_again(remaining)
 }
 
+// Finishes any removal that was cut short, or whose label couldn't be deleted at the time.
+pub fn App.delete_stray_labels(edit self, contacts: Book) {
+  claim before Store.delete_label(_, at) {
+    at < contacts.contacts.size and contacts.get(at) is none
+  }
+
+  for position, place in contacts.contacts {
+    if place is none and @store.may_have_label(position) { _ = @delete_label(position) }
+  }
+}
+
 // Returns false, and adds to the notice, if the file may still be there.
 fn App.delete_label(edit self, position: Size) -> Bool {
   @store.delete_label(position) catch e {

@@ -1,7 +1,7 @@
 // These tests run several copies of the real program on one simulated machine.
 import json
 import extra/tui
-import server/scenarios { HostProcess, becomes_true, read_file, start_command }
+import server/scenarios { HostProcess, becomes_true, main_host, read_file, start_command }
 import ./book { Book }
 import ./main
 
@@ -55,5 +55,56 @@ test "a power cut during a save loses no contact that was reported as saved" wit
     expect saved_names() == ["Ann Lee", "Bob Roe"]
       or (not is_reported and saved_names() == ["Ann Lee"])
     _ = open_form()
+  })
+}
+
+const remove_newest = "\x1bOR\x1b[19~y"
+
+fn is_in_a_file(text: Str) -> Bool {
+  var is_found = false
+  main_host().edit_disk(disk => {
+    is_found = disk.files.any((_, contents) => contents.contains(text))
+  })
+
+  is_found
+}
+
+test "after a power cut during a removal, the contact and its label are both there or both gone"
+    with scenarios {
+  scenarios.run(main.main, autostart: false, () => {
+    clerk = open_form()
+    paste_and_save(clerk, "Ann Lee")
+    expect becomes_true(5s, () => sees(clerk, "Saved as contact 1"))
+
+    scenarios.set_disk_fault(:slow(20ms), optional: true)
+    clerk.type_text(remove_newest)
+    scenarios.wait(20ms * each(0..16))
+    is_reported = sees(clerk, "Removed contact 1")
+    scenarios.power_loss()
+    expect not (is_reported and is_in_a_file("Ann Lee"))
+    _ = open_form()
+    if saved_names() == [] {
+      expect not is_in_a_file("Ann Lee")
+    } else {
+      expect saved_names() == ["Ann Lee"] and read_file("book/labels/0001.txt") is not none
+    }
+  })
+}
+
+test "a removal also deletes what a killed save left behind" with scenarios {
+  scenarios.run(main.main, autostart: false, () => {
+    killed = open_form()
+    paste_and_save(killed, "Ann Lee")
+    expect becomes_true(5s, () => sees(killed, "Saved as contact 1"))
+
+    scenarios.set_disk_fault(:slow(20ms))
+    paste_and_save(killed, "Ann Lee, Acme Inc")
+    killed.type_text("\ry")
+    scenarios.wait(20ms * each(0..16))
+    killed.signal(:kill)
+    clerk = open_form()
+    clerk.type_text(remove_newest)
+    expect becomes_true(5s, () => sees(clerk, "Removed contact 1"))
+    expect not is_in_a_file("Ann Lee")
   })
 }

@@ -64,6 +64,11 @@ fn Store.label_path(self, position: Size) -> Path {
 
 pub fn Store.label_name(self, position: Size) -> Text { "{@label_path(position).display()}" }
 
+// It's also true if that can't be found out.
+pub fn Store.may_have_label(self, position: Size) -> Bool {
+  io.exists(@label_path(position)) catch _ { true }
+}
+
 // Returns the file's name, for the clerk. Pass the lock under which the contact was read or saved,
 // or the label might undo a colleague's later change.
 pub fn Store.write_label(self, position: Size, lines: [Text], _lock: Lock) -> Text {
