@@ -1,4 +1,5 @@
 // What the clerk has entered so far.
+import ./changes { without }
 import ./contact { Contact, Field }
 import ./sorter
 import ./template { Template }
@@ -134,32 +135,6 @@ fn take_back(edit entry: Contact, added: Contact) {
   }
 
   entry.leftovers = without(entry.leftovers, added.leftovers)
-}
-
-// Leaves out one copy of a text for each time that it's `removed`. There may be thousands.
-fn without(texts: [Text], removed: [Text]) -> List<Text> {
-  claim every text: Text {
-    result.count_of(text) == max(texts.count_of(text) - removed.count_of(text), 0)
-  }
-
-  var owed = Map<Text, Int>(), kept = List<Text>()
-  for at, text in removed {
-    invariant every other: Text { (owed.get(other) else 0) == removed[..at].count_of(other) }
-
-    owed[text] = (owed.get(text) else 0) + 1
-  }
-
-  for at, text in texts {
-    invariant every other: Text {
-      (owed.get(other) else 0) == max(removed.count_of(other) - texts[..at].count_of(other), 0)
-        and kept.count_of(other) == max(texts[..at].count_of(other) - removed.count_of(other), 0)
-    }
-
-    count = owed.get(text) else 0
-    if count > 0 { owed[text] = count - 1 } else { kept.push(text) }
-  }
-
-  kept
 }
 
 // Everything that was found is in its field or among the leftovers.

@@ -76,13 +76,6 @@ fn extras_side(side: Str, ours: Contact, theirs: Contact) {
   ui.column(height: :at_most(2), () => ui.text("  {side}: {(ordered + shared).join("; ")}"))
 }
 
-fn row_caption(row: Row) -> Str {
-  match row {
-    :country => "Country"
-    :field(field) => field.caption
-  }
-}
-
 fn merge_cell(merge: Merge, row: Row, is_form_side: Bool) {
   (saved, entered) = (value_in(merge.duplicate.saved, row), value_in(merge.entry, row))
   value = shown_value(if is_form_side { entered } else { saved })
@@ -93,10 +86,6 @@ fn merge_cell(merge: Merge, row: Row, is_form_side: Bool) {
   } else {
     ui.text("( ) {value}")
   }
-}
-
-fn shown_value(value: Str) -> Str {
-  if value.is_blank() { "(blank)" } else { value }
 }
 
 // Enter opens this dialog, so it takes another key to confirm.

@@ -9,6 +9,7 @@ import extra/term_ui as ui
 import extra/tui { Style }
 import ./app { App, Review, TemplateEdit }
 import ./book { Book, Seen }
+import ./changes { row_caption, shown_value }
 import ./contact { Contact, Field }
 import ./directory { Directory, summary }
 import ./duplicates { extra_keys, extras, has_digit }
