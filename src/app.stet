@@ -1,8 +1,9 @@
 // The program's state, and what the clerk can do to it. This module draws nothing.
-part saving, removing, editing
+part saving, correcting, removing, editing
 
 import extra/tui
 import ./book { Book, Seen }
+import ./changes
 import ./contact { Contact }
 import ./countries { Countries }
 import ./directory { Directory }
@@ -23,6 +24,8 @@ pub type Screen =
   | field_picker
   | confirm_clear
   | confirm_quit
+  | confirm_open(position: Size)
+  | confirm_correction(Correction)
   | merge(Review)
   | confirm_merge(Review)
   | template(TemplateEdit)
@@ -31,6 +34,9 @@ pub type Screen =
 
 // The form's likely duplicates, and the merge with the one that's shown.
 pub data Review { duplicates: List<Duplicate>, shown: Size, merge: Merge }
+
+// What an opened contact is to become, and the likely duplicates that the clerk has chosen to keep.
+pub data Correction { seen: Seen, entry: Contact, dismissed: List<Duplicate> }
 
 // `saved` is what the country's file had when it was opened, and is none for a new country.
 pub data TemplateEdit { name: Text, saved: Text? }
@@ -139,6 +145,7 @@ pub fn App.list_contacts(edit self) {
 
   @open(:directory(Directory(saved.contacts)))
   @notice = :blank
+  @let_go_if_removed(saved)
 }
 
 // Brings the list up to date, and keeps the clerk's search and place in it.
@@ -146,6 +153,7 @@ fn App.list_again(edit self, contacts: Book) {
   var listed = Directory(contacts.contacts)
   listed.search(@query)
   @screen = :directory(listed)
+  @let_go_if_removed(contacts)
 }
 
 // A listed contact as it's saved now. If there's none, the notice says why, after `refusal`.

@@ -24,12 +24,31 @@ pub fn Book.get(self, position: Int) -> read Contact? {
   none
 }
 
+pub fn Book.has(self, seen: Seen) -> Bool { @get(seen.position) == seen.saved }
+
 // Returns the new contact's position.
 pub fn Book.add(edit self, contact: Contact) -> Size {
   claim @contacts == old @contacts + [contact] and result == (old @contacts).size
 
   @contacts.push(contact)
   @contacts.size - 1
+}
+
+// Returns false if the saved contact is no longer the one that the clerk was shown.
+pub fn Book.correct(edit self, seen: Seen, corrected: Contact) -> Bool {
+  claim result == ((old self).get(seen.position) == seen.saved)
+  claim every position: Int {
+    @get(position)
+      == if result and position == seen.position {
+        some(corrected)
+      } else {
+        (old self).get(position)
+      }
+  }
+
+  if not @has(seen) { return false }
+  @contacts[seen.position] = corrected
+  true
 }
 
 // Returns false if the saved contact is no longer the one that the clerk was shown.
@@ -58,7 +77,7 @@ pub fn Book.remove(edit self, seen: Seen) -> Bool {
       == if result and position == seen.position { none } else { (old self).get(position) }
   }
 
-  if @get(seen.position) != seen.saved { return false }
+  if not @has(seen) { return false }
   @contacts[seen.position] = none
   true
 }

@@ -1,4 +1,4 @@
-// The saved contacts, to look one up, print its label again or remove it.
+// The saved contacts, to look one up, print its label again, open it or remove it.
 part of view
 
 fn directory_screen(edit app: App, listed: Directory) {
@@ -22,11 +22,12 @@ fn directory_screen(edit app: App, listed: Directory) {
     })
 
     if is_entered { app.reprint(position) }
+    if ui.is_pressed(:function(5)) { app.open_contact(position, may_discard: false) }
     if ui.is_pressed(:function(8)) { app.ask_to_remove(listed, position) }
   })
 
   if ui.is_pressed(:escape) { app.open(:form) }
-  footer(app, "↑↓ choose  Enter print label  F8 remove  Esc back")
+  footer(app, "↑↓ choose  Enter print label  F5 edit  F8 remove  Esc back")
 }
 
 fn is_removal_confirmed(edit app: App, listed: Directory, seen: Seen) -> Bool {

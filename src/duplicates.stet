@@ -29,11 +29,18 @@ pub data Findings {
   neighbor: Size? = none,
 }
 
-pub fn find(contacts: [Contact?], entry: Contact, country: Template) -> Findings {
+// If the entry is a saved contact that's being edited, `itself` is its position.
+pub fn find(
+  contacts: [Contact?],
+  entry: Contact,
+  country: Template,
+  itself: Size? = none,
+) -> Findings {
   // Each contact that agrees with the entry in enough ways is offered, and no other is.
   claim every position, place in contacts {
     result.duplicates.any(found => found.position == position)
-      == (place is some(saved)
+      == (position != itself
+        and place is some(saved)
         and is_likely(
           is_same_customer(entry, name_words(entry.name), name_words(entry.company), saved),
           addresses.compare(Address(entry, country), Address(saved, country), country),
@@ -43,7 +50,7 @@ pub fn find(contacts: [Contact?], entry: Contact, country: Template) -> Findings
 
   // A contact that's entered a second time is always offered.
   claim every position, saved in contacts {
-    if saved == entry and entry.has_name() {
+    if position != itself and saved == entry and entry.has_name() {
       result.duplicates.any(found => found.position == position)
     }
   }
@@ -111,7 +118,8 @@ pub fn find(contacts: [Contact?], entry: Contact, country: Template) -> Findings
 
     invariant every earlier in 0..position {
       findings.duplicates.any(found => found.position == earlier)
-        == (contacts[earlier] is some(other)
+        == (earlier != itself
+          and contacts[earlier] is some(other)
           and is_likely(
             is_same_customer(entry, name, company, other),
             addresses.compare(address, Address(other, country), country),
@@ -119,6 +127,7 @@ pub fn find(contacts: [Contact?], entry: Contact, country: Template) -> Findings
           ))
     }
 
+    if position == itself { continue }
     saved = place else continue
     is_name_alike = is_same_customer(entry, name, company, saved)
     phones = compare_phones(number, dialed(saved.phone))

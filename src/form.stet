@@ -1,4 +1,5 @@
 // What the clerk has entered so far.
+import ./book { Seen }
 import ./changes { without }
 import ./contact { Contact, Field }
 import ./sorter
@@ -9,12 +10,29 @@ pub data Form {
   // What's in the paste box, and hasn't been sorted yet.
   draft: Text = "",
   last_paste: LastPaste? = none,
+  // This is none for a new contact.
+  opened: Opened? = none,
 }
+
+// The saved contact that's being edited. `original` is how it was when it was opened, and `seen`
+// only differs from that once the clerk has been told of a colleague's change.
+pub data Opened { original: Contact, seen: Seen }
 
 // A text that was sorted, and the fields and leftovers that it added to the form.
 pub data LastPaste { text: Text, added: Contact }
 
 pub fn Form.new(country: Str) -> Form { Form { entry: Contact { country } } }
+
+pub fn Form.of(seen: Seen) -> Form {
+  Form { entry: seen.saved, opened: Opened { original: seen.saved, seen } }
+}
+
+// Returns whether clearing the form would lose some of the clerk's work.
+pub fn Form.is_unsaved(self) -> Bool {
+  opened = @opened else return not @is_empty()
+  not @draft.is_blank()
+    or not changes.between(opened.original.trimmed(), @entry.trimmed()).is_empty()
+}
 
 pub fn Form.is_empty(self) -> Bool {
   @draft.is_blank()

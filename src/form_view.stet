@@ -39,9 +39,17 @@ fn form_screen(edit app: App) {
   if ui.is_pressed(:function(2)) { app.open(:country_picker) }
   if ui.is_pressed(:function(3)) { app.list_contacts() }
   if ui.is_pressed(:function(4)) { app.edit_template(app.form.entry.country) }
-  if ui.is_pressed(:char('n'), mods: :ctrl) and not app.form.is_empty() { app.open(:confirm_clear) }
+  if ui.is_pressed(:char('n'), mods: :ctrl) {
+    if app.form.is_unsaved() {
+      app.open(:confirm_clear)
+    } else if app.form.opened is not none {
+      app.clear_form()
+      ui.focus(first_control)
+    }
+  }
+
   if ui.is_pressed(:char('q'), mods: :ctrl) {
-    if app.form.is_empty() { ui.quit() } else { app.open(:confirm_quit) }
+    if app.form.is_unsaved() { app.open(:confirm_quit) } else { ui.quit() }
   }
 
   footer(app, "^S save  ^R sort  ^N new  ^Q quit  F2 country  F3 contacts  F4 template")
@@ -92,4 +100,21 @@ fn label_preview(app: App) {
   if app.form.is_empty() { return ui.label("") }
   entry = app.form.entry
   for line in label.lines(entry, app.country(), app.is_abroad(entry.country)) { ui.text(line) }
+}
+
+fn is_correction_confirmed(edit app: App, correction: Correction) -> Bool {
+  claim if result { ui.is_pressed(key: :char('y')) returned true }
+
+  listed = changes.between(correction.seen.saved, correction.entry)
+  count = listed.size.with_noun("change", "changes")
+  title = "Save {count} to contact {book.number(correction.seen.position)}?"
+  var is_confirmed = false
+  ui.dialog("confirm correction", title, width: :percent(85), gap: 1, () => {
+    scrolling_lines(listed.map(change => change.line()))
+    ui.label("y save   Esc go back   ↑↓ scroll", style: muted)
+    is_confirmed = ui.is_pressed(:char('y'))
+    if ui.is_pressed(:escape) { app.open(:form) }
+  })
+
+  is_confirmed
 }

@@ -46,10 +46,11 @@ fn merge_screen(edit app: App, review: Review) {
   if ui.is_pressed(:right) { app.choose(rows[app.selected], true) }
   if ui.is_pressed(:tab) { app.show_next_duplicate() }
   if ui.is_pressed(:enter) { app.screen = :confirm_merge(review) }
-  if ui.is_pressed(:char('n')) { app.save_as_new() }
+  if ui.is_pressed(:char('n')) { app.save_without_merging() }
   if ui.is_pressed(:escape) { app.open(:form) }
   next = if review.duplicates.size > 1 { "  Tab next match" } else { "" }
-  footer(app, "↑↓ field  ←→ choose  Enter merge  n save as new{next}  Esc back")
+  apart = if app.form.opened is none { "save as new" } else { "keep both" }
+  footer(app, "↑↓ field  ←→ choose  Enter merge  n {apart}{next}  Esc back")
 }
 
 // What only this side has comes first, in case there's no room for the rest.

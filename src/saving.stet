@@ -7,14 +7,22 @@ pub fn App.save(edit self) {
 
   // Text that's still in the paste box would be lost, and the clerk should see where it goes.
   if not @form.draft.is_blank() { return @sort() }
-  @save_unless_duplicate(dismissed: [])
+  @save_despite(dismissed: [])
 }
 
 // The clerk has decided that the contacts under review are other people.
-pub fn App.save_as_new(edit self) {
+pub fn App.save_without_merging(edit self) {
   claim never uses Book.add except [App.save_unless_duplicate]
 
-  if @screen is :merge(review) { @save_unless_duplicate(review.duplicates) }
+  if @screen is :merge(review) { @save_despite(review.duplicates) }
+}
+
+fn App.save_despite(edit self, dismissed: [Duplicate]) {
+  if @form.opened is some(opened) {
+    @offer_correction(opened.seen, dismissed)
+  } else {
+    @save_unless_duplicate(dismissed)
+  }
 }
 
 fn App.save_unless_duplicate(edit self, dismissed: [Duplicate]) {
@@ -36,13 +44,8 @@ fn App.save_unless_duplicate(edit self, dismissed: [Duplicate]) {
   claim before App.clear_form(_) { Store.change_book returned _ and Book.add called }
 
   entry = @form.entry.trimmed()
-  if world.other_country(entry, @country()) is some(name) {
-    @notice = :problem("Not saved: {country_advice(name)}")
-    return
-  }
-
-  if not entry.has_name() {
-    @notice = :problem("Not saved: a contact needs a name or a company.")
+  if objection(entry, @country()) is some(reason) {
+    @notice = :problem("Not saved: {reason}")
     return
   }
 
@@ -70,6 +73,13 @@ fn App.save_unless_duplicate(edit self, dismissed: [Duplicate]) {
   )
 }
 
+// Returns why the entry can't be saved, if it can't.
+fn objection(entry: Contact, country: Template) -> Text? {
+  if world.other_country(entry, country) is some(name) { return country_advice(name) }
+  if not entry.has_name() { return "a contact needs a name or a company." }
+  none
+}
+
 fn country_advice(name: Str) -> Text {
   "a leftover names {name}.\nChoose or add that country with F2, or drop the leftover."
 }
@@ -82,7 +92,7 @@ fn neighbor_remark(findings: Findings) -> Text {
 // What the clerk can be told about duplicates before saving.
 fn App.duplicate_remark(self) -> Text {
   saved = @store.read_book() catch e { return " Duplicates weren't checked: {e.message}" }
-  findings = duplicates.find(saved.contacts, @form.entry, @country())
+  findings = duplicates.find(saved.contacts, @form.entry, @country(), @form.opened?.seen.position)
   likeliest = findings.duplicates.first() else return neighbor_remark(findings)
   " It looks like contact {book.number(likeliest.position)}, so saving will offer a merge."
 }
@@ -158,6 +168,17 @@ pub fn App.reprint(edit self, position: Size) {
 fn App.print_label(edit self, position: Size, contact: Contact, done: Str, lock: Lock) {
   @notice = :info("{done} The label is in {@write_label(position, contact, lock)}") catch e {
     :problem("{done} No label was printed: {e.message}")
+  }
+}
+
+// This is for a contact that has changed, whose old label mustn't stay unnoticed.
+fn App.replace_label(edit self, position: Size, contact: Contact, done: Str, lock: Lock) {
+  @print_label(position, contact, done, lock)
+  if @notice is not :problem(_) or not @store.may_have_label(position) { return }
+  if label.missing_field(contact) is none {
+    @warn("{@store.label_name(position)} is out of date.")
+  } else if @delete_label(position) {
+    @warn("Its old label was deleted.")
   }
 }
 

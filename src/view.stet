@@ -7,7 +7,7 @@ part form_view, paste_view, country_view, merge_view, directory_view
 import text_search
 import extra/term_ui as ui
 import extra/tui { Style }
-import ./app { App, Review, TemplateEdit }
+import ./app { App, Correction, Review, TemplateEdit }
 import ./book { Book, Seen }
 import ./changes { row_caption, shown_value }
 import ./contact { Contact, Field }
@@ -38,19 +38,39 @@ pub fn show(edit app: App) {
     any is_removal_confirmed(_, _, shown) returned true { shown == removed }
   }
 
-  // No contact is added unless its leftovers have been found to name no country but its own.
+  // Or corrected without a yes to the dialog that lists those very changes.
+  claim before Book.correct(_, replaced, corrected) {
+    any is_correction_confirmed(_, shown) returned true {
+      shown.seen == replaced and shown.entry == corrected
+    }
+  }
+
+  // No contact is saved unless its leftovers have been found to name no country but its own.
   claim before Book.add(_, added) {
     any world.other_country(checked, country) returned none {
       checked == added and country.name == added.country
     }
   }
 
+  claim before Book.correct(_, _, corrected) {
+    any world.other_country(checked, country) returned none {
+      checked == corrected and country.name == corrected.country
+    }
+  }
+
   // Every change goes through one of these, whose own claims tie it to the form.
-  claim never uses Book.add except [App.save, App.save_as_new]
+  claim never uses Book.add except [App.save, App.save_without_merging]
+  claim never uses Book.correct except [App.correct]
   claim never uses Book.merge except [App.merge]
   claim never uses Book.remove except [App.remove]
 
-  ui.label(" Customer address form", style: heading)
+  ui.row(gap: 3, () => {
+    ui.label(" Customer address form", style: heading)
+    if app.form.opened is some(opened) {
+      ui.label("Editing contact {book.number(opened.seen.position)}", style: warning)
+    }
+  })
+
   match copy app.screen {
     :merge(review) | :confirm_merge(review) => merge_screen(edit app, review)
     :template(opened) => template_screen(edit app, opened)
@@ -64,6 +84,18 @@ pub fn show(edit app: App) {
     :confirm_merge(review) => if is_merge_confirmed(edit app, review) { app.merge(review) }
     :confirm_removal(listed, seen) => if is_removal_confirmed(edit app, listed, seen) {
       app.remove(listed, seen)
+    }
+    :confirm_correction(correction) => if is_correction_confirmed(edit app, correction) {
+      app.correct(correction)
+      if app.form.is_empty() { ui.focus(first_control) }
+    }
+    :confirm_open(position) => if is_discard_confirmed(
+      edit app,
+      "Open contact {book.number(position)}?",
+    ) {
+      app.open(:form)
+      app.open_contact(position, may_discard: true)
+      ui.focus(first_control)
     }
     :country_picker => country_picker(edit app)
     :field_picker => field_picker(edit app)

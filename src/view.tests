@@ -4,6 +4,7 @@ import system { FakeDisk }
 import ./contact { Contact }
 import ./helpers { built_in, jane }
 import ./store { Store }
+import ./form { Form }
 
 with Fs, Disk, FileInfo, FileControl = FakeDisk.new()
 
@@ -15,12 +16,14 @@ const escape = "\x1b"
 const f2 = "\x1bOQ"
 const f3 = "\x1bOR"
 const f4 = "\x1bOS"
+const f5 = "\x1b[15~"
 const f8 = "\x1b[19~"
 const page_down = "\x1b[6~"
 const ctrl_n = "\x0e"
 const delete = "\x1b[3~"
 const ctrl_r = "\x12"
 const ctrl_s = "\x13"
+const ctrl_u = "\x15"
 const ctrl_q = "\x11"
 
 const janes_text = "Jane Doe\n12 Main Street Apt 4\nSpringfield, IL 62704\n217-555-0134"
@@ -1001,7 +1004,7 @@ test "a removal is refused if a colleague has changed the contact since it was s
 }
 
 test "an old list neither removes another contact nor brings a label back" {
-  (before, after) = each(("", "\r"), ("", f8), (f8, "y"))
+  (before, after) = each(("", "\r"), ("", f5), ("", f8), (f8, "y"))
   var first = clerk_with_three(), second = Clerk()
   first.choose(3)
   first.press(before)
@@ -1026,4 +1029,80 @@ test "the clerk is told of a removed contact's label that can't be deleted" {
   clerk.remove(2)
   expect saved_numbers() == [1, 3]
   expect clerk.sees(["Removed contact 2.", "book/labels/0002.txt is out of date"])
+}
+
+fn Clerk.open(edit self, number: Int) {
+  @choose(number)
+  @press(f5)
+}
+
+fn Clerk.go_to(edit self, control: Str) {
+  for _ in 0..12 {
+    if @session.focused_name() != control { @press("\t") }
+  }
+
+  expect @session.focused_name() == control
+}
+
+fn Clerk.retype(edit self, field: Field, value: Str) {
+  @go_to(field.key)
+  @press(ctrl_u + value)
+}
+
+fn Clerk.correct(edit self, number: Int, field: Field, value: Str) {
+  @open(number)
+  @retype(field, value)
+  @press("{ctrl_s}y")
+}
+
+fn Clerk.has_blank_form(self) -> Bool {
+  @app.form == Form("United States")
+    and not @screen.contains("Editing")
+    and @session.focused_name() == "paste"
+}
+
+test "a contact is corrected once its changes are confirmed" {
+  var clerk = clerk_with_three()
+  files = Fs.files
+  clerk.open(1)
+  expect clerk.app.form.entry == saved_as(1) and clerk.sees(["Editing contact 1", "Ring twice"])
+  clerk.retype(:apartment, "Apt 6")
+  clerk.press(ctrl_s)
+  expect clerk.sees([
+    "Editing contact 1",
+    "Save 1 change to contact 1?",
+    "Apartment: Apt 4 → Apt 6",
+  ])
+  clerk.press("\r nY{ctrl_s}")
+  clerk.paste("y")
+  clerk.press(escape)
+  expect Fs.files == files and clerk.app.form.entry.apartment == "Apt 6"
+
+  clerk.press("{ctrl_s}y")
+  expect saved().map(contact => contact.apartment) == ["Apt 6", "", "Apt 5"]
+    and clerk.has_blank_form()
+  expect label_file("0001") == "Jane Doe\n12 Main St Apt 6\nSpringfield, IL 62704\n"
+}
+
+test "saving a contact that hasn't changed writes nothing, and ends the edit" {
+  var clerk = clerk_with_three()
+  clerk.open(2)
+  writes = Fs.changes_tried
+  clerk.retype(:person, each("Bob Lane", " Bob Lane "))
+  clerk.press(ctrl_s)
+  expect Fs.changes_tried == writes and clerk.has_blank_form() and clerk.sees(["Nothing changed"])
+}
+
+test "F5 asks first if the form has anything unsaved" {
+  var clerk = clerk_with_three()
+  clerk.retype(:person, "Ann")
+  clerk.open(2)
+  expect clerk.sees(["Open contact 2?", "hasn't been saved"])
+  clerk.press(each("n", escape))
+  expect clerk.app.form.entry.name == "Ann" and not clerk.screen.contains("Editing")
+  clerk.open(2)
+  clerk.press("y")
+  expect clerk.sees(["Editing contact 2", "Bob Lane"])
+  clerk.open(3)
+  expect clerk.sees(["Editing contact 3", "Apt 5"])
 }

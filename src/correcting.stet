@@ -1,0 +1,107 @@
+// Opening a saved contact in the form, and saving the changes to it.
+part of app
+
+pub fn App.open_contact(edit self, position: Size, may_discard: Bool) {
+  seen = @look_up(position, "Not opened") else return
+  country = @countries.named(seen.saved.country)?.name else {
+    @notice =
+      :problem("Not opened: {seen.saved.country} has no template. Add it with F2 in the form.")
+    return
+  }
+
+  @notice = :blank
+  if @form.is_unsaved() and not may_discard { return @open(:confirm_open(position)) }
+  @form = Form.of(seen)
+  @form.switch_country(country)  // It may have been saved under another of the template's names.
+  @open(:form)
+}
+
+// Shows the changes to confirm, or else what's in the way of saving them. It writes nothing.
+fn App.offer_correction(edit self, seen: Seen, dismissed: [Duplicate]) {
+  claim never uses files except [files.read]
+
+  entry = @form.entry.trimmed()
+  if objection(entry, @country()) is some(reason) { return @refuse("Not saved: {reason}") }
+  contacts = @store.read_book() catch e { return @refuse("Not saved: {e.message}") }
+  if not contacts.has(seen) { return @catch_up(seen.position, contacts, "Not saved") }
+
+  found = duplicates.find(contacts.contacts, entry, @country(), seen.position).duplicates
+  if found.find_where(duplicate => not dismissed.has(duplicate)) is some(unseen) {
+    @review(found, unseen)
+  } else if changes.between(seen.saved, entry).is_empty() {
+    @clear_form()
+    @notice = :info("Nothing changed, so contact {book.number(seen.position)} stays as it is.")
+  } else {
+    @open(:confirm_correction(Correction { seen, entry, dismissed: copy dismissed }))
+    @notice = :blank
+  }
+}
+
+// Only call this once the clerk has confirmed it, as a claim in view.stet requires.
+pub fn App.correct(edit self, correction: Correction) {
+  require correction.entry == @form.entry.trimmed()
+
+  // It has been compared with the other contacts as they are now, and the clerk has seen each
+  // match.
+  claim before Book.correct(book, replaced, corrected) {
+    any duplicates.find(searched, sought, _, itself) returned findings {
+      searched == book.contacts
+        and sought == corrected
+        and itself == replaced.position
+        and findings.duplicates.all(found => correction.dismissed.has(found))
+    }
+  }
+
+  // The form isn't cleared unless the change has been made and saved.
+  claim before App.clear_form(_) { Store.change_book returned _ and Book.correct returned true }
+
+  Correction { seen, entry, dismissed } = correction
+  if objection(entry, @country()) is some(reason) { return @refuse("Not saved: {reason}") }
+
+  var found = List<Duplicate>(), unchanged: Book? = none
+  lock = @store.change_book((edit contacts) => {
+    found = duplicates.find(contacts.contacts, entry, @country(), seen.position).duplicates
+    is_made = found.all(duplicate => dismissed.has(duplicate)) and contacts.correct(seen, entry)
+    if not is_made { unchanged = contacts }
+  }) catch e {
+    return @refuse("Not saved: {e.message}")
+  }
+
+  if unchanged is some(contacts) {
+    if not contacts.has(seen) { return @catch_up(seen.position, contacts, "Not saved") }
+    unseen = found.find_where(duplicate => not dismissed.has(duplicate))
+    return @review(found, unseen else panic("it should have been saved"))
+  }
+
+  @clear_form()
+  @replace_label(seen.position, entry, "Saved contact {book.number(seen.position)}.", lock)
+}
+
+fn App.refuse(edit self, reason: Str) {
+  @open(:form)
+  @notice = :problem(reason)
+}
+
+// Tells the clerk that the opened contact has been changed or removed, and goes on from there.
+fn App.catch_up(edit self, position: Size, contacts: Book, refusal: Str) {
+  // The form keeps all that's in it.
+  claim @form == Form { ..old @form, opened: @form.opened }
+
+  if contacts.get(position) is some(saved) {
+    if edit @form.opened is some(opened) { opened.seen = Seen { position, saved } }
+    @refuse("{refusal}: a colleague has changed contact {book.number(position)}.")
+    @warn("Ctrl-S lists your changes against it as it's now saved.")
+  } else {
+    @refuse("{refusal}.")
+    @let_go_if_removed(contacts)
+  }
+}
+
+fn App.let_go_if_removed(edit self, contacts: Book) {
+  claim @form == Form { ..old @form, opened: @form.opened }
+
+  if @form.opened is some(opened) and contacts.get(opened.seen.position) is none {
+    @form.opened = none
+    @warn("The opened contact has been removed, so the form is now for a new contact.")
+  }
+}
