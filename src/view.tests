@@ -1106,3 +1106,180 @@ test "F5 asks first if the form has anything unsaved" {
   clerk.open(3)
   expect clerk.sees(["Editing contact 3", "Apt 5"])
 }
+
+test "while editing, Ctrl-N and Ctrl-Q ask first only if something has changed" {
+  control = each("", "name", "paste", "country", "leftovers")
+  key = each(ctrl_n, ctrl_q)
+  var clerk = clerk_with_three()
+  files = Fs.files
+  clerk.open(1)
+  if control != "" {
+    clerk.go_to(control)
+    clerk.press("x{right}{delete}{key}")
+    expect clerk.sees(["Editing contact 1", "hasn't been saved"]) and not clerk.session.has_quit()
+  }
+
+  clerk.press(if control == "" { key } else { "y" })
+  expect if key == ctrl_n { clerk.has_blank_form() } else { clerk.session.has_quit() }
+  expect Fs.files == files
+}
+
+test "a contact is opened as it's saved now, however old the list or the question is" {
+  var first = clerk_with_three(), second = Clerk()
+  first.press("Ann")
+  first.choose(2)
+  (before, after) = each(("", "{f5}y"), (f5, "y"))
+  first.press(before)
+  second.correct(2, :phone, "503-555-0101")
+  first.press(after)
+  expect first.sees(["Editing contact 2", "503-555-0101"])
+}
+
+// Contact 1 is Jane, saved under this country's name.
+fn clerk_with_jane_of(country: Str) -> Clerk {
+  _lock = Store.open("book")
+    .change_book((edit contacts) => { _ = contacts.add(Contact { ..jane(), country }) })
+  Clerk()
+}
+
+test "a contact whose country has no template isn't opened, but can be removed" {
+  var clerk = clerk_with_jane_of("Italy")
+  clerk.open(1)
+  expect clerk.sees(["Not opened: Italy has no template."])
+    and clerk.app.form == Form("United States")
+  clerk.press("{f8}y")
+  expect saved() == []
+}
+
+test "a contact that's saved under a template's other name opens on that template" {
+  var clerk = clerk_with_jane_of("Deutschland")
+  clerk.open(1)
+  clerk.press(ctrl_s)
+  expect clerk.sees(["Save 1 change", "Country: Deutschland → Germany"])
+}
+
+test "an opened leftover that names another country stops the save" {
+  var clerk = Clerk()
+  contacts = `{"contacts": [{"country": "Germany", "name": "Marco", "leftovers": ["Italy"]}]}`
+  Fs.files["book/contacts.json"] = copy contacts.bytes
+  clerk.open(1)
+  clerk.retype(:person, each("Marco", "Marco Rossi"))
+  clerk.press(ctrl_s)
+  expect clerk.sees(["Editing contact 1", "Not saved: a leftover names Italy."])
+  clerk.go_to("leftovers")
+  clerk.press("{delete}{ctrl_s}")
+  expect clerk.sees(["Leftover dropped: Italy"])
+}
+
+test "all of a long list of changes can be read" {
+  var clerk = clerk_with_three()
+  clerk.open(1)
+  notes = List.filled_by(300, index => "Order{index}.")
+  clerk.app.form.entry.company = notes[40..].join(" ")
+  clerk.app.form.entry.leftovers = copy notes[..40]
+  clerk.press(ctrl_s)
+  expect clerk.misses(notes) == []
+  expect clerk.sees([
+    "Editing contact 1",
+    "Save 42 changes",
+    "Leftover dropped: Ring twice",
+    "y save",
+  ])
+}
+
+test "a paste isn't compared with the opened contact" {
+  var clerk = clerk_with_three()
+  clerk.open(2)
+  clerk.paste(bobs_text)
+  expect clerk.app.notice == :info("Sorted for United States, with 0 leftovers.")
+}
+
+test "a correction that can't be saved keeps the form, the contact and its label" {
+  var clerk = clerk_with_three()
+  files = Fs.files
+  Fs.free_bytes = 0
+  clerk.correct(2, :street, "19 Oak Ave")
+  expect Fs.files == files and clerk.sees(["Editing contact 2", "19 Oak Ave", "Not saved"])
+}
+
+test "the clerk is told of a corrected contact's label that can't be replaced or deleted" {
+  var clerk = clerk_with_three()
+  Fs.denied = ["book/labels/0002.txt"]
+  town = each("Keizer", "")
+  clerk.correct(2, :town, town)
+  expect saved_as(2)?.town == town
+  expect clerk.sees(["Saved contact 2.", "book/labels/0002.txt is out of date"])
+}
+
+test "a correction is refused after a colleague's, and is then listed against that" {
+  var first = clerk_with_three(), second = Clerk()
+  second.open(2)
+  second.retype(:street, "19 Oak Ave")
+  (before, after) = each(("", ctrl_s), (ctrl_s, "y"))
+  second.press(before)
+  first.correct(2, :phone, "503-555-0101")
+  files = Fs.files
+  second.press(after)
+  expect Fs.files == files
+  expect second.sees([
+    "Editing contact 2",
+    "19 Oak Ave",
+    "Not saved: a colleague has changed contact 2.",
+  ])
+  second.press(ctrl_s)
+  expect second.sees(["Save 2 changes", "9 Oak Ave → 19 Oak Ave", "Phone: 503-555-0101 → (blank)"])
+  second.press("y")
+  expect (saved()[1].street, saved()[1].phone) == ("19 Oak Ave", "")
+}
+
+test "a colleague's change isn't taken for the clerk's own" {
+  var first = clerk_with_three(), second = Clerk()
+  second.open(2)
+  first.correct(2, :phone, "503-555-0101")
+  second.press(ctrl_s)
+  expect second.sees(["a colleague has changed contact 2."])
+  second.press(ctrl_n)
+  expect second.has_blank_form() and saved_as(2)?.phone == "503-555-0101"
+}
+
+test "the form of a contact that a colleague has removed becomes that of a new one" {
+  var first = clerk_with_three(), second = Clerk()
+  first.open(2)
+  first.retype(:street, "19 Oak Ave")
+  (before, after) = each(("", ctrl_s), (ctrl_s, "y"))
+  first.press(before)
+  second.remove(2)
+  first.press(after)
+  expect first.sees(["19 Oak Ave", "Not saved", "has been removed"])
+    and not first.screen.contains("Editing")
+  expect not is_in_a_file("Bob Lane")
+  first.press(ctrl_s)
+  expect saved_numbers() == [1, 3, 4] and saved_as(4)?.street == "19 Oak Ave"
+}
+
+test "so does the form of one that the clerk removes, or finds missing from the list" {
+  var first = clerk_with_three(), second = Clerk()
+  first.open(2)
+  if each(true, false) {
+    first.remove(2)
+  } else {
+    second.remove(2)
+    first.press("{f3}{escape}")
+  }
+
+  expect first.sees(["Bob Lane", "has been removed"]) and not first.screen.contains("Editing")
+  first.press(ctrl_s)
+  expect saved_numbers() == [1, 3, 4]
+}
+
+test "a duplicate that a colleague saves while the changes are listed is shown" {
+  var first = clerk_with_three(), second = Clerk()
+  first.open(2)
+  first.retype(:street, "19 Oak Ave")
+  first.press(ctrl_s)
+  second.save(bobs_text.replace("9 Oak", "19 Oak"))
+  first.press("y")
+  expect first.offered() == [4] and saved_as(2)?.street == "9 Oak Ave"
+  first.press("ny")
+  expect saved_numbers() == [1, 2, 3, 4] and saved_as(2)?.street == "19 Oak Ave"
+}
