@@ -16,6 +16,11 @@ pub fn App.open_contact(edit self, position: Size, may_discard: Bool) {
   @open(:form)
 }
 
+pub fn App.start_move(edit self) {
+  @form.blank_address()
+  @notice = :info("Paste the new address.")
+}
+
 // Shows the changes to confirm, or else what's in the way of saving them. It writes nothing.
 fn App.offer_correction(edit self, seen: Seen, dismissed: [Duplicate]) {
   claim never uses files except [files.read]

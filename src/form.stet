@@ -47,6 +47,20 @@ pub fn Form.switch_country(edit self, country: Str) {
   @entry.country = country
 }
 
+// For a customer who has moved.
+pub fn Form.blank_address(edit self) {
+  claim every field: Field {
+    @entry.get(field)
+      == if field is :person | :company | :phone { (old @entry).get(field) } else { "" }
+  }
+
+  claim @entry.country == old @entry.country and @entry.leftovers == old @entry.leftovers
+
+  for field in Field.all {
+    if field.is_address { @entry.set(field, "") }
+  }
+}
+
 // The form's rows follow the label. After those come the phone, and any field that this country
 // doesn't use but that holds something or is being edited.
 pub fn Form.rows(self, country: Template, editing: Field?) -> List<Field> {

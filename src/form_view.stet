@@ -30,7 +30,7 @@ fn form_screen(edit app: App) {
 
   if ui.is_pressed(:char('s'), mods: :ctrl) {
     app.save()
-    if app.form.is_empty() { ui.focus(first_control) }
+    if app.form.is_empty() and app.form.opened is none { ui.focus(first_control) }
   }
 
   if ui.is_pressed(:char('r'), mods: :ctrl) { app.sort() }
@@ -39,6 +39,11 @@ fn form_screen(edit app: App) {
   if ui.is_pressed(:function(2)) { app.open(:country_picker) }
   if ui.is_pressed(:function(3)) { app.list_contacts() }
   if ui.is_pressed(:function(4)) { app.edit_template(app.form.entry.country) }
+  if app.form.opened is not none and ui.is_pressed(:function(6)) {
+    app.start_move()
+    ui.focus(first_control)
+  }
+
   if ui.is_pressed(:char('n'), mods: :ctrl) {
     if app.form.is_unsaved() {
       app.open(:confirm_clear)
@@ -52,7 +57,8 @@ fn form_screen(edit app: App) {
     if app.form.is_unsaved() { app.open(:confirm_quit) } else { ui.quit() }
   }
 
-  footer(app, "^S save  ^R sort  ^N new  ^Q quit  F2 country  F3 contacts  F4 template")
+  move = if app.form.opened is none { "" } else { "\nF6 move to a new address" }
+  footer(app, "^S save  ^R sort  ^N new  ^Q quit  F2 country  F3 contacts  F4 template{move}")
 }
 
 fn move_focus(controls: [Text], step: Int) {

@@ -17,6 +17,7 @@ const f2 = "\x1bOQ"
 const f3 = "\x1bOR"
 const f4 = "\x1bOS"
 const f5 = "\x1b[15~"
+const f6 = "\x1b[17~"
 const f8 = "\x1b[19~"
 const page_down = "\x1b[6~"
 const ctrl_n = "\x0e"
@@ -1282,4 +1283,41 @@ test "a duplicate that a colleague saves while the changes are listed is shown" 
   expect first.offered() == [4] and saved_as(2)?.street == "9 Oak Ave"
   first.press("ny")
   expect saved_numbers() == [1, 2, 3, 4] and saved_as(2)?.street == "19 Oak Ave"
+}
+
+test "after F6 a paste gives the new address and its country, and the rest stays" {
+  var clerk = clerk_with_three()
+  clerk.open(1)
+  clerk.go_to("street")
+  expect clerk.sees(["F4 template", "F6 move"])
+  clerk.press(f6)
+  clerk.paste("Jane Doe\n1450 Granville St\nVancouver BC V6Z 1L2".replace("\n", each("\n", ", ")))
+  entry = clerk.app.form.entry
+  expect (entry.country, entry.apartment, entry.phone) == ("Canada", "", "217-555-0134")
+  expect entry.leftovers == ["Ring twice"]
+  clerk.press("{each("", ctrl_r)}{ctrl_s}")
+  expect clerk.app.form.entry == entry and clerk.sees(["Country: United States → Canada"])
+  clerk.press("y")
+  expect label_file("0001") == "Jane Doe\n1450 Granville St\nVANCOUVER BC  V6Z 1L2\nCANADA\n"
+}
+
+test "a contact that loses its address loses its label, and still needs a name" {
+  var clerk = clerk_with_three()
+  clerk.open(2)
+  clerk.press("{f6}{ctrl_s}y")
+  expect saved_as(2) == Contact { country: "United States", name: "Bob Lane" }
+  expect label_file("0002") is none and clerk.sees(["Its old label was deleted."])
+  clerk.open(2)
+  clerk.retype(:person, "")
+  clerk.press(ctrl_s)
+  expect clerk.sees(["Editing contact 2", "Not saved: a contact needs a name or a company."])
+  expect clerk.session.focused_name() == "name"
+  clerk.press(ctrl_n)
+  expect clerk.sees(["hasn't been saved"])
+}
+
+test "F6 does nothing to a new contact's form" {
+  var clerk = clerk_with_jane()
+  clerk.press(f6)
+  expect clerk.app.form.entry == jane() and not clerk.screen.contains("F6")
 }
