@@ -51,20 +51,30 @@ pub fn Book.correct(edit self, seen: Seen, corrected: Contact) -> Bool {
   true
 }
 
-// Returns false if the saved contact is no longer the one that the clerk was shown.
+// Returns false, and changes neither, if either contact is no longer as the clerk was shown it.
 pub fn Book.merge(edit self, chosen: Merge) -> Bool {
-  claim result == ((old self).get(chosen.duplicate.position) == chosen.duplicate.saved)
+  require chosen.joined?.position != chosen.duplicate.position
+  claim result
+    == ((old self).get(chosen.duplicate.position) == chosen.duplicate.saved
+      and if chosen.joined is some(joined) { (old self).get(joined.position) == joined.saved })
   claim @contacts.size == (old @contacts).size
   claim every position, contact in @contacts {
     contact
       == if result and position == chosen.duplicate.position {
-        chosen.merged()
+        some(chosen.merged())
+      } else if result and position == chosen.joined?.position {
+        none
       } else {
         (old @contacts)[position]
       }
   }
 
   if @get(chosen.duplicate.position) != chosen.duplicate.saved { return false }
+  if chosen.joined is some(joined) {
+    if not @has(joined) { return false }
+    @contacts[joined.position] = none
+  }
+
   @contacts[chosen.duplicate.position] = chosen.merged()
   true
 }

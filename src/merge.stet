@@ -1,5 +1,6 @@
 // A merge of the form into a saved contact, chosen field by field. It changes nothing by itself.
 import ./addresses { Address }
+import ./book { Seen }
 import ./contact { Contact, Field }
 import ./duplicates { Duplicate }
 import ./template { Template }
@@ -12,6 +13,8 @@ pub data Merge {
   entry: Contact,
   // The rows that come from the form. The others stay as they're saved.
   taken: List<Row>,
+  // The contact that's open in the form, if any, which the merge removes.
+  joined: Seen? = none,
 }
 
 // Starts by keeping what's saved and filling its blanks, but never mixes two addresses.

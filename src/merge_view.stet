@@ -93,25 +93,41 @@ fn merge_cell(merge: Merge, row: Row, is_form_side: Bool) {
 fn is_merge_confirmed(edit app: App, review: Review) -> Bool {
   claim if result { ui.is_pressed(key: :char('y')) returned true }
 
-  (before, after) = (review.merge.duplicate.saved, review.merge.merged())
-  changed = review.merge.rows().filter(row => value_in(before, row) != value_in(after, row))
-  title = "Merge into contact {book.number(review.merge.duplicate.position)}?"
+  number = book.number(review.merge.duplicate.position)
   var is_confirmed = false
-  ui.dialog("confirm merge", title, width: :percent(85), gap: 1, () => {
-    ui.column(() => {
-      if changed.is_empty() { ui.text("All of its fields stay as they are.") }
-      for row in changed {
-        ui.text(
-          "{row_caption(row)}: {shown_value(value_in(before, row))} → {shown_value(value_in(after, row))}"
-        )
-      }
-    })
+  ui.dialog("confirm merge", "Merge into contact {number}?", width: :percent(85), gap: 1, () => {
+    if review.merge.joined is some(joined) {
+      removed = book.number(joined.position)
+      ui.text(
+        "The result goes in contact {number}, and contact {removed} is removed.",
+        style: warning,
+      )
+    }
 
+    scrolling_lines(merge_lines(review.merge) + colleague_lines(app))
     ui.text("The values that you didn't choose are dropped.")
-    ui.label("y merge   Esc go back", style: muted)
+    ui.label("y merge   Esc go back   ↑↓ scroll", style: muted)
     is_confirmed = ui.is_pressed(:char('y'))
     if ui.is_pressed(:escape) { app.screen = :merge(review) }
   })
 
   is_confirmed
+}
+
+fn merge_lines(merge: Merge) -> List<Text> {
+  changed = changes.between(merge.duplicate.saved, merge.merged())
+    .filter(change => change is :value(_, _, _))
+  if changed.is_empty() { return ["All of its fields stay as they are."] }
+  changed.map(change => change.line())
+}
+
+// A merge takes the form in place of the opened contact, so a colleague's changes to that contact
+// would otherwise go unseen.
+fn colleague_lines(app: App) -> List<Text> {
+  opened = app.form.opened else return []
+  theirs = changes.between(opened.original, opened.seen.saved)
+  if theirs.is_empty() { return [] }
+  number = book.number(opened.seen.position)
+  ["\nThe merge uses the form, and not a colleague's changes to contact {number}:"]
+    + theirs.map(change => change.line())
 }

@@ -98,7 +98,11 @@ fn App.duplicate_remark(self) -> Text {
 }
 
 fn App.review(edit self, found: [Duplicate], shown: Size) {
-  merge = Merge(found[shown], @form.entry.trimmed(), @country())
+  merge = Merge {
+    ..Merge(found[shown], @form.entry.trimmed(), @country()),
+    joined: @form.opened?.seen,
+  }
+
   @open(:merge(Review { duplicates: copy found, shown, merge }))
   @notice = :blank
 }
@@ -126,9 +130,7 @@ pub fn App.merge(edit self, review: Review) {
   claim before App.clear_form(_) { Store.change_book returned _ and Book.merge returned true }
 
   if world.other_country(@form.entry, @country()) is some(name) {
-    @open(:form)
-    @notice = :problem("Not merged: {country_advice(name)}")
-    return
+    return @refuse("Not merged: {country_advice(name)}")
   }
 
   merged = review.merge.merged()
@@ -138,19 +140,30 @@ pub fn App.merge(edit self, review: Review) {
     return
   }
 
+  var unchanged: Book? = none
   lock = @store.change_book((edit contacts) => {
-    if not contacts.merge(review.merge) {
-      fail StoreError { message: "that contact has just been changed. Save again to compare." }
-    }
+    if not contacts.merge(review.merge) { unchanged = contacts }
   }) catch e {
-    @open(:form)
-    @notice = :problem("Not merged: {e.message}")
-    return
+    return @refuse("Not merged: {e.message}")
   }
 
   position = review.merge.duplicate.position
+  if unchanged is some(contacts) {
+    if review.merge.joined is some(joined) and not contacts.has(joined) {
+      return @catch_up(joined.position, contacts, "Not merged")
+    }
+
+    return @refuse("Not merged: {fate_of(position, contacts)} Save again to compare.")
+  }
+
   @clear_form()
-  @print_label(position, merged, "Merged into contact {book.number(position)}.", lock)
+  if review.merge.joined is some(joined) {
+    done = "Merged into contact {book.number(position)}, and removed contact {book.number(joined.position)}."
+    @replace_label(position, merged, done, lock)
+    _ = @delete_label(joined.position)
+  } else {
+    @replace_label(position, merged, "Merged into contact {book.number(position)}.", lock)
+  }
 }
 
 // The contact is read again, so that an old list can't undo a colleague's change or removal.

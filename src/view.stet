@@ -24,7 +24,7 @@ const muted = Style { dim: true }
 const warning = Style { color: :yellow }
 
 // With this many rows for its list, a dialog fits below the heading of a screen of 24 rows.
-const dialog_list_rows = 13
+const dialog_list_rows = 12
 
 pub fn show(edit app: App) {
   // No merge is made unless the dialog that shows that very merge has just been answered with a

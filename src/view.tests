@@ -1321,3 +1321,80 @@ test "F6 does nothing to a new contact's form" {
   clerk.press(f6)
   expect clerk.app.form.entry == jane() and not clerk.screen.contains("F6")
 }
+
+// Contact 3 is open, has been given Apt 4, and is on the duplicate screen.
+fn clerk_joining() -> Clerk {
+  var clerk = clerk_with_three()
+  clerk.open(3)
+  clerk.retype(:apartment, "Apt 4")
+  clerk.press(ctrl_s)
+  clerk
+}
+
+test "merging an opened contact removes it" {
+  var clerk = clerk_joining()
+  first = saved_as(1)
+  expect clerk.offered() == [1] and clerk.sees(["Editing contact 3", "n keep both"])
+  clerk.press("\r")
+  expect clerk.sees(["The result goes in contact 1, and contact 3 is removed."])
+  clerk.press("y")
+  expect saved_numbers() == [1, 2] and saved_as(1) == first and clerk.has_blank_form()
+  expect (first?.phone, saved()[0].leftovers) == ("217-555-0134", ["Ring twice"])
+  expect label_file("0003") is none and not is_in_a_file("Apt 5")
+}
+
+test "n keeps both, and the duplicate is offered again even if nothing is changed" {
+  var clerk = clerk_joining()
+  clerk.press("ny")
+  expect saved_numbers() == [1, 2, 3] and label_file("0003")?.contains("Apt 4") == true
+
+  clerk.open(1)
+  clerk.press(ctrl_s)
+  expect clerk.offered() == [3]
+  clerk.press("n")
+  expect clerk.sees(["Nothing changed"]) and clerk.has_blank_form()
+  clerk.open(1)
+  clerk.press("{ctrl_s}\ry")
+  expect saved_numbers() == [2, 3] and saved_as(3)?.phone == "217-555-0134"
+}
+
+test "neither half of a merge happens if a colleague has changed or removed either contact" {
+  (number, is_removed) = (each(1, 3), each(false, true))
+  var first = clerk_joining(), second = Clerk()
+  entry = first.app.form.entry
+  first.press("{down.repeat(7)}{right}\r")
+  expect first.sees(["217-555-0134 → (blank)"])
+  if is_removed { second.remove(number) } else { second.correct(number, :company, "Acme") }
+  files = Fs.files
+  first.press("y")
+  expect Fs.files == files and first.app.form.entry == entry
+  expect first.sees(["Not merged", if is_removed { "removed" } else { "changed" }])
+  expect first.screen.contains("Editing") == not (is_removed and number == 3)
+}
+
+test "a merge shows a colleague's change to the contact that it removes" {
+  var first = clerk_joining(), second = Clerk()
+  second.correct(3, :phone, "503-555-0101")
+  first.press(each("\ry", "n"))
+  first.press("{ctrl_s}\r")
+  expect first.sees([
+    "contact 3 is removed",
+    "a colleague's changes",
+    "Phone: (blank) → 503-555-0101",
+  ])
+  first.press("y")
+  expect saved_numbers() == [1, 2]
+}
+
+test "the clerk is told of both labels that a merge leaves out of date" {
+  var clerk = clerk_joining()
+  Fs.denied = ["book/labels/0001.txt", "book/labels/0003.txt"]
+  clerk.press("\ry")
+  expect clerk.sees(["Merged into contact 1", "0001.txt is out of date", "0003.txt is out of date"])
+}
+
+test "a merge that blanks the street deletes the label" {
+  var clerk = clerk_after_jane("Jane Doe")
+  clerk.press("{ctrl_s}{down}{down}{right}\ry")
+  expect saved()[0].street == "" and label_file("0001") is none
+}
