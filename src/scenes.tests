@@ -108,3 +108,53 @@ test "a removal also deletes what a killed save left behind" with scenarios {
     expect not is_in_a_file("Ann Lee")
   })
 }
+
+test "a label isn't brought back by a clerk who prints or corrects it during its removal"
+    with scenarios {
+  scenarios.run(main.main, autostart: false, () => {
+    (remover, other) = (open_form(), open_form())
+    paste_and_save(remover, "Ann Lee")
+    expect becomes_true(5s, () => sees(remover, "Saved as contact 1"))
+    (keys, ready, last_key) = each(
+      ("\x1bOR", "Contacts (1 of 1)", "\r"),
+      ("\x1bOR\x1b[15~\t\ts\x13", "Ann Lee → Ann Lees", "y"),
+    )
+    other.type_text(keys)
+    remover.type_text(remove_newest.trim_suffix("y"))
+    expect becomes_true(5s, () => sees(other, ready) and sees(remover, "Remove contact 1?"))
+
+    scenarios.set_disk_fault(:slow(20ms))
+    presses = [(remover, "y"), (other, last_key)]
+    (first, delay) = (each(0, 1), each(0ms, 30ms, 100ms))
+    presses[first].0.type_text(presses[first].1)
+    scenarios.wait(delay)
+    presses[1 - first].0.type_text(presses[1 - first].1)
+    scenarios.wait(5s)
+    if sees(remover, "Removed contact 1") {
+      expect not is_in_a_file("Ann Lee") and not sees(other, "Saved contact 1")
+    } else {
+      expect sees(remover, "has just been changed") and saved_names() == ["Ann Lees"]
+      expect read_file("book/labels/0001.txt")?.starts_with("Ann Lees") == true
+    }
+  })
+}
+
+test "a power cut during a merge leaves both contacts as they were, or just the merged one"
+    with scenarios {
+  scenarios.run(main.main, autostart: false, () => {
+    clerk = open_form()
+    for name in ["Ann Lee", "Anne Lee"] { paste_and_save(clerk, name) }
+    clerk.type_text("n\x1bOR\x1b[15~\x13\x1b[B\x1b[C\r")
+    expect becomes_true(5s, () => sees(clerk, "contact 2 is removed"))
+
+    scenarios.set_disk_fault(:slow(20ms), optional: true)
+    clerk.type_text("y")
+    scenarios.wait(20ms * each(0..16))
+    is_reported = sees(clerk, "Merged into contact 1")
+    scenarios.power_loss()
+    _ = open_form()
+    is_merged = saved_names() == ["Anne Lee"]
+    expect is_merged or (not is_reported and saved_names() == ["Ann Lee", "Anne Lee"])
+    expect (read_file("book/labels/0002.txt") is none) == is_merged
+  })
+}

@@ -398,11 +398,14 @@ table Step  | keys: Str {
   countries | "\x1bOQ"
   contacts  | "\x1bOR"
   template  | "\x1bOS"
+  open      | "\x1b[15~"
+  move      | "\x1b[17~"
+  remove    | "\x1b[19~"
   no        | "n"
   yes       | "y"
 }
 
-test "whatever is pressed, only a yes to a merge changes a saved contact" (
+test "whatever is pressed, only a yes in a dialog changes a saved contact" (
   steps: List<Step>,
   columns: u8,
   rows: u8,
@@ -410,16 +413,40 @@ test "whatever is pressed, only a yes to a merge changes a saved contact" (
   run_as_written()
   var clerk = clerk_after_jane(janes_typo)
   clerk.session.resize((columns % 100 + 1, rows % 30 + 1))
-  for step in steps.first_items(40) {
-    before = saved()
-    is_asking = clerk.app.screen is :confirm_merge(_)
-    clerk.press(step.keys)
-    after = saved()
-    expect after.size >= before.size
-    changed =
-      List.filled_by(before.size, index => index).count(index => before[index] != after[index])
-    expect changed <= if is_asking and step == :yes { 1 } else { 0 }
+  for step in steps.first_items(40) { clerk.press_and_check(step.keys) }
+}
+
+// The keys may only change what an open dialog names, and only if they're a y.
+fn Clerk.press_and_check(edit self, keys: Str) {
+  before = Store.open("book").read_book().contacts
+  var confirmed = copy before, shown = List<Seen>()
+  match @app.screen {
+    :confirm_correction(correction) => {
+      shown.push(correction.seen)
+      confirmed[correction.seen.position] = @app.form.entry.trimmed()
+    }
+    :confirm_removal(_, seen) => {
+      shown.push(seen)
+      confirmed[seen.position] = none
+    }
+    :confirm_merge(review) => {
+      other = review.merge.duplicate
+      shown.push(Seen { position: other.position, saved: other.saved })
+      confirmed[other.position] = review.merge.merged()
+      if @app.form.opened is some(opened) {
+        shown.push(opened.seen)
+        confirmed[opened.seen.position] = none
+      }
+    }
+    else => {}
   }
+
+  @press(keys)
+  after = Store.open("book").read_book().contacts
+  is_made = keys == "y"
+    and shown.all(seen => before[seen.position] == seen.saved)
+    and @app.screen is not :merge(_)
+  expect after.first_items(before.size) == if is_made { confirmed } else { before }
 }
 
 fn Clerk.save(edit self, text: Str) {
@@ -1397,4 +1424,52 @@ test "a merge that blanks the street deletes the label" {
   var clerk = clerk_after_jane("Jane Doe")
   clerk.press("{ctrl_s}{down}{down}{right}\ry")
   expect saved()[0].street == "" and label_file("0001") is none
+}
+
+// Each job but printing waits in a dialog until the clerk's next turn, so that clerks often clash.
+type Job = add(u8) | correct(u8, u8) | join(u8) | remove(u8) | try_again | print
+
+fn Clerk.start(edit self, job: Job) {
+  if job == :print {
+    if @app.screen is :directory(_) { @press_and_check("\r") }
+    return
+  }
+
+  while @app.screen is not :form { @press_and_check(escape) }
+  if job != :try_again { @app.clear_form() }
+  if job is :correct(row, _) | :join(row) | :remove(row) {
+    key = if job is :remove(_) { f8 } else { f5 }
+    @press_and_check("{f3}{down.repeat(row % 3)}{key}")
+  }
+
+  if job is :add(drawn) | :correct(_, drawn) and @app.screen is :form {
+    @press_and_check(f6)
+    @paste(if drawn % 4 == 3 { "Jane Doe" } else { jane_in("Apt {4 + drawn % 4}") })
+  }
+
+  @press_and_check(ctrl_s)
+  if @app.screen is :merge(_) {
+    @press_and_check(if job is :join(_) | :try_again { "\r" } else { "n" })
+  }
+}
+
+test "whatever two clerks do, only what's confirmed happens, and the labels match the contacts" (
+  turns: List<(Bool, Job)>,
+) {
+  run_as_written()
+  var clerks = [clerk_joining(), Clerk()]
+  clerks[0].press("\r")
+  for (is_second, job) in turns.first_items(12) {
+    edit clerk = clerks[Int(is_second)]
+    if clerk.app.screen is not :form | :directory(_) { clerk.press_and_check("y") }
+    clerk.start(job)
+    for position, place in Store.open("book").read_book().contacts {
+      var expected: Text? = none
+      if place is some(contact) and contact.has(:street) and contact.has(:town) {
+        expected = label.lines(contact, helpers.country("US"), false).join("\n") + "\n"
+      }
+
+      expect label_file((position + 1).zero_pad(4)) == expected
+    }
+  }
 }
