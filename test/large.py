@@ -67,6 +67,31 @@ def large_book():
     assert label == "Jane Deo\n54322 Main Street\nSalem, OR 97301\nUNITED STATES\n", label
 
 
+def large_book_edits():
+    f3, f5, f6, f8 = "\x1bOR", "\x1b[15~", "\x1b[17~", "\x1b[19~"
+    with Clerk("large") as clerk:
+        clerk.press("start", "", "Country")
+        clerk.press("list", f3, f"of {CONTACTS}")
+        clerk.press("open", f5, f"Editing contact {CONTACTS}")
+        clerk.press("move", f6, "Paste the new address")
+        clerk.paste("paste", "9 Oak Ave, Salem OR 97301", "Sorted for")
+        clerk.press("list the changes", "\x13", "Save 1 change")
+        clerk.press("correct", "y", f"Saved contact {CONTACTS}")
+        clerk.press("list", f3, f"of {CONTACTS}")
+        clerk.press("print", "\r", "The label is in")
+        clerk.press("ask to remove", f8, f"Remove contact {CONTACTS}?")
+        clerk.press("remove", "y", f"of {CONTACTS - 1}")
+        clerk.press("open", f5, f"Editing contact {CONTACTS - 1}")
+        clerk.press("rename and move", f"\t\t\x15Jane Deo{f6}", "Paste the new address")
+        clerk.paste("paste", "54322 Main St, Salem OR 97301", "looks like contact 54322")
+        clerk.press("compare", "\x13", "Likely duplicate 1 of 1")
+        clerk.press("join", "\ry", f"and removed contact {CONTACTS - 1}")
+
+    contacts = json.load(open("large/contacts.json"))["contacts"]
+    assert len(contacts) == CONTACTS and contacts.index(None) == CONTACTS - 2 and contacts[-1] is None
+    assert os.listdir("large/labels") == ["54322.txt"]
+
+
 def huge_pastes():
     address = "Jane Doe\r12 Main St Apt 4\rSalem, OR 97301\rTel: 555-0134\r"
     pieces = [address, "word ", "x", "apt ", "to apt 1 ", "555-0134 ", "Name:\r", "12345 ",
@@ -89,6 +114,13 @@ def many_leftovers():
             clerk.paste("paste", f"Jane Doe\r12 Main St\rSalem OR 97301{notes}\rSpace {space}", "Sorted for")
             clerk.press("save with many leftovers", "\x13", outcome)
 
+        clerk.press("open with many leftovers", "n\x1bOR\x1b[15~", "Editing contact 2")
+        clerk.paste("paste", notes.replace("Order", "Note"), "Sorted for")
+        clerk.press("list many changes", "\x13n\x1b[F", "Leftover added: Note 166")
+        clerk.press("correct", "y", "Saved contact 2")
+        clerk.press("join", "\x1bOR\x1b[15~\x13\ry", "and removed contact 2")
+        clerk.press("remove", "\x1bOR\x1b[19~y", "Removed contact 1")
+
 
 def many_remarks():
     letters = str.maketrans("0123456789", "abcdefghij")
@@ -101,6 +133,7 @@ def many_remarks():
 
 
 large_book()
+large_book_edits()
 huge_pastes()
 many_leftovers()
 many_remarks()
