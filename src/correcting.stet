@@ -63,10 +63,11 @@ pub fn App.correct(edit self, correction: Correction) {
   Correction { seen, entry, dismissed } = correction
   if objection(entry, @country()) is some(reason) { return @refuse("Not saved: {reason}") }
 
-  var found = List<Duplicate>(), unchanged: Book? = none
+  var findings = Findings {}, unchanged: Book? = none
   lock = @store.change_book((edit contacts) => {
-    found = duplicates.find(contacts.contacts, entry, @country(), seen.position).duplicates
-    is_made = found.all(duplicate => dismissed.has(duplicate)) and contacts.correct(seen, entry)
+    findings = duplicates.find(contacts.contacts, entry, @country(), seen.position)
+    is_made =
+      findings.duplicates.all(found => dismissed.has(found)) and contacts.correct(seen, entry)
     if not is_made { unchanged = contacts }
   }) catch e {
     return @refuse("Not saved: {e.message}")
@@ -74,12 +75,13 @@ pub fn App.correct(edit self, correction: Correction) {
 
   if unchanged is some(contacts) {
     if not contacts.has(seen) { return @catch_up(seen.position, contacts, "Not saved") }
-    unseen = found.find_where(duplicate => not dismissed.has(duplicate))
-    return @review(found, unseen else panic("it should have been saved"))
+    unseen = findings.duplicates.find_where(found => not dismissed.has(found))
+    return @review(findings.duplicates, unseen else panic("it should have been saved"))
   }
 
   @clear_form()
-  @replace_label(seen.position, entry, "Saved contact {book.number(seen.position)}.", lock)
+  done = "Saved contact {book.number(seen.position)}.{neighbor_remark(findings)}"
+  @replace_label(seen.position, entry, done, lock)
 }
 
 fn App.refuse(edit self, reason: Str) {

@@ -1110,6 +1110,7 @@ test "a contact is corrected once its changes are confirmed" {
   expect saved().map(contact => contact.apartment) == ["Apt 6", "", "Apt 5"]
     and clerk.has_blank_form()
   expect label_file("0001") == "Jane Doe\n12 Main St Apt 6\nSpringfield, IL 62704\n"
+  expect clerk.sees(["Saved contact 1. Contact 3 has a like name"])
 }
 
 test "saving a contact that hasn't changed writes nothing, and ends the edit" {
