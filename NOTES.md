@@ -101,7 +101,8 @@
   removal, or when its chosen contact turns out to have been removed.
 - F5 asks first if the form has anything unsaved, and declining returns to the form. A contact isn't
   opened if its country has no template. One that a colleague has added since the start has to be
-  added with F2 too. If the country is now only a template's other name, the form opens on that template.
+  added with F2 too. If the country is now only a template's other name, the form opens on that
+  template. Ctrl-S lists that as a change, but Ctrl-N doesn't ask about it.
 - While editing, Ctrl-N, Ctrl-Q and F5 ask only if the paste box has text, or the form differs from the
   contact as it was opened. Spaces around a field, and the order of the leftovers, are no change.
 - F6 only works while editing. It blanks the six fields of the address, and nothing else.

@@ -11,8 +11,7 @@ pub fn App.open_contact(edit self, position: Size, may_discard: Bool) {
 
   @notice = :blank
   if @form.is_unsaved() and not may_discard { return @open(:confirm_open(position)) }
-  @form = Form.of(seen)
-  @form.switch_country(country)  // It may have been saved under another of the template's names.
+  @form = Form.of(seen, country)
   @open(:form)
 }
 

@@ -15,23 +15,26 @@ pub data Form {
 }
 
 // The saved contact that's being edited. `original` is how it was when it was opened, and `seen`
-// only differs from that once the clerk has been told of a colleague's change.
-pub data Opened { original: Contact, seen: Seen }
+// only differs from that once the clerk has been told of a colleague's change. `country` is the one
+// that the form started on.
+pub data Opened { original: Contact, seen: Seen, country: Text }
 
 // A text that was sorted, and the fields and leftovers that it added to the form.
 pub data LastPaste { text: Text, added: Contact }
 
 pub fn Form.new(country: Str) -> Form { Form { entry: Contact { country } } }
 
-pub fn Form.of(seen: Seen) -> Form {
-  Form { entry: seen.saved, opened: Opened { original: seen.saved, seen } }
+// `country` is the template's own name, since the contact may be saved under another of its names.
+pub fn Form.of(seen: Seen, country: Str) -> Form {
+  opened = Opened { original: seen.saved, seen, country }
+  Form { entry: Contact { ..seen.saved, country }, opened }
 }
 
 // Returns whether clearing the form would lose some of the clerk's work.
 pub fn Form.is_unsaved(self) -> Bool {
   opened = @opened else return not @is_empty()
-  not @draft.is_blank()
-    or not changes.between(opened.original.trimmed(), @entry.trimmed()).is_empty()
+  at_start = Contact { ..opened.original.trimmed(), country: opened.country }
+  not @draft.is_blank() or not changes.between(at_start, @entry.trimmed()).is_empty()
 }
 
 pub fn Form.is_empty(self) -> Bool {

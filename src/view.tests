@@ -1187,6 +1187,19 @@ test "a contact that's saved under a template's other name opens on that templat
   expect clerk.sees(["Save 1 change", "Country: Deutschland → Germany"])
 }
 
+test "opening a contact on such a template isn't the clerk's change, or a colleague's" {
+  var clerk = clerk_with_jane_of("Deutschland")
+  clerk.open(1)
+  clerk.press(ctrl_n)
+  expect clerk.has_blank_form()
+
+  clerk.save(janes_text)
+  clerk.press("n")
+  clerk.open(1)
+  clerk.press("{ctrl_s}\r")
+  expect clerk.sees(["contact 1 is removed"]) and not clerk.screen.contains("colleague")
+}
+
 test "an opened leftover that names another country stops the save" {
   var clerk = Clerk()
   contacts = `{"contacts": [{"country": "Germany", "name": "Marco", "leftovers": ["Italy"]}]}`
