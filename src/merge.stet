@@ -107,8 +107,8 @@ pub fn Merge.merged(self) -> Contact {
     if @taken.has(:field(field)) { contact.set(field, @entry.get(field)) }
   }
 
-  contact.leftovers.append(
-    @entry.leftovers.filter(leftover => not @duplicate.saved.leftovers.has(leftover))
-  )
+  // There may be thousands, so they're looked up in a set.
+  saved_leftovers = Set.of(@duplicate.saved.leftovers)
+  contact.leftovers.append(@entry.leftovers.filter(leftover => not saved_leftovers.has(leftover)))
   contact
 }
