@@ -42,6 +42,7 @@ fn App.offer_correction(edit self, seen: Seen, dismissed: [Duplicate]) {
 }
 
 // Only call this once the clerk has confirmed it, as a claim in view.stet requires.
+// allow(slow-guard): it compares one contact, and saving goes through them all.
 pub fn App.correct(edit self, correction: Correction) {
   require correction.entry == @form.entry.trimmed()
 
