@@ -98,7 +98,8 @@
   whichever field that's written.
 - Contacts are numbered by their place in contacts.json. A removed one leaves `null` in its place.
 - F5 and F8 take the contact as it's saved now, however old the list is. A list is read again after a
-  removal, or when its chosen contact turns out to have been removed.
+  removal, or when its chosen contact turns out to have been removed. Until then it shows what it had,
+  as a duplicate screen does.
 - F5 asks first if the form has anything unsaved, and declining returns to the form. A contact isn't
   opened if its country has no template. One that a colleague has added since the start has to be
   added with F2 too. If the country is now only a template's other name, the form opens on that
