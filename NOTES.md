@@ -1,10 +1,11 @@
 # Notes
 
 ## Open questions
-- Is Ctrl-S refused if a colleague has changed the opened contact, and I've changed nothing? Here it
-  is, so that I hear of it. The next Ctrl-S lists what would undo their change, and Ctrl-N leaves it.
-- Should any merge that leaves a contact without a street or a town delete its old label? The ticket
-  says so of a correction. Here a merge does too, even from a new contact's form.
+- Should undoing an added contact free its number? The ticket says "as if I hadn't saved", but rule 8
+  says that a number never passes on. Here it isn't freed, so saving Ann again makes contact 4.
+- Should a colleague's merge or join into a contact stop my undo, if it left that contact just as I
+  saved it? Here it doesn't, since the folder has no record of it. So undoing an added contact also
+  takes away the customer whom they merged into it.
 
 ## Rules that must always hold
 1. Nothing that I paste goes missing: what isn't put in a field stays on the screen as a leftover.
@@ -12,17 +13,21 @@
 2. Switching countries never loses or changes what I typed, and pasting never overwrites it.
 3. Two different apartments are never called the same address, from the paste to the duplicate screen,
    even when the form took them for leftovers or companies.
-4. No saved contact changes or goes unless I confirm a correction, a merge or a removal, and then only
-   those that it names, in the way I chose, and never over a colleague's change that I haven't been shown.
-5. A contact that I was told is saved stays saved until it's removed, even if the power fails or a
-   colleague saves too.
+4. No saved contact changes or goes unless I confirm a correction, a merge, a removal or an undo, and
+   then only those that it names, in the way I chose, and never over a colleague's change that I haven't
+   been shown.
+5. A contact that I was told is saved stays saved until it's removed or I undo that save, even if the
+   power fails or a colleague saves too.
 6. A label has the fields in the order of its country's template, and never leaves off the apartment.
    That includes both numbers of "302-1450 Granville St", and an apartment or a floor under its caption.
 7. Nothing is saved or merged while a leftover in the form names another country than the form's.
 8. A contact's number never changes, and never passes to another contact, even once it's removed.
 9. A merge of an opened contact changes the other contact and removes the opened one, or does neither.
 10. A removed contact is never listed, counted, offered or mentioned, and its label is never printed
-    again. None of its details stay in the folder, or else I'm told which file is out of date.
+    again. None of its details stay in the folder, or else I'm told which file is out of date. A contact
+    that goes by an undo counts as removed.
+11. Undoing a save gives me back every field and leftover that the form had.
+12. After an undo, the contact's label matches it, or I'm told which file is out of date.
 
 ## Other rules
 - Other leftovers don't stop a save, even one that reads as an apartment. They're saved with the
@@ -110,6 +115,7 @@
 - Ctrl-S on an opened contact checks what it checks of a new one, then that no colleague has changed
   it, and then looks for duplicates among the other contacts. Last it lists the changes, or ends the
   edit if there are none. `y` checks for a colleague's change and for new duplicates again.
+- Ctrl-S is refused for a colleague's change even if I've changed nothing, so that I hear of it.
 - After a refusal for a colleague's change, the form is set against the contact as it's now saved. A
   merge that would remove that contact lists the colleague's changes in its dialog.
 - The form of a removed contact becomes that of a new one when a save or a merge is refused for it, or
@@ -117,6 +123,13 @@
 - A correction or a merge replaces the label, or deletes it if the street or the town is now missing.
   If that fails, the change stands, and I'm told which file is out of date. A removed contact's label
   that's still there, as after a power cut, is deleted at the next start.
+- F7 in the form undoes my last add, merge or correction, once, after a `y`. A merge counts even if it
+  changed nothing, and saving a template doesn't. A removal or a join leaves nothing to undo, unless
+  it's refused.
+- An undo is refused, at F7 and again at `y`, while the contact isn't as I saved it. A refused undo
+  isn't used up, so F7 is still shown.
+- An undo puts the contact back just as it was, without looking for duplicates or countries' names.
+  Its label is treated as after a correction or a removal. The form gets its last paste back too.
 - A template isn't saved if its file has changed since it was opened. Adding a country that a
   colleague has just added opens their template.
 - It doesn't start if contacts.json or a template is damaged, and exits with 2 saying where.
