@@ -1,5 +1,5 @@
 // The program's state, and what the clerk can do to it. This module draws nothing.
-part saving, correcting, removing, editing
+part saving, correcting, removing, undoing, editing
 
 import extra/tui
 import ./book { Book, Seen }
@@ -31,12 +31,17 @@ pub type Screen =
   | template(TemplateEdit)
   | directory(Directory)
   | confirm_removal(Directory, Seen)
+  | confirm_undo(Frozen<LastSave>)
 
 // The form's likely duplicates, and the merge with the one that's shown.
 pub data Review { duplicates: List<Duplicate>, shown: Size, merge: Merge }
 
 // What an opened contact is to become, and the likely duplicates that the clerk has chosen to keep.
 pub data Correction { seen: Seen, entry: Contact, dismissed: List<Duplicate> }
+
+// The contact as a save left it, what it was `before` unless that save added it, and the form that
+// was saved.
+pub data LastSave { seen: Seen, before: Contact?, form: Form }
 
 // `saved` is what the country's file had when it was opened, and is none for a new country.
 pub data TemplateEdit { name: Text, saved: Text? }
@@ -47,6 +52,8 @@ pub data App {
   // The country that mail is sent from, which labels needn't name.
   home: Text?,
   form: Form,
+  // What F7 would undo. It's frozen because the whole state is copied at each key.
+  last_save: Frozen<LastSave>? = none,
   screen: Screen = :form,
   notice: Notice = :blank,
   selected_leftover: Size = 0,

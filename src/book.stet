@@ -92,5 +92,19 @@ pub fn Book.remove(edit self, seen: Seen) -> Bool {
   true
 }
 
+// Puts back what was there `before` a save, which is none if it added the contact. Returns false if
+// the contact is no longer as that save left it.
+pub fn Book.undo(edit self, seen: Seen, before: Contact?) -> Bool {
+  claim result == ((old self).get(seen.position) == seen.saved)
+  claim every position: Int {
+    @get(position)
+      == if result and position == seen.position { before } else { (old self).get(position) }
+  }
+
+  if not @has(seen) { return false }
+  @contacts[seen.position] = before
+  true
+}
+
 // What the clerk calls the contact at this position.
 pub fn number(position: Size) -> Int { position + 1 }

@@ -26,3 +26,17 @@ test "a file from before contacts could be removed is read" {
   contacts = json.decode_saved<Book>(`{"contacts": [{"country": "Canada", "name": "Al"}]}`)
   expect contacts.get(0) == Contact { country: "Canada", name: "Al" }
 }
+
+test "an undo puts back the earlier contact, or leaves a gap" {
+  before: Contact? = each(some(named("Cy")), none)
+  var contacts = book_of(["Al", "Bo"])
+  expect contacts.undo(Seen { position: 1, saved: named("Bo") }, before)
+  expect contacts.contacts == [named("Al"), before]
+}
+
+test "an undo doesn't bring back a contact that has been removed" {
+  seen = Seen { position: 0, saved: named("Al") }
+  var contacts = book_of(["Al"])
+  expect contacts.remove(seen) and not contacts.undo(seen, named("Cy"))
+  expect contacts.get(0) is none
+}

@@ -79,6 +79,7 @@ pub fn App.correct(edit self, correction: Correction) {
     return @review(findings.duplicates, unseen else panic("it should have been saved"))
   }
 
+  @last_save = none
   @clear_form()
   done = "Saved contact {book.number(seen.position)}.{neighbor_remark(findings)}"
   @replace_label(seen.position, entry, done, lock)

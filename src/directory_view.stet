@@ -33,16 +33,10 @@ fn directory_screen(edit app: App, listed: Directory) {
 fn is_removal_confirmed(edit app: App, listed: Directory, seen: Seen) -> Bool {
   claim if result { ui.is_pressed(key: :char('y')) returned true }
 
-  contact = seen.saved
-  lines = Field.all
-      .filter(field => contact.has(field))
-      .map(field => "{field.caption}: {contact.get(field)}")
-    + ["Country: {contact.country}"]
-    + contact.leftovers.map(leftover => "Leftover: {leftover}")
   title = "Remove contact {book.number(seen.position)}?"
   var is_confirmed = false
   ui.dialog("confirm removal", title, width: :percent(85), gap: 1, () => {
-    scrolling_lines(lines)
+    scrolling_lines(contact_lines(seen.saved))
     ui.text("It's deleted for good, and so is its label.")
     ui.label("y remove   Esc go back   ↑↓ scroll", style: muted)
     is_confirmed = ui.is_pressed(:char('y'))

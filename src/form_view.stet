@@ -44,6 +44,7 @@ fn form_screen(edit app: App) {
     ui.focus(first_control)
   }
 
+  if ui.is_pressed(:function(7)) { app.ask_to_undo() }
   if ui.is_pressed(:char('n'), mods: :ctrl) {
     if app.form.is_unsaved() {
       app.open(:confirm_clear)
@@ -57,8 +58,11 @@ fn form_screen(edit app: App) {
     if app.form.is_unsaved() { app.open(:confirm_quit) } else { ui.quit() }
   }
 
-  move = if app.form.opened is none { "" } else { "\nF6 move to a new address" }
-  footer(app, "^S save  ^R sort  ^N new  ^Q quit  F2 country  F3 contacts  F4 template{move}")
+  var offered = List<Text>()
+  if app.form.opened is not none { offered.push("F6 move to a new address") }
+  if app.last_save is not none { offered.push("F7 undo last save") }
+  more = if offered.is_empty() { "" } else { "\n{offered.join("  ")}" }
+  footer(app, "^S save  ^R sort  ^N new  ^Q quit  F2 country  F3 contacts  F4 template{more}")
 }
 
 fn move_focus(controls: [Text], step: Int) {

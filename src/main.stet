@@ -21,11 +21,12 @@ data Options {
 
 Options is cli.Cli { folder as "FOLDER", home as "--home COUNTRY" }
 
-// Merges, corrections and removals are only made by the view, which claims that each one is
+// Merges, corrections, removals and undos are only made by the view, which claims that each one is
 // confirmed.
 claim never uses Book.merge except [view.show]
 claim never uses Book.correct except [view.show]
 claim never uses Book.remove except [view.show]
+claim never uses Book.undo except [view.show]
 
 // Contacts are only added by the view, which claims that each one's country is checked.
 claim never uses Book.add except [view.show]

@@ -23,6 +23,7 @@ pub fn App.remove(edit self, listed: Directory, seen: Seen) {
   }
 
   if is_removed {
+    @last_save = none
     @notice = :info("Removed contact {book.number(seen.position)}.")
     _ = @delete_label(seen.position)
   } else {

@@ -64,6 +64,7 @@ fn App.save_unless_duplicate(edit self, dismissed: [Duplicate]) {
     return @review(findings.duplicates, unseen else panic("it should have been saved"))
   }
 
+  @remember_save(Seen { position, saved: entry }, before: none)
   @clear_form()
   @print_label(
     position,
@@ -156,6 +157,7 @@ pub fn App.merge(edit self, review: Review) {
     return @refuse("Not merged: {fate_of(position, contacts)} Save again to compare.")
   }
 
+  @last_save = none
   @clear_form()
   if review.merge.joined is some(joined) {
     done = "Merged into contact {book.number(position)}, and removed contact {book.number(joined.position)}."

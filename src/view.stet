@@ -2,12 +2,12 @@
 //
 // This runs again after every key, so change the state only inside a handler, such as
 // `if ui.is_pressed(…)`.
-part form_view, paste_view, country_view, merge_view, directory_view
+part form_view, paste_view, country_view, merge_view, directory_view, undo_view
 
 import text_search
 import extra/term_ui as ui
 import extra/tui { Style }
-import ./app { App, Correction, Review, TemplateEdit }
+import ./app { App, Correction, LastSave, Review, TemplateEdit }
 import ./book { Book, Seen }
 import ./changes { row_caption, shown_value }
 import ./contact { Contact, Field }
@@ -45,6 +45,13 @@ pub fn show(edit app: App) {
     }
   }
 
+  // Nor is a save undone without a yes to the dialog that shows that very save.
+  claim before Book.undo(_, undone, restored) {
+    any is_undo_confirmed(_, shown) returned true {
+      shown.seen == undone and shown.before == restored
+    }
+  }
+
   // No contact is saved unless its leftovers have been found to name no country but its own.
   claim before Book.add(_, added) {
     any world.other_country(checked, country) returned none {
@@ -63,6 +70,7 @@ pub fn show(edit app: App) {
   claim never uses Book.correct except [App.correct]
   claim never uses Book.merge except [App.merge]
   claim never uses Book.remove except [App.remove]
+  claim never uses Book.undo except [App.undo]
 
   ui.row(gap: 3, () => {
     ui.label(" Customer address form", style: heading)
@@ -88,6 +96,10 @@ pub fn show(edit app: App) {
     :confirm_correction(correction) => if is_correction_confirmed(edit app, correction) {
       app.correct(correction)
       if app.form.is_empty() { ui.focus(first_control) }
+    }
+    :confirm_undo(last) => if is_undo_confirmed(edit app, last.value) {
+      app.undo(last.value)
+      if app.last_save is none { ui.focus(first_control) }
     }
     :confirm_open(position) => if is_discard_confirmed(
       edit app,
@@ -122,6 +134,14 @@ fn footer(app: App, keys: Str) {
 // However many lines there are, and however long, they can all be read.
 fn scrolling_lines(lines: [Text]) {
   ui.scroll_list("lines", lines.size, height: :at_most(dialog_list_rows), at => ui.text(lines[at]))
+}
+
+fn contact_lines(contact: Contact) -> List<Text> {
+  Field.all
+      .filter(field => contact.has(field))
+      .map(field => "{field.caption}: {contact.get(field)}")
+    + ["Country: {contact.country}"]
+    + contact.leftovers.map(leftover => "Leftover: {leftover}")
 }
 
 fn is_discard_confirmed(edit app: App, question: Str) -> Bool {

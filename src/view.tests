@@ -18,6 +18,7 @@ const f3 = "\x1bOR"
 const f4 = "\x1bOS"
 const f5 = "\x1b[15~"
 const f6 = "\x1b[17~"
+const f7 = "\x1b[18~"
 const f8 = "\x1b[19~"
 const page_down = "\x1b[6~"
 const ctrl_n = "\x0e"
@@ -917,11 +918,17 @@ test "Austria doesn't take Berlin once it's been copied from Germany" {
 
 const bobs_text = "Bob Lane\n9 Oak Ave\nSalem, OR 97301"
 
-// Contacts 1 and 3 are Jane Doe, in Apt 4 and Apt 5, and contact 2 is Bob Lane.
+// Contact 1 is Jane Doe and contact 2 is Bob Lane, and the program has been started since.
+fn clerk_with_two() -> Clerk {
+  var earlier = Clerk()
+  earlier.save("Jane Doe\n12 Main St Apt 4\nSpringfield, IL 62704\n217-555-0134\nRing twice")
+  earlier.save(bobs_text)
+  Clerk()
+}
+
+// Contact 3 is another Jane Doe, in Apt 5.
 fn clerk_with_three() -> Clerk {
-  var clerk = Clerk()
-  clerk.save("Jane Doe\n12 Main St Apt 4\nSpringfield, IL 62704\n217-555-0134\nRing twice")
-  clerk.save(bobs_text)
+  var clerk = clerk_with_two()
   clerk.save("Jane Doe\n12 Main St Apt 5\nSpringfield, IL 62704")
   clerk
 }
@@ -1486,4 +1493,73 @@ test "whatever two clerks do, only what's confirmed happens, and the labels matc
       expect label_file((position + 1).zero_pad(4)) == expected
     }
   }
+}
+
+const anns_text = "Ann Reed\n5 Elm St\nSalem, OR 97301\nLeave at door"
+
+// Ann Reed has just been saved, as contact 3.
+fn clerk_after_ann() -> Clerk {
+  var clerk = clerk_with_two()
+  clerk.save(anns_text)
+  clerk
+}
+
+fn Clerk.expect_nothing_to_undo(edit self) {
+  (files, form) = (Fs.files, @app.form)
+  expect not @screen.contains("F7")
+  @press(f7)
+  expect @sees(["There's nothing to undo."]) and @app.screen == :form
+  expect Fs.files == files and @app.form == form
+}
+
+test "there's nothing to undo at the start" {
+  var clerk = clerk_with_two()
+  clerk.expect_nothing_to_undo()
+}
+
+test "F7 and y take away an added contact and its label, and bring back the form" {
+  var clerk = clerk_with_two()
+  clerk.paste(anns_text)
+  form = clerk.app.form
+  clerk.press(ctrl_s)
+  files = Fs.files
+  expect clerk.sees(["F4 template", "F7 undo"])
+  clerk.press(f7)
+  expect clerk.sees(["Ann Reed", "Contact 3 will go"]) and not clerk.screen.contains("discarded")
+  clerk.press("\r nY{f7}{ctrl_s}")
+  clerk.paste("y")
+  clerk.press(escape)
+  expect Fs.files == files and clerk.has_blank_form()
+
+  clerk.press("{f7}y")
+  expect saved_numbers() == [1, 2] and label_file("0003") is none and not is_in_a_file("Ann Reed")
+  expect clerk.app.form == form and clerk.sees(["Leave at door", "5 Elm St", "contact 3 is gone"])
+  clerk.expect_nothing_to_undo()
+}
+
+test "a contact that's saved again after an undo gets a new number, and can be undone too" {
+  var clerk = clerk_after_ann()
+  clerk.press("{f7}y{ctrl_s}")
+  expect saved_numbers() == [1, 2, 4]
+  clerk.press("{f7}y")
+  expect saved_numbers() == [1, 2] and clerk.app.form.entry.name == "Ann Reed"
+}
+
+test "F7 says so if it will discard what's in the form" {
+  var clerk = clerk_after_ann()
+  clerk.go_to(each("name", "paste"))
+  clerk.press("Tom{f7}")
+  expect clerk.sees(["Contact 3 will go", "will be discarded"])
+  clerk.press(escape)
+  expect clerk.sees(["Tom"])
+  clerk.press("{f7}y")
+  expect clerk.app.form.entry.name == "Ann Reed" and not clerk.screen.contains("Tom")
+  expect clerk.session.focused_name() == "paste"
+}
+
+test "there's nothing to undo after a removal" {
+  var clerk = clerk_after_ann()
+  clerk.remove(2)
+  clerk.expect_nothing_to_undo()
+  expect saved_numbers() == [1, 3]
 }

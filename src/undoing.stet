@@ -1,0 +1,43 @@
+// Undoing the clerk's last save.
+part of app
+
+// Call this once a save has been made, while the form still has what was saved.
+fn App.remember_save(edit self, seen: Seen, before: Contact?) {
+  @last_save = Frozen.of(LastSave { seen, before, form: @form })
+}
+
+// Shows what an undo would do, or else why there can't be one. It writes nothing.
+pub fn App.ask_to_undo(edit self) {
+  claim never uses files except [files.read]
+
+  last = @last_save else return @refuse(
+    "There's nothing to undo.\nYou haven't saved since the start, or since your last undo, removal or join."
+  )
+  contacts = @store.read_book() catch e { return @refuse("Not undone: {e.message}") }
+  if not contacts.has(last.seen) { return @refuse_undo(last.seen.position, contacts) }
+  @open(:confirm_undo(last))
+  @notice = :blank
+}
+
+// Only call this once the clerk has confirmed it, as a claim in view.stet requires.
+pub fn App.undo(edit self, last: LastSave) {
+  position = last.seen.position
+  var unchanged: Book? = none
+  lock = @store.change_book((edit contacts) => {
+    if not contacts.undo(last.seen, last.before) { unchanged = contacts }
+  }) catch e {
+    return @refuse("Not undone: {e.message}")
+  }
+
+  if unchanged is some(contacts) { return @refuse_undo(position, contacts) }
+  (@form, @last_save) = (last.form, none)
+  @open(:form)
+  @notice = :info("Undone, so contact {book.number(position)} is gone.")
+  _ = @delete_label(position)
+  _ = take lock
+}
+
+fn App.refuse_undo(edit self, position: Size, contacts: Book) {
+  fate = if contacts.get(position) is none { "removed" } else { "changed" }
+  @refuse("Not undone: a colleague has {fate} contact {book.number(position)} since you saved it.")
+}
