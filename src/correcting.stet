@@ -79,7 +79,7 @@ pub fn App.correct(edit self, correction: Correction) {
     return @review(findings.duplicates, unseen else panic("it should have been saved"))
   }
 
-  @last_save = none
+  @remember_save(Seen { position: seen.position, saved: entry }, before: seen.saved)
   @clear_form()
   done = "Saved contact {book.number(seen.position)}.{neighbor_remark(findings)}"
   @replace_label(seen.position, entry, done, lock)

@@ -157,13 +157,15 @@ pub fn App.merge(edit self, review: Review) {
     return @refuse("Not merged: {fate_of(position, contacts)} Save again to compare.")
   }
 
-  @last_save = none
-  @clear_form()
   if review.merge.joined is some(joined) {
+    @last_save = none
+    @clear_form()
     done = "Merged into contact {book.number(position)}, and removed contact {book.number(joined.position)}."
     @replace_label(position, merged, done, lock)
     _ = @delete_label(joined.position)
   } else {
+    @remember_save(Seen { position, saved: merged }, before: review.merge.duplicate.saved)
+    @clear_form()
     @replace_label(position, merged, "Merged into contact {book.number(position)}.", lock)
   }
 }

@@ -32,9 +32,17 @@ pub fn App.undo(edit self, last: LastSave) {
   if unchanged is some(contacts) { return @refuse_undo(position, contacts) }
   (@form, @last_save) = (last.form, none)
   @open(:form)
-  @notice = :info("Undone, so contact {book.number(position)} is gone.")
-  _ = @delete_label(position)
-  _ = take lock
+  if last.before is some(restored) {
+    @replace_label(
+      position,
+      restored,
+      "Undone, so contact {book.number(position)} is as it was.",
+      lock,
+    )
+  } else {
+    @notice = :info("Undone, so contact {book.number(position)} is gone.")
+    _ = @delete_label(position)
+  }
 }
 
 fn App.refuse_undo(edit self, position: Size, contacts: Book) {

@@ -1563,3 +1563,123 @@ test "there's nothing to undo after a removal" {
   clerk.expect_nothing_to_undo()
   expect saved_numbers() == [1, 3]
 }
+
+test "undoing a merge brings back the contact, its label and the form" {
+  var clerk = clerk_with_two()
+  files = Fs.files
+  clerk.paste("Bob Lane\n9 Oak Avenue\nSalem, OR 97301\n503-555-0101\nRing twice")
+  form = clerk.app.form
+  clerk.press("{ctrl_s}{down}{down}{right}\ry{f7}")
+  expect clerk.sees([
+    "Bob Lane",
+    "3 changes",
+    "Street: 9 Oak Avenue → 9 Oak Ave",
+    "Phone: 503-555-0101 → (blank)",
+    "Leftover dropped: Ring twice",
+  ])
+  clerk.press("y")
+  expect Fs.files == files and label_file("0002") == "{bobs_text}\n"
+  expect clerk.app.form == form and not clerk.screen.contains("Editing")
+  expect clerk.sees(["9 Oak Avenue"]) and clerk.sees(["Ring twice", "503-555-0101"])
+  clerk.press(ctrl_s)
+  expect clerk.offered() == [2]
+}
+
+test "a merge that changed nothing is still the last save" {
+  var clerk = clerk_after_ann()
+  files = Fs.files
+  clerk.save(bobs_text)
+  clerk.press("\ry{f7}")
+  expect clerk.sees(["Bob Lane", "Contact 2 will stay as it is"])
+  clerk.press("y")
+  expect Fs.files == files and clerk.app.form.entry.name == "Bob Lane"
+}
+
+test "undoing a correction brings back the old country, and the edit goes on" {
+  var clerk = clerk_with_two()
+  before = saved()
+  clerk.open(1)
+  clerk.press(f6)
+  clerk.paste("1450 Granville St\nVancouver BC V6Z 1L2")
+  form = clerk.app.form
+  clerk.press("{ctrl_s}y{f7}")
+  expect clerk.sees(["Jane Doe", "6 changes", "Country: Canada → United States"])
+  clerk.press("y")
+  expect saved() == before and saved_as(1)?.country == "United States"
+  expect label_file("0001") == "Jane Doe\n12 Main St Apt 4\nSpringfield, IL 62704\n"
+  expect clerk.app.form == form and clerk.sees(["Editing contact 1", "Canada", "Vancouver"])
+  clerk.press(ctrl_s)
+  expect clerk.sees(["Save 6 changes to contact 1?"])
+}
+
+test "an undo brings back a label that the save deleted" {
+  var clerk = clerk_with_two()
+  clerk.open(2)
+  clerk.press("{f6}{ctrl_s}y")
+  expect label_file("0002") is none
+  clerk.press("{f7}y")
+  expect label_file("0002") == "{bobs_text}\n"
+}
+
+test "an undo deletes the label of a contact that had no address" {
+  var clerk = Clerk()
+  clerk.retype(:person, "Bob Lane")
+  clerk.press(ctrl_s)
+  clerk.save(bobs_text)
+  clerk.press("\ry")
+  expect label_file("0001") == "{bobs_text}\n"
+  clerk.press("{f7}y")
+  expect label_file("0001") is none and clerk.sees(["Undone", "Its old label was deleted."])
+}
+
+test "only the last save is undone, and printing or changing nothing isn't one" {
+  var clerk = clerk_after_ann()
+  clerk.correct(2, :street, "19 Oak Ave")
+  clerk.choose(1)
+  clerk.press("\r")
+  expect clerk.sees(["labels/0001.txt"])
+  clerk.press("{f5}{ctrl_s}")
+  expect clerk.sees(["Nothing changed"])
+  clerk.press("{f7}y")
+  expect saved_as(2)?.street == "9 Oak Ave" and saved_as(3)?.name == "Ann Reed"
+  clerk.expect_nothing_to_undo()
+}
+
+test "a refused save, clearing the form and saving a template don't use the undo up" {
+  var clerk = clerk_after_ann()
+  clerk.save("217-555-0199")
+  expect clerk.sees(["Not saved"])
+  clerk.press("{ctrl_n}y{f4}{ctrl_s}")
+  expect clerk.sees(["Saved the template"])
+  clerk.press("{f7}y")
+  expect saved_numbers() == [1, 2] and clerk.app.form.entry.name == "Ann Reed"
+}
+
+test "there's nothing to undo after a join" {
+  var clerk = clerk_joining()
+  clerk.press("\ry")
+  clerk.expect_nothing_to_undo()
+}
+
+test "an opened contact is only said to be discarded if it has been changed" {
+  var clerk = clerk_after_ann()
+  clerk.open(each(2, 3))
+  expect clerk.sees(["F4 template", "F6 move", "F7 undo"])
+  is_changed = each(false, true)
+  if is_changed { clerk.retype(:company, "Acme") }
+  clerk.press(f7)
+  expect clerk.screen.contains("will be discarded") == is_changed
+  clerk.press("y")
+  expect clerk.app.form.entry.name == "Ann Reed" and not clerk.screen.contains("Editing")
+}
+
+test "all of a long undo can be read, with its name and its warning" {
+  var clerk = clerk_with_two()
+  clerk.open(2)
+  notes = List.filled_by(300, index => "Order{index}.")
+  clerk.app.form.entry.name = "Robert {notes[40..].join(" ")}"
+  clerk.app.form.entry.leftovers = copy notes[..40]
+  clerk.press("{ctrl_s}yTom{f7}")
+  expect clerk.misses(notes) == []
+  expect clerk.sees(["contact 2?", "Robert", "41 changes", "will be discarded", "y undo"])
+}
