@@ -158,3 +158,29 @@ test "a power cut during a merge leaves both contacts as they were, or just the 
     expect (read_file("book/labels/0002.txt") is none) == is_merged
   })
 }
+
+const undo = "\x1b[18~"
+
+test "of an undo and a colleague's correction at the same time, only one is made" with scenarios {
+  scenarios.run(main.main, autostart: false, () => {
+    (undoer, other) = (open_form(), open_form())
+    paste_and_save(undoer, "Ann Lee")
+    expect becomes_true(5s, () => sees(undoer, "Saved as contact 1"))
+    undoer.type_text(undo)
+    other.type_text("\x1bOR\x1b[15~\t\ts\x13")
+    expect becomes_true(5s, () => sees(undoer, "will go") and sees(other, "Ann Lee → Ann Lees"))
+
+    scenarios.set_disk_fault(:slow(20ms))
+    (clerks, first) = ([undoer, other], each(0, 1))
+    clerks[first].type_text("y")
+    scenarios.wait(each(0ms, 30ms, 100ms))
+    clerks[1 - first].type_text("y")
+    scenarios.wait(5s)
+    if sees(undoer, "Undone") {
+      expect not is_in_a_file("Ann Lee") and sees(other, "has been removed")
+    } else {
+      expect sees(undoer, "a colleague has changed") and saved_names() == ["Ann Lees"]
+      expect read_file("book/labels/0001.txt")?.starts_with("Ann Lees") == true
+    }
+  })
+}

@@ -33,14 +33,9 @@ pub fn App.undo(edit self, last: LastSave) {
   (@form, @last_save) = (last.form, none)
   @open(:form)
   if last.before is some(restored) {
-    @replace_label(
-      position,
-      restored,
-      "Undone, so contact {book.number(position)} is as it was.",
-      lock,
-    )
+    @replace_label(position, restored, "Undone: contact {book.number(position)} is restored.", lock)
   } else {
-    @notice = :info("Undone, so contact {book.number(position)} is gone.")
+    @notice = :info("Undone: contact {book.number(position)} is gone.")
     _ = @delete_label(position)
   }
 }

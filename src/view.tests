@@ -30,7 +30,8 @@ const ctrl_q = "\x11"
 
 const janes_text = "Jane Doe\n12 Main Street Apt 4\nSpringfield, IL 62704\n217-555-0134"
 
-type Clerk { app: App, session: ui.Session, screen: Text = "" }
+// `undoable` is what `press_and_check` expects F7 to undo, from the saves that it has watched.
+type Clerk { app: App, session: ui.Session, screen: Text = "", undoable: LastSave? = none }
 
 fn Clerk.new() -> Clerk {
   folder = Store.open("book")
@@ -401,6 +402,7 @@ table Step  | keys: Str {
   template  | "\x1bOS"
   open      | "\x1b[15~"
   move      | "\x1b[17~"
+  undo      | "\x1b[18~"
   remove    | "\x1b[19~"
   no        | "n"
   yes       | "y"
@@ -413,6 +415,12 @@ test "whatever is pressed, only a yes in a dialog changes a saved contact" (
 ) {
   run_as_written()
   var clerk = clerk_after_jane(janes_typo)
+  clerk.undoable = LastSave {
+    seen: Seen { position: 0, saved: jane() },
+    before: none,
+    form: Form { entry: jane() },
+  }
+
   clerk.session.resize((columns % 100 + 1, rows % 30 + 1))
   for step in steps.first_items(40) { clerk.press_and_check(step.keys) }
 }
@@ -420,6 +428,7 @@ test "whatever is pressed, only a yes in a dialog changes a saved contact" (
 // The keys may only change what an open dialog names, and only if they're a y.
 fn Clerk.press_and_check(edit self, keys: Str) {
   before = Store.open("book").read_book().contacts
+  (screen, form) = (@app.screen, @app.form)
   var confirmed = copy before, shown = List<Seen>()
   match @app.screen {
     :confirm_correction(correction) => {
@@ -429,6 +438,11 @@ fn Clerk.press_and_check(edit self, keys: Str) {
     :confirm_removal(_, seen) => {
       shown.push(seen)
       confirmed[seen.position] = none
+    }
+    :confirm_undo(_) => {
+      last = @undoable else panic("there should be nothing to undo")
+      shown.push(last.seen)
+      confirmed[last.seen.position] = last.before
     }
     :confirm_merge(review) => {
       other = review.merge.duplicate
@@ -448,6 +462,22 @@ fn Clerk.press_and_check(edit self, keys: Str) {
     and shown.all(seen => before[seen.position] == seen.saved)
     and @app.screen is not :merge(_)
   expect after.first_items(before.size) == if is_made { confirmed } else { before }
+
+  if after.size > before.size {
+    @undoable = LastSave {
+      seen: Seen { position: before.size, saved: form.entry.trimmed() },
+      before: none,
+      form,
+    }
+  } else if is_made and shown.first() is some(changed) {
+    if screen is :confirm_undo(_) { expect @app.form == @undoable?.form }
+    @undoable = none
+    if screen is not :confirm_undo(_) and shown.size == 1 and after[changed.position] is some(now) {
+      @undoable = LastSave { seen: Seen { ..changed, saved: now }, before: changed.saved, form }
+    }
+  }
+
+  expect (@app.last_save is none) == (@undoable is none)
 }
 
 fn Clerk.save(edit self, text: Str) {
@@ -1448,7 +1478,7 @@ test "a merge that blanks the street deletes the label" {
 }
 
 // Each job but printing waits in a dialog until the clerk's next turn, so that clerks often clash.
-type Job = add(u8) | correct(u8, u8) | join(u8) | remove(u8) | try_again | print
+type Job = add(u8) | correct(u8, u8) | join(u8) | remove(u8) | undo | try_again | print
 
 fn Clerk.start(edit self, job: Job) {
   if job == :print {
@@ -1457,6 +1487,7 @@ fn Clerk.start(edit self, job: Job) {
   }
 
   while @app.screen is not :form { @press_and_check(escape) }
+  if job == :undo { return @press_and_check(f7) }
   if job != :try_again { @app.clear_form() }
   if job is :correct(row, _) | :join(row) | :remove(row) {
     key = if job is :remove(_) { f8 } else { f5 }
@@ -1480,6 +1511,7 @@ test "whatever two clerks do, only what's confirmed happens, and the labels matc
   run_as_written()
   var clerks = [clerk_joining(), Clerk()]
   clerks[0].press("\r")
+  clerks[0].app.last_save = none  // That save wasn't watched.
   for (is_second, job) in turns.first_items(12) {
     edit clerk = clerks[Int(is_second)]
     if clerk.app.screen is not :form | :directory(_) { clerk.press_and_check("y") }
@@ -1682,4 +1714,94 @@ test "all of a long undo can be read, with its name and its warning" {
   clerk.press("{ctrl_s}yTom{f7}")
   expect clerk.misses(notes) == []
   expect clerk.sees(["contact 2?", "Robert", "41 changes", "will be discarded", "y undo"])
+}
+
+test "an undo is refused if a colleague has changed or removed the contact" {
+  (before, after) = each(("", f7), (f7, "y"))
+  (number, fate) = (each(2, 3), each("changed", "removed"))
+  var first = clerk_after_ann(), second = Clerk()
+  if number == 2 { first.correct(2, :street, "19 Oak Ave") }
+  first.press("Tom{before}")
+  if fate == "removed" { second.remove(number) } else { second.correct(number, :company, "Acme") }
+  (files, form) = (Fs.files, first.app.form)
+  first.press(after)
+  expect Fs.files == files and first.app.form == form and first.app.screen == :form
+  expect first.sees(["Not undone: a colleague has {fate} contact {number}", "F7 undo"])
+}
+
+test "each clerk undoes their own last save, and keeps what the other has saved" {
+  var first = clerk_after_ann(), second = Clerk()
+  second.correct(3, :company, "Acme")
+  first.press(f7)
+  second.press("{f7}y{ctrl_n}y")
+  second.save(sophie_at("1450 Granville St"))
+  first.press("{f7}y")
+  expect saved_numbers() == [1, 2, 4] and first.app.form.entry.name == "Ann Reed"
+}
+
+test "a removal or a join that's refused leaves the undo" {
+  var clerk = if each(true, false) { clerk_joining() } else { clerk_with_three() }
+  if clerk.offered() == [1] { clerk.press("\r") } else { clerk.press("{f3}{down}{down}{f8}") }
+  var colleague = Clerk()
+  colleague.correct(1, :company, "Acme")
+  clerk.press("y{escape}")
+  expect clerk.sees(["has just been changed"])
+  clerk.press("{f7}y")
+  expect saved_numbers() == [1, 2]
+}
+
+test "an undo that can't be saved changes nothing, and can be tried again" {
+  var clerk = clerk_after_ann()
+  clerk.press("Tom")
+  (files, form) = (Fs.files, clerk.app.form)
+  (room, denied) = each((0, "book/other"), (100, "book/other"), (1 << 20, "book/contacts.json"))
+  (Fs.free_bytes, Fs.denied) = (room, [Text(denied)])
+  clerk.press(f7)
+  if clerk.app.screen is :confirm_undo(_) { clerk.press("y") }
+  expect Fs.files == files and clerk.app.form == form and clerk.sees(["Not undone"])
+
+  (Fs.free_bytes, Fs.denied) = (1 << 20, [])
+  clerk.press("{f7}y")
+  expect saved_numbers() == [1, 2]
+}
+
+test "the clerk is told of a label that an undo can't replace or delete" {
+  var clerk = clerk_after_ann()
+  (number, name) = each(("0002", "Bob Lane"), ("0003", "Ann Reed"))
+  if number == "0002" { clerk.correct(2, :town, "Keizer") }
+  Fs.denied = ["book/labels/{number}.txt"]
+  clerk.press("{f7}y")
+  expect clerk.sees([name, "Undone", "book/labels/{number}.txt is out of date"])
+}
+
+test "an undo gives back a country that has no template, and a leftover that names another" {
+  _ = Store.open("book").change_book((edit contacts) => {
+    _ = contacts.add(Contact { ..jane(), country: "Italy", leftovers: ["Spain"] })
+  })
+
+  var clerk = Clerk()
+  before = saved()
+  clerk.save(janes_text)
+  clerk.press("{right}\ry")
+  expect label_file("0001") is not none
+  clerk.press("{f7}y")
+  expect saved() == before
+  expect clerk.sees(["Italy has no template", "book/labels/0001.txt is out of date"])
+}
+
+test "the keys and every field are in sight beside an undo's long notice" {
+  var clerk = clerk_with_two()
+  clerk.open(2)
+  clerk.app.form.entry = Contact {
+    ..jane(),
+    name: "Bob",
+    company: "Acme",
+    district: "East",
+    street: "9 Oak Ave",
+  }
+
+  clerk.press("{ctrl_s}y")
+  Fs.denied = ["book/labels/0002.txt"]
+  clerk.press("{f7}y")
+  expect clerk.sees(["Editing contact 2", "Acme", "Phone", "East", "out of date", "F6 move"])
 }
