@@ -22,22 +22,36 @@ pub fn App.ask_to_undo(edit self) {
 // Only call this once the clerk has confirmed it, as a claim in view.stet requires.
 pub fn App.undo(edit self, last: LastSave) {
   position = last.seen.position
-  var unchanged: Book? = none
+  var is_made = false, unchanged: Book? = none
   lock = @store.change_book((edit contacts) => {
-    if not contacts.undo(last.seen, last.before) { unchanged = contacts }
+    is_made = contacts.undo(last.seen, last.before)
+    if not is_made { unchanged = contacts }
   }) catch e {
-    return @refuse("Not undone: {e.message}")
+    // A save can fail after it has replaced the file, and the form's values would then be nowhere.
+    if not is_made or not @is_undone_on_disk(last) { return @refuse("Not undone: {e.message}") }
+    @bring_back_form(last)
+    @notice = :problem("Undone, but the disk didn't confirm it: {e.message}")
+    return @warn("{@store.label_name(position)} is out of date.")
   }
 
   if unchanged is some(contacts) { return @refuse_undo(position, contacts) }
-  (@form, @last_save) = (last.form, none)
-  @open(:form)
+  @bring_back_form(last)
   if last.before is some(restored) {
     @replace_label(position, restored, "Undone: contact {book.number(position)} is restored.", lock)
   } else {
     @notice = :info("Undone: contact {book.number(position)} is gone.")
     _ = @delete_label(position)
   }
+}
+
+fn App.is_undone_on_disk(self, last: LastSave) -> Bool {
+  contacts = @store.read_book() catch _ { return false }
+  contacts.get(last.seen.position) == last.before
+}
+
+fn App.bring_back_form(edit self, last: LastSave) {
+  (@form, @last_save) = (last.form, none)
+  @open(:form)
 }
 
 fn App.refuse_undo(edit self, position: Size, contacts: Book) {

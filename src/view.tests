@@ -1805,3 +1805,24 @@ test "the keys and every field are in sight beside an undo's long notice" {
   clerk.press("{f7}y")
   expect clerk.sees(["Editing contact 2", "Acme", "Phone", "East", "out of date", "F6 move"])
 }
+
+test "whichever disk call fails, an undo gives the form back or changes nothing" {
+  var clerk = clerk_after_ann()
+  (number, name) = each(("0002", "Bob Lane"), ("0003", "Ann Reed"))
+  if number == "0002" { clerk.correct(2, :street, "19 Oak Ave") }
+  clerk.press(f7)
+  (before, printed) = (saved(), label_file(number))
+  last_call = 70
+  failing = each(0..=last_call)
+  Fs.failing_calls = [failing]
+  clerk.press("y")
+  expect failing < last_call or not Fs.failing_calls.is_empty()  // No call is left untried.
+  Fs.failing_calls = []
+  if saved() == before {
+    expect clerk.sees(["Not undone", "F7 undo"]) and label_file(number) == printed
+  } else {
+    expected: Text? = if number == "0002" { "{bobs_text}\n" } else { none }
+    expect clerk.app.form.entry.name == name and not clerk.screen.contains("F7")
+    expect label_file(number) == expected or clerk.sees(["{number}.txt is out of date"])
+  }
+}
