@@ -130,6 +130,10 @@
   isn't used up, so F7 is still shown.
 - An undo puts the contact back just as it was, without looking for duplicates or countries' names.
   Its label is treated as after a correction or a removal. The form gets its last paste back too.
+- While an undo is being made, the folder has an empty file such as `undoing-2`. If one is found at the
+  start, as after a power cut, that contact's label is replaced, or I'm told that it's out of date.
+- If the disk reports an error once an undo is in contacts.json, the undo stands and the form comes
+  back. I'm told that the label is out of date, and it's seen to at the next start.
 - A template isn't saved if its file has changed since it was opened. Adding a country that a
   colleague has just added opens their template.
 - It doesn't start if contacts.json or a template is damaged, and exits with 2 saying where.

@@ -74,3 +74,20 @@ test "the start names a removed contact's label that still can't be deleted" {
   expect not Fs.files.has("address-book/labels/0002.txt")
     and Fs.files.has("address-book/labels/0003.txt")
 }
+
+test "the start replaces the labels of undos that were cut short, or says which it can't" {
+  run_as_written()
+  contact = `{"country": "Canada", "name": "Al", "street": "1 Elm St", "town": "Hope"}`
+  Fs.files["address-book/contacts.json"] =
+    copy "\{\"contacts\": [{contact}, {contact}, null]}".bytes
+  for number in 1..=3 {
+    Fs.files["address-book/undoing-{number}"] = []
+    Fs.files["address-book/labels/000{number}.txt"] = copy "Bo".bytes
+  }
+
+  Fs.denied = ["address-book/labels/0001.txt"]
+  Stdin.after(1s, "\x11")
+  expect main() == 0 and Stdout.out.contains("labels/0001.txt is out of date")
+  expect Fs.files["address-book/labels/0002.txt"] == "Al\n1 Elm St\nHOPE\nCANADA\n"
+  expect not Fs.files.any((name, _) => name.contains("undoing") or name.contains("0003"))
+}

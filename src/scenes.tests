@@ -184,3 +184,26 @@ test "of an undo and a colleague's correction at the same time, only one is made
     }
   })
 }
+
+test "after a power cut during an undo, the contact and its label agree" with scenarios {
+  scenarios.run(main.main, autostart: false, () => {
+    clerk = open_form()
+    paste_and_save(clerk, "Ann Lee")
+    (keys, ready, saved, undone) = each(
+      ("", "Saved as contact 1", "Ann Lee", ""),
+      ("\x1bOR\x1b[15~\t\ts\x13y", "Saved contact 1", "Ann Lees", "Ann Lee"),
+    )
+    clerk.type_text(keys)
+    expect becomes_true(5s, () => sees(clerk, ready))
+
+    scenarios.set_disk_fault(:slow(20ms), optional: true)
+    clerk.type_text("{undo}y")
+    scenarios.wait(20ms * each(0..16))
+    is_reported = sees(clerk, "Undone")
+    scenarios.power_loss()
+    _ = open_form()
+    name = saved_names().join("")
+    expect name == undone or (not is_reported and name == saved)
+    expect (read_file("book/labels/0001.txt") else "").cut('\n').0 == name
+  })
+}

@@ -93,6 +93,28 @@ pub fn Store.delete_label(self, position: Size) {
   }
 }
 
+// This empty file is there from before an undo is saved until its label has been seen to.
+fn Store.undo_mark_path(self, position: Size) -> Path {
+  "{@folder}/undoing-{book.number(position)}"
+}
+
+pub fn Store.mark_undo(self, position: Size) {
+  _ = io.open_to_write(@undo_mark_path(position)) catch e { fail problem(e) }
+}
+
+// A mark that stays only has the label printed once more, at the next start.
+pub fn Store.unmark_undo(self, position: Size) {
+  io.remove(@undo_mark_path(position)) catch _ {}
+}
+
+pub fn Store.marked_undos(self) -> List<Size> {
+  names = io.list_names(@folder) catch e { fail problem(e) }
+  names.filter_map(name => {
+    number = try (try name.strip_prefix("undoing-")).parse_digits(10)
+    Size.of(number - 1)
+  })
+}
+
 fn Store.template_path(self, name: Str) -> Path { "{@folder}/countries/{name}.txt" }
 
 // Reads every template, after writing out any built-in one that has no file.

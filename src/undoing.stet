@@ -25,13 +25,17 @@ pub fn App.undo(edit self, last: LastSave) {
   var is_made = false, unchanged: Book? = none
   lock = @store.change_book((edit contacts) => {
     is_made = contacts.undo(last.seen, last.before)
-    if not is_made { unchanged = contacts }
+    if is_made { @store.mark_undo(position) } else { unchanged = contacts }
   }) catch e {
     // A save can fail after it has replaced the file, and the form's values would then be nowhere.
-    if not is_made or not @is_undone_on_disk(last) { return @refuse("Not undone: {e.message}") }
-    @bring_back_form(last)
-    @notice = :problem("Undone, but the disk didn't confirm it: {e.message}")
-    return @warn("{@store.label_name(position)} is out of date.")
+    if is_made and @is_undone_on_disk(last) {
+      @bring_back_form(last)
+      @notice = :problem("Undone, but the disk didn't confirm it: {e.message}")
+      return @warn("{@store.label_name(position)} is out of date.")
+    }
+
+    if is_made { @store.unmark_undo(position) }
+    return @refuse("Not undone: {e.message}")
   }
 
   if unchanged is some(contacts) { return @refuse_undo(position, contacts) }
@@ -42,6 +46,36 @@ pub fn App.undo(edit self, last: LastSave) {
     @notice = :info("Undone: contact {book.number(position)} is gone.")
     _ = @delete_label(position)
   }
+
+  @store.unmark_undo(position)
+}
+
+// Replaces the label of each contact whose undo was cut short, as by a power cut.
+pub fn App.finish_undos(edit self) {
+  for position in @store.marked_undos() {
+    earlier = replace(edit @notice, :blank)
+    @finish_undo(position) catch e {
+      @warn("{@store.label_name(position)} may be out of date: {e.message}")
+    }
+
+    if earlier is :problem(text) { @warn(text) }
+  }
+}
+
+// A colleague may still be making the undo, so this waits for the lock.
+fn App.finish_undo(edit self, position: Size) {
+  lock = @store.lock()
+  contacts = @store.read_book()
+  if contacts.get(position) is some(contact) {
+    @replace_label(
+      position,
+      contact,
+      "Checked contact {book.number(position)} after an undo.",
+      lock,
+    )
+  }
+
+  @store.unmark_undo(position)
 }
 
 fn App.is_undone_on_disk(self, last: LastSave) -> Bool {
