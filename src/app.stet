@@ -85,6 +85,8 @@ pub fn App.open(edit self, take screen: Screen) { (@screen, @query, @selected) =
 
 // Adds a line to the notice, which is then a problem.
 fn App.warn(edit self, line: Str) {
+  claim @notice is :problem(text) and text.ends_with(line)
+
   @notice = match @notice {
     :blank => :problem(line)
     :info(text) | :problem(text) => :problem("{text}\n{line}")

@@ -60,6 +60,16 @@ pub fn App.correct(edit self, correction: Correction) {
   // The form isn't cleared unless the change has been made and saved.
   claim before App.clear_form(_) { Store.change_book returned _ and Book.correct returned true }
 
+  // An undo would put back the contact as it was, and the whole form.
+  claim if Store.change_book returned _ and Book.correct returned true {
+    @last_save is some(last)
+      and last.seen == Seen { position: correction.seen.position, saved: correction.entry }
+      and last.before == correction.seen.saved
+      and last.form == old @form
+  } else {
+    @last_save == old @last_save
+  }
+
   Correction { seen, entry, dismissed } = correction
   if objection(entry, @country()) is some(reason) { return @refuse("Not saved: {reason}") }
 

@@ -13,6 +13,13 @@ pub fn App.remove(edit self, listed: Directory, seen: Seen) {
     at == seen.position and Store.change_book returned _ and Book.remove returned true
   }
 
+  // There's nothing to undo after a removal.
+  claim if Store.change_book returned _ and Book.remove returned true {
+    @last_save is none
+  } else {
+    @last_save == old @last_save
+  }
+
   var is_removed = false, remaining = Book()
   lock = @store.change_book((edit contacts) => {
     is_removed = contacts.remove(seen)
@@ -47,6 +54,8 @@ pub fn App.delete_stray_labels(edit self, contacts: Book) {
 
 // Returns false, and adds to the notice, if the file may still be there.
 fn App.delete_label(edit self, position: Size) -> Bool {
+  claim if result { Store.delete_label(_, position) returned _ } else { @warns_of_label(position) }
+
   @store.delete_label(position) catch e {
     @warn("{@store.label_name(position)} is out of date, and wasn't deleted: {e.message}")
     return false

@@ -43,6 +43,18 @@ fn App.save_unless_duplicate(edit self, dismissed: [Duplicate]) {
   // The form isn't cleared unless the change has been saved.
   claim before App.clear_form(_) { Store.change_book returned _ and Book.add called }
 
+  // An undo would take away just the contact that was added, and give back the whole form.
+  claim if Store.change_book returned _ and Book.add called {
+    @last_save is some(last)
+      and last.before is none
+      and last.form == old @form
+      and every Book.add(_, added) returned position {
+        last.seen == Seen { position, saved: added }
+      }
+  } else {
+    @last_save == old @last_save
+  }
+
   entry = @form.entry.trimmed()
   if objection(entry, @country()) is some(reason) {
     @notice = :problem("Not saved: {reason}")
@@ -130,6 +142,19 @@ pub fn App.merge(edit self, review: Review) {
   // The form isn't cleared unless the merge has been made and saved.
   claim before App.clear_form(_) { Store.change_book returned _ and Book.merge returned true }
 
+  // An undo would put back the contact as it was, and the whole form. A join can't be undone.
+  claim if not (Store.change_book returned _ and Book.merge returned true) {
+    @last_save == old @last_save
+  } else if review.merge.joined is none {
+    @last_save is some(last)
+      and last.seen
+        == Seen { position: review.merge.duplicate.position, saved: review.merge.merged() }
+      and last.before == review.merge.duplicate.saved
+      and last.form == old @form
+  } else {
+    @last_save is none
+  }
+
   if world.other_country(@form.entry, @country()) is some(name) {
     return @refuse("Not merged: {country_advice(name)}")
   }
@@ -183,6 +208,8 @@ pub fn App.reprint(edit self, position: Size) {
 
 // The notice says what was `done`, and then what became of the label.
 fn App.print_label(edit self, position: Size, contact: Contact, done: Str, lock: Lock) {
+  claim App.write_label(_, position, contact) returned _ or @notice is :problem(_)
+
   @notice = :info("{done} The label is in {@write_label(position, contact, lock)}") catch e {
     :problem("{done} No label was printed: {e.message}")
   }
@@ -190,6 +217,12 @@ fn App.print_label(edit self, position: Size, contact: Contact, done: Str, lock:
 
 // This is for a contact that has changed, whose old label mustn't stay unnoticed.
 fn App.replace_label(edit self, position: Size, contact: Contact, done: Str, lock: Lock) {
+  // The label is written or deleted, or there's none, or else the clerk is told which file it is.
+  claim App.write_label(_, position, contact) returned _
+    or Store.delete_label(_, position) returned _
+    or Store.may_have_label(_, position) returned false
+    or @warns_of_label(position)
+
   @print_label(position, contact, done, lock)
   if @notice is not :problem(_) or not @store.may_have_label(position) { return }
   if label.missing_field(contact) is none {
@@ -197,6 +230,11 @@ fn App.replace_label(edit self, position: Size, contact: Contact, done: Str, loc
   } else if @delete_label(position) {
     @warn("Its old label was deleted.")
   }
+}
+
+spec fn App.warns_of_label(self, position: Size) -> Bool {
+  @notice is :problem(text)
+    and any Store.label_name(_, at) returned name { at == position and text.contains(name) }
 }
 
 fn App.write_label(self, position: Size, contact: Contact, lock: Lock) -> Text {

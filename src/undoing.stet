@@ -9,6 +9,8 @@ fn App.remember_save(edit self, seen: Seen, before: Contact?) {
 // Shows what an undo would do, or else why there can't be one. It writes nothing.
 pub fn App.ask_to_undo(edit self) {
   claim never uses files except [files.read]
+  claim @form == old @form and @last_save == old @last_save
+  claim if @screen != old @screen and @screen is :confirm_undo(shown) { @last_save == shown }
 
   last = @last_save else return @refuse(
     "There's nothing to undo.\nYou haven't saved since the start, or since your last undo, removal or join."
@@ -21,6 +23,34 @@ pub fn App.ask_to_undo(edit self) {
 
 // Only call this once the clerk has confirmed it, as a claim in view.stet requires.
 pub fn App.undo(edit self, last: LastSave) {
+  // A saved undo gives back the whole form, and can't be made again.
+  claim if Store.change_book returned _ and Book.undo returned true {
+    @form == last.form and @last_save is none
+  }
+
+  // What's in the form is never lost to an undo that's refused.
+  claim Book.undo returned true or (@form == old @form and @last_save == old @last_save)
+
+  // The label of a saved undo is never passed over.
+  claim not (Store.change_book returned _ and Book.undo returned true)
+    or if last.before is some(restored) {
+      App.replace_label(_, last.seen.position, restored) called
+    } else {
+      App.delete_label(_, last.seen.position) called
+    }
+
+  // No label is touched but this contact's, and only once the undo has been saved.
+  claim before Store.delete_label(_, at) {
+    at == last.seen.position and Store.change_book returned _ and Book.undo returned true
+  }
+
+  claim before App.write_label(_, at, printed, _) {
+    at == last.seen.position
+      and last.before == printed
+      and Store.change_book returned _
+      and Book.undo returned true
+  }
+
   position = last.seen.position
   var is_made = false, unchanged: Book? = none
   lock = @store.change_book((edit contacts) => {
