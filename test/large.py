@@ -5,6 +5,7 @@ import fcntl, json, os, pty, select, struct, subprocess, termios, time
 CONTACTS = 100_000
 PASTE_BYTES = 200_000
 PATIENCE = 60
+F7 = "\x1b[18~"
 
 
 class Clerk:
@@ -92,6 +93,24 @@ def large_book_edits():
     assert os.listdir("large/labels") == ["54322.txt"]
 
 
+def large_book_undos():
+    before = json.load(open("large/contacts.json"))["contacts"]
+    with Clerk("large") as clerk:
+        clerk.press("start", "", "Country")
+        clerk.paste("paste", "Ann Reed, 5 Elm St, Salem OR 97301", "Sorted for")
+        clerk.press("add", "\x13", f"Saved as contact {CONTACTS + 1}")
+        clerk.press("ask to undo", F7, "will go")
+        clerk.press("undo", "y", "is gone")
+        clerk.press("open", "\x1bOR\x1b[15~y", f"Editing contact {CONTACTS - 2}")
+        clerk.press("correct", "\t\ts\x13y", f"Saved contact {CONTACTS - 2}")
+        clerk.press("ask to undo", F7, "after 1 change")
+        clerk.press("undo", "y", "is restored")
+
+    assert json.load(open("large/contacts.json"))["contacts"] == before + [None]
+    assert sorted(os.listdir("large/labels")) == ["54322.txt", f"{CONTACTS - 2}.txt"]
+    assert sorted(os.listdir("large")) == ["contacts.json", "countries", "labels"]
+
+
 def huge_pastes():
     address = "Jane Doe\r12 Main St Apt 4\rSalem, OR 97301\rTel: 555-0134\r"
     pieces = [address, "word ", "x", "apt ", "to apt 1 ", "555-0134 ", "Name:\r", "12345 ",
@@ -118,6 +137,9 @@ def many_leftovers():
         clerk.paste("paste", notes.replace("Order", "Note"), "Sorted for")
         clerk.press("list many changes", "\x13n\x1b[F", "Leftover added: Note 166")
         clerk.press("correct", "y", "Saved contact 2")
+        clerk.press("list many changes to undo", F7 + "\x1b[F", "Leftover dropped: Note 166")
+        clerk.press("undo", "y", "is restored")
+        clerk.press("correct again", "\x13ny", "Saved contact 2")
         clerk.press("join", "\x1bOR\x1b[15~\x13\ry", "and removed contact 2")
         clerk.press("remove", "\x1bOR\x1b[19~y", "Removed contact 1")
 
@@ -134,6 +156,7 @@ def many_remarks():
 
 large_book()
 large_book_edits()
+large_book_undos()
 huge_pastes()
 many_leftovers()
 many_remarks()
