@@ -52,6 +52,10 @@ pub fn show(edit app: App) {
     }
   }
 
+  claim before App.undo(_, undone) {
+    any is_undo_confirmed(_, shown) returned true { shown == undone }
+  }
+
   // No contact is saved unless its leftovers have been found to name no country but its own.
   claim before Book.add(_, added) {
     any world.other_country(checked, country) returned none {
