@@ -90,3 +90,93 @@ These aren't named anywhere.
   a new contact with no address is left with someone else's label. Should rule 8 hold then?
 - **A name with no street is taken for the street,** so `Bob Lane⏎Salem, OR 97301⏎503-555-0101` isn't
   saved until the clerk retypes it.
+
+## 2027-01-07, second review
+
+The code hasn't changed, so the bugs above still stand. I drove the built program where that review
+didn't: about 230 pastes and 100 pairs in the everyday styles of all eight countries, editing and adding
+templates, Ctrl-R after edits, the choices that a merge starts with, crowded and resized screens, and
+leftover files in the folder. Nothing panicked, and no saved contact was lost. Jane and ⏎ are as above.
+Each wrong label below shows in the form's preview, but Ctrl-S prints it without objecting.
+
+### Bugs, worst first
+
+1. **A street whose name has an apartment or floor word is torn apart.** The first three are real
+   streets. Each should be printed as written, with no apartment.
+
+   | The paste, after a name | What the label has for the street | Left over |
+   |-|-|-|
+   | `8500 No. 3 Rd⏎Richmond BC V6Y 2E3` | `Rd No. 3` | `8500` |
+   | `12 avenue de la Porte de Clichy⏎75017 Paris` | `Porte de⏎12 avenue de la` | `Clichy` |
+   | `58 Upper Ground⏎London⏎SE1 9PX` | No label, since "Upper Ground" is the flat | `58` |
+   | `12 Lower 5th St⏎Salem, OR 97301` | `St Lower 5th` | `12` |
+
+   With the same name, `9100 No. 3 Rd` is then offered against 8500, as "the address fields match". By
+   NOTES.md, house numbers have to match exactly.
+
+2. **A state or a province that isn't written just as expected spoils the label.** Each of these
+   follows `Jane Doe⏎12 Main St`, and should be printed with its town and code, for its own country.
+
+   | The last line | What the label has for it |
+   |-|-|
+   | `Hartford Ct 06103`, or with `Ct.` | `06103 HARTFORD CT⏎FRANCE`, with no leftover |
+   | `hartford, ct 06103` | `hartford`, though `miami, fl 33101` is right |
+   | `Portland, Ore. 97201` | `Ore. 97201`, and the town is left over |
+   | `Toronto, Ont. M5J 1A1` | `ONT.  M5J 1A1⏎CANADA`, and the town is left over |
+   | `Hagatna, GU 96910`, or `Chicago, Ilinois 60601` | `GU 96910`, or `Ilinois 60601`, likewise |
+
+3. **Ctrl-R works against the clerk's corrections.** Paste `Jane Doe⏎12 Main St Apt 4⏎Salem, OR 97301`.
+   - Empty the apartment field, and press Ctrl-R and Ctrl-S. By NOTES.md, sorting again keeps the fields
+     that were edited. `Apt 4` is back in the field, and on the label.
+   - Or change it to `Apt 5`, and press Ctrl-R, which leaves `Apt 4` over, and Ctrl-S. Now paste her with
+     `Apt 5`, and save. A merge should be offered. She's saved twice, with identical labels, and it says
+     that contact 1 has "a different apartment".
+
+4. **A whole line that's pasted into a template loses its line break, and swallows the next setting.**
+   Press F4, paste `regions = Guam/GU⏎` where the cursor starts, and press Ctrl-S. That should add a line.
+   It says "Saved", but the file starts `regions = Guam/GUalso called = United States of America, USA, US`.
+   Guam isn't added, and the country's other names are gone. The next start with README.md's
+   `--home US` exits with 2, saying "US has no template".
+
+5. **In an email signature, the job title becomes the name.** Paste
+   `Jane Doe⏎Sales Manager⏎Acme⏎12 Main St⏎Salem, OR 97301`. The label should be for Jane Doe, as it is
+   with `Acme Inc`. It starts `Sales Manager⏎Acme`, and her name is left over. Pasting plain Jane then saves
+   her twice without a word, while Bob Lane with the same title and address is offered as "Like name".
+
+6. **A date becomes the phone.** Paste Jane, and then `⏎12/5/2026⏎503-555-0101`. The date should be left
+   over, as `12/15/2026` and `1/5/2027` are. It's saved as her phone, and her number is left over. So Jane
+   at a new street with that number isn't offered as a duplicate. A Jane Doe in Miami with the same date
+   is, as "same phone", and that merge starts by replacing the address.
+
+7. **After a late disk error, F8 says "Nothing was removed" of a contact that's gone for good.** Once the
+   program has started, attach `strace -f -p PID -e inject=fsync:error=EIO:when=2`, and press F3, F8 and
+   `y`. contacts.json has `null` for the contact, but it's still listed, and its label stays until the next
+   start. By rule 10 I should be told which file is out of date. This is like the first review's bug 1.
+
+8. **More cases of the first review's bugs 5 and 8,** for whoever fixes those. `12 Main St PHA` and
+   `12 Main St PHB` are called "same address". With the same name, `PO Box 12` and `PO Box #12` are saved
+   twice without a word, and so is one address with `97301-1234` and `97302`, though `97301` and `97310`
+   are matched. `Apt Four` and `Apt 04` are each called a different apartment from `Apt 4`, and so is
+   `Bldg 2 Apt 4` from `Apt 4 Bldg 2`.
+
+### For the owner to decide
+
+README.md or NOTES.md names these, and each could hurt a user.
+
+- **A customer who moves from one apartment to another is saved twice,** even with the same name and
+  phone, and in another town. The clerk is only told after the save.
+- **Pasting a new address into an opened contact without F6 mixes the two.** `77 New Rd Apt 9⏎Portland,
+  OR 97201` makes Jane's label `12 Main St Apt 9⏎Salem, OR 97301`, once that change is confirmed.
+- **Templates are only read at the start.** After a colleague has corrected one, I go on printing labels
+  in the old layout, and a reprint replaces their good label, with no warning.
+- **An added country's name wins over a good home address.** Once Jordan is added, Jane with
+  `⏎Thanks,⏎Jordan` is printed `12 Main St⏎OR 97301⏎JORDAN`.
+
+These aren't named anywhere.
+
+- **Without `--home`, an address with no postal code gets the last customer's country.** After a German
+  one, `Jane Doe⏎12 Main St⏎Salem, Oregon` is printed `Salem⏎GERMANY`, with no "Wrong country?".
+- **Of a billing and a shipping address, the first is printed.** If billing comes first, the label goes
+  there, and the caption `Shipping address:` is dropped from the leftovers.
+- **F3 finds a phone only as it was punctuated.** `503-555-0101` doesn't find `(503) 555-0101`.
+- **Esc in the template editor discards the edits without asking.**
