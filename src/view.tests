@@ -1826,3 +1826,38 @@ test "whichever disk call fails, an undo gives the form back or changes nothing"
     expect label_file(number) == expected or clerk.sees(["{number}.txt is out of date"])
   }
 }
+
+const plain_ann = "Ann Reed\n5 Elm St\nSalem, OR 97301"
+
+test "an undo is refused once a colleague has joined or merged a customer into the contact" {
+  (before, after) = each(("", f7), (f7, "y"))
+  is_join = each(true, false)
+  var clerk = Clerk(), colleague = Clerk()
+  if is_join { colleague.save(plain_ann) }
+  clerk.save(plain_ann)
+  if is_join { clerk.press("n") }
+  clerk.press(before)
+
+  if is_join { colleague.open(1) } else { colleague.paste(plain_ann) }
+  colleague.press("{ctrl_s}\ry")
+  number = if is_join { 2 } else { 1 }
+  expect colleague.sees(["Merged into contact {number}"])
+
+  files = Fs.files
+  clerk.press(after)
+  expect clerk.sees(["Not undone: a colleague has merged into", "contact {number}"])
+  expect Fs.files == files and clerk.app.screen == :form and clerk.app.form.is_empty()
+  expect saved_numbers() == [number] and label_file(number.zero_pad(4)) == "{plain_ann}\n"
+}
+
+test "it isn't refused if they only print the label, or merge into another contact" {
+  var clerk = clerk_after_ann(), colleague = Clerk()
+  colleague.choose(3)
+  colleague.press("\r{escape}")
+  expect colleague.sees(["labels/0003.txt"])
+  colleague.save(bobs_text)
+  colleague.press("\ry")
+  expect colleague.sees(["Merged into contact 2"])
+  clerk.press("{f7}y")
+  expect saved_numbers() == [1, 2] and label_file("0003") is none
+}
