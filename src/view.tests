@@ -1861,3 +1861,66 @@ test "it isn't refused if they only print the label, or merge into another conta
   clerk.press("{f7}y")
   expect saved_numbers() == [1, 2] and label_file("0003") is none
 }
+
+// Every customer here is Ann, so that many a save leaves its contact just as it was.
+type Move = add | merge(u8) | join(u8) | set_phone(u8, Bool) | ask_to_undo | undo
+
+// Returns the number that follows one of these texts in the notice.
+fn Clerk.told(self, starts: [Str]) -> Int? {
+  :info(text) = @app.notice else return none
+  rest = try starts.filter_map(start => text.strip_prefix(start)).first()
+  (try rest.split_in(ascii_set(".,")).first()).to_int()
+}
+
+fn Clerk.make(edit self, move: Move) {
+  while @app.screen is not :form { @press(escape) }
+  @app.clear_form()
+  if move is :join(row) | :set_phone(row, _) {
+    if saved().is_empty() { return }
+    @press("{f3}{down.repeat(row % 3)}{f5}")
+  }
+
+  match move {
+    :ask_to_undo | :undo => return @press(f7)
+    :add | :merge(_) => @paste(plain_ann)
+    :set_phone(_, has_phone) => @retype(:phone, if has_phone { "503-555-0101" } else { "" })
+    :join(_) => {}
+  }
+
+  @press(ctrl_s)
+  if @app.screen is :merge(_) {
+    @press(if move is :merge(row) | :join(row) { "{"\t".repeat(row % 3)}\ry" } else { "n" })
+  }
+
+  if @app.screen is :confirm_correction(_) { @press("y") }
+}
+
+test "an undo is made just when nobody has been told of a later save that still stands" (
+  turns: List<(u8, Move)>,
+) {
+  run_as_written()
+  var clerks = [Clerk(), Clerk(), Clerk()]
+  clerks[0].save(plain_ann)
+
+  // The saves that clerks were told of and haven't undone, each as the clerk and the contact.
+  var standing: List<(Int, Int)> = [(0, 1)]
+  endings: List<(u8, Move)> = [(0, :undo), (1, :undo), (2, :undo)]
+  for (drawn, move) in turns.first_items(10) + endings {
+    who = Int(drawn % 3)
+    edit clerk = clerks[who]
+    if move != :undo or clerk.app.screen is not :confirm_undo(_) { clerk.make(move) }
+    if clerk.told(["Saved as contact ", "Saved contact ", "Merged into contact "]) is some(number) {
+      standing.push((who, number))
+    }
+
+    if move != :undo or clerk.app.last_save is none { continue }
+    own = standing.find_last_where(save => save.0 == who) else panic("it wasn't told of its save")
+    number = standing[own].1
+    is_latest =
+      saved_as(number) is not none and not standing[own + 1..].any(save => save.1 == number)
+    files = Fs.files
+    if clerk.app.screen is :confirm_undo(_) { clerk.press("y") }
+    expect clerk.sees(["Undone"]) == is_latest
+    if is_latest { _ = standing.remove(own) } else { expect Fs.files == files }
+  }
+}
