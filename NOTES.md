@@ -1,11 +1,7 @@
 # Notes
 
 ## Open questions
-- Should undoing an added contact free its number? The ticket says "as if I hadn't saved", but rule 8
-  says that a number never passes on. Here it isn't freed, so saving Ann again makes contact 4.
-- Should a colleague's merge or join into a contact stop my undo, if it left that contact just as I
-  saved it? Here it doesn't, since the folder has no record of it. So undoing an added contact also
-  takes away the customer whom they merged into it.
+None.
 
 ## Rules that must always hold
 1. Nothing that I paste goes missing: what isn't put in a field stays on the screen as a leftover.
@@ -28,6 +24,7 @@
     that goes by an undo counts as removed.
 11. Undoing a save gives me back every field and leftover that the form had.
 12. After an undo, the contact's label matches it, or I'm told which file is out of date.
+13. My undo never takes away a customer whom a colleague was told is saved or merged.
 
 ## Other rules
 - Other leftovers don't stop a save, even one that reads as an apartment. They're saved with the
@@ -126,8 +123,9 @@
 - F7 in the form undoes my last add, merge or correction, once, after a `y`. A merge counts even if it
   changed nothing, and saving a template doesn't. A removal or a join leaves nothing to undo, unless
   it's refused.
-- An undo is refused, at F7 and again at `y`, while the contact isn't as I saved it. A refused undo
-  isn't used up, so F7 is still shown.
+- An undo is refused, at F7 and again at `y`, once a colleague has removed the contact, or has merged
+  into it, joined into it or corrected it and not undone that. That's so even if its fields are just as
+  I saved them. A refused undo isn't used up, so F7 is still shown.
 - An undo puts the contact back just as it was, without looking for duplicates or countries' names.
   Its label is treated as after a correction or a removal. The form gets its last paste back too.
 - While an undo is being made, the folder has an empty file such as `undoing-2`. If one is found at the

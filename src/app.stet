@@ -39,9 +39,9 @@ pub data Review { duplicates: List<Duplicate>, shown: Size, merge: Merge }
 // What an opened contact is to become, and the likely duplicates that the clerk has chosen to keep.
 pub data Correction { seen: Seen, entry: Contact, dismissed: List<Duplicate> }
 
-// The contact as a save left it, what it was `before` unless that save added it, and the form that
-// was saved.
-pub data LastSave { seen: Seen, before: Contact?, form: Form }
+// The contact and its revision as a save left them, what it was `before` unless that save added it,
+// and the form that was saved.
+pub data LastSave { seen: Seen, revision: Int, before: Contact?, form: Form }
 
 // `saved` is what the country's file had when it was opened, and is none for a new country.
 pub data TemplateEdit { name: Text, saved: Text? }

@@ -30,13 +30,23 @@ test "a file from before contacts could be removed is read" {
 test "an undo puts back the earlier contact, or leaves a gap" {
   before: Contact? = each(some(named("Cy")), none)
   var contacts = book_of(["Al", "Bo"])
-  expect contacts.undo(Seen { position: 1, saved: named("Bo") }, before)
+  expect contacts.undo(Seen { position: 1, saved: named("Bo") }, before, revision: 0)
   expect contacts.contacts == [named("Al"), before]
 }
 
 test "an undo doesn't bring back a contact that has been removed" {
   seen = Seen { position: 0, saved: named("Al") }
   var contacts = book_of(["Al"])
-  expect contacts.remove(seen) and not contacts.undo(seen, named("Cy"))
+  expect contacts.remove(seen) and not contacts.undo(seen, named("Cy"), revision: 0)
   expect contacts.get(0) is none
+}
+
+test "a correction that has itself been corrected still stops an undo, once the file is read" {
+  (al, bo) = (Seen { position: 0, saved: named("Al") }, Seen { position: 0, saved: named("Bo") })
+  var contacts = book_of(["Al"])
+  expect contacts.correct(al, bo.saved) and contacts.correct(bo, al.saved)
+  var reread = json.decode_saved<Book>(json.encode(contacts))
+  expect not reread.undo(al, none, revision: 0)
+  expect reread.undo(al, bo.saved, revision: 2) and reread.undo(bo, al.saved, revision: 1)
+  expect json.encode(reread) == json.encode(book_of(["Al"]))
 }

@@ -73,12 +73,13 @@ pub fn App.correct(edit self, correction: Correction) {
   Correction { seen, entry, dismissed } = correction
   if objection(entry, @country()) is some(reason) { return @refuse("Not saved: {reason}") }
 
-  var findings = Findings {}, unchanged: Book? = none
+  var findings = Findings {}, unchanged: Book? = none, revision = 0
   lock = @store.change_book((edit contacts) => {
     findings = duplicates.find(contacts.contacts, entry, @country(), seen.position)
     is_made =
       findings.duplicates.all(found => dismissed.has(found)) and contacts.correct(seen, entry)
     if not is_made { unchanged = contacts }
+    revision = contacts.revision(seen.position)
   }) catch e {
     return @refuse("Not saved: {e.message}")
   }
@@ -89,7 +90,7 @@ pub fn App.correct(edit self, correction: Correction) {
     return @review(findings.duplicates, unseen else panic("it should have been saved"))
   }
 
-  @remember_save(Seen { position: seen.position, saved: entry }, before: seen.saved)
+  @remember_save(Seen { position: seen.position, saved: entry }, revision, before: seen.saved)
   @clear_form()
   done = "Saved contact {book.number(seen.position)}.{neighbor_remark(findings)}"
   @replace_label(seen.position, entry, done, lock)

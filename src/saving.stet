@@ -46,6 +46,7 @@ fn App.save_unless_duplicate(edit self, dismissed: [Duplicate]) {
   // An undo would take away just the contact that was added, and give back the whole form.
   claim if Store.change_book returned _ and Book.add called {
     @last_save is some(last)
+      and last.revision == 0
       and last.before is none
       and last.form == old @form
       and every Book.add(_, added) returned position {
@@ -76,7 +77,7 @@ fn App.save_unless_duplicate(edit self, dismissed: [Duplicate]) {
     return @review(findings.duplicates, unseen else panic("it should have been saved"))
   }
 
-  @remember_save(Seen { position, saved: entry }, before: none)
+  @remember_save(Seen { position, saved: entry }, revision: 0, before: none)
   @clear_form()
   @print_label(
     position,
@@ -166,14 +167,15 @@ pub fn App.merge(edit self, review: Review) {
     return
   }
 
-  var unchanged: Book? = none
+  position = review.merge.duplicate.position
+  var unchanged: Book? = none, revision = 0
   lock = @store.change_book((edit contacts) => {
     if not contacts.merge(review.merge) { unchanged = contacts }
+    revision = contacts.revision(position)
   }) catch e {
     return @refuse("Not merged: {e.message}")
   }
 
-  position = review.merge.duplicate.position
   if unchanged is some(contacts) {
     if review.merge.joined is some(joined) and not contacts.has(joined) {
       return @catch_up(joined.position, contacts, "Not merged")
@@ -189,7 +191,7 @@ pub fn App.merge(edit self, review: Review) {
     @replace_label(position, merged, done, lock)
     _ = @delete_label(joined.position)
   } else {
-    @remember_save(Seen { position, saved: merged }, before: review.merge.duplicate.saved)
+    @remember_save(Seen { position, saved: merged }, revision, before: review.merge.duplicate.saved)
     @clear_form()
     @replace_label(position, merged, "Merged into contact {book.number(position)}.", lock)
   }

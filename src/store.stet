@@ -53,7 +53,7 @@ pub fn Store.change_book(self, change: fn(edit Book) fails StoreError) -> Lock {
   before = @read_book()
   var contacts = copy before
   change(edit contacts)
-  if contacts.contacts == before.contacts { return lock }
+  if contacts == before { return lock }
   io.save(@book_path(), "{json.pretty(json.encode(contacts))}\n") catch e { fail problem(e) }
   lock
 }

@@ -2,8 +2,8 @@
 part of app
 
 // Call this once a save has been made, while the form still has what was saved.
-fn App.remember_save(edit self, seen: Seen, before: Contact?) {
-  @last_save = Frozen.of(LastSave { seen, before, form: @form })
+fn App.remember_save(edit self, seen: Seen, revision: Int, before: Contact?) {
+  @last_save = Frozen.of(LastSave { seen, revision, before, form: @form })
 }
 
 // Shows what an undo would do, or else why there can't be one. It writes nothing.
@@ -16,7 +16,10 @@ pub fn App.ask_to_undo(edit self) {
     "There's nothing to undo.\nYou haven't saved since the start, or since your last undo, removal or join."
   )
   contacts = @store.read_book() catch e { return @refuse("Not undone: {e.message}") }
-  if not contacts.has(last.seen) { return @refuse_undo(last.seen.position, contacts) }
+  if not contacts.is_as_left(last.seen, last.revision) {
+    return @refuse(undo_refusal(last.seen, contacts))
+  }
+
   @open(:confirm_undo(last))
   @notice = :blank
 }
@@ -54,7 +57,7 @@ pub fn App.undo(edit self, last: LastSave) {
   position = last.seen.position
   var is_made = false, unchanged: Book? = none
   lock = @store.change_book((edit contacts) => {
-    is_made = contacts.undo(last.seen, last.before)
+    is_made = contacts.undo(last.seen, last.before, last.revision)
     if is_made { @store.mark_undo(position) } else { unchanged = contacts }
   }) catch e {
     // A save can fail after it has replaced the file, and the form's values would then be nowhere.
@@ -68,7 +71,7 @@ pub fn App.undo(edit self, last: LastSave) {
     return @refuse("Not undone: {e.message}")
   }
 
-  if unchanged is some(contacts) { return @refuse_undo(position, contacts) }
+  if unchanged is some(contacts) { return @refuse(undo_refusal(last.seen, contacts)) }
   @bring_back_form(last)
   if last.before is some(restored) {
     @replace_label(position, restored, "Undone: contact {book.number(position)} is restored.", lock)
@@ -118,7 +121,15 @@ fn App.bring_back_form(edit self, last: LastSave) {
   @open(:form)
 }
 
-fn App.refuse_undo(edit self, position: Size, contacts: Book) {
-  fate = if contacts.get(position) is none { "removed" } else { "changed" }
-  @refuse("Not undone: a colleague has {fate} contact {book.number(position)} since you saved it.")
+fn undo_refusal(seen: Seen, contacts: Book) -> Text {
+  contact = "contact {book.number(seen.position)}"
+  deed = if contacts.get(seen.position) is none {
+    "removed {contact}"
+  } else if contacts.has(seen) {
+    "merged into {contact}, or corrected it,"
+  } else {
+    "changed {contact}"
+  }
+
+  "Not undone: a colleague has {deed} since you saved it."
 }

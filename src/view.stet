@@ -46,9 +46,9 @@ pub fn show(edit app: App) {
   }
 
   // Nor is a save undone without a yes to the dialog that shows that very save.
-  claim before Book.undo(_, undone, restored) {
+  claim before Book.undo(_, undone, restored, revision) {
     any is_undo_confirmed(_, shown) returned true {
-      shown.seen == undone and shown.before == restored
+      shown.seen == undone and shown.before == restored and shown.revision == revision
     }
   }
 

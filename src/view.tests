@@ -417,6 +417,7 @@ test "whatever is pressed, only a yes in a dialog changes a saved contact" (
   var clerk = clerk_after_jane(janes_typo)
   clerk.undoable = LastSave {
     seen: Seen { position: 0, saved: jane() },
+    revision: 0,
     before: none,
     form: Form { entry: jane() },
   }
@@ -425,11 +426,13 @@ test "whatever is pressed, only a yes in a dialog changes a saved contact" (
   for step in steps.first_items(40) { clerk.press_and_check(step.keys) }
 }
 
+fn revision_at(position: Size) -> Int { Store.open("book").read_book().revision(position) }
+
 // The keys may only change what an open dialog names, and only if they're a y.
 fn Clerk.press_and_check(edit self, keys: Str) {
   before = Store.open("book").read_book().contacts
   (screen, form) = (@app.screen, @app.form)
-  var confirmed = copy before, shown = List<Seen>()
+  var confirmed = copy before, shown = List<Seen>(), is_saved_since = false
   match @app.screen {
     :confirm_correction(correction) => {
       shown.push(correction.seen)
@@ -443,6 +446,7 @@ fn Clerk.press_and_check(edit self, keys: Str) {
       last = @undoable else panic("there should be nothing to undo")
       shown.push(last.seen)
       confirmed[last.seen.position] = last.before
+      is_saved_since = revision_at(last.seen.position) != last.revision
     }
     :confirm_merge(review) => {
       other = review.merge.duplicate
@@ -460,12 +464,14 @@ fn Clerk.press_and_check(edit self, keys: Str) {
   after = Store.open("book").read_book().contacts
   is_made = keys == "y"
     and shown.all(seen => before[seen.position] == seen.saved)
+    and not is_saved_since
     and @app.screen is not :merge(_)
   expect after.first_items(before.size) == if is_made { confirmed } else { before }
 
   if after.size > before.size {
     @undoable = LastSave {
       seen: Seen { position: before.size, saved: form.entry.trimmed() },
+      revision: 0,
       before: none,
       form,
     }
@@ -473,7 +479,12 @@ fn Clerk.press_and_check(edit self, keys: Str) {
     if screen is :confirm_undo(_) { expect @app.form == @undoable?.form }
     @undoable = none
     if screen is not :confirm_undo(_) and shown.size == 1 and after[changed.position] is some(now) {
-      @undoable = LastSave { seen: Seen { ..changed, saved: now }, before: changed.saved, form }
+      @undoable = LastSave {
+        seen: Seen { ..changed, saved: now },
+        revision: revision_at(changed.position),
+        before: changed.saved,
+        form,
+      }
     }
   }
 
