@@ -1935,3 +1935,39 @@ test "an undo is made just when nobody has been told of a later save that still 
     if is_latest { _ = standing.remove(own) } else { expect Fs.files == files }
   }
 }
+
+fn jane_at(street: Str) -> Text { "Jane Doe\n{street}\nSalem, OR 97301" }
+
+// The first text is saved as contact 1, and Ctrl-S has been pressed on the second.
+fn clerk_after_both(first: Str, second: Str) -> Clerk {
+  var clerk = Clerk()
+  for text in [first, second] { clerk.save(text) }
+  clerk
+}
+
+test "an apartment's name may be joined to its word" {
+  street = each("12 Main St Apt.", "12 Main St Unit-")
+  var clerk = clerk_after_both(jane_at("{street}PHA"), jane_at("{street}PHB"))
+  expect clerk.sees(["Saved as contact 2.", "a different apartment"])
+  clerk.save(jane_at("12 Main St Apt PHA"))
+  expect clerk.offered() == [1] and clerk.sees(["Like name, same address."])
+}
+
+test "a street or a town that's written with other letters is only a similar address" {
+  (first, second) = each(
+    (jane_at("12 Main St PHA"), jane_at("12 Main St PHB")),
+    (jane_at("12 Maple St"), jane_at("12 Mapel St")),
+    (
+      "Jane Doe\n12 Main St Upstairs Salem OR 97301",
+      "Jane Doe\n12 Main St Downstairs Salem OR 97301",
+    ),
+  )
+  clerk = clerk_after_both(first, second)
+  expect clerk.offered() == [1] and clerk.sees(["Like name, similar address."])
+  expect not clerk.screen.contains("same address")
+}
+
+test "capitals, punctuation and abbreviations leave it the same address" {
+  shouted = "Jane Doe\n12 MAIN STREET.\nSALEM, Oregon 97301"
+  expect clerk_after_both(jane_at("12 Main St"), shouted).sees(["Like name, same address."])
+}
