@@ -1,5 +1,5 @@
 // Follows pastes all the way to the label and to the search for duplicates.
-import ./contact { Contact }
+import ./contact { Contact, Field }
 import ./duplicates { Reason }
 import ./helpers { built_in, country }
 import ./label
@@ -621,4 +621,91 @@ test "the address lines may be called shipping lines, or split the street betwee
 test "Ph: gives the phone after a floor word too" {
   jane = jane_with("Basement Ph: 555-0134")
   expect (jane.apartment, jane.phone) == ("Basement", "555-0134")
+}
+
+// The screen says that the addresses, or their buildings, are the same or match.
+fn is_called_same(saved: Contact, entry: Contact) -> Bool {
+  said = (reason(saved, entry) else return false).text.lower_ascii()
+  ["same address", "same building", "match"].any(words => said.contains(words))
+    and not said.contains("not the same")
+}
+
+data Letters { drawn: [u8; 6], size: u8 }
+
+fn Letters.text(self) -> Text {
+  @drawn[..@size % 6 + 1].map(drawn => "{Char('A' + drawn % 26)}").join("")
+}
+
+// A door's name goes in place of the question mark.
+const door_layouts = [
+  "12 Main St ?\nSalem OR 97301",
+  "12 ? Main St\nSalem OR 97301",
+  "? 12 Main St\nSalem OR 97301",
+  "12 Main St-?\nSalem OR 97301",
+  "12 Main St ? Salem OR 97301",
+  "12 Main St Apt ? Salem OR 97301",
+  "12 Main St\nSalem ? OR 97301",
+  "Hauptstraße 5\n10115 Berlin ?",
+  "7 High St ? London N1 9GU",
+]
+
+test "whatever two doors are called, they aren't said to be the same without a warning" (
+  name: Letters,
+  first: u8,
+  second: u8,
+) {
+  // The names differ by one letter, and neither is short for a street or a direction.
+  endings = ["J", "K", "Q", "X", "Z"]
+  (ours, theirs) = (name.text() + pick(endings, first), name.text() + pick(endings, second))
+  if ours == theirs { return }
+  for layout in door_layouts {
+    for other_name in ["Jane Doe", "Al Roe"] {
+      saved = pasted("Name: Jane Doe\n{layout.replace("?", ours)}\nTel: 555-0134")
+      entry = pasted("Name: {other_name}\n{layout.replace("?", theirs)}\nTel: 555-0134")
+      is_warned = offer(saved, entry)?.duplicate.extras_differ == true
+      expect (saved, entry, is_called_same(saved, entry) and not is_warned) == (saved, entry, false)
+    }
+  }
+}
+
+test "no letter of a street or a town can change and leave the address the same" (
+  at: u8,
+  letter: u8,
+  has_apartment: Bool,
+) {
+  saved = Contact { ..helpers.jane(), street: "12 Maplewood Gardens", town: "Springfield" }
+  for field in [Field.street, Field.town] {
+    written = saved.get(field)
+    cut = written.size - 1 - at % 7
+    other = Char('a' + letter % 26)
+    for changed in [
+      "{written[..cut]}{other}{written[cut + 1..]}",
+      "{written[..cut]}{other}{written[cut..]}",
+      "{written[..cut]}{written[cut + 1..]}",
+    ] {
+      var entry = Contact { ..saved, apartment: if has_apartment { saved.apartment } else { "" } }
+      entry.set(field, changed)
+      expect reason(saved, entry) is not none
+      expect (changed, is_called_same(saved, entry))
+        == (changed, changed.lower_ascii() == written.lower_ascii())
+    }
+  }
+}
+
+test "an apartment that's joined to its word is sorted as it is after a space" (
+  word: u8,
+  name: Letters,
+  joint: u8,
+) {
+  layout = each(
+    "Jane Doe\n12 Main St ?\nSalem OR 97301",
+    "Jane Doe\n12 Main St\n?\nSalem OR 97301",
+    "Jane Doe, ?, 12 Main St, Salem OR 97301",
+    "Jane Doe\n12 Main St\nSalem OR 97301\n?",
+  )
+  start = pick(["Apt", "Unit", "Suite", "APARTMENT", "Rm"], word)
+  spaced = pasted(layout.replace("?", "{start} {name.text()}J"))
+  joined = "{start}{pick([".", "-", "#", ".-", "–"], joint)}{name.text()}J"
+  expect pasted(layout.replace("?", joined)) == Contact { ..spaced, apartment: joined }
+  expect reason(spaced, pasted(layout.replace("?", joined))) == :name_and_address
 }
