@@ -74,6 +74,10 @@ None.
 - A likely duplicate agrees in two of name, address and phone, or in name where one has no street
   and the phones can't be compared. Countries aren't compared. Names that are written just the same
   always agree, even one that's only a title.
+- Addresses are said to be the same, to match or to be one building only if their streets differ in
+  nothing but capitals, accents, punctuation, spacing and abbreviations, and so do their towns if both
+  have one. Any other likely duplicate there is a "similar address", even if it only leaves out "St" or
+  has its house number at the other end. "34 St" is short for "34th St".
 - A contact in another apartment is never offered as a merge, even with the same name and phone, and
   the clerk is told. One with no apartment is offered against one that has one, and the screen says so.
 - A word of three letters may have one slip, and one of eight may have two. Names may also be
@@ -86,6 +90,7 @@ None.
   apartments: "Lot 4 Unit 2" is "Lot 4 Apt 2", but not "Unit 4 Lot 2". Apt and Apartment are one word.
 - A number that's said to be something else, as in "Tracking number 77" or "Parking lot: 7", is no
   apartment, unless it's in a field.
+- "Apt.PHA" and "Unit-PHA" are apartments just where "Apt PHA" is.
 - "Apt 4 - B", "Apt 4 / 5", "Apt - 4" and "Apt 101-1020" go in the apartment field whole. The letter
   in "Jane Doe, B - 12 Main St" is an apartment, and the one in "Doe, B - 12 Main St" isn't.
 - A floor may be spelled out, so "Second Floor" is "2nd floor". A letter or a Roman numeral by itself

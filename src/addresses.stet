@@ -1,5 +1,5 @@
-// Decides whether two addresses are the same. Words may be abbreviated or misspelled, but numbers
-// and apartments have to match exactly.
+// Decides whether two addresses may be the same. Words may be abbreviated or misspelled, but
+// numbers and apartments have to match exactly.
 import ./apartments
 import ./captions
 import ./contact { Contact, Field }
@@ -26,6 +26,8 @@ pub data Address {
   // Whether a number or letter that isn't the house's, or the 34 of "34th St", may be an apartment.
   has_spare_number: Bool,
   street: List<Text>,
+  // The street's numbers and its words together, in their order.
+  whole_street: List<Text>,
   town: List<Text>,
   region: Text,
   postal_code: Text,
@@ -60,23 +62,26 @@ pub fn Address.new(contact: Contact, country: Template) -> Address {
     street.put(double.span, :marker)
   }
 
-  var is_street_numbered = false
+  var is_street_numbered = false, whole_street = copy numbers
   for position, word in street.words {
     if word.place == :marker { continue }
-    if not numbers.is_empty() and double_numbers.is_numbered_street(street, position, country) {
-      is_street_numbered = true
-    }
+    names_street = double_numbers.is_numbered_street(street, position, country)
+    if names_street and not numbers.is_empty() { is_street_numbered = true }
 
     for token in tokens(word.text) {
-      if word.starts_with_digit() and ordinal_endings.has(token) { continue }
+      if word.starts_with_digit() and ordinal_endings.has(token) {
+        if not names_street { whole_street.push(token) }
+        continue
+      }
+
+      pieces = split_ending(token, country)
+      whole_street.extend(pieces)
       if token[0].is_digit()
           or (word.has_digit() and (token.size <= 2 or apartments.is_door_mark(token)))
           or is_house_letter(street, position, country) {
         numbers.push(token)
-      } else if country.street_endings.ending_of(token) is some(ending) and ending != token {
-        words.append([token.trim_suffix(ending), ending])
       } else {
-        words.push(token)
+        words.extend(pieces)
       }
     }
   }
@@ -93,10 +98,17 @@ pub fn Address.new(contact: Contact, country: Template) -> Address {
     before_house,
     has_spare_number,
     street: words,
+    whole_street,
     town: tokens(contact.town),
     region: country.regions.spellings_of(region).first() else region,
     postal_code: key_of(contact.postal_code),
   }
+}
+
+// "hauptstrasse" becomes "haupt" and "strasse".
+fn split_ending(token: Str, country: Template) -> List<Text> {
+  ending = country.street_endings.ending_of(token) else return [token]
+  if ending == token { [token] } else { [token.trim_suffix(ending), ending] }
 }
 
 fn without_apartments(written: Str, country: Template) -> Paste {
@@ -343,6 +355,37 @@ fn is_house_of(house: Address, inside: Address) -> Bool {
     and inside.numbers == inside.before_house + house.numbers
 }
 
+// The streets differ in nothing but capitals, accents, punctuation, spacing and abbreviations, and
+// so do the towns if both have one. What looks like a misspelling may be an apartment, as in
+// "12 Main St PHA".
+pub fn are_written_alike(first: Address, second: Address, country: Template) -> Bool {
+  (is_respelling(first.whole_street, second.whole_street, country)
+      or is_respelling(first.without_door(), second.without_door(), country))
+    and (first.town.is_empty()
+      or second.town.is_empty()
+      or is_respelling(first.town, second.town, country))
+}
+
+fn Address.without_door(self) -> [Text] { @whole_street[@before_house.size..] }
+
+fn is_respelling(first: [Text], second: [Text], country: Template) -> Bool {
+  // Only a word that the template lists can be written with other letters.
+  claim if result and first.join("") != second.join("") {
+    first.any(word => spellings(word, country) != [])
+      or second.any(word => spellings(word, country) != [])
+  }
+
+  first.join("") == second.join("")
+    or in_full(first, country).join("") == in_full(second, country).join("")
+    or (first.size == second.size and every at, word in first {
+      word == second[at] or spellings(word, country).has(second[at])
+    })
+}
+
+fn in_full(words: [Text], country: Template) -> List<Text> {
+  words.map(word => spellings(word, country).first() else word)
+}
+
 pub fn is_same_street(first: Address, second: Address, country: Template) -> Bool {
   phrases_match(first.street, second.street, country) and is_same_town(first, second, country)
 }
@@ -389,9 +432,9 @@ fn phrases_match(first: [Text], second: [Text], country: Template) -> Bool {
   if short.size == long.size { return false }
 
   // Or it may be spaced differently, as "Oak Wood" is. A lone letter is never a slip.
-  in_full = (short + long).map(word => spellings(word, country).first() else word)
-  slips = if in_full.all(word => word.size > 2) { 1 } else { 0 }
-  spelling.is_within(in_full[..short.size].join(""), in_full[short.size..].join(""), slips)
+  words = in_full(short + long, country)
+  slips = if words.all(word => word.size > 2) { 1 } else { 0 }
+  spelling.is_within(words[..short.size].join(""), words[short.size..].join(""), slips)
 }
 
 fn words_match(first: Str, second: Str, country: Template) -> Bool {

@@ -2,6 +2,7 @@
 import unicode
 import ./lexicon { Lexicon }
 import ./paste { Paste, Span, Word }
+import ./spelling { tokens }
 import ./template { Template }
 
 const max_designators = 4  // As in "top floor front flat".
@@ -85,21 +86,25 @@ fn phrase_end(text: Paste, run: Span, start: Int, country: Template) -> Int {
       next += 1
     }
 
-    if next < run.end and is_self_contained(text.words[next], country) {
+    if next < run.end
+        and (is_self_contained(text.words[next], country)
+          or is_joined_apartment(text, run, next, country)) {
       end = next + 1
-    } else if next > end and next < run.end and is_identifier(text.words[next], country) {
+    } else if next > end and next < run.end and is_identifier(text.key(next), country) {
       // As in "Apt 4 B".
       has_letter =
         next + 1 < run.end and text.key(next + 1).size == 1 and not text.words[next + 1].has_digit()
       end = next + if has_letter { 2 } else { 1 }
-    } else if next > end and next + 1 == run.end and is_named_apartment(text, next, country) {
+    } else if next > end
+        and next + 1 == run.end
+        and is_named_apartment(text.key(next - 1), text.key(next), country) {
       end = run.end
     } else if next > end and not follows_house and is_side(text, run, next, country) {
       end = next + 1
     } else if next == end
         and (is_numbered_floor(text, run, end, country)
           or (not follows_house and is_named_floor(text, run, end, country))) {
-      has_door = end + 3 == run.end and is_identifier(text.words[end + 2], country)
+      has_door = end + 3 == run.end and is_identifier(text.key(end + 2), country)
       end = if has_door { run.end } else { end + 2 }
     } else {
       // These need no number: "ground floor", and the ends of "Apt 4 rear" and "2nd floor flat".
@@ -138,19 +143,28 @@ fn is_self_contained(word: Word, country: Template) -> Bool {
     or (country.apartment_words.has(letters) and not rest.is_empty())
 }
 
-fn is_identifier(word: Word, country: Template) -> Bool {
-  word.has_digit()
-    or spelled_numbers.has(word.key)
-    or (1 <= word.key.size <= 2 and not country.is_street_word(word.key))
-    or word.key.size == 1
+// "Apt.B" and "Unit-PHA" count where they would with a space.
+fn is_joined_apartment(text: Paste, run: Span, at: Int, country: Template) -> Bool {
+  pieces = tokens(text.words[at].text)
+  if pieces.size < 2 or not country.apartment_words.has(pieces[0]) { return false }
+  name = pieces[1..].join("")
+  not country.apartment_words.has(name)
+    and (is_identifier(name, country)
+      or (at + 1 == run.end and is_named_apartment(pieces[0], name, country)))
+}
+
+fn is_identifier(key: Str, country: Template) -> Bool {
+  key.bytes.any(byte => byte.is_digit())
+    or spelled_numbers.has(key)
+    or (key.size == 2 and not country.is_street_word(key))
+    or key.size == 1
 }
 
 // As is the last word of "Apt ABC" or "Wohnung Nord".
-fn is_named_apartment(text: Paste, at: Int, country: Template) -> Bool {
-  designator = text.key(at - 1)
+fn is_named_apartment(designator: Str, name: Str, country: Template) -> Bool {
   country.apartment_words.has(designator)
     and not everyday_words.has(designator)
-    and not country.is_street_word(text.key(at))
+    and not country.is_street_word(name)
 }
 
 // As is North in "Bldg North Apt 4", but not in "12 Upper North St".

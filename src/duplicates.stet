@@ -10,14 +10,17 @@ import ./template { Template }
 const company_abbreviations = Lexicon("Limited/Ltd, Company/Co, Brothers/Bros, International/Intl")
 
 // The surest comes first.
-pub table Reason    | text: Str {
-  name_and_address  | "Like name, same address."
-  name_and_fields   | "Like name, and the address fields match."
-  name_and_building | "Like name, same building. Only one has an apartment."
-  address_and_phone | "Same address and phone, but another name."
-  fields_and_phone  | "The address fields and the phone match, but not the name."
-  name_and_phone    | "Like name, same phone, but not the same address."
-  name_only         | "Like name, and little else to go by."
+pub table Reason            | text: Str {
+  name_and_address          | "Like name, same address."
+  name_and_fields           | "Like name, and the address fields match."
+  name_and_similar          | "Like name, similar address."
+  name_and_building         | "Like name, same building. Only one has an apartment."
+  name_and_similar_building | "Like name, similar address. Only one has an apartment."
+  address_and_phone         | "Same address and phone, but another name."
+  fields_and_phone          | "The address fields and the phone match, but not the name."
+  similar_and_phone         | "Same phone and a similar address, but another name."
+  name_and_phone            | "Like name, same phone, but not the same address."
+  name_only                 | "Like name, and little else to go by."
 }
 
 // `saved` is the contact as it was when it was compared.
@@ -79,9 +82,21 @@ pub fn find(
   // An address is only called the same if it has just the same numbers, in the same order.
   claim every found in result.duplicates {
     (ours, theirs) = (Address(entry, country), Address(found.saved, country))
-    if found.reason is not :name_and_building | :name_and_phone | :name_only {
+    if found.reason is not :name_and_building | :name_and_similar_building | :name_and_phone
+        | :name_only {
       ours.apartment + ours.numbers == theirs.apartment + theirs.numbers
     }
+  }
+
+  // Nor is it said to be the same, or to match, if its street or town is written with other words.
+  claim every found in result.duplicates {
+    found.reason is :name_and_similar | :name_and_similar_building | :similar_and_phone
+        | :name_and_phone | :name_only
+      or addresses.are_written_alike(
+        Address(entry, country),
+        Address(found.saved, country),
+        country,
+      )
   }
 
   // An address isn't called the same if an apartment that wasn't recognized could set it apart.
@@ -112,7 +127,8 @@ pub fn find(
     invariant every found in findings.duplicates {
       theirs = Address(found.saved, country)
       not addresses.are_other_apartments(address, theirs)
-        and (found.reason is :name_and_building | :name_and_phone | :name_only
+        and (found.reason is :name_and_building | :name_and_similar_building | :name_and_phone
+            | :name_only
           or address.apartment + address.numbers == theirs.apartment + theirs.numbers)
     }
 
@@ -138,7 +154,9 @@ pub fn find(
     relation = addresses.compare(address, saved_address, country)
     extras_differ =
       numbers_differ(entry.leftovers, saved.leftovers) or words_differ(entry, keys, saved)
-    if reason_for(is_name_alike, relation, phones, extras_differ) is some(reason) {
+    is_written_alike = addresses.are_written_alike(address, saved_address, country)
+    if reason_for(is_name_alike, relation, is_written_alike, phones, extras_differ)
+        is some(reason) {
       findings.duplicates.push(Duplicate { position, saved, reason, extras_differ })
     } else if is_name_alike and relation == :other_apartment {
       is_near = phones == :same or addresses.is_same_street(address, saved_address, country)
@@ -229,18 +247,22 @@ type Phones = same | different | unknown
 table reason_for(
   is_name_alike: Bool,
   address: Relation,
+  is_written_alike: Bool,
   phones: Phones,
   extras_differ: Bool,
 ) -> Reason? {
-  _     | :other_apartment   | _        | _     => none
-  true  | :same              | _        | false => :name_and_address
-  true  | :same              | _        | true  => :name_and_fields
-  true  | :one_has_apartment | _        | _     => :name_and_building
-  false | :same              | :same    | false => :address_and_phone
-  false | :same              | :same    | true  => :fields_and_phone
-  true  | _                  | :same    | _     => :name_and_phone
-  true  | :one_has_no_street | :unknown | _     => :name_only
-  _     | _                  | _        | _     => none
+  _     | :other_apartment   | _     | _        | _     => none
+  true  | :same              | true  | _        | false => :name_and_address
+  true  | :same              | true  | _        | true  => :name_and_fields
+  true  | :same              | false | _        | _     => :name_and_similar
+  true  | :one_has_apartment | true  | _        | _     => :name_and_building
+  true  | :one_has_apartment | false | _        | _     => :name_and_similar_building
+  false | :same              | true  | :same    | false => :address_and_phone
+  false | :same              | true  | :same    | true  => :fields_and_phone
+  false | :same              | false | :same    | _     => :similar_and_phone
+  true  | _                  | _     | :same    | _     => :name_and_phone
+  true  | :one_has_no_street | _     | :unknown | _     => :name_only
+  _     | _                  | _     | _        | _     => none
 }
 
 // Two people at one company are two customers. `name` and `company` are the entry's words.

@@ -96,3 +96,24 @@ test "a contact is found among any others" (others: List<Contact?>, place: u8) {
   found = find(saved, entry, country("US")).duplicates
   expect found.any(one => one.position == position and one.reason == :name_and_address)
 }
+
+fn at(street: Str, town: Str = "Springfield") -> Contact { Contact { ..jane(), street, town } }
+
+test "it's the same address however it's capitalized, spaced, punctuated or abbreviated" {
+  (first, second) = each(
+    (at("1 Oak Wood Dr"), at("1 OAKWOOD DRIVE.")),
+    (at("1 Saint John's Ave"), at("1 St Johns Avenue")),
+    (at("1 N.E. 34th St"), at("1 Northeast 34 Street")),
+    (at("P.O. Box 7"), at("PO Box 7")),
+    (at("1 Peña Blvd", "Ft. Worth"), at("1 Pena Boulevard", "FORT WORTH")),
+    (at("1 Elm St", "La Salle"), at("1 Elm St", each("LaSalle", ""))),
+  )
+  expect reason(first, second) == :name_and_address
+}
+
+test "with any other difference in the street or the town, it's only similar" {
+  other = each(at("12 Main"), at("12 N Main St"), at("Main St 12"), at("12 Main St", "Leland"))
+  expect reason(jane(), other) == :name_and_similar
+  expect reason(jane(), Contact { ..other, apartment: "" }) == :name_and_similar_building
+  expect reason(jane(), Contact { ..other, name: "Al Roe" }) == :similar_and_phone
+}

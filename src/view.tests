@@ -249,7 +249,7 @@ test "a likely duplicate is merged field by field, once that's confirmed" {
   var clerk = clerk_after_jane(janes_typo)
   expect clerk.sees(["It looks like contact 1"])
   clerk.press(ctrl_s)
-  expect clerk.sees(["Like name, same address.", "(*) Jane Doe", "( ) Jane Deo"])
+  expect clerk.sees(["Like name, similar address.", "(*) Jane Doe", "( ) Jane Deo"])
 
   clerk.press("{down}{right}{left}{down}{right}{down.repeat(5)}{right}\r")
   expect clerk.sees([
