@@ -1971,3 +1971,70 @@ test "capitals, punctuation and abbreviations leave it the same address" {
   shouted = "Jane Doe\n12 MAIN STREET.\nSALEM, Oregon 97301"
   expect clerk_after_both(jane_at("12 Main St"), shouted).sees(["Like name, same address."])
 }
+
+// The second line of contact 1's label.
+fn street_line() -> Text? {
+  (try label_file("0001")).lines().get(1).map(line => Text(line))
+}
+
+const plain_jane = jane_at("12 Main St")
+
+test "a remark below the address is left over whole" {
+  remark = each(
+    "Leave with neighbor, Apt 5",
+    "No PO boxes please",
+    "Left at door",
+    "Order of 1/5/2027 #4471",
+  )
+  var clerk = Clerk()
+  clerk.save("{plain_jane}\n{remark}")
+  expect (saved()[0].apartment, saved()[0].leftovers) == ("", [remark])
+  expect street_line() == "12 Main St"
+}
+
+test "a second address doesn't give the first its apartment" {
+  var clerk = Clerk()
+  clerk.save("{plain_jane}\n\nBob Lane\n9 Oak Ave{each(" ", "\n")}Apt 7\nPortland OR 97201")
+  expect street_line() == "12 Main St"
+}
+
+test "a line below the address still gives the apartment that it starts with" {
+  var clerk = Clerk()
+  clerk.save("{plain_jane}\n{each("Apt 4", "Apt 4, ring twice")}")
+  expect street_line() == "12 Main St Apt 4"
+}
+
+test "a remark hides no duplicate" {
+  text = jane_at("12 Main St Apt 4")
+  expect clerk_after_both(text, "{text}\nNo PO boxes please").offered() == [1]
+}
+
+const weis_text = "Wei Chen\n8500 No. 3 Rd\nRichmond BC V6Y 2E3"
+
+test "a street whose name has an apartment or floor word is printed as it's written" {
+  text = each(
+    weis_text,
+    "Luc Roy\n12 avenue de la Porte de Clichy\n75017 Paris",
+    "Ann Lee\n58 Upper Ground\nLondon\nSE1 9PX",
+    jane_at("12 Lower 5th St"),
+  )
+  var clerk = Clerk()
+  clerk.save(text)
+  expect (saved()[0].apartment, saved()[0].leftovers) == ("", [])
+  expect street_line() == text.lines()[1]
+}
+
+test "another house in such a street is another address" {
+  clerk = clerk_after_both(weis_text, weis_text.replace("8500", "9100"))
+  expect clerk.sees(["Saved as contact 2."]) and not clerk.screen.contains("different apartment")
+}
+
+test "those words still give an apartment after the street" {
+  (text, apartment) = each(
+    (jane_at("12 Main St No. 3"), "No. 3"),
+    ("Luc Roy\n12 avenue de Clichy Porte 3\n75017 Paris", "Porte 3"),
+  )
+  var clerk = Clerk()
+  clerk.paste(text)
+  expect clerk.app.form.entry.apartment == apartment
+}
