@@ -709,3 +709,86 @@ test "an apartment that's joined to its word is sorted as it is after a space" (
   expect pasted(layout.replace("?", joined)) == Contact { ..spaced, apartment: joined }
   expect reason(spaced, pasted(layout.replace("?", joined))) == :name_and_address
 }
+
+// The apartment, if any, goes in place of the question mark.
+const whole_addresses = [
+  "Jane Doe\n12 Main St ?\nSalem, OR 97301",
+  "Jane Doe, 12 Main St ?, Salem OR 97301",
+  "Jane Doe\n12 Main St ?\nSalem",
+  "Jane Doe\n1200 Broadway ?\nNew York, NY 10001",
+  "Name: Jane Doe\nStreet: 12 Main St ?\nCity: Salem\nZip: 97301",
+  "Ann Lee\n?\n58 Upper Ground\nLondon\nSE1 9PX",
+  "Wei Chen\n8500 No. 3 Rd ?\nRichmond BC V6Y 2E3",
+]
+
+const written_doors = [
+  "Apt 5", "#77", "Unit B", "2nd floor", "Basement", "Apt - 5", "Suite PHA", "Flat 2",
+]
+
+const remark_starts = ["If out", "Neighbor", "Note: if out", "No PO boxes", "Left at door", "Rear"]
+const remark_pieces = ["ring twice", "try 14 Park Ave", "1/5/2027", "thanks!", "Apt 6", "No 9"]
+
+test "no remark below an address changes its label, or which contact it's a duplicate of" (
+  start: u8,
+  pieces: List<u8>,
+  door: u8,
+  between: u8,
+) {
+  parts = ["{pick(remark_starts, start)} please"]
+    + pieces.first_items(3).map(piece => Text(pick(remark_pieces, piece)))
+    + [Text(pick(written_doors, door))]
+  remark = parts.join(pick([", ", " - ", "; "], between))
+  for layout in whole_addresses {
+    for apartment in ["", "Apt 4"] {
+      address = layout.replace("?", apartment)
+      (plain, remarked) = (pasted(address), pasted("{address}\n{remark}"))
+      expect remarked == Contact { ..plain, leftovers: [remark] }
+      expect reason(plain, remarked) == :name_and_address
+    }
+
+    // Nor does it keep the real apartment off the label.
+    expect pasted("{layout.replace("?", "")}\n{remark}\nApt 4").apartment == "Apt 4"
+  }
+}
+
+test "nor does a further street, however its apartment is written" (street: u8, door: u8) {
+  further =
+    pick(["9 Oak Ave", "9 W 34th St", "PO Box 9", "302-1450 Oak St", "9100 No. 3 Rd"], street)
+  (caption, between) = each(("", " "), ("", "\n"), ("Apt: ", "\n"), ("Address line 2: ", "\n"))
+  other = "Bob Lane\n{further}{between}{caption}{pick(written_doors, door)}{each("", "\nPortland")}"
+  for layout in whole_addresses {
+    for apartment in ["", "Apt 4"] {
+      address = layout.replace("?", apartment)
+      (plain, both) = (pasted(address), pasted("{address}\n\n{other}"))
+      expect (other, label_of(both)) == (other, label_of(plain))
+      expect (both, reason(plain, both)) == (both, some(Reason.name_and_address))
+    }
+  }
+}
+
+test "any apartment or floor word may start a street's name" (drawn: u8, house: u8, layout: u8) {
+  for listed in built_in.all.filter(listed => listed.is_number_first) {
+    words = listed_words(listed.source, "apartment") + listed_words(listed.source, "floor")
+    word = pick(words, drawn)
+    text =
+      pick(["Bob Lane\n?\nSalem", "Bob Lane, ?, Salem", "Street: ?\nBob Lane\nCity: Salem"], layout)
+    for name in ["{word} 3 Ave", "{word} 5th Ave", "{word} Ground", Text(word)] {
+      for apartment in ["", "Apt 4"] {
+        street = "{house} {name}"
+        bob = sorter.sort(text.replace("?", "{street} {apartment}"), listed).entry
+        expect (bob.street, bob.apartment, bob.leftovers) == (street, apartment, [])
+        expect reason(bob, Contact { ..bob, street: "9{street}" }) is none
+      }
+    }
+  }
+}
+
+test "a small word that has others after it is no apartment's number" (drawn: u8) {
+  small = each("at", "de", "du", "by", "on", "zu")
+  for listed in built_in.all {
+    words = listed_words(listed.source, "apartment") + listed_words(listed.source, "floor")
+    line = "{pick(words, drawn)} {small} garage"
+    entry = sorter.sort("Name: Jane Doe\n{line}\nStreet: Elm\nCity: Salem", listed).entry
+    expect (line, entry.apartment) == (line, "")
+  }
+}
