@@ -90,6 +90,11 @@ None.
   apartments: "Lot 4 Unit 2" is "Lot 4 Apt 2", but not "Unit 4 Lot 2". Apt and Apartment are one word.
 - A number that's said to be something else, as in "Tracking number 77" or "Parking lot: 7", is no
   apartment, unless it's in a field.
+- An apartment or floor word that starts a street's name, just after the house number, stays in the
+  street. With no street word after it, as in "58 Upper Ground", that's unless another street has a
+  house number, so "4 Rear" below "1200 Broadway" is an apartment.
+- A lowercase word of two letters, with more words after it, is no apartment's number, as in "Left at
+  door" and "Porte de Clichy".
 - "Apt.PHA" and "Unit-PHA" are apartments just where "Apt PHA" is.
 - "Apt 4 - B", "Apt 4 / 5", "Apt - 4" and "Apt 101-1020" go in the apartment field whole. The letter
   in "Jane Doe, B - 12 Main St" is an apartment, and the one in "Doe, B - 12 Main St" isn't.

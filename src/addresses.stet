@@ -7,6 +7,7 @@ import ./double_numbers
 import ./lexicon { Lexicon, key_of }
 import ./paste { Paste }
 import ./spelling { are_close, tokens }
+import ./street_names
 import ./template { Template }
 
 const ordinal_endings = Lexicon("st, nd, rd, th")
@@ -113,7 +114,7 @@ fn split_ending(token: Str, country: Template) -> List<Text> {
 
 fn without_apartments(written: Str, country: Template) -> Paste {
   var street = Paste(written)
-  for span in apartments.find(street, country, :field) { street.put(span, :marker) }
+  for span in street_names.find_apartments(street, country, :field) { street.put(span, :marker) }
   street
 }
 

@@ -1,8 +1,7 @@
 // Recognizes the words that tell one apartment from another: "Apt 4B", "#4", "2nd floor, rear".
 import unicode
-import ./lexicon { Lexicon }
+import ./lexicon { Lexicon, is_word_char }
 import ./paste { Paste, Span, Word }
-import ./spelling { tokens }
 import ./template { Template }
 
 const max_designators = 4  // As in "top floor front flat".
@@ -39,8 +38,7 @@ pub fn find(text: Paste, country: Template, source: Source = :loose_text) -> Lis
     var at = run.start, is_after_street = false, is_remark = false
     while at < run.end {
       word = text.words[at]
-      is_street_name = at > run.start and text.words[at - 1].is_house_number
-      end = if is_street_name { at } else { phrase_end(text, run, at, country) }
+      end = phrase_end(text, run, at, country)
 
       // In a remark it's something else, as in "ticket #123" or "leave at flat 2".
       is_before_street = (end < run.end and text.words[end].starts_with_digit())
@@ -76,7 +74,7 @@ fn ends_other_name(word: Word) -> Bool {
 }
 
 // Returns `start` if no phrase starts there.
-fn phrase_end(text: Paste, run: Span, start: Int, country: Template) -> Int {
+pub fn phrase_end(text: Paste, run: Span, start: Int, country: Template) -> Int {
   // "12 Front North" and "100 First Front St" are streets.
   follows_house = start == run.start + 1 and text.words[run.start].starts_with_digit()
   var end = start
@@ -90,7 +88,9 @@ fn phrase_end(text: Paste, run: Span, start: Int, country: Template) -> Int {
         and (is_self_contained(text.words[next], country)
           or is_joined_apartment(text, run, next, country)) {
       end = next + 1
-    } else if next > end and next < run.end and is_identifier(text.key(next), country) {
+    } else if next > end
+        and next < run.end
+        and is_identifier(text.words[next], next + 1 == run.end, country) {
       // As in "Apt 4 B".
       has_letter =
         next + 1 < run.end and text.key(next + 1).size == 1 and not text.words[next + 1].has_digit()
@@ -104,7 +104,8 @@ fn phrase_end(text: Paste, run: Span, start: Int, country: Template) -> Int {
     } else if next == end
         and (is_numbered_floor(text, run, end, country)
           or (not follows_house and is_named_floor(text, run, end, country))) {
-      has_door = end + 3 == run.end and is_identifier(text.key(end + 2), country)
+      has_door =
+        end + 3 == run.end and is_identifier(text.words[end + 2], is_last: true, country: country)
       end = if has_door { run.end } else { end + 2 }
     } else {
       // These need no number: "ground floor", and the ends of "Apt 4 rear" and "2nd floor flat".
@@ -145,19 +146,23 @@ fn is_self_contained(word: Word, country: Template) -> Bool {
 
 // "Apt.B" and "Unit-PHA" count where they would with a space.
 fn is_joined_apartment(text: Paste, run: Span, at: Int, country: Template) -> Bool {
-  pieces = tokens(text.words[at].text)
-  if pieces.size < 2 or not country.apartment_words.has(pieces[0]) { return false }
-  name = pieces[1..].join("")
-  not country.apartment_words.has(name)
-    and (is_identifier(name, country)
-      or (at + 1 == run.end and is_named_apartment(pieces[0], name, country)))
+  (start, rest) = unicode.split_prefix_where(text.words[at].text, char => is_word_char(char))
+  if rest.is_empty() or not country.apartment_words.has(lexicon.key_of(start)) { return false }
+  var name = text.words[at]
+  name.rewrite(rest)
+  if name.key.is_empty() or country.apartment_words.has(name.key) { return false }
+  is_last = at + 1 == run.end
+  is_identifier(name, is_last, country)
+    or (is_last and is_named_apartment(lexicon.key_of(start), name.key, country))
 }
 
-fn is_identifier(key: Str, country: Template) -> Bool {
-  key.bytes.any(byte => byte.is_digit())
-    or spelled_numbers.has(key)
-    or (key.size == 2 and not country.is_street_word(key))
-    or key.size == 1
+fn is_identifier(word: Word, is_last: Bool, country: Template) -> Bool {
+  // As are the second words of "Left at door" and "Porte de Clichy".
+  is_small_word = not is_last and word.text == unicode.lower(word.text)
+  word.has_digit()
+    or spelled_numbers.has(word.key)
+    or (word.key.size == 2 and not is_small_word and not country.is_street_word(word.key))
+    or word.key.size == 1
 }
 
 // As is the last word of "Apt ABC" or "Wohnung Nord".

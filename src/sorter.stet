@@ -12,6 +12,7 @@ import ./other_countries
 import ./paste { Paste, Sorted, Span, Word, is_separator, unquoted }
 import ./phones
 import ./postal
+import ./street_names
 import ./streets
 import ./template { Template }
 
@@ -151,7 +152,7 @@ fn place_apartments(edit text: Paste, country: Template) {
   address_end = text.find(:field(:postal_code))?.end else text.words.size
   var has_one =
     text.words.any(word => word.place == :field(:apartment) and not word.is_captioned_floor)
-  for span in apartments.find(text, country) {
+  for span in street_names.find_apartments(text, country, :loose_text) {
     is_another = has_one
       and span.start >= address_end
       and text.words[span.start - 1].place != :field(:apartment)

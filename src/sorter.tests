@@ -520,3 +520,18 @@ test "a copy of a country only gets a paste that names it, or whose form is on i
 test "a stray slash doesn't spoil a caption" {
   expect_nothing_lost(each("/ ZIP / Postal code: 62704", "or:/floor: 3"))
 }
+
+test "a street's name is told from an apartment that follows a number" {
+  (lines, expected) = each(
+    ("1200 Broadway\n4 Rear", "1200 Broadway|4 Rear"),
+    ("2nd Floor\n58 Upper Ground", "58 Upper Ground|2nd Floor"),
+    ("58 Upper Ground Flat 4", "58 Upper Ground|Flat 4"),
+    ("302-1450 Upper Ground", "302-1450 Upper Ground|"),
+    ("3M Company\n8500 No.3 Rd", "8500 No.3 Rd|"),
+    ("Unit 5 8500 No. 3 Rd", "8500 No. 3 Rd|Unit 5"),
+    ("Main St 12 Apt 4", "Main St 12|Apt 4"),
+    ("PO Box 12 Unit 4", "PO Box 12|Unit 4"),
+  )
+  expect located("Jane Doe\n{lines}\nSalem OR 97301") == "{expected}|OR|97301"
+  expect located("Bob Lane 12 Lower 5th St Salem OR 97301") == "12 Lower 5th St||OR|97301"
+}

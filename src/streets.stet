@@ -15,6 +15,13 @@ pub fn place(edit text: Paste, country: Template) {
   place_lone_numbers(edit text, street, country)
 }
 
+// Returns whether a street has been placed, or one with a house number starts before `end`.
+pub fn has_one_before(text: Paste, end: Int, country: Template) -> Bool {
+  text.has(:street)
+    or captioned_run(text, country) is not none
+    or text.runs().any(run => run.start < end and score(text, run, country) >= 3)
+}
+
 // The first address line has the street, whatever it looks like, unless it's only a number.
 fn captioned_run(text: Paste, country: Template) -> Span? {
   runs = text.runs().filter(run => {
