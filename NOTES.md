@@ -82,8 +82,16 @@ None.
   the clerk is told. One with no apartment is offered against one that has one, and the screen says so.
 - A word of three letters may have one slip, and one of eight may have two. Names may also be
   reordered or cut short. House numbers and apartments have to match exactly.
-- An apartment counts wherever it's written, as in "Acme #4", the street or a leftover, but not in the
-  phone or a remark. So does a second number or a letter in the street: 4/12 isn't 5/12, and 12A isn't
+- Once the street and the town are given, a later line gives the apartment only if it has a caption, is
+  nothing but an apartment, or starts with one that has a number or a lone letter. If a further street
+  comes first, even in a remark, none does. The postal code's line isn't such a later line, and a postal
+  code stands in for a missing town. "No one is home" has no number.
+- A later line that only mentions an apartment is a remark, and is left over whole, with any dash or
+  phone in the middle of it. A street without a caption below the postal code doesn't take the place of
+  a numbered one above it, unless the label has the town first.
+- A further street has a house number and a street word, or else a caption or a postal code of its own.
+- An apartment counts wherever it's written, as in "Acme #4" or the street, but not in the phone. Among
+  the leftovers it counts just as it would on a later line, so not in a remark or after a street. So does a second number or a letter in the street: 4/12 isn't 5/12, and 12A isn't
   12B. 302-1450 is apartment 302 of house 1450, unless the address gives another apartment. Up to four
   letters may take the place of the 302, as in UPH-1450.
 - If one apartment word stands in both with different numbers or letters, they're different

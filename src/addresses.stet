@@ -6,6 +6,7 @@ import ./contact { Contact, Field }
 import ./double_numbers
 import ./lexicon { Lexicon, key_of }
 import ./paste { Paste }
+import ./remarks
 import ./spelling { are_close, tokens }
 import ./street_names
 import ./template { Template }
@@ -146,13 +147,13 @@ fn apartments_elsewhere(contact: Contact, country: Template) -> List<Text> {
     not (is_number and contact.has(:apartment)) and not captions.asks_for_apartment(text, country)
   })
 
-  texts.flat_map(text => apartments_in(text, :field, country))
-    + leftovers.flat_map(text => apartments_in(text, :loose_text, country))
+  texts.flat_map(text => apartments_in(text, country))
+    + remarks.apartments_among(leftovers, country)
 }
 
-fn apartments_in(text: Str, source: apartments.Source, country: Template) -> List<Text> {
-  split = Paste(text)
-  apartments.find(split, country, source).map(span => split.written(span))
+fn apartments_in(field: Str, country: Template) -> List<Text> {
+  split = Paste(field)
+  apartments.find(split, country, :field).map(span => split.written(span))
 }
 
 fn apartment_of(field: Str, elsewhere: [Text], country: Template) -> List<Text> {

@@ -2,6 +2,7 @@
 import unicode
 import ./lexicon { Lexicon, is_word_char }
 import ./paste { Paste, Span, Word }
+import ./spelling { tokens }
 import ./template { Template }
 
 const max_designators = 4  // As in "top floor front flat".
@@ -230,6 +231,19 @@ pub fn place_tails(edit text: Paste, country: Template) {
       text.put(run, if is_joined { before.place } else { :field(:apartment) })
     }
   }
+}
+
+// Returns whether the phrase has a number or a lone letter. "No one" has neither if its sentence
+// runs on.
+pub fn has_mark(phrase: [Word], runs_on: Bool) -> Bool {
+  phrase.any(word => {
+    tokens(word.text).any(token => {
+      token[0].is_digit()
+        or is_door_mark(token)
+        or ordinals.has(token)
+        or (spelled_numbers.has(token) and not (runs_on and token == "one"))
+    })
+  })
 }
 
 // A letter or a Roman numeral may be all that tells two doors apart.

@@ -6,7 +6,6 @@ import ./lexicon { is_word_char, key_of }
 import ./paste { Paste, Span, Word }
 import ./phones
 import ./spelling { tokens }
-import ./streets
 import ./template { Template }
 
 // A part of the apartment that has a caption. It's added if it's a floor, or isn't the first part.
@@ -17,19 +16,8 @@ pub fn settle(edit placed: Paste, pasted: Paste, country: Template) {
   placed.words = placed.words.flat_map(word => pieces_of(word))
   parts = apartment_parts(placed, country)
   keep_possible_names(edit placed, pasted, country)
-
-  second_address = streets.second_address(placed, country) else pasted.words.size
-  var own = List<Part>()
-  for part in parts {
-    if part.is_added and placed.words[part.caption.start].position > second_address {
-      placed.put(Span(part.caption.start, part.value.end), :leftover)
-    } else {
-      own.push(part)
-    }
-  }
-
-  if own.any(part => part.is_added) {
-    for part in own { name_part(edit placed, part, country) }
+  if parts.any(part => part.is_added) {
+    for part in parts { name_part(edit placed, part, country) }
   }
 }
 

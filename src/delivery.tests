@@ -600,11 +600,14 @@ test "a floor's caption takes nothing else off the label" {
   expect pasted("Jane Doe\n12 Main St\n{each("Salem, FL: 32701", "Ph: TBD")}").apartment == ""
 }
 
-test "only a street with a caption or a postal code of its own starts a second address" {
+test "only a street starts a second address" {
   (line, apartment) = each(
     ("2 Way Radio", "Floor 3"),
     ("Item: 2 Way Radio", "Floor 3"),
     ("Address line 2: PO Box 7", "Floor 3"),
+    ("2 boxes for Bob Lane", "Floor 3"),
+    ("9 Oak Rd", ""),
+    ("1200 Broadway, New York NY 10001", ""),
     ("Street: 9 Oak Rd", ""),
     ("9 Oak Rd, Boston MA 02101", ""),
   )
@@ -746,8 +749,9 @@ test "no remark below an address changes its label, or which contact it's a dupl
       expect reason(plain, remarked) == :name_and_address
     }
 
-    // Nor does it keep the real apartment off the label.
-    expect pasted("{layout.replace("?", "")}\n{remark}\nApt 4").apartment == "Apt 4"
+    // Nor does it keep the real apartment off the label, unless it has a further street.
+    below = if remark.contains("Park Ave") { "" } else { "Apt 4" }
+    expect pasted("{layout.replace("?", "")}\n{remark}\nApt 4").apartment == below
   }
 }
 

@@ -143,6 +143,17 @@ pub fn Paste.break_line_before(edit self, index: Int) {
   }
 }
 
+// Leaves out those that have no words.
+pub fn Paste.lines(self) -> List<Span> {
+  var lines = List<Span>()
+  for index in 0..@words.size {
+    if @starts_line(index) { lines.push(Span(index, index)) }
+    lines[lines.size - 1].end = index + 1
+  }
+
+  lines
+}
+
 // The longest stretches of words that have no place yet and are in one part.
 pub fn Paste.runs(self) -> List<Span> {
   var runs = List<Span>()

@@ -12,6 +12,7 @@ import ./other_countries
 import ./paste { Paste, Sorted, Span, Word, is_separator, unquoted }
 import ./phones
 import ./postal
+import ./remarks
 import ./street_names
 import ./streets
 import ./template { Template }
@@ -75,7 +76,9 @@ fn place_words(take text: Paste, country: Template) -> Paste {
 
   // The second address line is sorted as if it followed the street, so that has to be found first.
   in_order = place_uncaptioned(text, country)
-  if streets.second_address(in_order, country) is some(other) and other < second_line {
+  if streets.address_end(in_order) is some(end)
+      and streets.find_further(in_order, end, country) is some(other)
+      and in_order.words[other].position < second_line {
     return in_order
   }
 
@@ -135,16 +138,35 @@ fn place_open_words(take text: Paste, country: Template) -> Paste {
 
   postal.place_code(edit text, country)
   postal.place_country(edit text, country)
+  var placed = place_address(text, country)
+  if without_remarks(text, placed, country) is some(rest) { placed = place_address(rest, country) }
+  apartments.place_tails(edit placed, country)
+  names.place_district(edit placed, country)
+  names.place_recipient(edit placed, country)
+  postal.place_other_countries(edit placed)
+  placed
+}
+
+fn place_address(take text: Paste, country: Template) -> Paste {
   place_apartments(edit text, country)
   streets.place(edit text, country)
   join_dashed_apartments(edit text, country)
   postal.place_region(edit text, country)
   names.place_town(edit text, country)
-  apartments.place_tails(edit text, country)
-  names.place_district(edit text, country)
-  names.place_recipient(edit text, country)
-  postal.place_other_countries(edit text)
   text
+}
+
+// Remarks are told by where the address ends, so that takes a `draft` of it. Returns none if there
+// are none that read as an apartment.
+fn without_remarks(text: Paste, draft: Paste, country: Template) -> Paste? {
+  var marked = text, rest = text
+  for span in street_names.find_apartments(text, country, :loose_text) {
+    marked.put(span, :field(:apartment))
+  }
+
+  join_dashed_apartments(edit marked, country)
+  remarks.leave_over(edit rest, marked, draft, country)
+  if rest == text { none } else { rest }
 }
 
 // A second apartment below the postal code belongs to another address.

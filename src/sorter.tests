@@ -534,4 +534,35 @@ test "a street's name is told from an apartment that follows a number" {
   )
   expect located("Jane Doe\n{lines}\nSalem OR 97301") == "{expected}|OR|97301"
   expect located("Bob Lane 12 Lower 5th St Salem OR 97301") == "12 Lower 5th St||OR|97301"
+  expect located("Al Roe 1200 Broadway NY 10001 555-0134 Apt 4") == "1200 Broadway|Apt 4|NY|10001"
+}
+
+test "a line below the address gives the apartment if that's all of it, or starts it with a number" {
+  (line, expected) = each(
+    ("Basement", "Basement"),
+    ("- Suite PHA", "Suite PHA"),
+    ("Apt - 4", "Apt - 4"),
+    ("Unit B ring twice", "Unit B|?ring twice"),
+    ("Apt Four, ring twice", "Apt Four|?ring twice"),
+    ("Rear, Second Floor, ring twice", "Rear, Second Floor|?ring twice"),
+    ("Flat 2 Rose Court", "Flat 2|?Rose Court"),
+    ("Apt 4, No PO boxes please", "Apt 4|?No PO boxes please"),
+    ("Apt 4 or try 14 Main St, Apt 5", "Apt 4|?or try 14 Main St, Apt 5"),
+    ("Ring twice, Apt: 4", "4|?Ring twice"),
+    ("Tel: 555-0134, Apt 4", "Apt 4"),
+    ("Basement, ring twice", "|?Basement, ring twice"),
+    ("No one is in before 5", "|?No one is in before 5"),
+    ("Ask Bob, 555-0199, Apt 5", "|?Ask Bob, 555-0199, Apt 5"),
+  )
+  entry = sort("Jane Doe\n12 Main St\nSalem OR 97301\n{line}", country("US")).entry
+  expect ([entry.apartment] + entry.leftovers).join("|?") == expected
+}
+
+test "the postal code's line is still part of the address" {
+  expect located("7 High St\nLondon\nN1 9GU, Flat 4", "UK") == "7 High St|Flat 4||N1 9GU"
+}
+
+test "so is a number and a floor word just below the street" {
+  expect located("1015 CS Amsterdam\nKerkweg 2\n2 hoog", "Netherlands")
+    == "Kerkweg 2|2 hoog||1015 CS"
 }

@@ -19,8 +19,8 @@ pub fn find_apartments(text: Paste, country: Template, source: apartments.Source
     if has_street_word(text, span, country) or text.words[span.start - 1].is_house_number {
       placed.put(name, :open)
       found[index].start = name.end
-    } else if not placed.is_open(span.start - 2)
-        or placed.starts_part(span.start - 1)
+    } else if placed.starts_part(span.start - 1)
+        or placed.words[span.start - 2].place == :marker
         or is_two_words(text, name) {
       doubtful.push(index)
     }

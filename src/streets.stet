@@ -1,6 +1,13 @@
 // Finds the street and its house number in a paste.
-import ./paste { Paste, Span }
+import ./lexicon { Lexicon }
+import ./paste { Paste, Span, Word }
 import ./template { Template }
+
+const max_name_words = 4  // As in "9 Martin Luther King Jr Blvd".
+
+// Just after a number, these are more likely a product's name than a street's, unlike "12 rue
+// Cler".
+const everyday_kinds = Lexicon("way, drive, square, circle, loop, row")
 
 pub fn place(edit text: Paste, country: Template) {
   if text.has(:street) { return }
@@ -34,37 +41,87 @@ fn captioned_run(text: Paste, country: Template) -> Span? {
 // Of those that score the same, the last one before the postal code wins, or else the first.
 fn likeliest_run(text: Paste, country: Template) -> Span? {
   code_start = text.find(:field(:postal_code))?.start else 0
-  runs = text.runs().filter(run => score(text, run, country) > 0)
+  var runs = text.runs().filter(run => score(text, run, country) > 0)
+
+  // Below a whole address, "14 Park Ave" doesn't take the place of "1200 Broadway".
+  if country.is_before(:street, :town) and has_one_before(text, code_start, country) {
+    runs.retain(run => {
+      text.words[run.start].line <= text.words[code_start].line
+        or (text.words[run.start - 1].place == :marker
+          and text.words[run.start - 1].text.ends_with(":"))
+    })
+  }
+
   runs.max_by(run => {
     (score(text, run, country), if run.start < code_start { run.start } else { -run.start })
   })
 }
 
-// Returns the position of a street that was left over below the postal code, and has a caption or a
-// postal code of its own.
-pub fn second_address(placed: Paste, country: Template) -> Int? {
-  below = placed.words[(try placed.find(:field(:postal_code))).end..]
+// Returns the end of the street or of the town, whichever is later. The postal code stands in for a
+// town that's missing.
+pub fn address_end(placed: Paste) -> Int? {
+  town = try (placed.find(:field(:town)) else placed.find(:field(:postal_code)))
+  max((try placed.find(:field(:street))).end, town.end)
+}
+
+// Returns where the first street starts, among the words from `start` on that are in no field.
+pub fn find_further(text: Paste, start: Int, country: Template) -> Int? {
   var last_code = 0
-  for at, word in below {
-    pair = word.text + (below.get(at + 1)?.text else "")
+  for at in start..text.words.size {
+    word = text.words[at]
+    pair = word.text + (text.words.get(at + 1)?.text else "")
     is_code =
       word.has_digit() and (country.is_postal_code(word.text) or country.is_postal_code(pair))
-    if is_code and word.place is :open | :leftover { last_code = word.position }
+    if is_code
+        and word.place is :open | :leftover
+        and text.words.get(at - 1)?.is_chatter() != true {
+      last_code = at
+    }
   }
 
-  for part in below.chunks_by(word => word.part_number) {
+  var at = start
+  for part in text.words[start..].chunks_by(word => word.part_number) {
     value_start = (part.find_last_where(word => word.text.ends_with(":")) else -1) + 1
     has_caption = part[..value_start].any(word => word.key is "address" | "street")
-    words = part[value_start..].filter(
-      word => word.place is :open | :leftover and word.address_line is none
-    )
-    is_street = words.any(word => word.may_number_house())
-      and words.any(word => country.is_street_word(word.key))
-      and not words.any(word => word.is_chatter())
-    if is_street and (has_caption or words[0].position < last_code) { return words[0].position }
+    words = part[value_start..].filter(word => is_loose(word))
+    is_address = has_caption or at + value_start < last_code
+    if has_street_shape(words, country) or (is_address and may_be_street(words, country)) {
+      return at + value_start + (try part[value_start..].find_where(word => is_loose(word)))
+    }
+
+    at += part.size
   }
 
   none
+}
+
+fn is_loose(word: Word) -> Bool {
+  word.place is :open | :leftover and word.address_line is none
+}
+
+// As "try 14 Park Ave" and "PO Box 7" have, but not "2 Way Radio" or "2 boxes for Bob Lane".
+fn has_street_shape(words: [Word], country: Template) -> Bool {
+  any at in 0..words.size {
+    country.is_street_word(words[at].key)
+      and if words[at].key == "box" or not country.is_number_first {
+        words.get(at + 1)?.may_number_house() == true
+      } else {
+        name = words[..at].last_items(max_name_words + 1)
+        name.find_where(word => word.may_number_house()) is some(house)
+          and not name[house..].any(word => word.is_chatter())
+          and (house + 1 < name.size or not everyday_kinds.has(words[at].key))
+      }
+  }
+}
+
+// This is enough under an address's caption, or above a further postal code.
+fn may_be_street(words: [Word], country: Template) -> Bool {
+  numbered = (if country.is_number_first { words.first() } else { words.last() }) else return false
+  is_name = numbered.may_number_house()
+    and words.any(word => not word.has_digit() and word.text[0] is 'A'..='Z')
+  words.any(word => word.may_number_house())
+    and (is_name or words.any(word => country.is_street_word(word.key)))
+    and not words.any(word => word.is_chatter())
 }
 
 // Returns 0 for words that can't be a street.
