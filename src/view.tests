@@ -2038,3 +2038,33 @@ test "those words still give an apartment after the street" {
   clerk.paste(text)
   expect clerk.app.form.entry.apartment == apartment
 }
+
+fn jane_in_town(last_line: Str) -> Text { "Jane Doe\n12 Main St\n{last_line}" }
+
+test "a state that's written another way is on the label, with its town and its code" {
+  (written, printed) = each(
+    ("Hartford Ct 06103", "Hartford, CT 06103"),
+    ("hartford, ct 06103", "hartford, CT 06103"),
+    ("Portland, Ore. 97201", "Portland, ORE. 97201"),
+    ("APO, AE 09012", "APO, AE 09012"),
+    ("Toronto, Ont. M5J 1A1", "TORONTO ONT.  M5J 1A1\nCANADA"),
+  )
+  var clerk = Clerk()
+  clerk.save(jane_in_town(written))
+  expect label_file("0001") == "{jane_in_town(printed)}\n" and saved()[0].leftovers == []
+}
+
+test "a province is kept as it's written" {
+  var clerk = Clerk()
+  clerk.paste(jane_in_town("Toronto, Ont. M5J 1A1"))
+  entry = clerk.app.form.entry
+  expect (entry.country, entry.town, entry.region) == ("Canada", "Toronto", "Ont.")
+}
+
+test "an apartment's comma isn't a town's, and a court isn't Connecticut" {
+  var clerk = Clerk()
+  clerk.save(jane_in_town("Apt 4, Salem 97301"))
+  expect (saved()[0].apartment, saved()[0].town, saved()[0].leftovers) == ("Apt 4", "Salem", [])
+  clerk.save(jane_at("12 Hartford Ct"))
+  expect (saved()[1].street, saved()[1].region) == ("12 Hartford Ct", "OR")
+}
