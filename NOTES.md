@@ -40,6 +40,13 @@ None.
   unless it has a caption or follows a postal code of its own.
 - When countries fit a paste equally well, the form's wins, then one that comes with the program, and
   then an added one. A paste that names an added country gets it.
+- Once the street is given, a listed region just before a postal code is recognized in any capitals,
+  with or without a dot. So Ct is Connecticut, unless it ends a street such as "12 Oak Ct".
+- Where the label has the town, the region and the postal code on one line, whatever stands between
+  the town's comma and the code is the region, unless it names a country. A listed region still has its
+  town just before it, as in "Old Town, Salem OR". The comma of a street, an apartment, a company or a
+  remark isn't the town's. Where it may be the recipient's, or the town shares its part of the line with
+  the street or the apartment, the region has to end with a dot or have at most two letters.
 - A country's name is a leftover by itself if it follows "Country:", or comes after the town and
   isn't the end of a remark such as "Thanks, Jordan".
 - So is another country's name that follows both the postal code and the town and ends their line,
@@ -77,7 +84,8 @@ None.
 - Addresses are said to be the same, to match or to be one building only if their streets differ in
   nothing but capitals, accents, punctuation, spacing and abbreviations, and so do their towns if both
   have one. Any other likely duplicate there is a "similar address", even if it only leaves out "St" or
-  has its house number at the other end. "34 St" is short for "34th St".
+  has its house number at the other end. "34 St" is short for "34th St". Two different regions that
+  aren't listed make it a similar address too, where the label has them on the town's line.
 - A contact in another apartment is never offered as a merge, even with the same name and phone, and
   the clerk is told. One with no apartment is offered against one that has one, and the screen says so.
 - A word of three letters may have one slip, and one of eight may have two. Names may also be

@@ -366,6 +366,16 @@ pub fn are_written_alike(first: Address, second: Address, country: Template) -> 
     and (first.town.is_empty()
       or second.town.is_empty()
       or is_respelling(first.town, second.town, country))
+    and not have_other_unlisted_regions(first, second, country)
+}
+
+// These may be apartments too, as in "Salem, Upstairs 97301".
+fn have_other_unlisted_regions(first: Address, second: Address, country: Template) -> Bool {
+  first.region != second.region
+    and country.share_line(:town, :region)
+    and [first.region, second.region].all(
+      region => region != "" and not country.regions.has(region)
+    )
 }
 
 fn Address.without_door(self) -> [Text] { @whole_street[@before_house.size..] }

@@ -648,6 +648,7 @@ const door_layouts = [
   "12 Main St ? Salem OR 97301",
   "12 Main St Apt ? Salem OR 97301",
   "12 Main St\nSalem ? OR 97301",
+  "12 Main St\nSalem, Q? 97301",  // With the Q, it can't be a state such as AK.
   "Hauptstraße 5\n10115 Berlin ?",
   "7 High St ? London N1 9GU",
 ]
@@ -838,4 +839,9 @@ test "whatever stands between the town's comma and the postal code is the region
       expect_region(name, address, shapes[shape % shapes.size], code)
     }
   }
+}
+
+test "a region that's written another way leaves it the same address" {
+  order = "Jane Doe\n12 Main St\nPortland, "
+  expect reason(pasted("{order}Ore. 97201"), pasted("{order}OR 97201")) == :name_and_address
 }

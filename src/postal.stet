@@ -1,6 +1,7 @@
 // Finds the postal code, the region and the country's name in a paste.
 import ./lexicon { Lexicon }
 import ./paste { Paste, Span }
+import ./streets
 import ./template { Template }
 import ./world
 
@@ -9,13 +10,14 @@ const max_name_words = 4  // As in "United States of America".
 pub fn place_code(edit text: Paste, country: Template) {
   if text.has(:postal_code) { return }
   first_figure = text.words.find_where(word => word.place == :open and word.has_digit()) else return
+  street_end = streets.earliest_end(text, country)
 
   // Of those that score the same, the first wins.
   var best: Span? = none, best_score = -1
   for run in text.runs() {
     for start in run.start..run.end {
       code = code_at(text, run, start, country) else continue
-      has_region = region_before(text, code, country) is not none
+      has_region = region_before(text, code, street_end, country) is not none
       if not has_region and is_other_number(text, run, code, country) { continue }
 
       is_beside_town = if country.is_before(:town, :postal_code) {
@@ -33,7 +35,7 @@ pub fn place_code(edit text: Paste, country: Template) {
 
   code = best else return
   text.put(code, :field(:postal_code))
-  if not text.has(:region) and region_before(text, code, country) is some(region) {
+  if not text.has(:region) and region_before(text, code, street_end, country) is some(region) {
     text.put(region, :field(:region))
   }
 }
@@ -69,12 +71,17 @@ fn is_other_number(text: Paste, run: Span, code: Span, country: Template) -> Boo
     and listed_before(text, run.end, country.names)?.start != code.end
 }
 
-fn region_before(text: Paste, code: Span, country: Template) -> Span? {
+fn region_before(text: Paste, code: Span, street_end: Int?, country: Template) -> Span? {
   region = try listed_before(text, code.start, country.regions)
 
-  // In "12 Oak Ct 62704", Ct isn't Connecticut.
+  // Ct is Connecticut in "12 Main St, Hartford Ct 06103", but not in "12 Oak Ct 62704".
   word = text.words[region.start]
-  if country.is_street_word(word.key) and not word.is_capitals() { none } else { region }
+  may_be_street = country.is_street_word(word.key) and not word.is_capitals()
+  if may_be_street and not streets.is_given_before(text, region.start, street_end, country) {
+    none
+  } else {
+    region
+  }
 }
 
 // Finds a region that wasn't just before a postal code. It has to come after the street.

@@ -151,6 +151,7 @@ fn place_address(take text: Paste, country: Template) -> Paste {
   place_apartments(edit text, country)
   streets.place(edit text, country)
   join_dashed_apartments(edit text, country)
+  names.place_unlisted_region(edit text, country)
   postal.place_region(edit text, country)
   names.place_town(edit text, country)
   text
@@ -225,7 +226,10 @@ pub fn guess_country(pasted: Str, candidates: [Template], current: Template) -> 
   words = Paste(unquoted(pasted))
   ranked = candidates.sorted_by(country => not is_built_in(country.name))
   placings = ranked.map(country => place_words(copy words, country))
-  address_end = placings.filter_map(placed => region_and_code_end(placed)).max() else 0
+  address_end = List
+      .filled_by(ranked.size, at => region_and_code_end(placings[at], ranked[at]) else 0)
+      .max()
+    else 0
   var best: Text = current.name, best_fit = fit(place_words(words, current), current, address_end)
   for index, country in ranked {
     placed = placings[index]
@@ -239,9 +243,10 @@ pub fn guess_country(pasted: Str, candidates: [Template], current: Template) -> 
 }
 
 // Returns the part in which something like "MI 49423" ends.
-fn region_and_code_end(placed: Paste) -> Int? {
+fn region_and_code_end(placed: Paste, country: Template) -> Int? {
   code = try placed.find(:field(:postal_code))
-  if placed.find(:field(:region))?.end != code.start { return none }
+  region = try placed.find(:field(:region))
+  if region.end != code.start or not country.regions.has(placed.key_of(region)) { return none }
   placed.words[code.end - 1].part_number
 }
 

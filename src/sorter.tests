@@ -566,3 +566,48 @@ test "so is a number and a floor word just below the street" {
   expect located("1015 CS Amsterdam\nKerkweg 2\n2 hoog", "Netherlands")
     == "Kerkweg 2|2 hoog||1015 CS"
 }
+
+// Returns the street, the town and the region.
+fn placed_in(pasted: Str) -> Text {
+  entry = sort(pasted, country("US")).entry
+  [entry.street, entry.town, entry.region].join("|")
+}
+
+test "a region that isn't listed is found however the town is laid out" {
+  (pasted, expected) = each(
+    ("Jane Doe 12 Main St Portland, Ore. 97201", "Portland|Ore."),
+    ("12 Main St Apt 4 Portland, Ore., 97201", "Portland|Ore."),
+    ("12 Main St\nCity: Portland, Ore.\nZip: 97201", "Portland|Ore."),
+    ("12 Main St\nCharleston, W. Va. 25301", "Charleston|W. Va."),
+    ("12 Main St\nIndiana, Penna. 15701", "Indiana|Penna."),
+  )
+  expect placed_in(pasted) == "12 Main St|{expected}"
+}
+
+test "another comma before the postal code isn't the town's" {
+  pasted = each(
+    "Jane Doe, 12 Main St, Salem 97301",
+    "12 Main St, B, Salem 97301",
+    "12 Main St, Apt 4 East, Salem 97301",
+    "12 Main St, Acme Inc, Salem 97301",
+    "12 Main St\nLeave at door, Salem 97301",
+    "12 Main St\nUpstairs,\nSalem 97301",
+  )
+  expect placed_in(pasted) == "12 Main St|Salem|"
+  expect placed_in("Jane Doe, Salem 97301") == "|Salem|"
+  expect placed_in("12 Main St\nOld Town, Salem OR 97301") == "12 Main St|Salem|OR"
+  expect placed_in("12 Main St\nHollywood, LA CA 90028") == "12 Main St|LA|CA"
+  expect sorted("7 High St\nShere, Guildford GU5 9HF", "UK")
+    .contains("district=Shere|town=Guildford")
+}
+
+test "a country's name is no region" {
+  expect placed_in("12 Main St\nSalem, {each("USA", "Italy", "new zealand")} 97301").ends_with("|")
+  berlin = "Hans Roth\nHauptstr. 5\nBerlin, Deutschland, 10115"
+  expect guess_country(berlin, built_in.all, country("US")) == "Germany"
+}
+
+test "a street may still end with Ct just before the postal code" {
+  street = each("12 Oak Ct", "12 St James Ct", "12 Park Place Ct")
+  expect located("{each("Bob Lane", "3M Company")}\n{street} 62704") == "{street}|||62704"
+}

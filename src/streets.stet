@@ -3,7 +3,8 @@ import ./lexicon { Lexicon }
 import ./paste { Paste, Span, Word }
 import ./template { Template }
 
-const max_name_words = 4  // As in "9 Martin Luther King Jr Blvd".
+const max_name_words = 4   // As in "9 Martin Luther King Jr Blvd".
+const max_line_words = 16  // This is room for a street, an apartment and a town.
 
 // Just after a number, these are more likely a product's name than a street's, unlike "12 rue
 // Cler".
@@ -27,6 +28,36 @@ pub fn has_one_before(text: Paste, end: Int, country: Template) -> Bool {
   text.has(:street)
     or captioned_run(text, country) is not none
     or text.runs().any(run => run.start < end and score(text, run, country) >= 3)
+}
+
+// Returns the end of the street if that's been placed, or else of the first words that could be
+// one.
+pub fn earliest_end(text: Paste, country: Template) -> Int? {
+  street = text.find(:field(:street))
+    else captioned_run(text, country)
+    else text.runs().first_where(run => score(text, run, country) >= 2)
+  street?.end
+}
+
+// Returns whether the street is complete without the word at `at`. `first_end` is its
+// `earliest_end`.
+pub fn is_given_before(text: Paste, at: Int, first_end: Int?, country: Template) -> Bool {
+  var start = at
+  while at - start < max_line_words and not text.starts_part(start) and text.is_open(start - 1) {
+    start -= 1
+  }
+
+  for house in start..at {
+    before = if house > start { text.key(house - 1) } else { "" }
+    is_door = country.apartment_words.has(before) or country.floor_words.has(before)
+    if is_door or not text.words[house].may_number_house() { continue }
+
+    // A house number in the same part needs a street word of its own, and then a town.
+    if before == "box" { return house + 1 < at }
+    return any kind in house + 2..at - 1 { country.is_street_word(text.key(kind)) }
+  }
+
+  first_end is some(end) and end <= start
 }
 
 // The first address line has the street, whatever it looks like, unless it's only a number.
