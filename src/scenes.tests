@@ -207,3 +207,25 @@ test "after a power cut during an undo, the contact and its label agree" with sc
     expect (read_file("book/labels/0001.txt") else "").cut('\n').0 == name
   })
 }
+
+const bobs_label = "Bob Lane\n9 Oak Ave\nSalem, OR 97301\nUNITED STATES\n"
+const moved_label = "Bob Lane\n77 New Rd\nPortland, OR 97201\nUNITED STATES\n"
+
+test "after a kill during a correction, the label has the address that the contact has"
+    with scenarios {
+  scenarios.run(main.main, autostart: false, () => {
+    clerk = open_form()
+    clerk.type_text("\x1b[200~Bob Lane\r9 Oak Ave\rSalem, OR 97301\x1b[201~\x13")
+    clerk.type_text("\x1bOR\x1b[15~\x1b[17~\x1b[200~77 New Rd\rPortland, OR 97201\x1b[201~\x13")
+    expect becomes_true(5s, () => sees(clerk, "Save 3 changes to contact 1?"))
+
+    scenarios.set_disk_fault(:slow(20ms), optional: true)
+    clerk.type_text("y")
+    scenarios.wait(20ms * each(0..16))
+    clerk.signal(each(:kill, :hup))
+    scenarios.wait(10s)
+    _ = open_form()
+    has_moved = read_file("book/contacts.json")?.contains("77 New Rd") == true
+    expect read_file("book/labels/0001.txt") == if has_moved { moved_label } else { bobs_label }
+  })
+}

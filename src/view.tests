@@ -2068,3 +2068,46 @@ test "an apartment's comma isn't a town's, and a court isn't Connecticut" {
   clerk.save(jane_at("12 Hartford Ct"))
   expect (saved()[1].street, saved()[1].region) == ("12 Hartford Ct", "OR")
 }
+
+// This does what main does at the start.
+fn restarted_clerk() -> Clerk {
+  var clerk = Clerk()
+  clerk.app.finish_undos()
+  clerk.app.delete_stray_labels(clerk.app.store.read_book())
+  clerk.press("")
+  clerk
+}
+
+const moved_bob = "Bob Lane\n77 New Rd\nPortland, OR 97201"
+
+test "a correction that's in the book stands, though the disk reports an error" {
+  var clerk = Clerk()
+  clerk.save(bobs_text)
+  clerk.open(1)
+  clerk.press(f6)
+  clerk.save("77 New Rd\nPortland, OR 97201")
+  Fs.syncs_before_failure = each(0..8)
+  clerk.press("y")
+  Fs.syncs_before_failure = none
+  if saved()[0].street == "9 Oak Ave" { return }
+
+  expect clerk.sees(["Saved contact 1."]) and clerk.has_blank_form()
+  expect not clerk.screen.contains("Not saved")
+  expect label_file("0001") == "{moved_bob}\n" or clerk.sees(["0001.txt is out of date"])
+  _ = restarted_clerk()
+  expect label_file("0001") == "{moved_bob}\n"
+}
+
+test "so does a removal" {
+  var clerk = Clerk()
+  clerk.save(bobs_text)
+  clerk.press("{f3}{f8}")
+  Fs.syncs_before_failure = each(0..8)
+  clerk.press("y")
+  Fs.syncs_before_failure = none
+  if saved() != [] { return }
+
+  expect clerk.sees(["Contacts (0 of 0)", "Removed contact 1."])
+  _ = restarted_clerk()
+  expect label_file("0001") is none
+}
