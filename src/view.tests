@@ -1527,14 +1527,7 @@ test "whatever two clerks do, only what's confirmed happens, and the labels matc
     edit clerk = clerks[Int(is_second)]
     if clerk.app.screen is not :form | :directory(_) { clerk.press_and_check("y") }
     clerk.start(job)
-    for position, place in Store.open("book").read_book().contacts {
-      var expected: Text? = none
-      if place is some(contact) and contact.has(:street) and contact.has(:town) {
-        expected = label.lines(contact, helpers.country("US"), false).join("\n") + "\n"
-      }
-
-      expect label_file((position + 1).zero_pad(4)) == expected
-    }
+    expect wrong_labels() == []
   }
 }
 
@@ -2110,4 +2103,106 @@ test "so does a removal" {
   expect clerk.sees(["Contacts (0 of 0)", "Removed contact 1."])
   _ = restarted_clerk()
   expect label_file("0001") is none
+}
+
+// Every kind of change to the book, and how its notice starts if it's made and if it isn't.
+table Change | done: Str               | refusal: Str {
+  adding     | "Saved as contact 3"    | "Not saved"
+  correcting | "Saved contact 1"       | "Not saved"
+  blanking   | "Saved contact 1"       | "Not saved"
+  merging    | "Merged into contact 1" | "Not merged"
+  joining    | "Merged into contact 1" | "Not merged"
+  removing   | "Removed contact 1"     | "Nothing was removed"
+  undoing    | "Undone"                | "Not undone"
+}
+
+// Returns the key that makes the change. Each leaves some label out of date.
+fn Clerk.prepare(edit self, change: Change) -> Text {
+  @save(bobs_text)
+  @save("{bobs_text.replace("Ave", "Avenue")}\n503-555-0101")
+  @press("n")
+  match change {
+    :adding => {
+      @paste(plain_ann)
+      return ctrl_s
+    }
+    :correcting | :blanking | :undoing => {
+      @open(1)
+      @press(f6)
+      if change != :blanking { @paste("77 New Rd\nPortland, OR 97201") }
+      @press(
+        ctrl_s + if change == :blanking { "n" } else if change == :undoing { "y{f7}" } else { "" }
+      )
+    }
+    :merging | :joining => {
+      if change == :joining { @open(2) } else { @paste(bobs_text.replace("Ave", "Av")) }
+      @press("{ctrl_s}{down}{down}{right}\r")
+    }
+    :removing => @press("{f3}{down}{f8}")
+  }
+
+  "y"
+}
+
+// The labels that don't match the book, by their files' numbers.
+fn wrong_labels() -> List<Text> {
+  var wrong = List<Text>()
+  for position, place in Store.open("book").read_book().contacts {
+    var expected: Text? = none
+    if place is some(contact) and contact.has(:street) and contact.has(:town) {
+      expected = label.lines(contact, helpers.country("US"), false).join("\n") + "\n"
+    }
+
+    number = (position + 1).zero_pad(4)
+    if label_file(number) != expected { wrong.push(number) }
+  }
+
+  wrong
+}
+
+type Fault = one_call | every_call
+
+test "whichever disk calls fail, I'm told the truth, and the next start puts every label right" {
+  set_time_limit(120s)
+  (change, fault) = (each(Change.all), each(Fault.all))
+  var clerk = Clerk()
+  key = clerk.prepare(change)
+  (before, form) = (saved(), clerk.app.form)
+  last_call = 130
+  failing = each(0..=last_call)
+  faults = [failing] + List.filled(if fault == :every_call { 500 } else { 0 }, 0)
+  Fs.failing_calls = faults
+  clerk.press(key)
+  expect failing < last_call or Fs.failing_calls.size == faults.size  // No call is left untried.
+  Fs.failing_calls = []
+
+  :info(told) | :problem(told) = clerk.app.notice else panic("the clerk was told nothing")
+  is_made = saved() != before
+  expect not told.starts_with(if is_made { change.refusal } else { change.done })
+  if fault == :one_call {
+    expect told.starts_with(if is_made { change.done } else { change.refusal })
+  }
+
+  expect (clerk.app.form != form) == (told.starts_with(change.done) and change != :removing)
+  for number in wrong_labels() {
+    expect told.contains("{number}.txt") or (change == :adding and told.contains("No label"))
+  }
+
+  _ = restarted_clerk()
+  expect wrong_labels() == []
+}
+
+test "wherever a change is cut short, the next start puts every label right" {
+  set_time_limit(120s)
+  var clerk = Clerk()
+  key = clerk.prepare(each(Change.all))
+  last_step = 40
+  (step, first_step) = (each(0..=last_step), Fs.changes_tried)
+  Fs.power_loss_after = step
+  clerk.press(key)
+  expect step < last_step or Fs.changes_tried < first_step + step  // No step is left untried.
+  Fs.power_loss_after = -1
+  Disk.restart(each(0..3))
+  _ = restarted_clerk()
+  expect wrong_labels() == []
 }
