@@ -1,7 +1,9 @@
 # Notes
 
 ## Open questions
-None.
+- If the disk reports an error once a change is in contacts.json, the ticket has the change stand, and
+  rule 5 has a saved contact survive a power cut. The disk hasn't promised that. Here I'm told both that
+  it's saved and that a power cut could still lose it. Should the form be kept then, too?
 
 ## Rules that must always hold
 1. Nothing that I paste goes missing: what isn't put in a field stays on the screen as a leftover.
@@ -13,7 +15,7 @@ None.
    then only those that it names, in the way I chose, and never over a colleague's change that I haven't
    been shown.
 5. A contact that I was told is saved stays saved until it's removed or I undo that save, even if the
-   power fails or a colleague saves too.
+   power fails or a colleague saves too. If the disk didn't confirm a save, I'm told that as well.
 6. A label has the fields in the order of its country's template, and never leaves off the apartment.
    That includes both numbers of "302-1450 Granville St", and an apartment or a floor under its caption.
 7. Nothing is saved or merged while a leftover in the form names another country than the form's.
@@ -23,7 +25,8 @@ None.
     again. None of its details stay in the folder, or else I'm told which file is out of date. A contact
     that goes by an undo counts as removed.
 11. Undoing a save gives me back every field and leftover that the form had.
-12. After an undo, the contact's label matches it, or I'm told which file is out of date.
+12. A label never keeps an old address without my being told. After any change, even one that's cut
+    short, it matches its contact by the next start, or I'm told which file is out of date.
 13. My undo never takes away a customer whom a colleague was told is saved or merged.
 
 ## Other rules
@@ -154,10 +157,13 @@ None.
   I saved them. A refused undo isn't used up, so F7 is still shown.
 - An undo puts the contact back just as it was, without looking for duplicates or countries' names.
   Its label is treated as after a correction or a removal. The form gets its last paste back too.
-- While an undo is being made, the folder has an empty file such as `undoing-2`. If one is found at the
-  start, as after a power cut, that contact's label is replaced, or I'm told that it's out of date.
-- If the disk reports an error once an undo is in contacts.json, the undo stands and the form comes
-  back. I'm told that the label is out of date, and it's seen to at the next start.
+- From before a contact is added, changed or removed until its label matches, the folder has an empty
+  file such as `changing-2`. For each one that's found at the start, or an earlier version's `undoing-2`,
+  the label is replaced and I'm told. One that can't be is named and tried again at each start.
+- If the disk reports an error once a change or an undo is in contacts.json, it goes on as if it had
+  been saved, and the label is checked again at the next start. If the file can't be read back either,
+  I'm told that the change may or may not have been made and which labels may be out of date, and the
+  form stays as it is.
 - A template isn't saved if its file has changed since it was opened. Adding a country that a
   colleague has just added opens their template.
 - It doesn't start if contacts.json or a template is damaged, and exits with 2 saying where.

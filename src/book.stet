@@ -38,6 +38,20 @@ pub fn Book.is_as_left(self, seen: Seen, revision: Int) -> Bool {
   @has(seen) and @revision(seen.position) == revision
 }
 
+// The positions whose contacts have been added, changed or removed.
+pub fn Book.changed_since(self, earlier: Book) -> List<Size> {
+  claim every position in 0..@contacts.size {
+    result.has(position) == (@get(position) != earlier.get(position))
+  }
+
+  var changed = List<Size>()
+  for position in 0..@contacts.size {
+    if @get(position) != earlier.get(position) { changed.push(position) }
+  }
+
+  changed
+}
+
 // Returns the new contact's position.
 pub fn Book.add(edit self, contact: Contact) -> Size {
   claim @contacts == old @contacts + [contact] and result == (old @contacts).size

@@ -70,6 +70,10 @@ pub fn App.correct(edit self, correction: Correction) {
     @last_save == old @last_save
   }
 
+  // The label of a saved correction is never passed over.
+  claim not (Store.change_book returned _ and Book.correct returned true)
+    or App.replace_label(_, correction.seen.position, correction.entry) called
+
   Correction { seen, entry, dismissed } = correction
   if objection(entry, @country()) is some(reason) { return @refuse("Not saved: {reason}") }
 
@@ -81,7 +85,7 @@ pub fn App.correct(edit self, correction: Correction) {
     if not is_made { unchanged = contacts }
     revision = contacts.revision(seen.position)
   }) catch e {
-    return @refuse("Not saved: {e.message}")
+    return @refuse(e.report("Not saved"))
   }
 
   if unchanged is some(contacts) {
@@ -94,6 +98,7 @@ pub fn App.correct(edit self, correction: Correction) {
   @clear_form()
   done = "Saved contact {book.number(seen.position)}.{neighbor_remark(findings)}"
   @replace_label(seen.position, entry, done, lock)
+  @warn_of_doubt(lock)
 }
 
 fn App.refuse(edit self, reason: Str) {

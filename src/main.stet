@@ -60,7 +60,7 @@ fn start(options: Options) -> App {
   }
 
   var started = App(folder, known, home)
-  started.finish_undos()
+  started.finish_changes()
   started.delete_stray_labels(contacts)
   started
 }

@@ -75,13 +75,14 @@ test "the start names a removed contact's label that still can't be deleted" {
     and Fs.files.has("address-book/labels/0003.txt")
 }
 
-test "the start replaces the labels of undos that were cut short, or says which it can't" {
+test "the start replaces the labels of changes that were cut short, or says which it can't" {
   run_as_written()
   contact = `{"country": "Canada", "name": "Al", "street": "1 Elm St", "town": "Hope"}`
   Fs.files["address-book/contacts.json"] =
     copy "\{\"contacts\": [{contact}, {contact}, null]}".bytes
+  mark = each("changing", "undoing")
   for number in 1..=3 {
-    Fs.files["address-book/undoing-{number}"] = []
+    Fs.files["address-book/{mark}-{number}"] = []
     Fs.files["address-book/labels/000{number}.txt"] = copy "Bo".bytes
   }
 
@@ -89,5 +90,6 @@ test "the start replaces the labels of undos that were cut short, or says which 
   Stdin.after(1s, "\x11")
   expect main() == 0 and Stdout.out.contains("labels/0001.txt is out of date")
   expect Fs.files["address-book/labels/0002.txt"] == "Al\n1 Elm St\nHOPE\nCANADA\n"
-  expect not Fs.files.any((name, _) => name.contains("undoing") or name.contains("0003"))
+  expect not Fs.files.has("address-book/labels/0003.txt")
+  expect Fs.files.keys().filter(name => name.contains(mark)) == ["address-book/{mark}-1"]
 }

@@ -20,19 +20,24 @@ pub fn App.remove(edit self, listed: Directory, seen: Seen) {
     @last_save == old @last_save
   }
 
+  // The label of a saved removal is never passed over.
+  claim not (Store.change_book returned _ and Book.remove returned true)
+    or App.delete_label(_, seen.position) called
+
   var is_removed = false, remaining = Book()
   lock = @store.change_book((edit contacts) => {
     is_removed = contacts.remove(seen)
     remaining = contacts
   }) catch e {
-    (@screen, @notice) = (:directory(listed), :problem("Nothing was removed: {e.message}"))
+    (@screen, @notice) = (:directory(listed), :problem(e.report("Nothing was removed")))
     return
   }
 
   if is_removed {
     @last_save = none
     @notice = :info("Removed contact {book.number(seen.position)}.")
-    _ = @delete_label(seen.position)
+    @remove_label(seen.position, lock)
+    @warn_of_doubt(lock)
   } else {
     @notice = :problem("Nothing was removed: {fate_of(seen.position, remaining)}")
   }
@@ -50,6 +55,12 @@ pub fn App.delete_stray_labels(edit self, contacts: Book) {
   for position, place in contacts.contacts {
     if place is none and @store.may_have_label(position) { _ = @delete_label(position) }
   }
+}
+
+// This is for a contact that has just been removed. If its label stays, it's a stray.
+fn App.remove_label(edit self, position: Size, lock: Lock) {
+  _ = @delete_label(position)
+  @store.unmark(position, lock)
 }
 
 // Returns false, and adds to the notice, if the file may still be there.

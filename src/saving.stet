@@ -56,6 +56,11 @@ fn App.save_unless_duplicate(edit self, dismissed: [Duplicate]) {
     @last_save == old @last_save
   }
 
+  // The label of an added contact is never passed over.
+  claim not (Store.change_book returned _ and Book.add called)
+    or (@last_save is some(last)
+      and App.replace_label(_, last.seen.position, last.seen.saved) called)
+
   entry = @form.entry.trimmed()
   if objection(entry, @country()) is some(reason) {
     @notice = :problem("Not saved: {reason}")
@@ -68,7 +73,7 @@ fn App.save_unless_duplicate(edit self, dismissed: [Duplicate]) {
     findings = duplicates.find(contacts.contacts, entry, @country())
     if findings.duplicates.all(found => dismissed.has(found)) { added = contacts.add(entry) }
   }) catch e {
-    @notice = :problem("Not saved: {e.message}")
+    @notice = :problem(e.report("Not saved"))
     return
   }
 
@@ -79,12 +84,9 @@ fn App.save_unless_duplicate(edit self, dismissed: [Duplicate]) {
 
   @remember_save(Seen { position, saved: entry }, revision: 0, before: none)
   @clear_form()
-  @print_label(
-    position,
-    entry,
-    "Saved as contact {book.number(position)}.{neighbor_remark(findings)}",
-    lock,
-  )
+  done = "Saved as contact {book.number(position)}.{neighbor_remark(findings)}"
+  @replace_label(position, entry, done, lock)
+  @warn_of_doubt(lock)
 }
 
 // Returns why the entry can't be saved, if it can't.
@@ -156,6 +158,11 @@ pub fn App.merge(edit self, review: Review) {
     @last_save is none
   }
 
+  // Nor are the labels of a saved merge passed over.
+  claim not (Store.change_book returned _ and Book.merge returned true)
+    or (App.replace_label(_, review.merge.duplicate.position, review.merge.merged()) called
+      and if review.merge.joined is some(joined) { App.delete_label(_, joined.position) called })
+
   if world.other_country(@form.entry, @country()) is some(name) {
     return @refuse("Not merged: {country_advice(name)}")
   }
@@ -173,7 +180,7 @@ pub fn App.merge(edit self, review: Review) {
     if not contacts.merge(review.merge) { unchanged = contacts }
     revision = contacts.revision(position)
   }) catch e {
-    return @refuse("Not merged: {e.message}")
+    return @refuse(e.report("Not merged"))
   }
 
   if unchanged is some(contacts) {
@@ -189,11 +196,19 @@ pub fn App.merge(edit self, review: Review) {
     @clear_form()
     done = "Merged into contact {book.number(position)}, and removed contact {book.number(joined.position)}."
     @replace_label(position, merged, done, lock)
-    _ = @delete_label(joined.position)
+    @remove_label(joined.position, lock)
   } else {
     @remember_save(Seen { position, saved: merged }, revision, before: review.merge.duplicate.saved)
     @clear_form()
     @replace_label(position, merged, "Merged into contact {book.number(position)}.", lock)
+  }
+
+  @warn_of_doubt(lock)
+}
+
+fn App.warn_of_doubt(edit self, lock: Lock) {
+  if lock.doubt is some(error) {
+    @warn("The disk didn't confirm that, so a power cut could still lose it: {error}")
   }
 }
 
@@ -225,12 +240,58 @@ fn App.replace_label(edit self, position: Size, contact: Contact, done: Str, loc
     or Store.may_have_label(_, position) returned false
     or @warns_of_label(position)
 
+  // Until the label is right, the contact stays marked for the next start.
+  claim before Store.unmark(_, at, _) {
+    at == position
+      and (App.write_label(_, position, contact) returned _
+        or (label.missing_field(contact) is not none
+          and (Store.delete_label(_, position) returned _
+            or Store.may_have_label(_, position) returned false)))
+  }
+
   @print_label(position, contact, done, lock)
-  if @notice is not :problem(_) or not @store.may_have_label(position) { return }
-  if label.missing_field(contact) is none {
-    @warn("{@store.label_name(position)} is out of date.")
-  } else if @delete_label(position) {
-    @warn("Its old label was deleted.")
+  if @notice is :problem(_) {
+    has_old_label = @store.may_have_label(position)
+    if label.missing_field(contact) is none {
+      if has_old_label { @warn("{@store.label_name(position)} is out of date.") }
+      return
+    }
+
+    if has_old_label {
+      if not @delete_label(position) { return }
+      @warn("Its old label was deleted.")
+    }
+  }
+
+  @store.unmark(position, lock)
+}
+
+// Replaces the label of each contact whose change was cut short, or whose label couldn't be
+// written.
+pub fn App.finish_changes(edit self) {
+  marked = @store.marked()
+  if marked.is_empty() { return }
+  @replace_marked_labels() catch e {
+    for position in marked {
+      @warn("{@store.label_name(position)} may be out of date: {e.message}")
+    }
+  }
+}
+
+// A colleague may still be making a change, so the marks are read again once the lock is taken.
+fn App.replace_marked_labels(edit self) {
+  lock = @store.lock()
+  contacts = @store.read_book()
+  for position in @store.marked() {
+    contact = contacts.get(position) else {
+      @store.unmark(position, lock)
+      continue
+    }
+
+    earlier = replace(edit @notice, :blank)
+    done = "Checked contact {book.number(position)} after an unfinished change."
+    @replace_label(position, contact, done, lock)
+    if earlier is :problem(text) { @warn(text) }
   }
 }
 

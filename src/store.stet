@@ -12,9 +12,21 @@ const patience = 10s
 pub data Store { folder: Path }
 
 // While this is held, no other copy of the program changes the contacts or writes a label.
-pub type Lock { held: io.Lock }
+pub type Lock {
+  held: io.Lock,
+  // An error that the disk reported once the change was in the book. A power cut could still lose
+  // it.
+  pub readonly doubt: Text? = none,
+}
 
-pub data StoreError { message: Text }
+// `may_be_made` says that the disk failed so badly that it isn't known whether the book has
+// changed.
+pub data StoreError { message: Text, may_be_made: Bool = false }
+
+// What to tell the clerk of a change that failed. `refusal` says that it wasn't made.
+pub fn StoreError.report(self, refusal: Str) -> Text {
+  "{if @may_be_made { "That may or may not have been done" } else { refusal }}: {@message}"
+}
 
 fn problem(error: io.Error) -> StoreError { StoreError { message: "{error.unquoted()}" } }
 
@@ -44,17 +56,43 @@ pub fn Store.lock(self) -> Lock {
 
 // Applies `change` to the contacts as they are on disk now, while other copies of the program wait.
 // They go on waiting until the result is dropped, so that the labels can be made to match.
+// Each contact that changes is marked first, and stays so until `unmark`.
 pub fn Store.change_book(self, change: fn(edit Book) fails StoreError) -> Lock {
   // The contacts are only read once the lock is taken, and no failure is passed over.
   claim before Store.read_book(_) { io.lock returned _ }
-  claim if succeeds { io.save never failed }
+  claim if succeeds and result.doubt is none { io.save never failed }
+
+  // If the save fails all the same, the book has been read back, and has the change in it.
+  claim if succeeds and result.doubt is not none {
+    any Book.changed_since(changed_book, _) returned _ {
+      last Store.read_book(_) returned changed_book
+    }
+  }
+
+  // No contact changes on the disk until it's marked.
+  claim before io.save(_, _) {
+    any Book.changed_since(_, _) returned positions { Store.mark(_, positions, _) returned _ }
+  }
 
   lock = @lock()
   before = @read_book()
   var contacts = copy before
   change(edit contacts)
   if contacts == before { return lock }
-  io.save(@book_path(), "{json.pretty(json.encode(contacts))}\n") catch e { fail problem(e) }
+  changed = contacts.changed_since(before)
+  new_marks = @mark(changed, lock)
+  io.save(@book_path(), "{json.pretty(json.encode(contacts))}\n") catch e {
+    // A save can fail after it has replaced the file.
+    on_disk = @read_book() catch _ {
+      labels = changed.map(position => "\n{@label_name(position)} may be out of date.")
+      fail StoreError { message: "{e.unquoted()}{labels.join("")}", may_be_made: true }
+    }
+
+    if on_disk == contacts { return Lock { ..lock, doubt: e.unquoted() } }
+    for position in new_marks { @unmark(position, lock) }
+    fail problem(e)
+  }
+
   lock
 }
 
@@ -93,24 +131,39 @@ pub fn Store.delete_label(self, position: Size) {
   }
 }
 
-// This empty file is there from before an undo is saved until its label has been seen to.
-fn Store.undo_mark_path(self, position: Size) -> Path {
-  "{@folder}/undoing-{book.number(position)}"
+// This empty file is there from before a contact changes until its label matches it again. Earlier
+// versions only made one for an undo, and named it as in undoing-2.
+fn Store.mark_path(self, position: Size) -> Path { "{@folder}/changing-{book.number(position)}" }
+
+// Returns those that weren't marked yet. The others' labels are still owed to an earlier change.
+fn Store.mark(self, positions: [Size], lock: Lock) -> List<Size> {
+  var new_marks = List<Size>()
+  {
+    for position in positions {
+      if not io.exists(@mark_path(position)) { new_marks.push(position) }
+      _ = io.open_to_write(@mark_path(position))
+    }
+  } catch e {
+    for position in new_marks { @unmark(position, lock) }
+    fail problem(e)
+  }
+
+  new_marks
 }
 
-pub fn Store.mark_undo(self, position: Size) {
-  _ = io.open_to_write(@undo_mark_path(position)) catch e { fail problem(e) }
+// A mark that stays only has the label printed once more, at the next start. One has to stay while
+// a power cut could bring back the old contact.
+pub fn Store.unmark(self, position: Size, lock: Lock) {
+  if lock.doubt is not none { return }
+  io.remove("{@folder}/undoing-{book.number(position)}", durable: false) catch _ {}
+  io.remove(@mark_path(position)) catch _ {}
 }
 
-// A mark that stays only has the label printed once more, at the next start.
-pub fn Store.unmark_undo(self, position: Size) {
-  io.remove(@undo_mark_path(position)) catch _ {}
-}
-
-pub fn Store.marked_undos(self) -> List<Size> {
+pub fn Store.marked(self) -> List<Size> {
   names = io.list_names(@folder) catch e { fail problem(e) }
   names.filter_map(name => {
-    number = try (try name.strip_prefix("undoing-")).parse_digits(10)
+    number =
+      try (try (name.strip_prefix("changing-") else name.strip_prefix("undoing-"))).parse_digits(10)
     Size.of(number - 1)
   })
 }

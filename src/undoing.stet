@@ -55,20 +55,11 @@ pub fn App.undo(edit self, last: LastSave) {
   }
 
   position = last.seen.position
-  var is_made = false, unchanged: Book? = none
+  var unchanged: Book? = none
   lock = @store.change_book((edit contacts) => {
-    is_made = contacts.undo(last.seen, last.before, last.revision)
-    if is_made { @store.mark_undo(position) } else { unchanged = contacts }
+    if not contacts.undo(last.seen, last.before, last.revision) { unchanged = contacts }
   }) catch e {
-    // A save can fail after it has replaced the file, and the form's values would then be nowhere.
-    if is_made and @is_undone_on_disk(last) {
-      @bring_back_form(last)
-      @notice = :problem("Undone, but the disk didn't confirm it: {e.message}")
-      return @warn("{@store.label_name(position)} is out of date.")
-    }
-
-    if is_made { @store.unmark_undo(position) }
-    return @refuse("Not undone: {e.message}")
+    return @refuse(e.report("Not undone"))
   }
 
   if unchanged is some(contacts) { return @refuse(undo_refusal(last.seen, contacts)) }
@@ -77,43 +68,10 @@ pub fn App.undo(edit self, last: LastSave) {
     @replace_label(position, restored, "Undone: contact {book.number(position)} is restored.", lock)
   } else {
     @notice = :info("Undone: contact {book.number(position)} is gone.")
-    _ = @delete_label(position)
+    @remove_label(position, lock)
   }
 
-  @store.unmark_undo(position)
-}
-
-// Replaces the label of each contact whose undo was cut short, as by a power cut.
-pub fn App.finish_undos(edit self) {
-  for position in @store.marked_undos() {
-    earlier = replace(edit @notice, :blank)
-    @finish_undo(position) catch e {
-      @warn("{@store.label_name(position)} may be out of date: {e.message}")
-    }
-
-    if earlier is :problem(text) { @warn(text) }
-  }
-}
-
-// A colleague may still be making the undo, so this waits for the lock.
-fn App.finish_undo(edit self, position: Size) {
-  lock = @store.lock()
-  contacts = @store.read_book()
-  if contacts.get(position) is some(contact) {
-    @replace_label(
-      position,
-      contact,
-      "Checked contact {book.number(position)} after an undo.",
-      lock,
-    )
-  }
-
-  @store.unmark_undo(position)
-}
-
-fn App.is_undone_on_disk(self, last: LastSave) -> Bool {
-  contacts = @store.read_book() catch _ { return false }
-  contacts.get(last.seen.position) == last.before
+  @warn_of_doubt(lock)
 }
 
 fn App.bring_back_form(edit self, last: LastSave) {

@@ -2065,7 +2065,7 @@ test "an apartment's comma isn't a town's, and a court isn't Connecticut" {
 // This does what main does at the start.
 fn restarted_clerk() -> Clerk {
   var clerk = Clerk()
-  clerk.app.finish_undos()
+  clerk.app.finish_changes()
   clerk.app.delete_stray_labels(clerk.app.store.read_book())
   clerk.press("")
   clerk
@@ -2165,44 +2165,88 @@ type Fault = one_call | every_call
 test "whichever disk calls fail, I'm told the truth, and the next start puts every label right" {
   set_time_limit(120s)
   (change, fault) = (each(Change.all), each(Fault.all))
-  var clerk = Clerk()
-  key = clerk.prepare(change)
-  (before, form) = (saved(), clerk.app.form)
-  last_call = 130
-  failing = each(0..=last_call)
-  faults = [failing] + List.filled(if fault == :every_call { 500 } else { 0 }, 0)
-  Fs.failing_calls = faults
-  clerk.press(key)
-  expect failing < last_call or Fs.failing_calls.size == faults.size  // No call is left untried.
-  Fs.failing_calls = []
+  var prepared = Clerk()
+  key = prepared.prepare(change)
+  (files, before) = (Fs.files, saved())
+  var failing = 0
+  loop {
+    var clerk = copy prepared
+    faults = [failing] + List.filled(if fault == :every_call { 500 } else { 0 }, 0)
+    (Fs.files, Fs.failing_calls) = (files, faults)
+    clerk.press(key)
+    if Fs.failing_calls.size == faults.size { return }  // No call is left untried.
+    Fs.failing_calls = []
 
-  :info(told) | :problem(told) = clerk.app.notice else panic("the clerk was told nothing")
-  is_made = saved() != before
-  expect not told.starts_with(if is_made { change.refusal } else { change.done })
-  if fault == :one_call {
-    expect told.starts_with(if is_made { change.done } else { change.refusal })
+    :info(told) | :problem(told) = clerk.app.notice else panic("the clerk was told nothing")
+    (truth, lie) = if saved() != before {
+      (change.done, change.refusal)
+    } else {
+      (change.refusal, change.done)
+    }
+
+    expect not told.starts_with(lie) and (told.starts_with(truth) or fault == :every_call)
+    expect (clerk.app.form != prepared.app.form)
+      == (told.starts_with(change.done) and change != :removing)
+    for number in wrong_labels() {
+      expect told.contains("{number}.txt") or (change == :adding and told.contains("No label"))
+    }
+
+    _ = restarted_clerk()
+    expect (failing, wrong_labels()) == (failing, [])
+    failing += 1
   }
-
-  expect (clerk.app.form != form) == (told.starts_with(change.done) and change != :removing)
-  for number in wrong_labels() {
-    expect told.contains("{number}.txt") or (change == :adding and told.contains("No label"))
-  }
-
-  _ = restarted_clerk()
-  expect wrong_labels() == []
 }
 
 test "wherever a change is cut short, the next start puts every label right" {
   set_time_limit(120s)
+  var prepared = Clerk()
+  (key, seed) = (prepared.prepare(each(Change.all)), each(0..3))
+  files = Fs.files
+  var step = 0
+  loop {
+    var clerk = copy prepared
+    Fs.files = files
+    first_step = Fs.changes_tried
+    Fs.power_loss_after = step
+    clerk.press(key)
+    if Fs.changes_tried < first_step + step { return }  // No step is left untried.
+    Fs.power_loss_after = -1
+    Disk.restart(seed)
+    _ = restarted_clerk()
+    expect (step, wrong_labels()) == (step, [])
+    step += 1
+  }
+}
+
+test "a change that fails doesn't let go of a label that an earlier one left out of date" {
+  var clerk = clerk_with_two()
+  Fs.denied = ["book/labels/0002.txt"]
+  clerk.correct(2, :street, "19 Oak Ave")
+  (Fs.denied, Fs.free_bytes) = ([], 0)
+  clerk.correct(2, :street, "29 Oak Ave")
+  expect clerk.sees(["Not saved"]) and wrong_labels() == ["0002"]
+  Fs.free_bytes = 1 << 20
+  expect restarted_clerk().sees(["Checked contact 2"]) and wrong_labels() == []
+  expect restarted_clerk().app.notice == :blank
+}
+
+test "a change that the disk didn't confirm can be undone, and its label follows a power cut" {
   var clerk = Clerk()
-  key = clerk.prepare(each(Change.all))
-  last_step = 40
-  (step, first_step) = (each(0..=last_step), Fs.changes_tried)
-  Fs.power_loss_after = step
+  key = clerk.prepare(each(Change.correcting, Change.merging))
+  before = saved()
+  Fs.failing_changes = [each(0..12)]
   clerk.press(key)
-  expect step < last_step or Fs.changes_tried < first_step + step  // No step is left untried.
-  Fs.power_loss_after = -1
-  Disk.restart(each(0..3))
-  _ = restarted_clerk()
+  Fs.failing_changes = []
+  if not clerk.sees(["didn't confirm"]) { return }
+
+  expect saved() != before and wrong_labels() == []
+  if each(true, false) {
+    clerk.press("{f7}y")
+    expect saved() == before
+  } else {
+    Disk.restart(each(0..3))
+    _ = restarted_clerk()
+  }
+
   expect wrong_labels() == []
 }
