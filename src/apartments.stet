@@ -147,6 +147,7 @@ fn is_self_contained(word: Word, country: Template) -> Bool {
 
 // "Apt.B" and "Unit-PHA" count where they would with a space.
 fn is_joined_apartment(text: Paste, run: Span, at: Int, country: Template) -> Bool {
+  if text.words[at].text.bytes.all(byte => byte.is_letter() or byte.is_digit()) { return false }
   (start, rest) = unicode.split_prefix_where(text.words[at].text, char => is_word_char(char))
   if rest.is_empty() or not country.apartment_words.has(lexicon.key_of(start)) { return false }
   var name = text.words[at]

@@ -138,8 +138,12 @@ fn place_open_words(take text: Paste, country: Template) -> Paste {
 
   postal.place_code(edit text, country)
   postal.place_country(edit text, country)
-  var placed = place_address(text, country)
-  if without_remarks(text, placed, country) is some(rest) { placed = place_address(rest, country) }
+  found = street_names.find_apartments(text, country, :loose_text)
+  var placed = place_address(text, found, country)
+  if without_remarks(text, found, placed, country) is some(rest) {
+    placed = place_address(rest, street_names.find_apartments(rest, country, :loose_text), country)
+  }
+
   apartments.place_tails(edit placed, country)
   names.place_district(edit placed, country)
   names.place_recipient(edit placed, country)
@@ -147,8 +151,9 @@ fn place_open_words(take text: Paste, country: Template) -> Paste {
   placed
 }
 
-fn place_address(take text: Paste, country: Template) -> Paste {
-  place_apartments(edit text, country)
+// `found` has the phrases that read as apartments.
+fn place_address(take text: Paste, found: [Span], country: Template) -> Paste {
+  place_apartments(edit text, found)
   streets.place(edit text, country)
   join_dashed_apartments(edit text, country)
   names.place_unlisted_region(edit text, country)
@@ -159,23 +164,23 @@ fn place_address(take text: Paste, country: Template) -> Paste {
 
 // Remarks are told by where the address ends, so that takes a `draft` of it. Returns none if there
 // are none that read as an apartment.
-fn without_remarks(text: Paste, draft: Paste, country: Template) -> Paste? {
-  var marked = text, rest = text
-  for span in street_names.find_apartments(text, country, :loose_text) {
-    marked.put(span, :field(:apartment))
-  }
+fn without_remarks(text: Paste, found: [Span], draft: Paste, country: Template) -> Paste? {
+  below = draft.words[(try streets.address_end(draft))..]
+  if not below.any(word => word.place is :field(:apartment) | :leftover) { return none }
 
+  var marked = text, rest = text
+  for span in found { marked.put(span, :field(:apartment)) }
   join_dashed_apartments(edit marked, country)
   remarks.leave_over(edit rest, marked, draft, country)
   if rest == text { none } else { rest }
 }
 
 // A second apartment below the postal code belongs to another address.
-fn place_apartments(edit text: Paste, country: Template) {
+fn place_apartments(edit text: Paste, found: [Span]) {
   address_end = text.find(:field(:postal_code))?.end else text.words.size
   var has_one =
     text.words.any(word => word.place == :field(:apartment) and not word.is_captioned_floor)
-  for span in street_names.find_apartments(text, country, :loose_text) {
+  for span in found {
     is_another = has_one
       and span.start >= address_end
       and text.words[span.start - 1].place != :field(:apartment)

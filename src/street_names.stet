@@ -8,7 +8,8 @@ import ./template { Template }
 // Returns the apartments in a text that has the street too.
 pub fn find_apartments(text: Paste, country: Template, source: apartments.Source) -> List<Span> {
   var found = apartments.find(text, country, source)
-  if not country.is_number_first { return found }
+  follows_number = found.any(span => text.words.get(span.start - 1)?.may_number_house() == true)
+  if not country.is_number_first or not follows_number { return found }
   var placed = text
   for span in found { placed.put(span, :field(:apartment)) }
 

@@ -116,7 +116,8 @@ def huge_pastes():
     pieces = [address, "word ", "x", "apt ", "to apt 1 ", "555-0134 ", "Name:\r", "12345 ",
               "302-1450 Oak St\r", "3 - ", "Apt/Suite: 4 ", "> ", "first floor ",
               "Apt 4 - , B\r", "Floor: 3\r", "Address line 2: 4B\r", "Apt: N/A ", "Lot 4 Unit 2 ",
-              "20121 Milano(Italy) ", "x, First name: "]
+              "20121 Milano(Italy) ", "x, First name: ", "ct 06103 ", "Portland, Ore. 97201\r",
+              "8500 No. 3 Rd\r", "58 Upper Ground, ", "Unit-PHA ", "4 Rear x "]
     for index, piece in enumerate(pieces):
         with Clerk(f"paste{index}") as clerk:
             clerk.press("start", "", "Country")
@@ -154,9 +155,20 @@ def many_remarks():
             clerk.press("save with many remarks", "\x13", outcome)
 
 
+def long_remarks():
+    for index, piece in enumerate(["If out, try Apt 5\r", "if out - Apt 5, ", "Apt 4, ", "9 Oak Ave\rApt: 7\r"]):
+        with Clerk(f"below{index}") as clerk:
+            clerk.press("start", "", "Country")
+            for outcome in ["Saved as contact 1", "same address"]:
+                text = "Jane Doe\r12 Main St\rSalem OR 97301\r" + piece * (PASTE_BYTES // len(piece))
+                clerk.paste(f"paste of {piece[:12]!r} below an address", text, "Sorted for")
+                clerk.press("save", "\x13", outcome)
+
+
 large_book()
 large_book_edits()
 large_book_undos()
 huge_pastes()
 many_leftovers()
 many_remarks()
+long_remarks()
