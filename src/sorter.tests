@@ -339,6 +339,7 @@ const fragments = [
   "Springfield", "IL", "FL", "New York", "62704", "3000", "SW1A 1AA", "1012 AB", "Hauptstraße",
   "rue", "USA", "Germany", "Tel:", "Name:", "Address:", "Note:", "Country:", "(217)", "555-0134",
   "+", "-", "x", "ext.", "PO Box", "302-1450", "#3-96", "é", "a@b", ",", ",", "\n", "\n", "\n",
+  "No.", "Upper", "at", "Apt.PHA", "Ct", "Ore.", "Address line 2:",
 ]
 
 fn expect_nothing_lost(pasted: Str) {
@@ -610,4 +611,8 @@ test "a country's name is no region" {
 test "a street may still end with Ct just before the postal code" {
   street = each("12 Oak Ct", "12 St James Ct", "12 Park Place Ct")
   expect located("{each("Bob Lane", "3M Company")}\n{street} 62704") == "{street}|||62704"
+}
+
+test "a second address line that has the street may come before everything else" {
+  expect_nothing_lost("Address line 2: Ct 302-1450 Ore. City: Ore. Salem, OR 97301")
 }

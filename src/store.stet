@@ -14,13 +14,11 @@ pub data Store { folder: Path }
 // While this is held, no other copy of the program changes the contacts or writes a label.
 pub type Lock {
   held: io.Lock,
-  // An error that the disk reported once the change was in the book. A power cut could still lose
-  // it.
+  // The disk's error, if it reported one once the change was in the book.
   pub readonly doubt: Text? = none,
 }
 
-// `may_be_made` says that the disk failed so badly that it isn't known whether the book has
-// changed.
+// `may_be_made` says that it isn't known whether the book has changed.
 pub data StoreError { message: Text, may_be_made: Bool = false }
 
 // What to tell the clerk of a change that failed. `refusal` says that it wasn't made.

@@ -1,5 +1,4 @@
-// Tells an apartment from the start of a street's name, as in "8500 No. 3 Rd" and "58 Upper
-// Ground".
+// Tells an apartment from the start of a street's name, as in "8500 No. 3 Rd".
 import ./apartments
 import ./paste { Paste, Span }
 import ./streets

@@ -6,8 +6,7 @@ import ./template { Template }
 const max_name_words = 4   // As in "9 Martin Luther King Jr Blvd".
 const max_line_words = 16  // This is room for a street, an apartment and a town.
 
-// Just after a number, these are more likely a product's name than a street's, unlike "12 rue
-// Cler".
+// Just after a number, these are more likely in a product's name than in a street's.
 const everyday_kinds = Lexicon("way, drive, square, circle, loop, row")
 
 pub fn place(edit text: Paste, country: Template) {
@@ -30,8 +29,7 @@ pub fn has_one_before(text: Paste, end: Int, country: Template) -> Bool {
     or text.runs().any(run => run.start < end and score(text, run, country) >= 3)
 }
 
-// Returns the end of the street if that's been placed, or else of the first words that could be
-// one.
+// Returns the end of the street, or of the first words that could be one if none is placed yet.
 pub fn earliest_end(text: Paste, country: Template) -> Int? {
   street = text.find(:field(:street))
     else captioned_run(text, country)
@@ -39,8 +37,7 @@ pub fn earliest_end(text: Paste, country: Template) -> Int? {
   street?.end
 }
 
-// Returns whether the street is complete without the word at `at`. `first_end` is its
-// `earliest_end`.
+// Returns whether the street, whose `earliest_end` is given, is whole before the word at `at`.
 pub fn is_given_before(text: Paste, at: Int, first_end: Int?, country: Template) -> Bool {
   var start = at
   while at - start < max_line_words and not text.starts_part(start) and text.is_open(start - 1) {
@@ -77,7 +74,8 @@ fn likeliest_run(text: Paste, country: Template) -> Span? {
   // Below a whole address, "14 Park Ave" doesn't take the place of "1200 Broadway".
   if country.is_before(:street, :town) and has_one_before(text, code_start, country) {
     runs.retain(run => {
-      text.words[run.start].line <= text.words[code_start].line
+      run.start < code_start
+        or text.words[run.start].line == text.words[code_start].line
         or (text.words[run.start - 1].place == :marker
           and text.words[run.start - 1].text.ends_with(":"))
     })
