@@ -102,9 +102,10 @@
   a numbered one above it, unless the label has the town first.
 - A further street has a house number and a street word, or else a caption or a postal code of its own.
 - An apartment counts wherever it's written, as in "Acme #4" or the street, but not in the phone. Among
-  the leftovers it counts just as it would on a later line, so not in a remark or after a street. So does a second number or a letter in the street: 4/12 isn't 5/12, and 12A isn't
-  12B. 302-1450 is apartment 302 of house 1450, unless the address gives another apartment. Up to four
-  letters may take the place of the 302, as in UPH-1450.
+  the leftovers it counts just as it would on a later line, so not in a remark or after a street.
+- A second number or a letter in the street counts too: 4/12 isn't 5/12, and 12A isn't 12B. 302-1450 is
+  apartment 302 of house 1450, unless the address gives another apartment. Up to four letters may take
+  the place of the 302, as in UPH-1450.
 - If one apartment word stands in both with different numbers or letters, they're different
   apartments: "Lot 4 Unit 2" is "Lot 4 Apt 2", but not "Unit 4 Lot 2". Apt and Apartment are one word.
 - A number that's said to be something else, as in "Tracking number 77" or "Parking lot: 7", is no

@@ -778,6 +778,8 @@ test "any apartment or floor word may start a street's name" (drawn: u8, house: 
     text =
       pick(["Bob Lane\n?\nSalem", "Bob Lane, ?, Salem", "Street: ?\nBob Lane\nCity: Salem"], layout)
     for name in ["{word} 3 Ave", "{word} 5th Ave", "{word} Ground", Text(word)] {
+      // Without a number, Fl is Florida. Ground is then a floor, as it is after any other street.
+      if name == "Fl Ground" and listed.regions.has("fl") { continue }
       for apartment in ["", "Apt 4"] {
         street = "{house} {name}"
         bob = sorter.sort(text.replace("?", "{street} {apartment}"), listed).entry
@@ -831,8 +833,8 @@ test "whatever stands between the town's comma and the postal code is the region
   second: Letters,
   shape: u8,
 ) {
-  // With the Q, it's none of the template's words.
-  (word, other) = ("Q{first.text()}", "Q{second.text().lower_ascii()}")
+  // With two Qs, it's none of the template's words.
+  (word, other) = ("QQ{first.text()}", "Qq{second.text().lower_ascii()}")
   shapes = [word, other, "{other}.", "{word} {other}", "N. {other}.", word.lower_ascii()]
   for (name, code) in codes {
     for address in ["12 Main St\nHartford, ", "12 Main St, Apt 4, Hartford, ", "Hartford, "] {

@@ -4,6 +4,7 @@ import unicode
 import ./lexicon { Lexicon, is_word_char, key_of }
 import ./paste { Paste, Span, Word }
 import ./phones
+import ./streets
 import ./template { Template }
 
 const max_name_words = 6
@@ -212,7 +213,8 @@ pub fn mark(text: Paste, candidates: [Candidate], country: Template) -> Paste {
 // of them `marked`, and with none.
 pub fn confirm(candidates: [Candidate], marked: Paste, plain: Paste) -> List<Candidate> {
   street_start = marked.find(:field(:street))?.start
-  address_end = marked.find(:field(:postal_code))?.end else marked.words.size
+  address_end =
+    marked.find(:field(:postal_code))?.end else streets.address_end(marked) else marked.words.size
 
   // There's no street in "Jane 555-0134 Salem OR" or in "555-0134 Jane Doe".
   leaves_town = marked.has(:town) or (plain.find(:field(:town))?.size() else 0) > 1

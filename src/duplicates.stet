@@ -123,13 +123,23 @@ pub fn find(
   keys = extra_keys(entry)
   var findings = Findings {}
   for position, place in contacts {
-    invariant every found in findings.duplicates { found.position < position }
+    invariant every found in findings.duplicates {
+      found.position < position and contacts[found.position] == found.saved
+    }
+
     invariant every found in findings.duplicates {
       theirs = Address(found.saved, country)
       not addresses.are_other_apartments(address, theirs)
         and (found.reason is :name_and_building | :name_and_similar_building | :name_and_phone
             | :name_only
           or address.apartment + address.numbers == theirs.apartment + theirs.numbers)
+    }
+
+    invariant every found in findings.duplicates {
+      found.extras_differ
+          == (have_different_numbers(entry.leftovers, found.saved.leftovers)
+            or have_own_words(entry, found.saved))
+        and not (found.extras_differ and found.reason is :name_and_address | :address_and_phone)
     }
 
     invariant every earlier in 0..position {

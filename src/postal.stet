@@ -42,8 +42,15 @@ pub fn place_code(edit text: Paste, country: Template) {
 
 fn code_at(text: Paste, run: Span, start: Int, country: Template) -> Span? {
   if text.words[start].is_house_number { return none }
+
+  // In "9 W 34th St" and "8500 No. 3 Rd", two words have the shape of a British or a Dutch code.
+  is_in_street = country.directions.has(text.key(start))
+    or (start + 2 < run.end
+      and text.words[start + 1].text.ends_with(".")
+      and text.words[start + 2].has_digit())
   first = text.words[start].text
   if start + 1 < run.end
+      and not is_in_street
       and country.postal_shapes.any(shape => shape.has(' '))
       and country.is_postal_code(first + text.words[start + 1].text.trim_suffix(".")) {
     return Span(start, start + 2)

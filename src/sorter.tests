@@ -616,3 +616,13 @@ test "a street may still end with Ct just before the postal code" {
 test "a second address line that has the street may come before everything else" {
   expect_nothing_lost("Address line 2: Ct 302-1450 Ore. City: Ore. Salem, OR 97301")
 }
+
+test "a numbered street isn't a British or a Dutch postcode" {
+  pasted = "Jane Doe\n{each("9 W 34th St", "9 SW 12th Ave", "8500 No. 3 Rd")}\nSalem"
+  expect guess_country(pasted, built_in.all, country("US")) == "United States"
+}
+
+test "a further street's double number isn't a phone, even below an address with no postal code" {
+  expect sorted("Jane Doe\n12 Main St\nSalem\n302-1450 Oak St\nApt 5")
+    == "name=Jane Doe|street=12 Main St|town=Salem|?302-1450 Oak St|?Apt 5"
+}
