@@ -98,8 +98,10 @@
   comes first, even in a remark, none does. The postal code's line isn't such a later line, and a postal
   code stands in for a missing town. "No one is home" has no number.
 - A later line that only mentions an apartment is a remark, and is left over whole, with any dash or
-  phone in the middle of it. A street without a caption below the postal code doesn't take the place of
-  a numbered one above it, unless the label has the town first.
+  phone in the middle of it. Nor is any other remark there cut at a dash, unless that sets off a
+  country's name.
+- A street without a caption below the postal code doesn't take the place of a numbered one above it,
+  unless the label has the town first.
 - A further street has a house number and a street word, or else a caption or a postal code of its own.
 - An apartment counts wherever it's written, as in "Acme #4" or the street, but not in the phone. Among
   the leftovers it counts just as it would on a later line, so not in a remark or after a street.

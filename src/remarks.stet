@@ -5,6 +5,7 @@ import ./captions
 import ./paste { Paste, Span }
 import ./streets
 import ./template { Template }
+import ./world
 
 // `text` has no street or town yet, and only the apartments that have captions. `marked` is the
 // same with all that reads as an apartment, and `draft` has the whole address placed.
@@ -44,6 +45,23 @@ fn leave_whole(edit text: Paste, remark: Span) {
   last = words.find_last_where(word => word.place is :open | :leftover) else return
   for edit word in text.words[remark.start + first..remark.start + last + 1] {
     if word.place is :open | :marker | :field(:phone) { word.place = :leftover }
+  }
+}
+
+// Keeps any other remark whole too, once the names are placed. A country's name stays by itself, so
+// that it still stops a save.
+pub fn join_at_dashes(edit placed: Paste) {
+  var start = streets.address_end(placed) else return
+  while not placed.starts_line(start) { start += 1 }
+  runs = placed.runs().filter(run => run.start >= start and not world.is_name(placed.key_of(run)))
+  for at in 1..runs.size {
+    dash = runs[at - 1].end
+    is_between = runs[at].start == dash + 1
+      and not placed.starts_line(dash)
+      and not placed.starts_line(dash + 1)
+    if is_between and placed.words[dash].place == :marker and placed.key(dash).is_empty() {
+      placed.words[dash].place = :leftover
+    }
   }
 }
 

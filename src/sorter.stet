@@ -148,6 +148,7 @@ fn place_open_words(take text: Paste, country: Template) -> Paste {
   names.place_district(edit placed, country)
   names.place_recipient(edit placed, country)
   postal.place_other_countries(edit placed)
+  remarks.join_at_dashes(edit placed)
   placed
 }
 

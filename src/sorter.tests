@@ -626,3 +626,12 @@ test "a further street's double number isn't a phone, even below an address with
   expect sorted("Jane Doe\n12 Main St\nSalem\n302-1450 Oak St\nApt 5")
     == "name=Jane Doe|street=12 Main St|town=Salem|?302-1450 Oak St|?Apt 5"
 }
+
+test "a remark isn't cut at a dash, unless that sets off a country's name" {
+  (line, leftovers) = each(
+    ("Left at door - thanks", "?Left at door - thanks"),
+    ("Ring / knock twice!", "?Ring / knock twice!"),
+    ("Lombardia - Italy", "?Lombardia|?Italy"),
+  )
+  expect sorted("Jane Doe\n12 Main St\nSalem 97301\n{line}").ends_with("=97301|{leftovers}")
+}
