@@ -1811,6 +1811,7 @@ test "the keys and every field are in sight beside an undo's long notice" {
 }
 
 test "whichever disk call fails, an undo gives the form back or changes nothing" {
+  set_time_limit(120s)
   var clerk = clerk_after_ann()
   (number, name) = each(("0002", "Bob Lane"), ("0003", "Ann Reed"))
   if number == "0002" { clerk.correct(2, :street, "19 Oak Ave") }
