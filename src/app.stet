@@ -1,5 +1,5 @@
 // The program's state, and what the clerk can do to it. This module draws nothing.
-part saving, correcting, removing, undoing, editing
+part starting, saving, correcting, removing, undoing, editing
 
 import extra/tui
 import ./book { Book, Seen }
@@ -61,14 +61,6 @@ pub data App {
   query: Text = "",
   selected: Size = 0,
   editor: tui.Editor = tui.Editor([]),
-}
-
-pub fn App.new(store: Store, take countries: Countries, home: Text?) -> App {
-  first = countries.named(home else "United States")
-    else countries.all.first()
-    else panic("there are no countries")
-  form = Form(first.name)
-  App { store, countries: Frozen.of(countries), home, form }
 }
 
 // The template of the form's country.

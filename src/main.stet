@@ -9,7 +9,7 @@ import terminal
 import extra/term_ui as ui
 import ./app { App }
 import ./book { Book }
-import ./store { Store, StoreError }
+import ./store { Store }
 import ./view
 
 // Sorts pasted addresses into contacts, and keeps them in FOLDER (./address-book unless it's
@@ -50,24 +50,9 @@ fn run_on_screen(edit app: App) -> ui.Ending {
   ending
 }
 
-fn start(options: Options) -> App {
-  folder = Store.open(options.folder?.path() else "address-book")
-  contacts = folder.read_book()  // If it's damaged, say so before anything is typed.
-  known = folder.read_countries()
-  var home: Text? = none
-  if options.home is some(name) {
-    home = known.named(name)?.name else fail StoreError { message: "{name} has no template" }
-  }
-
-  var started = App(folder, known, home)
-  started.finish_changes()
-  started.delete_stray_labels(contacts)
-  started
-}
-
 fn main() -> u8 {
   options = cli.read<Options>("addressform") catch e { return cli.report(e) }
-  var app = start(options) catch e {
+  var app = App.start(options.folder?.path() else "address-book", options.home) catch e {
     return io.report(2, "addressform: {system.unquoted_line(e.message)}")
   }
 

@@ -46,17 +46,6 @@ pub fn App.remove(edit self, listed: Directory, seen: Seen) {
   @list_again(remaining)
 }
 
-// Finishes any removal that was cut short, or whose label couldn't be deleted at the time.
-pub fn App.delete_stray_labels(edit self, contacts: Book) {
-  claim before Store.delete_label(_, at) {
-    at < contacts.contacts.size and contacts.get(at) is none
-  }
-
-  for position, place in contacts.contacts {
-    if place is none and @store.may_have_label(position) { _ = @delete_label(position) }
-  }
-}
-
 // This is for a contact that has just been removed. If its label stays, it's a stray.
 fn App.remove_label(edit self, position: Size, lock: Lock) {
   _ = @delete_label(position)

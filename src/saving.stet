@@ -266,40 +266,6 @@ fn App.replace_label(edit self, position: Size, contact: Contact, done: Str, loc
   @store.unmark(position, lock)
 }
 
-// Replaces the label of each contact whose change was cut short, or whose label couldn't be
-// written.
-pub fn App.finish_changes(edit self) {
-  marked = @store.marked()
-  if marked.is_empty() { return }
-  @replace_marked_labels() catch e {
-    for position in marked {
-      @warn("{@store.label_name(position)} may be out of date: {e.message}")
-    }
-  }
-}
-
-// A colleague may still be making a change, so the marks are read again once the lock is taken.
-fn App.replace_marked_labels(edit self) {
-  lock = @store.lock()
-  contacts = @store.read_book()
-  for position in @store.marked() {
-    contact = contacts.get(position) else {
-      @store.unmark(position, lock)
-      continue
-    }
-
-    earlier = replace(edit @notice, :blank)
-    done = "Checked contact {book.number(position)} after an unfinished change."
-    @replace_label(position, contact, done, lock)
-    if earlier is :problem(text) { @warn(text) }
-  }
-}
-
-spec fn App.warns_of_label(self, position: Size) -> Bool {
-  @notice is :problem(text)
-    and any Store.label_name(_, at) returned name { at == position and text.contains(name) }
-}
-
 fn App.write_label(self, position: Size, contact: Contact, lock: Lock) -> Text {
   // What's written is the contact's label, laid out by the template of the contact's own country.
   claim before Store.write_label(_, at, written) {

@@ -33,13 +33,9 @@ const janes_text = "Jane Doe\n12 Main Street Apt 4\nSpringfield, IL 62704\n217-5
 // `undoable` is what `press_and_check` expects F7 to undo, from the saves that it has watched.
 type Clerk { app: App, session: ui.Session, screen: Text = "", undoable: LastSave? = none }
 
+// This starts the program as main does, so it repairs any labels that are out of date.
 fn Clerk.new() -> Clerk {
-  folder = Store.open("book")
-  var clerk = Clerk {
-    app: App(folder, folder.read_countries(), "United States"),
-    session: ui.Session.new((80, 24)),
-  }
-
+  var clerk = Clerk { app: App.start("book", "United States"), session: ui.Session.new((80, 24)) }
   clerk.press("")
   clerk
 }
@@ -178,6 +174,14 @@ test "a paste picks its country, and can be sorted again for another without los
 
 fn saved() -> List<Contact> {
   Store.open("book").read_book().contacts.filter_map(place => place)
+}
+
+// Saves a contact that the form would refuse, and prints no label.
+fn add_to_book(contact: Contact) {
+  folder = Store.open("book")
+  var position: Size = 0
+  lock = folder.change_book((edit contacts) => { position = contacts.add(contact) })
+  folder.unmark(position, lock)
 }
 
 fn label_file(number: Str) -> Text? { Fs.files.get("book/labels/{number}.txt")?.utf8_lossy() }
@@ -618,7 +622,7 @@ test "nothing is saved or offered while a leftover names another country" {
 test "a merge moves a contact that was saved under the wrong country" {
   var clerk = Clerk()
   clerk.paste(marcos_text)
-  _ = Store.open("book").change_book((edit contacts) => { _ = contacts.add(clerk.app.form.entry) })
+  add_to_book(clerk.app.form.entry)
   clerk.press("{f2}Italy\r{ctrl_s}{ctrl_s}\ry")
   expect saved().size == 1 and label_file("0001")?.ends_with("\nITALY\n") == true
 }
@@ -1026,11 +1030,11 @@ test "a removed contact leaves nothing behind, and its number isn't given out ag
   clerk.press("{f3}{f8}{escape}")
   expect saved_numbers() == [1, 2, 3]
   clerk.press("{down}{f8}y{up}{f8}y")
+  expect label_file("0002") is none and label_file("0003") is none and not is_in_a_file("Bob Lane")
 
   var later = Clerk()
   later.press(f3)
   expect later.sees(["Contacts (1 of 1)", "1  Jane Doe"]) and not is_in_a_file("Bob Lane")
-  expect label_file("0002") is none and label_file("0003") is none
   later.press(escape)
   later.save(bobs_text)
   expect later.sees(["Saved as contact 4."]) and label_file("0004") == "{bobs_text}\n"
@@ -1214,8 +1218,7 @@ test "a contact is opened as it's saved now, however old the list or the questio
 
 // Contact 1 is Jane, saved under this country's name.
 fn clerk_with_jane_of(country: Str) -> Clerk {
-  _lock = Store.open("book")
-    .change_book((edit contacts) => { _ = contacts.add(Contact { ..jane(), country }) })
+  add_to_book(Contact { ..jane(), country })
   Clerk()
 }
 
@@ -1779,10 +1782,7 @@ test "the clerk is told of a label that an undo can't replace or delete" {
 }
 
 test "an undo gives back a country that has no template, and a leftover that names another" {
-  _ = Store.open("book").change_book((edit contacts) => {
-    _ = contacts.add(Contact { ..jane(), country: "Italy", leftovers: ["Spain"] })
-  })
-
+  add_to_book(Contact { ..jane(), country: "Italy", leftovers: ["Spain"] })
   var clerk = Clerk()
   before = saved()
   clerk.save(janes_text)
@@ -2063,15 +2063,6 @@ test "an apartment's comma isn't a town's, and a court isn't Connecticut" {
   expect (saved()[1].street, saved()[1].region) == ("12 Hartford Ct", "OR")
 }
 
-// This does what main does at the start.
-fn restarted_clerk() -> Clerk {
-  var clerk = Clerk()
-  clerk.app.finish_changes()
-  clerk.app.delete_stray_labels(clerk.app.store.read_book())
-  clerk.press("")
-  clerk
-}
-
 const moved_bob = "Bob Lane\n77 New Rd\nPortland, OR 97201"
 
 test "a correction that's in the book stands, though the disk reports an error" {
@@ -2088,7 +2079,7 @@ test "a correction that's in the book stands, though the disk reports an error" 
   expect clerk.sees(["Saved contact 1."]) and clerk.has_blank_form()
   expect not clerk.screen.contains("Not saved")
   expect label_file("0001") == "{moved_bob}\n" or clerk.sees(["0001.txt is out of date"])
-  _ = restarted_clerk()
+  _ = Clerk()  // This is the next start.
   expect label_file("0001") == "{moved_bob}\n"
 }
 
@@ -2102,7 +2093,7 @@ test "so does a removal" {
   if saved() != [] { return }
 
   expect clerk.sees(["Contacts (0 of 0)", "Removed contact 1."])
-  _ = restarted_clerk()
+  _ = Clerk()  // This is the next start.
   expect label_file("0001") is none
 }
 
@@ -2192,7 +2183,7 @@ test "whichever disk calls fail, I'm told the truth, and the next start puts eve
       expect told.contains("{number}.txt") or (change == :adding and told.contains("No label"))
     }
 
-    _ = restarted_clerk()
+    _ = Clerk()  // This is the next start.
     expect (failing, wrong_labels()) == (failing, [])
     failing += 1
   }
@@ -2213,7 +2204,7 @@ test "wherever a change is cut short, the next start puts every label right" {
     if Fs.changes_tried < first_step + step { return }  // No step is left untried.
     Fs.power_loss_after = -1
     Disk.restart(seed)
-    _ = restarted_clerk()
+    _ = Clerk()  // This is the next start.
     expect (step, wrong_labels()) == (step, [])
     step += 1
   }
@@ -2227,8 +2218,8 @@ test "a change that fails doesn't let go of a label that an earlier one left out
   clerk.correct(2, :street, "29 Oak Ave")
   expect clerk.sees(["Not saved"]) and wrong_labels() == ["0002"]
   Fs.free_bytes = 1 << 20
-  expect restarted_clerk().sees(["Checked contact 2"]) and wrong_labels() == []
-  expect restarted_clerk().app.notice == :blank
+  expect Clerk().sees(["Checked contact 2"]) and wrong_labels() == []
+  expect Clerk().app.notice == :blank
 }
 
 test "a change that the disk didn't confirm can be undone, and its label follows a power cut" {
@@ -2246,7 +2237,7 @@ test "a change that the disk didn't confirm can be undone, and its label follows
     expect saved() == before
   } else {
     Disk.restart(each(0..3))
-    _ = restarted_clerk()
+    _ = Clerk()  // This is the next start.
   }
 
   expect wrong_labels() == []
