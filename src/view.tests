@@ -1,10 +1,14 @@
 // A Session runs the view with no terminal.
 import io
 import system { FakeDisk }
-import ./contact { Contact }
+import ./customers {
+  jane_in_full, jane_misspelled, jane_with_street, jane_with_third_line, jane_with_town_line,
+  marco_in_italy, order_form, order_form_with_line_1, plain_ann, plain_bob, plain_jane,
+  sophie_with_street,
+}
+import ./form { Form }
 import ./helpers { built_in, jane }
 import ./store { Store }
-import ./form { Form }
 
 with Fs, Disk, FileInfo, FileControl = FakeDisk.new()
 
@@ -27,8 +31,6 @@ const ctrl_r = "\x12"
 const ctrl_s = "\x13"
 const ctrl_u = "\x15"
 const ctrl_q = "\x11"
-
-const janes_text = "Jane Doe\n12 Main Street Apt 4\nSpringfield, IL 62704\n217-555-0134"
 
 // `undoable` is what `press_and_check` expects F7 to undo, from the saves that it has watched.
 type Clerk { app: App, session: ui.Session, screen: Text = "", undoable: LastSave? = none }
@@ -55,7 +57,7 @@ fn Clerk.sees(self, texts: [Str]) -> Bool {
   true
 }
 
-fn clerk_with_jane() -> Clerk {
+fn clerk_with_jane_in_form() -> Clerk {
   var clerk = Clerk()
   clerk.app.form.entry = jane()
   clerk.press("")
@@ -78,7 +80,7 @@ test "the form rearranges itself by country" {
 }
 
 test "a field that the new country doesn't use is kept in sight" {
-  var clerk = clerk_with_jane()
+  var clerk = clerk_with_jane_in_form()
   clerk.press("{f2}deutschland\r")
   expect clerk.sees(["Phone", "Region", "IL", "not on label"])
   clerk.press("{f2}us\r")
@@ -86,13 +88,13 @@ test "a field that the new country doesn't use is kept in sight" {
 }
 
 test "such a field stays while it's being retyped" {
-  var clerk = clerk_with_jane()
+  var clerk = clerk_with_jane_in_form()
   clerk.press("{f2}germany\r{down.repeat(12)}\x7f\x7fBY")
   expect clerk.app.form.entry == Contact { ..jane(), country: "Germany", region: "BY" }
 }
 
 test "going through every country loses and hides nothing" {
-  var clerk = clerk_with_jane()
+  var clerk = clerk_with_jane_in_form()
   clerk.press(down)
   arrow = each(left, right)
   for _ in built_in.all {
@@ -104,14 +106,14 @@ test "going through every country loses and hides nothing" {
 }
 
 test "a postal code of the wrong shape is pointed out" {
-  var clerk = clerk_with_jane()
+  var clerk = clerk_with_jane_in_form()
   expect not clerk.screen.contains("like")
   clerk.press("{f2}canada\r")
   expect clerk.sees(["62704", "like A9A 9A9?"])
 }
 
 test "an unsaved form is only discarded after a y" {
-  var clerk = clerk_with_jane()
+  var clerk = clerk_with_jane_in_form()
   clerk.press("{ctrl_n}\rn{ctrl_q}\r{escape}")
   expect clerk.app.form.entry == jane() and not clerk.session.has_quit()
   clerk.press("{ctrl_n}y")
@@ -123,14 +125,14 @@ test "an unsaved form is only discarded after a y" {
 test "a paste is sorted at once, wherever the cursor is" {
   var clerk = Clerk()
   clerk.press(down.repeat(each(0..4)))
-  clerk.paste(janes_text)
+  clerk.paste(jane_in_full)
   expect clerk.app.form.entry == jane()
     and clerk.sees(["Sorted for United States, with 0 leftovers."])
 }
 
 test "text that's typed in the paste box is sorted by Ctrl-R" {
   var clerk = Clerk()
-  clerk.press(janes_text.replace("\n", "\r") + ctrl_r)
+  clerk.press(jane_in_full.replace("\n", "\r") + ctrl_r)
   expect clerk.app.form.entry == jane() and clerk.app.form.draft == ""
 }
 
@@ -144,14 +146,14 @@ test "one line that's pasted into a field stays there" {
 test "a paste doesn't overwrite what was typed" {
   var clerk = Clerk()
   clerk.press("{down}{down}Janet")
-  clerk.paste(janes_text)
+  clerk.paste(jane_in_full)
   expect clerk.app.form.entry == Contact { ..jane(), name: "Janet", leftovers: ["Jane Doe"] }
   expect clerk.sees(["Leftovers (1)", "Jane Doe"])
 }
 
 test "a leftover can be moved to a field, or dropped" {
   var clerk = Clerk()
-  clerk.paste("{janes_text}\nBlue Bakery\njane@example.com\nand Sons")
+  clerk.paste("{jane_in_full}\nBlue Bakery\njane@example.com\nand Sons")
   expect clerk.sees(["Leftovers (3)", "Blue Bakery", "jane@example.com", "and Sons"])
   clerk.press("{down.repeat(10)}\r{down}\r{delete}\r{down}\r{delete}\r")
   expect clerk.app.form.entry == Contact { ..jane(), company: "Blue Bakery and Sons" }
@@ -188,7 +190,7 @@ fn label_file(number: Str) -> Text? { Fs.files.get("book/labels/{number}.txt")?.
 
 test "saving keeps the contact with its leftovers, prints its label and clears the form" {
   var clerk = Clerk()
-  clerk.paste("{janes_text}\njane@example.com")
+  clerk.paste("{jane_in_full}\njane@example.com")
   clerk.press(ctrl_s)
   expect saved() == [Contact { ..jane(), leftovers: ["jane@example.com"] }]
   expect label_file("0001") == "Jane Doe\n12 Main Street Apt 4\nSpringfield, IL 62704\n"
@@ -201,13 +203,13 @@ test "saving keeps the contact with its leftovers, prints its label and clears t
 }
 
 test "a field that isn't on the label is saved all the same" {
-  var clerk = clerk_with_jane()
+  var clerk = clerk_with_jane_in_form()
   clerk.press("{f2}germany\r{ctrl_s}")
   expect saved() == [Contact { ..jane(), country: "Germany" }]
 }
 
 test "text in the paste box is sorted and shown before it's saved" {
-  var clerk = clerk_with_jane()
+  var clerk = clerk_with_jane_in_form()
   clerk.press("ring twice!{ctrl_s}")
   expect saved().is_empty() and clerk.app.form.entry.leftovers == ["ring twice!"]
 }
@@ -223,7 +225,7 @@ test "a contact needs a name, and a label needs an address" {
 }
 
 test "if the disk is full, the form is kept so that it can be saved later" {
-  var clerk = clerk_with_jane()
+  var clerk = clerk_with_jane_in_form()
   Fs.free_bytes = 0
   clerk.press(ctrl_s)
   expect clerk.app.form.entry == jane() and clerk.sees(["Not saved"])
@@ -233,24 +235,22 @@ test "if the disk is full, the form is kept so that it can be saved later" {
 }
 
 test "a contacts file that has been damaged isn't overwritten" {
-  var clerk = clerk_with_jane()
+  var clerk = clerk_with_jane_in_form()
   Fs.files["book/contacts.json"] = copy "oops".bytes
   clerk.press(ctrl_s)
   expect Fs.files["book/contacts.json"] == "oops" and clerk.sees(["Not saved", "damaged"])
 }
 
-const janes_typo = "Jane Deo\n12 Main St #4\nSpringfeld IL 62704\n217-555-0199"
-
 // Jane is saved, and the form has this text.
 fn clerk_after_jane(pasted: Str) -> Clerk {
-  var clerk = clerk_with_jane()
+  var clerk = clerk_with_jane_in_form()
   clerk.press(ctrl_s)
   clerk.paste(pasted)
   clerk
 }
 
 test "a likely duplicate is merged field by field, once that's confirmed" {
-  var clerk = clerk_after_jane(janes_typo)
+  var clerk = clerk_after_jane(jane_misspelled)
   expect clerk.sees(["It looks like contact 1"])
   clerk.press(ctrl_s)
   expect clerk.sees(["Like name, similar address.", "(*) Jane Doe", "( ) Jane Deo"])
@@ -272,7 +272,7 @@ test "a likely duplicate is merged field by field, once that's confirmed" {
 }
 
 test "backing out of a merge changes neither the contact nor the form" {
-  var clerk = clerk_after_jane(janes_typo)
+  var clerk = clerk_after_jane(jane_misspelled)
   form = clerk.app.form
   clerk.press("{ctrl_s}{down}{right}y\r{escape}")
   expect clerk.sees(["(*) Jane Deo"])
@@ -281,7 +281,7 @@ test "backing out of a merge changes neither the contact nor the form" {
 }
 
 test "a likely duplicate can be saved as new, and then either can be merged into" {
-  var clerk = clerk_after_jane(janes_typo)
+  var clerk = clerk_after_jane(jane_misspelled)
   clerk.press("{ctrl_s}n")
   expect saved().map(contact => contact.name) == ["Jane Doe", "Jane Deo"]
 
@@ -293,7 +293,7 @@ test "a likely duplicate can be saved as new, and then either can be merged into
 }
 
 test "another apartment is saved as another contact, and the clerk is told" {
-  var clerk = clerk_after_jane(janes_text.replace("Apt 4", "Apt 5"))
+  var clerk = clerk_after_jane(jane_in_full.replace("Apt 4", "Apt 5"))
   expect clerk.sees(["Contact 1 has a like name"])
   clerk.press(ctrl_s)
   expect saved() == [jane(), Contact { ..jane(), apartment: "Apt 5" }]
@@ -306,9 +306,9 @@ test "a merge can't leave a contact with no name" {
 }
 
 test "a merge is refused if a colleague has changed the contact meanwhile" {
-  var first = clerk_after_jane(janes_typo), second = Clerk()
+  var first = clerk_after_jane(jane_misspelled), second = Clerk()
   first.press("{ctrl_s}{down}{right}\r")
-  second.paste("Company: Acme\n{janes_text}")
+  second.paste("Company: Acme\n{jane_in_full}")
   second.press("{ctrl_s}\ry")
   first.press("y")
   expect saved() == [Contact { ..jane(), company: "Acme" }]
@@ -316,7 +316,7 @@ test "a merge is refused if a colleague has changed the contact meanwhile" {
 }
 
 test "a duplicate that a colleague saves during a review is shown too" {
-  var first = clerk_after_jane(janes_typo), second = clerk_with_jane()
+  var first = clerk_after_jane(jane_misspelled), second = clerk_with_jane_in_form()
   first.press(ctrl_s)
   second.press("{ctrl_s}n")
   first.press("n")
@@ -324,20 +324,20 @@ test "a duplicate that a colleague saves during a review is shown too" {
 }
 
 test "an edited template changes the form and the label, now and after a restart" {
-  var clerk = clerk_with_jane()
+  var clerk = clerk_with_jane_in_form()
   clerk.press(f4)
   expect clerk.sees(["Template for United States", "also called", `label = {name}`])
   clerk.press(`label = Tel. {phone}` + "\r{ctrl_s}")
   expect clerk.app.form.entry == jane() and clerk.sees(["Phone", "Name", "Saved the template"])
 
-  var later = clerk_with_jane()
+  var later = clerk_with_jane_in_form()
   later.press(ctrl_s)
   expect label_file("0001")
     == "Tel. 217-555-0134\nJane Doe\n12 Main Street Apt 4\nSpringfield, IL 62704\n"
 }
 
 test "a template with a mistake isn't saved" {
-  var clerk = clerk_with_jane()
+  var clerk = clerk_with_jane_in_form()
   before = Fs.files["book/countries/United States.txt"]
   clerk.press("{f4}oops\r{ctrl_s}")
   expect clerk.sees(["oops", "Not saved: line 1"])
@@ -380,7 +380,7 @@ test "a contact can be looked up, and its label printed again" {
 }
 
 test "if only the label fails, the clerk is told that the contact is saved" {
-  var clerk = clerk_with_jane()
+  var clerk = clerk_with_jane_in_form()
   Fs.files["book/labels"] = []
   clerk.press(ctrl_s)
   expect saved() == [jane()] and clerk.sees(["Saved as contact 1. No label was printed"])
@@ -418,7 +418,7 @@ test "whatever is pressed, only a yes in a dialog changes a saved contact" (
   rows: u8,
 ) {
   run_as_written()
-  var clerk = clerk_after_jane(janes_typo)
+  var clerk = clerk_after_jane(jane_misspelled)
   clerk.undoable = LastSave {
     seen: Seen { position: 0, saved: jane() },
     revision: 0,
@@ -506,18 +506,16 @@ fn Clerk.offered(self) -> List<Int> {
   review.duplicates.map(found => book.number(found.position))
 }
 
-fn sophie_at(street: Str) -> Text { "Sophie Tremblay\n{street}\nVancouver BC V6Z 1L2" }
-
 test "an apartment and a house number with a dash between them aren't a phone" {
   var clerk = Clerk()
-  clerk.save(sophie_at("302-1450 Granville St"))
+  clerk.save(sophie_with_street("302-1450 Granville St"))
   expect saved()[0].phone == ""
   expect label_file("0001")
     == "Sophie Tremblay\n302-1450 Granville St\nVANCOUVER BC  V6Z 1L2\nCANADA\n"
 
-  clerk.save(sophie_at("507-1450 Granville St"))
+  clerk.save(sophie_with_street("507-1450 Granville St"))
   expect clerk.sees(["Saved as contact 2."])
-  clerk.save(sophie_at("1450 Granville Street Apt 302"))
+  clerk.save(sophie_with_street("1450 Granville Street Apt 302"))
   expect clerk.offered() == [1]
 }
 
@@ -535,10 +533,6 @@ test "there may be spaces around that dash" {
   expect clerk.offered() == [1]
 }
 
-fn order_form(third_line: Str) -> Text {
-  "Name: Jane Doe\nAddress: 12 Main St\n{third_line}\nCity: Springfield\nState: IL\nZip: 62704"
-}
-
 test "an order form's apartment is on the label" {
   var clerk = Clerk()
   clerk.save(order_form("Apt/Suite: 4"))
@@ -548,21 +542,19 @@ test "an order form's apartment is on the label" {
   expect label_file("0002") == "Jane Doe\n12 Main St Apt 5\nSpringfield, IL 62704\n"
 }
 
-fn jane_in(place: Str) -> Text { "Jane Doe\n12 Main St\n{place}\nSpringfield IL 62704" }
-
 test "leftovers with different numbers are pointed out, and it isn't called the same address" {
   word = each("Space", "Appt")
   var clerk = Clerk()
-  clerk.save(jane_in("{word} 14"))
-  clerk.save(jane_in("{word} 15"))
+  clerk.save(jane_with_third_line("{word} 14"))
+  clerk.save(jane_with_third_line("{word} 15"))
   expect clerk.offered() == [1] and not clerk.screen.contains("same address")
   expect clerk.sees(["leftovers differ", "Saved as contact 1: {word} 14", "In the form: {word} 15"])
 }
 
 test "with the same leftovers it's the same address" {
   var clerk = Clerk()
-  clerk.save(jane_in("Space 14"))
-  clerk.save(jane_in("Space 14"))
+  clerk.save(jane_with_third_line("Space 14"))
+  clerk.save(jane_with_third_line("Space 14"))
   expect clerk.sees(["Like name, same address."]) and not clerk.screen.contains("differ")
 }
 
@@ -583,11 +575,9 @@ test "the leftovers that differ are in sight among many others, and so is every 
   expect clerk.sees(["contact 1: Space 14", "form: Space 15", "Country", "Phone"])
 }
 
-const marcos_text = "Marco Rossi\nVia Roma 10\n20121 Milano\nItaly"
-
 test "a country with no template has to be added before its customer is saved" {
   var clerk = Clerk()
-  clerk.paste(marcos_text)
+  clerk.paste(marco_in_italy)
   form = clerk.app.form
   clerk.press(ctrl_s)
   expect saved() == [] and label_file("0001") is none and clerk.app.form == form
@@ -611,7 +601,7 @@ test "a country's name stops nothing in a field, or once it's dropped" {
 test "nothing is saved or offered while a leftover names another country" {
   name = each("Spain", "New Zealand", "Canada", "Scotland", "Côte d'Ivoire", "Trinidad and Tobago")
   leftover = each(Text(name), name.upper_ascii(), "country: {name.lower_ascii()}")
-  var clerk = clerk_after_jane(each(janes_typo, "Al Roe\n9 Oak Rd\nSalem OR 97301"))
+  var clerk = clerk_after_jane(each(jane_misspelled, "Al Roe\n9 Oak Rd\nSalem OR 97301"))
   clerk.app.form.entry.leftovers = ["Thanks!", leftover]
   form = clerk.app.form
   clerk.press(ctrl_s)
@@ -621,7 +611,7 @@ test "nothing is saved or offered while a leftover names another country" {
 
 test "a merge moves a contact that was saved under the wrong country" {
   var clerk = Clerk()
-  clerk.paste(marcos_text)
+  clerk.paste(marco_in_italy)
   add_to_book(clerk.app.form.entry)
   clerk.press("{f2}Italy\r{ctrl_s}{ctrl_s}\ry")
   expect saved().size == 1 and label_file("0001")?.ends_with("\nITALY\n") == true
@@ -642,7 +632,7 @@ test "nor are they kept when one line is pasted into a field" {
 }
 
 test "the leftovers are checked again as a merge is made" {
-  var clerk = clerk_after_jane(janes_typo)
+  var clerk = clerk_after_jane(jane_misspelled)
   clerk.press("{ctrl_s}{down}{right}\r")
   clerk.app.form.entry.leftovers = ["Canada"]
   clerk.press("y")
@@ -700,14 +690,14 @@ test "a contacts file that can't be read isn't taken for an empty one" {
 }
 
 test "nothing is saved while a colleague keeps the folder locked" {
-  var clerk = clerk_with_jane()
+  var clerk = clerk_with_jane_in_form()
   _lock = io.lock("book/")
   clerk.press(ctrl_s)
   expect saved() == [] and clerk.app.form.entry == jane() and clerk.sees(["Not saved"])
 }
 
 test "no label is printed while a colleague keeps the folder locked" {
-  var clerk = clerk_with_jane()
+  var clerk = clerk_with_jane_in_form()
   clerk.press("{ctrl_s}{f3}")
   io.remove("book/labels/0001.txt")
   _lock = io.lock("book/")
@@ -717,19 +707,19 @@ test "no label is printed while a colleague keeps the folder locked" {
 
 test "a floor that's spelled out is on the label, and the next floor is another address" {
   var clerk = Clerk()
-  clerk.save(jane_in("Second Floor"))
+  clerk.save(jane_with_third_line("Second Floor"))
   expect label_file("0001") == "Jane Doe\n12 Main St Second Floor\nSpringfield, IL 62704\n"
-  clerk.save(jane_in("Third Floor"))
+  clerk.save(jane_with_third_line("Third Floor"))
   expect clerk.sees(["Saved as contact 2."])
-  clerk.save(jane_in("2nd floor"))
+  clerk.save(jane_with_third_line("2nd floor"))
   expect clerk.offered() == [1]
 }
 
 test "the end of an apartment is on the label, though it has no digit" {
   var clerk = Clerk()
-  clerk.save(jane_in("Apt 4 East"))
+  clerk.save(jane_with_third_line("Apt 4 East"))
   expect label_file("0001") == "Jane Doe\n12 Main St Apt 4 East\nSpringfield, IL 62704\n"
-  clerk.save(jane_in("Apt 4 West"))
+  clerk.save(jane_with_third_line("Apt 4 West"))
   expect clerk.sees(["Saved as contact 2."])
 }
 
@@ -745,15 +735,15 @@ test "two suites aren't the same address when they're written after the company"
 
 test "Apt 101-1020 isn't a phone" {
   var clerk = Clerk()
-  clerk.save(jane_in("Apt 101-1020"))
+  clerk.save(jane_with_third_line("Apt 101-1020"))
   expect label_file("0001") == "Jane Doe\n12 Main St Apt 101-1020\nSpringfield, IL 62704\n"
-  clerk.save(jane_in("Apt 102-1020"))
+  clerk.save(jane_with_third_line("Apt 102-1020"))
   expect clerk.sees(["Saved as contact 2."])
 }
 
 test "a customer's second order is offered as a duplicate, whatever its tracking number" {
   var clerk = Clerk()
-  for number in ["1Z111", "1Z222"] { clerk.save("{janes_text}\nTracking number: {number}") }
+  for number in ["1Z111", "1Z222"] { clerk.save("{jane_in_full}\nTracking number: {number}") }
   expect clerk.offered() == [1] and clerk.sees(["The leftovers differ"])
 }
 
@@ -775,10 +765,10 @@ test "a street that's merged into a contact who had none brings its town" {
 
 test "a merge adds the apartment to a contact who only had it as a leftover" {
   var clerk = Clerk()
-  clerk.paste(jane_in(""))
+  clerk.paste(jane_with_third_line(""))
   clerk.app.form.entry.leftovers = ["Address line 2: Apt 4"]
   clerk.press(ctrl_s)
-  clerk.save(jane_in("Apt 4"))
+  clerk.save(jane_with_third_line("Apt 4"))
   clerk.press("\ry")
   expect label_file("0001") == "Jane Doe\n12 Main St Apt 4\nSpringfield, IL 62704\n"
 }
@@ -846,10 +836,6 @@ test "a slip in the house number isn't called a different apartment" {
   expect clerk.sees(["Like name, same phone, but not the same address."])
 }
 
-fn janes_lines(third_line: Str) -> Text {
-  order_form(third_line).replace("Address:", "Address line 1:")
-}
-
 test "an order form's two address lines are on the label" {
   (third_line, printed, leftovers) = each(
     ("Address line 2: Apt 4", "12 Main St Apt 4", ""),
@@ -858,28 +844,28 @@ test "an order form's two address lines are on the label" {
     ("Address line 2:", "12 Main St", ""),
   )
   var clerk = Clerk()
-  clerk.save(janes_lines(third_line))
+  clerk.save(order_form_with_line_1(third_line))
   expect label_file("0001") == "Jane Doe\n{printed}\nSpringfield, IL 62704\n"
   expect saved()[0].street == "12 Main St" and saved()[0].leftovers.join("|") == leftovers
 }
 
 test "captions that give two names for a field are read" {
   var clerk = Clerk()
-  order = janes_lines("Address line 2: Apt 4")
+  order = order_form_with_line_1("Address line 2: Apt 4")
     .replace("State:", "State/Province:")
     .replace("Zip:", "ZIP/Postal code:")
   clerk.save("{order}\nCountry/Region: United States")
   expect label_file("0001") == "Jane Doe\n12 Main St Apt 4\nSpringfield, IL 62704\n"
   expect saved()[0].leftovers == []
 
-  clerk.save(marcos_text.replace("Italy", "Country/Region: Italy"))
+  clerk.save(marco_in_italy.replace("Italy", "Country/Region: Italy"))
   expect saved().size == 1 and label_file("0002") is none
   expect clerk.sees(["Not saved: a leftover names Italy."])
 }
 
 test "N/A isn't printed as the apartment" {
   var clerk = Clerk()
-  clerk.save(jane_in("Apt/Suite: N/A"))
+  clerk.save(jane_with_third_line("Apt/Suite: N/A"))
   expect label_file("0001") == "Jane Doe\n12 Main St\nSpringfield, IL 62704\n"
   expect saved()[0].apartment == "" and saved()[0].leftovers == ["N/A"]
 }
@@ -888,19 +874,17 @@ test "a floor's caption and further apartment captions are on the label" {
   (captioned, apartment) =
     each(("Floor: 3", "Floor 3"), ("Suite: 4\nFloor: 3\nRoom: 2", "Suite 4, Floor 3, Room 2"))
   var clerk = Clerk()
-  clerk.save(jane_in(captioned))
+  clerk.save(jane_with_third_line(captioned))
   expect label_file("0001") == "Jane Doe\n12 Main St {apartment}\nSpringfield, IL 62704\n"
   expect saved()[0].apartment == apartment and saved()[0].leftovers == []
 }
 
-fn jane_of(company: Str) -> Text { "Jane Doe\n{company}\n12 High Street\nLondon\nN1 9GU" }
-
 test "words that may be different apartments are pointed out, though they have no digit" {
   (layout, first, second) = each(
-    (jane_in("?"), "Upstairs", "Downstairs"),
-    (jane_in("?"), "Space A", "Space B"),
-    (jane_of("?"), "Garden Flat", "Attic Flat"),
-    (sophie_at("? - 1450 Oak St"), "UPH", "LPH"),
+    (jane_with_third_line("?"), "Upstairs", "Downstairs"),
+    (jane_with_third_line("?"), "Space A", "Space B"),
+    ("Jane Doe\n?\n12 High Street\nLondon\nN1 9GU", "Garden Flat", "Attic Flat"),
+    (sophie_with_street("? - 1450 Oak St"), "UPH", "LPH"),
   )
   var clerk = Clerk()
   for place in [first, second] { clerk.save(layout.replace("?", place)) }
@@ -910,8 +894,8 @@ test "words that may be different apartments are pointed out, though they have n
 
 test "with the same such words, or none on one side, it's the same address" {
   var clerk = Clerk()
-  clerk.save(jane_in("Upstairs"))
-  clerk.save(jane_in(each("UPSTAIRS.", "")))
+  clerk.save(jane_with_third_line("Upstairs"))
+  clerk.save(jane_with_third_line(each("UPSTAIRS.", "")))
   expect clerk.sees(["Like name, same address."]) and not clerk.screen.contains("differ")
 }
 
@@ -928,10 +912,10 @@ test "the words that differ are in sight among many numbers, and so is every fie
 
 test "Lot 4 Unit 2 isn't Unit 4 Lot 2, but it's Lot 4 Apt 2" {
   var clerk = Clerk()
-  clerk.save(jane_in("Lot 4 Unit 2"))
-  clerk.save(jane_in("Unit 4 Lot 2"))
+  clerk.save(jane_with_third_line("Lot 4 Unit 2"))
+  clerk.save(jane_with_third_line("Unit 4 Lot 2"))
   expect clerk.offered() == [] and clerk.sees(["Saved as contact 2.", "a different apartment"])
-  clerk.save(jane_in("Lot 4 Apt 2"))
+  clerk.save(jane_with_third_line("Lot 4 Apt 2"))
   expect clerk.offered() == [1] and clerk.sees(["Like name, same address."])
 }
 
@@ -961,13 +945,11 @@ test "Austria doesn't take Berlin once it's been copied from Germany" {
   expect later.app.form.entry.country == name and later.sees(["Sorted for {name}"])
 }
 
-const bobs_text = "Bob Lane\n9 Oak Ave\nSalem, OR 97301"
-
 // Contact 1 is Jane Doe and contact 2 is Bob Lane, and the program has been started since.
 fn clerk_with_two() -> Clerk {
   var earlier = Clerk()
   earlier.save("Jane Doe\n12 Main St Apt 4\nSpringfield, IL 62704\n217-555-0134\nRing twice")
-  earlier.save(bobs_text)
+  earlier.save(plain_bob)
   Clerk()
 }
 
@@ -1036,14 +1018,14 @@ test "a removed contact leaves nothing behind, and its number isn't given out ag
   later.press(f3)
   expect later.sees(["Contacts (1 of 1)", "1  Jane Doe"]) and not is_in_a_file("Bob Lane")
   later.press(escape)
-  later.save(bobs_text)
-  expect later.sees(["Saved as contact 4."]) and label_file("0004") == "{bobs_text}\n"
+  later.save(plain_bob)
+  expect later.sees(["Saved as contact 4."]) and label_file("0004") == "{plain_bob}\n"
 }
 
 test "a removed contact isn't mentioned as a neighbor" {
   var clerk = clerk_with_three()
   for number in [1, 3] { clerk.remove(number) }
-  clerk.paste(jane_in("Apt 6"))
+  clerk.paste(jane_with_third_line("Apt 6"))
   expect not clerk.screen.contains("like name")
 }
 
@@ -1063,7 +1045,7 @@ test "a contact can be removed before any label has been printed" {
 }
 
 test "all of a long contact can be read before it's removed" {
-  var clerk = clerk_with_jane()
+  var clerk = clerk_with_jane_in_form()
   notes = List.filled_by(300, index => "Order{index}.")
   clerk.app.form.entry.leftovers = notes[..30] + [notes[30..].join(" ")]
   clerk.press("{ctrl_s}{f3}{f8}")
@@ -1074,7 +1056,7 @@ test "a removal is refused if a colleague has changed the contact since it was s
   var first = clerk_with_three(), second = Clerk()
   first.choose(2)
   first.press(f8)
-  second.save("{bobs_text}\n503-555-0101")
+  second.save("{plain_bob}\n503-555-0101")
   second.press("\ry")
   first.press("y")
   expect saved_numbers() == [1, 2, 3] and label_file("0002") is not none
@@ -1089,7 +1071,7 @@ test "an old list neither removes another contact nor brings a label back" {
   first.choose(3)
   first.press(before)
   second.remove(3)
-  second.save(sophie_at("1450 Granville St"))
+  second.save(sophie_with_street("1450 Granville St"))
   first.press(after)
   expect saved_numbers() == [1, 2, 4] and label_file("0003") is none
   expect first.sees(["that contact has just been removed."]) and not first.screen.contains("Apt 5")
@@ -1217,13 +1199,13 @@ test "a contact is opened as it's saved now, however old the list or the questio
 }
 
 // Contact 1 is Jane, saved under this country's name.
-fn clerk_with_jane_of(country: Str) -> Clerk {
+fn clerk_with_jane_saved_under(country: Str) -> Clerk {
   add_to_book(Contact { ..jane(), country })
   Clerk()
 }
 
 test "a contact whose country has no template isn't opened, but can be removed" {
-  var clerk = clerk_with_jane_of("Italy")
+  var clerk = clerk_with_jane_saved_under("Italy")
   clerk.open(1)
   expect clerk.sees(["Not opened: Italy has no template."])
     and clerk.app.form == Form("United States")
@@ -1232,19 +1214,19 @@ test "a contact whose country has no template isn't opened, but can be removed" 
 }
 
 test "a contact that's saved under a template's other name opens on that template" {
-  var clerk = clerk_with_jane_of("Deutschland")
+  var clerk = clerk_with_jane_saved_under("Deutschland")
   clerk.open(1)
   clerk.press(ctrl_s)
   expect clerk.sees(["Save 1 change", "Country: Deutschland → Germany"])
 }
 
 test "opening a contact on such a template isn't the clerk's change, or a colleague's" {
-  var clerk = clerk_with_jane_of("Deutschland")
+  var clerk = clerk_with_jane_saved_under("Deutschland")
   clerk.open(1)
   clerk.press(ctrl_n)
   expect clerk.has_blank_form()
 
-  clerk.save(janes_text)
+  clerk.save(jane_in_full)
   clerk.press("n")
   clerk.open(1)
   clerk.press("{ctrl_s}\r")
@@ -1283,7 +1265,7 @@ test "all of a long list of changes can be read" {
 test "a paste isn't compared with the opened contact" {
   var clerk = clerk_with_three()
   clerk.open(2)
-  clerk.paste(bobs_text)
+  clerk.paste(plain_bob)
   expect clerk.app.notice == :info("Sorted for United States, with 0 leftovers.")
 }
 
@@ -1370,7 +1352,7 @@ test "a duplicate that a colleague saves while the changes are listed is shown" 
   first.open(2)
   first.retype(:street, "19 Oak Ave")
   first.press(ctrl_s)
-  second.save(bobs_text.replace("9 Oak", "19 Oak"))
+  second.save(plain_bob.replace("9 Oak", "19 Oak"))
   first.press("y")
   expect first.offered() == [4] and saved_as(2)?.street == "9 Oak Ave"
   first.press("ny")
@@ -1409,7 +1391,7 @@ test "a contact that loses its address loses its label, and still needs a name" 
 }
 
 test "F6 does nothing to a new contact's form" {
-  var clerk = clerk_with_jane()
+  var clerk = clerk_with_jane_in_form()
   clerk.press(f6)
   expect clerk.app.form.entry == jane() and not clerk.screen.contains("F6")
 }
@@ -1510,7 +1492,7 @@ fn Clerk.start(edit self, job: Job) {
 
   if job is :add(drawn) | :correct(_, drawn) and @app.screen is :form {
     @press_and_check(f6)
-    @paste(if drawn % 4 == 3 { "Jane Doe" } else { jane_in("Apt {4 + drawn % 4}") })
+    @paste(if drawn % 4 == 3 { "Jane Doe" } else { jane_with_third_line("Apt {4 + drawn % 4}") })
   }
 
   @press_and_check(ctrl_s)
@@ -1534,12 +1516,12 @@ test "whatever two clerks do, only what's confirmed happens, and the labels matc
   }
 }
 
-const anns_text = "Ann Reed\n5 Elm St\nSalem, OR 97301\nLeave at door"
+const ann_with_remark = "{plain_ann}\nLeave at door"
 
 // Ann Reed has just been saved, as contact 3.
 fn clerk_after_ann() -> Clerk {
   var clerk = clerk_with_two()
-  clerk.save(anns_text)
+  clerk.save(ann_with_remark)
   clerk
 }
 
@@ -1558,7 +1540,7 @@ test "there's nothing to undo at the start" {
 
 test "F7 and y take away an added contact and its label, and bring back the form" {
   var clerk = clerk_with_two()
-  clerk.paste(anns_text)
+  clerk.paste(ann_with_remark)
   form = clerk.app.form
   clerk.press(ctrl_s)
   files = Fs.files
@@ -1617,7 +1599,7 @@ test "undoing a merge brings back the contact, its label and the form" {
     "Leftover dropped: Ring twice",
   ])
   clerk.press("y")
-  expect Fs.files == files and label_file("0002") == "{bobs_text}\n"
+  expect Fs.files == files and label_file("0002") == "{plain_bob}\n"
   expect clerk.app.form == form and not clerk.screen.contains("Editing")
   expect clerk.sees(["9 Oak Avenue"]) and clerk.sees(["Ring twice", "503-555-0101"])
   clerk.press(ctrl_s)
@@ -1627,7 +1609,7 @@ test "undoing a merge brings back the contact, its label and the form" {
 test "a merge that changed nothing is still the last save" {
   var clerk = clerk_after_ann()
   files = Fs.files
-  clerk.save(bobs_text)
+  clerk.save(plain_bob)
   clerk.press("\ry{f7}")
   expect clerk.sees(["Bob Lane", "Contact 2 will stay as it is"])
   clerk.press("y")
@@ -1657,16 +1639,16 @@ test "an undo brings back a label that the save deleted" {
   clerk.press("{f6}{ctrl_s}y")
   expect label_file("0002") is none
   clerk.press("{f7}y")
-  expect label_file("0002") == "{bobs_text}\n"
+  expect label_file("0002") == "{plain_bob}\n"
 }
 
 test "an undo deletes the label of a contact that had no address" {
   var clerk = Clerk()
   clerk.retype(:person, "Bob Lane")
   clerk.press(ctrl_s)
-  clerk.save(bobs_text)
+  clerk.save(plain_bob)
   clerk.press("\ry")
-  expect label_file("0001") == "{bobs_text}\n"
+  expect label_file("0001") == "{plain_bob}\n"
   clerk.press("{f7}y")
   expect label_file("0001") is none and clerk.sees(["Undone", "Its old label was deleted."])
 }
@@ -1741,7 +1723,7 @@ test "each clerk undoes their own last save, and keeps what the other has saved"
   second.correct(3, :company, "Acme")
   first.press(f7)
   second.press("{f7}y{ctrl_n}y")
-  second.save(sophie_at("1450 Granville St"))
+  second.save(sophie_with_street("1450 Granville St"))
   first.press("{f7}y")
   expect saved_numbers() == [1, 2, 4] and first.app.form.entry.name == "Ann Reed"
 }
@@ -1785,7 +1767,7 @@ test "an undo gives back a country that has no template, and a leftover that nam
   add_to_book(Contact { ..jane(), country: "Italy", leftovers: ["Spain"] })
   var clerk = Clerk()
   before = saved()
-  clerk.save(janes_text)
+  clerk.save(jane_in_full)
   clerk.press("{right}\ry")
   expect label_file("0001") is not none
   clerk.press("{f7}y")
@@ -1826,13 +1808,11 @@ test "whichever disk call fails, an undo gives the form back or changes nothing"
   if saved() == before {
     expect clerk.sees(["Not undone", "F7 undo"]) and label_file(number) == printed
   } else {
-    expected: Text? = if number == "0002" { "{bobs_text}\n" } else { none }
+    expected: Text? = if number == "0002" { "{plain_bob}\n" } else { none }
     expect clerk.app.form.entry.name == name and not clerk.screen.contains("F7")
     expect label_file(number) == expected or clerk.sees(["{number}.txt is out of date"])
   }
 }
-
-const plain_ann = "Ann Reed\n5 Elm St\nSalem, OR 97301"
 
 test "an undo is refused once a colleague has joined or merged a customer into the contact" {
   (before, after) = each(("", f7), (f7, "y"))
@@ -1860,7 +1840,7 @@ test "it isn't refused if they only print the label, or merge into another conta
   colleague.choose(3)
   colleague.press("\r{escape}")
   expect colleague.sees(["labels/0003.txt"])
-  colleague.save(bobs_text)
+  colleague.save(plain_bob)
   colleague.press("\ry")
   expect colleague.sees(["Merged into contact 2"])
   clerk.press("{f7}y")
@@ -1930,8 +1910,6 @@ test "an undo is made just when nobody has been told of a later save that still 
   }
 }
 
-fn jane_at(street: Str) -> Text { "Jane Doe\n{street}\nSalem, OR 97301" }
-
 // The first text is saved as contact 1, and Ctrl-S has been pressed on the second.
 fn clerk_after_both(first: Str, second: Str) -> Clerk {
   var clerk = Clerk()
@@ -1941,16 +1919,16 @@ fn clerk_after_both(first: Str, second: Str) -> Clerk {
 
 test "an apartment's name may be joined to its word" {
   street = each("12 Main St Apt.", "12 Main St Unit-")
-  var clerk = clerk_after_both(jane_at("{street}PHA"), jane_at("{street}PHB"))
+  var clerk = clerk_after_both(jane_with_street("{street}PHA"), jane_with_street("{street}PHB"))
   expect clerk.sees(["Saved as contact 2.", "a different apartment"])
-  clerk.save(jane_at("12 Main St Apt PHA"))
+  clerk.save(jane_with_street("12 Main St Apt PHA"))
   expect clerk.offered() == [1] and clerk.sees(["Like name, same address."])
 }
 
 test "a street or a town that's written with other letters is only a similar address" {
   (first, second) = each(
-    (jane_at("12 Main St PHA"), jane_at("12 Main St PHB")),
-    (jane_at("12 Maple St"), jane_at("12 Mapel St")),
+    (jane_with_street("12 Main St PHA"), jane_with_street("12 Main St PHB")),
+    (jane_with_street("12 Maple St"), jane_with_street("12 Mapel St")),
     (
       "Jane Doe\n12 Main St Upstairs Salem OR 97301",
       "Jane Doe\n12 Main St Downstairs Salem OR 97301",
@@ -1963,15 +1941,14 @@ test "a street or a town that's written with other letters is only a similar add
 
 test "capitals, punctuation and abbreviations leave it the same address" {
   shouted = "Jane Doe\n12 MAIN STREET.\nSALEM, Oregon 97301"
-  expect clerk_after_both(jane_at("12 Main St"), shouted).sees(["Like name, same address."])
+  expect clerk_after_both(jane_with_street("12 Main St"), shouted)
+    .sees(["Like name, same address."])
 }
 
 // The second line of contact 1's label.
 fn street_line() -> Text? {
   (try label_file("0001")).lines().get(1).map(line => Text(line))
 }
-
-const plain_jane = jane_at("12 Main St")
 
 test "a remark below the address is left over whole" {
   remark = each(
@@ -1999,18 +1976,18 @@ test "a line below the address still gives the apartment that it starts with" {
 }
 
 test "a remark hides no duplicate" {
-  text = jane_at("12 Main St Apt 4")
+  text = jane_with_street("12 Main St Apt 4")
   expect clerk_after_both(text, "{text}\nNo PO boxes please").offered() == [1]
 }
 
-const weis_text = "Wei Chen\n8500 No. 3 Rd\nRichmond BC V6Y 2E3"
+const wei_in_no_3_road = "Wei Chen\n8500 No. 3 Rd\nRichmond BC V6Y 2E3"
 
 test "a street whose name has an apartment or floor word is printed as it's written" {
   text = each(
-    weis_text,
+    wei_in_no_3_road,
     "Luc Roy\n12 avenue de la Porte de Clichy\n75017 Paris",
     "Ann Lee\n58 Upper Ground\nLondon\nSE1 9PX",
-    jane_at("12 Lower 5th St"),
+    jane_with_street("12 Lower 5th St"),
   )
   var clerk = Clerk()
   clerk.save(text)
@@ -2019,21 +1996,19 @@ test "a street whose name has an apartment or floor word is printed as it's writ
 }
 
 test "another house in such a street is another address" {
-  clerk = clerk_after_both(weis_text, weis_text.replace("8500", "9100"))
+  clerk = clerk_after_both(wei_in_no_3_road, wei_in_no_3_road.replace("8500", "9100"))
   expect clerk.sees(["Saved as contact 2."]) and not clerk.screen.contains("different apartment")
 }
 
 test "those words still give an apartment after the street" {
   (text, apartment) = each(
-    (jane_at("12 Main St No. 3"), "No. 3"),
+    (jane_with_street("12 Main St No. 3"), "No. 3"),
     ("Luc Roy\n12 avenue de Clichy Porte 3\n75017 Paris", "Porte 3"),
   )
   var clerk = Clerk()
   clerk.paste(text)
   expect clerk.app.form.entry.apartment == apartment
 }
-
-fn jane_in_town(last_line: Str) -> Text { "Jane Doe\n12 Main St\n{last_line}" }
 
 test "a state that's written another way is on the label, with its town and its code" {
   (written, printed) = each(
@@ -2044,22 +2019,22 @@ test "a state that's written another way is on the label, with its town and its 
     ("Toronto, Ont. M5J 1A1", "TORONTO ONT.  M5J 1A1\nCANADA"),
   )
   var clerk = Clerk()
-  clerk.save(jane_in_town(written))
-  expect label_file("0001") == "{jane_in_town(printed)}\n" and saved()[0].leftovers == []
+  clerk.save(jane_with_town_line(written))
+  expect label_file("0001") == "{jane_with_town_line(printed)}\n" and saved()[0].leftovers == []
 }
 
 test "a province is kept as it's written" {
   var clerk = Clerk()
-  clerk.paste(jane_in_town("Toronto, Ont. M5J 1A1"))
+  clerk.paste(jane_with_town_line("Toronto, Ont. M5J 1A1"))
   entry = clerk.app.form.entry
   expect (entry.country, entry.town, entry.region) == ("Canada", "Toronto", "Ont.")
 }
 
 test "an apartment's comma isn't a town's, and a court isn't Connecticut" {
   var clerk = Clerk()
-  clerk.save(jane_in_town("Apt 4, Salem 97301"))
+  clerk.save(jane_with_town_line("Apt 4, Salem 97301"))
   expect (saved()[0].apartment, saved()[0].town, saved()[0].leftovers) == ("Apt 4", "Salem", [])
-  clerk.save(jane_at("12 Hartford Ct"))
+  clerk.save(jane_with_street("12 Hartford Ct"))
   expect (saved()[1].street, saved()[1].region) == ("12 Hartford Ct", "OR")
 }
 
@@ -2067,7 +2042,7 @@ const moved_bob = "Bob Lane\n77 New Rd\nPortland, OR 97201"
 
 test "a correction that's in the book stands, though the disk reports an error" {
   var clerk = Clerk()
-  clerk.save(bobs_text)
+  clerk.save(plain_bob)
   clerk.open(1)
   clerk.press(f6)
   clerk.save("77 New Rd\nPortland, OR 97201")
@@ -2085,7 +2060,7 @@ test "a correction that's in the book stands, though the disk reports an error" 
 
 test "so does a removal" {
   var clerk = Clerk()
-  clerk.save(bobs_text)
+  clerk.save(plain_bob)
   clerk.press("{f3}{f8}")
   Fs.syncs_before_failure = each(0..8)
   clerk.press("y")
@@ -2110,8 +2085,8 @@ table Change | done: Str               | refusal: Str {
 
 // Returns the key that makes the change. Each leaves some label out of date.
 fn Clerk.prepare(edit self, change: Change) -> Text {
-  @save(bobs_text)
-  @save("{bobs_text.replace("Ave", "Avenue")}\n503-555-0101")
+  @save(plain_bob)
+  @save("{plain_bob.replace("Ave", "Avenue")}\n503-555-0101")
   @press("n")
   match change {
     :adding => {
@@ -2127,7 +2102,7 @@ fn Clerk.prepare(edit self, change: Change) -> Text {
       )
     }
     :merging | :joining => {
-      if change == :joining { @open(2) } else { @paste(bobs_text.replace("Ave", "Av")) }
+      if change == :joining { @open(2) } else { @paste(plain_bob.replace("Ave", "Av")) }
       @press("{ctrl_s}{down}{down}{right}\r")
     }
     :removing => @press("{f3}{down}{f8}")
