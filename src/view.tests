@@ -1,4 +1,3 @@
-// A Session runs the view with no terminal.
 import io
 import system { FakeDisk }
 import ./customers {
@@ -6,63 +5,17 @@ import ./customers {
   marco_in_italy, order_form, order_form_with_line_1, plain_ann, plain_bob, plain_jane,
   sophie_with_street,
 }
+import ./driver {
+  Clerk, add_to_book, clerk_after_both, clerk_after_jane, clerk_joining, clerk_with_jane_in_form,
+  clerk_with_three, clerk_with_two, ctrl_n, ctrl_q, ctrl_r, ctrl_s, delete, down, escape, f2, f3,
+  f4, f5, f6, f7, f8, is_in_a_file, label_file, left, right, saved, saved_as, saved_numbers,
+  street_line, up, wrong_labels,
+}
 import ./form { Form }
 import ./helpers { built_in, jane }
 import ./store { Store }
 
 with Fs, Disk, FileInfo, FileControl = FakeDisk.new()
-
-const up = "\x1b[A"
-const down = "\x1b[B"
-const right = "\x1b[C"
-const left = "\x1b[D"
-const escape = "\x1b"
-const f2 = "\x1bOQ"
-const f3 = "\x1bOR"
-const f4 = "\x1bOS"
-const f5 = "\x1b[15~"
-const f6 = "\x1b[17~"
-const f7 = "\x1b[18~"
-const f8 = "\x1b[19~"
-const page_down = "\x1b[6~"
-const ctrl_n = "\x0e"
-const delete = "\x1b[3~"
-const ctrl_r = "\x12"
-const ctrl_s = "\x13"
-const ctrl_u = "\x15"
-const ctrl_q = "\x11"
-
-// `undoable` is what `press_and_check` expects F7 to undo, from the saves that it has watched.
-type Clerk { app: App, session: ui.Session, screen: Text = "", undoable: LastSave? = none }
-
-// This starts the program as main does, so it repairs any labels that are out of date.
-fn Clerk.new() -> Clerk {
-  var clerk = Clerk { app: App.start("book", "United States"), session: ui.Session.new((80, 24)) }
-  clerk.press("")
-  clerk
-}
-
-fn Clerk.press(edit self, keys: Str) {
-  @session.send_keys(keys)
-  frame = @session.render((edit provider) => with ui.View = edit provider { show(edit @app) })
-  @screen = frame.text()
-}
-
-fn Clerk.paste(edit self, text: Str) { @press("\x1b[200~{text.replace("\n", "\r")}\x1b[201~") }
-
-// Returns whether the screen has these texts, from top to bottom.
-fn Clerk.sees(self, texts: [Str]) -> Bool {
-  var rest = @screen[..]
-  for text in texts { rest = rest.cut_text(text).1 else return false }
-  true
-}
-
-fn clerk_with_jane_in_form() -> Clerk {
-  var clerk = Clerk()
-  clerk.app.form.entry = jane()
-  clerk.press("")
-  clerk
-}
 
 test "Enter, Tab and the arrows move through the fields, and the label follows" {
   var clerk = Clerk()
@@ -174,20 +127,6 @@ test "a paste picks its country, and can be sorted again for another without los
     == Contact { ..sorted, name: "Marie Roye", leftovers: ["Marie Roy", "Nord"] }
 }
 
-fn saved() -> List<Contact> {
-  Store.open("book").read_book().contacts.filter_map(place => place)
-}
-
-// Saves a contact that the form would refuse, and prints no label.
-fn add_to_book(contact: Contact) {
-  folder = Store.open("book")
-  var position: Size = 0
-  lock = folder.change_book((edit contacts) => { position = contacts.add(contact) })
-  folder.unmark(position, lock)
-}
-
-fn label_file(number: Str) -> Text? { Fs.files.get("book/labels/{number}.txt")?.utf8_lossy() }
-
 test "saving keeps the contact with its leftovers, prints its label and clears the form" {
   var clerk = Clerk()
   clerk.paste("{jane_in_full}\njane@example.com")
@@ -239,14 +178,6 @@ test "a contacts file that has been damaged isn't overwritten" {
   Fs.files["book/contacts.json"] = copy "oops".bytes
   clerk.press(ctrl_s)
   expect Fs.files["book/contacts.json"] == "oops" and clerk.sees(["Not saved", "damaged"])
-}
-
-// Jane is saved, and the form has this text.
-fn clerk_after_jane(pasted: Str) -> Clerk {
-  var clerk = clerk_with_jane_in_form()
-  clerk.press(ctrl_s)
-  clerk.paste(pasted)
-  clerk
 }
 
 test "a likely duplicate is merged field by field, once that's confirmed" {
@@ -418,29 +349,32 @@ test "whatever is pressed, only a yes in a dialog changes a saved contact" (
   rows: u8,
 ) {
   run_as_written()
-  var clerk = clerk_after_jane(jane_misspelled)
-  clerk.undoable = LastSave {
+  var watched = Watched { clerk: clerk_after_jane(jane_misspelled) }
+  watched.undoable = LastSave {
     seen: Seen { position: 0, saved: jane() },
     revision: 0,
     before: none,
     form: Form { entry: jane() },
   }
 
-  clerk.session.resize((columns % 100 + 1, rows % 30 + 1))
-  for step in steps.first_items(40) { clerk.press_and_check(step.keys) }
+  watched.clerk.session.resize((columns % 100 + 1, rows % 30 + 1))
+  for step in steps.first_items(40) { watched.press_and_check(step.keys) }
 }
+
+// `undoable` is what `press_and_check` expects F7 to undo, from the saves that it has watched.
+type Watched { clerk: Clerk, undoable: LastSave? = none }
 
 fn revision_at(position: Size) -> Int { Store.open("book").read_book().revision(position) }
 
 // The keys may only change what an open dialog names, and only if they're a y.
-fn Clerk.press_and_check(edit self, keys: Str) {
+fn Watched.press_and_check(edit self, keys: Str) {
   before = Store.open("book").read_book().contacts
-  (screen, form) = (@app.screen, @app.form)
+  (screen, form) = (@clerk.app.screen, @clerk.app.form)
   var confirmed = copy before, shown = List<Seen>(), is_saved_since = false
-  match @app.screen {
+  match @clerk.app.screen {
     :confirm_correction(correction) => {
       shown.push(correction.seen)
-      confirmed[correction.seen.position] = @app.form.entry.trimmed()
+      confirmed[correction.seen.position] = @clerk.app.form.entry.trimmed()
     }
     :confirm_removal(_, seen) => {
       shown.push(seen)
@@ -456,7 +390,7 @@ fn Clerk.press_and_check(edit self, keys: Str) {
       other = review.merge.duplicate
       shown.push(Seen { position: other.position, saved: other.saved })
       confirmed[other.position] = review.merge.merged()
-      if @app.form.opened is some(opened) {
+      if @clerk.app.form.opened is some(opened) {
         shown.push(opened.seen)
         confirmed[opened.seen.position] = none
       }
@@ -464,12 +398,12 @@ fn Clerk.press_and_check(edit self, keys: Str) {
     else => {}
   }
 
-  @press(keys)
+  @clerk.press(keys)
   after = Store.open("book").read_book().contacts
   is_made = keys == "y"
     and shown.all(seen => before[seen.position] == seen.saved)
     and not is_saved_since
-    and @app.screen is not :merge(_)
+    and @clerk.app.screen is not :merge(_)
   expect after.first_items(before.size) == if is_made { confirmed } else { before }
 
   if after.size > before.size {
@@ -480,7 +414,7 @@ fn Clerk.press_and_check(edit self, keys: Str) {
       form,
     }
   } else if is_made and shown.first() is some(changed) {
-    if screen is :confirm_undo(_) { expect @app.form == @undoable?.form }
+    if screen is :confirm_undo(_) { expect @clerk.app.form == @undoable?.form }
     @undoable = none
     if screen is not :confirm_undo(_) and shown.size == 1 and after[changed.position] is some(now) {
       @undoable = LastSave {
@@ -492,18 +426,7 @@ fn Clerk.press_and_check(edit self, keys: Str) {
     }
   }
 
-  expect (@app.last_save is none) == (@undoable is none)
-}
-
-fn Clerk.save(edit self, text: Str) {
-  @paste(text)
-  @press(ctrl_s)
-}
-
-// The numbers of the contacts that are being offered as duplicates.
-fn Clerk.offered(self) -> List<Int> {
-  :merge(review) = @app.screen else return []
-  review.duplicates.map(found => book.number(found.position))
+  expect (@clerk.app.last_save is none) == (@undoable is none)
 }
 
 test "an apartment and a house number with a dash between them aren't a phone" {
@@ -945,51 +868,6 @@ test "Austria doesn't take Berlin once it's been copied from Germany" {
   expect later.app.form.entry.country == name and later.sees(["Sorted for {name}"])
 }
 
-// Contact 1 is Jane Doe and contact 2 is Bob Lane, and the program has been started since.
-fn clerk_with_two() -> Clerk {
-  var earlier = Clerk()
-  earlier.save("Jane Doe\n12 Main St Apt 4\nSpringfield, IL 62704\n217-555-0134\nRing twice")
-  earlier.save(plain_bob)
-  Clerk()
-}
-
-// Contact 3 is another Jane Doe, in Apt 5.
-fn clerk_with_three() -> Clerk {
-  var clerk = clerk_with_two()
-  clerk.save("Jane Doe\n12 Main St Apt 5\nSpringfield, IL 62704")
-  clerk
-}
-
-fn saved_as(number: Int) -> Contact? { Store.open("book").read_book().get(number - 1) }
-
-fn saved_numbers() -> List<Int> {
-  contacts = Store.open("book").read_book().contacts
-  List.filled_by(contacts.size, at => at + 1).filter(number => contacts[number - 1] is not none)
-}
-
-fn is_in_a_file(text: Str) -> Bool { Fs.files.any((_, contents) => contents.contains(text)) }
-
-// Opens the list from the form, and goes down to this contact.
-fn Clerk.choose(edit self, number: Int) {
-  @press(f3 + down.repeat(saved_numbers().count(other => other > number)))
-}
-
-fn Clerk.remove(edit self, number: Int) {
-  @choose(number)
-  @press("{f8}y{escape}")
-}
-
-// Returns the texts that never come into sight as the dialog is paged through.
-fn Clerk.misses(edit self, texts: [Text]) -> List<Text> {
-  var missed = copy texts
-  for _ in 0..20 {
-    missed.retain(text => not @screen.contains(text))
-    @press(page_down)
-  }
-
-  missed
-}
-
 test "F8 shows the contact, and only y removes it" {
   var clerk = clerk_with_three()
   files = Fs.files
@@ -1091,36 +969,6 @@ test "the clerk is told of a removed contact's label that can't be deleted" {
   clerk.remove(2)
   expect saved_numbers() == [1, 3]
   expect clerk.sees(["Removed contact 2.", "book/labels/0002.txt is out of date"])
-}
-
-fn Clerk.open(edit self, number: Int) {
-  @choose(number)
-  @press(f5)
-}
-
-fn Clerk.go_to(edit self, control: Str) {
-  for _ in 0..12 {
-    if @session.focused_name() != control { @press("\t") }
-  }
-
-  expect @session.focused_name() == control
-}
-
-fn Clerk.retype(edit self, field: Field, value: Str) {
-  @go_to(field.key)
-  @press(ctrl_u + value)
-}
-
-fn Clerk.correct(edit self, number: Int, field: Field, value: Str) {
-  @open(number)
-  @retype(field, value)
-  @press("{ctrl_s}y")
-}
-
-fn Clerk.has_blank_form(self) -> Bool {
-  @app.form == Form("United States")
-    and not @screen.contains("Editing")
-    and @session.focused_name() == "paste"
 }
 
 test "a contact is corrected once its changes are confirmed" {
@@ -1396,15 +1244,6 @@ test "F6 does nothing to a new contact's form" {
   expect clerk.app.form.entry == jane() and not clerk.screen.contains("F6")
 }
 
-// Contact 3 is open, has been given Apt 4, and is on the duplicate screen.
-fn clerk_joining() -> Clerk {
-  var clerk = clerk_with_three()
-  clerk.open(3)
-  clerk.retype(:apartment, "Apt 4")
-  clerk.press(ctrl_s)
-  clerk
-}
-
 test "merging an opened contact removes it" {
   var clerk = clerk_joining()
   first = saved_as(1)
@@ -1476,27 +1315,29 @@ test "a merge that blanks the street deletes the label" {
 // Each job but printing waits in a dialog until the clerk's next turn, so that clerks often clash.
 type Job = add(u8) | correct(u8, u8) | join(u8) | remove(u8) | undo | try_again | print
 
-fn Clerk.start(edit self, job: Job) {
+fn Watched.start(edit self, job: Job) {
   if job == :print {
-    if @app.screen is :directory(_) { @press_and_check("\r") }
+    if @clerk.app.screen is :directory(_) { @press_and_check("\r") }
     return
   }
 
-  while @app.screen is not :form { @press_and_check(escape) }
+  while @clerk.app.screen is not :form { @press_and_check(escape) }
   if job == :undo { return @press_and_check(f7) }
-  if job != :try_again { @app.clear_form() }
+  if job != :try_again { @clerk.app.clear_form() }
   if job is :correct(row, _) | :join(row) | :remove(row) {
     key = if job is :remove(_) { f8 } else { f5 }
     @press_and_check("{f3}{down.repeat(row % 3)}{key}")
   }
 
-  if job is :add(drawn) | :correct(_, drawn) and @app.screen is :form {
+  if job is :add(drawn) | :correct(_, drawn) and @clerk.app.screen is :form {
     @press_and_check(f6)
-    @paste(if drawn % 4 == 3 { "Jane Doe" } else { jane_with_third_line("Apt {4 + drawn % 4}") })
+    @clerk.paste(
+      if drawn % 4 == 3 { "Jane Doe" } else { jane_with_third_line("Apt {4 + drawn % 4}") }
+    )
   }
 
   @press_and_check(ctrl_s)
-  if @app.screen is :merge(_) {
+  if @clerk.app.screen is :merge(_) {
     @press_and_check(if job is :join(_) | :try_again { "\r" } else { "n" })
   }
 }
@@ -1505,13 +1346,13 @@ test "whatever two clerks do, only what's confirmed happens, and the labels matc
   turns: List<(Bool, Job)>,
 ) {
   run_as_written()
-  var clerks = [clerk_joining(), Clerk()]
-  clerks[0].press("\r")
-  clerks[0].app.last_save = none  // That save wasn't watched.
+  var clerks = [Watched { clerk: clerk_joining() }, Watched { clerk: Clerk() }]
+  clerks[0].clerk.press("\r")
+  clerks[0].clerk.app.last_save = none  // That save wasn't watched.
   for (is_second, job) in turns.first_items(12) {
-    edit clerk = clerks[Int(is_second)]
-    if clerk.app.screen is not :form | :directory(_) { clerk.press_and_check("y") }
-    clerk.start(job)
+    edit watched = clerks[Int(is_second)]
+    if watched.clerk.app.screen is not :form | :directory(_) { watched.press_and_check("y") }
+    watched.start(job)
     expect wrong_labels() == []
   }
 }
@@ -1910,13 +1751,6 @@ test "an undo is made just when nobody has been told of a later save that still 
   }
 }
 
-// The first text is saved as contact 1, and Ctrl-S has been pressed on the second.
-fn clerk_after_both(first: Str, second: Str) -> Clerk {
-  var clerk = Clerk()
-  for text in [first, second] { clerk.save(text) }
-  clerk
-}
-
 test "an apartment's name may be joined to its word" {
   street = each("12 Main St Apt.", "12 Main St Unit-")
   var clerk = clerk_after_both(jane_with_street("{street}PHA"), jane_with_street("{street}PHB"))
@@ -1943,11 +1777,6 @@ test "capitals, punctuation and abbreviations leave it the same address" {
   shouted = "Jane Doe\n12 MAIN STREET.\nSALEM, Oregon 97301"
   expect clerk_after_both(jane_with_street("12 Main St"), shouted)
     .sees(["Like name, same address."])
-}
-
-// The second line of contact 1's label.
-fn street_line() -> Text? {
-  (try label_file("0001")).lines().get(1).map(line => Text(line))
 }
 
 test "a remark below the address is left over whole" {
@@ -2109,22 +1938,6 @@ fn Clerk.prepare(edit self, change: Change) -> Text {
   }
 
   "y"
-}
-
-// The labels that don't match the book, by their files' numbers.
-fn wrong_labels() -> List<Text> {
-  var wrong = List<Text>()
-  for position, place in Store.open("book").read_book().contacts {
-    var expected: Text? = none
-    if place is some(contact) and contact.has(:street) and contact.has(:town) {
-      expected = label.lines(contact, helpers.country("US"), false).join("\n") + "\n"
-    }
-
-    number = (position + 1).zero_pad(4)
-    if label_file(number) != expected { wrong.push(number) }
-  }
-
-  wrong
 }
 
 type Fault = one_call | every_call
