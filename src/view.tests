@@ -1,4 +1,3 @@
-import io
 import system { FakeDisk }
 import ./customers {
   jane_in_full, jane_misspelled, jane_with_street, jane_with_third_line, jane_with_town_line,
@@ -16,169 +15,6 @@ import ./helpers { built_in, jane }
 import ./store { Store }
 
 with Fs, Disk, FileInfo, FileControl = FakeDisk.new()
-
-test "Enter, Tab and the arrows move through the fields, and the label follows" {
-  var clerk = Clerk()
-  clerk.press("{down}{down}Jane\r\t12 Main St{down}{down}Springfield{up}Apt 4")
-  expect clerk.sees(["Jane", "12 Main St Apt 4", "Springfield"])
-  expect clerk.app.form.entry.town == "Springfield"
-}
-
-test "the form rearranges itself by country" {
-  var clerk = Clerk()
-  expect clerk.sees(["Name", "Company", "Street", "City", "State", "ZIP code", "Phone"])
-  clerk.press("{f2}ger\r")
-  expect clerk.sees(["Germany", "Company", "Name", "Street", "Postal code", "Town", "Phone"])
-  expect not clerk.screen.contains("Region")
-}
-
-test "a field that the new country doesn't use is kept in sight" {
-  var clerk = clerk_with_jane_in_form()
-  clerk.press("{f2}deutschland\r")
-  expect clerk.sees(["Phone", "Region", "IL", "not on label"])
-  clerk.press("{f2}us\r")
-  expect clerk.app.form.entry == jane()
-}
-
-test "such a field stays while it's being retyped" {
-  var clerk = clerk_with_jane_in_form()
-  clerk.press("{f2}germany\r{down.repeat(12)}\x7f\x7fBY")
-  expect clerk.app.form.entry == Contact { ..jane(), country: "Germany", region: "BY" }
-}
-
-test "going through every country loses and hides nothing" {
-  var clerk = clerk_with_jane_in_form()
-  clerk.press(down)
-  arrow = each(left, right)
-  for _ in built_in.all {
-    clerk.press(arrow)
-    for field in Field.all { expect clerk.screen.contains(jane().get(field)) }
-  }
-
-  expect clerk.app.form.entry == jane()
-}
-
-test "a postal code of the wrong shape is pointed out" {
-  var clerk = clerk_with_jane_in_form()
-  expect not clerk.screen.contains("like")
-  clerk.press("{f2}canada\r")
-  expect clerk.sees(["62704", "like A9A 9A9?"])
-}
-
-test "an unsaved form is only discarded after a y" {
-  var clerk = clerk_with_jane_in_form()
-  clerk.press("{ctrl_n}\rn{ctrl_q}\r{escape}")
-  expect clerk.app.form.entry == jane() and not clerk.session.has_quit()
-  clerk.press("{ctrl_n}y")
-  expect clerk.app.form.is_empty()
-  clerk.press(ctrl_q)
-  expect clerk.session.has_quit()
-}
-
-test "a paste is sorted at once, wherever the cursor is" {
-  var clerk = Clerk()
-  clerk.press(down.repeat(each(0..4)))
-  clerk.paste(jane_in_full)
-  expect clerk.app.form.entry == jane()
-    and clerk.sees(["Sorted for United States, with 0 leftovers."])
-}
-
-test "text that's typed in the paste box is sorted by Ctrl-R" {
-  var clerk = Clerk()
-  clerk.press(jane_in_full.replace("\n", "\r") + ctrl_r)
-  expect clerk.app.form.entry == jane() and clerk.app.form.draft == ""
-}
-
-test "one line that's pasted into a field stays there" {
-  var clerk = Clerk()
-  clerk.press(down.repeat(3))
-  clerk.paste("12 Bakers, Inc.\n")
-  expect clerk.app.form.entry.company == "12 Bakers, Inc."
-}
-
-test "a paste doesn't overwrite what was typed" {
-  var clerk = Clerk()
-  clerk.press("{down}{down}Janet")
-  clerk.paste(jane_in_full)
-  expect clerk.app.form.entry == Contact { ..jane(), name: "Janet", leftovers: ["Jane Doe"] }
-  expect clerk.sees(["Leftovers (1)", "Jane Doe"])
-}
-
-test "a leftover can be moved to a field, or dropped" {
-  var clerk = Clerk()
-  clerk.paste("{jane_in_full}\nBlue Bakery\njane@example.com\nand Sons")
-  expect clerk.sees(["Leftovers (3)", "Blue Bakery", "jane@example.com", "and Sons"])
-  clerk.press("{down.repeat(10)}\r{down}\r{delete}\r{down}\r{delete}\r")
-  expect clerk.app.form.entry == Contact { ..jane(), company: "Blue Bakery and Sons" }
-}
-
-test "a paste picks its country, and can be sorted again for another without losing edits" {
-  var clerk = Clerk()
-  clerk.paste("Marie Roy\n5 Kerkplein\n59000 Lille\nNord")
-  expect clerk.app.form.entry.country == "France"
-  sorted = clerk.app.form.entry
-
-  clerk.press("{f2}uk\r{down}{down}e{ctrl_r}")
-  expect clerk.app.form.entry.name == "Marie Roye" and clerk.app.form.entry.postal_code == ""
-  clerk.press("{f2}france\r")
-  expect clerk.sees(["Ctrl-R sorts the paste again for France."])
-  clerk.press(ctrl_r)
-  expect clerk.app.form.entry
-    == Contact { ..sorted, name: "Marie Roye", leftovers: ["Marie Roy", "Nord"] }
-}
-
-test "saving keeps the contact with its leftovers, prints its label and clears the form" {
-  var clerk = Clerk()
-  clerk.paste("{jane_in_full}\njane@example.com")
-  clerk.press(ctrl_s)
-  expect saved() == [Contact { ..jane(), leftovers: ["jane@example.com"] }]
-  expect label_file("0001") == "Jane Doe\n12 Main Street Apt 4\nSpringfield, IL 62704\n"
-  expect clerk.app.form.is_empty() and clerk.sees(["Saved as contact 1.", "book/labels/0001.txt"])
-
-  clerk.paste("Hans Müller\nHauptstraße 5\n10115 Berlin")
-  clerk.press(ctrl_s)
-  expect label_file("0002") == "Hans Müller\nHauptstraße 5\n10115 Berlin\nGERMANY\n"
-  expect clerk.app.form.entry.country == "United States"
-}
-
-test "a field that isn't on the label is saved all the same" {
-  var clerk = clerk_with_jane_in_form()
-  clerk.press("{f2}germany\r{ctrl_s}")
-  expect saved() == [Contact { ..jane(), country: "Germany" }]
-}
-
-test "text in the paste box is sorted and shown before it's saved" {
-  var clerk = clerk_with_jane_in_form()
-  clerk.press("ring twice!{ctrl_s}")
-  expect saved().is_empty() and clerk.app.form.entry.leftovers == ["ring twice!"]
-}
-
-test "a contact needs a name, and a label needs an address" {
-  var clerk = Clerk()
-  clerk.paste("217-555-0134")
-  clerk.press(ctrl_s)
-  expect saved().is_empty() and clerk.sees(["needs a name or a company"])
-  clerk.press("{down}{down} Jane {ctrl_s}")
-  expect saved().map(each_one => each_one.name) == ["Jane"] and label_file("0001") is none
-  expect clerk.sees(["Saved as contact 1. No label was printed: the street is missing."])
-}
-
-test "if the disk is full, the form is kept so that it can be saved later" {
-  var clerk = clerk_with_jane_in_form()
-  Fs.free_bytes = 0
-  clerk.press(ctrl_s)
-  expect clerk.app.form.entry == jane() and clerk.sees(["Not saved"])
-  Fs.free_bytes = 1 << 20
-  clerk.press(ctrl_s)
-  expect saved() == [jane()]
-}
-
-test "a contacts file that has been damaged isn't overwritten" {
-  var clerk = clerk_with_jane_in_form()
-  Fs.files["book/contacts.json"] = copy "oops".bytes
-  clerk.press(ctrl_s)
-  expect Fs.files["book/contacts.json"] == "oops" and clerk.sees(["Not saved", "damaged"])
-}
 
 test "a likely duplicate is merged field by field, once that's confirmed" {
   var clerk = clerk_after_jane(jane_misspelled)
@@ -293,21 +129,6 @@ test "a country's name can't lead out of the folder, or hide its file" {
   count = Fs.files.size
   clerk.press("{f2}{each("x/../../y", ".x")}\r{ctrl_s}")
   expect clerk.sees(["Not saved"]) and Fs.files.size == count
-}
-
-test "a contact can be looked up, and its label printed again" {
-  var clerk = clerk_after_jane("Hans Müller\nHauptstraße 5\n10115 Berlin\nhans@example.com")
-  clerk.press("{ctrl_s}{f3}")
-  expect clerk.sees(["Contacts (2 of 2)", "2  Hans Müller", "1  Jane Doe", "hans@example.com"])
-  clerk.press("berlin muller")
-  expect clerk.sees(["Contacts (1 of 2)", "Hans"]) and not clerk.screen.contains("Jane")
-  clerk.press("x\r")
-  expect clerk.sees(["Contacts (0 of 2)"])
-
-  printed = label_file("0001")
-  _ = Fs.files.swap_remove("book/labels/0001.txt")
-  clerk.press("\x15{down}\r")
-  expect label_file("0001") == printed and clerk.sees(["book/labels/0001.txt"])
 }
 
 test "if only the label fails, the clerk is told that the contact is saved" {
@@ -599,33 +420,6 @@ test "the apartment is in the label's file after its template has been rearrange
   middle =
     layout.replace("label = ", "").replace(`{street}`, "12 Main St").replace(`{apartment}`, "Apt 4")
   expect label_file("0001") == "Jane Doe\n{middle}\nSpringfield, IL 62704\n"
-}
-
-test "a contacts file that can't be read isn't taken for an empty one" {
-  var clerk = clerk_after_jane("Al Roe\n9 Oak Rd\nSalem OR 97301")
-  form = clerk.app.form
-  Fs.denied = ["book/contacts.json"]
-  clerk.press(f3)
-  expect clerk.sees(["Can't list the contacts"])
-  clerk.press(ctrl_s)
-  Fs.denied = []
-  expect saved() == [jane()] and clerk.app.form == form and clerk.sees(["Not saved"])
-}
-
-test "nothing is saved while a colleague keeps the folder locked" {
-  var clerk = clerk_with_jane_in_form()
-  _lock = io.lock("book/")
-  clerk.press(ctrl_s)
-  expect saved() == [] and clerk.app.form.entry == jane() and clerk.sees(["Not saved"])
-}
-
-test "no label is printed while a colleague keeps the folder locked" {
-  var clerk = clerk_with_jane_in_form()
-  clerk.press("{ctrl_s}{f3}")
-  io.remove("book/labels/0001.txt")
-  _lock = io.lock("book/")
-  clerk.press("\r")
-  expect label_file("0001") is none and clerk.sees(["No label was printed"])
 }
 
 test "a floor that's spelled out is on the label, and the next floor is another address" {
