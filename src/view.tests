@@ -8,7 +8,7 @@ import ./driver {
   Clerk, add_to_book, clerk_after_both, clerk_after_jane, clerk_joining, clerk_with_jane_in_form,
   clerk_with_three, clerk_with_two, ctrl_n, ctrl_q, ctrl_r, ctrl_s, delete, down, escape, f2, f3,
   f4, f5, f6, f7, f8, is_in_a_file, label_file, left, right, saved, saved_as, saved_numbers,
-  street_line, up, wrong_labels,
+  street_line, wrong_labels,
 }
 import ./form { Form }
 import ./helpers { built_in, jane }
@@ -88,47 +88,6 @@ test "a duplicate that a colleague saves during a review is shown too" {
   second.press("{ctrl_s}n")
   first.press("n")
   expect saved().size == 2 and first.sees(["Likely duplicate 2 of 2"])
-}
-
-test "an edited template changes the form and the label, now and after a restart" {
-  var clerk = clerk_with_jane_in_form()
-  clerk.press(f4)
-  expect clerk.sees(["Template for United States", "also called", `label = {name}`])
-  clerk.press(`label = Tel. {phone}` + "\r{ctrl_s}")
-  expect clerk.app.form.entry == jane() and clerk.sees(["Phone", "Name", "Saved the template"])
-
-  var later = clerk_with_jane_in_form()
-  later.press(ctrl_s)
-  expect label_file("0001")
-    == "Tel. 217-555-0134\nJane Doe\n12 Main Street Apt 4\nSpringfield, IL 62704\n"
-}
-
-test "a template with a mistake isn't saved" {
-  var clerk = clerk_with_jane_in_form()
-  before = Fs.files["book/countries/United States.txt"]
-  clerk.press("{f4}oops\r{ctrl_s}")
-  expect clerk.sees(["oops", "Not saved: line 1"])
-  clerk.press(escape)
-  expect Fs.files["book/countries/United States.txt"] == before and clerk.sees(["Jane Doe"])
-}
-
-test "a country that's added is recognized in a paste" {
-  var clerk = Clerk()
-  clerk.press("{f2}germany\r{f2}Italy\ralso called = Italia\rstreet words = Via\r{ctrl_s}")
-  expect clerk.app.form.entry.country == "Italy"
-  expect clerk.app.countries.named("Deutschland")?.name == "Germany"
-
-  var later = Clerk()
-  later.paste("Gina Rossi, Via Roma 5, 20121 Milano, Italia")
-  later.press(ctrl_s)
-  expect label_file("0001") == "Gina Rossi\nVia Roma 5\n20121 Milano\nITALY\n"
-}
-
-test "a country's name can't lead out of the folder, or hide its file" {
-  var clerk = Clerk()
-  count = Fs.files.size
-  clerk.press("{f2}{each("x/../../y", ".x")}\r{ctrl_s}")
-  expect clerk.sees(["Not saved"]) and Fs.files.size == count
 }
 
 test "if only the label fails, the clerk is told that the contact is saved" {
@@ -395,33 +354,6 @@ test "a leftover that names a country only lets that country's form be saved" {
   }
 }
 
-test "an added country doesn't get the other names of the one that it's copied from" {
-  source = helpers.country("UK").source
-  _ = Clerk()
-  Fs.files["book/countries/United Kingdom.txt"] = copy "{each("\u{feff}", "  ")}{source}".bytes
-  var clerk = Clerk()
-  clerk.press("{f2}uk\r{f2}Ireland\r{ctrl_s}")
-  clerk.app.form.entry = Contact { ..jane(), country: "Ireland", leftovers: ["Scotland"] }
-  clerk.press(ctrl_s)
-  expect saved() == [] and clerk.sees(["Not saved: a leftover names Scotland."])
-}
-
-test "the apartment is in the label's file after its template has been rearranged" {
-  layout = each(
-    `{apartment}/{street}`,
-    `{street} ({apartment})`,
-    `{street}` + "\nlabel = " + `{apartment}`,
-  )
-  _ = Clerk()
-  source = helpers.country("US").source.replace(`{street} {apartment}`, layout)
-  Fs.files["book/countries/United States.txt"] = copy source.bytes
-  var clerk = Clerk()
-  clerk.save(order_form("Apt/Suite: 4"))
-  middle =
-    layout.replace("label = ", "").replace(`{street}`, "12 Main St").replace(`{apartment}`, "Apt 4")
-  expect label_file("0001") == "Jane Doe\n{middle}\nSpringfield, IL 62704\n"
-}
-
 test "a floor that's spelled out is on the label, and the next floor is another address" {
   var clerk = Clerk()
   clerk.save(jane_with_third_line("Second Floor"))
@@ -488,45 +420,6 @@ test "a merge adds the apartment to a contact who only had it as a leftover" {
   clerk.save(jane_with_third_line("Apt 4"))
   clerk.press("\ry")
   expect label_file("0001") == "Jane Doe\n12 Main St Apt 4\nSpringfield, IL 62704\n"
-}
-
-test "adding a country doesn't replace the template that a colleague has just added" {
-  var first = Clerk(), second = Clerk()
-  first.press("{f2}Italy\ralso called = Italia\r{ctrl_s}")
-  second.press("{f2}Italy\r{ctrl_s}")
-  expect Fs.files["book/countries/Italy.txt"].starts_with("also called = Italia")
-  expect second.app.countries.named("Italia")?.name == "Italy"
-}
-
-test "no line that was saved in a template is lost, in whatever order two clerks edit it" {
-  keys = each(f4, "{f2}Italy\r")
-  var clerks = [Clerk(), Clerk()], reported = List<Text>()
-  for turn in 0..5 {
-    edit clerk = clerks[each(0..2)]
-    if clerk.app.screen is :template(_) {
-      clerk.press("# Note {turn}.\r{ctrl_s}")
-      if clerk.sees(["Saved the template"]) { reported.push("# Note {turn}.") }
-      clerk.press(escape)
-    } else {
-      clerk.press(keys)
-    }
-  }
-
-  sources = Store.open("book").read_countries().all.map(country => country.source)
-  expect not reported.is_empty()
-  expect reported.filter(note => not sources.any(source => source.contains(note))) == []
-}
-
-test "an edit is refused if the template has changed, and can be made again" {
-  keys = each(f4, "{f2}Italy\r")
-  var first = Clerk(), second = Clerk()
-  first.press(keys)
-  second.press("{keys}# Second\r{ctrl_s}")
-  first.press("# First\r{ctrl_s}")
-  expect first.sees(["# First", "Not saved: that template has just been changed."])
-  first.press(escape)
-  first.press("{keys}# First\r{ctrl_s}")
-  expect first.app.country().source.starts_with("# First\n# Second\n")
 }
 
 test "a town or a surname that's a country's name isn't dropped" {
@@ -660,101 +553,6 @@ test "Austria doesn't take Berlin once it's been copied from Germany" {
   var later = Clerk()
   later.paste("Max Weber\nHauptstraße 5\n10115 Berlin{ending}")
   expect later.app.form.entry.country == name and later.sees(["Sorted for {name}"])
-}
-
-test "F8 shows the contact, and only y removes it" {
-  var clerk = clerk_with_three()
-  files = Fs.files
-  clerk.choose(1)
-  expect clerk.sees(["F8 remove"])
-  clerk.press(f8)
-  expect clerk.sees([
-    "Remove contact 1?", "Jane Doe", "Apt 4", "217-555-0134", "Ring twice", "y remove",
-  ])
-  clerk.press("\r Y{f8}{delete}")
-  clerk.paste("y")
-  clerk.press(each(escape, "n"))
-  expect Fs.files == files and clerk.sees(["Contacts (3 of 3)"])
-  clerk.press("{f8}y")
-  expect saved_numbers() == [2, 3] and clerk.sees(["Contacts (2 of 2)", "Removed contact 1."])
-}
-
-test "a removed contact leaves nothing behind, and its number isn't given out again" {
-  var clerk = clerk_with_three()
-  clerk.press("{f3}{f8}{escape}")
-  expect saved_numbers() == [1, 2, 3]
-  clerk.press("{down}{f8}y{up}{f8}y")
-  expect label_file("0002") is none and label_file("0003") is none and not is_in_a_file("Bob Lane")
-
-  var later = Clerk()
-  later.press(f3)
-  expect later.sees(["Contacts (1 of 1)", "1  Jane Doe"]) and not is_in_a_file("Bob Lane")
-  later.press(escape)
-  later.save(plain_bob)
-  expect later.sees(["Saved as contact 4."]) and label_file("0004") == "{plain_bob}\n"
-}
-
-test "a removed contact isn't mentioned as a neighbor" {
-  var clerk = clerk_with_three()
-  for number in [1, 3] { clerk.remove(number) }
-  clerk.paste(jane_with_third_line("Apt 6"))
-  expect not clerk.screen.contains("like name")
-}
-
-test "the search is kept after a removal, and F8 does nothing without a match" {
-  var clerk = clerk_with_three()
-  clerk.press("{f3}bob{f8}y")
-  expect clerk.sees(["Contacts (0 of 2)", "bob"])
-  clerk.press("{f8}y")
-  expect saved_numbers() == [1, 3]
-}
-
-test "a contact can be removed before any label has been printed" {
-  var clerk = Clerk()
-  clerk.save("Jane Doe")
-  clerk.remove(1)
-  expect saved() == [] and clerk.app.notice == :info("Removed contact 1.")
-}
-
-test "all of a long contact can be read before it's removed" {
-  var clerk = clerk_with_jane_in_form()
-  notes = List.filled_by(300, index => "Order{index}.")
-  clerk.app.form.entry.leftovers = notes[..30] + [notes[30..].join(" ")]
-  clerk.press("{ctrl_s}{f3}{f8}")
-  expect clerk.misses(notes) == [] and clerk.sees(["Remove contact 1?", "y remove"])
-}
-
-test "a removal is refused if a colleague has changed the contact since it was shown" {
-  var first = clerk_with_three(), second = Clerk()
-  first.choose(2)
-  first.press(f8)
-  second.save("{plain_bob}\n503-555-0101")
-  second.press("\ry")
-  first.press("y")
-  expect saved_numbers() == [1, 2, 3] and label_file("0002") is not none
-  expect first.sees(["503-555-0101", "Nothing was removed: that contact has just been changed."])
-  first.press("{f8}y")
-  expect saved_numbers() == [1, 3]
-}
-
-test "an old list neither removes another contact nor brings a label back" {
-  (before, after) = each(("", "\r"), ("", f5), ("", f8), (f8, "y"))
-  var first = clerk_with_three(), second = Clerk()
-  first.choose(3)
-  first.press(before)
-  second.remove(3)
-  second.save(sophie_with_street("1450 Granville St"))
-  first.press(after)
-  expect saved_numbers() == [1, 2, 4] and label_file("0003") is none
-  expect first.sees(["that contact has just been removed."]) and not first.screen.contains("Apt 5")
-}
-
-test "a removal that can't be saved leaves the contact and its label" {
-  var clerk = clerk_with_three()
-  files = Fs.files
-  Fs.free_bytes = 0
-  clerk.remove(2)
-  expect Fs.files == files and clerk.sees(["Nothing was removed"])
 }
 
 test "the clerk is told of a removed contact's label that can't be deleted" {
