@@ -4,6 +4,8 @@ pub const plain_jane = "Jane Doe\n12 Main St\nSalem, OR 97301"
 pub const plain_ann = "Ann Reed\n5 Elm St\nSalem, OR 97301"
 pub const plain_bob = "Bob Lane\n9 Oak Ave\nSalem, OR 97301"
 
+pub const ann_with_remark = "{plain_ann}\nLeave at door"
+
 // This is sorted into `helpers.jane()`, and the next is a likely duplicate of her.
 pub const jane_in_full = "Jane Doe\n12 Main Street Apt 4\nSpringfield, IL 62704\n217-555-0134"
 pub const jane_misspelled = "Jane Deo\n12 Main St #4\nSpringfeld IL 62704\n217-555-0199"

@@ -5,7 +5,7 @@ import extra/term_ui as ui
 import ./app { App }
 import ./book
 import ./contact { Contact, Field }
-import ./customers { plain_bob }
+import ./customers { ann_with_remark, plain_bob }
 import ./form { Form }
 import ./helpers { jane }
 import ./label
@@ -198,6 +198,13 @@ pub fn clerk_with_two() -> Clerk {
 pub fn clerk_with_three() -> Clerk {
   var clerk = clerk_with_two()
   clerk.save("Jane Doe\n12 Main St Apt 5\nSpringfield, IL 62704")
+  clerk
+}
+
+// Ann Reed has just been saved, as contact 3.
+pub fn clerk_after_ann() -> Clerk {
+  var clerk = clerk_with_two()
+  clerk.save(ann_with_remark)
   clerk
 }
 

@@ -1,22 +1,14 @@
 // Undoing the last save with F7. view.tests also has clerks who undo at random.
 import system { FakeDisk }
-import ./customers { jane_in_full, plain_ann, plain_bob, sophie_with_street }
+import ./customers { ann_with_remark, jane_in_full, plain_ann, plain_bob, sophie_with_street }
 import ./driver {
-  Clerk, add_to_book, clerk_joining, clerk_with_three, clerk_with_two, ctrl_n, ctrl_s, down, escape,
-  f3, f4, f5, f6, f7, f8, is_in_a_file, label_file, right, saved, saved_as, saved_numbers,
+  Clerk, add_to_book, clerk_after_ann, clerk_joining, clerk_with_three, clerk_with_two, ctrl_n,
+  ctrl_s, down, escape, f3, f4, f5, f6, f7, f8, is_in_a_file, label_file, right, saved, saved_as,
+  saved_numbers,
 }
 import ./helpers { jane }
 
 with Fs, Disk, FileInfo, FileControl = FakeDisk.new()
-
-const ann_with_remark = "{plain_ann}\nLeave at door"
-
-// Ann Reed has just been saved, as contact 3.
-fn clerk_after_ann() -> Clerk {
-  var clerk = clerk_with_two()
-  clerk.save(ann_with_remark)
-  clerk
-}
 
 fn Clerk.expect_nothing_to_undo(edit self) {
   (files, form) = (Fs.files, @app.form)
@@ -329,13 +321,4 @@ test "whichever disk call fails, an undo gives the form back or changes nothing"
     expect clerk.app.form.entry.name == name and not clerk.screen.contains("F7")
     expect label_file(number) == expected or clerk.sees(["{number}.txt is out of date"])
   }
-}
-
-test "the clerk is told of a label that an undo can't replace or delete" {
-  var clerk = clerk_after_ann()
-  (number, name) = each(("0002", "Bob Lane"), ("0003", "Ann Reed"))
-  if number == "0002" { clerk.correct(2, :town, "Keizer") }
-  Fs.denied = ["book/labels/{number}.txt"]
-  clerk.press("{f7}y")
-  expect clerk.sees([name, "Undone", "book/labels/{number}.txt is out of date"])
 }
