@@ -1,28 +1,9 @@
 // Follows pastes all the way to the label and to the search for duplicates.
 import ./contact { Contact, Field }
 import ./duplicates { Reason }
-import ./helpers { built_in, country }
-import ./label
-import ./merge { Merge }
+import ./helpers { Letters, built_in, country, label_of, listed_words, offer, pasted, pick, reason }
 import ./sorter
 import ./world
-
-fn pasted(text: Str) -> Contact {
-  sorter.sort(text, country(sorter.guess_country(text, built_in.all, country("US")))).entry
-}
-
-fn label_of(contact: Contact) -> Text {
-  label.lines(contact, country(contact.country), false).join("\n")
-}
-
-fn offer(saved: Contact, entry: Contact) -> Merge? {
-  template = country(entry.country)
-  Merge(try duplicates.find([saved], entry, template).duplicates.first(), entry, template)
-}
-
-fn reason(saved: Contact, entry: Contact) -> Reason? { offer(saved, entry)?.duplicate.reason }
-
-fn pick(choices: [Str], drawn: u8) -> Str { choices[drawn % choices.size] }
 
 // Every length is as likely as another, since it's the length that makes one look like a phone.
 data Number { digits: u32, length: u8 }
@@ -94,12 +75,6 @@ test "such an apartment is compared and merged like any other" (apartment: Numbe
     filled = offer(bare, ann)?.merged() else panic("it wasn't offered")
     expect reason(filled, ann) == :name_and_address
   }
-}
-
-// As they're spelled in the template's file.
-fn listed_words(source: Str, kind: Str) -> List<Str> {
-  lists = source.lines().filter_map(line => line.strip_prefix("{kind} words ="))
-  lists.flat_map(list => list.split_in(ascii_set(",/")).map(word => word.trim()))
 }
 
 test "any caption that's made of a template's apartment words gives the apartment" (
@@ -631,12 +606,6 @@ fn is_called_same(saved: Contact, entry: Contact) -> Bool {
   said = (reason(saved, entry) else return false).text.lower_ascii()
   ["same address", "same building", "match"].any(words => said.contains(words))
     and not said.contains("not the same")
-}
-
-data Letters { drawn: [u8; 6], size: u8 }
-
-fn Letters.text(self) -> Text {
-  @drawn[..@size % 6 + 1].map(drawn => "{Char('A' + drawn % 26)}").join("")
 }
 
 // A door's name goes in place of the question mark.

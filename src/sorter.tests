@@ -1,14 +1,5 @@
-import ./helpers { built_in, country }
+import ./helpers { built_in, country, located, sorted }
 import ./spelling
-
-// Returns the fields that were filled, and then each leftover after a question mark.
-fn summary(entry: Contact) -> Text {
-  filled =
-    Field.all.filter(field => entry.has(field)).map(field => "{field.key}={entry.get(field)}")
-  (filled + entry.leftovers.map(leftover => "?{leftover}")).join("|")
-}
-
-fn sorted(pasted: Str, name: Str = "US") -> Text { summary(sort(pasted, country(name)).entry) }
 
 test "captions say where their values go, in any order" {
   expect sorted(
@@ -61,12 +52,6 @@ test "an address is sorted whatever introduces it" {
 test "mail and web addresses are left over" {
   expect sorted("jane@example.com\nTel: 555-0134 https://example.com/a?b")
     == "phone=555-0134|?jane@example.com|?https://example.com/a?b"
-}
-
-// Returns the street, the apartment, the region and the postal code.
-fn located(pasted: Str, name: Str = "US") -> Text {
-  entry = sort(pasted, country(name)).entry
-  [entry.street, entry.apartment, entry.region, entry.postal_code].join("|")
 }
 
 test "the postal code is told from other numbers" {

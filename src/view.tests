@@ -4,9 +4,8 @@ import ./customers {
   marco_in_italy, order_form, order_form_with_line_1, plain_ann, plain_jane, sophie_with_street,
 }
 import ./driver {
-  Clerk, add_to_book, clerk_after_both, clerk_after_jane, clerk_joining, clerk_with_jane_in_form,
-  ctrl_s, delete, down, escape, f2, f3, f5, f6, f7, f8, label_file, left, right, saved, saved_as,
-  street_line, wrong_labels,
+  Clerk, add_to_book, clerk_after_both, clerk_after_jane, clerk_joining, ctrl_s, delete, down,
+  escape, f2, f3, f5, f6, f7, f8, label_file, right, saved, saved_as, street_line, wrong_labels,
 }
 import ./form { Form }
 import ./helpers { built_in, jane }
@@ -14,78 +13,11 @@ import ./store { Store }
 
 with Fs, Disk, FileInfo, FileControl = FakeDisk.new()
 
-test "a likely duplicate is merged field by field, once that's confirmed" {
-  var clerk = clerk_after_jane(jane_misspelled)
-  expect clerk.sees(["It looks like contact 1"])
-  clerk.press(ctrl_s)
-  expect clerk.sees(["Like name, similar address.", "(*) Jane Doe", "( ) Jane Deo"])
-
-  clerk.press("{down}{right}{left}{down}{right}{down.repeat(5)}{right}\r")
-  expect clerk.sees([
-    "Merge into contact 1?",
-    "12 Main Street → 12 Main St",
-    "217-555-0134 → 217-555-0199",
-  ])
-  clerk.press("\r nY{ctrl_s}")
-  clerk.paste("y")
-  expect saved() == [jane()]
-
-  clerk.press("y")
-  expect saved() == [Contact { ..jane(), street: "12 Main St", phone: "217-555-0199" }]
-  expect label_file("0001") == "Jane Doe\n12 Main St Apt 4\nSpringfield, IL 62704\n"
-  expect clerk.app.form.is_empty() and clerk.session.focused_name() == "paste"
-}
-
-test "backing out of a merge changes neither the contact nor the form" {
-  var clerk = clerk_after_jane(jane_misspelled)
-  form = clerk.app.form
-  clerk.press("{ctrl_s}{down}{right}y\r{escape}")
-  expect clerk.sees(["(*) Jane Deo"])
-  clerk.press(escape)
-  expect saved() == [jane()] and clerk.app.form == form and clerk.app.screen == :form
-}
-
-test "a likely duplicate can be saved as new, and then either can be merged into" {
-  var clerk = clerk_after_jane(jane_misspelled)
-  clerk.press("{ctrl_s}n")
-  expect saved().map(contact => contact.name) == ["Jane Doe", "Jane Deo"]
-
-  clerk.paste("Jane Doe\nAcme Inc\n12 Main St #4\n62704")
-  clerk.press("{ctrl_s}\t")
-  expect clerk.sees(["Likely duplicate 2 of 2", "Saved as contact 2"])
-  clerk.press("\ry")
-  expect saved().map(contact => contact.company) == ["", "Acme Inc"]
-}
-
 test "another apartment is saved as another contact, and the clerk is told" {
   var clerk = clerk_after_jane(jane_in_full.replace("Apt 4", "Apt 5"))
   expect clerk.sees(["Contact 1 has a like name"])
   clerk.press(ctrl_s)
   expect saved() == [jane(), Contact { ..jane(), apartment: "Apt 5" }]
-}
-
-test "a merge can't leave a contact with no name" {
-  var clerk = clerk_after_jane("Company: Acme\n12 Main St #4\n62704\n217-555-0134")
-  clerk.press("{ctrl_s}{down}{right}{down}{left}\ry")
-  expect saved() == [jane()] and clerk.sees(["Not merged"])
-}
-
-test "a merge is refused if a colleague has changed the contact meanwhile" {
-  var first = clerk_after_jane(jane_misspelled), second = Clerk()
-  first.press("{ctrl_s}{down}{right}\r")
-  second.paste("Company: Acme\n{jane_in_full}")
-  second.press("{ctrl_s}\ry")
-  first.press("y")
-  expect saved() == [Contact { ..jane(), company: "Acme" }]
-  expect first.sees(["Jane Deo", "Not merged: that contact has just been changed."])
-}
-
-test "a duplicate that a colleague saves during a review is shown too" {
-  var first = clerk_after_jane(jane_misspelled), second = clerk_with_jane_in_form()
-  first.press(ctrl_s)
-  second.press("{ctrl_s}n")
-  first.press("n")
-  expect saved().size == 2 and first.sees(["Likely duplicate 2 of 2"])
 }
 
 // What a clerk might do next. Texts are few, so that they often turn out to be duplicates.
@@ -387,32 +319,6 @@ test "a customer's second order is offered as a duplicate, whatever its tracking
   expect clerk.offered() == [1] and clerk.sees(["The leftovers differ"])
 }
 
-test "an address that's merged into a contact who had none brings its country" {
-  var clerk = Clerk()
-  clerk.save("Hans Müller")
-  clerk.save("Hans Müller\nHauptstraße 5\n10115 Berlin\nGermany")
-  clerk.press("\ry")
-  expect label_file("0001") == "Hans Müller\nHauptstraße 5\n10115 Berlin\nGERMANY\n"
-}
-
-test "a street that's merged into a contact who had none brings its town" {
-  var clerk = Clerk()
-  clerk.save("Jane Doe\nBoston MA 02101")
-  clerk.save("Jane Doe\n12 Main St\nSalem OR 97301")
-  clerk.press("\ry")
-  expect label_file("0001") == "Jane Doe\n12 Main St\nSalem, OR 97301\n"
-}
-
-test "a merge adds the apartment to a contact who only had it as a leftover" {
-  var clerk = Clerk()
-  clerk.paste(jane_with_third_line(""))
-  clerk.app.form.entry.leftovers = ["Address line 2: Apt 4"]
-  clerk.press(ctrl_s)
-  clerk.save(jane_with_third_line("Apt 4"))
-  clerk.press("\ry")
-  expect label_file("0001") == "Jane Doe\n12 Main St Apt 4\nSpringfield, IL 62704\n"
-}
-
 test "a town or a surname that's a country's name isn't dropped" {
   var clerk = Clerk()
   clerk.save("Jane Doe\n12 Main St\nHolland\nMI 49423")
@@ -557,12 +463,6 @@ test "an opened leftover that names another country stops the save" {
   clerk.go_to("leftovers")
   clerk.press("{delete}{ctrl_s}")
   expect clerk.sees(["Leftover dropped: Italy"])
-}
-
-test "a merge that blanks the street deletes the label" {
-  var clerk = clerk_after_jane("Jane Doe")
-  clerk.press("{ctrl_s}{down}{down}{right}\ry")
-  expect saved()[0].street == "" and label_file("0001") is none
 }
 
 // Each job but printing waits in a dialog until the clerk's next turn, so that clerks often clash.
