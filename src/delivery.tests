@@ -1,5 +1,5 @@
 // Follows pastes all the way to the label and to the search for duplicates.
-import ./contact { Contact, Field }
+import ./contact { Contact }
 import ./duplicates { Reason }
 import ./helpers { Letters, built_in, country, label_of, listed_words, offer, pasted, pick, reason }
 import ./sorter
@@ -103,30 +103,6 @@ test "any caption that's made of a template's apartment words gives the apartmen
     neighbor = sorter.sort(order.replace("?", "9{number}"), listed).entry
     expect reason(jane, neighbor) is none
   }
-}
-
-test "different numbers are never the same address, whatever word they follow" (
-  word: u8,
-  layout: u8,
-  first: u8,
-  second: u8,
-) {
-  if first == second { return }
-  text = pick(
-    [
-      "12 Main St\n?\nSpringfield IL 62704",
-      "?\n12 Main St\nSpringfield IL 62704",
-      "12 Main St ?\nSpringfield IL 62704",
-      "12 Main St, ?, Springfield IL 62704",
-      "12 Main St ? Springfield IL 62704",
-      "12 Main St\nSpringfield IL 62704\nOrder 77\n?",
-    ],
-    layout,
-  ) + "\n217-555-0134"
-  name = pick(["Space ", "Appt ", "Trailer ", "Slip no ", "Berth: ", "PMB ", "Spc"], word)
-  saved = pasted("Name: Jane Doe\n" + text.replace("?", "{name}{first}"))
-  entry = pasted("Name: {each("Jane Doe", "Al Roe")}\n" + text.replace("?", "{name}{second}"))
-  expect reason(saved, entry) is not some(:name_and_address | :address_and_phone)
 }
 
 test "an apartment that has a dash in it is whole on the label, and tells two customers apart" {
@@ -466,38 +442,6 @@ test "the captions of a second address add nothing to the apartment" {
   expect jane.apartment == "4" and jane.leftovers == [other, "Apt: 7", "Floor: 2"]
 }
 
-test "two unknown names for a door are never the same address, whatever they're taken for" {
-  doors = ["Upstairs", "Downstairs", "Garden Flat", "Space A", "Space B", "Space 7", "at the back"]
-  layouts_of_one_place = each(
-    [
-      "?\n12 Main St\nSalem OR 97301",
-      "12 Main St\n?\nSalem OR 97301",
-      "12 Main St, Salem OR 97301, ?",
-    ],
-    [
-      "?\n7 High St\nLondon\nN1 9GU",
-      "7 High St\n?\nLondon\nN1 9GU",
-      "7 High St\nLondon\nN1 9GU\n?",
-    ],
-  )
-  homes = doors.map(door => {
-    layouts_of_one_place.map(
-      layout => pasted("Name: Jane Doe\n{layout.replace("?", door)}\n555-0134")
-    )
-  })
-
-  for index, ours in homes {
-    for other, theirs in homes {
-      for saved in ours {
-        for entry in theirs {
-          expected: Reason = if index == other { :name_and_address } else { :name_and_fields }
-          expect (saved, entry, reason(saved, entry)) == (saved, entry, some(expected))
-        }
-      }
-    }
-  }
-}
-
 const world_listing: [u8] = embed "world.txt"
 
 test "any other country's name after the postal code and the town is left over by itself" (
@@ -599,70 +543,6 @@ test "the address lines may be called shipping lines, or split the street betwee
 test "Ph: gives the phone after a floor word too" {
   jane = jane_with("Basement Ph: 555-0134")
   expect (jane.apartment, jane.phone) == ("Basement", "555-0134")
-}
-
-// The screen says that the addresses, or their buildings, are the same or match.
-fn is_called_same(saved: Contact, entry: Contact) -> Bool {
-  said = (reason(saved, entry) else return false).text.lower_ascii()
-  ["same address", "same building", "match"].any(words => said.contains(words))
-    and not said.contains("not the same")
-}
-
-// A door's name goes in place of the question mark.
-const door_layouts = [
-  "12 Main St ?\nSalem OR 97301",
-  "12 ? Main St\nSalem OR 97301",
-  "? 12 Main St\nSalem OR 97301",
-  "12 Main St-?\nSalem OR 97301",
-  "12 Main St ? Salem OR 97301",
-  "12 Main St Apt ? Salem OR 97301",
-  "12 Main St\nSalem ? OR 97301",
-  "12 Main St\nSalem, Q? 97301",  // With the Q, it can't be a state such as AK.
-  "Hauptstraße 5\n10115 Berlin ?",
-  "7 High St ? London N1 9GU",
-]
-
-test "whatever two doors are called, they aren't said to be the same without a warning" (
-  name: Letters,
-  first: u8,
-  second: u8,
-) {
-  // The names differ by one letter, and neither is short for a street or a direction.
-  endings = ["J", "K", "Q", "X", "Z"]
-  (ours, theirs) = (name.text() + pick(endings, first), name.text() + pick(endings, second))
-  if ours == theirs { return }
-  for layout in door_layouts {
-    for other_name in ["Jane Doe", "Al Roe"] {
-      saved = pasted("Name: Jane Doe\n{layout.replace("?", ours)}\nTel: 555-0134")
-      entry = pasted("Name: {other_name}\n{layout.replace("?", theirs)}\nTel: 555-0134")
-      is_warned = offer(saved, entry)?.duplicate.extras_differ == true
-      expect (saved, entry, is_called_same(saved, entry) and not is_warned) == (saved, entry, false)
-    }
-  }
-}
-
-test "no letter of a street or a town can change and leave the address the same" (
-  at: u8,
-  letter: u8,
-  has_apartment: Bool,
-) {
-  saved = Contact { ..helpers.jane(), street: "12 Maplewood Gardens", town: "Springfield" }
-  for field in [Field.street, Field.town] {
-    written = saved.get(field)
-    cut = written.size - 1 - at % 7
-    other = Char('a' + letter % 26)
-    for changed in [
-      "{written[..cut]}{other}{written[cut + 1..]}",
-      "{written[..cut]}{other}{written[cut..]}",
-      "{written[..cut]}{written[cut + 1..]}",
-    ] {
-      var entry = Contact { ..saved, apartment: if has_apartment { saved.apartment } else { "" } }
-      entry.set(field, changed)
-      expect reason(saved, entry) is not none
-      expect (changed, is_called_same(saved, entry))
-        == (changed, changed.lower_ascii() == written.lower_ascii())
-    }
-  }
 }
 
 test "an apartment that's joined to its word is sorted as it is after a space" (

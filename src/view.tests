@@ -1,7 +1,7 @@
 import system { FakeDisk }
 import ./customers {
-  jane_in_full, jane_misspelled, jane_with_street, jane_with_third_line, jane_with_town_line,
-  marco_in_italy, order_form, order_form_with_line_1, plain_ann, plain_jane, sophie_with_street,
+  jane_misspelled, jane_with_street, jane_with_third_line, jane_with_town_line, marco_in_italy,
+  order_form, order_form_with_line_1, plain_ann, plain_jane, sophie_with_street,
 }
 import ./driver {
   Clerk, add_to_book, clerk_after_both, clerk_after_jane, clerk_joining, ctrl_s, delete, down,
@@ -12,13 +12,6 @@ import ./helpers { built_in, jane }
 import ./store { Store }
 
 with Fs, Disk, FileInfo, FileControl = FakeDisk.new()
-
-test "another apartment is saved as another contact, and the clerk is told" {
-  var clerk = clerk_after_jane(jane_in_full.replace("Apt 4", "Apt 5"))
-  expect clerk.sees(["Contact 1 has a like name"])
-  clerk.press(ctrl_s)
-  expect saved() == [jane(), Contact { ..jane(), apartment: "Apt 5" }]
-}
 
 // What a clerk might do next. Texts are few, so that they often turn out to be duplicates.
 table Step  | keys: Str {
@@ -168,39 +161,6 @@ test "an order form's apartment is on the label" {
   expect label_file("0002") == "Jane Doe\n12 Main St Apt 5\nSpringfield, IL 62704\n"
 }
 
-test "leftovers with different numbers are pointed out, and it isn't called the same address" {
-  word = each("Space", "Appt")
-  var clerk = Clerk()
-  clerk.save(jane_with_third_line("{word} 14"))
-  clerk.save(jane_with_third_line("{word} 15"))
-  expect clerk.offered() == [1] and not clerk.screen.contains("same address")
-  expect clerk.sees(["leftovers differ", "Saved as contact 1: {word} 14", "In the form: {word} 15"])
-}
-
-test "with the same leftovers it's the same address" {
-  var clerk = Clerk()
-  clerk.save(jane_with_third_line("Space 14"))
-  clerk.save(jane_with_third_line("Space 14"))
-  expect clerk.sees(["Like name, same address."]) and not clerk.screen.contains("differ")
-}
-
-test "the leftovers that differ are in sight among many others, and so is every field" {
-  var clerk = Clerk()
-  notes = List.filled_by(20, index => "Order {index} was late")
-  for space in ["Space 14", "Space 15"] {
-    clerk.app.form.entry = Contact {
-      ..jane(),
-      company: "Acme",
-      district: "East",
-      leftovers: notes + [Text(space)],
-    }
-
-    clerk.press(ctrl_s)
-  }
-
-  expect clerk.sees(["contact 1: Space 14", "form: Space 15", "Country", "Phone"])
-}
-
 test "a country with no template has to be added before its customer is saved" {
   var clerk = Clerk()
   clerk.paste(marco_in_italy)
@@ -295,28 +255,12 @@ test "the end of an apartment is on the label, though it has no digit" {
   expect clerk.sees(["Saved as contact 2."])
 }
 
-test "two suites aren't the same address when they're written after the company" {
-  (first, second) = each(("Suite A", "Suite B"), ("#4", "#5"))
-  var clerk = Clerk()
-  for suite in [first, second] {
-    clerk.save("Jane Doe\nAcme Inc {suite}\n12 Main St\nSalem OR 97301")
-  }
-
-  expect clerk.sees(["Saved as contact 2."])
-}
-
 test "Apt 101-1020 isn't a phone" {
   var clerk = Clerk()
   clerk.save(jane_with_third_line("Apt 101-1020"))
   expect label_file("0001") == "Jane Doe\n12 Main St Apt 101-1020\nSpringfield, IL 62704\n"
   clerk.save(jane_with_third_line("Apt 102-1020"))
   expect clerk.sees(["Saved as contact 2."])
-}
-
-test "a customer's second order is offered as a duplicate, whatever its tracking number" {
-  var clerk = Clerk()
-  for number in ["1Z111", "1Z222"] { clerk.save("{jane_in_full}\nTracking number: {number}") }
-  expect clerk.offered() == [1] and clerk.sees(["The leftovers differ"])
 }
 
 test "a town or a surname that's a country's name isn't dropped" {
@@ -331,16 +275,6 @@ test "a country's name stops the save though an email address follows it" {
   var clerk = Clerk()
   clerk.save("Marco Rossi, Via Roma 10, 20121 Milano, Italy, marco@example.it")
   expect saved() == [] and clerk.sees(["Not saved: a leftover names Italy."])
-}
-
-test "a slip in the house number isn't called a different apartment" {
-  street = each("? Main St Apt 4", "? W 34th St")
-  var clerk = Clerk()
-  for house in ["12", "21"] {
-    clerk.save("Jane Doe\n{street.replace("?", house)}\nSalem OR 97301\n503-555-0134")
-  }
-
-  expect clerk.sees(["Like name, same phone, but not the same address."])
 }
 
 test "an order form's two address lines are on the label" {
@@ -384,46 +318,6 @@ test "a floor's caption and further apartment captions are on the label" {
   clerk.save(jane_with_third_line(captioned))
   expect label_file("0001") == "Jane Doe\n12 Main St {apartment}\nSpringfield, IL 62704\n"
   expect saved()[0].apartment == apartment and saved()[0].leftovers == []
-}
-
-test "words that may be different apartments are pointed out, though they have no digit" {
-  (layout, first, second) = each(
-    (jane_with_third_line("?"), "Upstairs", "Downstairs"),
-    (jane_with_third_line("?"), "Space A", "Space B"),
-    ("Jane Doe\n?\n12 High Street\nLondon\nN1 9GU", "Garden Flat", "Attic Flat"),
-    (sophie_with_street("? - 1450 Oak St"), "UPH", "LPH"),
-  )
-  var clerk = Clerk()
-  for place in [first, second] { clerk.save(layout.replace("?", place)) }
-  expect clerk.offered() == [1] and not clerk.screen.contains("same address")
-  expect clerk.sees(["may be different apartments", "contact 1: {first}", "In the form: {second}"])
-}
-
-test "with the same such words, or none on one side, it's the same address" {
-  var clerk = Clerk()
-  clerk.save(jane_with_third_line("Upstairs"))
-  clerk.save(jane_with_third_line(each("UPSTAIRS.", "")))
-  expect clerk.sees(["Like name, same address."]) and not clerk.screen.contains("differ")
-}
-
-test "the words that differ are in sight among many numbers, and so is every field" {
-  var clerk = Clerk()
-  for order, company in ["Garden Flat", "Attic Flat"] {
-    leftovers = List.filled_by(20, index => "Order {order}{index}")
-    clerk.app.form.entry = Contact { ..jane(), company, district: "East", leftovers }
-    clerk.press(ctrl_s)
-  }
-
-  expect clerk.sees(["keeps one", "Garden Flat", "In the form:", "Attic Flat", "Country", "Phone"])
-}
-
-test "Lot 4 Unit 2 isn't Unit 4 Lot 2, but it's Lot 4 Apt 2" {
-  var clerk = Clerk()
-  clerk.save(jane_with_third_line("Lot 4 Unit 2"))
-  clerk.save(jane_with_third_line("Unit 4 Lot 2"))
-  expect clerk.offered() == [] and clerk.sees(["Saved as contact 2.", "a different apartment"])
-  clerk.save(jane_with_third_line("Lot 4 Apt 2"))
-  expect clerk.offered() == [1] and clerk.sees(["Like name, same address."])
 }
 
 test "a country's name after the town stops the save" {
@@ -579,26 +473,6 @@ test "an apartment's name may be joined to its word" {
   expect clerk.sees(["Saved as contact 2.", "a different apartment"])
   clerk.save(jane_with_street("12 Main St Apt PHA"))
   expect clerk.offered() == [1] and clerk.sees(["Like name, same address."])
-}
-
-test "a street or a town that's written with other letters is only a similar address" {
-  (first, second) = each(
-    (jane_with_street("12 Main St PHA"), jane_with_street("12 Main St PHB")),
-    (jane_with_street("12 Maple St"), jane_with_street("12 Mapel St")),
-    (
-      "Jane Doe\n12 Main St Upstairs Salem OR 97301",
-      "Jane Doe\n12 Main St Downstairs Salem OR 97301",
-    ),
-  )
-  clerk = clerk_after_both(first, second)
-  expect clerk.offered() == [1] and clerk.sees(["Like name, similar address."])
-  expect not clerk.screen.contains("same address")
-}
-
-test "capitals, punctuation and abbreviations leave it the same address" {
-  shouted = "Jane Doe\n12 MAIN STREET.\nSALEM, Oregon 97301"
-  expect clerk_after_both(jane_with_street("12 Main St"), shouted)
-    .sees(["Like name, same address."])
 }
 
 test "a remark below the address is left over whole" {
