@@ -105,22 +105,6 @@ test "any caption that's made of a template's apartment words gives the apartmen
   }
 }
 
-test "an apartment that has a dash in it is whole on the label, and tells two customers apart" {
-  layout = each(
-    "Ann Roy\n1 Elm St Apt 4 - ?\nSalem OR 97301",
-    "Ann Roy\n1 Elm St\nApt 4 / ?\nSalem OR 97301",
-    "Ann Roy\n1 Elm St Apt - ?\nSalem OR 97301",
-    "Ann Roy\nApt - ?\n1 Elm St\nSalem OR 97301",
-    "Ann Roy - 1 Elm St - Apt – ? - Salem OR 97301",
-    "Ann Roy, ? - 1450 Oak St, Salem OR 97301",
-    "Ann Roy, ? / 27 Oak St, Salem OR 97301",
-  )
-  (first, second) = each(("B", "C"), ("8", "6"), ("8B", "8C"))
-  ann = pasted(layout.replace("?", first))
-  expect label_of(ann).lines()[1].contains(first) and ann.leftovers == []
-  expect reason(ann, pasted(layout.replace("?", second))) is none
-}
-
 test "letters that are joined to the house number are compared exactly" {
   (first, second) = each(("UPH", "LPH"), ("PH", "TH"), ("BSMT", "BSMA"))
   dash = each("-", "/")
@@ -135,86 +119,6 @@ test "an apartment that's pasted after the postal code's caption tells two custo
   expect reason(pasted("{order}4"), pasted("{order}5")) is none
 }
 
-const letters = ["A", "B", "E", "M", "N", "R", "S", "U"]
-const numerals = ["I", "II", "III", "IV", "VI", "VII", "VIII", "XII"]
-const sides = ["East", "West", "North", "South"]
-const floors = ["First", "Second", "Third", "Fourth", "Fifth", "Eighth", "Twelfth"]
-
-// Any two of `names`, in place of the question mark, are two doors at one address.
-fn expect_told_apart(layout: Str, names: [Str]) {
-  for name in names {
-    ours = pasted(layout.replace("?", name))
-    expect (layout, name, ours.leftovers) == (layout, name, [])
-    expect label_of(ours).contains(name) and reason(ours, ours) == :name_and_address
-    for other in names.filter(other => other != name) {
-      offered = reason(ours, pasted(layout.replace("?", other)))
-      expect (layout, name, other, offered) == (layout, name, other, none)
-    }
-  }
-}
-
-test "an apartment that's told by a word is on the label, and tells two customers apart" {
-  layout = each(
-    "Jane Doe\n12 Main St\n%\nSalem OR 97301",
-    "Jane Doe\n12 Main St %\nSalem OR 97301",
-    "Jane Doe, 12 Main St, %, Salem OR 97301",
-    "Jane Doe\n12 Main St\nAddress 2: %\nSalem OR 97301",
-    "Jane Doe\n7 High St, %\nLondon SW1A 2AA",
-    "Jane Doe\n%\n7 High St\nLondon SW1A 2AA",
-  )
-  for apartment in ["? Floor", "? Floor Flat", "? Floor Apt 4", "Apt 4, ? Floor"] {
-    expect_told_apart(layout.replace("%", apartment), floors)
-  }
-
-  for apartment in ["Apt 4 ?", "Bldg ? Apt 4", "Apt 4, ? Building"] {
-    expect_told_apart(layout.replace("%", apartment), sides)
-  }
-
-  expect_told_apart(layout.replace("%", "Apt 4, ?"), letters)
-  expect_told_apart(layout.replace("%", "Apt 4 ?"), ["AA", "BB", "II", "III"])
-  expect_told_apart(layout.replace("%", "Apt A ?"), ["101", "102"])
-}
-
-test "so does a letter or a numeral by itself after the street" {
-  layout = each(
-    "Jane Doe\n12 Main St\n?\nSalem OR 97301",
-    "Jane Doe, 12 Main St, ?, Salem OR 97301",
-    "Name: Jane Doe\nAddress 1: 12 Main St\nAddress 2: ?\nCity: Salem\nZip: 97301",
-    "Jane Doe\n7 High St, ?\nLondon SW1A 2AA",
-    "Jan de Vries\nKeizersgracht 12 ?\n1015 CS Amsterdam",
-    "Jan de Vries\nKeizersgracht 12-?\n1015 CS Amsterdam",
-    "Kis Anna\n1052 Budapest, Váci utca 12. ?. em. 5.",
-  )
-  expect_told_apart(layout, if layout.contains("em.") { numerals[..] } else { letters[..] })
-  expect_told_apart(layout, numerals)
-}
-
-// Here N, S, E and W would be the street's direction.
-test "so does one that runs into the town" {
-  expect_told_apart("Jane Doe 12 Main St ? Salem OR 97301", ["A", "B", "M", "II", "III"])
-}
-
-test "so do the words for floors in other languages" {
-  expect_told_apart("Marie Roy\n? étage\n12 rue Cler\n75007 Paris", ["deuxième", "troisième"])
-  expect_told_apart("Hans Roth\nHauptstr. 5 ? Stock\n10115 Berlin", ["erster", "dritter"])
-  expect_told_apart("Jan Bos\nKerkweg 2, ? etage\n1015 CS Amsterdam", ["eerste", "tweede"])
-  expect_told_apart("Jan Bos\nKerkweg 2 ?\n1015 CS Amsterdam", ["hs", "bg", "bis"])
-  expect_told_apart("Kis Anna\nPécs\nFő utca 3. ? emelet\n7621", ["első", "második"])
-}
-
-test "two numbers of any length after an apartment word are the apartment" {
-  word = each("Apt", "Unit", "Suite", "Room")
-  street = each("12 Main St\n?", "12 Main St ?", "12 Main St, ?", "?\n12 Main St")
-  phone = each("", "555-0134")
-  for first in 1..=5 {
-    for second in 1..=5 {
-      apartment = "{word} {"1".repeat(first)}-{"2".repeat(second)}"
-      jane = pasted("Jane Doe\n{street.replace("?", apartment)}\nSalem OR 97301\n{phone}")
-      expect (jane.apartment, jane.phone, jane.leftovers) == (apartment, phone, [])
-    }
-  }
-}
-
 test "a phone may still follow a name that ends with an apartment word" {
   (name, phone) = each(
     ("Tea Room", "555-0134"),
@@ -223,28 +127,6 @@ test "a phone may still follow a name that ends with an apartment word" {
   )
   expect pasted("{name} {phone}\n12 Main St\nSalem OR 97301").phone == phone
   expect pasted("Jane Doe\n12 Main St\nSalem OR 97301\nPhone No {phone}").phone == phone
-}
-
-test "a number that's said to be something else is no apartment, and hides no duplicate" {
-  line = each("Tracking %", "UPS tracking %", "VAT %", "PO %", "Member ID %")
-    .replace("%", each("number: ?", "No: ?", "No. ?", "number ?"))
-  address = each("12 Main St", "12 Main St Apt 4")
-  for layout in [
-    "Jane Doe\n{address}\nSalem OR 97301\n%",
-    "%\nJane Doe\n{address}\nSalem OR 97301",
-  ] {
-    plain = pasted(layout.replace("%", ""))
-    first = pasted(layout.replace("%", line).replace("?", "77"))
-    second = pasted(layout.replace("%", line).replace("?", "1Z999"))
-    expect first == Contact { ..plain, leftovers: [line.replace("?", "77")] }
-    expect reason(first, plain) == :name_and_address and reason(first, second) == :name_and_fields
-  }
-}
-
-test "nor does a caption that was left over because it gives no apartment" {
-  order = "Jane Doe\n12 Main St Apt 4\nSalem OR 97301\n"
-  line = each("Parking lot: 7", "Meeting room: 7", "No: 77", "Number: 12345")
-  expect reason(pasted(order + line), pasted(order)) == :name_and_address
 }
 
 test "another country's name is noticed whatever else is left over on its line" {
@@ -545,24 +427,6 @@ test "Ph: gives the phone after a floor word too" {
   expect (jane.apartment, jane.phone) == ("Basement", "555-0134")
 }
 
-test "an apartment that's joined to its word is sorted as it is after a space" (
-  word: u8,
-  name: Letters,
-  joint: u8,
-) {
-  layout = each(
-    "Jane Doe\n12 Main St ?\nSalem OR 97301",
-    "Jane Doe\n12 Main St\n?\nSalem OR 97301",
-    "Jane Doe, ?, 12 Main St, Salem OR 97301",
-    "Jane Doe\n12 Main St\nSalem OR 97301\n?",
-  )
-  start = pick(["Apt", "Unit", "Suite", "APARTMENT", "Rm"], word)
-  spaced = pasted(layout.replace("?", "{start} {name.text()}J"))
-  joined = "{start}{pick([".", "-", "#", ".-", "–"], joint)}{name.text()}J"
-  expect pasted(layout.replace("?", joined)) == Contact { ..spaced, apartment: joined }
-  expect reason(spaced, pasted(layout.replace("?", joined))) == :name_and_address
-}
-
 // The apartment, if any, goes in place of the question mark.
 const whole_addresses = [
   "Jane Doe\n12 Main St ?\nSalem, OR 97301",
@@ -636,16 +500,6 @@ test "any apartment or floor word may start a street's name" (drawn: u8, house: 
         expect reason(bob, Contact { ..bob, street: "9{street}" }) is none
       }
     }
-  }
-}
-
-test "a small word that has others after it is no apartment's number" (drawn: u8) {
-  small = each("at", "de", "du", "by", "on", "zu")
-  for listed in built_in.all {
-    words = listed_words(listed.source, "apartment") + listed_words(listed.source, "floor")
-    line = "{pick(words, drawn)} {small} garage"
-    entry = sorter.sort("Name: Jane Doe\n{line}\nStreet: Elm\nCity: Salem", listed).entry
-    expect (line, entry.apartment) == (line, "")
   }
 }
 

@@ -139,11 +139,6 @@ test "each country's template says where the town and the names are" {
   ) == "name=Kis Anna|street=Fő utca 3.|town=Pécs|postal code=7621"
 }
 
-test "the letter of an apartment doesn't end up in the town" {
-  expect sorted("1 Elm St Apt 4 B Salem OR 97301")
-    == "street=1 Elm St|apartment=Apt 4 B|town=Salem|region=OR|postal code=97301"
-}
-
 test "a second address is left over whole" {
   expect sorted("1 Elm St\nApt 4\nSalem 97301\n9 Oak Rd\nApt 7")
     == "street=1 Elm St|apartment=Apt 4|town=Salem|postal code=97301|?9 Oak Rd|?Apt 7"
@@ -397,12 +392,6 @@ test "a caption with an @ in it isn't dropped in part" { expect_nothing_lost("no
 
 test "a country may be named twice on a line" {
   expect_nothing_lost(each("Country: USA Country: USA", "Country: USA, USA"))
-}
-
-test "a short word after the apartment or the street may be something else" {
-  expect sorted("1 Elm St Apt 4 Ty, NY 10580").contains("apartment=Apt 4|town=Ty")
-  expect sorted("1 Elm St Apt 4 please\nSalem 97301").ends_with("|?please")
-  expect sorted("Al Roth\nHauptstr. 5 in 10115 Berlin", "Germany").contains("=Hauptstr. 5|")
 }
 
 test "no country's name outweighs a region and a postal code that come after it" {

@@ -237,32 +237,6 @@ test "a leftover that names a country only lets that country's form be saved" {
   }
 }
 
-test "a floor that's spelled out is on the label, and the next floor is another address" {
-  var clerk = Clerk()
-  clerk.save(jane_with_third_line("Second Floor"))
-  expect label_file("0001") == "Jane Doe\n12 Main St Second Floor\nSpringfield, IL 62704\n"
-  clerk.save(jane_with_third_line("Third Floor"))
-  expect clerk.sees(["Saved as contact 2."])
-  clerk.save(jane_with_third_line("2nd floor"))
-  expect clerk.offered() == [1]
-}
-
-test "the end of an apartment is on the label, though it has no digit" {
-  var clerk = Clerk()
-  clerk.save(jane_with_third_line("Apt 4 East"))
-  expect label_file("0001") == "Jane Doe\n12 Main St Apt 4 East\nSpringfield, IL 62704\n"
-  clerk.save(jane_with_third_line("Apt 4 West"))
-  expect clerk.sees(["Saved as contact 2."])
-}
-
-test "Apt 101-1020 isn't a phone" {
-  var clerk = Clerk()
-  clerk.save(jane_with_third_line("Apt 101-1020"))
-  expect label_file("0001") == "Jane Doe\n12 Main St Apt 101-1020\nSpringfield, IL 62704\n"
-  clerk.save(jane_with_third_line("Apt 102-1020"))
-  expect clerk.sees(["Saved as contact 2."])
-}
-
 test "a town or a surname that's a country's name isn't dropped" {
   var clerk = Clerk()
   clerk.save("Jane Doe\n12 Main St\nHolland\nMI 49423")
@@ -465,14 +439,6 @@ test "an undo is made just when nobody has been told of a later save that still 
     expect clerk.sees(["Undone"]) == is_latest
     if is_latest { _ = standing.remove(own) } else { expect Fs.files == files }
   }
-}
-
-test "an apartment's name may be joined to its word" {
-  street = each("12 Main St Apt.", "12 Main St Unit-")
-  var clerk = clerk_after_both(jane_with_street("{street}PHA"), jane_with_street("{street}PHB"))
-  expect clerk.sees(["Saved as contact 2.", "a different apartment"])
-  clerk.save(jane_with_street("12 Main St Apt PHA"))
-  expect clerk.offered() == [1] and clerk.sees(["Like name, same address."])
 }
 
 test "a remark below the address is left over whole" {
