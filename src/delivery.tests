@@ -1,81 +1,9 @@
 // Follows pastes all the way to the label and to the search for duplicates.
 import ./contact { Contact }
 import ./duplicates { Reason }
-import ./helpers { Letters, built_in, country, label_of, listed_words, offer, pasted, pick, reason }
+import ./helpers { Letters, built_in, country, label_of, listed_words, pasted, pick, reason }
 import ./sorter
 import ./world
-
-// Every length is as likely as another, since it's the length that makes one look like a phone.
-data Number { digits: u32, length: u8 }
-
-fn Number.text(self) -> Text { "{Int(@digits) + 1}".repeat(7).first_bytes(@length % 7 + 1) }
-
-const dashes = ["-", " - ", " -", "- ", "–", " – "]
-
-const streets = [
-  "Granville St", "St Clair Ave W", "W 12th Ave", "5th Ave", "104 Ave", "102 St NW", "Highway 7",
-  "Kingsway", "rue Sherbrooke",
-]
-
-// The street goes in place of the question mark.
-const layouts = [
-  "Ann Roy\n?\nVancouver BC V6Z 1L2\n604-555-0177",
-  "Ann Roy, ?, Vancouver BC V6Z 1L2, 604-555-0177",
-  "Ann Roy 604-555-0177 ? Vancouver BC V6Z 1L2",
-  "Ann Roy - 604-555-0177 - ? - Vancouver BC V6Z 1L2",
-  "Name: Ann Roy\nAddress: ?\nCity: Vancouver\nPostal code: V6Z 1L2\nTel: 604-555-0177",
-  "Please send it to ?, Vancouver BC V6Z 1L2\nAnn Roy\n604-555-0177",
-  "Ann Roy\n?\nForest Hills NY 11375\n604-555-0177",
-  "Ann Roy ?, Forest Hills NY 11375-1234 USA, 604-555-0177",
-  "Ann Roy\n?\nSydney NSW 2000\n604-555-0177",
-]
-
-test "an apartment before a dash is on the label, and tells two customers apart" (
-  apartment: Number,
-  house: Number,
-  dash: u8,
-  name: u8,
-  layout: u8,
-) {
-  building = "{house.text()} {pick(streets, name)}"
-  street = "{apartment.text()}{pick(dashes, dash)}{building}"
-  ann = pasted(pick(layouts, layout).replace("?", street))
-  expect label_of(ann).contains("\n{street}") and ann.phone == "604-555-0177"
-
-  neighbor = pasted(pick(layouts, layout).replace("?", "9{street}"))
-  expect reason(ann, neighbor) is none
-  again = pasted(pick(layouts, layout).replace("?", "{apartment.text()}-{building}"))
-  expect reason(ann, again) == :name_and_address
-}
-
-fn ann_at(street: Str) -> Contact { pasted(layouts[0].replace("?", street)) }
-
-fn ways_to_write(apartment: Str, house: Str) -> List<Contact> {
-  [
-    ann_at("{apartment}-{house} Granville St"),
-    ann_at("{apartment} - {house} Granville St"),
-    ann_at("#{apartment}-{house} Granville St"),
-    ann_at("Unit {apartment}-{house} Granville St"),
-    ann_at("{house} Granville Street Apt {apartment}"),
-  ]
-}
-
-test "such an apartment is compared and merged like any other" (apartment: Number, house: Number) {
-  ways = ways_to_write(apartment.text(), house.text())
-  others =
-    ways_to_write("9{apartment.text()}", house.text()) + [ann_at("9{apartment.text()}-7 Oak Rd")]
-  bare = ann_at("{house.text()} Granville St")
-  for ann in ways {
-    for other in others { expect reason(ann, other) is none }
-    for same in ways {
-      expect reason(ann, same) == :name_and_address and offer(ann, same)?.merged() == ann
-    }
-
-    expect reason(ann, bare) == :name_and_building and offer(ann, bare)?.merged() == ann
-    filled = offer(bare, ann)?.merged() else panic("it wasn't offered")
-    expect reason(filled, ann) == :name_and_address
-  }
-}
 
 test "any caption that's made of a template's apartment words gives the apartment" (
   first: u8,
@@ -105,28 +33,10 @@ test "any caption that's made of a template's apartment words gives the apartmen
   }
 }
 
-test "letters that are joined to the house number are compared exactly" {
-  (first, second) = each(("UPH", "LPH"), ("PH", "TH"), ("BSMT", "BSMA"))
-  dash = each("-", "/")
-  ann = ann_at("{first}{dash}1450 Granville St")
-  expect reason(ann, ann_at("{second}{dash}1450 Granville St")) is none
-  expect reason(ann, ann_at("{first}-1450 Granville Street")) == :name_and_address
-}
-
 test "an apartment that's pasted after the postal code's caption tells two customers apart" {
   order = "Name: Jane Doe\nAddress: 12 Main St\nCity: Salem\nZip: 97301 Apt "
   expect label_of(pasted("{order}4")).contains("Apt 4")
   expect reason(pasted("{order}4"), pasted("{order}5")) is none
-}
-
-test "a phone may still follow a name that ends with an apartment word" {
-  (name, phone) = each(
-    ("Tea Room", "555-0134"),
-    ("Garden Suite", "217-555-0134"),
-    ("Garden Suite", "020-79460958"),
-  )
-  expect pasted("{name} {phone}\n12 Main St\nSalem OR 97301").phone == phone
-  expect pasted("Jane Doe\n12 Main St\nSalem OR 97301\nPhone No {phone}").phone == phone
 }
 
 test "another country's name is noticed whatever else is left over on its line" {

@@ -1,4 +1,4 @@
-import ./helpers { country }
+import ./helpers { country, pasted }
 
 // Returns the phone, and then the rest of the text.
 fn found(text: Str, name: Str = "US") -> Text {
@@ -56,4 +56,14 @@ test "postal codes, dates, order numbers and faxes aren't phones" {
 test "a second number is left over, with its caption" {
   expect found("Tel: 555-0134\nMobile: 555-0199") == "555-0134|Mobile: 555-0199"
   expect found("12345678\nTel: 555-0134") == "555-0134|12345678"
+}
+
+test "a phone may still follow a name that ends with an apartment word" {
+  (name, phone) = each(
+    ("Tea Room", "555-0134"),
+    ("Garden Suite", "217-555-0134"),
+    ("Garden Suite", "020-79460958"),
+  )
+  expect pasted("{name} {phone}\n12 Main St\nSalem OR 97301").phone == phone
+  expect pasted("Jane Doe\n12 Main St\nSalem OR 97301\nPhone No {phone}").phone == phone
 }

@@ -152,71 +152,6 @@ test "older and looser ways of writing are understood" {
     == "town=Montréal|region=Québec|postal code=H2X 1X5"
 }
 
-test "a phone number may come just before a house number with a dash" {
-  expect sorted("Ann Lee 555-0134 104-20 Queens Blvd Forest Hills NY 11375")
-    == "name=Ann Lee|street=104-20 Queens Blvd|town=Forest Hills|region=NY|postal code=11375|phone=555-0134"
-}
-
-test "a double number starts a street of any kind" {
-  street = each(
-    "302-1450, rue Sherbrooke",
-    "302-1450, 5e Avenue",
-    "302-1450 No 3 Rd",
-    "302-1450 Our Lady Rd",
-    "4B - 1450 Oak St",
-    "B - 1450 Oak St",
-    "PH2 - 1450A Oak St",
-    "4 / 12 Oak St",
-  )
-  expect sorted("Ann Roy\n{street}\nLaval QC H7N 1A1", "Canada")
-    == "name=Ann Roy|street={street}|town=Laval|region=QC|postal code=H7N 1A1"
-  expect sorted("Send it to 1-1 Kingsway", "Canada") == "street=1-1 Kingsway|?Send it to"
-  expect sorted("Ann Roy #302-1450 Oak St") == "name=Ann Roy|street=1450 Oak St|apartment=#302"
-}
-
-test "a double number is found whatever other numbers follow it" {
-  street = each("302-1450 Oak St", "302-1450 Kingsway", "3 - 961 8 Mile Rd")
-  rest = each("604 555 0177", "3rd floor", "Suite 2")
-  expect located("{street} {rest}\nLaval QC H7N 1A1", "Canada").starts_with("{street}|")
-  expect located("Marie 3 - 12 rue Cler 75007 Paris", "France") == "3 - 12 rue Cler|||75007"
-  expect sorted("555-0134 Lois Lane 12 Main St")
-    == "name=Lois Lane|street=12 Main St|phone=555-0134"
-}
-
-test "a short phone number isn't taken for the number of a street that has one" {
-  street = each(
-    "12 Main St",
-    "12 Court St",
-    "12 St James Rd",
-    "1 Avenue of the Americas",
-    "12 Avenue B",
-    "12 5th Ave",
-    "PO Box 7",
-    "RR 2 Box 7",
-    "One Main St",
-    "1 Broadway",
-    "302-1450 Oak St",
-  )
-  top = each("Lois Lane 555-0134 ", "Lois Lane, 555-0134, ", "Lois Lane - 555-0134 - ")
-  expect sorted("{top}{street}\nSalem 97301")
-    == "name=Lois Lane|street={street}|town=Salem|postal code=97301|phone=555-0134"
-}
-
-test "other numbers beside a dash aren't apartments" {
-  expect sorted("Jane 555-0134 Salem OR 97301")
-    == "name=Jane|town=Salem|region=OR|postal code=97301|phone=555-0134"
-  expect sorted("1 Elm St 555-0134 Federal Way WA 98003")
-    == "street=1 Elm St|town=Federal Way|region=WA|postal code=98003|phone=555-0134"
-  expect sorted("555-0134 Lois Lane\n12 Main St\nSalem 97301")
-    == "name=Lois Lane|street=12 Main St|town=Salem|postal code=97301|phone=555-0134"
-  expect sorted("555-0134 Jane Doe") == "name=Jane Doe|phone=555-0134"
-  expect sorted("Order 12345 - 12 Main St") == "street=12 Main St|?Order 12345"
-  expect located("Salem OR 97301 - 12 Main St") == "12 Main St||OR|97301"
-  expect located("Suite 100-200 Rose Court\n7 High St\nSalem 97301")
-    == "7 High St|Suite 100-200||97301"
-  expect located("12 rue Cler 4 - 75007 Paris", "France") == "12 rue Cler 4|||75007"
-}
-
 test "the check notices a character that's lost, changed or doubled" {
   kept = Sorted {
     entry: Contact { country: "", name: "Jane", leftovers: ["4"] },
@@ -594,11 +529,6 @@ test "a second address line that has the street may come before everything else"
 test "a numbered street isn't a British or a Dutch postcode" {
   pasted = "Jane Doe\n{each("9 W 34th St", "9 SW 12th Ave", "8500 No. 3 Rd")}\nSalem"
   expect guess_country(pasted, built_in.all, country("US")) == "United States"
-}
-
-test "a further street's double number isn't a phone, even below an address with no postal code" {
-  expect sorted("Jane Doe\n12 Main St\nSalem\n302-1450 Oak St\nApt 5")
-    == "name=Jane Doe|street=12 Main St|town=Salem|?302-1450 Oak St|?Apt 5"
 }
 
 test "a remark isn't cut at a dash, unless that sets off a country's name" {

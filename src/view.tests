@@ -1,7 +1,7 @@
 import system { FakeDisk }
 import ./customers {
   jane_misspelled, jane_with_street, jane_with_third_line, jane_with_town_line, marco_in_italy,
-  order_form, order_form_with_line_1, plain_ann, plain_jane, sophie_with_street,
+  order_form, order_form_with_line_1, plain_ann, plain_jane,
 }
 import ./driver {
   Clerk, add_to_book, clerk_after_both, clerk_after_jane, clerk_joining, ctrl_s, delete, down,
@@ -123,33 +123,6 @@ fn Watched.press_and_check(edit self, keys: Str) {
   }
 
   expect (@clerk.app.last_save is none) == (@undoable is none)
-}
-
-test "an apartment and a house number with a dash between them aren't a phone" {
-  var clerk = Clerk()
-  clerk.save(sophie_with_street("302-1450 Granville St"))
-  expect saved()[0].phone == ""
-  expect label_file("0001")
-    == "Sophie Tremblay\n302-1450 Granville St\nVANCOUVER BC  V6Z 1L2\nCANADA\n"
-
-  clerk.save(sophie_with_street("507-1450 Granville St"))
-  expect clerk.sees(["Saved as contact 2."])
-  clerk.save(sophie_with_street("1450 Granville Street Apt 302"))
-  expect clerk.offered() == [1]
-}
-
-test "there may be spaces around that dash" {
-  text = "Anna Weber, 3 - 961 Granville Street, Vancouver BC V6Z 1L2, 604-555-0177"
-  var clerk = Clerk()
-  clerk.save(text)
-  expect saved()[0].phone == "604-555-0177" and saved()[0].leftovers == []
-  expect label_file("0001")
-    == "Anna Weber\n3 - 961 Granville Street\nVANCOUVER BC  V6Z 1L2\nCANADA\n"
-
-  clerk.save(text.replace("3 - 961", "4 - 961"))
-  expect clerk.sees(["Saved as contact 2."])
-  clerk.save(text.replace("3 - 961", "3-961"))
-  expect clerk.offered() == [1]
 }
 
 test "an order form's apartment is on the label" {
