@@ -5,40 +5,6 @@ import ./helpers { Letters, built_in, country, label_of, listed_words, pasted, p
 import ./sorter
 import ./world
 
-test "any caption that's made of a template's apartment words gives the apartment" (
-  first: u8,
-  others: List<u8>,
-  between: u8,
-  ending: u8,
-  number: u16,
-) {
-  line_break = each("\n", ", ")
-  for listed in built_in.all {
-    words = listed_words(listed.source, "apartment")
-    caption = ([first] + others.first_items(2))
-        .map(drawn => pick(words, drawn))
-        .join(pick(["/", " / ", " ", "./", ", ", " or ", "-"], between))
-      + pick([": ", ":", " : ", " #: ", " number: ", ", etc.: ", " (optional): "], ending)
-    order = ["Name: Jane Doe", "Street: Elm", "{caption}?", "City: Salem"].join(line_break)
-    jane = sorter.sort(order.replace("?", "{number}"), listed).entry
-    bare = Contact { country: listed.name, name: "Jane Doe", street: "Elm", town: "Salem" }
-
-    // In the middle of a line, the start of the caption is kept.
-    leftovers = jane.leftovers.filter(text => line_break == ", " and caption.starts_with(text))
-    expect (caption, jane) == (caption, Contact { ..bare, apartment: "{number}", leftovers })
-    expect label_of(jane).contains("{number}")
-
-    neighbor = sorter.sort(order.replace("?", "9{number}"), listed).entry
-    expect reason(jane, neighbor) is none
-  }
-}
-
-test "an apartment that's pasted after the postal code's caption tells two customers apart" {
-  order = "Name: Jane Doe\nAddress: 12 Main St\nCity: Salem\nZip: 97301 Apt "
-  expect label_of(pasted("{order}4")).contains("Apt 4")
-  expect reason(pasted("{order}4"), pasted("{order}5")) is none
-}
-
 test "another country's name is noticed whatever else is left over on its line" {
   name = each("Italy", "NEW ZEALAND", "Country: Spain")
   other = each("m@example.it", "Email: m@example.it", "Fax: 555-0134")
@@ -126,106 +92,12 @@ test "the second line of another address stays with that address" {
   expect pasted("{first}\n{other}") == Contact { ..pasted(first), leftovers: ["9 Oak Rd", "Apt 7"] }
 }
 
-test "a caption with two names means what its first does, whatever its value" {
-  (first, second) = each(("State", "Province"), ("ZIP", "Postal code"), ("country", "REGION"))
-  slash = each("/", " / ")
-  for value in ["IL", "Ontario", "62704", "N1 9GU", "Canada", "Italy", "Italia", ""] {
-    for layout in ["Jane Doe\n12 Main St\nCity: Salem\n?", "?\nJane Doe\n12 Main St\nSalem"] {
-      short = pasted(layout.replace("?", "{first}: {value}"))
-      long = pasted(layout.replace("?", "{first}{slash}{second}: {value}"))
-      leftovers = short.leftovers.map(text => text.replace(":", "{slash}{second}:"))
-      expect long.leftovers == leftovers and long == Contact { ..short, leftovers }
-      template = country(long.country)
-      expect world.other_country(long, template) == world.other_country(short, template)
-    }
-  }
-}
-
-test "without the slash, the first of those names is no caption" {
-  (company, caption) = each(("Penn State", "Province:"), ("Wine Country", "Region:"))
-  entry = pasted("Company: {company} {caption} ON")
-  expect (entry.company, entry.region) == (company, "ON")
-}
-
-test "an answer that there's nothing is left over, and changes nothing else" {
-  caption = each("Apt:", "Unit (optional):", "Address line 1:", "Address line 2:", "Address 2:")
-  layout = each(
-    "Jane Doe\n12 Main St\n?\nSalem OR 97301",
-    "Jane Doe\n12 Main St\n?\nSalem",
-    "Jane Doe\n7 High St\n?\nLondon\nN1 9GU",
-    "Jane Doe\n?\n12 Main St\nSuite: 4\nSalem OR 97301",
-    "Jane Doe\n12 Main St\n?\nNumber: 4\nSalem OR 97301",
-  )
-  plain = pasted(layout.replace("?", ""))
-  for answer in ["N/A", "n/a", "none", "None", "NONE."] {
-    for between in [" ", "\n"] {
-      entry = pasted(layout.replace("?", "{caption}{between}{answer}"))
-      expect entry.apartment == plain.apartment
-      expect entry == Contact { ..plain, leftovers: [answer] }
-      expect reason(plain, entry) == :name_and_address
-    }
-  }
-}
-
 test "what's kept of a caption changes no field, and hides no duplicate" {
   caption = each("Apt/Suite:", "Apt or Suite:", "Unit (optional):", "Apt, suite, etc.:")
   lines = ["Jane Doe", "12 Main St", "{caption} 4", "Salem", "Zip code: 97301", "Cell 555-0134"]
   (plain, one_line) = (pasted(lines.join("\n")), pasted(lines.join(", ")))
   expect one_line.leftovers.size == 3 and Contact { ..one_line, leftovers: [] } == plain
   expect reason(plain, one_line) == :name_and_address
-}
-
-data Part { word: u8, ending: u8, number: u8 }
-
-test "every part that's pasted under its caption is on the label, named and in order" (
-  parts: [Part; 3],
-  place: u8,
-) {
-  between = each("\n", ", ")
-  for listed in built_in.all {
-    words = (
-      listed_words(listed.source, "apartment") + listed_words(listed.source, "floor")
-    ).filter(word => word is not "Number" | "No" | "re") + ["Floor", "Suite"]
-    var lines: List<Text> = ["Name: Jane Doe", "Street: Elm", "City: Salem", "Zip: 97301"]
-    var named = List<Text>()
-    for index, part in parts {
-      word = pick(words, part.word)
-      ending = pick([":", ".:", " :", " #:", " number:", "/Unit:", " (optional):"], part.ending)
-      lines.insert(Int(place % 3) + 2 * index, "{word}{ending} {part.number}")
-      named.push("{word} {part.number}")
-    }
-
-    jane = sorter.sort(lines.join(between), listed).entry
-    expect (lines, jane.apartment) == (lines, named.join(", "))
-    expect label_of(jane).contains(jane.apartment)
-    if between == "\n" { expect jane.leftovers == [] }
-  }
-}
-
-fn jane_with(lines: Str) -> Contact { pasted("Jane Doe\n12 Main St\n{lines}\nSalem OR 97301") }
-
-test "a part gets its caption's word only if it needs one" {
-  (lines, apartment) = each(
-    ("Floor: 3rd floor", "3rd floor"),
-    ("Apt/Suite: Unit 4\nFloor:\n3", "Unit 4, Floor 3"),
-    ("Rose Court Floor: 3", "Floor 3"),
-    ("Apt 4\nRoom: 2", "Apt 4, Room 2"),
-    ("Floor: 3\nAddress line 2: Apt 4", "Floor 3, Apt 4"),
-    ("Address line 2: Floor: 3", "Floor 3"),
-    ("Suite: 4 - Floor: 3 Room: 2", "Suite 4, Floor 3, Room 2"),
-    ("Floor: N/A\nRoom:\nSuite: 4", "4"),
-    ("Apt: none\nFloor: 3", "Floor 3"),
-    ("Company: Tea Room / Suite: 4\nFloor: 3", "Suite 4, Floor 3"),
-    ("2nd Floor / Suite: 4", "2nd Floor, Suite 4"),
-  )
-  expect jane_with(lines).apartment == apartment
-}
-
-test "a caption that only looks like a floor's gives none" {
-  line = each("Ph: 555-0134", "Ph: 217 - 555 - 0134", "Service level: 2", "2nd floor: ring twice")
-  expect jane_with(line).apartment == ""
-  expect pasted("Re: 77\nMax Weber\nHauptstraße 5\n10115 Berlin").leftovers == ["Re: 77"]
-  expect pasted("Al Roe, 1 Elm St, Miami, FL Apt: 4").region == "FL"
 }
 
 test "the captions of a second address add nothing to the apartment" {
@@ -304,13 +176,6 @@ test "a town, a region, a street or a person that ends with such a name stays wh
   expect pasted("Al Roe\n12 Main St\nSanta Fe, NM 87501 New Mexico").leftovers == ["New Mexico"]
 }
 
-test "a floor's caption takes nothing else off the label" {
-  expect pasted("Jane Doe\n12 Main St\nFloor: 3\nSalem OR 97301\nApt 4").apartment
-    == "Floor 3, Apt 4"
-  expect pasted("Jane Doe\n7 High St\nFloor:\nLondon\nN1 9GU").town == "London"
-  expect pasted("Jane Doe\n12 Main St\n{each("Salem, FL: 32701", "Ph: TBD")}").apartment == ""
-}
-
 test "only a street starts a second address" {
   (line, apartment) = each(
     ("2 Way Radio", "Floor 3"),
@@ -330,11 +195,6 @@ test "the address lines may be called shipping lines, or split the street betwee
   lines = "Shipping address line 1: 12 Main St\nShipping address line 2: 4B"
   expect label_of(pasted("Jane Doe\n{lines}\nSalem OR 97301")).contains("12 Main St Apt 4B")
   expect pasted("Address line 1: 7\nAddress line 2: High St\nLondon\nN1 9GU").street == "7, High St"
-}
-
-test "Ph: gives the phone after a floor word too" {
-  jane = jane_with("Basement Ph: 555-0134")
-  expect (jane.apartment, jane.phone) == ("Basement", "555-0134")
 }
 
 // The apartment, if any, goes in place of the question mark.

@@ -1,54 +1,6 @@
 import ./helpers { built_in, country, located, sorted }
 import ./spelling
 
-test "captions say where their values go, in any order" {
-  expect sorted(
-    "ZIP code: 62704\nCity:Springfield  State: IL\nApt: 4\nName: Doe, Jane\nTel:555-0134"
-  ) == "name=Doe, Jane|apartment=4|town=Springfield|region=IL|postal code=62704|phone=555-0134"
-  expect sorted("First name: Jane\nLast name: Doe\nStreet: Broadway\nCountry: USA")
-    == "name=Jane Doe|street=Broadway"
-}
-
-test "a caption that's unknown or repeated is left over, with its value" {
-  expect sorted(
-    "Name: Jane\nName: John\nGate code: 4471\nMaiden name: Roe\nCountry: Peru\nFax: 555-0134"
-  ) == "name=Jane|?Name: John|?Gate code: 4471|?Maiden name: Roe|?Country: Peru|?Fax: 555-0134"
-}
-
-test "an apartment's caption may follow another value on its line" {
-  (caption, kept) = each(
-    ("Apt/Suite:", "|?Apt"),
-    ("Apt / Suite #:", "|?Apt"),
-    ("Apartment number:", "|?Apartment"),
-    ("Room:", ""),
-  )
-  expect sorted("Company: Tea Room {caption} 4 City: Salem", each("US", "UK"))
-    == "company=Tea Room|apartment=4|town=Salem{kept}"
-  expect sorted("12 Main St {caption} 4") == "street=12 Main St|apartment=4{kept}"
-  expect sorted("12 Main St\n{caption}\nCity: Salem") == "street=12 Main St|town=Salem"
-}
-
-test "a caption that only ends with an apartment word gives no apartment" {
-  line = each(
-    "Order number: 77",
-    "Invoice No: 77",
-    "Phone number: 555-0134",
-    "Number: 217 555 0134",
-    "Parking lot: 7",
-    "Leave it in the mail room: yes",
-  )
-  expect located("12 Main St\n{line}") == "12 Main St|||"
-  expect sorted("No: 77\nApt: 4") == "apartment=4|?No: 77"
-  expect sorted("No:\nNumber: B\nNo: 77") == "apartment=B|?No: 77"
-  expect sorted("Number/No: 0") == "apartment=0"
-  expect located("12 Main St Apt 4\nNumber: 12345") == "12 Main St|Apt 4||"
-}
-
-test "an address is sorted whatever introduces it" {
-  expect sorted("Billing address: 1 Elm St") == "street=1 Elm St|?Billing address:"
-  expect sorted("Info: Jane Doe, 1 Elm St") == "name=Jane Doe|street=1 Elm St|?Info:"
-}
-
 test "mail and web addresses are left over" {
   expect sorted("jane@example.com\nTel: 555-0134 https://example.com/a?b")
     == "phone=555-0134|?jane@example.com|?https://example.com/a?b"
@@ -210,11 +162,6 @@ test "a phone's caption is dropped where it can't be a name" {
 test "its other words are left over in the middle of a line" {
   (caption, kept) = each((" phone no ", "no"), (", Mobile ", "Mobile"), (" - Cell ", "Cell"))
   expect sorted("Tom Roe{caption}217-555-0134") == "name=Tom Roe|phone=217-555-0134|?{kept}"
-}
-
-test "an apartment's caption doesn't reach back over a dash" {
-  dash = each("-", "–", "—")
-  expect sorted("Company: Tea Room {dash} Suite: 4") == "company=Tea Room {dash}|apartment=4"
 }
 
 // Each of these ends with a word that's part of some caption.

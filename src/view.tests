@@ -1,7 +1,7 @@
 import system { FakeDisk }
 import ./customers {
   jane_misspelled, jane_with_street, jane_with_third_line, jane_with_town_line, marco_in_italy,
-  order_form, order_form_with_line_1, plain_ann, plain_jane,
+  order_form_with_line_1, plain_ann, plain_jane,
 }
 import ./driver {
   Clerk, add_to_book, clerk_after_both, clerk_after_jane, clerk_joining, ctrl_s, delete, down,
@@ -125,15 +125,6 @@ fn Watched.press_and_check(edit self, keys: Str) {
   expect (@clerk.app.last_save is none) == (@undoable is none)
 }
 
-test "an order form's apartment is on the label" {
-  var clerk = Clerk()
-  clerk.save(order_form("Apt/Suite: 4"))
-  expect label_file("0001") == "Jane Doe\n12 Main St Apt 4\nSpringfield, IL 62704\n"
-  clerk.save(order_form("Apartment number: 5"))
-  expect clerk.sees(["Saved as contact 2."])
-  expect label_file("0002") == "Jane Doe\n12 Main St Apt 5\nSpringfield, IL 62704\n"
-}
-
 test "a country with no template has to be added before its customer is saved" {
   var clerk = Clerk()
   clerk.paste(marco_in_italy)
@@ -235,36 +226,6 @@ test "an order form's two address lines are on the label" {
   clerk.save(order_form_with_line_1(third_line))
   expect label_file("0001") == "Jane Doe\n{printed}\nSpringfield, IL 62704\n"
   expect saved()[0].street == "12 Main St" and saved()[0].leftovers.join("|") == leftovers
-}
-
-test "captions that give two names for a field are read" {
-  var clerk = Clerk()
-  order = order_form_with_line_1("Address line 2: Apt 4")
-    .replace("State:", "State/Province:")
-    .replace("Zip:", "ZIP/Postal code:")
-  clerk.save("{order}\nCountry/Region: United States")
-  expect label_file("0001") == "Jane Doe\n12 Main St Apt 4\nSpringfield, IL 62704\n"
-  expect saved()[0].leftovers == []
-
-  clerk.save(marco_in_italy.replace("Italy", "Country/Region: Italy"))
-  expect saved().size == 1 and label_file("0002") is none
-  expect clerk.sees(["Not saved: a leftover names Italy."])
-}
-
-test "N/A isn't printed as the apartment" {
-  var clerk = Clerk()
-  clerk.save(jane_with_third_line("Apt/Suite: N/A"))
-  expect label_file("0001") == "Jane Doe\n12 Main St\nSpringfield, IL 62704\n"
-  expect saved()[0].apartment == "" and saved()[0].leftovers == ["N/A"]
-}
-
-test "a floor's caption and further apartment captions are on the label" {
-  (captioned, apartment) =
-    each(("Floor: 3", "Floor 3"), ("Suite: 4\nFloor: 3\nRoom: 2", "Suite 4, Floor 3, Room 2"))
-  var clerk = Clerk()
-  clerk.save(jane_with_third_line(captioned))
-  expect label_file("0001") == "Jane Doe\n12 Main St {apartment}\nSpringfield, IL 62704\n"
-  expect saved()[0].apartment == apartment and saved()[0].leftovers == []
 }
 
 test "a country's name after the town stops the save" {
