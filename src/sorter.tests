@@ -1,5 +1,4 @@
 import ./helpers { built_in, country, located, sorted }
-import ./spelling
 
 test "mail and web addresses are left over" {
   expect sorted("jane@example.com\nTel: 555-0134 https://example.com/a?b")
@@ -147,54 +146,6 @@ test "no jumble of captions drops anything else" (choices: List<u8>) {
   expect_nothing_lost(pieces.join(" "))
 }
 
-test "a name that could be a phone's caption is kept" {
-  expect sorted("Tom Handy 217-555-0134") == "name=Tom|phone=217-555-0134|?Handy"
-  expect sorted("Company: Acme Mobile 217-555-0134").contains("Mobile")
-  expect sorted("Doe, M. 217-555-0134") == "name=Doe|phone=217-555-0134|?M."
-}
-
-test "a phone's caption is dropped where it can't be a name" {
-  caption =
-    each(" Tel ", " phone ", " phone no: ", " Mobile: ", " M: ", "\nM ", "\n- Cell ", "\nTel: No. ")
-  expect sorted("Tom Roe{caption}217-555-0134") == "name=Tom Roe|phone=217-555-0134"
-}
-
-test "its other words are left over in the middle of a line" {
-  (caption, kept) = each((" phone no ", "no"), (", Mobile ", "Mobile"), (" - Cell ", "Cell"))
-  expect sorted("Tom Roe{caption}217-555-0134") == "name=Tom Roe|phone=217-555-0134|?{kept}"
-}
-
-// Each of these ends with a word that's part of some caption.
-const caption_like_names = [
-  "Tom Handy", "Acme Mobile", "Bell Telephone", "Soft Cell", "Jane M.", "Mr T", "Tea Room",
-  "Vacant Lot", "Dr No", "Ann Land", "Salt Lake City", "First Contact", "Al Street", "Kim To",
-]
-
-// The name goes in place of the question mark.
-const name_layouts = [
-  "?\n12 Main St\nSalem OR 97301\nTel: 555-0134",
-  "? 217-555-0134\n12 Main St",
-  "12 Main St, Salem OR 97301, ? (217) 555-0134",
-  "?, 217-555-0134, 12 Main St",
-  "Name: ? 217-555-0134",
-  "Company: ? Apt/Suite: 4 Town: Salem",
-  "Company: ? - Suite: 4 - Tel: 555-0134",
-  "Company: ?, Apt: 4",
-  "> ?\n> Address: 12 Main St\n> Country: USA",
-]
-
-test "no word of a name is taken for a caption" {
-  for listed in built_in.all {
-    for name in caption_like_names {
-      for layout in name_layouts {
-        pasted = layout.replace("?", name)
-        kept = sorted(pasted, listed.name).split_in(ascii_set(" ,|=?")).map(word => Text(word))
-        expect (pasted, name.words().filter(word => not kept.has(word))) == (pasted, [])
-      }
-    }
-  }
-}
-
 // Pieces of addresses, to be joined at random.
 const fragments = [
   "Jane", "Doe", "Acme", "Inc.", "12", "4B", "Main", "St", "Apt", "#", "2nd", "Floor", "rear", "N",
@@ -204,7 +155,7 @@ const fragments = [
   "No.", "Upper", "at", "Apt.PHA", "Ct", "Ore.", "Address line 2:",
 ]
 
-fn expect_nothing_lost(pasted: Str) {
+pub fn expect_nothing_lost(pasted: Str) {
   for listed in built_in.all {
     guessed = guess(pasted, listed)
     expect accounts_for(guessed, pasted)
@@ -299,61 +250,6 @@ test "a country's name still decides if it ends an address, or has a caption" {
     "12 rue Cler\n75007 Paris\nFrance\nSent by Acme\nSalem OR 97301",
   )
   expect guess_country(pasted, built_in.all, country("US")) == "France"
-}
-
-test "a town or the end of a company isn't dropped as a caption" {
-  expect sorted("Jane Doe\n1 Elm St, Mobile 251-555-0134")
-    == "name=Jane Doe|street=1 Elm St|phone=251-555-0134|?Mobile"
-  expect sorted("Company: Tea Room / Suite: 4\n12 Main St\nSpringfield, IL 62704")
-    == "company=Tea|street=12 Main St|apartment=4|town=Springfield|region=IL|postal code=62704|?Room"
-  expect sorted("Company: Safety First Name: Jane") == "name=Jane|company=Safety|?First"
-}
-
-const captioned_values = [
-  "Mobile 251-555-0134",
-  "Handy 555-0134",
-  "Cell No 555-0134",
-  "Phone number 555-0134",
-  "Mobile number: 555-0134",
-  "Room / Suite: 4",
-  "Room/Suite: 4",
-  "Flat or Unit: 4",
-  "Apt, suite, etc.: 4",
-  "Suite (optional): 4",
-  "Apartment number: 4",
-  "First Name: Jane",
-  "Customer name: Jane",
-  "Street address: 9 Oak Rd",
-  "Ship to: Jane",
-  "Postal code: 62704",
-  "State/Province: IL",
-  "ZIP / Postal code: 62704",
-  "Country/Region: USA",
-  "Address 1: Elm",
-  "Address line 1: Elm",
-  "Address line 2: Apt 4",
-]
-
-test "in the middle of a line, only Tel, Phone and the word before a colon are dropped" {
-  start = each("Company: Acme ", "1 Elm St, ", "Al Roe - ", "Al Roe\t", "1 Elm St\nAddress 2: ")
-  for ending in captioned_values {
-    expect_nothing_lost(start + ending)
-    for listed in built_in.all {
-      (caption, value) = ending.cut(':')
-      var words = spelling.tokens(caption)
-      if value is not none { _ = words.pop() }
-      entry = sort(start + ending, listed).entry
-      fields = Field.all.map(field => Text(entry.get(field)))
-      shown = spelling.tokens((fields + entry.leftovers).join(" "))
-      lost = words.filter(word => not shown.has(word) and word is not "tel" | "phone")
-      expect (listed.name, ending, lost) == (listed.name, ending, [])
-    }
-  }
-}
-
-test "nor is a surname dropped for being a name of the form's country" {
-  expect sorted("Ann\tEngland\t01632 960123\t7 High St\tLondon\tN1 9GU", "UK").contains("England")
-  expect sorted("Jan, Holland\nKerkweg 2\n1015 CS Amsterdam", "Netherlands").contains("Holland")
 }
 
 test "a copy of a country only gets a paste that names it, or whose form is on it" {

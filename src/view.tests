@@ -1,7 +1,7 @@
 import system { FakeDisk }
 import ./customers {
   jane_misspelled, jane_with_street, jane_with_third_line, jane_with_town_line, marco_in_italy,
-  order_form_with_line_1, plain_ann, plain_jane,
+  plain_ann, plain_jane,
 }
 import ./driver {
   Clerk, add_to_book, clerk_after_both, clerk_after_jane, clerk_joining, ctrl_s, delete, down,
@@ -213,19 +213,6 @@ test "a country's name stops the save though an email address follows it" {
   var clerk = Clerk()
   clerk.save("Marco Rossi, Via Roma 10, 20121 Milano, Italy, marco@example.it")
   expect saved() == [] and clerk.sees(["Not saved: a leftover names Italy."])
-}
-
-test "an order form's two address lines are on the label" {
-  (third_line, printed, leftovers) = each(
-    ("Address line 2: Apt 4", "12 Main St Apt 4", ""),
-    ("Address 2: 4B", "12 Main St Apt 4B", ""),
-    ("Address line 2: Leave at door", "12 Main St", "Leave at door"),
-    ("Address line 2:", "12 Main St", ""),
-  )
-  var clerk = Clerk()
-  clerk.save(order_form_with_line_1(third_line))
-  expect label_file("0001") == "Jane Doe\n{printed}\nSpringfield, IL 62704\n"
-  expect saved()[0].street == "12 Main St" and saved()[0].leftovers.join("|") == leftovers
 }
 
 test "a country's name after the town stops the save" {
