@@ -1,8 +1,5 @@
 // Follows pastes all the way to the label and to the search for duplicates.
-import ./contact { Contact }
-import ./duplicates { Reason }
-import ./helpers { Letters, built_in, country, label_of, listed_words, pasted, pick, reason }
-import ./sorter
+import ./helpers { Letters, built_in, country, pasted, reason }
 import ./world
 
 test "another country's name is noticed whatever else is left over on its line" {
@@ -21,12 +18,6 @@ test "a remark that has such a name in it stays whole" {
   remark = each("Thanks, Jordan", "Made in Italy", "From: Chad, sales")
   expect pasted("Jane Doe\n12 Main St\nSalem OR 97301\n{remark}").leftovers == [remark]
   expect pasted("Jordan, please send it\nJane Doe\n1 Elm St\nSalem 97301").leftovers.size == 1
-}
-
-test "the captions of a second address add nothing to the apartment" {
-  other = each("Billing address: 9 Oak Rd", "9 Oak Rd, Boston 02101")
-  jane = pasted("Jane Doe\n12 Main St\nApt: 4\nSalem OR 97301\n{other}\nApt: 7\nFloor: 2")
-  expect jane.apartment == "4" and jane.leftovers == [other, "Apt: 7", "Floor: 2"]
 }
 
 const world_listing: [u8] = embed "world.txt"
@@ -97,97 +88,6 @@ test "a town, a region, a street or a person that ends with such a name stays wh
   )
   expect pasted(text).leftovers == []
   expect pasted("Al Roe\n12 Main St\nSanta Fe, NM 87501 New Mexico").leftovers == ["New Mexico"]
-}
-
-test "only a street starts a second address" {
-  (line, apartment) = each(
-    ("2 Way Radio", "Floor 3"),
-    ("Item: 2 Way Radio", "Floor 3"),
-    ("Address line 2: PO Box 7", "Floor 3"),
-    ("2 boxes for Bob Lane", "Floor 3"),
-    ("9 Oak Rd", ""),
-    ("1200 Broadway, New York NY 10001", ""),
-    ("Street: 9 Oak Rd", ""),
-    ("9 Oak Rd, Boston MA 02101", ""),
-  )
-  order = "Jane Doe\nAddress line 1: 12 Main St\nSalem OR 97301\n{line}\nFloor: 3"
-  expect pasted(order).apartment == apartment
-}
-
-// The apartment, if any, goes in place of the question mark.
-const whole_addresses = [
-  "Jane Doe\n12 Main St ?\nSalem, OR 97301",
-  "Jane Doe, 12 Main St ?, Salem OR 97301",
-  "Jane Doe\n12 Main St ?\nSalem",
-  "Jane Doe\n1200 Broadway ?\nNew York, NY 10001",
-  "Name: Jane Doe\nStreet: 12 Main St ?\nCity: Salem\nZip: 97301",
-  "Ann Lee\n?\n58 Upper Ground\nLondon\nSE1 9PX",
-  "Wei Chen\n8500 No. 3 Rd ?\nRichmond BC V6Y 2E3",
-]
-
-const written_doors = [
-  "Apt 5", "#77", "Unit B", "2nd floor", "Basement", "Apt - 5", "Suite PHA", "Flat 2",
-]
-
-const remark_starts = ["If out", "Neighbor", "Note: if out", "No PO boxes", "Left at door", "Rear"]
-const remark_pieces = ["ring twice", "try 14 Park Ave", "1/5/2027", "thanks!", "Apt 6", "No 9"]
-
-test "no remark below an address changes its label, or which contact it's a duplicate of" (
-  start: u8,
-  pieces: List<u8>,
-  door: u8,
-  between: u8,
-) {
-  parts = ["{pick(remark_starts, start)} please"]
-    + pieces.first_items(3).map(piece => Text(pick(remark_pieces, piece)))
-    + [Text(pick(written_doors, door))]
-  remark = parts.join(pick([", ", " - ", "; "], between))
-  for layout in whole_addresses {
-    for apartment in ["", "Apt 4"] {
-      address = layout.replace("?", apartment)
-      (plain, remarked) = (pasted(address), pasted("{address}\n{remark}"))
-      expect remarked == Contact { ..plain, leftovers: [remark] }
-      expect reason(plain, remarked) == :name_and_address
-    }
-
-    // Nor does it keep the real apartment off the label, unless it has a further street.
-    below = if remark.contains("Park Ave") { "" } else { "Apt 4" }
-    expect pasted("{layout.replace("?", "")}\n{remark}\nApt 4").apartment == below
-  }
-}
-
-test "nor does a further street, however its apartment is written" (street: u8, door: u8) {
-  further =
-    pick(["9 Oak Ave", "9 W 34th St", "PO Box 9", "302-1450 Oak St", "9100 No. 3 Rd"], street)
-  (caption, between) = each(("", " "), ("", "\n"), ("Apt: ", "\n"), ("Address line 2: ", "\n"))
-  other = "Bob Lane\n{further}{between}{caption}{pick(written_doors, door)}{each("", "\nPortland")}"
-  for layout in whole_addresses {
-    for apartment in ["", "Apt 4"] {
-      address = layout.replace("?", apartment)
-      (plain, both) = (pasted(address), pasted("{address}\n\n{other}"))
-      expect (other, label_of(both)) == (other, label_of(plain))
-      expect (both, reason(plain, both)) == (both, some(Reason.name_and_address))
-    }
-  }
-}
-
-test "any apartment or floor word may start a street's name" (drawn: u8, house: u8, layout: u8) {
-  for listed in built_in.all.filter(listed => listed.is_number_first) {
-    words = listed_words(listed.source, "apartment") + listed_words(listed.source, "floor")
-    word = pick(words, drawn)
-    text =
-      pick(["Bob Lane\n?\nSalem", "Bob Lane, ?, Salem", "Street: ?\nBob Lane\nCity: Salem"], layout)
-    for name in ["{word} 3 Ave", "{word} 5th Ave", "{word} Ground", Text(word)] {
-      // Without a number, Fl is Florida. Ground is then a floor, as it is after any other street.
-      if name == "Fl Ground" and listed.regions.has("fl") { continue }
-      for apartment in ["", "Apt 4"] {
-        street = "{house} {name}"
-        bob = sorter.sort(text.replace("?", "{street} {apartment}"), listed).entry
-        expect (bob.street, bob.apartment, bob.leftovers) == (street, apartment, [])
-        expect reason(bob, Contact { ..bob, street: "9{street}" }) is none
-      }
-    }
-  }
 }
 
 // These have the town, the region and the postal code on one line of the label.

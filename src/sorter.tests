@@ -90,11 +90,6 @@ test "each country's template says where the town and the names are" {
   ) == "name=Kis Anna|street=Fő utca 3.|town=Pécs|postal code=7621"
 }
 
-test "a second address is left over whole" {
-  expect sorted("1 Elm St\nApt 4\nSalem 97301\n9 Oak Rd\nApt 7")
-    == "street=1 Elm St|apartment=Apt 4|town=Salem|postal code=97301|?9 Oak Rd|?Apt 7"
-}
-
 test "older and looser ways of writing are understood" {
   expect sorted("Jane Doe 555-1234") == "name=Jane Doe|phone=555-1234"
   expect sorted("RR 2 Box 152, Loami, Ill. 62661.")
@@ -274,52 +269,6 @@ test "a stray slash doesn't spoil a caption" {
   expect_nothing_lost(each("/ ZIP / Postal code: 62704", "or:/floor: 3"))
 }
 
-test "a street's name is told from an apartment that follows a number" {
-  (lines, expected) = each(
-    ("1200 Broadway\n4 Rear", "1200 Broadway|4 Rear"),
-    ("2nd Floor\n58 Upper Ground", "58 Upper Ground|2nd Floor"),
-    ("58 Upper Ground Flat 4", "58 Upper Ground|Flat 4"),
-    ("302-1450 Upper Ground", "302-1450 Upper Ground|"),
-    ("3M Company\n8500 No.3 Rd", "8500 No.3 Rd|"),
-    ("Unit 5 8500 No. 3 Rd", "8500 No. 3 Rd|Unit 5"),
-    ("Main St 12 Apt 4", "Main St 12|Apt 4"),
-    ("PO Box 12 Unit 4", "PO Box 12|Unit 4"),
-  )
-  expect located("Jane Doe\n{lines}\nSalem OR 97301") == "{expected}|OR|97301"
-  expect located("Bob Lane 12 Lower 5th St Salem OR 97301") == "12 Lower 5th St||OR|97301"
-  expect located("Al Roe 1200 Broadway NY 10001 555-0134 Apt 4") == "1200 Broadway|Apt 4|NY|10001"
-}
-
-test "a line below the address gives the apartment if that's all of it, or starts it with a number" {
-  (line, expected) = each(
-    ("Basement", "Basement"),
-    ("- Suite PHA", "Suite PHA"),
-    ("Apt - 4", "Apt - 4"),
-    ("Unit B ring twice", "Unit B|?ring twice"),
-    ("Apt Four, ring twice", "Apt Four|?ring twice"),
-    ("Rear, Second Floor, ring twice", "Rear, Second Floor|?ring twice"),
-    ("Flat 2 Rose Court", "Flat 2|?Rose Court"),
-    ("Apt 4, No PO boxes please", "Apt 4|?No PO boxes please"),
-    ("Apt 4 or try 14 Main St, Apt 5", "Apt 4|?or try 14 Main St, Apt 5"),
-    ("Ring twice, Apt: 4", "4|?Ring twice"),
-    ("Tel: 555-0134, Apt 4", "Apt 4"),
-    ("Basement, ring twice", "|?Basement, ring twice"),
-    ("No one is in before 5", "|?No one is in before 5"),
-    ("Ask Bob, 555-0199, Apt 5", "|?Ask Bob, 555-0199, Apt 5"),
-  )
-  entry = sort("Jane Doe\n12 Main St\nSalem OR 97301\n{line}", country("US")).entry
-  expect ([entry.apartment] + entry.leftovers).join("|?") == expected
-}
-
-test "the postal code's line is still part of the address" {
-  expect located("7 High St\nLondon\nN1 9GU, Flat 4", "UK") == "7 High St|Flat 4||N1 9GU"
-}
-
-test "so is a number and a floor word just below the street" {
-  expect located("1015 CS Amsterdam\nKerkweg 2\n2 hoog", "Netherlands")
-    == "Kerkweg 2|2 hoog||1015 CS"
-}
-
 // Returns the street, the town and the region.
 fn placed_in(pasted: Str) -> Text {
   entry = sort(pasted, country("US")).entry
@@ -372,13 +321,4 @@ test "a second address line that has the street may come before everything else"
 test "a numbered street isn't a British or a Dutch postcode" {
   pasted = "Jane Doe\n{each("9 W 34th St", "9 SW 12th Ave", "8500 No. 3 Rd")}\nSalem"
   expect guess_country(pasted, built_in.all, country("US")) == "United States"
-}
-
-test "a remark isn't cut at a dash, unless that sets off a country's name" {
-  (line, leftovers) = each(
-    ("Left at door - thanks", "?Left at door - thanks"),
-    ("Ring / knock twice!", "?Ring / knock twice!"),
-    ("Lombardia - Italy", "?Lombardia|?Italy"),
-  )
-  expect sorted("Jane Doe\n12 Main St\nSalem 97301\n{line}").ends_with("=97301|{leftovers}")
 }

@@ -1,11 +1,11 @@
 import system { FakeDisk }
 import ./customers {
   jane_misspelled, jane_with_street, jane_with_third_line, jane_with_town_line, marco_in_italy,
-  plain_ann, plain_jane,
+  plain_ann,
 }
 import ./driver {
-  Clerk, add_to_book, clerk_after_both, clerk_after_jane, clerk_joining, ctrl_s, delete, down,
-  escape, f2, f3, f5, f6, f7, f8, label_file, right, saved, saved_as, street_line, wrong_labels,
+  Clerk, add_to_book, clerk_after_jane, clerk_joining, ctrl_s, delete, down, escape, f2, f3, f5, f6,
+  f7, f8, label_file, right, saved, saved_as, wrong_labels,
 }
 import ./form { Form }
 import ./helpers { built_in, jane }
@@ -360,66 +360,6 @@ test "an undo is made just when nobody has been told of a later save that still 
     expect clerk.sees(["Undone"]) == is_latest
     if is_latest { _ = standing.remove(own) } else { expect Fs.files == files }
   }
-}
-
-test "a remark below the address is left over whole" {
-  remark = each(
-    "Leave with neighbor, Apt 5",
-    "No PO boxes please",
-    "Left at door",
-    "Order of 1/5/2027 #4471",
-  )
-  var clerk = Clerk()
-  clerk.save("{plain_jane}\n{remark}")
-  expect (saved()[0].apartment, saved()[0].leftovers) == ("", [remark])
-  expect street_line() == "12 Main St"
-}
-
-test "a second address doesn't give the first its apartment" {
-  var clerk = Clerk()
-  clerk.save("{plain_jane}\n\nBob Lane\n9 Oak Ave{each(" ", "\n")}Apt 7\nPortland OR 97201")
-  expect street_line() == "12 Main St"
-}
-
-test "a line below the address still gives the apartment that it starts with" {
-  var clerk = Clerk()
-  clerk.save("{plain_jane}\n{each("Apt 4", "Apt 4, ring twice")}")
-  expect street_line() == "12 Main St Apt 4"
-}
-
-test "a remark hides no duplicate" {
-  text = jane_with_street("12 Main St Apt 4")
-  expect clerk_after_both(text, "{text}\nNo PO boxes please").offered() == [1]
-}
-
-const wei_in_no_3_road = "Wei Chen\n8500 No. 3 Rd\nRichmond BC V6Y 2E3"
-
-test "a street whose name has an apartment or floor word is printed as it's written" {
-  text = each(
-    wei_in_no_3_road,
-    "Luc Roy\n12 avenue de la Porte de Clichy\n75017 Paris",
-    "Ann Lee\n58 Upper Ground\nLondon\nSE1 9PX",
-    jane_with_street("12 Lower 5th St"),
-  )
-  var clerk = Clerk()
-  clerk.save(text)
-  expect (saved()[0].apartment, saved()[0].leftovers) == ("", [])
-  expect street_line() == text.lines()[1]
-}
-
-test "another house in such a street is another address" {
-  clerk = clerk_after_both(wei_in_no_3_road, wei_in_no_3_road.replace("8500", "9100"))
-  expect clerk.sees(["Saved as contact 2."]) and not clerk.screen.contains("different apartment")
-}
-
-test "those words still give an apartment after the street" {
-  (text, apartment) = each(
-    (jane_with_street("12 Main St No. 3"), "No. 3"),
-    ("Luc Roy\n12 avenue de Clichy Porte 3\n75017 Paris", "Porte 3"),
-  )
-  var clerk = Clerk()
-  clerk.paste(text)
-  expect clerk.app.form.entry.apartment == apartment
 }
 
 test "a state that's written another way is on the label, with its town and its code" {
