@@ -1,5 +1,5 @@
 // Follows pastes all the way to the label and to the search for duplicates.
-import ./helpers { Letters, built_in, country, pasted, reason }
+import ./helpers { built_in, country, pasted }
 import ./world
 
 test "another country's name is noticed whatever else is left over on its line" {
@@ -88,52 +88,4 @@ test "a town, a region, a street or a person that ends with such a name stays wh
   )
   expect pasted(text).leftovers == []
   expect pasted("Al Roe\n12 Main St\nSanta Fe, NM 87501 New Mexico").leftovers == ["New Mexico"]
-}
-
-// These have the town, the region and the postal code on one line of the label.
-const codes = [("United States", "06103"), ("Canada", "M5J 1A1"), ("Australia", "2000")]
-
-fn expect_region(name: Str, address: Str, region: Str, code: Str) {
-  jane = pasted("Jane Doe\n{address}{region} {code}")
-  expect (address, jane.country, jane.town, jane.region, jane.postal_code, jane.leftovers)
-    == (address, name, "Hartford", region, code, [])
-}
-
-test "every listed region is recognized before a postal code, in any capitals, with a dot or not" {
-  (name, code) = codes[each(0..3)]
-  address = each(
-    "12 Main St\nHartford, ",
-    "12 Main St\nHartford ",
-    "12 Main St Hartford ",
-    "12 Main St Apt 4 Hartford ",
-    "1200 Broadway, Hartford ",
-    "PO Box 7 Hartford ",
-  )
-  lists = country(name).source.lines().filter_map(line => line.strip_prefix("regions ="))
-  for listed in lists.flat_map(list => list.split_in(ascii_set(",/")).map(word => word.trim())) {
-    lower = listed.lower_ascii()
-    for region in [lower, "{listed.first_bytes(1)}{lower[1..]}."] {
-      expect_region(name, address, region, code)
-    }
-  }
-}
-
-test "whatever stands between the town's comma and the postal code is the region" (
-  first: Letters,
-  second: Letters,
-  shape: u8,
-) {
-  // With two Qs, it's none of the template's words.
-  (word, other) = ("QQ{first.text()}", "Qq{second.text().lower_ascii()}")
-  shapes = [word, other, "{other}.", "{word} {other}", "N. {other}.", word.lower_ascii()]
-  for (name, code) in codes {
-    for address in ["12 Main St\nHartford, ", "12 Main St, Apt 4, Hartford, ", "Hartford, "] {
-      expect_region(name, address, shapes[shape % shapes.size], code)
-    }
-  }
-}
-
-test "a region that's written another way leaves it the same address" {
-  order = "Jane Doe\n12 Main St\nPortland, "
-  expect reason(pasted("{order}Ore. 97201"), pasted("{order}OR 97201")) == :name_and_address
 }

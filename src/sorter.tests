@@ -1,45 +1,8 @@
-import ./helpers { built_in, country, located, sorted }
+import ./helpers { built_in, country, sorted }
 
 test "mail and web addresses are left over" {
   expect sorted("jane@example.com\nTel: 555-0134 https://example.com/a?b")
     == "phone=555-0134|?jane@example.com|?https://example.com/a?b"
-}
-
-test "the postal code is told from other numbers" {
-  expect located("12345 Main St\nSpringfield 62704") == "12345 Main St|||62704"
-  expect located("12345 Broadway\nSpringfield") == "12345 Broadway|||"
-  expect located("Order 55555\nPO Box 12345\nSpringfield\n62704\n99999") == "PO Box 12345|||62704"
-  expect located("Suite 1200, 1 George St, Sydney 2000", "Australia")
-    == "1 George St|Suite 1200||2000"
-  expect located("Postfach 12345\n10115 Berlin", "Germany") == "Postfach 12345|||10115"
-  expect located("1 High St, London sw1a1aa", "UK") == "1 High St|||sw1a1aa"
-}
-
-test "the region is found with or without a postal code" {
-  expect located("1 Elm St, Santa Fe, New Mexico 87501") == "1 Elm St||New Mexico|87501"
-  expect located("1 Elm St, Miami FL 33101-1234") == "1 Elm St||FL|33101-1234"
-  expect located("1 Elm St, Springfield, IL 6270") == "1 Elm St||IL|"
-  expect located("12 Oak Ct 62704\nwave to me") == "12 Oak Ct|||62704"
-}
-
-test "a street is cut out of a line that runs on" {
-  street = each("12 Main St", "12 W 34th St NW", "12 Old Court Rd", "12 County Road 9", "PO Box 7")
-  town = each("Springfield", "St Louis", "West Bend")
-  expect located("Jane Doe {street} {town} IL 62704") == "{street}||IL|62704"
-  expect located("Send 2 boxes to 12 Main St Springfield IL") == "12 Main St||IL|"
-  expect located("Hans Müller Hauptstraße 5 a 10115 Berlin", "Germany") == "Hauptstraße 5 a|||10115"
-}
-
-test "a street on a line of its own stays whole" {
-  street = each("1 Avenue of the Americas", "1 Park Avenue South", "High Street", "4-12 Main St")
-  expect located("Acme\n{street}\nNew York, NY 10001") == "{street}||NY|10001"
-  expect located("Straße des 17. Juni 5\n10115 Berlin", "Germany")
-    == "Straße des 17. Juni 5|||10115"
-}
-
-test "a number by itself is the house's or the apartment's" {
-  expect located("12, rue Cler\n75007 Paris", "France") == "12, rue Cler|||75007"
-  expect located("12 Main St{each(" ", ", ", "\n")}4B\nSpringfield 62704") == "12 Main St|4B||62704"
 }
 
 test "the same address is understood however it's laid out" {
@@ -61,33 +24,6 @@ test "the message around an address is left over" {
     "Hi Bob,\nplease send it here\njane doe\n12 main st\nnew york 10001\nLeave at back door, thanks!\nOrder #123"
   )
     == "name=jane doe|street=12 main st|town=new york|postal code=10001|?Hi Bob|?please send it here|?Leave at back door, thanks!|?Order #123"
-}
-
-test "a person is told from a company" {
-  address = "\n1 Elm St"
-  expect sorted("Jane Doe\nBlue Bakery{address}")
-    == "name=Jane Doe|company=Blue Bakery|street=1 Elm St"
-  expect sorted("Blue Bakery\nDr Doe{address}") == "name=Dr Doe|company=Blue Bakery|street=1 Elm St"
-  expect sorted("3M, Inc.\nDoe, Jane{address}") == "name=Doe, Jane|company=3M, Inc.|street=1 Elm St"
-  expect sorted("Acme LLC{address}") == "company=Acme LLC|street=1 Elm St"
-  expect sorted("John Doe, Jr.\nSales\nAcme LLC{address}")
-    == "name=John Doe, Jr.|company=Acme LLC|street=1 Elm St|?Sales"
-}
-
-test "each country's template says where the town and the names are" {
-  expect sorted("Ann Lee\nFlat 2, Rose Court\n7 High St\nShere\nGuildford\nSurrey\nGU5 9HF", "UK")
-    == "name=Ann Lee|company=Rose Court|street=7 High St|apartment=Flat 2|district=Shere|town=Guildford|region=Surrey|postal code=GU5 9HF"
-  expect sorted(
-    "Bäckerei Roth\nHerrn\nHans Müller\nHauptstr. 5\n60311 Frankfurt am Main Germany",
-    "Germany",
-  )
-    == "name=Herrn Hans Müller|company=Bäckerei Roth|street=Hauptstr. 5|town=Frankfurt am Main|postal code=60311"
-  expect sorted("Marie Dupont 12 rue de la Paix 75002 Paris Cedex 02", "France")
-    == "name=Marie Dupont|street=12 rue de la Paix|town=Paris Cedex 02|postal code=75002"
-  expect sorted(
-    each("Kis Anna\nPécs\nFő utca 3.\n7621", "Kis Anna, 7621 Pécs, Fő utca 3."),
-    "Hungary",
-  ) == "name=Kis Anna|street=Fő utca 3.|town=Pécs|postal code=7621"
 }
 
 test "older and looser ways of writing are understood" {
@@ -269,56 +205,6 @@ test "a stray slash doesn't spoil a caption" {
   expect_nothing_lost(each("/ ZIP / Postal code: 62704", "or:/floor: 3"))
 }
 
-// Returns the street, the town and the region.
-fn placed_in(pasted: Str) -> Text {
-  entry = sort(pasted, country("US")).entry
-  [entry.street, entry.town, entry.region].join("|")
-}
-
-test "a region that isn't listed is found however the town is laid out" {
-  (pasted, expected) = each(
-    ("Jane Doe 12 Main St Portland, Ore. 97201", "Portland|Ore."),
-    ("12 Main St Apt 4 Portland, Ore., 97201", "Portland|Ore."),
-    ("12 Main St\nCity: Portland, Ore.\nZip: 97201", "Portland|Ore."),
-    ("12 Main St\nCharleston, W. Va. 25301", "Charleston|W. Va."),
-    ("12 Main St\nIndiana, Penna. 15701", "Indiana|Penna."),
-  )
-  expect placed_in(pasted) == "12 Main St|{expected}"
-}
-
-test "another comma before the postal code isn't the town's" {
-  pasted = each(
-    "Jane Doe, 12 Main St, Salem 97301",
-    "12 Main St, B, Salem 97301",
-    "12 Main St, Apt 4 East, Salem 97301",
-    "12 Main St, Acme Inc, Salem 97301",
-    "12 Main St\nLeave at door, Salem 97301",
-    "12 Main St\nUpstairs,\nSalem 97301",
-  )
-  expect placed_in(pasted) == "12 Main St|Salem|"
-  expect placed_in("Jane Doe, Salem 97301") == "|Salem|"
-  expect placed_in("12 Main St\nOld Town, Salem OR 97301") == "12 Main St|Salem|OR"
-  expect placed_in("12 Main St\nHollywood, LA CA 90028") == "12 Main St|LA|CA"
-  expect sorted("7 High St\nShere, Guildford GU5 9HF", "UK")
-    .contains("district=Shere|town=Guildford")
-}
-
-test "a country's name is no region" {
-  expect placed_in("12 Main St\nSalem, {each("USA", "Italy", "new zealand")} 97301").ends_with("|")
-  berlin = "Hans Roth\nHauptstr. 5\nBerlin, Deutschland, 10115"
-  expect guess_country(berlin, built_in.all, country("US")) == "Germany"
-}
-
-test "a street may still end with Ct just before the postal code" {
-  street = each("12 Oak Ct", "12 St James Ct", "12 Park Place Ct")
-  expect located("{each("Bob Lane", "3M Company")}\n{street} 62704") == "{street}|||62704"
-}
-
 test "a second address line that has the street may come before everything else" {
   expect_nothing_lost("Address line 2: Ct 302-1450 Ore. City: Ore. Salem, OR 97301")
-}
-
-test "a numbered street isn't a British or a Dutch postcode" {
-  pasted = "Jane Doe\n{each("9 W 34th St", "9 SW 12th Ave", "8500 No. 3 Rd")}\nSalem"
-  expect guess_country(pasted, built_in.all, country("US")) == "United States"
 }

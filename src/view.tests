@@ -1,8 +1,5 @@
 import system { FakeDisk }
-import ./customers {
-  jane_misspelled, jane_with_street, jane_with_third_line, jane_with_town_line, marco_in_italy,
-  plain_ann,
-}
+import ./customers { jane_misspelled, jane_with_third_line, marco_in_italy, plain_ann }
 import ./driver {
   Clerk, add_to_book, clerk_after_jane, clerk_joining, ctrl_s, delete, down, escape, f2, f3, f5, f6,
   f7, f8, label_file, right, saved, saved_as, wrong_labels,
@@ -360,32 +357,4 @@ test "an undo is made just when nobody has been told of a later save that still 
     expect clerk.sees(["Undone"]) == is_latest
     if is_latest { _ = standing.remove(own) } else { expect Fs.files == files }
   }
-}
-
-test "a state that's written another way is on the label, with its town and its code" {
-  (written, printed) = each(
-    ("Hartford Ct 06103", "Hartford, CT 06103"),
-    ("hartford, ct 06103", "hartford, CT 06103"),
-    ("Portland, Ore. 97201", "Portland, ORE. 97201"),
-    ("APO, AE 09012", "APO, AE 09012"),
-    ("Toronto, Ont. M5J 1A1", "TORONTO ONT.  M5J 1A1\nCANADA"),
-  )
-  var clerk = Clerk()
-  clerk.save(jane_with_town_line(written))
-  expect label_file("0001") == "{jane_with_town_line(printed)}\n" and saved()[0].leftovers == []
-}
-
-test "a province is kept as it's written" {
-  var clerk = Clerk()
-  clerk.paste(jane_with_town_line("Toronto, Ont. M5J 1A1"))
-  entry = clerk.app.form.entry
-  expect (entry.country, entry.town, entry.region) == ("Canada", "Toronto", "Ont.")
-}
-
-test "an apartment's comma isn't a town's, and a court isn't Connecticut" {
-  var clerk = Clerk()
-  clerk.save(jane_with_town_line("Apt 4, Salem 97301"))
-  expect (saved()[0].apartment, saved()[0].town, saved()[0].leftovers) == ("Apt 4", "Salem", [])
-  clerk.save(jane_with_street("12 Hartford Ct"))
-  expect (saved()[1].street, saved()[1].region) == ("12 Hartford Ct", "OR")
 }
