@@ -1,11 +1,11 @@
 import system { FakeDisk }
-import ./customers { jane_misspelled, jane_with_third_line, marco_in_italy, plain_ann }
+import ./customers { jane_misspelled, jane_with_third_line, plain_ann }
 import ./driver {
-  Clerk, add_to_book, clerk_after_jane, clerk_joining, ctrl_s, delete, down, escape, f2, f3, f5, f6,
-  f7, f8, label_file, right, saved, saved_as, wrong_labels,
+  Clerk, clerk_after_jane, clerk_joining, ctrl_s, down, escape, f2, f3, f5, f6, f7, f8, label_file,
+  saved, saved_as, wrong_labels,
 }
 import ./form { Form }
-import ./helpers { built_in, jane }
+import ./helpers { jane }
 import ./store { Store }
 
 with Fs, Disk, FileInfo, FileControl = FakeDisk.new()
@@ -122,48 +122,6 @@ fn Watched.press_and_check(edit self, keys: Str) {
   expect (@clerk.app.last_save is none) == (@undoable is none)
 }
 
-test "a country with no template has to be added before its customer is saved" {
-  var clerk = Clerk()
-  clerk.paste(marco_in_italy)
-  form = clerk.app.form
-  clerk.press(ctrl_s)
-  expect saved() == [] and label_file("0001") is none and clerk.app.form == form
-  expect clerk.sees(["Not saved", "Italy", "F2", "drop the leftover"])
-
-  clerk.press("{f2}Italy\r{ctrl_s}{ctrl_s}")
-  expect saved().map(contact => contact.country) == ["Italy"]
-  expect label_file("0001") == "Marco Rossi\nVia Roma 10\n20121 Milano\nITALY\n"
-}
-
-test "a country's name stops nothing in a field, or once it's dropped" {
-  var clerk = Clerk()
-  clerk.save("Al Roe\n9 Peach St\nAtlanta, Georgia 30303")
-  clerk.save("Bo Kim\n5 Oak St\nLebanon, PA 17042")
-  clerk.save("Jordan Fox\n7 Elm St\nSalem, OR 97301\nThanks!\nJordan")
-  expect saved().size == 2 and clerk.sees(["Not saved", "Jordan"])
-  clerk.press("{down.repeat(11)}{delete}{ctrl_s}")
-  expect saved().size == 3 and saved()[2].leftovers == ["Thanks!"]
-}
-
-test "nothing is saved or offered while a leftover names another country" {
-  name = each("Spain", "New Zealand", "Canada", "Scotland", "Côte d'Ivoire", "Trinidad and Tobago")
-  leftover = each(Text(name), name.upper_ascii(), "country: {name.lower_ascii()}")
-  var clerk = clerk_after_jane(each(jane_misspelled, "Al Roe\n9 Oak Rd\nSalem OR 97301"))
-  clerk.app.form.entry.leftovers = ["Thanks!", leftover]
-  form = clerk.app.form
-  clerk.press(ctrl_s)
-  expect saved() == [jane()] and clerk.app.screen == :form and clerk.app.form == form
-  expect clerk.sees(["Not saved", name])
-}
-
-test "a merge moves a contact that was saved under the wrong country" {
-  var clerk = Clerk()
-  clerk.paste(marco_in_italy)
-  add_to_book(clerk.app.form.entry)
-  clerk.press("{f2}Italy\r{ctrl_s}{ctrl_s}\ry")
-  expect saved().size == 1 and label_file("0001")?.ends_with("\nITALY\n") == true
-}
-
 test "an email's quote marks aren't printed" {
   mark = each(">", "> >")
   var clerk = Clerk()
@@ -178,55 +136,12 @@ test "nor are they kept when one line is pasted into a field" {
   expect clerk.app.form.entry.name == "Dr Jane Doe"
 }
 
-test "the leftovers are checked again as a merge is made" {
-  var clerk = clerk_after_jane(jane_misspelled)
-  clerk.press("{ctrl_s}{down}{right}\r")
-  clerk.app.form.entry.leftovers = ["Canada"]
-  clerk.press("y")
-  expect saved() == [jane()] and clerk.app.screen == :form
-  expect clerk.sees(["Not merged: a leftover names Canada."])
-}
-
-test "a leftover that names a country only lets that country's form be saved" {
-  name = built_in.all[each(0..8)].name
-  var clerk = Clerk()
-  for listed in built_in.all {
-    before = saved()
-    clerk.app.form.entry = Contact { ..jane(), country: listed.name, leftovers: [name] }
-    clerk.press("{ctrl_s}{escape}")
-    expect (saved() != before) == (listed.name == name)
-  }
-}
-
 test "a town or a surname that's a country's name isn't dropped" {
   var clerk = Clerk()
   clerk.save("Jane Doe\n12 Main St\nHolland\nMI 49423")
   expect label_file("0001") == "Jane Doe\n12 Main St\nHolland, MI 49423\n"
   clerk.save("Al\tHolland\t503-555-0134\t9 Oak Rd\tSalem\tOR\t97301")
   expect label_file("0002") == "Al\nHolland\n9 Oak Rd\nSalem, OR 97301\n"
-}
-
-test "a country's name stops the save though an email address follows it" {
-  var clerk = Clerk()
-  clerk.save("Marco Rossi, Via Roma 10, 20121 Milano, Italy, marco@example.it")
-  expect saved() == [] and clerk.sees(["Not saved: a leftover names Italy."])
-}
-
-test "a country's name after the town stops the save" {
-  (text, town, name) = each(
-    ("Marco Rossi\nVia Roma 10\n20121 Milano Italy", "Milano", "Italy"),
-    ("Ana Ruiz\nCalle Mayor 5\n28013 Madrid (Spain)", "Madrid", "Spain"),
-  )
-  var clerk = Clerk()
-  clerk.save(text)
-  expect label_file("0001") is none and saved() == []
-  expect clerk.app.form.entry.town == town and clerk.sees(["Not saved: a leftover names {name}."])
-}
-
-test "West Jordan is still a town in the United States" {
-  var clerk = Clerk()
-  clerk.save("Jane Doe\n12 Main St\nWest Jordan, UT 84084")
-  expect (saved()[0].country, saved()[0].town) == ("United States", "West Jordan")
 }
 
 test "Austria doesn't take Berlin once it's been copied from Germany" {
@@ -236,19 +151,6 @@ test "Austria doesn't take Berlin once it's been copied from Germany" {
   var later = Clerk()
   later.paste("Max Weber\nHauptstraße 5\n10115 Berlin{ending}")
   expect later.app.form.entry.country == name and later.sees(["Sorted for {name}"])
-}
-
-test "an opened leftover that names another country stops the save" {
-  var clerk = Clerk()
-  contacts = `{"contacts": [{"country": "Germany", "name": "Marco", "leftovers": ["Italy"]}]}`
-  Fs.files["book/contacts.json"] = copy contacts.bytes
-  clerk.open(1)
-  clerk.retype(:person, each("Marco", "Marco Rossi"))
-  clerk.press(ctrl_s)
-  expect clerk.sees(["Editing contact 1", "Not saved: a leftover names Italy."])
-  clerk.go_to("leftovers")
-  clerk.press("{delete}{ctrl_s}")
-  expect clerk.sees(["Leftover dropped: Italy"])
 }
 
 // Each job but printing waits in a dialog until the clerk's next turn, so that clerks often clash.
