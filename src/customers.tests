@@ -32,3 +32,27 @@ pub fn order_form(third_line: Str) -> Text {
 pub fn order_form_with_line_1(third_line: Str) -> Text {
   order_form(third_line).replace("Address:", "Address line 1:")
 }
+
+// An address or two for each country that has a template.
+pub const addresses_by_country = [
+  ("United States", "Jane Doe\n12 Main St\nHolland, MI 49423"),
+  ("United States", "Air Canada, 1 Elm St, Springfield 62704"),
+  ("Canada", "Luc Roy\n10 King St W\nToronto ON M5H 1A1"),
+  ("United Kingdom", "Ann Lee, 10 Downing Street, London SW1A 2AA"),
+  ("United Kingdom", "Ann Lee\n1 High Street\nPerth\nScotland"),
+  ("Australia", "Sam Hill\n4/12 George St\nSydney NSW 2000"),
+  ("Germany", "Hans Müller\nHauptstraße 5\n10115 Berlin"),
+  ("Germany", "Hans Müller\nUnter den Linden 5\n10117 Berlin\n+49 30 123456"),
+  ("France", "Marie Dupont\n12 rue de la Paix\n75002 Paris"),
+  ("Netherlands", "Jan de Vries\nKeizersgracht 12\n1015 CS Amsterdam"),
+  ("Hungary", "Kis Anna\n1052 Budapest, Váci utca 12."),
+]
+
+// Pieces of addresses, to be joined at random.
+pub const address_fragments = [
+  "Jane", "Doe", "Acme", "Inc.", "12", "4B", "Main", "St", "Apt", "#", "2nd", "Floor", "rear", "N",
+  "Springfield", "IL", "FL", "New York", "62704", "3000", "SW1A 1AA", "1012 AB", "Hauptstraße",
+  "rue", "USA", "Germany", "Tel:", "Name:", "Address:", "Note:", "Country:", "(217)", "555-0134",
+  "+", "-", "x", "ext.", "PO Box", "302-1450", "#3-96", "é", "a@b", ",", ",", "\n", "\n", "\n",
+  "No.", "Upper", "at", "Apt.PHA", "Ct", "Ore.", "Address line 2:",
+]

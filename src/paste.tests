@@ -1,3 +1,11 @@
+import system { FakeDisk }
+import ./customers { address_fragments, addresses_by_country }
+import ./driver { Clerk, down, label_file }
+import ./helpers { built_in, country, sorted }
+import ./sorter
+
+with Fs, Disk, FileInfo, FileControl = FakeDisk.new()
+
 fn parts(text: Str) -> List<Text> {
   paste = Paste(text)
   paste.runs().map(run => paste.at(run).map(word => word.text).join(" "))
@@ -31,4 +39,34 @@ test "words are gathered by their places, and the rest are leftovers" {
     },
     understood: ["Name:"],
   }
+}
+
+test "quoting a text's lines changes nothing in how it's sorted" (choices: List<u8>, depth: u8) {
+  marks = [">", "> ", ">> ", "> > ", " >\t", "\u{feff}>\u{a0}>", ""]
+  plain = addresses_by_country[depth % addresses_by_country.size].1
+    + choices.map(choice => " {address_fragments[choice % address_fragments.size]}").join("")
+  var quoted = ""
+  for index, line in plain.lines() { quoted.add("{marks[(index + depth) % marks.size]}{line}\n") }
+
+  name = sorter.guess_country(plain, built_in.all, country("US"))
+  expect sorter.guess_country(quoted, built_in.all, country("US")) == name
+  expect sorted(quoted, name) == sorted(plain, name)
+}
+
+test "a > inside a line is kept" {
+  expect sorted("> weight > 5") == sorted("weight > 5") and sorted("weight > 5").has('>')
+}
+
+test "an email's quote marks aren't printed" {
+  mark = each(">", "> >")
+  var clerk = Clerk()
+  clerk.save("{mark} Jane Doe\n{mark} 12 Main St Apt 4\n{mark} Springfield, IL 62704")
+  expect label_file("0001") == "Jane Doe\n12 Main St Apt 4\nSpringfield, IL 62704\n"
+}
+
+test "an email's quote marks aren't kept when one line is pasted into a field" {
+  var clerk = Clerk()
+  clerk.press("{down}{down}Dr ")
+  clerk.paste("> > Jane Doe\n")
+  expect clerk.app.form.entry.name == "Dr Jane Doe"
 }

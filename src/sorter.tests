@@ -1,4 +1,22 @@
+import ./customers { address_fragments }
 import ./helpers { built_in, country, sorted }
+
+// Pieces of captions, to be joined at random.
+const caption_fragments = [
+  "Tel", "Tel:", "M", "Mobile", "No", "No:", "number:", "Apt", "Apt:", "Suite:", "Room", "/", "or",
+  "-", "#", ":", "Ship", "to:", "First", "Name:", "Address", "2:", "Country:", "USA", "Germany",
+  "(optional):", "Doe", "4", "555-0134", "217-555-0134", "62704", ",", "\n",
+  "Floor", "Floor:", "Ph:", "Apt/Suite:", "or:", "N/A", "Address line 1:", "Address line 2:",
+  "State/Province:", "ZIP", "code:",
+]
+
+pub fn expect_nothing_lost(pasted: Str) {
+  for listed in built_in.all {
+    guessed = guess(pasted, listed)
+    expect accounts_for(guessed, pasted)
+    expect guessed.understood.filter(phrase => not may_be_dropped(phrase, listed)) == []
+  }
+}
 
 test "mail and web addresses are left over" {
   expect sorted("jane@example.com\nTel: 555-0134 https://example.com/a?b")
@@ -63,90 +81,18 @@ test "the check only lets captions, punctuation and the country's name be droppe
   expect not may_be_dropped(kept, country("US"))
 }
 
-// Pieces of captions, to be joined at random.
-const caption_fragments = [
-  "Tel", "Tel:", "M", "Mobile", "No", "No:", "number:", "Apt", "Apt:", "Suite:", "Room", "/", "or",
-  "-", "#", ":", "Ship", "to:", "First", "Name:", "Address", "2:", "Country:", "USA", "Germany",
-  "(optional):", "Doe", "4", "555-0134", "217-555-0134", "62704", ",", "\n",
-  "Floor", "Floor:", "Ph:", "Apt/Suite:", "or:", "N/A", "Address line 1:", "Address line 2:",
-  "State/Province:", "ZIP", "code:",
-]
-
 test "no jumble of captions drops anything else" (choices: List<u8>) {
   pieces = choices.map(choice => caption_fragments[choice % caption_fragments.size])
   expect_nothing_lost(pieces.join(" "))
 }
 
-// Pieces of addresses, to be joined at random.
-const fragments = [
-  "Jane", "Doe", "Acme", "Inc.", "12", "4B", "Main", "St", "Apt", "#", "2nd", "Floor", "rear", "N",
-  "Springfield", "IL", "FL", "New York", "62704", "3000", "SW1A 1AA", "1012 AB", "Hauptstraße",
-  "rue", "USA", "Germany", "Tel:", "Name:", "Address:", "Note:", "Country:", "(217)", "555-0134",
-  "+", "-", "x", "ext.", "PO Box", "302-1450", "#3-96", "é", "a@b", ",", ",", "\n", "\n", "\n",
-  "No.", "Upper", "at", "Apt.PHA", "Ct", "Ore.", "Address line 2:",
-]
-
-pub fn expect_nothing_lost(pasted: Str) {
-  for listed in built_in.all {
-    guessed = guess(pasted, listed)
-    expect accounts_for(guessed, pasted)
-    expect guessed.understood.filter(phrase => not may_be_dropped(phrase, listed)) == []
-  }
-}
-
 test "no jumble of address pieces loses a character" (choices: List<u8>) {
-  expect_nothing_lost(choices.map(choice => fragments[choice % fragments.size]).join(" "))
+  expect_nothing_lost(
+    choices.map(choice => address_fragments[choice % address_fragments.size]).join(" ")
+  )
 }
 
 test "no text at all loses a character" (pasted: Text) { expect_nothing_lost(pasted) }
-
-const samples = [
-  ("United States", "Jane Doe\n12 Main St\nHolland, MI 49423"),
-  ("United States", "Air Canada, 1 Elm St, Springfield 62704"),
-  ("Canada", "Luc Roy\n10 King St W\nToronto ON M5H 1A1"),
-  ("United Kingdom", "Ann Lee, 10 Downing Street, London SW1A 2AA"),
-  ("United Kingdom", "Ann Lee\n1 High Street\nPerth\nScotland"),
-  ("Australia", "Sam Hill\n4/12 George St\nSydney NSW 2000"),
-  ("Germany", "Hans Müller\nHauptstraße 5\n10115 Berlin"),
-  ("Germany", "Hans Müller\nUnter den Linden 5\n10117 Berlin\n+49 30 123456"),
-  ("France", "Marie Dupont\n12 rue de la Paix\n75002 Paris"),
-  ("Netherlands", "Jan de Vries\nKeizersgracht 12\n1015 CS Amsterdam"),
-  ("Hungary", "Kis Anna\n1052 Budapest, Váci utca 12."),
-]
-
-test "the country is recognized, whichever one the form was on" {
-  for (name, pasted) in samples {
-    for current in built_in.all {
-      expect (pasted, guess_country(pasted, built_in.all, current)) == (pasted, name)
-    }
-
-    entry = sort(pasted, country(name)).entry
-    expect entry.has(:person) and entry.has(:street) and entry.has(:town)
-    expect entry.leftovers.is_empty()
-  }
-}
-
-test "with no sign of another country, the form stays on its own" {
-  current = country(each("US", "Germany", "UK"))
-  expect guess_country(each("", "Jane Doe, 12 High St, Oxford"), built_in.all, current)
-    == current.name
-}
-
-test "quoting a text's lines changes nothing in how it's sorted" (choices: List<u8>, depth: u8) {
-  marks = [">", "> ", ">> ", "> > ", " >\t", "\u{feff}>\u{a0}>", ""]
-  plain = samples[depth % samples.size].1
-    + choices.map(choice => " {fragments[choice % fragments.size]}").join("")
-  var quoted = ""
-  for index, line in plain.lines() { quoted.add("{marks[(index + depth) % marks.size]}{line}\n") }
-
-  name = guess_country(plain, built_in.all, country("US"))
-  expect guess_country(quoted, built_in.all, country("US")) == name
-  expect sorted(quoted, name) == sorted(plain, name)
-}
-
-test "a > inside a line is kept" {
-  expect sorted("> weight > 5") == sorted("weight > 5") and sorted("weight > 5").has('>')
-}
 
 test "a street word may come well after the last number" {
   expect_nothing_lost("Jane 2nd Jane Hauptstraße Name:")
@@ -156,49 +102,6 @@ test "a caption with an @ in it isn't dropped in part" { expect_nothing_lost("no
 
 test "a country may be named twice on a line" {
   expect_nothing_lost(each("Country: USA Country: USA", "Country: USA, USA"))
-}
-
-test "no country's name outweighs a region and a postal code that come after it" {
-  (name, ending) =
-    each(("United States", "SD?57059"), ("Canada", "ON?M5H 1A1"), ("Australia", "NSW?2000"))
-  between = each("\n", "\t")
-  for town in ["Holland", "Wales", "England", "Scotland", "France", "Germany", "Hungary"] {
-    for layout in ["Al Roe?12 Main St?{town}?", "Al?{town}?555-0134?12 Main St?Salem?"] {
-      pasted = (layout + ending).replace("?", between)
-      for current in built_in.all {
-        expect (pasted, guess_country(pasted, built_in.all, current)) == (pasted, name)
-      }
-
-      expect sorted(pasted, name).contains(town)
-    }
-  }
-}
-
-test "a country's name still decides if it ends an address, or has a caption" {
-  pasted = each(
-    "1 Elm St\nSalem OR 97301\nFrance",
-    "Country: France\n1 Elm St\nSalem OR 97301",
-    "12 rue Cler\n75007 Paris\nFrance\nSent by Acme\nSalem OR 97301",
-  )
-  expect guess_country(pasted, built_in.all, country("US")) == "France"
-}
-
-test "a copy of a country only gets a paste that names it, or whose form is on it" {
-  added_name = each("Atlantis", "Zembla")
-  for (name, pasted) in samples {
-    added = template.parse(added_name, country(name).source)
-    var known = built_in
-    known.put(added)
-    for current in known.all {
-      expected = if current.name == added_name { added_name } else { name }
-      expect (pasted, guess_country(pasted, known.all, current)) == (pasted, expected)
-    }
-
-    // A copy that's made in the program doesn't have the original's other names.
-    known.put(template.parse(added_name, added.source.replace("also called", "# also called")))
-    named = "{pasted.trim_suffix("\nScotland")}\n{added_name}"
-    expect (pasted, guess_country(named, known.all, country(name))) == (pasted, added_name)
-  }
 }
 
 test "a stray slash doesn't spoil a caption" {

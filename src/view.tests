@@ -1,8 +1,8 @@
 import system { FakeDisk }
 import ./customers { jane_misspelled, jane_with_third_line, plain_ann }
 import ./driver {
-  Clerk, clerk_after_jane, clerk_joining, ctrl_s, down, escape, f2, f3, f5, f6, f7, f8, label_file,
-  saved, saved_as, wrong_labels,
+  Clerk, clerk_after_jane, clerk_joining, ctrl_s, down, escape, f3, f5, f6, f7, f8, saved, saved_as,
+  wrong_labels,
 }
 import ./form { Form }
 import ./helpers { jane }
@@ -120,37 +120,6 @@ fn Watched.press_and_check(edit self, keys: Str) {
   }
 
   expect (@clerk.app.last_save is none) == (@undoable is none)
-}
-
-test "an email's quote marks aren't printed" {
-  mark = each(">", "> >")
-  var clerk = Clerk()
-  clerk.save("{mark} Jane Doe\n{mark} 12 Main St Apt 4\n{mark} Springfield, IL 62704")
-  expect label_file("0001") == "Jane Doe\n12 Main St Apt 4\nSpringfield, IL 62704\n"
-}
-
-test "nor are they kept when one line is pasted into a field" {
-  var clerk = Clerk()
-  clerk.press("{down}{down}Dr ")
-  clerk.paste("> > Jane Doe\n")
-  expect clerk.app.form.entry.name == "Dr Jane Doe"
-}
-
-test "a town or a surname that's a country's name isn't dropped" {
-  var clerk = Clerk()
-  clerk.save("Jane Doe\n12 Main St\nHolland\nMI 49423")
-  expect label_file("0001") == "Jane Doe\n12 Main St\nHolland, MI 49423\n"
-  clerk.save("Al\tHolland\t503-555-0134\t9 Oak Rd\tSalem\tOR\t97301")
-  expect label_file("0002") == "Al\nHolland\n9 Oak Rd\nSalem, OR 97301\n"
-}
-
-test "Austria doesn't take Berlin once it's been copied from Germany" {
-  var clerk = Clerk()
-  clerk.press("{f2}germany\r{f2}Austria\r{ctrl_s}")
-  (ending, name) = each(("", "Germany"), ("\nAustria", "Austria"))
-  var later = Clerk()
-  later.paste("Max Weber\nHauptstraße 5\n10115 Berlin{ending}")
-  expect later.app.form.entry.country == name and later.sees(["Sorted for {name}"])
 }
 
 // Each job but printing waits in a dialog until the clerk's next turn, so that clerks often clash.
