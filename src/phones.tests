@@ -32,7 +32,7 @@ test "other countries group the digits in other ways" {
   expect found("VIC 3000 0412 345 678", "Australia") == "0412 345 678|VIC 3000"
 }
 
-test "a house number or an apartment beside it isn't part of it" {
+test "a house number or an apartment beside a phone isn't part of it" {
   expect found("Jane 217-555-0134 12 Main St") == "217-555-0134|Jane|12 Main St"
   expect found("Apt 4 217-555-0134") == "217-555-0134|Apt 4"
   expect found("Apt M 217-555-0134") == "217-555-0134|Apt M"
