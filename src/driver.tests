@@ -97,6 +97,12 @@ pub fn Clerk.sees(self, texts: [Str]) -> Bool {
   true
 }
 
+// The whole notice, however the screen breaks its lines.
+pub fn Clerk.notice(self) -> Text {
+  :info(text) | :problem(text) = @app.notice else return ""
+  text
+}
+
 // Returns the texts that never come into sight as the dialog is paged through.
 pub fn Clerk.misses(edit self, texts: [Text]) -> List<Text> {
   var missed = copy texts

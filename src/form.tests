@@ -1,5 +1,5 @@
 import system { FakeDisk }
-import ./customers { jane_in_full }
+import ./customers { jane_in_full, plain_ann, plain_jane }
 import ./driver {
   Clerk, clerk_with_jane_in_form, ctrl_n, ctrl_q, ctrl_r, delete, down, escape, f2, left, right, up,
 }
@@ -145,6 +145,14 @@ test "text that's typed in the paste box is sorted by Ctrl-R" {
   expect clerk.app.form.entry == jane() and clerk.app.form.draft == ""
 }
 
+test "Ctrl-R says if there's nothing to sort, and a paste says if it has switched the country" {
+  var clerk = Clerk()
+  clerk.press(ctrl_r)
+  expect clerk.sees(["There's nothing to sort. Paste an address first."])
+  clerk.paste("Hans Roth\nHauptstr. 5\n10115 Berlin")
+  expect clerk.sees(["Sorted for Germany, with 0 leftovers. Wrong country? Press F2, then Ctrl-R."])
+}
+
 test "one line that's pasted into a field stays there" {
   var clerk = Clerk()
   clerk.press(down.repeat(3))
@@ -158,6 +166,23 @@ test "a paste doesn't overwrite what was typed" {
   clerk.paste(jane_in_full)
   expect clerk.app.form.entry == Contact { ..jane(), name: "Janet", leftovers: ["Jane Doe"] }
   expect clerk.sees(["Leftovers (1)", "Jane Doe"])
+}
+
+test "a paste is sorted even if the contacts file is damaged, and the clerk is told" {
+  var clerk = Clerk()
+  clerk.save(plain_jane)
+  Fs.files["book/contacts.json"] = copy "oops".bytes
+  clerk.paste(plain_ann)
+  expect clerk.app.form.entry == Contact {
+    country: "United States",
+    name: "Ann Reed",
+    street: "5 Elm St",
+    town: "Salem",
+    region: "OR",
+    postal_code: "97301",
+  }
+
+  expect clerk.notice().contains("Duplicates weren't checked: contacts.json is damaged")
 }
 
 test "a leftover can be moved to a field, or dropped" {

@@ -1,11 +1,11 @@
 // Keeping the labels true to the book, when a label can't be written or a change is cut short.
-// main.tests has the repairs at the start, and scenes.tests has kills and power cuts of the real
-// program.
+// main.tests and scenes.tests do that to the real program, with its start, kills and power cuts.
 import system { FakeDisk }
-import ./customers { plain_ann, plain_bob }
+import ./customers { plain_ann, plain_bob, plain_jane }
 import ./driver {
-  Clerk, clerk_after_ann, clerk_joining, clerk_with_jane_in_form, clerk_with_three, clerk_with_two,
-  ctrl_s, down, f3, f6, f7, f8, label_file, right, saved, saved_as, saved_numbers, wrong_labels,
+  Clerk, clerk_after_ann, clerk_after_both, clerk_joining, clerk_with_jane_in_form,
+  clerk_with_three, clerk_with_two, ctrl_s, down, f3, f6, f7, f8, label_file, right, saved,
+  saved_as, saved_numbers, wrong_labels,
 }
 import ./helpers { jane }
 
@@ -126,6 +126,32 @@ test "a removal that's in the book stands, though the disk reports an error" {
   expect label_file("0001") is none
 }
 
+test "a correction that can't be read back keeps the form, and the next start prints its label" {
+  var prepared = Clerk()
+  prepared.save(plain_bob)
+  prepared.open(1)
+  prepared.press(f6)
+  prepared.save("77 New Rd\nPortland, OR 97201")
+
+  // The disk fails for good, from the first call that comes after the book has changed.
+  files = Fs.files
+  var clerk = copy prepared, failing = 0
+  while saved()[0].street == "9 Oak Ave" {
+    clerk = copy prepared
+    (Fs.files, Fs.failing_calls) = (files, [failing] + List.filled(500, 0))
+    clerk.press("y")
+    Fs.failing_calls = []
+    failing += 1
+  }
+
+  expect clerk.notice().starts_with("That may or may not have been done")
+  expect clerk.notice().contains("book/labels/0001.txt may be out of date.")
+  expect clerk.app.form == prepared.app.form and clerk.sees(["Editing contact 1", "77 New Rd"])
+  expect label_file("0001") == "{plain_bob}\n"
+  _ = Clerk()  // This is the next start.
+  expect label_file("0001") == "{moved_bob}\n"
+}
+
 test "a change that the disk didn't confirm can be undone, and its label follows a power cut" {
   var clerk = Clerk()
   key = clerk.prepare(each(Change.correcting, Change.merging))
@@ -201,6 +227,19 @@ test "wherever a change is cut short, the next start puts every label right" {
     expect (step, wrong_labels()) == (step, [])
     step += 1
   }
+}
+
+test "the start replaces or deletes each marked contact's label, and takes the marks away" {
+  _ = clerk_after_both(plain_jane, plain_ann)
+  edited = Fs.files["book/contacts.json"].replace("12 Main St", "77 New Rd").replace("5 Elm St", "")
+  Fs.files["book/contacts.json"] = edited
+  for number in 1..=2 { Fs.files["book/changing-{number}"] = [] }
+
+  clerk = Clerk()
+  expect label_file("0001") == "Jane Doe\n77 New Rd\nSalem, OR 97301\n"
+  expect label_file("0002") is none and not Fs.files.any((name, _) => name.contains("changing"))
+  expect clerk.notice().contains("Checked contact 2 after an unfinished change.")
+  expect clerk.notice().contains("Its old label was deleted.")
 }
 
 test "a change that fails doesn't let go of a label that an earlier one left out of date" {

@@ -1,8 +1,10 @@
 import system { FakeDisk }
-import ./customers { jane_in_full, jane_misspelled, jane_with_third_line }
+import ./customers {
+  jane_in_full, jane_misspelled, jane_with_street, jane_with_third_line, plain_jane,
+}
 import ./driver {
-  Clerk, clerk_after_jane, clerk_with_jane_in_form, ctrl_s, down, escape, label_file, left, right,
-  saved,
+  Clerk, clerk_after_both, clerk_after_jane, clerk_with_jane_in_form, ctrl_s, down, escape,
+  label_file, left, right, saved,
 }
 import ./helpers { country, jane, offer }
 import ./label
@@ -145,6 +147,19 @@ test "backing out of a merge changes neither the contact nor the form" {
   expect saved() == [jane()] and clerk.app.form == form and clerk.app.screen == :form
 }
 
+test "a merge that changes no field says so, keeps the leftovers, and still takes a y" {
+  var clerk = clerk_after_both("{plain_jane}\nRing twice", plain_jane)
+  expect clerk.sees(["Leftovers kept: Ring twice"])
+  clerk.press("\r")
+  expect clerk.sees(["All of its fields stay as they are."])
+  (screen, files) = (clerk.screen, Fs.files)
+  clerk.press("n")
+  expect clerk.screen == screen and Fs.files == files
+  clerk.press("y")
+  expect clerk.sees(["Merged into contact 1."])
+  expect saved().map(contact => contact.leftovers) == [["Ring twice"]]
+}
+
 test "a likely duplicate can be saved as new, and then either can be merged into" {
   var clerk = clerk_after_jane(jane_misspelled)
   clerk.press("{ctrl_s}n")
@@ -205,6 +220,15 @@ test "a merge adds the apartment to a contact who only had it as a leftover" {
   clerk.save(jane_with_third_line("Apt 4"))
   clerk.press("\ry")
   expect label_file("0001") == "Jane Doe\n12 Main St Apt 4\nSpringfield, IL 62704\n"
+}
+
+test "a merge from a similar address with no apartment keeps the saved street and apartment" {
+  var clerk =
+    clerk_after_both(jane_with_street("12 Maple St Apt 4"), jane_with_street("12 Mapel St"))
+  expect clerk.sees(["Like name, similar address. Only one has an apartment."])
+  clerk.press("\ry")
+  expect clerk.sees(["Merged into contact 1."])
+  expect label_file("0001") == "Jane Doe\n12 Maple St Apt 4\nSalem, OR 97301\n"
 }
 
 test "a merge that blanks the street deletes the label" {

@@ -3,7 +3,8 @@ import io
 import system { FakeDisk }
 import ./customers { jane_in_full }
 import ./driver {
-  Clerk, clerk_after_jane, clerk_with_jane_in_form, ctrl_s, down, f2, f3, label_file, saved,
+  Clerk, clerk_after_jane, clerk_with_jane_in_form, ctrl_s, down, escape, f2, f3, f7, label_file,
+  saved,
 }
 import ./helpers { jane }
 
@@ -43,6 +44,17 @@ test "a contact needs a name, and a label needs an address" {
   clerk.press("{down}{down} Jane {ctrl_s}")
   expect saved().map(each_one => each_one.name) == ["Jane"] and label_file("0001") is none
   expect clerk.sees(["Saved as contact 1. No label was printed: the street is missing."])
+}
+
+test "a company with no town is saved, has no label to print, and is named by its undo" {
+  var clerk = Clerk()
+  clerk.save("Company: Acme Inc\n12 Main St")
+  expect clerk.notice() == "Saved as contact 1. No label was printed: the town is missing."
+  clerk.press("{f3}\r")
+  expect clerk.notice() == "Contact 1. No label was printed: the town is missing."
+  clerk.press(escape)
+  clerk.press(f7)
+  expect clerk.sees(["Undo your save", "Acme Inc", "Contact 1 will go, with its label."])
 }
 
 test "if the disk is full, the form is kept so that it can be saved later" {
