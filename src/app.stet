@@ -1,5 +1,5 @@
 // The program's state, and what the clerk can do to it. This module draws nothing.
-part starting, saving, correcting, removing, undoing, editing
+part starting, saving, correcting, removing, undoing, labeling, editing
 
 import extra/tui
 import ./book { Book, Seen }
@@ -12,11 +12,22 @@ import ./form { Form }
 import ./label
 import ./merge { Merge, Row }
 import ./sorter
-import ./store { Lock, Store, StoreError }
+import ./store { Commit, Lock, Store, StoreError }
 import ./template { Template }
 import ./world
 
 pub type Notice = blank | info(Text) | problem(Text)
+
+// With this line added, the notice is a problem.
+fn Notice.with_warning(self, line: Str) -> Notice {
+  claim result is :problem(text) and text.ends_with(line)
+  claim if self is :problem(earlier) { result is :problem(text) and text.starts_with(earlier) }
+
+  match self {
+    :blank => :problem(line)
+    :info(text) | :problem(text) => :problem("{text}\n{line}")
+  }
+}
 
 pub type Screen =
   | form
@@ -75,14 +86,10 @@ pub fn App.is_abroad(self, country: Str) -> Bool { @home != country }
 
 pub fn App.open(edit self, take screen: Screen) { (@screen, @query, @selected) = (screen, "", 0) }
 
-// Adds a line to the notice, which is then a problem.
 fn App.warn(edit self, line: Str) {
   claim @notice is :problem(text) and text.ends_with(line)
 
-  @notice = match @notice {
-    :blank => :problem(line)
-    :info(text) | :problem(text) => :problem("{text}\n{line}")
-  }
+  @notice = @notice.with_warning(line)
 }
 
 pub fn App.switch_country(edit self, name: Str) {

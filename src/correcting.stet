@@ -72,13 +72,13 @@ pub fn App.correct(edit self, correction: Correction) {
 
   // The label of a saved correction is never passed over.
   claim not (Store.change_book returned _ and Book.correct returned true)
-    or App.replace_label(_, correction.seen.position, correction.entry) called
+    or App.finish_change(saved: Seen { ..correction.seen, saved: correction.entry }) called
 
   Correction { seen, entry, dismissed } = correction
   if objection(entry, @country()) is some(reason) { return @refuse("Not saved: {reason}") }
 
   var findings = Findings {}, unchanged: Book? = none, revision = 0
-  lock = @store.change_book((edit contacts) => {
+  commit = @store.change_book((edit contacts) => {
     findings = duplicates.find(contacts.contacts, entry, @country(), seen.position)
     is_made =
       findings.duplicates.all(found => dismissed.has(found)) and contacts.correct(seen, entry)
@@ -94,11 +94,11 @@ pub fn App.correct(edit self, correction: Correction) {
     return @review(findings.duplicates, unseen else panic("it should have been saved"))
   }
 
-  @remember_save(Seen { position: seen.position, saved: entry }, revision, before: seen.saved)
+  saved = Seen { ..seen, saved: entry }
+  @remember_save(saved, revision, before: seen.saved)
   @clear_form()
   done = "Saved contact {book.number(seen.position)}.{neighbor_remark(findings)}"
-  @replace_label(seen.position, entry, done, lock)
-  @warn_of_doubt(lock)
+  @finish_change(commit, done, saved)
 }
 
 fn App.refuse(edit self, reason: Str) {

@@ -166,8 +166,8 @@ pub fn is_in_a_file(text: Str) -> Bool { Fs.files.any((_, contents) => contents.
 pub fn add_to_book(contact: Contact) {
   folder = Store.open("book")
   var position: Size = 0
-  lock = folder.change_book((edit contacts) => { position = contacts.add(contact) })
-  folder.unmark(position, lock)
+  commit = folder.change_book((edit contacts) => { position = contacts.add(contact) })
+  folder.unmark(position, commit.lock)
 }
 
 pub fn clerk_with_jane_in_form() -> Clerk {

@@ -22,10 +22,10 @@ pub fn App.remove(edit self, listed: Directory, seen: Seen) {
 
   // The label of a saved removal is never passed over.
   claim not (Store.change_book returned _ and Book.remove returned true)
-    or App.delete_label(_, seen.position) called
+    or App.finish_change(removed: seen.position) called
 
   var is_removed = false, remaining = Book()
-  lock = @store.change_book((edit contacts) => {
+  commit = @store.change_book((edit contacts) => {
     is_removed = contacts.remove(seen)
     remaining = contacts
   }) catch e {
@@ -35,31 +35,11 @@ pub fn App.remove(edit self, listed: Directory, seen: Seen) {
 
   if is_removed {
     @last_save = none
-    @notice = :info("Removed contact {book.number(seen.position)}.")
-    @remove_label(seen.position, lock)
-    @warn_of_doubt(lock)
+    @finish_change(commit, "Removed contact {book.number(seen.position)}.", removed: seen.position)
   } else {
     @notice = :problem("Nothing was removed: {fate_of(seen.position, remaining)}")
   }
 
-  _ = take lock
+  _ = take commit
   @list_again(remaining)
-}
-
-// This is for a contact that has just been removed. If its label stays, it's a stray.
-fn App.remove_label(edit self, position: Size, lock: Lock) {
-  _ = @delete_label(position)
-  @store.unmark(position, lock)
-}
-
-// Returns false, and adds to the notice, if the file may still be there.
-fn App.delete_label(edit self, position: Size) -> Bool {
-  claim if result { Store.delete_label(_, position) returned _ } else { @warns_of_label(position) }
-
-  @store.delete_label(position) catch e {
-    @warn("{@store.label_name(position)} is out of date, and wasn't deleted: {e.message}")
-    return false
-  }
-
-  true
 }

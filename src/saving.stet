@@ -1,4 +1,4 @@
-// Saving the form, merging it, and printing labels.
+// Saving the form as a new contact, or merging it into a likely duplicate.
 part of app
 
 // Saves the form, unless it has likely duplicates, which are shown first.
@@ -58,8 +58,7 @@ fn App.save_unless_duplicate(edit self, dismissed: [Duplicate]) {
 
   // The label of an added contact is never passed over.
   claim not (Store.change_book returned _ and Book.add called)
-    or (@last_save is some(last)
-      and App.replace_label(_, last.seen.position, last.seen.saved) called)
+    or (@last_save is some(last) and App.finish_change(saved: last.seen) called)
 
   entry = @form.entry.trimmed()
   if objection(entry, @country()) is some(reason) {
@@ -69,7 +68,7 @@ fn App.save_unless_duplicate(edit self, dismissed: [Duplicate]) {
 
   // The search is inside the change, so that it sees what a colleague has just saved.
   var findings = Findings {}, added: Size? = none
-  lock = @store.change_book((edit contacts) => {
+  commit = @store.change_book((edit contacts) => {
     findings = duplicates.find(contacts.contacts, entry, @country())
     if findings.duplicates.all(found => dismissed.has(found)) { added = contacts.add(entry) }
   }) catch e {
@@ -82,11 +81,11 @@ fn App.save_unless_duplicate(edit self, dismissed: [Duplicate]) {
     return @review(findings.duplicates, unseen else panic("it should have been saved"))
   }
 
-  @remember_save(Seen { position, saved: entry }, revision: 0, before: none)
+  saved = Seen { position, saved: entry }
+  @remember_save(saved, revision: 0, before: none)
   @clear_form()
   done = "Saved as contact {book.number(position)}.{neighbor_remark(findings)}"
-  @replace_label(position, entry, done, lock)
-  @warn_of_doubt(lock)
+  @finish_change(commit, done, saved)
 }
 
 // Returns why the entry can't be saved, if it can't.
@@ -160,8 +159,10 @@ pub fn App.merge(edit self, review: Review) {
 
   // Nor are the labels of a saved merge passed over.
   claim not (Store.change_book returned _ and Book.merge returned true)
-    or (App.replace_label(_, review.merge.duplicate.position, review.merge.merged()) called
-      and if review.merge.joined is some(joined) { App.delete_label(_, joined.position) called })
+    or App.finish_change(
+      saved: Seen { position: review.merge.duplicate.position, saved: review.merge.merged() },
+      removed: review.merge.joined?.position,
+    ) called
 
   if world.other_country(@form.entry, @country()) is some(name) {
     return @refuse("Not merged: {country_advice(name)}")
@@ -176,7 +177,7 @@ pub fn App.merge(edit self, review: Review) {
 
   position = review.merge.duplicate.position
   var unchanged: Book? = none, revision = 0
-  lock = @store.change_book((edit contacts) => {
+  commit = @store.change_book((edit contacts) => {
     if not contacts.merge(review.merge) { unchanged = contacts }
     revision = contacts.revision(position)
   }) catch e {
@@ -191,104 +192,15 @@ pub fn App.merge(edit self, review: Review) {
     return @refuse("Not merged: {fate_of(position, contacts)} Save again to compare.")
   }
 
+  saved = Seen { position, saved: merged }
+  var done = "Merged into contact {book.number(position)}"
   if review.merge.joined is some(joined) {
     @last_save = none
-    @clear_form()
-    done = "Merged into contact {book.number(position)}, and removed contact {book.number(joined.position)}."
-    @replace_label(position, merged, done, lock)
-    @remove_label(joined.position, lock)
+    done.add(", and removed contact {book.number(joined.position)}")
   } else {
-    @remember_save(Seen { position, saved: merged }, revision, before: review.merge.duplicate.saved)
-    @clear_form()
-    @replace_label(position, merged, "Merged into contact {book.number(position)}.", lock)
+    @remember_save(saved, revision, before: review.merge.duplicate.saved)
   }
 
-  @warn_of_doubt(lock)
-}
-
-fn App.warn_of_doubt(edit self, lock: Lock) {
-  if lock.doubt is some(error) {
-    @warn("The disk didn't confirm that, so a power cut could still lose it: {error}")
-  }
-}
-
-// The contact is read again, so that an old list can't undo a colleague's change or removal.
-pub fn App.reprint(edit self, position: Size) {
-  lock = @store.lock() catch e {
-    @notice = :problem("No label was printed: {e.message}")
-    return
-  }
-
-  seen = @look_up(position, "No label was printed") else return
-  @print_label(position, seen.saved, "Contact {book.number(position)}.", lock)
-}
-
-// The notice says what was `done`, and then what became of the label.
-fn App.print_label(edit self, position: Size, contact: Contact, done: Str, lock: Lock) {
-  claim App.write_label(_, position, contact) returned _ or @notice is :problem(_)
-
-  @notice = :info("{done} The label is in {@write_label(position, contact, lock)}") catch e {
-    :problem("{done} No label was printed: {e.message}")
-  }
-}
-
-// This is for a contact that has changed, whose old label mustn't stay unnoticed.
-fn App.replace_label(edit self, position: Size, contact: Contact, done: Str, lock: Lock) {
-  // The label is written or deleted, or there's none, or else the clerk is told which file it is.
-  claim App.write_label(_, position, contact) returned _
-    or Store.delete_label(_, position) returned _
-    or Store.may_have_label(_, position) returned false
-    or @warns_of_label(position)
-
-  // Until the label is right, the contact stays marked for the next start.
-  claim before Store.unmark(_, at, _) {
-    at == position
-      and (App.write_label(_, position, contact) returned _
-        or (label.missing_field(contact) is not none
-          and (Store.delete_label(_, position) returned _
-            or Store.may_have_label(_, position) returned false)))
-  }
-
-  @print_label(position, contact, done, lock)
-  if @notice is :problem(_) {
-    has_old_label = @store.may_have_label(position)
-    if label.missing_field(contact) is none {
-      if has_old_label { @warn("{@store.label_name(position)} is out of date.") }
-      return
-    }
-
-    if has_old_label {
-      if not @delete_label(position) { return }
-      @warn("Its old label was deleted.")
-    }
-  }
-
-  @store.unmark(position, lock)
-}
-
-fn App.write_label(self, position: Size, contact: Contact, lock: Lock) -> Text {
-  // What's written is the contact's label, laid out by the template of the contact's own country.
-  claim before Store.write_label(_, at, written) {
-    at == position and any label.lines(printed, country, _) returned lines {
-      lines == written
-        and printed == contact
-        and identical(@countries.named(contact.country), some(country))
-    }
-  }
-
-  // It has the apartment, and the whole street, which may hold one too.
-  claim before Store.write_label(_, _, written) {
-    @countries.named(contact.country) is some(country)
-      and written.any(line => line.contains(label.as_printed(contact, :street, country)))
-      and (not contact.has(:apartment)
-        or written.any(line => line.contains(label.as_printed(contact, :apartment, country))))
-  }
-
-  if label.missing_field(contact) is some(field) {
-    fail StoreError { message: "the {field.key} is missing." }
-  }
-
-  country = @countries.named(contact.country)
-    else fail StoreError { message: "{contact.country} has no template." }
-  @store.write_label(position, label.lines(contact, country, @is_abroad(contact.country)), lock)
+  @clear_form()
+  @finish_change(commit, "{done}.", saved, removed: review.merge.joined?.position)
 }

@@ -12,8 +12,11 @@ const patience = 10s
 pub data Store { folder: Path }
 
 // While this is held, no other copy of the program changes the contacts or writes a label.
-pub type Lock {
-  held: io.Lock,
+pub type Lock { held: io.Lock }
+
+// What `change_book` leaves for its caller to finish. The folder is locked until this is dropped.
+pub type Commit {
+  pub readonly lock: Lock,
   // The disk's error, if it reported one once the change was in the book.
   pub readonly doubt: Text? = none,
 }
@@ -55,7 +58,7 @@ pub fn Store.lock(self) -> Lock {
 // Applies `change` to the contacts as they are on disk now, while other copies of the program wait.
 // They go on waiting until the result is dropped, so that the labels can be made to match.
 // Each contact that changes is marked first, and stays so until `unmark`.
-pub fn Store.change_book(self, change: fn(edit Book) fails StoreError) -> Lock {
+pub fn Store.change_book(self, change: fn(edit Book) fails StoreError) -> Commit {
   // The contacts are only read once the lock is taken, and no failure is passed over.
   claim before Store.read_book(_) { io.lock returned _ }
   claim if succeeds and result.doubt is none { io.save never failed }
@@ -76,7 +79,7 @@ pub fn Store.change_book(self, change: fn(edit Book) fails StoreError) -> Lock {
   before = @read_book()
   var contacts = copy before
   change(edit contacts)
-  if contacts == before { return lock }
+  if contacts == before { return Commit { lock } }
   changed = contacts.changed_since(before)
   new_marks = @mark(changed, lock)
   io.save(@book_path(), "{json.pretty(json.encode(contacts))}\n") catch e {
@@ -86,12 +89,12 @@ pub fn Store.change_book(self, change: fn(edit Book) fails StoreError) -> Lock {
       fail StoreError { message: "{e.unquoted()}{labels.join("")}", may_be_made: true }
     }
 
-    if on_disk == contacts { return Lock { ..lock, doubt: e.unquoted() } }
+    if on_disk == contacts { return Commit { lock, doubt: e.unquoted() } }
     for position in new_marks { @unmark(position, lock) }
     fail problem(e)
   }
 
-  lock
+  Commit { lock }
 }
 
 fn Store.label_path(self, position: Size) -> Path {
@@ -149,10 +152,8 @@ fn Store.mark(self, positions: [Size], lock: Lock) -> List<Size> {
   new_marks
 }
 
-// A mark that stays only has the label printed once more, at the next start. One has to stay while
-// a power cut could bring back the old contact.
-pub fn Store.unmark(self, position: Size, lock: Lock) {
-  if lock.doubt is not none { return }
+// This can't fail, since a mark that stays only has the label printed once more, at the next start.
+pub fn Store.unmark(self, position: Size, _lock: Lock) {
   io.remove("{@folder}/undoing-{book.number(position)}", durable: false) catch _ {}
   io.remove(@mark_path(position)) catch _ {}
 }

@@ -37,9 +37,9 @@ pub fn App.undo(edit self, last: LastSave) {
   // The label of a saved undo is never passed over.
   claim not (Store.change_book returned _ and Book.undo returned true)
     or if last.before is some(restored) {
-      App.replace_label(_, last.seen.position, restored) called
+      App.finish_change(saved: Seen { ..last.seen, saved: restored }) called
     } else {
-      App.delete_label(_, last.seen.position) called
+      App.finish_change(removed: last.seen.position) called
     }
 
   // No label is touched but this contact's, and only once the undo has been saved.
@@ -56,7 +56,7 @@ pub fn App.undo(edit self, last: LastSave) {
 
   position = last.seen.position
   var unchanged: Book? = none
-  lock = @store.change_book((edit contacts) => {
+  commit = @store.change_book((edit contacts) => {
     if not contacts.undo(last.seen, last.before, last.revision) { unchanged = contacts }
   }) catch e {
     return @refuse(e.report("Not undone"))
@@ -64,14 +64,12 @@ pub fn App.undo(edit self, last: LastSave) {
 
   if unchanged is some(contacts) { return @refuse(undo_refusal(last.seen, contacts)) }
   @bring_back_form(last)
+  undone = "Undone: contact {book.number(position)}"
   if last.before is some(restored) {
-    @replace_label(position, restored, "Undone: contact {book.number(position)} is restored.", lock)
+    @finish_change(commit, "{undone} is restored.", saved: Seen { position, saved: restored })
   } else {
-    @notice = :info("Undone: contact {book.number(position)} is gone.")
-    @remove_label(position, lock)
+    @finish_change(commit, "{undone} is gone.", removed: position)
   }
-
-  @warn_of_doubt(lock)
 }
 
 fn App.bring_back_form(edit self, last: LastSave) {
