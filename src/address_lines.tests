@@ -1,4 +1,3 @@
-// The captions "Address line 1:" and "Address line 2:".
 import system { FakeDisk }
 import ./contact { Contact }
 import ./customers { order_form_with_line_1 }

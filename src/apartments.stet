@@ -214,6 +214,35 @@ fn is_numbered_floor(text: Paste, run: Span, at: Int, country: Template) -> Bool
     and country.floor_words.has(text.key(at + 1))
 }
 
+// Places what `find` has found. A second apartment below the postal code belongs to another
+// address.
+pub fn place(edit text: Paste, found: [Span]) {
+  code_end = text.find(:field(:postal_code))?.end else text.words.size
+  var has_one =
+    text.words.any(word => word.place == :field(:apartment) and not word.is_captioned_floor)
+  for span in found {
+    is_another =
+      has_one and span.start >= code_end and text.words[span.start - 1].place != :field(:apartment)
+    text.put(span, if is_another { :leftover } else { :field(:apartment) })
+    has_one = true
+  }
+}
+
+// The dash in "Apt 4 - B" and "Apt - 4" has been taken for one between two parts.
+pub fn join_at_dashes(edit text: Paste, country: Template) {
+  for at in 1..text.words.size - 1 {
+    if text.words[at].place != :marker or not text.key(at).is_empty() { continue }
+    if text.starts_part(at) or text.starts_part(at + 1) { continue }
+    (before, after) = (text.words[at - 1], text.words[at + 1])
+    starts_apartment = before.place == :field(:apartment)
+      or (before.place is :open | :field(:street) and country.apartment_words.has(before.key))
+    ends_apartment = after.place is :open | :field(:apartment)
+      and (after.key.size == 1 or (after.has_digit() and after.key.size <= 4))
+      and (text.starts_part(at + 2) or not text.is_open(at + 2))
+    if starts_apartment and ends_apartment { text.put(Span(at - 1, at + 2), :field(:apartment)) }
+  }
+}
+
 // Places a word that's stranded after the apartment or the street, as in "Apt 4 East", "Apt 4, B"
 // and "Keizersgracht 12 II". The town has to be placed first, since it may be as short.
 pub fn place_tails(edit text: Paste, country: Template) {

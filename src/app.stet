@@ -6,12 +6,12 @@ import ./book { Book, Seen }
 import ./changes
 import ./contact { Contact }
 import ./countries { Countries }
+import ./country_guess
 import ./directory { Directory }
 import ./duplicates { Duplicate, Findings }
 import ./form { Form }
 import ./label
 import ./merge { Merge, Row }
-import ./sorter
 import ./store { Commit, Lock, Store, StoreError }
 import ./template { Template }
 import ./world
@@ -128,7 +128,7 @@ pub fn App.sort(edit self) {
   if not @form.draft.is_blank() {
     // The rest of an address that's already in the form doesn't change its country.
     if not @form.entry.has(:street) and not @form.entry.has(:postal_code) {
-      @form.switch_country(sorter.guess_country(@form.draft, @countries.all, @country()))
+      @form.switch_country(country_guess.guess(@form.draft, @countries.all, @country()))
     }
 
     @form.sort_draft(@country())

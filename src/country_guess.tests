@@ -1,17 +1,15 @@
-// Choosing the country of a paste.
 import system { FakeDisk }
 import ./customers { addresses_by_country }
 import ./driver { Clerk, ctrl_s, f2, label_file }
 import ./helpers { built_in, country, sorted }
 import ./sorter
-import ./template
 
 with Fs, Disk, FileInfo, FileControl = FakeDisk.new()
 
 test "the country is recognized, whichever one the form was on" {
   for (name, pasted) in addresses_by_country {
     for current in built_in.all {
-      expect (pasted, sorter.guess_country(pasted, built_in.all, current)) == (pasted, name)
+      expect (pasted, guess(pasted, built_in.all, current)) == (pasted, name)
     }
 
     entry = sorter.sort(pasted, country(name)).entry
@@ -22,8 +20,7 @@ test "the country is recognized, whichever one the form was on" {
 
 test "with no sign of another country, the form stays on its own" {
   current = country(each("US", "Germany", "UK"))
-  expect sorter.guess_country(each("", "Jane Doe, 12 High St, Oxford"), built_in.all, current)
-    == current.name
+  expect guess(each("", "Jane Doe, 12 High St, Oxford"), built_in.all, current) == current.name
 }
 
 test "no country's name outweighs a region and a postal code that come after it" {
@@ -34,7 +31,7 @@ test "no country's name outweighs a region and a postal code that come after it"
     for layout in ["Al Roe?12 Main St?{town}?", "Al?{town}?555-0134?12 Main St?Salem?"] {
       pasted = (layout + ending).replace("?", between)
       for current in built_in.all {
-        expect (pasted, sorter.guess_country(pasted, built_in.all, current)) == (pasted, name)
+        expect (pasted, guess(pasted, built_in.all, current)) == (pasted, name)
       }
 
       expect sorted(pasted, name).contains(town)
@@ -48,7 +45,7 @@ test "a country's name still decides if it ends an address, or has a caption" {
     "Country: France\n1 Elm St\nSalem OR 97301",
     "12 rue Cler\n75007 Paris\nFrance\nSent by Acme\nSalem OR 97301",
   )
-  expect sorter.guess_country(pasted, built_in.all, country("US")) == "France"
+  expect guess(pasted, built_in.all, country("US")) == "France"
 }
 
 test "a town or a surname that's a country's name isn't dropped" {
@@ -67,13 +64,13 @@ test "a copy of a country only gets a paste that names it, or whose form is on i
     known.put(added)
     for current in known.all {
       expected = if current.name == added_name { added_name } else { name }
-      expect (pasted, sorter.guess_country(pasted, known.all, current)) == (pasted, expected)
+      expect (pasted, guess(pasted, known.all, current)) == (pasted, expected)
     }
 
     // A copy that's made in the program doesn't have the original's other names.
     known.put(template.parse(added_name, added.source.replace("also called", "# also called")))
     named = "{pasted.trim_suffix("\nScotland")}\n{added_name}"
-    expect (pasted, sorter.guess_country(named, known.all, country(name))) == (pasted, added_name)
+    expect (pasted, guess(named, known.all, country(name))) == (pasted, added_name)
   }
 }
 

@@ -1,6 +1,7 @@
 // What the tests of several modules share.
 import ./contact { Contact, Field }
 import ./countries
+import ./country_guess
 import ./duplicates { Reason }
 import ./label
 import ./merge { Merge }
@@ -26,7 +27,7 @@ pub fn jane() -> Contact {
 
 // Sorts the text for the country that it seems to be in.
 pub fn pasted(text: Str) -> Contact {
-  sorter.sort(text, country(sorter.guess_country(text, built_in.all, country("US")))).entry
+  sorter.sort(text, country(country_guess.guess(text, built_in.all, country("US")))).entry
 }
 
 pub fn label_of(contact: Contact) -> Text {

@@ -1,8 +1,8 @@
 import system { FakeDisk }
+import ./country_guess
 import ./customers { address_fragments, addresses_by_country }
 import ./driver { Clerk, down, label_file }
 import ./helpers { built_in, country, sorted }
-import ./sorter
 
 with Fs, Disk, FileInfo, FileControl = FakeDisk.new()
 
@@ -48,8 +48,8 @@ test "quoting a text's lines changes nothing in how it's sorted" (choices: List<
   var quoted = ""
   for index, line in plain.lines() { quoted.add("{marks[(index + depth) % marks.size]}{line}\n") }
 
-  name = sorter.guess_country(plain, built_in.all, country("US"))
-  expect sorter.guess_country(quoted, built_in.all, country("US")) == name
+  name = country_guess.guess(plain, built_in.all, country("US"))
+  expect country_guess.guess(quoted, built_in.all, country("US")) == name
   expect sorted(quoted, name) == sorted(plain, name)
 }
 

@@ -1,5 +1,5 @@
+import ./country_guess
 import ./helpers { built_in, country, located }
-import ./sorter
 
 test "the postal code is told from other numbers" {
   expect located("12345 Main St\nSpringfield 62704") == "12345 Main St|||62704"
@@ -13,5 +13,5 @@ test "the postal code is told from other numbers" {
 
 test "a numbered street isn't a British or a Dutch postcode" {
   pasted = "Jane Doe\n{each("9 W 34th St", "9 SW 12th Ave", "8500 No. 3 Rd")}\nSalem"
-  expect sorter.guess_country(pasted, built_in.all, country("US")) == "United States"
+  expect country_guess.guess(pasted, built_in.all, country("US")) == "United States"
 }

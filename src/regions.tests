@@ -1,5 +1,6 @@
 // Finding the state, the province or the county.
 import system { FakeDisk }
+import ./country_guess
 import ./customers { jane_with_street, jane_with_town_line }
 import ./driver { Clerk, label_file, saved }
 import ./helpers { Letters, built_in, country, located, pasted, reason, sorted }
@@ -127,7 +128,7 @@ test "another comma before the postal code isn't the town's" {
 test "a country's name is no region" {
   expect placed_in("12 Main St\nSalem, {each("USA", "Italy", "new zealand")} 97301").ends_with("|")
   berlin = "Hans Roth\nHauptstr. 5\nBerlin, Deutschland, 10115"
-  expect sorter.guess_country(berlin, built_in.all, country("US")) == "Germany"
+  expect country_guess.guess(berlin, built_in.all, country("US")) == "Germany"
 }
 
 test "a region that's written another way leaves it the same address" {

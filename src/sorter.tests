@@ -12,7 +12,7 @@ const caption_fragments = [
 
 pub fn expect_nothing_lost(pasted: Str) {
   for listed in built_in.all {
-    guessed = guess(pasted, listed)
+    guessed = placing.guess(pasted, listed)
     expect accounts_for(guessed, pasted)
     expect guessed.understood.filter(phrase => not may_be_dropped(phrase, listed)) == []
   }
