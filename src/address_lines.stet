@@ -9,7 +9,7 @@ pub fn has_second(text: Paste) -> Bool { text.words.any(word => word.address_lin
 // it is, since there's no street or it belongs to a further one.
 pub fn move_second(text: Paste, draft: Paste, country: Template) -> Paste? {
   second_line = try text.words.find_where(word => word.address_line == :second)
-  if streets.address_end(draft) is some(end)
+  if draft.address_end() is some(end)
       and streets.find_further(draft, end, country) is some(further)
       and draft.words[further].position < second_line {
     return none

@@ -4,7 +4,6 @@ import unicode
 import ./lexicon { Lexicon, is_word_char, key_of }
 import ./paste { Paste, Span, Word }
 import ./phones
-import ./streets
 import ./template { Template }
 
 const max_name_words = 6
@@ -213,8 +212,10 @@ pub fn mark(text: Paste, candidates: [Candidate], country: Template) -> Paste {
 // of them `marked`, and with none.
 pub fn confirm(candidates: [Candidate], marked: Paste, plain: Paste) -> List<Candidate> {
   street_start = marked.find(:field(:street))?.start
-  address_end =
-    marked.find(:field(:postal_code))?.end else streets.address_end(marked) else marked.words.size
+
+  // A street from here on is a further one, so it isn't in the street's field.
+  further_start =
+    marked.find(:field(:postal_code))?.end else marked.address_end() else marked.words.size
 
   // There's no street in "Jane 555-0134 Salem OR" or in "555-0134 Jane Doe".
   leaves_town = marked.has(:town) or (plain.find(:field(:town))?.size() else 0) > 1
@@ -230,7 +231,7 @@ pub fn confirm(candidates: [Candidate], marked: Paste, plain: Paste) -> List<Can
     // As in "IL 62704 - 12 Main St".
     takes_code = places.has(:field(:postal_code)) and not marked.has(:postal_code)
     is_confirmed = match candidate.evidence {
-      :street if at >= address_end => true
+      :street if at >= further_start => true
       :street => word.place == :field(:street) and (marked.starts_part(at) or not takes_code)
       :name => street_start == at and not takes_code and (leaves_town or not is_phone)
     }

@@ -13,7 +13,7 @@ const place_prefixes = Lexicon("north, south, east, west, new, mount, port, fort
 
 pub fn place(edit text: Paste, country: Template) {
   text.words = text.words.flat_map(word => split_at_bracket(word))
-  var run_end = address_end(text, country) else return
+  var run_end = code_and_town_end(text, country) else return
   while not text.starts_part(run_end) and text.words[run_end].place is :open | :field(:street) {
     run_end += 1
   }
@@ -41,7 +41,7 @@ fn split_at_bracket(word: Word) -> List<Word> {
 }
 
 // Returns the end of the postal code or of the town, whichever is later.
-fn address_end(text: Paste, country: Template) -> Int? {
+fn code_and_town_end(text: Paste, country: Template) -> Int? {
   code_end = try (text.find(:field(:postal_code))?.end else unknown_code_end(text, country))
   if text.find(:field(:town)) is some(town) { return max(code_end, town.end) }
 

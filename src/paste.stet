@@ -182,6 +182,13 @@ pub fn Paste.find(self, place: Place) -> Span? {
 
 pub fn Paste.has(self, field: Field) -> Bool { @words.any(word => word.place == :field(field)) }
 
+// Returns the end of the street or of the town, whichever is later. The postal code stands in for a
+// town that's missing.
+pub fn Paste.address_end(self) -> Int? {
+  town = try (@find(:field(:town)) else @find(:field(:postal_code)))
+  max((try @find(:field(:street))).end, town.end)
+}
+
 // Gathers the words of each place. Those that still have none are leftovers.
 pub fn Paste.gather(self, country: Str) -> Sorted {
   var sorted = Sorted { entry: Contact { country } }

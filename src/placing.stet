@@ -61,7 +61,9 @@ fn place_open_words(take text: Paste, country: Template) -> Paste {
   postal.place_country(edit text, country)
   found = street_names.find_apartments(text, country, :loose_text)
   var placed = place_address(text, found, country)
-  if without_remarks(text, found, placed, country) is some(rest) {
+
+  // Remarks are told by where the address ends, so it's placed again if there are any.
+  if remarks.leave_over(text, found, draft: placed, country: country) is some(rest) {
     placed = place_address(rest, street_names.find_apartments(rest, country, :loose_text), country)
   }
 
@@ -82,19 +84,6 @@ fn place_address(take text: Paste, found: [Span], country: Template) -> Paste {
   postal.place_region(edit text, country)
   names.place_town(edit text, country)
   text
-}
-
-// Remarks are told by where the address ends, so that takes a `draft` of it. Returns none if there
-// are none that read as an apartment.
-fn without_remarks(text: Paste, found: [Span], draft: Paste, country: Template) -> Paste? {
-  below = draft.words[(try streets.address_end(draft))..]
-  if not below.any(word => word.place is :field(:apartment) | :leftover) { return none }
-
-  var marked = text, rest = text
-  for span in found { marked.put(span, :field(:apartment)) }
-  apartments.join_at_dashes(edit marked, country)
-  remarks.leave_over(edit rest, marked, draft, country)
-  if rest == text { none } else { rest }
 }
 
 // Takes off the period that ended a sentence, and the brackets around a region.

@@ -7,27 +7,51 @@ import ./streets
 import ./template { Template }
 import ./world
 
-// `text` has no street or town yet, and only the apartments that have captions. `marked` is the
-// same with all that reads as an apartment, and `draft` has the whole address placed.
-pub fn leave_over(edit text: Paste, take marked: Paste, draft: Paste, country: Template) {
-  address_end = streets.address_end(draft) else return
+// A text whose remarks are being left over. In `marked`, all that still reads as an apartment is
+// placed as one.
+data Reading { text: Paste, marked: Paste }
+
+// `text` has no street or town yet, and only the apartments that have captions. `found` has its
+// other phrases that read as apartments, and `draft` is the same text with the whole address
+// placed. Returns `text` with the remarks and further streets' apartments left over, if it has any.
+pub fn leave_over(text: Paste, found: [Span], draft: Paste, country: Template) -> Paste? {
+  below = try draft.address_end()
+  if not draft.words[below..].any(word => word.place is :field(:apartment) | :leftover) {
+    return none
+  }
+
+  var reading = Reading { text, marked: text }
+  for span in found { reading.marked.put(span, :field(:apartment)) }
+  apartments.join_at_dashes(edit reading.marked, country)
   for line in text.lines() {
-    if line.start < address_end or is_part_of_address(draft, line) { continue }
-    rest = Span(opening_end(marked, line), line.end)
-    if any at in rest.start..rest.end { text.words[at].place != marked.words[at].place } {
-      leave_whole(edit text, rest)
-      for at in rest.start..rest.end { marked.words[at].place = text.words[at].place }
-    }
+    if line.start >= below and not is_part_of_address(draft, line) { reading.leave_remark(line) }
   }
 
-  further = streets.find_further(marked, address_end, country) else return
-  for caption in text.phrases(:marker) {
-    is_apartments = text.words.get(caption.end)?.place == :field(:apartment)
-    if is_apartments and caption.start > further { text.put(caption, :leftover) }
+  if streets.find_further(reading.marked, below, country) is some(further) {
+    reading.leave_apartments_from(further)
   }
 
-  for at in further..text.words.size {
-    if marked.words[at].place == :field(:apartment) { text.words[at].place = :leftover }
+  if reading.text == text { none } else { reading.text }
+}
+
+// Leaves over all of the line but an apartment that it starts with, if the rest mentions one.
+fn Reading.leave_remark(edit self, line: Span) {
+  rest = Span(opening_end(@marked, line), line.end)
+  if any at in rest.start..rest.end { @text.words[at].place != @marked.words[at].place } {
+    leave_whole(edit @text, rest)
+    for at in rest.start..rest.end { @marked.words[at].place = @text.words[at].place }
+  }
+}
+
+// Their captions are left over with them.
+fn Reading.leave_apartments_from(edit self, start: Int) {
+  for caption in @text.phrases(:marker) {
+    is_apartments = @text.words.get(caption.end)?.place == :field(:apartment)
+    if is_apartments and caption.start > start { @text.put(caption, :leftover) }
+  }
+
+  for at in start..@text.words.size {
+    if @marked.words[at].place == :field(:apartment) { @text.words[at].place = :leftover }
   }
 }
 
@@ -51,7 +75,7 @@ fn leave_whole(edit text: Paste, remark: Span) {
 // Keeps any other remark whole too, once the names are placed. A country's name stays by itself, so
 // that it still stops a save.
 pub fn join_at_dashes(edit placed: Paste) {
-  var start = streets.address_end(placed) else return
+  var start = placed.address_end() else return
   while not placed.starts_line(start) { start += 1 }
   runs = placed.runs().filter(run => run.start >= start and not world.is_name(placed.key_of(run)))
   for at in 1..runs.size {

@@ -86,13 +86,6 @@ fn likeliest_run(text: Paste, country: Template) -> Span? {
   })
 }
 
-// Returns the end of the street or of the town, whichever is later. The postal code stands in for a
-// town that's missing.
-pub fn address_end(placed: Paste) -> Int? {
-  town = try (placed.find(:field(:town)) else placed.find(:field(:postal_code)))
-  max((try placed.find(:field(:street))).end, town.end)
-}
-
 // Returns where the first street starts, among the words from `start` on that are in no field.
 pub fn find_further(text: Paste, start: Int, country: Template) -> Int? {
   var last_code = 0
