@@ -2,6 +2,8 @@
 import ./contact { Contact, Field }
 import ./lexicon { Lexicon, key_of }
 
+const max_listed_words = 4  // As in "United States of America".
+
 // A marker is text that only says what comes next, such as "Phone:" or a dash between two parts.
 // Another country's name is a leftover that's never joined to its neighbors. So is an aside, which
 // is looked past as a marker is.
@@ -30,6 +32,8 @@ pub data Word {
 
 // The words from `start` up to but not including `end`.
 pub data Span { start: Int, end: Int }
+
+pub type Side = before | after
 
 pub data Paste { words: List<Word> }
 
@@ -167,6 +171,28 @@ pub fn Paste.runs(self) -> List<Span> {
   }
 
   runs
+}
+
+// Returns the open words next to `span`, looking past an apartment or a marker.
+pub fn Paste.run_beside(self, span: Span, side: Side) -> Span? {
+  var at = if side == :before { span.start - 1 } else { span.end }
+  while @words.get(at)?.place is some(:marker | :aside | :field(:apartment)) {
+    at += if side == :before { -1 } else { 1 }
+  }
+
+  @runs().first_where(run => run.start <= at < run.end)
+}
+
+// Returns the longest listed name that's made of the open words just before `end`.
+pub fn Paste.listed_before(self, end: Int, names: Lexicon) -> Span? {
+  var found: Span? = none
+  for start in reverse end - max_listed_words..end {
+    if not @is_open(start) or @key(start).is_empty() { break }
+    if names.has(@key_of(Span(start, end))) { found = Span(start, end) }
+    if @starts_part(start) { break }
+  }
+
+  found
 }
 
 pub fn Paste.put(edit self, span: Span, place: Place) {

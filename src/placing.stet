@@ -10,6 +10,7 @@ import ./other_countries
 import ./paste { Paste, Sorted, Span, unquoted }
 import ./phones
 import ./postal
+import ./regions
 import ./remarks
 import ./street_names
 import ./streets
@@ -80,8 +81,8 @@ fn place_address(take text: Paste, found: [Span], country: Template) -> Paste {
   apartments.place(edit text, found)
   streets.place(edit text, country)
   apartments.join_at_dashes(edit text, country)
-  names.place_unlisted_region(edit text, country)
-  postal.place_region(edit text, country)
+  regions.place_unlisted(edit text, country)
+  regions.place_listed(edit text, country)
   names.place_town(edit text, country)
   text
 }

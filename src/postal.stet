@@ -1,12 +1,11 @@
-// Finds the postal code, the region and the country's name in a paste.
-import ./lexicon { Lexicon }
+// Finds the postal code and the country's name in a paste.
 import ./paste { Paste, Span }
+import ./regions
 import ./streets
 import ./template { Template }
 import ./world
 
-const max_name_words = 4  // As in "United States of America".
-
+// A listed region just before it is what tells a code most surely, so that is placed with it.
 pub fn place_code(edit text: Paste, country: Template) {
   if text.has(:postal_code) { return }
   first_figure = text.words.find_where(word => word.place == :open and word.has_digit()) else return
@@ -17,7 +16,7 @@ pub fn place_code(edit text: Paste, country: Template) {
   for run in text.runs() {
     for start in run.start..run.end {
       code = code_at(text, run, start, country) else continue
-      has_region = region_before(text, code, street_end, country) is not none
+      has_region = regions.listed_before_code(text, code, street_end, country) is not none
       if not has_region and is_other_number(text, run, code, country) { continue }
 
       is_beside_town = if country.is_before(:town, :postal_code) {
@@ -35,7 +34,8 @@ pub fn place_code(edit text: Paste, country: Template) {
 
   code = best else return
   text.put(code, :field(:postal_code))
-  if not text.has(:region) and region_before(text, code, street_end, country) is some(region) {
+  if not text.has(:region)
+      and regions.listed_before_code(text, code, street_end, country) is some(region) {
     text.put(region, :field(:region))
   }
 }
@@ -75,46 +75,14 @@ fn is_other_number(text: Paste, run: Span, code: Span, country: Template) -> Boo
   if after.any(word => country.is_street_word(word.key)) { return true }
   code.start == run.start
     and country.is_before(:town, :postal_code)
-    and listed_before(text, run.end, country.names)?.start != code.end
-}
-
-fn region_before(text: Paste, code: Span, street_end: Int?, country: Template) -> Span? {
-  region = try listed_before(text, code.start, country.regions)
-
-  // Ct is Connecticut in "12 Main St, Hartford Ct 06103", but not in "12 Oak Ct 62704".
-  word = text.words[region.start]
-  may_be_street = country.is_street_word(word.key) and not word.is_capitals()
-  if may_be_street and not streets.is_given_before(text, region.start, street_end, country) {
-    none
-  } else {
-    region
-  }
-}
-
-// Finds a region that wasn't just before a postal code. It has to come after the street.
-pub fn place_region(edit text: Paste, country: Template) {
-  if text.has(:region) { return }
-  street = text.find(:field(:street)) else return
-  for run in text.runs() {
-    if run.start < street.end { continue }
-
-    // It may be followed by a mistyped postal code.
-    end = if text.words[run.end - 1].has_digit() { run.end - 1 } else { run.end }
-    region = listed_before(text, end, country.regions) else continue
-
-    // IN, ME and OR are words too.
-    word = text.words[region.start]
-    if word.key.size > 2 or word.is_capitals() or region == run {
-      return text.put(region, :field(:region))
-    }
-  }
+    and text.listed_before(run.end, country.names)?.start != code.end
 }
 
 // The name stands alone or ends the postal code's line, unlike those in "Air Canada" and
 // "Holland, MI 49423".
 pub fn place_country(edit text: Paste, country: Template) {
   for run in reverse text.runs() {
-    name = listed_before(text, run.end, country.names) else continue
+    name = text.listed_before(run.end, country.names) else continue
     follows_code = text.words.get(run.start - 1)?.place == :field(:postal_code)
       and not text.starts_part(run.start)
     ends_line = text.starts_line(run.end) or not text.is_open(run.end)
@@ -132,16 +100,4 @@ pub fn place_other_countries(edit text: Paste) {
       text.put(run, :other_country)
     }
   }
-}
-
-// Returns the longest listed name that's made of the open words just before `end`.
-fn listed_before(text: Paste, end: Int, names: Lexicon) -> Span? {
-  var found: Span? = none
-  for start in reverse end - max_name_words..end {
-    if not text.is_open(start) or text.key(start).is_empty() { break }
-    if names.has(text.key_of(Span(start, end))) { found = Span(start, end) }
-    if text.starts_part(start) { break }
-  }
-
-  found
 }

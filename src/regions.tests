@@ -1,4 +1,3 @@
-// Finding the state, the province or the county.
 import system { FakeDisk }
 import ./country_guess
 import ./customers { jane_with_street, jane_with_town_line }
