@@ -1,6 +1,6 @@
 // Moves an order form's second address line to just after the street while it's sorted, and back.
+import ./further_streets
 import ./paste { Paste, Word }
-import ./streets
 import ./template { Template }
 
 pub fn has_second(text: Paste) -> Bool { text.words.any(word => word.address_line == :second) }
@@ -10,7 +10,7 @@ pub fn has_second(text: Paste) -> Bool { text.words.any(word => word.address_lin
 pub fn move_second(text: Paste, draft: Paste, country: Template) -> Paste? {
   second_line = try text.words.find_where(word => word.address_line == :second)
   if draft.address_end() is some(end)
-      and streets.find_further(draft, end, country) is some(further)
+      and further_streets.find(draft, end, country) is some(further)
       and draft.words[further].position < second_line {
     return none
   }

@@ -2,8 +2,8 @@
 // to a remark, as in "Leave with neighbor, Apt 5", or to a further street.
 import ./apartments
 import ./captions
+import ./further_streets
 import ./paste { Paste, Span }
-import ./streets
 import ./template { Template }
 import ./world
 
@@ -27,7 +27,7 @@ pub fn leave_over(text: Paste, found: [Span], draft: Paste, country: Template) -
     if line.start >= below and not is_part_of_address(draft, line) { reading.leave_remark(line) }
   }
 
-  if streets.find_further(reading.marked, below, country) is some(further) {
+  if further_streets.find(reading.marked, below, country) is some(further) {
     reading.leave_apartments_from(further)
   }
 
@@ -95,7 +95,7 @@ pub fn apartments_among(leftovers: [Text], country: Template) -> List<Text> {
   found = apartments.find(text, country)
   for span in found { text.put(span, :field(:apartment)) }
   for line in text.lines() { text.put(Span(opening_end(text, line), line.end), :leftover) }
-  further = streets.find_further(text, 0, country) else text.words.size
+  further = further_streets.find(text, 0, country) else text.words.size
   found
     .filter(span => span.start < further and text.words[span.start].place == :field(:apartment))
     .map(span => text.written(span))

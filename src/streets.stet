@@ -1,13 +1,17 @@
 // Finds the street and its house number in a paste.
-import ./lexicon { Lexicon }
-import ./paste { Paste, Span, Word }
+import ./paste { Paste, Span }
 import ./template { Template }
 
-const max_name_words = 4   // As in "9 Martin Luther King Jr Blvd".
 const max_line_words = 16  // This is room for a street, an apartment and a town.
 
-// Just after a number, these are more likely in a product's name than in a street's.
-const everyday_kinds = Lexicon("way, drive, square, circle, loop, row")
+// How much some words look like a street, the least first.
+table Likeness     | is_likely: Bool | is_likely_and_numbered: Bool {
+  unlike           | false           | false
+  number_elsewhere | false           | false  // "Jane 1200 Broadway"
+  street_word_only | true            | false  // "High Street"
+  number_only      | true            | true   // "1200 Broadway"
+  number_and_word  | true            | true   // "12 Main St"
+}
 
 pub fn place(edit text: Paste, country: Template) {
   if text.has(:street) { return }
@@ -26,14 +30,15 @@ pub fn place(edit text: Paste, country: Template) {
 pub fn has_one_before(text: Paste, end: Int, country: Template) -> Bool {
   text.has(:street)
     or captioned_run(text, country) is not none
-    or text.runs().any(run => run.start < end and score(text, run, country) >= 3)
+    or text.runs()
+      .any(run => run.start < end and likeness(text, run, country).is_likely_and_numbered)
 }
 
-// Returns the end of the street, or of the first words that could be one if none is placed yet.
+// Returns the end of the street, or of the first words that are likely one if none is placed yet.
 pub fn earliest_end(text: Paste, country: Template) -> Int? {
   street = text.find(:field(:street))
     else captioned_run(text, country)
-    else text.runs().first_where(run => score(text, run, country) >= 2)
+    else text.runs().first_where(run => likeness(text, run, country).is_likely)
   street?.end
 }
 
@@ -63,13 +68,13 @@ fn captioned_run(text: Paste, country: Template) -> Span? {
     text.at(run).any(word => word.address_line == :first and not word.may_number_house())
   })
 
-  runs.max_by(run => (score(text, run, country), -run.start))
+  runs.max_by(run => (Int(likeness(text, run, country)), -run.start))
 }
 
-// Of those that score the same, the last one before the postal code wins, or else the first.
+// Of those that are equally like one, the last before the postal code wins, or else the first.
 fn likeliest_run(text: Paste, country: Template) -> Span? {
   code_start = text.find(:field(:postal_code))?.start else 0
-  var runs = text.runs().filter(run => score(text, run, country) > 0)
+  var runs = text.runs().filter(run => likeness(text, run, country) != :unlike)
 
   // Below a whole address, "14 Park Ave" doesn't take the place of "1200 Broadway".
   if country.is_before(:street, :town) and has_one_before(text, code_start, country) {
@@ -82,91 +87,30 @@ fn likeliest_run(text: Paste, country: Template) -> Span? {
   }
 
   runs.max_by(run => {
-    (score(text, run, country), if run.start < code_start { run.start } else { -run.start })
+    (Int(likeness(text, run, country)), if run.start < code_start { run.start } else { -run.start })
   })
 }
 
-// Returns where the first street starts, among the words from `start` on that are in no field.
-pub fn find_further(text: Paste, start: Int, country: Template) -> Int? {
-  var last_code = 0
-  for at in start..text.words.size {
-    word = text.words[at]
-    pair = word.text + (text.words.get(at + 1)?.text else "")
-    is_code =
-      word.has_digit() and (country.is_postal_code(word.text) or country.is_postal_code(pair))
-    if is_code
-        and word.place is :open | :leftover
-        and text.words.get(at - 1)?.is_chatter() != true {
-      last_code = at
-    }
-  }
-
-  var at = start
-  for part in text.words[start..].chunks_by(word => word.part_number) {
-    value_start = (part.find_last_where(word => word.text.ends_with(":")) else -1) + 1
-    has_caption = part[..value_start].any(word => word.key is "address" | "street")
-    words = part[value_start..].filter(word => is_loose(word))
-    is_address = has_caption or at + value_start < last_code
-    if has_street_shape(words, country) or (is_address and may_be_street(words, country)) {
-      return at + value_start + (try part[value_start..].find_where(word => is_loose(word)))
-    }
-
-    at += part.size
-  }
-
-  none
-}
-
-fn is_loose(word: Word) -> Bool {
-  word.place is :open | :leftover and word.address_line is none
-}
-
-// As "try 14 Park Ave" and "PO Box 7" have, but not "2 Way Radio" or "2 boxes for Bob Lane".
-fn has_street_shape(words: [Word], country: Template) -> Bool {
-  any at in 0..words.size {
-    country.is_street_word(words[at].key)
-      and if words[at].key == "box" or not country.is_number_first {
-        words.get(at + 1)?.may_number_house() == true
-      } else {
-        name = words[..at].last_items(max_name_words + 1)
-        name.find_where(word => word.may_number_house()) is some(house)
-          and not name[house..].any(word => word.is_chatter())
-          and (house + 1 < name.size or not everyday_kinds.has(words[at].key))
-      }
-  }
-}
-
-// This is enough under an address's caption, or above a further postal code.
-fn may_be_street(words: [Word], country: Template) -> Bool {
-  numbered = (if country.is_number_first { words.first() } else { words.last() }) else return false
-  is_name = numbered.may_number_house()
-    and words.any(word => not word.has_digit() and word.text[0] is 'A'..='Z')
-  words.any(word => word.may_number_house())
-    and (is_name or words.any(word => country.is_street_word(word.key)))
-    and not words.any(word => word.is_chatter())
-}
-
-// Returns 0 for words that can't be a street.
-fn score(text: Paste, run: Span, country: Template) -> Int {
+fn likeness(text: Paste, run: Span, country: Template) -> Likeness {
   words = text.at(run)
   (first, last) = (words[0], words[words.size - 1])
   has_number = words.any(word => word.may_number_house())
-  if has_number and words.any(word => country.is_street_word(word.key)) { return 4 }
+  if has_number and words.any(word => country.is_street_word(word.key)) { return :number_and_word }
   if words.any(word => word.is_chatter()) {
-    return if words.any(word => word.is_house_number) { 1 } else { 0 }
+    return if words.any(word => word.is_house_number) { :number_elsewhere } else { :unlike }
   }
 
   // "St Louis" isn't a street, but "rue Cler" is.
   is_named =
     country.is_street_word(last.key) or (country.is_street_word(first.key) and first.key.size > 2)
-  if is_named and has_lone_number(text, run, country) { return 4 }
+  if is_named and has_lone_number(text, run, country) { return :number_and_word }
 
   if has_number and words.any(word => not word.has_digit() and not word.key.is_empty()) {
     numbered = if country.is_number_first { first } else { last }
-    return if numbered.may_number_house() { 3 } else { 1 }
+    return if numbered.may_number_house() { :number_only } else { :number_elsewhere }
   }
 
-  if is_named { 2 } else { 0 }
+  if is_named { :street_word_only } else { :unlike }
 }
 
 // Leaves out what comes before and after it in a line such as "Jane Doe 12 Main St Springfield".
