@@ -123,7 +123,7 @@ pub fn place(edit text: Paste, country: Template) {
 
     // A further caption adds to the apartment, unless it's only "Number:".
     may_add =
-      caption.meaning == :field(:apartment) and not is_number_word(text.written(caption.span))
+      caption.meaning == :field(:apartment) and not says_only_number(text.written(caption.span))
     is_repeated = caption.meaning is :field(field) and filled.has(field) and not may_add
     place_value(edit text, caption, line, is_repeated, country)
     if line.size() > 0 and text.words[line.start].place is :field(field) {
@@ -155,7 +155,7 @@ fn gives_apartment(take text: Paste, captions: [Caption], country: Template) -> 
     text.put(caption.span, :marker)
   }
 
-  apartments.find(text, country).any(span => not is_number_word(text.words[span.start].text))
+  apartments.find(text, country).any(span => not says_only_number(text.words[span.start].text))
 }
 
 // Finds a caption such as "Apt/Suite:" or "Floor number:", but not "Order number:".
@@ -230,7 +230,7 @@ fn is_apartment_word(key: Str, country: Template) -> Bool {
 }
 
 // As are "No." and "Number/No:".
-fn is_number_word(word: Str) -> Bool {
+fn says_only_number(word: Str) -> Bool {
   keys = tokens(word)
   not keys.is_empty() and keys.all(key => number_words.has(key))
 }

@@ -4,6 +4,7 @@ import unicode
 import ./lexicon { Lexicon, is_word_char, key_of }
 import ./paste { Paste, Span, Word }
 import ./phones
+import ./po_boxes
 import ./template { Template }
 
 const max_name_words = 6
@@ -21,7 +22,7 @@ const phone_remarks =
 // These are the kinds of street that are named by a bare number, as 104 Ave is.
 const grid_words = Lexicon("Street, St, Avenue, Ave")
 
-pub data DoubleNumber { span: Span, apartment: Text, separator: Text, house: Text }
+pub data DoubleNumber { span: Span, apartment: Text, joint: Text, house: Text }
 
 // Reads "302-1450", "3 - 961" or "4B/12".
 pub fn read_at(text: Paste, start: Int) -> DoubleNumber? {
@@ -32,11 +33,11 @@ pub fn read_at(text: Paste, start: Int) -> DoubleNumber? {
   for at in start..start + 3 {
     if not text.is_open(at) or (at > start and text.starts_part(at)) { break }
     written.add(" {text.words[at].text}")
-    (before, rest) = unicode.split_prefix_where(written, char => not is_separator(char))
-    (separator, after) = unicode.split_prefix_where(rest, char => is_separator(char))
+    (before, rest) = unicode.split_prefix_where(written, char => not is_dash_or_slash(char))
+    (joint, after) = unicode.split_prefix_where(rest, char => is_dash_or_slash(char))
     (apartment, house) = (before.trim(), after.trim())
     if is_apartment(apartment) and is_house(house) {
-      return DoubleNumber { span: Span(start, at + 1), apartment, separator, house }
+      return DoubleNumber { span: Span(start, at + 1), apartment, joint, house }
     }
   }
 
@@ -48,15 +49,15 @@ pub fn read_first(street: Paste, country: Template) -> DoubleNumber? {
   if read_at(street, 0) is some(number) { return number }
   if not street.is_open(0) { return none }
   first = street.words[0]
-  (letters, rest) = unicode.split_prefix_where(first.text, char => not is_separator(char))
-  (separator, house) = unicode.split_prefix_where(rest, char => is_separator(char))
+  (letters, rest) = unicode.split_prefix_where(first.text, char => not is_dash_or_slash(char))
+  (joint, house) = unicode.split_prefix_where(rest, char => is_dash_or_slash(char))
   is_code =
     1 <= key_of(letters).size <= max_code_letters and not country.is_street_word(key_of(letters))
   if not country.is_number_first or not is_code or not is_house(house) { return none }
-  DoubleNumber { span: Span(0, 1), apartment: letters, separator, house }
+  DoubleNumber { span: Span(0, 1), apartment: letters, joint, house }
 }
 
-fn is_separator(char: Char) -> Bool { char is '-' | '‐'..='—' | '−' | '/' }
+fn is_dash_or_slash(char: Char) -> Bool { char is '-' | '‐'..='—' | '−' | '/' }
 
 fn is_apartment(written: Str) -> Bool {
   name = written.trim_prefix("#")
@@ -101,7 +102,7 @@ fn belongs_to_words_before(
   phones.is_unfinished_at(text, run, start)
     or (start > run.start and other_numbers.has(text.key(start - 1)))
     or (not text.words[start].has_digit() and may_be_initial(text, start))
-    or (number.separator == "/" and has_apartment_word(text, number, country))
+    or (number.joint == "/" and has_apartment_word(text, number, country))
 }
 
 // As is the letter in "Doe J" and "Doe, J", but not the one in "Jane Doe, B".
@@ -164,7 +165,7 @@ fn evidence_after(text: Paste, number: DoubleNumber, country: Template) -> Evide
 fn is_own_number(text: Paste, at: Int, before: Evidence, country: Template) -> Bool {
   word = text.words[at]
   after = text.words[at + 1..].first_items(3).filter(next => next.part_number == word.part_number)
-  text.key(at - 1) == "box"
+  po_boxes.has_number_at(text, at)
     or (word.starts_with_digit() and after.any(next => country.is_street_word(next.key)))
     or (before == :name and word.is_number() and after.first()?.text[0] is some('A'..='Z'))
 }
@@ -192,7 +193,7 @@ pub fn mark(text: Paste, candidates: [Candidate], country: Template) -> Paste {
     first = text.words[number.span.start]
     words.extend(text.at(Span(done, number.span.start)))
     if has_apartment_word(text, number, country) {
-      for piece in [number.apartment, number.separator, number.house] {
+      for piece in [number.apartment, number.joint, number.house] {
         words.push(Word { ..first, text: piece, key: key_of(piece) })
       }
     } else {

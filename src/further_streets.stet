@@ -4,6 +4,7 @@
 // street there than it does in streets.stet, which only has to pick the likeliest.
 import ./lexicon { Lexicon }
 import ./paste { Paste, Word }
+import ./po_boxes
 import ./template { Template }
 
 const max_name_words = 4  // As in "9 Martin Luther King Jr Blvd".
@@ -52,7 +53,7 @@ fn is_loose(word: Word) -> Bool {
 fn mentions_street(words: [Word], country: Template) -> Bool {
   any at in 0..words.size {
     country.is_street_word(words[at].key)
-      and if words[at].key == "box" or not country.is_number_first {
+      and if po_boxes.is_word(words[at].key) or not country.is_number_first {
         words.get(at + 1)?.may_number_house() == true
       } else {
         name = words[..at].last_items(max_name_words + 1)

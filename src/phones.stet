@@ -31,13 +31,14 @@ pub fn is_cue(key: Str) -> Bool { cues.has(key) }
 // As are "Tel.", "Phone number:", and the end of "Tel: No.".
 pub fn is_caption(phrase: Str) -> Bool {
   match phrase.words().map(word => key_of(word)).filter(key => not key.is_empty()) {
-    [key] => is_cue(key) or is_number_word(key)
-    [first, second] => is_cue(first) and is_number_word(second)
+    [key] => is_cue(key) or may_end_caption(key)
+    [first, second] => is_cue(first) and may_end_caption(second)
     else => false
   }
 }
 
-fn is_number_word(key: Str) -> Bool { key is "number" | "no" | "nr" }
+// As does the second word of "Phone number".
+fn may_end_caption(key: Str) -> Bool { key is "number" | "no" | "nr" }
 
 // Returns whether the words before `at` are a phone's caption, or too few of its digits.
 pub fn is_unfinished_at(text: Paste, run: Span, at: Int) -> Bool {
@@ -129,7 +130,7 @@ fn number_in(text: Paste, run: Span, figures: Span, country: Template) -> Number
 }
 
 fn cue_start(text: Paste, run: Span, start: Int) -> Int {
-  is_two_words = is_number_word(text.key(start - 1))
+  is_two_words = may_end_caption(text.key(start - 1))
   cue = start - if is_two_words { 2 } else { 1 }
   if cue < run.start or not is_cue(text.key(cue)) { return start }
 

@@ -1,6 +1,7 @@
 // Tells an apartment from the start of a street's name, as in "8500 No. 3 Rd".
 import ./apartments
 import ./paste { Paste, Span }
+import ./po_boxes
 import ./streets
 import ./template { Template }
 
@@ -52,7 +53,7 @@ fn follows_house_number(placed: Paste, span: Span) -> Bool {
     if placed.words[start].has_digit() { return false }
   }
 
-  placed.key(house - 1) != "box"
+  not po_boxes.has_number_at(placed, house)
 }
 
 fn has_street_word(text: Paste, span: Span, country: Template) -> Bool {

@@ -1,5 +1,6 @@
 // Finds the street and its house number in a paste.
 import ./paste { Paste, Span }
+import ./po_boxes
 import ./template { Template }
 
 const max_line_words = 16  // This is room for a street, an apartment and a town.
@@ -54,8 +55,9 @@ pub fn is_given_before(text: Paste, at: Int, first_end: Int?, country: Template)
     is_door = country.apartment_words.has(before) or country.floor_words.has(before)
     if is_door or not text.words[house].may_number_house() { continue }
 
-    // A house number in the same part needs a street word of its own, and then a town.
-    if before == "box" { return house + 1 < at }
+    // In the same part, a box's number has to be followed by a town, and a house's by a street word
+    // and then a town.
+    if po_boxes.is_word(before) { return house + 1 < at }
     return any kind in house + 2..at - 1 { country.is_street_word(text.key(kind)) }
   }
 
@@ -117,10 +119,7 @@ fn likeness(text: Paste, run: Span, country: Template) -> Likeness {
 fn number_first_street(text: Paste, run: Span, country: Template) -> Span {
   var number =
     run.start + (text.at(run).find_where(word => word.may_number_house()) else return run)
-  if number > run.start and text.key(number - 1) == "box" {
-    has_initials = number - 2 >= run.start and text.key(number - 2) == "po"
-    return Span(if has_initials { number - 2 } else { run.start }, number + 1)
-  }
+  if po_boxes.ending_at(text, run, number) is some(box) { return box }
 
   // These are "Main St 12" and "RR 2 Box 152".
   if number == run.end - 1
