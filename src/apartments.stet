@@ -74,48 +74,81 @@ fn ends_other_name(word: Word) -> Bool {
     or (everyday_words.has(word.key) and word.text.ends_with(":"))
 }
 
-// Returns `start` if no phrase starts there.
+// Returns `start` if no phrase starts there. A phrase is a row of pieces, such as the two in
+// "Bldg 2 Apt 4".
 pub fn phrase_end(text: Paste, run: Span, start: Int, country: Template) -> Int {
   // "12 Front North" and "100 First Front St" are streets.
   follows_house = start == run.start + 1 and text.words[run.start].starts_with_digit()
   var end = start
   while end < run.end {
-    var next = end
-    while next < min(run.end, end + max_designators) and is_designator(text, next, country) {
-      next += 1
+    designators = designators_at(text, run, end, country)
+    if designators.end == run.end {
+      // These need no number: "ground floor", and the ends of "Apt 4 rear" and "2nd floor flat".
+      is_floor = text.at(designators).any(word => country.floor_words.has(word.key))
+      return if is_floor or end > start { run.end } else { end }
     }
 
-    if next < run.end
-        and (is_self_contained(text.words[next], country)
-          or is_joined_apartment(text, run, next, country)) {
-      end = next + 1
-    } else if next > end
-        and next < run.end
-        and is_identifier(text.words[next], next + 1 == run.end, country) {
-      // As in "Apt 4 B".
-      has_letter =
-        next + 1 < run.end and text.key(next + 1).size == 1 and not text.words[next + 1].has_digit()
-      end = next + if has_letter { 2 } else { 1 }
-    } else if next > end
-        and next + 1 == run.end
-        and is_named_apartment(text.key(next - 1), text.key(next), country) {
-      end = run.end
-    } else if next > end and not follows_house and is_side(text, run, next, country) {
-      end = next + 1
-    } else if next == end
-        and (is_numbered_floor(text, run, end, country)
-          or (not follows_house and is_named_floor(text, run, end, country))) {
-      has_door =
-        end + 3 == run.end and is_identifier(text.words[end + 2], is_last: true, country: country)
-      end = if has_door { run.end } else { end + 2 }
-    } else {
-      // These need no number: "ground floor", and the ends of "Apt 4 rear" and "2nd floor flat".
-      is_floor = text.at(Span(end, next)).any(word => country.floor_words.has(word.key))
-      return if (is_floor or end > start) and next == run.end { next } else { end }
-    }
+    end = piece_end(text, run, designators, follows_house, country) else break
   }
 
   end
+}
+
+// Returns the apartment and floor words that start at `start`, of which there may be none.
+fn designators_at(text: Paste, run: Span, start: Int, country: Template) -> Span {
+  var end = start
+  while end < min(run.end, start + max_designators) and is_designator(text, end, country) {
+    end += 1
+  }
+
+  Span(start, end)
+}
+
+// Returns none unless the word after the `designators` says which apartment or floor it is.
+fn piece_end(
+  text: Paste,
+  run: Span,
+  designators: Span,
+  follows_house: Bool,
+  country: Template,
+) -> Int? {
+  at = designators.end
+  if is_self_contained(text.words[at], country) or is_joined_apartment(text, run, at, country) {
+    at + 1
+  } else if designators.size() > 0 {
+    identifier_end(text, run, at, follows_house, country)
+  } else {
+    leading_floor_end(text, run, at, follows_house, country)
+  }
+}
+
+// Reads what follows the designator in "Apt 4", "Apt 4 B", "Apt ABC" and "Bldg North".
+fn identifier_end(text: Paste, run: Span, at: Int, follows_house: Bool, country: Template) -> Int? {
+  is_last = at + 1 == run.end
+  if is_identifier(text.words[at], is_last, country) {
+    has_letter = not is_last and text.key(at + 1).size == 1 and not text.words[at + 1].has_digit()
+    return at + if has_letter { 2 } else { 1 }
+  }
+
+  is_name = is_last and is_named_apartment(text.key(at - 1), text.key(at), country)
+  if is_name or (not follows_house and is_side(text, run, at, country)) { at + 1 } else { none }
+}
+
+// Reads a floor whose number or name comes before its word, and any door that ends the run after
+// it, as in "2nd floor" and "II. em. 5.".
+fn leading_floor_end(
+  text: Paste,
+  run: Span,
+  at: Int,
+  follows_house: Bool,
+  country: Template,
+) -> Int? {
+  is_floor = is_numbered_floor(text, run, at, country)
+    or (not follows_house and is_named_floor(text, run, at, country))
+  if not is_floor { return none }
+  has_door =
+    at + 3 == run.end and is_identifier(text.words[at + 2], is_last: true, country: country)
+  if has_door { run.end } else { at + 2 }
 }
 
 fn is_designator(text: Paste, at: Int, country: Template) -> Bool {
@@ -176,9 +209,7 @@ fn is_named_apartment(designator: Str, name: Str, country: Template) -> Bool {
 
 // As is North in "Bldg North Apt 4", but not in "12 Upper North St".
 fn is_side(text: Paste, run: Span, at: Int, country: Template) -> Bool {
-  at < run.end
-    and country.directions.has(text.key(at))
-    and may_end_before(text, run, at + 1, country)
+  country.directions.has(text.key(at)) and may_end_before(text, run, at + 1, country)
 }
 
 fn may_end_before(text: Paste, run: Span, at: Int, country: Template) -> Bool {
