@@ -1,6 +1,7 @@
 // Finds the saved contacts that a new one is likely to be a duplicate of.
 import unicode
-import ./addresses { Address, Relation, apartments_differ }
+import ./address_comparison { Relation, apartments_differ }
+import ./addresses { Address }
 import ./contact { Contact }
 import ./names { titles }
 import ./spelling { are_close, tokens }
@@ -46,7 +47,7 @@ pub fn find(
         and place is some(saved)
         and is_likely(
           is_same_customer(entry, name_words(entry.name), name_words(entry.company), saved),
-          addresses.compare(Address(entry, country), Address(saved, country), country),
+          address_comparison.compare(Address(entry, country), Address(saved, country), country),
           compare_phones(dialed(entry.phone), dialed(saved.phone)),
         ))
   }
@@ -64,11 +65,14 @@ pub fn find(
   }
 
   claim every found in result.duplicates {
-    not addresses.are_other_apartments(Address(entry, country), Address(found.saved, country))
+    not address_comparison.are_other_apartments(
+      Address(entry, country),
+      Address(found.saved, country),
+    )
   }
 
   claim every found in result.duplicates {
-    not addresses.words_disagree(Address(entry, country), Address(found.saved, country))
+    not address_comparison.words_disagree(Address(entry, country), Address(found.saved, country))
   }
 
   // Nor is one with another number in its apartment field, whatever is read from the other fields.
@@ -92,7 +96,7 @@ pub fn find(
   claim every found in result.duplicates {
     found.reason is :name_and_similar | :name_and_similar_building | :similar_and_phone
         | :name_and_phone | :name_only
-      or addresses.are_written_alike(
+      or address_comparison.are_written_alike(
         Address(entry, country),
         Address(found.saved, country),
         country,
@@ -129,7 +133,7 @@ pub fn find(
 
     invariant every found in findings.duplicates {
       theirs = Address(found.saved, country)
-      not addresses.are_other_apartments(address, theirs)
+      not address_comparison.are_other_apartments(address, theirs)
         and (found.reason is :name_and_building | :name_and_similar_building | :name_and_phone
             | :name_only
           or address.apartment + address.numbers == theirs.apartment + theirs.numbers)
@@ -148,7 +152,7 @@ pub fn find(
           and contacts[earlier] is some(other)
           and is_likely(
             is_same_customer(entry, name, company, other),
-            addresses.compare(address, Address(other, country), country),
+            address_comparison.compare(address, Address(other, country), country),
             compare_phones(number, dialed(other.phone)),
           ))
     }
@@ -161,15 +165,16 @@ pub fn find(
     // Every reason needs one of these, and the address is the slow part.
     if not is_name_alike and phones != :same { continue }
     saved_address = Address(saved, country)
-    relation = addresses.compare(address, saved_address, country)
+    relation = address_comparison.compare(address, saved_address, country)
     extras_differ =
       numbers_differ(entry.leftovers, saved.leftovers) or words_differ(entry, keys, saved)
-    is_written_alike = addresses.are_written_alike(address, saved_address, country)
+    is_written_alike = address_comparison.are_written_alike(address, saved_address, country)
     if reason_for(is_name_alike, relation, is_written_alike, phones, extras_differ)
         is some(reason) {
       findings.duplicates.push(Duplicate { position, saved, reason, extras_differ })
     } else if is_name_alike and relation == :other_apartment {
-      is_near = phones == :same or addresses.is_same_street(address, saved_address, country)
+      is_near =
+        phones == :same or address_comparison.is_same_street(address, saved_address, country)
       if is_near { findings.neighbor = position }
     }
   }

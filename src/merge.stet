@@ -1,4 +1,5 @@
 // A merge of the form into a saved contact, chosen field by field. It changes nothing by itself.
+import ./address_comparison
 import ./addresses { Address }
 import ./book { Seen }
 import ./contact { Contact, Field }
@@ -21,7 +22,7 @@ pub data Merge {
 pub fn Merge.new(duplicate: Duplicate, entry: Contact, country: Template) -> Merge {
   saved = duplicate.saved
   (before, after) = (Address(saved, country), Address(entry, country))
-  are_two_addresses = not addresses.is_same_town(before, after, country)
+  are_two_addresses = not address_comparison.is_same_town(before, after, country)
     or (duplicate.reason == :name_and_phone and saved.has(:street) and entry.has(:street))
 
   // With an apartment beside it, "104-20" is a house number.

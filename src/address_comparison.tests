@@ -1,14 +1,17 @@
 import ./helpers { built_in, country, jane }
 import ./sorter
+import ./contact
 
-fn relation(first: Contact, second: Contact, name: Str = "US") -> Relation {
+fn relation(first: contact.Contact, second: contact.Contact, name: Str = "US") -> Relation {
   (a, b) = (Address(first, country(name)), Address(second, country(name)))
   result = compare(a, b, country(name))
   expect compare(b, a, country(name)) == result
   result
 }
 
-fn at(street: Str, apartment: Str = "") -> Contact { Contact { ..jane(), street, apartment } }
+fn at(street: Str, apartment: Str = "") -> contact.Contact {
+  contact.Contact { ..jane(), street, apartment }
+}
 
 test "abbreviations and small misspellings don't matter" {
   street = each("12 N. Main St.", "12 north mian stret", "12 Main", "North Main Street 12")
@@ -32,16 +35,18 @@ test "another number, street or direction is another address" {
 }
 
 test "the town may be misspelled or missing, but not somewhere else" {
-  expect relation(jane(), Contact { ..jane(), town: "", postal_code: "62704-1234" }) == :same
-  expect relation(jane(), Contact {
+  expect relation(jane(), contact.Contact { ..jane(), town: "", postal_code: "62704-1234" })
+    == :same
+  expect relation(jane(), contact.Contact {
     ..jane(),
     town: "Sprngfield",
     region: "Illinois",
     postal_code: "62740",
   }) == :same
 
-  expect relation(jane(), Contact { ..jane(), region: "MA", postal_code: "" }) == :different
-  expect relation(jane(), Contact { ..jane(), town: "Chicago", postal_code: "60601" }) == :different
+  expect relation(jane(), contact.Contact { ..jane(), region: "MA", postal_code: "" }) == :different
+  expect relation(jane(), contact.Contact { ..jane(), town: "Chicago", postal_code: "60601" })
+    == :different
   expect relation(jane(), at("", "Apt 4")) == :one_has_no_street
 }
 
@@ -82,7 +87,7 @@ test "a bare apartment after the street is compared exactly too" {
 }
 
 // Each is a place where a clerk might put an apartment's number.
-fn placings(number: Str) -> List<Contact> {
+fn placings(number: Str) -> List<contact.Contact> {
   bare = at("12 Main St")
   [
     at("12 Main St", number),
@@ -90,14 +95,14 @@ fn placings(number: Str) -> List<Contact> {
     at("12 Main St #{number}"),
     at("12 Main St {number}"),
     at("{number}/12 Main St"),
-    Contact { ..bare, name: "Jane Doe Apt {number}" },
-    Contact { ..bare, company: "Acme Suite {number}" },
-    Contact { ..bare, district: "Apt {number}" },
-    Contact { ..bare, town: "Springfield Apt {number}" },
-    Contact { ..bare, region: "IL Apt {number}" },
-    Contact { ..bare, postal_code: "62704 Apt {number}" },
-    Contact { ..bare, leftovers: ["Unit {number}"] },
-    Contact { ..bare, leftovers: ["Apt/Suite: {number}"] },
+    contact.Contact { ..bare, name: "Jane Doe Apt {number}" },
+    contact.Contact { ..bare, company: "Acme Suite {number}" },
+    contact.Contact { ..bare, district: "Apt {number}" },
+    contact.Contact { ..bare, town: "Springfield Apt {number}" },
+    contact.Contact { ..bare, region: "IL Apt {number}" },
+    contact.Contact { ..bare, postal_code: "62704 Apt {number}" },
+    contact.Contact { ..bare, leftovers: ["Unit {number}"] },
+    contact.Contact { ..bare, leftovers: ["Apt/Suite: {number}"] },
   ]
 }
 
@@ -125,21 +130,21 @@ test "different apartments that are pasted are never the same address" (first: u
   }
 }
 
-test "any contact has its own address, or none" (contact: Contact) {
+test "any contact has its own address, or none" (contact: contact.Contact) {
   for listed in built_in.all {
     expect relation(contact, contact, listed.name) is :same | :one_has_no_street
   }
 }
 
 test "a postal code or a road's number isn't an apartment" {
-  romford = Contact { ..at("12 Main St"), postal_code: each("RM1 2AB", "RM1") }
+  romford = contact.Contact { ..at("12 Main St"), postal_code: each("RM1 2AB", "RM1") }
   expect Address(romford, country("UK")).door() == []
   expect relation(at("Hwy-7 East"), at("Hwy 7 East")) == :same
   expect relation(at("Ring-5"), at("Ring 5"), "Germany") == :same
 }
 
 test "an apartment counts in place of the postal code too" {
-  misplaced = Contact { ..at("12 Main St"), postal_code: "Apt 5" }
+  misplaced = contact.Contact { ..at("12 Main St"), postal_code: "Apt 5" }
   expect relation(at("12 Main St", "4"), misplaced) == :other_apartment
 }
 
@@ -167,7 +172,7 @@ test "an apartment counts in any field, whatever words are around it" {
   (first, second) = each(("4", "5"), ("A", "B"), ("4B", "4C"))
   phrase = each("Suite ?", "Apt. ?", "#?", "# ?", "No ?", "Floor ?")
   for around in ["Acme %", "At Home Inc %", "Acme % (side door)", "% Acme"] {
-    for field in Field.all.filter(field => field is not :street | :apartment | :phone) {
+    for field in contact.Field.all.filter(field => field is not :street | :apartment | :phone) {
       var ours = at("12 Main St"), theirs = at("12 Main St")
       ours.set(field, around.replace("%", phrase).replace("?", first))
       theirs.set(field, around.replace("%", phrase).replace("?", second))
@@ -178,7 +183,7 @@ test "an apartment counts in any field, whatever words are around it" {
 
 test "a name that only has an apartment word in it gives no apartment" {
   company = each("Tea Room", "Tea Room Co", "The Lot of Us", "Dance Floor", "Say No to It")
-  expect relation(jane(), Contact { ..jane(), company }) == :same
+  expect relation(jane(), contact.Contact { ..jane(), company }) == :same
 }
 
 test "two houses in one street aren't two apartments" (first: u16, second: u16) {
@@ -201,7 +206,7 @@ test "one apartment word with two different numbers or letters tells two address
         at("12 Main St", "{other} {first} {spelled} {second}"),
         at("12 Main St", "#{first}, {one} No. {second}"),
         at("12 Main St {other} {first} {one} {second}"),
-        Contact { ..at("12 Main St", "Flat {first}"), leftovers: ["{one}: {second}"] },
+        contact.Contact { ..at("12 Main St", "Flat {first}"), leftovers: ["{one}: {second}"] },
       ] {
         expect (saved, entry, relation(saved, entry)) == (saved, entry, :other_apartment)
       }
