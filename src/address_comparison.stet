@@ -5,9 +5,16 @@ import ./apartments
 import ./spelling { are_close }
 import ./template { Template }
 
-pub type Relation = same | one_has_apartment | other_apartment | different | one_has_no_street
+// Addresses that may be the same are only called so on the screen if they `are_written_alike`, and
+// are otherwise "similar".
+pub type Relation =
+  | may_be_same
+  | one_has_apartment
+  | other_apartment
+  | different
+  | one_has_no_street
 
-pub fn apartments_differ(first: Address, second: Address) -> Bool {
+fn apartments_differ(first: Address, second: Address) -> Bool {
   claim result
     == (first.apartment != [] and second.apartment != [] and first.apartment != second.apartment)
 
@@ -17,7 +24,7 @@ pub fn apartments_differ(first: Address, second: Address) -> Bool {
 }
 
 // One apartment word stands in both, with different numbers or letters.
-pub fn words_disagree(first: Address, second: Address) -> Bool {
+pub fn apartment_parts_clash(first: Address, second: Address) -> Bool {
   claim if first == second { not result }
 
   first.wording != second.wording and first.by_word.keys().any(word => {
@@ -47,28 +54,29 @@ spec fn differs_from_double(named: Address, double: Address) -> Bool {
 
 pub fn compare(first: Address, second: Address, country: Template) -> Relation {
   // Different apartments are never the same address, however well the rest matches.
-  claim if apartments_differ(first, second) { result == :other_apartment }
   claim if are_other_apartments(first, second) { result == :other_apartment }
-  claim if words_disagree(first, second) { result == :other_apartment }
+  claim if apartment_parts_clash(first, second) { result == :other_apartment }
 
   // Nor is an address with any other number, even one that wasn't taken for an apartment.
-  claim if result == :same {
+  claim if result == :may_be_same {
     first.apartment + first.numbers == second.apartment + second.numbers
   }
 
   // With the same apartment or none, it takes a number besides the house's to be another.
   claim if first.apartment == second.apartment
       and first.door() == second.door()
-      and not words_disagree(first, second) {
+      and not apartment_parts_clash(first, second) {
     result != :other_apartment or (first.has_spare_number and second.has_spare_number)
   }
 
-  // An address is the same as itself.
+  // An address always matches itself.
   claim if first == second {
-    result == if first.street == [] { :one_has_no_street } else { :same }
+    result == if first.street == [] { :one_has_no_street } else { :may_be_same }
   }
 
-  if apartments_differ(first, second) or words_disagree(first, second) { return :other_apartment }
+  if apartments_differ(first, second) or apartment_parts_clash(first, second) {
+    return :other_apartment
+  }
 
   // A second number in the street may be an apartment.
   (first_marks, second_marks) = (first.apartment + first.numbers, second.apartment + second.numbers)
@@ -78,13 +86,13 @@ pub fn compare(first: Address, second: Address, country: Template) -> Relation {
   if doors_differ and not may_be_one { return :other_apartment }
 
   if first.street.is_empty() or second.street.is_empty() { return :one_has_no_street }
-  if not is_same_street(first, second, country) { return :different }
+  if not may_be_same_street(first, second, country) { return :different }
   if first.numbers == second.numbers {
-    return if first.apartment == second.apartment { :same } else { :one_has_apartment }
+    return if first.apartment == second.apartment { :may_be_same } else { :one_has_apartment }
   }
 
   if first_marks == second_marks and (first.before_house != [] or second.before_house != []) {
-    return :same
+    return :may_be_same
   }
 
   if is_house_of(first, second) or is_house_of(second, first) { return :one_has_apartment }
@@ -142,12 +150,12 @@ fn in_full(words: [Text], country: Template) -> List<Text> {
   words.map(word => spellings(word, country).first() else word)
 }
 
-pub fn is_same_street(first: Address, second: Address, country: Template) -> Bool {
-  phrases_match(first.street, second.street, country) and is_same_town(first, second, country)
+pub fn may_be_same_street(first: Address, second: Address, country: Template) -> Bool {
+  phrases_match(first.street, second.street, country) and may_be_same_town(first, second, country)
 }
 
 // Returns true if there's too little to tell.
-pub fn is_same_town(first: Address, second: Address, country: Template) -> Bool {
+pub fn may_be_same_town(first: Address, second: Address, country: Template) -> Bool {
   // In "12 Main St Space 14 Salem OR", an apartment that isn't recognized ends up in the town.
   (ours, theirs) = (marks_in(first.town), marks_in(second.town))
   if ours != [] and theirs != [] and ours != theirs { return false }

@@ -1,30 +1,28 @@
+import ./contact { Contact, Field }
 import ./helpers { built_in, country, jane }
 import ./sorter
-import ./contact
 
-fn relation(first: contact.Contact, second: contact.Contact, name: Str = "US") -> Relation {
+fn relation(first: Contact, second: Contact, name: Str = "US") -> Relation {
   (a, b) = (Address(first, country(name)), Address(second, country(name)))
   result = compare(a, b, country(name))
   expect compare(b, a, country(name)) == result
   result
 }
 
-fn at(street: Str, apartment: Str = "") -> contact.Contact {
-  contact.Contact { ..jane(), street, apartment }
-}
+fn at(street: Str, apartment: Str = "") -> Contact { Contact { ..jane(), street, apartment } }
 
 test "abbreviations and small misspellings don't matter" {
   street = each("12 N. Main St.", "12 north mian stret", "12 Main", "North Main Street 12")
-  expect relation(at("12 North Main Street"), at(street)) == :same
-  expect relation(at("1 Saint John's Ave"), at("1 St Johns Avenue")) == :same
-  expect relation(at("1 Oak Wood Dr"), at("1 Oakwood Drive")) == :same
-  expect relation(at("1 W 34th St"), at("1 West 34 Street")) == :same
-  expect relation(at("P.O. Box 7"), at("PO Box 7")) == :same
+  expect relation(at("12 North Main Street"), at(street)) == :may_be_same
+  expect relation(at("1 Saint John's Ave"), at("1 St Johns Avenue")) == :may_be_same
+  expect relation(at("1 Oak Wood Dr"), at("1 Oakwood Drive")) == :may_be_same
+  expect relation(at("1 W 34th St"), at("1 West 34 Street")) == :may_be_same
+  expect relation(at("P.O. Box 7"), at("PO Box 7")) == :may_be_same
 }
 
 test "a street's ending may be joined on, cut short or misspelled" {
   street = each("Müllerstr. 5", "Mueller Strasse 5", "Müllerstrase 5", "MÜLLER-STR 5")
-  expect relation(at("Müllerstraße 5"), at(street), "Germany") == :same
+  expect relation(at("Müllerstraße 5"), at(street), "Germany") == :may_be_same
   expect relation(at("Müllerstraße 5"), at("Müllerweg 5"), "Germany") == :different
 }
 
@@ -35,27 +33,26 @@ test "another number, street or direction is another address" {
 }
 
 test "the town may be misspelled or missing, but not somewhere else" {
-  expect relation(jane(), contact.Contact { ..jane(), town: "", postal_code: "62704-1234" })
-    == :same
-  expect relation(jane(), contact.Contact {
+  expect relation(jane(), Contact { ..jane(), town: "", postal_code: "62704-1234" }) == :may_be_same
+  expect relation(jane(), Contact {
     ..jane(),
     town: "Sprngfield",
     region: "Illinois",
     postal_code: "62740",
-  }) == :same
+  }) == :may_be_same
 
-  expect relation(jane(), contact.Contact { ..jane(), region: "MA", postal_code: "" }) == :different
-  expect relation(jane(), contact.Contact { ..jane(), town: "Chicago", postal_code: "60601" })
-    == :different
+  expect relation(jane(), Contact { ..jane(), region: "MA", postal_code: "" }) == :different
+  expect relation(jane(), Contact { ..jane(), town: "Chicago", postal_code: "60601" }) == :different
   expect relation(jane(), at("", "Apt 4")) == :one_has_no_street
 }
 
 test "one apartment may be written in many ways" {
   saved = at("12 Main St", "Apt 4B")
-  expect relation(saved, at("12 Main St", each("#4b", "Apartment 4-B", "Unit 4 B", "4B"))) == :same
-  expect relation(saved, at("12 Main St, Apt. 4B", each("", "4B"))) == :same
-  expect relation(at("4/12 Main St"), at("12 Main St", "Unit 4")) == :same
-  expect relation(saved, at("Apt-4B 12 Main St")) == :same
+  expect relation(saved, at("12 Main St", each("#4b", "Apartment 4-B", "Unit 4 B", "4B")))
+    == :may_be_same
+  expect relation(saved, at("12 Main St, Apt. 4B", each("", "4B"))) == :may_be_same
+  expect relation(at("4/12 Main St"), at("12 Main St", "Unit 4")) == :may_be_same
+  expect relation(saved, at("Apt-4B 12 Main St")) == :may_be_same
   expect relation(saved, at("12 Main St")) == :one_has_apartment
 }
 
@@ -83,11 +80,11 @@ test "a bare apartment after the street is compared exactly too" {
   other = each(at("12 Main St 4"), at("12 Main St 4S"), at("12 Main St 4 S"), at("4 Main St", "12"))
   expect relation(at("12 Main St 4N"), other) == :other_apartment
   expect relation(at("12 Main St 4"), at("4 Main St", "12")) == :other_apartment
-  expect relation(at("12 Main St 4N"), at("12 Main St 4 n")) == :same
+  expect relation(at("12 Main St 4N"), at("12 Main St 4 n")) == :may_be_same
 }
 
 // Each is a place where a clerk might put an apartment's number.
-fn placings(number: Str) -> List<contact.Contact> {
+fn placings(number: Str) -> List<Contact> {
   bare = at("12 Main St")
   [
     at("12 Main St", number),
@@ -95,14 +92,14 @@ fn placings(number: Str) -> List<contact.Contact> {
     at("12 Main St #{number}"),
     at("12 Main St {number}"),
     at("{number}/12 Main St"),
-    contact.Contact { ..bare, name: "Jane Doe Apt {number}" },
-    contact.Contact { ..bare, company: "Acme Suite {number}" },
-    contact.Contact { ..bare, district: "Apt {number}" },
-    contact.Contact { ..bare, town: "Springfield Apt {number}" },
-    contact.Contact { ..bare, region: "IL Apt {number}" },
-    contact.Contact { ..bare, postal_code: "62704 Apt {number}" },
-    contact.Contact { ..bare, leftovers: ["Unit {number}"] },
-    contact.Contact { ..bare, leftovers: ["Apt/Suite: {number}"] },
+    Contact { ..bare, name: "Jane Doe Apt {number}" },
+    Contact { ..bare, company: "Acme Suite {number}" },
+    Contact { ..bare, district: "Apt {number}" },
+    Contact { ..bare, town: "Springfield Apt {number}" },
+    Contact { ..bare, region: "IL Apt {number}" },
+    Contact { ..bare, postal_code: "62704 Apt {number}" },
+    Contact { ..bare, leftovers: ["Unit {number}"] },
+    Contact { ..bare, leftovers: ["Apt/Suite: {number}"] },
   ]
 }
 
@@ -130,21 +127,21 @@ test "different apartments that are pasted are never the same address" (first: u
   }
 }
 
-test "any contact has its own address, or none" (contact: contact.Contact) {
+test "any contact has its own address, or none" (contact: Contact) {
   for listed in built_in.all {
-    expect relation(contact, contact, listed.name) is :same | :one_has_no_street
+    expect relation(contact, contact, listed.name) is :may_be_same | :one_has_no_street
   }
 }
 
 test "a postal code or a road's number isn't an apartment" {
-  romford = contact.Contact { ..at("12 Main St"), postal_code: each("RM1 2AB", "RM1") }
+  romford = Contact { ..at("12 Main St"), postal_code: each("RM1 2AB", "RM1") }
   expect Address(romford, country("UK")).door() == []
-  expect relation(at("Hwy-7 East"), at("Hwy 7 East")) == :same
-  expect relation(at("Ring-5"), at("Ring 5"), "Germany") == :same
+  expect relation(at("Hwy-7 East"), at("Hwy 7 East")) == :may_be_same
+  expect relation(at("Ring-5"), at("Ring 5"), "Germany") == :may_be_same
 }
 
 test "an apartment counts in place of the postal code too" {
-  misplaced = contact.Contact { ..at("12 Main St"), postal_code: "Apt 5" }
+  misplaced = Contact { ..at("12 Main St"), postal_code: "Apt 5" }
   expect relation(at("12 Main St", "4"), misplaced) == :other_apartment
 }
 
@@ -172,7 +169,7 @@ test "an apartment counts in any field, whatever words are around it" {
   (first, second) = each(("4", "5"), ("A", "B"), ("4B", "4C"))
   phrase = each("Suite ?", "Apt. ?", "#?", "# ?", "No ?", "Floor ?")
   for around in ["Acme %", "At Home Inc %", "Acme % (side door)", "% Acme"] {
-    for field in contact.Field.all.filter(field => field is not :street | :apartment | :phone) {
+    for field in Field.all.filter(field => field is not :street | :apartment | :phone) {
       var ours = at("12 Main St"), theirs = at("12 Main St")
       ours.set(field, around.replace("%", phrase).replace("?", first))
       theirs.set(field, around.replace("%", phrase).replace("?", second))
@@ -183,7 +180,7 @@ test "an apartment counts in any field, whatever words are around it" {
 
 test "a name that only has an apartment word in it gives no apartment" {
   company = each("Tea Room", "Tea Room Co", "The Lot of Us", "Dance Floor", "Say No to It")
-  expect relation(jane(), contact.Contact { ..jane(), company }) == :same
+  expect relation(jane(), Contact { ..jane(), company }) == :may_be_same
 }
 
 test "two houses in one street aren't two apartments" (first: u16, second: u16) {
@@ -206,7 +203,7 @@ test "one apartment word with two different numbers or letters tells two address
         at("12 Main St", "{other} {first} {spelled} {second}"),
         at("12 Main St", "#{first}, {one} No. {second}"),
         at("12 Main St {other} {first} {one} {second}"),
-        contact.Contact { ..at("12 Main St", "Flat {first}"), leftovers: ["{one}: {second}"] },
+        Contact { ..at("12 Main St", "Flat {first}"), leftovers: ["{one}: {second}"] },
       ] {
         expect (saved, entry, relation(saved, entry)) == (saved, entry, :other_apartment)
       }
@@ -216,7 +213,7 @@ test "one apartment word with two different numbers or letters tells two address
         "{one} {first} #{second}",
         "{one} {first}, {second}",
       ] {
-        expect (saved, same, relation(saved, at("12 Main St", same))) == (saved, same, :same)
+        expect (saved, same, relation(saved, at("12 Main St", same))) == (saved, same, :may_be_same)
       }
     }
   }
@@ -232,5 +229,5 @@ test "a word's number may still be written in many ways" {
     ("Apt/Suite 4", "Suite 4"),
     ("Lot 4 Unit 4", "Unit 4 Lot 4"),
   )
-  expect relation(at("12 Main St", first), at("12 Main St", second)) == :same
+  expect relation(at("12 Main St", first), at("12 Main St", second)) == :may_be_same
 }

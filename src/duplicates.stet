@@ -1,6 +1,8 @@
 // Finds the saved contacts that a new one is likely to be a duplicate of.
 import unicode
-import ./address_comparison { Relation, apartments_differ }
+import ./address_comparison {
+  Relation, apartment_parts_clash, are_other_apartments, are_written_alike,
+}
 import ./addresses { Address }
 import ./contact { Contact }
 import ./names { titles }
@@ -22,6 +24,20 @@ pub table Reason            | text: Str {
   similar_and_phone         | "Same phone and a similar address, but another name."
   name_and_phone            | "Like name, same phone, but not the same address."
   name_only                 | "Like name, and little else to go by."
+}
+
+// Its text has the words "same address", with no doubt attached.
+spec fn Reason.says_same_address(self) -> Bool { self is :name_and_address | :address_and_phone }
+
+// It speaks of one house and one apartment, whether it calls them the same, matching or similar.
+spec fn Reason.implies_same_numbers(self) -> Bool {
+  self is not :name_and_building | :name_and_similar_building | :name_and_phone | :name_only
+}
+
+// It calls the address or the building the same, or says that the fields match.
+spec fn Reason.implies_written_alike(self) -> Bool {
+  self is not :name_and_similar | :name_and_similar_building | :similar_and_phone | :name_and_phone
+    | :name_only
 }
 
 // `saved` is the contact as it was when it was compared.
@@ -61,18 +77,11 @@ pub fn find(
 
   // A contact in a different apartment is never offered as a duplicate.
   claim every found in result.duplicates {
-    not apartments_differ(Address(entry, country), Address(found.saved, country))
+    not are_other_apartments(Address(entry, country), Address(found.saved, country))
   }
 
   claim every found in result.duplicates {
-    not address_comparison.are_other_apartments(
-      Address(entry, country),
-      Address(found.saved, country),
-    )
-  }
-
-  claim every found in result.duplicates {
-    not address_comparison.words_disagree(Address(entry, country), Address(found.saved, country))
+    not apartment_parts_clash(Address(entry, country), Address(found.saved, country))
   }
 
   // Nor is one with another number in its apartment field, whatever is read from the other fields.
@@ -86,26 +95,20 @@ pub fn find(
   // An address is only called the same if it has just the same numbers, in the same order.
   claim every found in result.duplicates {
     (ours, theirs) = (Address(entry, country), Address(found.saved, country))
-    if found.reason is not :name_and_building | :name_and_similar_building | :name_and_phone
-        | :name_only {
+    if found.reason.implies_same_numbers() {
       ours.apartment + ours.numbers == theirs.apartment + theirs.numbers
     }
   }
 
   // Nor is it said to be the same, or to match, if its street or town is written with other words.
   claim every found in result.duplicates {
-    found.reason is :name_and_similar | :name_and_similar_building | :similar_and_phone
-        | :name_and_phone | :name_only
-      or address_comparison.are_written_alike(
-        Address(entry, country),
-        Address(found.saved, country),
-        country,
-      )
+    not found.reason.implies_written_alike()
+      or are_written_alike(Address(entry, country), Address(found.saved, country), country)
   }
 
   // An address isn't called the same if an apartment that wasn't recognized could set it apart.
   claim every found in result.duplicates {
-    if found.reason is :name_and_address | :address_and_phone {
+    if found.reason.says_same_address() {
       not have_different_numbers(entry.leftovers, found.saved.leftovers)
         and not have_own_words(entry, found.saved)
     }
@@ -133,9 +136,8 @@ pub fn find(
 
     invariant every found in findings.duplicates {
       theirs = Address(found.saved, country)
-      not address_comparison.are_other_apartments(address, theirs)
-        and (found.reason is :name_and_building | :name_and_similar_building | :name_and_phone
-            | :name_only
+      not are_other_apartments(address, theirs)
+        and (not found.reason.implies_same_numbers()
           or address.apartment + address.numbers == theirs.apartment + theirs.numbers)
     }
 
@@ -143,7 +145,7 @@ pub fn find(
       found.extras_differ
           == (have_different_numbers(entry.leftovers, found.saved.leftovers)
             or have_own_words(entry, found.saved))
-        and not (found.extras_differ and found.reason is :name_and_address | :address_and_phone)
+        and not (found.extras_differ and found.reason.says_same_address())
     }
 
     invariant every earlier in 0..position {
@@ -167,14 +169,14 @@ pub fn find(
     saved_address = Address(saved, country)
     relation = address_comparison.compare(address, saved_address, country)
     extras_differ =
-      numbers_differ(entry.leftovers, saved.leftovers) or words_differ(entry, keys, saved)
-    is_written_alike = address_comparison.are_written_alike(address, saved_address, country)
+      numbers_differ(entry.leftovers, saved.leftovers) or extra_words_differ(entry, keys, saved)
+    is_written_alike = are_written_alike(address, saved_address, country)
     if reason_for(is_name_alike, relation, is_written_alike, phones, extras_differ)
         is some(reason) {
       findings.duplicates.push(Duplicate { position, saved, reason, extras_differ })
     } else if is_name_alike and relation == :other_apartment {
       is_near =
-        phones == :same or address_comparison.is_same_street(address, saved_address, country)
+        phones == :same or address_comparison.may_be_same_street(address, saved_address, country)
       if is_near { findings.neighbor = position }
     }
   }
@@ -192,7 +194,7 @@ fn surest_first(take duplicates: List<Duplicate>) -> List<Duplicate> {
 
 // This is the rule as NOTES.md has it.
 spec fn is_likely(is_name_alike: Bool, address: Relation, phones: Phones) -> Bool {
-  agreements = Int(is_name_alike) + Int(address == :same) + Int(phones == :same)
+  agreements = Int(is_name_alike) + Int(address == :may_be_same) + Int(phones == :same)
   address != :other_apartment
     and (agreements >= 2
       or (is_name_alike and address == :one_has_apartment)
@@ -247,7 +249,7 @@ pub fn extra_keys(contact: Contact) -> Set<Text> {
 }
 
 // The entry's `keys` are only worked out once, for all of the saved contacts.
-fn words_differ(entry: Contact, keys: Set<Text>, saved: Contact) -> Bool {
+fn extra_words_differ(entry: Contact, keys: Set<Text>, saved: Contact) -> Bool {
   proved require every key: Text { keys.has(key) == has_extra(entry, key) }
   claim result == have_own_words(entry, saved)
 
@@ -267,14 +269,14 @@ table reason_for(
   extras_differ: Bool,
 ) -> Reason? {
   _     | :other_apartment   | _     | _        | _     => none
-  true  | :same              | true  | _        | false => :name_and_address
-  true  | :same              | true  | _        | true  => :name_and_fields
-  true  | :same              | false | _        | _     => :name_and_similar
+  true  | :may_be_same       | true  | _        | false => :name_and_address
+  true  | :may_be_same       | true  | _        | true  => :name_and_fields
+  true  | :may_be_same       | false | _        | _     => :name_and_similar
   true  | :one_has_apartment | true  | _        | _     => :name_and_building
   true  | :one_has_apartment | false | _        | _     => :name_and_similar_building
-  false | :same              | true  | :same    | false => :address_and_phone
-  false | :same              | true  | :same    | true  => :fields_and_phone
-  false | :same              | false | :same    | _     => :similar_and_phone
+  false | :may_be_same       | true  | :same    | false => :address_and_phone
+  false | :may_be_same       | true  | :same    | true  => :fields_and_phone
+  false | :may_be_same       | false | :same    | _     => :similar_and_phone
   true  | _                  | _     | :same    | _     => :name_and_phone
   true  | :one_has_no_street | _     | :unknown | _     => :name_only
   _     | _                  | _     | _        | _     => none

@@ -22,7 +22,7 @@ pub data Merge {
 pub fn Merge.new(duplicate: Duplicate, entry: Contact, country: Template) -> Merge {
   saved = duplicate.saved
   (before, after) = (Address(saved, country), Address(entry, country))
-  are_two_addresses = not address_comparison.is_same_town(before, after, country)
+  are_two_addresses = not address_comparison.may_be_same_town(before, after, country)
     or (duplicate.reason == :name_and_phone and saved.has(:street) and entry.has(:street))
 
   // With an apartment beside it, "104-20" is a house number.
